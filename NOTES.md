@@ -1,0 +1,17 @@
+# Notes
+
+## Open questions
+- **May a trip touch its own base on the way?** SPEC.md doesn't say. By default a crew may connect
+  there, but a rest there ends the trip, since what follows is listed as a trip of its own. The rule
+  `at_base` chooses either of the other readings.
+- **Which duty and rest rules?** SPEC.md names none, so the rules file has the usual fixed limits.
+  There are none that vary with the time of day or the length of the last duty, and crews never
+  ride as passengers. Does the airline need those?
+
+## What must always hold
+1. Every listed trip connects airport to airport, and ends at the base that it left.
+2. Every listed trip obeys every limit that was supplied.
+3. No allowable trip is missed, and none is listed twice.
+4. A trip's number gives the same flights at any thread count, whether it's listed or fetched.
+5. A flight is reported as uncovered exactly when no allowable trip has it.
+6. Memory doesn't grow with the number of trips.
