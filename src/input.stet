@@ -1,0 +1,25 @@
+// What the timetable and the rules file have in common.
+
+// A mistake in an input file. Its message says where.
+pub data Mistake { message: Text }
+
+pub fn mistake_on_line(line: Int, message: Str) -> Mistake {
+  Mistake { message: "line {line}: {message}" }
+}
+
+// Tests whether text can name a flight or an airport. The output separates names with spaces and
+// bars, and the rules file with spaces and commas, so a name can't hold those.
+pub fn is_name(text: Str) -> Bool {
+  not text.is_empty()
+    and text.char_list().all(c => not (c.is_space() or c.is_unsafe_to_print() or c is '|' | ','))
+}
+
+test is_name {
+  "FX101/04" => true
+  "Köln"     => true
+  ""         => false
+  "FX 101"   => false
+  "FX\n101"  => false
+  "|"        => false
+  "MEM,IND"  => false
+}

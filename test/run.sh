@@ -1,0 +1,6 @@
+#!/bin/sh
+# Runs the built program, $PROGRAM, on the example.
+set -e
+
+example=$(dirname "$0")/../example
+test "$("$PROGRAM" "$example/timetable.csv")" = "flights 8"
