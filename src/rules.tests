@@ -1,0 +1,70 @@
+const least = "bases = MEM\nmin_rest = 10h\n"
+
+fn mistake_in(text: Str) -> Text {
+  _ = parse(text) catch mistake { return mistake.message }
+  "none"
+}
+
+test "each rule sets its own field" {
+  text = """
+    # A comment.
+    bases = MEM, IND OAK MEM
+    at_base = rest
+
+    report = 1m
+    release=2m
+    min_connection = 3m
+    max_connection = 4m
+    min_rest = 1h
+    max_rest = 1h30m
+    max_duty = 2h
+    max_duty_flying = 3h
+    max_duty_flights = 5
+    max_duties = 6
+    max_trip = 2d
+    """
+  expect parse(text) == Rules {
+    bases: Set.of(["MEM", "IND", "OAK"]),
+    at_base: :rest,
+    report: 1,
+    release: 2,
+    min_connection: 3,
+    max_connection: 4,
+    min_rest: 60,
+    max_rest: 90,
+    max_duty: 120,
+    max_duty_flying: 180,
+    max_duty_flights: 5,
+    max_duties: 6,
+    max_trip: 2880,
+  }
+}
+
+test "a limit that's left out doesn't apply" {
+  expect parse(least) == Rules { bases: Set.of(["MEM"]), min_rest: 600 }
+}
+
+test "a file from a Windows editor can be read" {
+  expect parse("\u{feff}" + least.replace("\n", "\r\n")) == parse(least)
+}
+
+test "a length of time needs a unit, and can't be negative or have seconds" {
+  expect mistake_in(least + "max_duty = " + each("12", "-1h", "90s", "", "12h # long"))
+    == "line 3: max_duty has to be a length of time in whole minutes, such as 45m, 9h30m or 4d"
+}
+
+test "each other mistake is reported" {
+  expect mistake_in("min_rest = 1h") == "bases is needed"
+  expect mistake_in("bases = MEM") == "min_rest is needed"
+  expect mistake_in("bases = ,") == "line 1: bases has to list one or more airports"
+  expect mistake_in("bases = MEM # IND") == "line 1: bases has to list one or more airports"
+  expect mistake_in(least + "max_duty") == "line 3: expected a rule such as min_rest = 10h"
+  expect mistake_in(least + "max_dutty = 1h") == "line 3: max_dutty isn't a rule"
+  expect mistake_in(least + "min_rest = 1h") == "line 3: min_rest is given twice"
+  expect mistake_in(least + "at_base = no") == "line 3: at_base has to be end, connect or rest"
+  expect mistake_in(least + "max_duties = 0")
+    == "line 3: max_duties has to be a whole number, from 1 up"
+  expect mistake_in(least + "max_rest = 9h") == "min_rest is above max_rest"
+  expect mistake_in(least + "min_connection = 2h\nmax_connection = 1h")
+    == "min_connection is above max_connection"
+}
