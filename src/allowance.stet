@@ -1,0 +1,61 @@
+// The limits on a trip and its duties, kept as running allowances so that the search can test one
+// more flight without looking back at the others.
+import ./rules { Count, Rules }
+import ./timetable { Time }
+
+// What a crew has left.
+pub data Allowance {
+  trip_deadline: Int,  // The trip's last flight has to land by then,
+  duty_deadline: Int,  // and this duty's last flight by then. It's never the later of the two.
+  flying: Int,         // These are minutes in this duty.
+  flights: Int,        // These are flights in this duty.
+  rests: Int,
+}
+
+// What a crew has as it reports for a trip whose first flight leaves at `departs`.
+pub inline fn Allowance.for_trip(rules: Rules, departs: Time) -> Allowance {
+  trip_deadline = departs - rules.report + rules.max_trip - rules.release
+  for_duty(rules, departs, trip_deadline, rules.max_duties - 1)
+}
+
+// What it has as it reports again after a rest.
+pub inline fn Allowance.after_rest(self, rules: Rules, departs: Time) -> Allowance {
+  for_duty(rules, departs, @trip_deadline, @rests - 1)
+}
+
+inline fn for_duty(rules: Rules, departs: Time, trip_deadline: Int, rests: Int) -> Allowance {
+  Allowance {
+    trip_deadline,
+    duty_deadline: min(departs - rules.report + rules.max_duty - rules.release, trip_deadline),
+    flying: rules.max_duty_flying,
+    flights: rules.max_duty_flights,
+    rests,
+  }
+}
+
+pub inline fn Allowance.after_flight(self, departs: Time, arrives: Time) -> Allowance {
+  Allowance { ..self, flying: @flying - (arrives - departs), flights: @flights - 1 }
+}
+
+// Tests whether one more flight fits. It uses & because the search can't predict the answer.
+pub inline fn Allowance.covers(self, departs: Time, arrives: Time) -> Bool {
+  (arrives <= @duty_deadline) & (arrives - departs <= @flying) & (@flights > 0) & (@rests >= 0)
+}
+
+// The lengths that a gap between two flights may have, in minutes. It's empty if longest is less.
+pub data Window { shortest: Int, longest: Int }
+
+// A gap is a rest whenever it's long enough to be one, so the two windows never overlap.
+pub fn connection_window(rules: Rules) -> Window {
+  Window {
+    shortest: rules.min_connection,
+    longest: min(rules.max_connection, rules.release + rules.min_rest + rules.report - 1),
+  }
+}
+
+pub fn rest_window(rules: Rules) -> Window {
+  Window {
+    shortest: max(rules.min_connection, rules.release + rules.min_rest + rules.report),
+    longest: rules.release + rules.max_rest + rules.report,
+  }
+}
