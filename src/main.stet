@@ -3,19 +3,33 @@ import cli
 import io
 import system
 import ./input { Mistake }
+import ./network { Network }
+import ./rules
 import ./timetable
+import ./walk { Walk }
 
 // Counts and lists every crew trip that a timetable and a set of rules allow.
-data Options { timetable: cli.File }
+data Options { timetable: cli.File, rules: cli.File }
 
-Options is cli.Cli { timetable as "TIMETABLE" }
+Options is cli.Cli { timetable as "TIMETABLE", rules as "RULES" }
+
+// Reads a file, and adds its name to any mistake that's found in it.
+fn read_input<T: Owned>(file: cli.File, parse: fn(Str) -> T fails Mistake) -> T {
+  text = io.read_text(file.path())
+  parse(text) catch mistake { fail Mistake { message: "{file.text()}: {mistake.message}" } }
+}
+
+fn count_trips(network: Network) -> Int {
+  var walk = Walk.first(network) else return 0
+  var trips = Int(walk.is_trip(network))
+  while walk.advance(network) { trips += Int(walk.is_trip(network)) }
+  trips
+}
 
 fn run(options: Options) {
-  flights = timetable.parse(io.read_text(options.timetable.path())) catch Mistake(mistake) {
-    fail Mistake { message: "{options.timetable.text()}: {mistake.message}" }
-  }
-
-  Console.print("flights {flights.size}")
+  flights = read_input(options.timetable, timetable.parse)
+  network = Network(flights, read_input(options.rules, rules.parse))
+  Console.print("trips {count_trips(network)}")
 }
 
 // Prints the message on standard error, with any control characters escaped, and returns the code.

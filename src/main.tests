@@ -2,12 +2,13 @@
 import server/scenarios { CommandResult, run_command }
 
 const example_timetable: [u8] = embed "../example/timetable.csv"
+const example_rules: [u8] = embed "../example/rules.txt"
 
 fn with_example(scene: fn()) {
   scenarios.run(
     main,
     autostart: false,
-    files: [("timetable", example_timetable), ("junk", "junk\n")],
+    files: [("timetable", example_timetable), ("rules", example_rules), ("junk", "junk\n")],
     scene,
   )
 }
@@ -16,15 +17,17 @@ fn refusal(message: Str) -> CommandResult {
   CommandResult { exit_code: 2, stderr: "trips: {message}\n" }
 }
 
-test "it reads the example" with scenarios {
+test "it counts the example's trips" with scenarios {
   with_example(() => {
-    expect run_command("timetable") == CommandResult { stdout: "flights 8\n" }
+    expect run_command("timetable rules") == CommandResult { stdout: "trips 5\n" }
   })
 }
 
 test "a bad input is named" with scenarios {
   with_example(() => {
-    expect run_command("missing") == refusal("missing: no such file or folder")
-    expect run_command("junk") == refusal("junk: there's no column named flight")
+    expect run_command("missing rules") == refusal("missing: no such file or folder")
+    expect run_command("junk rules") == refusal("junk: there's no column named flight")
+    expect run_command("timetable junk")
+      == refusal("junk: line 1: expected a rule such as min_rest = 10h")
   })
 }

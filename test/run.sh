@@ -3,4 +3,4 @@
 set -e
 
 example=$(dirname "$0")/../example
-test "$("$PROGRAM" "$example/timetable.csv")" = "flights 8"
+test "$("$PROGRAM" "$example/timetable.csv" "$example/rules.txt")" = "trips 5"

@@ -1,0 +1,131 @@
+// A slow and plain version of the whole program, written from README.md, and small airlines to
+// compare it on. It shares only the types Flight and Rules with the real code.
+import random
+import ./rules { AtBase, Rules }
+import ./timetable { Flight }
+
+pub data Airline { flights: List<Flight>, rules: Rules }
+
+// Times are multiples of 10 or one off them, so ties and values at or beside a limit are common.
+pub fn random_airline(seed: u64) -> Airline {
+  var rng = random.new(seed)
+  airports = ["C", "A", "D", "B"][..rng.between(2, 4)].list()
+  flights = List.filled_by(rng.between(8, 28), number => {
+    departs = 10 * rng.between(-10, 15) + Int(rng.chance(0.2))
+    Flight {
+      name: "F{number}",
+      from: airports[rng.below(airports.size)],
+      to: airports[rng.below(airports.size)],
+      departs,
+      arrives: departs + 10 * rng.between(1, 3) + Int(rng.chance(0.1)),
+    }
+  })
+
+  var rules = Rules {
+    bases: Set.of(rng.sample(["B", "C", "A"], rng.between(1, 3))),
+    at_base: AtBase.all[rng.below(3)],
+    report: 10 * rng.below(3),
+    release: 10 * rng.below(2),
+    min_connection: 10 * rng.below(3),
+    min_rest: 10 * rng.below(6),
+  }
+
+  if rng.chance(0.5) {
+    rules.max_connection = rules.min_connection + 10 * rng.below(5)
+  }
+
+  if rng.chance(0.5) { rules.max_rest = rules.min_rest + 10 * rng.below(8) }
+  if rng.chance(0.5) { rules.max_duty = 10 * rng.between(3, 12) }
+  if rng.chance(0.5) { rules.max_duty_flying = 10 * rng.between(2, 7) }
+  if rng.chance(0.5) { rules.max_duty_flights = rng.between(1, 3) }
+  if rng.chance(0.5) { rules.max_duties = rng.between(1, 3) }
+  if rng.chance(0.5) { rules.max_trip = 10 * rng.between(6, 24) }
+  Airline { flights, rules }
+}
+
+// Runs a check on many airlines, since a good part of them have few trips or none.
+pub fn each_airline(seed: u64, check: fn(Airline)) {
+  var rng = random.new(seed)
+  for _ in 0..10 { check(random_airline(rng.next())) }
+}
+
+fn is_rest(rules: Rules, landed: Flight, next: Flight) -> Bool {
+  (next.departs - rules.report) - (landed.arrives + rules.release) >= rules.min_rest
+}
+
+fn duties_of(rules: Rules, flights: [Flight]) -> List<List<Flight>> {
+  var duties = List<List<Flight>>()
+  for i, flight in flights {
+    if i == 0 or is_rest(rules, flights[i - 1], flight) { duties.push([]) }
+    duties[duties.size - 1].push(flight)
+  }
+
+  duties
+}
+
+fn report_to_release(rules: Rules, flights: [Flight]) -> Int {
+  (flights[flights.size - 1].arrives + rules.release) - (flights[0].departs - rules.report)
+}
+
+fn is_allowed_stop(rules: Rules, base: Str, landed: Flight, next: Flight) -> Bool {
+  gap = next.departs - landed.arrives
+  if landed.to != next.from or gap < rules.min_connection { return false }
+  if is_rest(rules, landed, next) {
+    gap - rules.release - rules.report <= rules.max_rest
+      and (landed.to != base or rules.at_base == :rest)
+  } else {
+    gap <= rules.max_connection and (landed.to != base or rules.at_base != :end)
+  }
+}
+
+fn is_allowable_trip(rules: Rules, trip: [Flight]) -> Bool {
+  base = trip[0].from
+  if not rules.bases.has(base) or trip[trip.size - 1].to != base { return false }
+  for i in 1..trip.size {
+    if not is_allowed_stop(rules, base, trip[i - 1], trip[i]) { return false }
+  }
+
+  duties = duties_of(rules, trip)
+  report_to_release(rules, trip) <= rules.max_trip
+    and duties.size <= rules.max_duties
+    and duties.all(
+      duty => report_to_release(rules, duty) <= rules.max_duty
+        and duty.sum(flight => flight.arrives - flight.departs) <= rules.max_duty_flying
+        and duty.size <= rules.max_duty_flights
+    )
+}
+
+// Tries every chain of flights that one person could ride, with no thought for the rules.
+fn add_trips(airline: Airline, edit chain: List<Flight>, edit trips: List<List<Flight>>) {
+  for flight in airline.flights {
+    if chain.last() is some(last) and (flight.from != last.to or flight.departs < last.arrives) {
+      continue
+    }
+
+    chain.push(flight)
+    if is_allowable_trip(airline.rules, chain) { trips.push(chain) }
+    add_trips(airline, edit chain, edit trips)
+    chain.pop()
+  }
+}
+
+// Returns every allowable trip, in the order that they're numbered.
+pub fn Airline.trips(self) -> List<List<Flight>> {
+  var chain = List<Flight>(), trips = List<List<Flight>>()
+  add_trips(self, edit chain, edit trips)
+  trips.sorted_by(trip => (trip[0].from, trip.map(flight => (flight.departs, flight.name))))
+}
+
+// Returns each trip's flights, with a bar for each rest.
+pub fn Airline.trip_texts(self) -> List<Text> {
+  @trips().map(trip => {
+    duties_of(@rules, trip).map(duty => duty.map(flight => flight.name).join(" ")).join(" | ")
+  })
+}
+
+test "the random airlines are a mix of sparse and busy ones" {
+  counts = List.filled_by(200, seed => random_airline(u64(seed)).trips().size)
+  expect counts.count(n => n == 0) >= 5
+  expect counts.count(n => n >= 10) >= 40
+  expect counts.count(n => n >= 100) >= 3
+}

@@ -1,0 +1,92 @@
+// The timetable, arranged for searching.
+//
+// Flights are sorted by the airport that they leave, then by time, then by name. So the flights
+// that can follow one are next to each other, and their order doesn't depend on the timetable's
+// rows. That order is what numbers the trips.
+import ./allowance { Window }
+import ./rules { Rules }
+import ./timetable { Flight, Time }
+
+// A position in Network.flights, and in Network.legs.
+pub type FlightId = u32
+
+// Airports are numbered with the bases first, so this is also a position among the bases.
+pub type Airport = u32
+
+// The flights from `start` up to, but not including, `end`.
+pub data Flights { start: FlightId, end: FlightId }
+
+// The part of a flight that the search reads.
+pub data Leg {
+  departs: Time,
+  arrives: Time,
+  from: Airport,
+  to: Airport,
+  connections: Flights,  // These can follow it in the same duty,
+  after_rest: Flights,   // and these after a rest.
+}
+
+pub type Network {
+  pub readonly rules: Rules,
+  pub readonly flights: List<Flight>,
+  pub readonly legs: List<Leg>,
+  pub readonly base_departures: Flights,
+}
+
+pub fn Network.new(take flights: List<Flight>, take rules: Rules) -> Network {
+  airports = number_airports(flights, rules.bases)
+  flights.sort_by(flight => (airports[flight.from], flight.departs, flight.name[..]))
+  departures = flights.map(flight => (airports[flight.from], Int(flight.departs)))
+  connection = allowance.connection_window(rules)
+  rest = allowance.rest_window(rules)
+  legs = flights.map(flight => {
+    to = airports[flight.to]
+    Leg {
+      departs: flight.departs,
+      arrives: flight.arrives,
+      from: airports[flight.from],
+      to,
+      connections: leaving(departures, to, flight.arrives, connection),
+      after_rest: leaving(departures, to, flight.arrives, rest),
+    }
+  })
+
+  base_departures = Flights { start: 0, end: u32(legs.count(leg => leg.from < rules.bases.size)) }
+  Network { rules, flights, legs, base_departures }
+}
+
+fn number_airports(flights: [Flight], bases: Set<Text>) -> Map<Text, Airport> {
+  var names = Set.of(bases.keys().sorted())
+  for flight in flights {
+    names.add(flight.from)
+    names.add(flight.to)
+  }
+
+  var numbers = Map<Text, Airport>()
+  for name in names { numbers[name] = u32(numbers.size) }
+  numbers
+}
+
+// Finds the flights that leave the airport within the window after an arrival there.
+fn leaving(
+  departures: [(Airport, Int)],
+  airport: Airport,
+  arrives: Time,
+  window: Window,
+) -> Flights {
+  start = departures.partition_point(each => each < (airport, arrives + window.shortest))
+  end = departures.partition_point(each => each <= (airport, arrives + window.longest))
+  Flights { start: u32(start), end: u32(max(start, end)) }
+}
+
+const no_flights = Flights { start: 0, end: 0 }
+
+// The flights that a crew from `base` can connect to after this one.
+pub inline fn Leg.connections_for(self, base: Airport, rules: Rules) -> Flights {
+  if @to == base and rules.at_base is :end { no_flights } else { @connections }
+}
+
+// The flights that a crew from `base` can take after this one and a rest.
+pub inline fn Leg.after_rest_for(self, base: Airport, rules: Rules) -> Flights {
+  if @to == base and rules.at_base is not :rest { no_flights } else { @after_rest }
+}
