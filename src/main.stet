@@ -6,7 +6,7 @@ import ./input { Mistake }
 import ./network { Network }
 import ./rules
 import ./timetable
-import ./walk { Walk }
+import ./walk { Tree, Walk }
 
 // Counts and lists every crew trip that a timetable and a set of rules allow.
 data Options { timetable: cli.File, rules: cli.File }
@@ -19,17 +19,17 @@ fn read_input<T: Owned>(file: cli.File, parse: fn(Str) -> T fails Mistake) -> T 
   parse(text) catch mistake { fail Mistake { message: "{file.text()}: {mistake.message}" } }
 }
 
-fn count_trips(network: Network) -> Int {
-  var walk = Walk.first(network) else return 0
-  var trips = Int(walk.is_trip(network))
-  while walk.advance(network) { trips += Int(walk.is_trip(network)) }
+fn count_trips(tree: Tree) -> Int {
+  var walk = Walk.first(tree) else return 0
+  var trips = Int(walk.is_trip(tree))
+  while walk.advance(tree) { trips += Int(walk.is_trip(tree)) }
   trips
 }
 
 fn run(options: Options) {
   flights = read_input(options.timetable, timetable.parse)
   network = Network(flights, read_input(options.rules, rules.parse))
-  Console.print("trips {count_trips(network)}")
+  Console.print("trips {count_trips(Tree(network))}")
 }
 
 // Prints the message on standard error, with any control characters escaped, and returns the code.

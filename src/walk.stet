@@ -1,10 +1,26 @@
 // The depth-first search.
 //
 // Each node of the search tree is a sequence of flights that leaves a base and keeps within the
-// rules, and its children add one more flight. A node that's back at its base is a trip. A Walk
-// visits a node before its children, and takes those in the order of their ids.
+// rules, and that might still get home in time. Its children add one more flight. A node that's
+// back at its base is a trip. A Walk visits a node before its children, and takes those in the
+// order of their ids.
 import ./allowance { Allowance }
+import ./homeward { Prospect }
 import ./network { Airport, FlightId, Network }
+
+// All that a search reads. Threads share one, and each has its own Walk.
+pub type Tree { pub readonly network: Network, prospects: List<List<Prospect>> }
+
+pub fn Tree.new(take network: Network) -> Tree {
+  prospects = homeward.prospects(network)
+  Tree { network, prospects }
+}
+
+// Tests whether a crew from `base` that has this much left should try the flight.
+inline fn Tree.is_open(self, base: Airport, flight: FlightId, left: Allowance) -> Bool {
+  leg = @network.legs[flight]
+  left.covers(leg.departs, leg.arrives) & @prospects[base][flight].is_within(left)
+}
 
 // One flight of the sequence, and what the crew has left after it.
 pub data Step { flight: FlightId, follows_rest: Bool, left: Allowance }
@@ -19,31 +35,31 @@ pub type Walk {
 }
 
 // Returns a walk that's at the first node, if there is one.
-pub fn Walk.first(network: Network) -> Walk? {
+pub fn Walk.first(tree: Tree) -> Walk? {
   var walk = Walk {}
-  if walk.start_from(network, 0) { walk } else { none }
+  if walk.start_from(tree, 0) { walk } else { none }
 }
 
 pub inline fn Walk.last_step(self) -> Step { @steps[@steps.size - 1] }
 
-pub inline fn Walk.is_trip(self, network: Network) -> Bool {
-  network.legs[@last_step().flight].to == @base
+pub inline fn Walk.is_trip(self, tree: Tree) -> Bool {
+  tree.network.legs[@last_step().flight].to == @base
 }
 
 // Moves to the next node, and returns false if there's none.
-pub inline fn Walk.advance(edit self, network: Network) -> Bool {
-  @add_children(network)
-  branch = @pending.pop() else return @start_from(network, @steps[0].flight + 1)
-  @enter(network, branch)
+pub inline fn Walk.advance(edit self, tree: Tree) -> Bool {
+  @add_children(tree)
+  branch = @pending.pop() else return @start_from(tree, @steps[0].flight + 1)
+  @enter(tree, branch)
   true
 }
 
 // Moves to the first node at the top of the tree whose flight is `first` or later.
-fn Walk.start_from(edit self, network: Network, first: FlightId) -> Bool {
-  for flight in first..network.base_departures.end {
-    leg = network.legs[flight]
-    fresh = Allowance.for_trip(network.rules, leg.departs)
-    if not fresh.covers(leg.departs, leg.arrives) { continue }
+fn Walk.start_from(edit self, tree: Tree, first: FlightId) -> Bool {
+  for flight in first..tree.network.base_departures.end {
+    leg = tree.network.legs[flight]
+    fresh = Allowance.for_trip(tree.network.rules, leg.departs)
+    if not tree.is_open(leg.from, flight, fresh) { continue }
     @base = leg.from
     @steps.clear()
     @steps.push(Step {
@@ -59,32 +75,31 @@ fn Walk.start_from(edit self, network: Network, first: FlightId) -> Bool {
 }
 
 // Adds the children in reverse, so that the first is on top.
-inline fn Walk.add_children(edit self, network: Network) {
+inline fn Walk.add_children(edit self, tree: Tree) {
   Step { flight: parent, left, .. } = @last_step()
   depth = u32(@steps.size)
 
-  after_rest = network.legs[parent].after_rest_for(@base, network.rules)
+  after_rest = tree.network.legs[parent].after_rest_for(@base, tree.network.rules)
   for flight in reverse after_rest.start..after_rest.end {
-    leg = network.legs[flight]
-    if left.after_rest(network.rules, leg.departs).covers(leg.departs, leg.arrives) {
+    rested = left.after_rest(tree.network.rules, tree.network.legs[flight].departs)
+    if tree.is_open(@base, flight, rested) {
       @pending.push(Branch { flight, follows_rest: true, depth })
     }
   }
 
-  connections = network.legs[parent].connections_for(@base, network.rules)
+  connections = tree.network.legs[parent].connections_for(@base, tree.network.rules)
   for flight in reverse connections.start..connections.end {
-    leg = network.legs[flight]
-    if left.covers(leg.departs, leg.arrives) {
+    if tree.is_open(@base, flight, left) {
       @pending.push(Branch { flight, follows_rest: false, depth })
     }
   }
 }
 
-inline fn Walk.enter(edit self, network: Network, branch: Branch) {
+inline fn Walk.enter(edit self, tree: Tree, branch: Branch) {
   Branch { flight, follows_rest, depth } = branch
   @steps.truncate(depth)
-  leg = network.legs[flight]
+  leg = tree.network.legs[flight]
   left = @last_step().left
-  before = if follows_rest { left.after_rest(network.rules, leg.departs) } else { left }
+  before = if follows_rest { left.after_rest(tree.network.rules, leg.departs) } else { left }
   @steps.push(Step { flight, follows_rest, left: before.after_flight(leg.departs, leg.arrives) })
 }

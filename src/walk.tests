@@ -1,18 +1,21 @@
 import ./model
+import ./rules { Rules }
+import ./timetable { Flight }
 
-fn trip_texts(network: Network) -> List<Text> {
+fn trip_texts(take network: Network) -> List<Text> {
+  tree = Tree(network)
   var texts = List<Text>()
-  var walk = Walk.first(network) else return texts
+  var walk = Walk.first(tree) else return texts
   loop {
-    if walk.is_trip(network) {
+    if walk.is_trip(tree) {
       words = walk.steps.map(step => {
-        (if step.follows_rest { "| " } else { "" }) + network.flights[step.flight].name
+        (if step.follows_rest { "| " } else { "" }) + tree.network.flights[step.flight].name
       })
 
       texts.push(words.join(" "))
     }
 
-    if not walk.advance(network) { return texts }
+    if not walk.advance(tree) { return texts }
   }
 }
 
@@ -27,4 +30,34 @@ test "the order of the timetable's rows doesn't matter" (seed: u64) {
     expect trip_texts(Network(airline.flights.reversed(), airline.rules))
       == trip_texts(Network(airline.flights, airline.rules))
   })
+}
+
+// A crew can leave A at 0, shuttle between B and C in some 2^50 ways, and fly home from B at 1010.
+fn maze() -> List<Flight> {
+  var flights: List<Flight> = [
+    Flight { name: "out", from: "A", to: "B", departs: 0, arrives: 5 },
+    Flight { name: "home", from: "B", to: "A", departs: 1010, arrives: 1020 },
+  ]
+  for n in 1..100 {
+    flights.push(Flight { name: "b{n}", from: "B", to: "C", departs: 10 * n, arrives: 10 * n + 5 })
+    flights.push(Flight { name: "c{n}", from: "C", to: "B", departs: 10 * n, arrives: 10 * n + 5 })
+  }
+
+  flights
+}
+
+test "a sequence that can't get home in time is dropped at once" {
+  one_duty = Rules { bases: Set.of(["A"]), min_rest: 2000 }
+  short_rests = Rules { ..one_duty, min_rest: 10, max_rest: 20 }
+  expect Walk.first(Tree(Network(maze(), each(one_duty, short_rests)))) is not none
+
+  too_strict = each(
+    Rules { ..one_duty, max_trip: 1019 },
+    Rules { ..one_duty, max_duty: 1019 },
+    Rules { ..one_duty, max_connection: 10, max_duty_flights: 50 },
+    Rules { ..one_duty, max_connection: 10, max_duty_flying: 250 },
+    Rules { ..short_rests, max_trip: 1019 },
+    Rules { ..short_rests, min_connection: 10, max_duties: 20 },
+  )
+  expect Walk.first(Tree(Network(maze(), too_strict))) is none
 }
