@@ -4,8 +4,10 @@
 // Each figure is the best of any way home, and different ways may give the different figures. So a
 // prospect can be too hopeful, which only wastes time, but it's never too gloomy, which would lose
 // trips.
+import parallel
 import ./allowance { Allowance }
-import ./network { Airport, Leg, Network }
+import ./network { Airport, Flights, Leg, Network }
+import ./rules { Rules }
 
 // What it takes to fly one flight and then get home, with no rest or with at least one.
 pub data Prospect { this_duty: ThisDuty, later: Later }
@@ -32,25 +34,58 @@ inline fn Later.is_within(self, left: Allowance) -> Bool {
   (@lands <= left.trip_deadline) & (@rests <= left.rests)
 }
 
-// Returns a list for each base, which has a prospect for each flight.
-pub fn prospects(network: Network) -> List<List<Prospect>> {
+// The ways home to one base. Each list has an item for each flight.
+pub data WaysHome {
+  by_flight: List<Prospect>,
+  // The best prospects among the flight's connections. A hub can offer hundreds of those, and this
+  // rules them all out with one test for a crew whose duty is nearly over.
+  by_connection: List<Prospect>,
+}
+
+// Returns an item for each base.
+pub fn ways_home(network: Network) -> List<WaysHome> {
   // A flight's prospect comes from those of the flights that can follow it, which all leave later.
   latest_first = List
     .filled_by(network.legs.size, flight => flight)
     .sorted_by(flight => -network.legs[flight].departs)
-  List.filled_by(network.rules.bases.size, base => {
-    var known = List.filled(network.legs.size, hopeless)
+  parallel.filled_by(network.rules.bases.size, base => {
+    unknown = List.filled(network.legs.size, hopeless)
+    var ways = WaysHome { by_flight: unknown, by_connection: unknown }
     for flight in latest_first {
-      known[flight] = prospect(network, u32(base), network.legs[flight], known)
+      leg = network.legs[flight]
+      connecting = best_of(ways.by_flight, leg.connections_for(u32(base), network.rules))
+      resting = best_of(ways.by_flight, leg.after_rest_for(u32(base), network.rules))
+      ways.by_connection[flight] = connecting
+      ways.by_flight[flight] = prospect(network.rules, u32(base), leg, connecting, resting)
     }
 
-    known
+    ways
   })
 }
 
-fn prospect(network: Network, base: Airport, leg: Leg, known: [Prospect]) -> Prospect {
+fn best_of(known: [Prospect], flights: Flights) -> Prospect {
+  var best = hopeless
+  for each in known[flights.start..flights.end] {
+    best.this_duty.lands = min(best.this_duty.lands, each.this_duty.lands)
+    best.this_duty.flying = min(best.this_duty.flying, each.this_duty.flying)
+    best.this_duty.flights = min(best.this_duty.flights, each.this_duty.flights)
+    best.later.lands = min(best.later.lands, each.later.lands)
+    best.later.rests = min(best.later.rests, each.later.rests)
+  }
+
+  best
+}
+
+// `connecting` and `resting` are the best prospects of the flights that can follow the leg.
+fn prospect(
+  rules: Rules,
+  base: Airport,
+  leg: Leg,
+  connecting: Prospect,
+  resting: Prospect,
+) -> Prospect {
   // No crew has more left for this flight than one that starts its trip with it.
-  fresh = Allowance.for_trip(network.rules, leg.departs)
+  fresh = Allowance.for_trip(rules, leg.departs)
   if not fresh.covers(leg.departs, leg.arrives) { return hopeless }
 
   flying = leg.arrives - leg.departs
@@ -58,19 +93,16 @@ fn prospect(network: Network, base: Airport, leg: Leg, known: [Prospect]) -> Pro
     return Prospect { ..hopeless, this_duty: ThisDuty { lands: leg.arrives, flying, flights: 1 } }
   }
 
-  var this_duty = not_this_duty, later = not_later
-  for next in known[leg.connections.start..leg.connections.end] {
-    this_duty.lands = min(this_duty.lands, next.this_duty.lands)
-    this_duty.flying = min(this_duty.flying, next.this_duty.flying + flying)
-    this_duty.flights = min(this_duty.flights, next.this_duty.flights + 1)
-    later.lands = min(later.lands, next.later.lands)
-    later.rests = min(later.rests, next.later.rests)
+  this_duty = ThisDuty {
+    lands: connecting.this_duty.lands,
+    flying: connecting.this_duty.flying + flying,
+    flights: connecting.this_duty.flights + 1,
   }
 
-  for next in known[leg.after_rest.start..leg.after_rest.end] {
-    later.lands = min(later.lands, min(next.this_duty.lands, next.later.lands))
-    later.rests =
-      min(later.rests, if next.this_duty == not_this_duty { next.later.rests + 1 } else { 1 })
+  rests_if_resting = if resting.this_duty == not_this_duty { resting.later.rests + 1 } else { 1 }
+  later = Later {
+    lands: min(connecting.later.lands, min(resting.this_duty.lands, resting.later.lands)),
+    rests: min(connecting.later.rests, rests_if_resting),
   }
 
   Prospect {

@@ -5,21 +5,21 @@
 // back at its base is a trip. A Walk visits a node before its children, and takes those in the
 // order of their ids.
 import ./allowance { Allowance }
-import ./homeward { Prospect }
+import ./homeward { WaysHome }
 import ./network { Airport, FlightId, Network }
 
 // All that a search reads. Threads share one, and each has its own Walk.
-pub type Tree { pub readonly network: Network, prospects: List<List<Prospect>> }
+pub type Tree { pub readonly network: Network, ways_home: List<WaysHome> }
 
 pub fn Tree.new(take network: Network) -> Tree {
-  prospects = homeward.prospects(network)
-  Tree { network, prospects }
+  ways_home = homeward.ways_home(network)
+  Tree { network, ways_home }
 }
 
 // Tests whether a crew from `base` that has this much left should try the flight.
 inline fn Tree.is_open(self, base: Airport, flight: FlightId, left: Allowance) -> Bool {
   leg = @network.legs[flight]
-  left.covers(leg.departs, leg.arrives) & @prospects[base][flight].is_within(left)
+  left.covers(leg.departs, leg.arrives) & @ways_home[base].by_flight[flight].is_within(left)
 }
 
 // One flight of the sequence, and what the crew has left after it.
@@ -79,18 +79,22 @@ inline fn Walk.add_children(edit self, tree: Tree) {
   Step { flight: parent, left, .. } = @last_step()
   depth = u32(@steps.size)
 
-  after_rest = tree.network.legs[parent].after_rest_for(@base, tree.network.rules)
-  for flight in reverse after_rest.start..after_rest.end {
-    rested = left.after_rest(tree.network.rules, tree.network.legs[flight].departs)
-    if tree.is_open(@base, flight, rested) {
-      @pending.push(Branch { flight, follows_rest: true, depth })
+  if left.rests > 0 {
+    after_rest = tree.network.legs[parent].after_rest_for(@base, tree.network.rules)
+    for flight in reverse after_rest.start..after_rest.end {
+      rested = left.after_rest(tree.network.rules, tree.network.legs[flight].departs)
+      if tree.is_open(@base, flight, rested) {
+        @pending.push(Branch { flight, follows_rest: true, depth })
+      }
     }
   }
 
-  connections = tree.network.legs[parent].connections_for(@base, tree.network.rules)
-  for flight in reverse connections.start..connections.end {
-    if tree.is_open(@base, flight, left) {
-      @pending.push(Branch { flight, follows_rest: false, depth })
+  if tree.ways_home[@base].by_connection[parent].is_within(left) {
+    connections = tree.network.legs[parent].connections_for(@base, tree.network.rules)
+    for flight in reverse connections.start..connections.end {
+      if tree.is_open(@base, flight, left) {
+        @pending.push(Branch { flight, follows_rest: false, depth })
+      }
     }
   }
 }
