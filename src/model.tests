@@ -43,6 +43,18 @@ pub fn random_airline(seed: u64) -> Airline {
   Airline { flights, rules }
 }
 
+// Flies from A to B and back again, `count` times. With no limits, the number of trips from A is
+// one less than the Fibonacci number 2 * count + 1.
+pub fn shuttle(count: Int) -> List<Flight> {
+  List.filled_by(2 * count, n => Flight {
+    name: "S{n}",
+    from: if n % 2 == 0 { "A" } else { "B" },
+    to: if n % 2 == 0 { "B" } else { "A" },
+    departs: n,
+    arrives: n + 1,
+  })
+}
+
 // Runs a check on many airlines, since a good part of them have few trips or none.
 pub fn each_airline(seed: u64, check: fn(Airline)) {
   var rng = random.new(seed)

@@ -22,6 +22,35 @@ inline fn Tree.is_open(self, base: Airport, flight: FlightId, left: Allowance) -
   left.covers(leg.departs, leg.arrives) & @ways_home[base].by_flight[flight].is_within(left)
 }
 
+// Calls visit with each flight that can follow the step, and whether a rest comes first. It goes
+// from the last to the first, which suits a stack.
+pub inline fn Tree.each_child(self, base: Airport, step: Step, visit: fn(FlightId, Bool)) {
+  Step { flight: parent, left, .. } = step
+  if left.rests > 0 {
+    after_rest = @network.legs[parent].after_rest_for(base, @network.rules)
+    for flight in reverse after_rest.start..after_rest.end {
+      rested = left.after_rest(@network.rules, @network.legs[flight].departs)
+      if @is_open(base, flight, rested) { visit(flight, true) }
+    }
+  }
+
+  if @ways_home[base].by_connection[parent].is_within(left) {
+    connections = @network.legs[parent].connections_for(base, @network.rules)
+    for flight in reverse connections.start..connections.end {
+      if @is_open(base, flight, left) { visit(flight, false) }
+    }
+  }
+}
+
+pub inline fn Tree.step_after(self, step: Step, flight: FlightId, follows_rest: Bool) -> Step {
+  leg = @network.legs[flight]
+  before = if follows_rest { step.left.after_rest(@network.rules, leg.departs) } else { step.left }
+  Step { flight, follows_rest, left: before.after_flight(leg.departs, leg.arrives) }
+}
+
+// A node's flights, which are enough to find it again.
+pub type Node = List<FlightId>
+
 // One flight of the sequence, and what the crew has left after it.
 pub data Step { flight: FlightId, follows_rest: Bool, left: Allowance }
 
@@ -30,7 +59,7 @@ data Branch { flight: FlightId, follows_rest: Bool, depth: u32 }
 
 pub type Walk {
   pub readonly steps: List<Step> = [],
-  base: Airport = 0,
+  pub readonly base: Airport = 0,
   pending: List<Branch> = [],  // The last of these is the next to be visited.
 }
 
@@ -38,6 +67,40 @@ pub type Walk {
 pub fn Walk.first(tree: Tree) -> Walk? {
   var walk = Walk {}
   if walk.start_from(tree, 0) { walk } else { none }
+}
+
+// Returns a walk that's at the node, just as if it had come from the first.
+pub fn Walk.at(tree: Tree, node: Node) -> Walk {
+  var walk = Walk {}
+  if not walk.start_from(tree, node[0]) { panic("a Node comes from a walk of the same tree") }
+  for flight in node[1..] {
+    walk.add_children(tree)
+    loop {
+      branch = walk.pending.pop() else panic("a Node comes from a walk of the same tree")
+      if branch.flight == flight {
+        walk.enter(tree, branch)
+        break
+      }
+    }
+  }
+
+  walk
+}
+
+pub fn Walk.node(self) -> Node { @steps.map(step => step.flight) }
+
+pub inline fn Walk.is_at(self, node: Node) -> Bool {
+  @last_step().flight == node[node.size - 1] and @steps.size == node.size and @leads_to(node)
+}
+
+// Tests whether the node is this one or is somewhere below it.
+pub fn Walk.leads_to(self, node: Node) -> Bool {
+  if node.size < @steps.size { return false }
+  for i, step in @steps {
+    if step.flight != node[i] { return false }
+  }
+
+  true
 }
 
 pub inline fn Walk.last_step(self) -> Step { @steps[@steps.size - 1] }
@@ -49,6 +112,11 @@ pub inline fn Walk.is_trip(self, tree: Tree) -> Bool {
 // Moves to the next node, and returns false if there's none.
 pub inline fn Walk.advance(edit self, tree: Tree) -> Bool {
   @add_children(tree)
+  @skip(tree)
+}
+
+// Moves to the next node that isn't below this one, and returns false if there's none.
+pub inline fn Walk.skip(edit self, tree: Tree) -> Bool {
   branch = @pending.pop() else return @start_from(tree, @steps[0].flight + 1)
   @enter(tree, branch)
   true
@@ -74,36 +142,14 @@ fn Walk.start_from(edit self, tree: Tree, first: FlightId) -> Bool {
   false
 }
 
-// Adds the children in reverse, so that the first is on top.
 inline fn Walk.add_children(edit self, tree: Tree) {
-  Step { flight: parent, left, .. } = @last_step()
   depth = u32(@steps.size)
-
-  if left.rests > 0 {
-    after_rest = tree.network.legs[parent].after_rest_for(@base, tree.network.rules)
-    for flight in reverse after_rest.start..after_rest.end {
-      rested = left.after_rest(tree.network.rules, tree.network.legs[flight].departs)
-      if tree.is_open(@base, flight, rested) {
-        @pending.push(Branch { flight, follows_rest: true, depth })
-      }
-    }
-  }
-
-  if tree.ways_home[@base].by_connection[parent].is_within(left) {
-    connections = tree.network.legs[parent].connections_for(@base, tree.network.rules)
-    for flight in reverse connections.start..connections.end {
-      if tree.is_open(@base, flight, left) {
-        @pending.push(Branch { flight, follows_rest: false, depth })
-      }
-    }
-  }
+  tree.each_child(@base, @last_step(), (flight, follows_rest) => {
+    @pending.push(Branch { flight, follows_rest, depth })
+  })
 }
 
 inline fn Walk.enter(edit self, tree: Tree, branch: Branch) {
-  Branch { flight, follows_rest, depth } = branch
-  @steps.truncate(depth)
-  leg = tree.network.legs[flight]
-  left = @last_step().left
-  before = if follows_rest { left.after_rest(tree.network.rules, leg.departs) } else { left }
-  @steps.push(Step { flight, follows_rest, left: before.after_flight(leg.departs, leg.arrives) })
+  @steps.truncate(branch.depth)
+  @steps.push(tree.step_after(@last_step(), branch.flight, branch.follows_rest))
 }

@@ -32,6 +32,16 @@ test "the order of the timetable's rows doesn't matter" (seed: u64) {
   })
 }
 
+test "a walk can be taken up at any node" (seed: u64) {
+  airline = model.random_airline(seed)
+  tree = Tree(Network(airline.flights, airline.rules))
+  var walk = Walk.first(tree) else return
+  loop {
+    expect Walk.at(tree, walk.node()) == walk
+    if not walk.advance(tree) { break }
+  }
+}
+
 // A crew can leave A at 0, shuttle between B and C in some 2^50 ways, and fly home from B at 1010.
 fn maze() -> List<Flight> {
   var flights: List<Flight> = [

@@ -1,0 +1,42 @@
+import ./model
+import ./network { Network }
+import ./rules { Rules }
+
+fn Stretch.nodes(self, tree: Tree) -> List<Node> {
+  var walk = Walk.at(tree, @start), nodes: List<Node> = [walk.node()]
+  while walk.advance(tree) and not @stops_at(walk) { nodes.push(walk.node()) }
+  nodes
+}
+
+fn Stretch.pieces(self, tree: Tree, nodes: Int) -> List<Stretch> {
+  var pieces = List<Stretch>(), rest: Stretch? = self
+  while rest is some(uncut) {
+    (piece, after) = uncut.cut(tree, nodes)
+    pieces.push(piece)
+    rest = after
+  }
+
+  pieces
+}
+
+test "pieces, and pieces of those, hold each node once and in order" (seed: u64) {
+  model.each_airline(seed, airline => {
+    tree = Tree(Network(airline.flights, airline.rules))
+    whole = whole_tree(tree) else return
+    for (large, small) in [(1, 1), (5, 2), (30, 4), (3, 50)] {
+      pieces = whole.pieces(tree, large).flat_map(piece => piece.pieces(tree, small))
+      expect pieces.flat_map(piece => piece.nodes(tree)) == whole.nodes(tree)
+    }
+  })
+}
+
+// The first flight out has over half of the tree below it, and the last has one node.
+test "a lopsided tree is cut into even pieces" {
+  rules = Rules { bases: Set.of(["A"]), min_rest: 1000 }
+  tree = Tree(Network(model.shuttle(11), rules))
+  whole = try whole_tree(tree)
+  expect whole.nodes(tree).size > 10_000
+
+  sizes = whole.pieces(tree, 500).map(piece => piece.nodes(tree).size)
+  expect sizes.size >= 20 and sizes.all(size => size < 5 * 500)
+}
