@@ -1,17 +1,29 @@
 // The command line, the files that it names, and the exit codes.
 import cli
+import cores
 import io
 import system
+import ./census { Sizes }
+import ./commands { OutputLost }
 import ./input { Mistake }
 import ./network { Network }
 import ./rules
 import ./timetable
-import ./walk { Tree, Walk }
+import ./walk { Tree }
+
+// Enough that a thread seldom waits long for the others at the end of a round.
+const pieces_per_thread = 32
 
 // Counts and lists every crew trip that a timetable and a set of rules allow.
-data Options { timetable: cli.File, rules: cli.File }
+data Options {
+  threads: rules.Count?,  // use at most N threads, and not one for each core
+  command: Command,
+}
 
-Options is cli.Cli { timetable as "TIMETABLE", rules as "RULES" }
+type Command =
+  | count(timetable: cli.File, rules: cli.File)  // count the trips, and list the uncovered flights
+
+Options is cli.Cli { threads as "-j --threads N", command as "COMMAND" }
 
 // Reads a file, and adds its name to any mistake that's found in it.
 fn read_input<T: Owned>(file: cli.File, parse: fn(Str) -> T fails Mistake) -> T {
@@ -19,17 +31,17 @@ fn read_input<T: Owned>(file: cli.File, parse: fn(Str) -> T fails Mistake) -> T 
   parse(text) catch mistake { fail Mistake { message: "{file.text()}: {mistake.message}" } }
 }
 
-fn count_trips(tree: Tree) -> Int {
-  var walk = Walk.first(tree) else return 0
-  var trips = Int(walk.is_trip(tree))
-  while walk.advance(tree) { trips += Int(walk.is_trip(tree)) }
-  trips
+fn load(timetable_file: cli.File, rules_file: cli.File) -> Tree {
+  flights = read_input(timetable_file, timetable.parse)
+  Tree(Network(flights, read_input(rules_file, rules.parse)))
 }
 
 fn run(options: Options) {
-  flights = read_input(options.timetable, timetable.parse)
-  network = Network(flights, read_input(options.rules, rules.parse))
-  Console.print("trips {count_trips(Tree(network))}")
+  if options.threads is some(threads) { cores.at_most(threads) }
+  sizes = Sizes { round_pieces: pieces_per_thread * cores.count() }
+  match options.command {
+    :count(timetable_file, rules_file) => commands.count(load(timetable_file, rules_file), sizes)
+  }
 }
 
 // Prints the message on standard error, with any control characters escaped, and returns the code.
@@ -43,6 +55,9 @@ fn main() -> u8 {
     return match e {
       Mistake(mistake) => report(2, mistake.message)
       io.Error(problem) => report(2, problem.unquoted())
+      // A reader that has seen enough, such as head, ends the program as SIGPIPE would.
+      OutputLost(:closed) => 141
+      OutputLost(:failed(message)) => report(3, "the output is incomplete: {message}")
     }
   }
 

@@ -19,15 +19,16 @@ fn refusal(message: Str) -> CommandResult {
 
 test "it counts the example's trips" with scenarios {
   with_example(() => {
-    expect run_command("timetable rules") == CommandResult { stdout: "trips 5\n" }
+    expect run_command("count timetable rules")
+      == CommandResult { stdout: "trips 5\nuncovered 900/Tue\n" }
   })
 }
 
 test "a bad input is named" with scenarios {
   with_example(() => {
-    expect run_command("missing rules") == refusal("missing: no such file or folder")
-    expect run_command("junk rules") == refusal("junk: there's no column named flight")
-    expect run_command("timetable junk")
+    expect run_command("count missing rules") == refusal("missing: no such file or folder")
+    expect run_command("count junk rules") == refusal("junk: there's no column named flight")
+    expect run_command("count timetable junk")
       == refusal("junk: line 1: expected a rule such as min_rest = 10h")
   })
 }

@@ -135,6 +135,14 @@ pub fn Airline.trip_texts(self) -> List<Text> {
   })
 }
 
+pub fn Airline.uncovered_names(self) -> List<Text> {
+  flown = @trips().flatten()
+  @flights
+    .filter(flight => not flown.has(flight))
+    .sorted_by(flight => (flight.departs, flight.name))
+    .map(flight => flight.name)
+}
+
 test "the random airlines are a mix of sparse and busy ones" {
   counts = List.filled_by(200, seed => random_airline(u64(seed)).trips().size)
   expect counts.count(n => n == 0) >= 5

@@ -3,4 +3,5 @@
 set -e
 
 example=$(dirname "$0")/../example
-test "$("$PROGRAM" "$example/timetable.csv" "$example/rules.txt")" = "trips 5"
+"$PROGRAM" count "$example/timetable.csv" "$example/rules.txt" > out
+printf 'trips 5\nuncovered 900/Tue\n' | diff - out

@@ -1,0 +1,66 @@
+import ./model
+import ./network { Network }
+import ./rules { Rules }
+
+type Few = Int where 1 <= it <= 6
+
+test "the count and the uncovered flights are the model's, however the work is divided" (
+  seed: u64,
+  round_pieces: Few,
+  piece_nodes: Few,
+  page_trips: Few,
+) {
+  model.each_airline(seed, airline => {
+    tree = Tree(Network(airline.flights, airline.rules))
+    var census = Census(tree, Sizes { round_pieces, piece_nodes, page_trips })
+    while not census.is_complete() { _ = census.next_pages(tree) }
+    expect census.trips == airline.trips().size
+    expect census.uncovered(tree).map(flight => tree.network.flights[flight].name)
+      == airline.uncovered_names()
+  })
+}
+
+fn shuttle_tree(count: Int) -> Tree {
+  Tree(Network(model.shuttle(count), Rules { bases: Set.of(["A"]), min_rest: 1000 }))
+}
+
+fn trips_in(tree: Tree) -> List<Node> {
+  var trips = List<Node>()
+  var walk = Walk.first(tree) else return trips
+  loop {
+    if walk.is_trip(tree) { trips.push(walk.node()) }
+    if not walk.advance(tree) { return trips }
+  }
+}
+
+// This stands in for the worst estimates, by making a piece of all that's below each first flight.
+test "pieces that overrun are cut again, and later ones wait for their numbers" {
+  tree = shuttle_tree(7)
+  var census = Census(tree, Sizes { round_pieces: each(1, 3), piece_nodes: 4, page_trips: 3 })
+  census.jobs = List.filled_by(7, n => {
+    :piece(Stretch { start: [u32(n)], stop: if n < 6 { [u32(n + 1)] } else { none } })
+  })
+
+  var pages = census.next_pages(tree)
+  expect census.jobs[0] is :uncut(_) and census.jobs[1] is :counted(_)
+  while not census.is_complete() { pages.append(census.next_pages(tree)) }
+
+  trips = trips_in(tree)
+  expect trips.size == 609 and census.trips == 609
+  var number = 1
+  for page in pages {
+    expect page.first_number == number and page.start == trips[number - 1]
+    number += page.trips
+  }
+
+  expect number == 610
+}
+
+test "a tree that's too large ever to finish is numbered in little space" {
+  tree = shuttle_tree(60)
+  var census = Census(tree, Sizes { round_pieces: 4, piece_nodes: 50, page_trips: 10 })
+  for _ in 0..30 {
+    expect not census.next_pages(tree).is_empty()
+    expect census.jobs.size < 40
+  }
+}

@@ -1,0 +1,27 @@
+// What each command prints.
+import io
+import ./census { Census, Sizes }
+import ./walk { Tree }
+
+pub type OutputLost = closed | failed(Text)
+
+pub fn count(tree: Tree, sizes: Sizes) {
+  var census = Census(tree, sizes)
+  while not census.is_complete() { _ = census.next_pages(tree) }
+  write_summary(tree, census)
+}
+
+fn write_summary(tree: Tree, census: Census) {
+  var summary = "trips {census.trips}\n"
+  for flight in census.uncovered(tree) {
+    summary.add("uncovered {tree.network.flights[flight].name}\n")
+  }
+
+  write(summary)
+}
+
+fn write(bytes: [u8]) {
+  io.write_stdout(bytes) catch e {
+    fail if e.reason is :closed { OutputLost.closed } else { OutputLost.failed(e.unquoted()) }
+  }
+}
