@@ -22,6 +22,7 @@ data Options {
 
 type Command =
   | count(timetable: cli.File, rules: cli.File)  // count the trips, and list the uncovered flights
+  | list(timetable: cli.File, rules: cli.File)   // list the trips, and then do as count does
 
 Options is cli.Cli { threads as "-j --threads N", command as "COMMAND" }
 
@@ -41,6 +42,7 @@ fn run(options: Options) {
   sizes = Sizes { round_pieces: pieces_per_thread * cores.count() }
   match options.command {
     :count(timetable_file, rules_file) => commands.count(load(timetable_file, rules_file), sizes)
+    :list(timetable_file, rules_file) => commands.list(load(timetable_file, rules_file), sizes)
   }
 }
 

@@ -1,5 +1,5 @@
 // These tests run the real main on a simulated machine.
-import server/scenarios { CommandResult, run_command }
+import server/scenarios { CommandResult, run_command, start_command }
 
 const example_timetable: [u8] = embed "../example/timetable.csv"
 const example_rules: [u8] = embed "../example/rules.txt"
@@ -21,6 +21,31 @@ test "it counts the example's trips" with scenarios {
   with_example(() => {
     expect run_command("count timetable rules")
       == CommandResult { stdout: "trips 5\nuncovered 900/Tue\n" }
+  })
+}
+
+test "it lists the example's trips" with scenarios {
+  listing = """
+    1 IND 412/Mon 311/Tue 520/Tue
+    2 MEM 101/Mon 205/Mon | 412/Mon 311/Tue
+    3 MEM 101/Mon 102/Mon
+    4 MEM 101/Mon 102/Mon 310/Mon | 311/Tue
+    5 MEM 310/Mon | 311/Tue
+    trips 5
+    uncovered 900/Tue
+
+    """
+  with_example(() => {
+    expect run_command("list timetable rules " + each("", "-j 1", "--threads 3"))
+      == CommandResult { stdout: listing }
+  })
+}
+
+test "a reader that goes away ends the program with 141" with scenarios {
+  with_example(() => {
+    process = start_command("list timetable rules")
+    process.close_output()
+    expect process.wait_for_exit(1m) == 141
   })
 }
 

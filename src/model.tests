@@ -135,6 +135,12 @@ pub fn Airline.trip_texts(self) -> List<Text> {
   })
 }
 
+pub fn Airline.numbered_lines(self) -> List<Text> {
+  trips = @trips()
+  texts = @trip_texts()
+  List.filled_by(trips.size, i => "{i + 1} {trips[i][0].from} {texts[i]}\n")
+}
+
 pub fn Airline.uncovered_names(self) -> List<Text> {
   flown = @trips().flatten()
   @flights
