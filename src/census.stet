@@ -22,6 +22,8 @@ const backlog_rounds = 4
 // Consecutive trips that one thread can write. They're found again by walking on from `start`.
 pub data Page { first_number: Int, trips: Int, start: Node }
 
+pub inline fn Page.has(self, number: Int) -> Bool { 0 <= number - @first_number < @trips }
+
 // A page whose place in the numbering isn't known yet.
 data LoosePage { trips: Int, start: Node }
 

@@ -30,6 +30,10 @@ pub fn list(tree: Tree, sizes: Sizes) {
   write_summary(tree, census)
 }
 
+pub fn get(tree: Tree, sizes: Sizes, numbers: [listing.TripNumber]) {
+  write(listing.fetch(tree, sizes, numbers))
+}
+
 fn write_summary(tree: Tree, census: Census) {
   var summary = "trips {census.trips}\n"
   for flight in census.uncovered(tree) {

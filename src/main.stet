@@ -6,6 +6,7 @@ import system
 import ./census { Sizes }
 import ./commands { OutputLost }
 import ./input { Mistake }
+import ./listing { NoSuchTrip, TripNumber }
 import ./network { Network }
 import ./rules
 import ./timetable
@@ -23,6 +24,10 @@ data Options {
 type Command =
   | count(timetable: cli.File, rules: cli.File)  // count the trips, and list the uncovered flights
   | list(timetable: cli.File, rules: cli.File)   // list the trips, and then do as count does
+  // print the trips with these numbers
+  | get(timetable: cli.File, rules: cli.File, number: Numbers)
+
+type Numbers = List<TripNumber> where it.size > 0
 
 Options is cli.Cli { threads as "-j --threads N", command as "COMMAND" }
 
@@ -43,6 +48,8 @@ fn run(options: Options) {
   match options.command {
     :count(timetable_file, rules_file) => commands.count(load(timetable_file, rules_file), sizes)
     :list(timetable_file, rules_file) => commands.list(load(timetable_file, rules_file), sizes)
+    :get(timetable_file, rules_file, numbers) =>
+      commands.get(load(timetable_file, rules_file), sizes, numbers)
   }
 }
 
@@ -55,6 +62,8 @@ fn main() -> u8 {
   options = cli.read<Options>("trips") catch e { return cli.report(e) }
   run(options) catch e {
     return match e {
+      NoSuchTrip(asked) =>
+        report(1, "there's no trip {asked.number}, as the count is {asked.trips}")
       Mistake(mistake) => report(2, mistake.message)
       io.Error(problem) => report(2, problem.unquoted())
       // A reader that has seen enough, such as head, ends the program as SIGPIPE would.

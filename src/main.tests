@@ -41,6 +41,30 @@ test "it lists the example's trips" with scenarios {
   })
 }
 
+test "it fetches trips in the order that they're asked for, or none of them" with scenarios {
+  with_example(() => {
+    expect run_command("get timetable rules 5 3")
+      == CommandResult { stdout: "5 MEM 310/Mon | 311/Tue\n3 MEM 101/Mon 102/Mon\n" }
+    expect run_command("get timetable rules 1 6")
+      == CommandResult { exit_code: 1, stderr: "trips: there's no trip 6, as the count is 5\n" }
+  })
+}
+
+test "a wrong command line is refused" with scenarios {
+  arguments = each(
+    "",
+    "count timetable",
+    "count timetable rules -j 0",
+    "get timetable rules",
+    "get timetable rules 0",
+    "get timetable rules 1 -1",
+  )
+  with_example(() => {
+    refused = run_command(arguments)
+    expect refused.exit_code == 2 and refused.stdout == ""
+  })
+}
+
 test "a reader that goes away ends the program with 141" with scenarios {
   with_example(() => {
     process = start_command("list timetable rules")
