@@ -39,7 +39,16 @@ fn read_input<T: Owned>(file: cli.File, parse: fn(Str) -> T fails Mistake) -> T 
 
 fn load(timetable_file: cli.File, rules_file: cli.File) -> Tree {
   flights = read_input(timetable_file, timetable.parse)
-  Tree(Network(flights, read_input(rules_file, rules.parse)))
+  supplied = read_input(rules_file, rules.parse)
+
+  // This may be a misspelling, but it may also be a base that's idle for the period.
+  for base in supplied.bases {
+    if not flights.any(flight => flight.from == base) {
+      Log.line("trips: warning: no flight leaves the base {base}")
+    }
+  }
+
+  Tree(Network(flights, supplied))
 }
 
 fn run(options: Options) {

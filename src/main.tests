@@ -1,5 +1,5 @@
 // These tests run the real main on a simulated machine.
-import server/scenarios { CommandResult, run_command, start_command }
+import server/scenarios { CommandResult, run_command, start_command, write_file }
 
 const example_timetable: [u8] = embed "../example/timetable.csv"
 const example_rules: [u8] = embed "../example/rules.txt"
@@ -47,6 +47,21 @@ test "it fetches trips in the order that they're asked for, or none of them" wit
       == CommandResult { stdout: "5 MEM 310/Mon | 311/Tue\n3 MEM 101/Mon 102/Mon\n" }
     expect run_command("get timetable rules 1 6")
       == CommandResult { exit_code: 1, stderr: "trips: there's no trip 6, as the count is 5\n" }
+  })
+}
+
+test "a base with no flights gets a warning, and the rest still count" with scenarios {
+  with_example(() => {
+    write_file("empty", "flight,from,to,departs,arrives\n")
+    write_file("misspelled", example_rules.replace("IND", "INE"))
+    warning = "trips: warning: no flight leaves the base"
+    expect run_command("count timetable misspelled") == CommandResult {
+      stdout: "trips 4\nuncovered 520/Tue\nuncovered 900/Tue\n",
+      stderr: "{warning} INE\n",
+    }
+
+    expect run_command("list empty rules")
+      == CommandResult { stdout: "trips 0\n", stderr: "{warning} MEM\n{warning} IND\n" }
   })
 }
 
