@@ -37,9 +37,9 @@ pub inline fn Allowance.after_flight(self, departs: Time, arrives: Time) -> Allo
   Allowance { ..self, flying: @flying - (arrives - departs), flights: @flights - 1 }
 }
 
-// Tests whether one more flight fits. It uses & because the search can't predict the answer.
+// Tests whether one more flight fits.
 pub inline fn Allowance.covers(self, departs: Time, arrives: Time) -> Bool {
-  (arrives <= @duty_deadline) & (arrives - departs <= @flying) & (@flights > 0) & (@rests >= 0)
+  arrives <= @duty_deadline and arrives - departs <= @flying and @flights > 0 and @rests >= 0
 }
 
 // The lengths that a gap between two flights may have, in minutes. It's empty if longest is less.

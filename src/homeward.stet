@@ -23,15 +23,22 @@ const hopeless = Prospect { this_duty: not_this_duty, later: not_later }
 
 // Tests whether a crew that has this much left before the flight might still get home.
 pub inline fn Prospect.is_within(self, left: Allowance) -> Bool {
-  @this_duty.is_within(left) | @later.is_within(left)
+  @this_duty.is_within(left) or @later.is_within(left)
+}
+
+// The same for a crew that has this much left before a rest, and then takes the flight. A flight's
+// prospect is already known to fit a fresh duty, so only the trip's limits are left to test.
+pub inline fn Prospect.is_within_after_rest(self, left: Allowance) -> Bool {
+  @this_duty.lands <= left.trip_deadline
+    or (@later.lands <= left.trip_deadline and @later.rests < left.rests)
 }
 
 inline fn ThisDuty.is_within(self, left: Allowance) -> Bool {
-  (@lands <= left.duty_deadline) & (@flying <= left.flying) & (@flights <= left.flights)
+  @lands <= left.duty_deadline and @flying <= left.flying and @flights <= left.flights
 }
 
 inline fn Later.is_within(self, left: Allowance) -> Bool {
-  (@lands <= left.trip_deadline) & (@rests <= left.rests)
+  @lands <= left.trip_deadline and @rests <= left.rests
 }
 
 // The ways home to one base. Each list has an item for each flight.

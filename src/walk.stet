@@ -19,7 +19,13 @@ pub fn Tree.new(take network: Network) -> Tree {
 // Tests whether a crew from `base` that has this much left should try the flight.
 inline fn Tree.is_open(self, base: Airport, flight: FlightId, left: Allowance) -> Bool {
   leg = @network.legs[flight]
-  left.covers(leg.departs, leg.arrives) & @ways_home[base].by_flight[flight].is_within(left)
+  @ways_home[base].by_flight[flight].is_within(left) and left.covers(leg.departs, leg.arrives)
+}
+
+inline fn Tree.is_open_after_rest(self, base: Airport, flight: FlightId, left: Allowance) -> Bool {
+  leg = @network.legs[flight]
+  @ways_home[base].by_flight[flight].is_within_after_rest(left)
+    and left.after_rest(@network.rules, leg.departs).covers(leg.departs, leg.arrives)
 }
 
 // Calls visit with each flight that can follow the step, and whether a rest comes first. It goes
@@ -29,8 +35,7 @@ pub inline fn Tree.each_child(self, base: Airport, step: Step, visit: fn(FlightI
   if left.rests > 0 {
     after_rest = @network.legs[parent].after_rest_for(base, @network.rules)
     for flight in reverse after_rest.start..after_rest.end {
-      rested = left.after_rest(@network.rules, @network.legs[flight].departs)
-      if @is_open(base, flight, rested) { visit(flight, true) }
+      if @is_open_after_rest(base, flight, left) { visit(flight, true) }
     }
   }
 
