@@ -34,6 +34,17 @@ pub type Network {
 }
 
 pub fn Network.new(take flights: List<Flight>, take rules: Rules) -> Network {
+  // No flight is lost, and each is followed by exactly those that leave where it lands, in time.
+  claim is_permutation(result.flights, old flights) and result.legs.size == result.flights.size
+  claim every i, landed in result.flights {
+    every j, next in result.flights {
+      result.legs[i].connections.has(j)
+          == can_follow(landed, next, allowance.connection_window(result.rules))
+        and result.legs[i].after_rest.has(j)
+          == can_follow(landed, next, allowance.rest_window(result.rules))
+    }
+  }
+
   airports = number_airports(flights, rules.bases)
   flights.sort_by(flight => (airports[flight.from], flight.departs, flight.name[..]))
   departures = flights.map(flight => (airports[flight.from], Int(flight.departs)))
@@ -55,7 +66,17 @@ pub fn Network.new(take flights: List<Flight>, take rules: Rules) -> Network {
   Network { rules, flights, legs, base_departures }
 }
 
+spec fn Flights.has(self, flight: Int) -> Bool { @start <= flight < @end }
+
+spec fn can_follow(landed: Flight, next: Flight, window: Window) -> Bool {
+  next.from == landed.to and window.has(next.departs - landed.arrives)
+}
+
 fn number_airports(flights: [Flight], bases: Set<Text>) -> Map<Text, Airport> {
+  claim every a, m in result {
+    every b, n in result { (m == n) == (a == b) }
+  }
+
   var names = Set.of(bases.keys().sorted())
   for flight in flights {
     names.add(flight.from)
@@ -63,7 +84,15 @@ fn number_airports(flights: [Flight], bases: Set<Text>) -> Map<Text, Airport> {
   }
 
   var numbers = Map<Text, Airport>()
-  for name in names { numbers[name] = u32(numbers.size) }
+  for name in names {
+    invariant every a, m in numbers { m < numbers.size and not _rest.has(a) }
+    invariant every a, m in numbers {
+      every b, n in numbers { (m == n) == (a == b) }
+    }
+
+    numbers[name] = u32(numbers.size)
+  }
+
   numbers
 }
 
@@ -74,8 +103,20 @@ fn leaving(
   arrives: Time,
   window: Window,
 ) -> Flights {
-  start = departures.partition_point(each => each < (airport, arrives + window.shortest))
-  end = departures.partition_point(each => each <= (airport, arrives + window.longest))
+  proved require every i in 0..departures.size {
+    every j in i..departures.size { departures[i] <= departures[j] }
+  }
+
+  claim every i in 0..departures.size {
+    result.has(i) == (departures[i].0 == airport and window.has(departures[i].1 - arrives))
+  }
+
+  opens = (airport, arrives + window.shortest)
+  closes = (airport, arrives + window.longest)
+  start = departures.partition_point(each => each < opens)
+  end = departures.partition_point(each => each <= closes)
+  prove every i in 0..departures.size { (i < start) == (departures[i] < opens) }
+  prove every i in 0..departures.size { (i < end) == (departures[i] <= closes) }
   Flights { start: u32(start), end: u32(max(start, end)) }
 }
 
