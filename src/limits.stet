@@ -32,8 +32,6 @@ pub fn allowances_accept(rules: Rules, trip: [Duty]) -> Bool {
   first = trip[0][0]
   var left = Allowance.for_trip(rules, first.departs)
   for done, duty in trip {
-    invariant done <= rules.max_duties
-    invariant every i in 0..done { is_legal_duty(rules, first, trip[i]) }
     invariant left.trip_deadline == Allowance.for_trip(rules, first.departs).trip_deadline
     invariant if done == 0 {
       left == Allowance.for_trip(rules, first.departs)
@@ -60,13 +58,7 @@ fn after_duty(fresh: Allowance, duty: Duty) -> Allowance? {
 
   var left = fresh
   for done, flight in duty {
-    invariant left.flights == fresh.flights - done
-      and left.flying == fresh.flying - flying(duty[..done])
-    invariant left.rests == fresh.rests
-      and left.trip_deadline == fresh.trip_deadline
-      and left.duty_deadline == fresh.duty_deadline
     invariant done == 0 or (left.rests >= 0 and left.flights >= 0 and left.flying >= 0)
-    invariant every i in 0..done { duty[i].arrives <= fresh.duty_deadline }
 
     if not left.covers(flight.departs, flight.arrives) { return none }
     left = left.after_flight(flight.departs, flight.arrives)

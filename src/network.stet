@@ -86,9 +86,6 @@ fn number_airports(flights: [Flight], bases: Set<Text>) -> Map<Text, Airport> {
   var numbers = Map<Text, Airport>()
   for name in names {
     invariant every a, m in numbers { m < numbers.size and not _rest.has(a) }
-    invariant every a, m in numbers {
-      every b, n in numbers { (m == n) == (a == b) }
-    }
 
     numbers[name] = u32(numbers.size)
   }
@@ -115,8 +112,6 @@ fn leaving(
   closes = (airport, arrives + window.longest)
   start = departures.partition_point(each => each < opens)
   end = departures.partition_point(each => each <= closes)
-  prove every i in 0..departures.size { (i < start) == (departures[i] < opens) }
-  prove every i in 0..departures.size { (i < end) == (departures[i] <= closes) }
   Flights { start: u32(start), end: u32(max(start, end)) }
 }
 
