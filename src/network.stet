@@ -115,6 +115,17 @@ fn leaving(
   Flights { start: u32(start), end: u32(max(start, end)) }
 }
 
+// Cuts off the flights from one airport that leave at the deadline or later. With no max_rest, the
+// flights after a rest run to the end of the timetable.
+pub inline fn Network.leaving_before(self, flights: Flights, deadline: Int) -> Flights {
+  legs = @legs[flights.start..flights.end]
+  if legs.is_empty() or legs[legs.size - 1].departs < deadline { return flights }
+  Flights {
+    ..flights,
+    end: flights.start + u32(legs.partition_point(leg => leg.departs < deadline)),
+  }
+}
+
 const no_flights = Flights { start: 0, end: 0 }
 
 // The flights that a crew from `base` can connect to after this one.

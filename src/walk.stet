@@ -33,7 +33,8 @@ inline fn Tree.is_open_after_rest(self, base: Airport, flight: FlightId, left: A
 pub inline fn Tree.each_child(self, base: Airport, step: Step, visit: fn(FlightId, Bool)) {
   Step { flight: parent, left, .. } = step
   if left.rests > 0 {
-    after_rest = @network.legs[parent].after_rest_for(base, @network.rules)
+    all_after_rest = @network.legs[parent].after_rest_for(base, @network.rules)
+    after_rest = @network.leaving_before(all_after_rest, left.trip_deadline)
     for flight in reverse after_rest.start..after_rest.end {
       if @is_open_after_rest(base, flight, left) { visit(flight, true) }
     }
