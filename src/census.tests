@@ -64,3 +64,15 @@ test "a tree that's too large ever to finish is numbered in little space" {
     expect census.jobs.size < 40
   }
 }
+
+test "while many pieces wait for an earlier one, only that one is worked on" {
+  tree = shuttle_tree(7)
+  var census = Census(tree, Sizes { round_pieces: 100, piece_nodes: 10_000 })
+  waiting = Job.counted(Tally { pages: [], covered: BitSet.new(), overrun: none })
+  census.jobs = [:uncut(Stretch { start: [0], stop: [1] })]
+  census.jobs.grow_by(400, waiting)
+  census.jobs.push(:uncut(Stretch { start: [1], stop: none }))
+
+  census.cut_pieces(tree)
+  expect census.jobs[0] is :piece(_) and census.jobs[401] is :uncut(_)
+}

@@ -1,5 +1,7 @@
 // These tests run the real main on a simulated machine.
+import time
 import server/scenarios { CommandResult, run_command, start_command, write_file }
+import ./model
 
 const example_timetable: [u8] = embed "../example/timetable.csv"
 const example_rules: [u8] = embed "../example/rules.txt"
@@ -38,6 +40,20 @@ test "it lists the example's trips" with scenarios {
   with_example(() => {
     expect run_command("list timetable rules " + each("", "-j 1", "--threads 3"))
       == CommandResult { stdout: listing }
+  })
+}
+
+test "pages come out in order, whichever thread finishes first" with scenarios {
+  stamp_of = List.filled_by(19, minute => time.format(Moment.from_seconds(60 * minute)))
+  rows = model.shuttle(9)
+    .map(f => "{f.name},{f.from},{f.to},{stamp_of[f.departs]},{stamp_of[f.arrives]}\n")
+  with_example(() => {
+    write_file("shuttle", "flight,from,to,departs,arrives\n" + rows.join(""))
+    write_file("loose", "bases = A\nmin_rest = 10h\n")
+    listing = simulate(only: [], () => run_command("list shuttle loose")).stdout
+    lines = listing.lines()
+    expect lines.size == 4181 and lines[4180] == "trips 4180"
+    for i, line in lines[..4180] { expect line.starts_with("{i + 1} A ") }
   })
 }
 
