@@ -36,6 +36,7 @@ pub type Network {
 pub fn Network.new(take flights: List<Flight>, take rules: Rules) -> Network {
   // No flight is lost, and each is followed by exactly those that leave where it lands, in time.
   claim is_permutation(result.flights, old flights) and result.legs.size == result.flights.size
+  claim identical(result.rules, old rules)
   claim every i, landed in result.flights {
     every j, next in result.flights {
       result.legs[i].connections.has(j)
