@@ -15,3 +15,13 @@
 4. A trip's number gives the same flights at any thread count, whether it's listed or fetched.
 5. A flight is reported as uncovered exactly when no allowable trip has it.
 6. Memory doesn't grow with the number of trips.
+
+## Other rules
+- The timetable doesn't repeat, so a trip has to begin and end within its dates.
+- A flight may land where it took off. From a base, that's a trip of one flight.
+- Names are compared exactly, so `mem` isn't `MEM`.
+- A base that no flight leaves gets a warning on standard error, and the run goes on.
+- A rule that's unknown, given twice, or has its minimum above its maximum is refused.
+- Uncovered flights are listed by departure time and then name, and don't change the exit code.
+- `get` prints nothing unless every number that it's given exists.
+- `--threads` can lower the number of threads, but can't raise it above the number of cores.
