@@ -1,16 +1,58 @@
-// Works out, before the search, the least that it takes to get home from each flight. The search
+// Works out, before the search, the least that it takes to get home after each flight. The search
 // drops a sequence whose crew has less than that left.
 //
-// Each figure is the best of any way home, and different ways may give the different figures. So a
-// prospect can be too hopeful, which only wastes time, but it's never too gloomy, which would lose
+// Each figure is the best of any way home, and different ways may give the different figures. So
+// they can be too hopeful, which only wastes time, but they're never too gloomy, which would lose
 // trips.
 import parallel
 import ./allowance { Allowance }
 import ./network { Airport, Flights, Leg, Network }
 import ./rules { Rules }
 
+// What it takes to get home once a flight has landed. Minutes count from that landing.
+pub type Outlook {
+  // A crew can connect, and get home in the same duty,
+  duty_minutes: Need = no_way,
+  duty_flying: Need = no_way,
+  duty_flights: Need = no_way,
+  // or connect, and get home in a later duty,
+  later_minutes: Need = no_way,
+  later_rests: Need = no_way,
+  // or rest where it is.
+  resting_minutes: Need = no_way,
+  resting_rests: Need = no_way,
+}
+
+// Tests whether a crew that lands with this much left might get home if it connects.
+pub inline fn Outlook.allows_connection(self, arrives: Int, left: Allowance) -> Bool {
+  (is_met(@duty_minutes, left.duty_deadline - arrives)
+      and @duty_flying <= left.flying
+      and @duty_flights <= left.flights)
+    or (is_met(@later_minutes, left.trip_deadline - arrives) and @later_rests <= left.rests)
+}
+
+pub inline fn Outlook.allows_rest(self, arrives: Int, left: Allowance) -> Bool {
+  is_met(@resting_minutes, left.trip_deadline - arrives) and @resting_rests <= left.rests
+}
+
+// A number of minutes, flights or rests that a crew needs at least. It's narrow because there's an
+// outlook for each flight and base. A larger need is understated, which is only too hopeful.
+type Need = u16
+
+const no_way: Need = 0xffff
+
+inline fn need_of(amount: Int) -> Need {
+  if amount >= out_of_reach { no_way } else { u16(min(amount, no_way - 1)) }
+}
+
+inline fn amount_of(need: Need) -> Int {
+  if need == no_way { out_of_reach } else { need }
+}
+
+inline fn is_met(need: Need, left: Int) -> Bool { need != no_way and need <= left }
+
 // What it takes to fly one flight and then get home, with no rest or with at least one.
-pub data Prospect { this_duty: ThisDuty, later: Later }
+data Prospect { this_duty: ThisDuty, later: Later }
 
 data ThisDuty { lands: Int, flying: Int, flights: Int }
 data Later { lands: Int, rests: Int }
@@ -21,76 +63,106 @@ const not_this_duty = ThisDuty { lands: out_of_reach, flying: out_of_reach, flig
 const not_later = Later { lands: out_of_reach, rests: out_of_reach }
 const hopeless = Prospect { this_duty: not_this_duty, later: not_later }
 
-// Tests whether a crew that has this much left before the flight might still get home.
-pub inline fn Prospect.is_within(self, left: Allowance) -> Bool {
-  @this_duty.is_within(left) or @later.is_within(left)
+inline fn best(a: Prospect, b: Prospect) -> Prospect {
+  Prospect {
+    this_duty: ThisDuty {
+      lands: min(a.this_duty.lands, b.this_duty.lands),
+      flying: min(a.this_duty.flying, b.this_duty.flying),
+      flights: min(a.this_duty.flights, b.this_duty.flights),
+    },
+    later: Later {
+      lands: min(a.later.lands, b.later.lands),
+      rests: min(a.later.rests, b.later.rests),
+    },
+  }
 }
 
-// The same for a crew that has this much left before a rest, and then takes the flight. A flight's
-// prospect is already known to fit a fresh duty, so only the trip's limits are left to test.
-pub inline fn Prospect.is_within_after_rest(self, left: Allowance) -> Bool {
-  @this_duty.lands <= left.trip_deadline
-    or (@later.lands <= left.trip_deadline and @later.rests < left.rests)
+// Returns a list for each base, with an item for each flight.
+pub fn outlooks(network: Network) -> List<List<Outlook>> {
+  // A flight's outlook comes from those of the flights that can follow it, which all land later.
+  var latest_first = List.filled_by(network.legs.size, flight => u32(flight))
+  latest_first.sort_by_int(flight => -network.legs[flight].arrives)
+  parallel.filled_by(
+    network.rules.bases.size,
+    base => outlooks_for(network, u32(base), latest_first),
+  )
 }
 
-inline fn ThisDuty.is_within(self, left: Allowance) -> Bool {
-  @lands <= left.duty_deadline and @flying <= left.flying and @flights <= left.flights
-}
-
-inline fn Later.is_within(self, left: Allowance) -> Bool {
-  @lands <= left.trip_deadline and @rests <= left.rests
-}
-
-// The ways home to one base. Each list has an item for each flight.
-pub data WaysHome {
-  by_flight: List<Prospect>,
-  // The best prospects among the flight's connections. A hub can offer hundreds of those, and this
-  // rules them all out with one test for a crew whose duty is nearly over.
-  by_connection: List<Prospect>,
-}
-
-// Returns an item for each base.
-pub fn ways_home(network: Network) -> List<WaysHome> {
-  // A flight's prospect comes from those of the flights that can follow it, which all leave later.
-  latest_first = List
-    .filled_by(network.legs.size, flight => flight)
-    .sorted_by(flight => -network.legs[flight].departs)
-  parallel.filled_by(network.rules.bases.size, base => {
-    unknown = List.filled(network.legs.size, hopeless)
-    var ways = WaysHome { by_flight: unknown, by_connection: unknown }
-    for flight in latest_first {
-      leg = network.legs[flight]
-      connecting = best_of(ways.by_flight, leg.connections_for(u32(base), network.rules))
-      resting = best_of(ways.by_flight, leg.after_rest_for(u32(base), network.rules))
-      ways.by_connection[flight] = connecting
-      ways.by_flight[flight] = prospect(network.rules, u32(base), leg, connecting, resting)
-    }
-
-    ways
-  })
-}
-
-fn best_of(known: [Prospect], flights: Flights) -> Prospect {
-  var best = hopeless
-  for each in known[flights.start..flights.end] {
-    best.this_duty.lands = min(best.this_duty.lands, each.this_duty.lands)
-    best.this_duty.flying = min(best.this_duty.flying, each.this_duty.flying)
-    best.this_duty.flights = min(best.this_duty.flights, each.this_duty.flights)
-    best.later.lands = min(best.later.lands, each.later.lands)
-    best.later.rests = min(best.later.rests, each.later.rests)
+fn outlooks_for(network: Network, base: Airport, latest_first: [u32]) -> List<Outlook> {
+  rules = network.rules
+  var known = List.filled(network.legs.size, Outlook {})
+  var connections = List.filled(network.airport_count, SlidingBest {})
+  var rests = List.filled(network.airport_count, SlidingBest {})
+  for flight in latest_first {
+    leg = network.legs[flight]
+    connecting = connections[leg.to].move_to(
+      leg.connections_for(base, rules),
+      next => prospect(rules, base, network.legs[next], known[next]),
+    )
+    resting = rests[leg.to].move_to(
+      leg.after_rest_for(base, rules),
+      next => prospect(rules, base, network.legs[next], known[next]),
+    )
+    known[flight] = outlook(leg.arrives, connecting, resting)
   }
 
-  best
+  known
 }
 
-// `connecting` and `resting` are the best prospects of the flights that can follow the leg.
-fn prospect(
-  rules: Rules,
-  base: Airport,
-  leg: Leg,
-  connecting: Prospect,
-  resting: Prospect,
+// The best prospect in a range of one airport's flights. A hub's ranges have hundreds of flights,
+// but each starts and ends a little before the last, so this reads a flight about twice in all.
+type SlidingBest {
+  start: Int = 0,
+  middle: Int = 0,
+  before_middle: Prospect = hopeless,  // This is the best from `start` up to `middle`,
+  from_middle: List<Prospect> = [],    // and item i is the best from `middle` to `middle + i`.
+}
+
+inline fn SlidingBest.move_to(
+  edit self,
+  flights: Flights,
+  prospect_of: fn(Int) -> Prospect,
 ) -> Prospect {
+  if flights.start == flights.end { return hopeless }
+
+  if flights.start <= @start and @middle < flights.end <= @middle + @from_middle.size {
+    for flight in flights.start..@start {
+      @before_middle = best(@before_middle, prospect_of(flight))
+    }
+  } else {
+    (@middle, @before_middle) = (flights.start, hopeless)
+    @from_middle.clear()
+    var so_far = hopeless
+    for flight in flights.start..flights.end {
+      so_far = best(so_far, prospect_of(flight))
+      @from_middle.push(so_far)
+    }
+  }
+
+  @start = flights.start
+  best(@before_middle, @from_middle[flights.end - 1 - @middle])
+}
+
+// `connecting` and `resting` are the best prospects of the flights that can follow a landing.
+inline fn outlook(arrives: Int, connecting: Prospect, resting: Prospect) -> Outlook {
+  lands_after_rest = min(resting.this_duty.lands, resting.later.lands)
+  is_one_rest_enough = resting.this_duty.lands < out_of_reach
+  Outlook {
+    duty_minutes: minutes_until(connecting.this_duty.lands, arrives),
+    duty_flying: need_of(connecting.this_duty.flying),
+    duty_flights: need_of(connecting.this_duty.flights),
+    later_minutes: minutes_until(connecting.later.lands, arrives),
+    later_rests: need_of(connecting.later.rests),
+    resting_minutes: minutes_until(lands_after_rest, arrives),
+    resting_rests: if is_one_rest_enough { 1 } else { need_of(resting.later.rests + 1) },
+  }
+}
+
+inline fn minutes_until(lands: Int, now: Int) -> Need {
+  if lands >= out_of_reach { no_way } else { need_of(lands - now) }
+}
+
+inline fn prospect(rules: Rules, base: Airport, leg: Leg, after: Outlook) -> Prospect {
   // No crew has more left for this flight than one that starts its trip with it.
   fresh = Allowance.for_trip(rules, leg.departs)
   if not fresh.covers(leg.departs, leg.arrives) { return hopeless }
@@ -101,19 +173,22 @@ fn prospect(
   }
 
   this_duty = ThisDuty {
-    lands: connecting.this_duty.lands,
-    flying: connecting.this_duty.flying + flying,
-    flights: connecting.this_duty.flights + 1,
+    lands: leg.arrives + amount_of(after.duty_minutes),
+    flying: flying + after.duty_flying,
+    flights: 1 + Int(after.duty_flights),
   }
 
-  rests_if_resting = if resting.this_duty == not_this_duty { resting.later.rests + 1 } else { 1 }
   later = Later {
-    lands: min(connecting.later.lands, min(resting.this_duty.lands, resting.later.lands)),
-    rests: min(connecting.later.rests, rests_if_resting),
+    lands: leg.arrives + amount_of(min(after.later_minutes, after.resting_minutes)),
+    rests: min(after.later_rests, after.resting_rests),
   }
 
+  fits_duty = this_duty.lands <= fresh.duty_deadline
+    and this_duty.flying <= fresh.flying
+    and this_duty.flights <= fresh.flights
+  fits_trip = later.lands <= fresh.trip_deadline and later.rests <= fresh.rests
   Prospect {
-    this_duty: if this_duty.is_within(fresh) { this_duty } else { not_this_duty },
-    later: if later.is_within(fresh) { later } else { not_later },
+    this_duty: if fits_duty { this_duty } else { not_this_duty },
+    later: if fits_trip { later } else { not_later },
   }
 }

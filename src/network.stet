@@ -30,6 +30,7 @@ pub type Network {
   pub readonly rules: Rules,
   pub readonly flights: List<Flight>,
   pub readonly legs: List<Leg>,
+  pub readonly airport_count: Int,
   pub readonly base_departures: Flights,
 }
 
@@ -64,7 +65,7 @@ pub fn Network.new(take flights: List<Flight>, take rules: Rules) -> Network {
   })
 
   base_departures = Flights { start: 0, end: u32(legs.count(leg => leg.from < rules.bases.size)) }
-  Network { rules, flights, legs, base_departures }
+  Network { rules, flights, legs, airport_count: airports.size, base_departures }
 }
 
 spec fn Flights.has(self, flight: Int) -> Bool { @start <= flight < @end }

@@ -5,34 +5,38 @@
 // back at its base is a trip. A Walk visits a node before its children, and takes those in the
 // order of their ids.
 import ./allowance { Allowance }
-import ./homeward { WaysHome }
+import ./homeward { Outlook }
 import ./network { Airport, FlightId, Network }
 
 // All that a search reads. Threads share one, and each has its own Walk.
-pub type Tree { pub readonly network: Network, ways_home: List<WaysHome> }
+pub type Tree { pub readonly network: Network, outlooks: List<List<Outlook>> }
 
 pub fn Tree.new(take network: Network) -> Tree {
-  ways_home = homeward.ways_home(network)
-  Tree { network, ways_home }
+  outlooks = homeward.outlooks(network)
+  Tree { network, outlooks }
 }
 
 // Tests whether a crew from `base` that has this much left should try the flight.
 inline fn Tree.is_open(self, base: Airport, flight: FlightId, left: Allowance) -> Bool {
   leg = @network.legs[flight]
-  @ways_home[base].by_flight[flight].is_within(left) and left.covers(leg.departs, leg.arrives)
+  if not left.covers(leg.departs, leg.arrives) { return false }
+  after = left.after_flight(leg.departs, leg.arrives)
+  outlook = @outlooks[base][flight]
+  leg.to == base
+    or outlook.allows_connection(leg.arrives, after)
+    or outlook.allows_rest(leg.arrives, after)
 }
 
 inline fn Tree.is_open_after_rest(self, base: Airport, flight: FlightId, left: Allowance) -> Bool {
-  leg = @network.legs[flight]
-  @ways_home[base].by_flight[flight].is_within_after_rest(left)
-    and left.after_rest(@network.rules, leg.departs).covers(leg.departs, leg.arrives)
+  @is_open(base, flight, left.after_rest(@network.rules, @network.legs[flight].departs))
 }
 
 // Calls visit with each flight that can follow the step, and whether a rest comes first. It goes
 // from the last to the first, which suits a stack.
 pub inline fn Tree.each_child(self, base: Airport, step: Step, visit: fn(FlightId, Bool)) {
   Step { flight: parent, left, .. } = step
-  if left.rests > 0 {
+  (outlook, arrives) = (@outlooks[base][parent], @network.legs[parent].arrives)
+  if outlook.allows_rest(arrives, left) {
     all_after_rest = @network.legs[parent].after_rest_for(base, @network.rules)
     after_rest = @network.leaving_before(all_after_rest, left.trip_deadline)
     for flight in reverse after_rest.start..after_rest.end {
@@ -40,7 +44,7 @@ pub inline fn Tree.each_child(self, base: Airport, step: Step, visit: fn(FlightI
     }
   }
 
-  if @ways_home[base].by_connection[parent].is_within(left) {
+  if outlook.allows_connection(arrives, left) {
     connections = @network.legs[parent].connections_for(base, @network.rules)
     for flight in reverse connections.start..connections.end {
       if @is_open(base, flight, left) { visit(flight, false) }
