@@ -16,6 +16,19 @@ pub type Airport = u32
 // The flights from `start` up to, but not including, `end`.
 pub data Flights { start: FlightId, end: FlightId }
 
+pub const no_flights = Flights { start: 0, end: 0 }
+
+pub inline fn Flights.size(self) -> Int { Int(@end) - @start }
+pub inline fn Flights.is_empty(self) -> Bool { @start >= @end }
+
+pub inline fn Flights.before(self, flight: FlightId) -> Flights {
+  Flights { start: min(@start, flight), end: min(@end, flight) }
+}
+
+pub inline fn Flights.after(self, flight: FlightId) -> Flights {
+  Flights { start: min(max(@start, flight + 1), @end), end: @end }
+}
+
 // The part of a flight that the search reads.
 pub data Leg {
   departs: Time,
@@ -31,6 +44,7 @@ pub type Network {
   pub readonly flights: List<Flight>,
   pub readonly legs: List<Leg>,
   pub readonly airport_count: Int,
+  pub readonly span: Int,  // This is the time from the first departure to the last arrival.
   pub readonly base_departures: Flights,
 }
 
@@ -65,7 +79,8 @@ pub fn Network.new(take flights: List<Flight>, take rules: Rules) -> Network {
   })
 
   base_departures = Flights { start: 0, end: u32(legs.count(leg => leg.from < rules.bases.size)) }
-  Network { rules, flights, legs, airport_count: airports.size, base_departures }
+  span = (legs.map(leg => leg.arrives).max() else 0) - (legs.map(leg => leg.departs).min() else 0)
+  Network { rules, flights, legs, airport_count: airports.size, span, base_departures }
 }
 
 spec fn Flights.has(self, flight: Int) -> Bool { @start <= flight < @end }
@@ -117,6 +132,14 @@ fn leaving(
   Flights { start: u32(start), end: u32(max(start, end)) }
 }
 
+// Returns the flights that leave the airport from one time up to, but not including, another.
+pub fn Network.leaving_between(self, airport: Airport, from: Int, until: Int) -> Flights {
+  Flights {
+    start: u32(@legs.partition_point(leg => (leg.from, Int(leg.departs)) < (airport, from))),
+    end: u32(@legs.partition_point(leg => (leg.from, Int(leg.departs)) < (airport, until))),
+  }
+}
+
 // Cuts off the flights from one airport that leave at the deadline or later. With no max_rest, the
 // flights after a rest run to the end of the timetable.
 pub inline fn Network.leaving_before(self, flights: Flights, deadline: Int) -> Flights {
@@ -127,8 +150,6 @@ pub inline fn Network.leaving_before(self, flights: Flights, deadline: Int) -> F
     end: flights.start + u32(legs.partition_point(leg => leg.departs < deadline)),
   }
 }
-
-const no_flights = Flights { start: 0, end: 0 }
 
 // The flights that a crew from `base` can connect to after this one.
 pub inline fn Leg.connections_for(self, base: Airport, rules: Rules) -> Flights {

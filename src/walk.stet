@@ -3,21 +3,103 @@
 // Each node of the search tree is a sequence of flights that leaves a base and keeps within the
 // rules, and that might still get home in time. Its children add one more flight. A node that's
 // back at its base is a trip. A Walk visits a node before its children, and takes those in the
-// order of their ids.
+// order of their ids. It visits every node, so it's only used to cut the tree into pieces, and
+// search.stet goes through the same nodes to count and write the trips.
 import ./allowance { Allowance }
 import ./homeward { Outlook }
 import ./network { Airport, FlightId, Network }
+import ./timetable { Time }
 
-// All that a search reads. Threads share one, and each has its own Walk.
-pub type Tree { pub readonly network: Network, outlooks: List<List<Outlook>> }
+// All that a search reads. Threads share one, and each has its own Walk or Search.
+pub type Tree {
+  pub readonly network: Network,
+  pub readonly outlooks: List<List<Outlook>>,
+  pub readonly hops: List<Hop>,
+  landings: List<List<Time>>,  // Each base's list has the times that flights land there, in order.
+}
 
 pub fn Tree.new(take network: Network) -> Tree {
+  var landings = List.filled(network.rules.bases.size, List<Time>())
+  for leg in network.legs {
+    if leg.to < landings.size { landings[leg.to].push(leg.arrives) }
+  }
+
+  for edit times in landings {
+    times.sort_by_int(time => time)
+    times.dedup()
+  }
+
   outlooks = homeward.outlooks(network)
-  Tree { network, outlooks }
+  hops = hops_of(network)
+  Tree { network, outlooks, hops, landings }
+}
+
+// What a search reads of each of the many flights that a crew could connect to.
+pub data Hop {
+  departs: Time,
+  arrives: Time,
+  next_arrives: Int,  // No flight that this one connects to lands before then.
+}
+
+// Tests whether a crew that has this much left before the flight is sure to fly no more after it
+// without a rest.
+pub inline fn Hop.ends_duty(self, left: Allowance) -> Bool {
+  @next_arrives > left.duty_deadline or left.flights == 1
+}
+
+fn hops_of(network: Network) -> List<Hop> {
+  // Each item is the first landing of that flight and those after it from the same airport.
+  legs = network.legs
+  var soonest = legs.map(leg => leg.arrives)
+  for flight in reverse 1..legs.size {
+    if legs[flight - 1].from == legs[flight].from {
+      soonest[flight - 1] = min(soonest[flight - 1], soonest[flight])
+    }
+  }
+
+  legs.map(leg => Hop {
+    departs: leg.departs,
+    arrives: leg.arrives,
+    next_arrives: if leg.connections.is_empty() {
+      Int.max_value()
+    } else {
+      soonest[leg.connections.start]
+    },
+  })
+}
+
+// What a crew has as it reports for a trip that starts with this flight. Its deadline is brought
+// forward to the last landing at its base that it could make, so that the flights of a bank tend
+// to share one.
+pub fn Tree.allowance_for(self, first: FlightId) -> Allowance {
+  leg = @network.legs[first]
+  fresh = Allowance.for_trip(@network.rules, leg.departs)
+  times = @landings[leg.from]
+  in_time = times.partition_point(time => time <= fresh.trip_deadline)
+  if in_time == 0 { return fresh }
+  trip_deadline = times[in_time - 1]
+  Allowance { ..fresh, trip_deadline, duty_deadline: min(fresh.duty_deadline, trip_deadline) }
+}
+
+// Returns the first step of the first node at the top of the tree whose flight is `first` or later.
+pub fn Tree.start_from(self, first: FlightId) -> Step? {
+  for flight in first..@network.base_departures.end {
+    leg = @network.legs[flight]
+    fresh = @allowance_for(flight)
+    if @is_open(leg.from, flight, fresh) {
+      return Step {
+        flight,
+        follows_rest: false,
+        left: fresh.after_flight(leg.departs, leg.arrives),
+      }
+    }
+  }
+
+  none
 }
 
 // Tests whether a crew from `base` that has this much left should try the flight.
-inline fn Tree.is_open(self, base: Airport, flight: FlightId, left: Allowance) -> Bool {
+pub inline fn Tree.is_open(self, base: Airport, flight: FlightId, left: Allowance) -> Bool {
   leg = @network.legs[flight]
   if not left.covers(leg.departs, leg.arrives) { return false }
   after = left.after_flight(leg.departs, leg.arrives)
@@ -134,22 +216,11 @@ pub inline fn Walk.skip(edit self, tree: Tree) -> Bool {
 
 // Moves to the first node at the top of the tree whose flight is `first` or later.
 fn Walk.start_from(edit self, tree: Tree, first: FlightId) -> Bool {
-  for flight in first..tree.network.base_departures.end {
-    leg = tree.network.legs[flight]
-    fresh = Allowance.for_trip(tree.network.rules, leg.departs)
-    if not tree.is_open(leg.from, flight, fresh) { continue }
-    @base = leg.from
-    @steps.clear()
-    @steps.push(Step {
-      flight,
-      follows_rest: false,
-      left: fresh.after_flight(leg.departs, leg.arrives),
-    })
-
-    return true
-  }
-
-  false
+  step = tree.start_from(first) else return false
+  @base = tree.network.legs[step.flight].from
+  @steps.clear()
+  @steps.push(step)
+  true
 }
 
 inline fn Walk.add_children(edit self, tree: Tree) {

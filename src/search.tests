@@ -1,0 +1,100 @@
+import random
+import ./counter { Counter }
+import ./model
+import ./network { Network }
+import ./rules { Rules }
+import ./walk { Walk }
+
+fn nodes_of(tree: Tree) -> List<Node> {
+  var nodes = List<Node>()
+  var walk = Walk.first(tree) else return nodes
+  loop {
+    nodes.push(walk.node())
+    if not walk.advance(tree) { return nodes }
+  }
+}
+
+fn is_trip(tree: Tree, node: Node) -> Bool {
+  tree.network.legs[node[node.size - 1]].to == tree.network.legs[node[0]].from
+}
+
+// Returns the trip that the counter refused, or none if the search finished.
+fn Search.run_to_trip(edit self, tree: Tree, edit counter: Counter) -> Node? {
+  loop {
+    match @run(tree, edit counter) {
+      :at_start | :overran => {}
+      :at_trip => return @node()
+      :finished => return none
+    }
+  }
+}
+
+type Few = Int where 1 <= it <= 6
+
+test "it pauses at the trips that a plain walk comes to" (seed: u64, stride: Few, patience: Few) {
+  model.each_airline(seed, airline => {
+    tree = Tree(Network(airline.flights, airline.rules))
+    nodes = nodes_of(tree)
+    if nodes.is_empty() { return }
+
+    trips = nodes.filter(node => is_trip(tree, node))
+    var search = Search(tree, patience), counter = Counter(0)
+    search.go_to(tree, edit counter, nodes[0], none)
+    while search.run_to_trip(tree, edit counter) is some(trip) {
+      expect trip == trips[counter.trips]
+      counter.most += stride
+    }
+
+    expect counter.trips == trips.size
+  })
+}
+
+test "between any two nodes, it finds a plain walk's trips and their flights" (seed: u64) {
+  var rng = random.new(seed)
+  model.each_airline(seed, airline => {
+    tree = Tree(Network(airline.flights, airline.rules))
+    nodes = nodes_of(tree)
+    if nodes.is_empty() { return }
+
+    start = rng.below(nodes.size)
+    stop = rng.between(start + 1, nodes.size)
+    trips = nodes[start..stop].filter(node => is_trip(tree, node))
+    var search = Search(tree), counter = Counter(Int.max_value())
+    search.go_to(tree, edit counter, nodes[start], nodes.get(stop))
+    expect search.run_to_trip(tree, edit counter) is none
+    search.abandon(edit counter)
+    expect counter.trips == trips.size
+    expect Set.of(counter.covered.list().map(flight => u32(flight))) == Set.of(trips.flatten())
+  })
+}
+
+fn count_shuttle(count: Int, max_duties: Int) -> Int {
+  rules = Rules { bases: Set.of(["A"]), at_base: :rest, min_rest: 0, max_rest: 2, max_duties }
+  tree = Tree(Network(model.shuttle(count), rules))
+  var search = Search(tree), counter = Counter(Int.max_value())
+  search.go_to(tree, edit counter, [0], none)
+  expect search.run_to_trip(tree, edit counter) is none
+  counter.trips
+}
+
+// Each flight is a duty, and is followed by the next flight or the one two after that.
+fn shuttle_trips(count: Int, max_duties: Int) -> Int {
+  var ending_with = List.filled_by(2 * count, n => Int(n % 2 == 0)), trips = 0
+  for _ in 1..min(max_duties, 2 * count) {
+    before = copy ending_with
+    ending_with =
+      List.filled_by(2 * count, n => (before.get(n - 1) else 0) + (before.get(n - 3) else 0))
+    for n in 1..2 * count by 2 { trips += ending_with[n] }
+  }
+
+  trips
+}
+
+test "trips with more rests than a memo has room for are counted too" {
+  max_duties = each(15, 16, 17, 18, 19, 20, 22, 1000)
+  expect count_shuttle(13, max_duties) == shuttle_trips(13, max_duties)
+}
+
+test "trips that are far too many to visit are counted" {
+  expect count_shuttle(50, 1000) == shuttle_trips(50, 1000) and shuttle_trips(50, 1000) > 1 << 50
+}
