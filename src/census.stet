@@ -4,7 +4,7 @@
 // pieces from the front of what's left, and counts them side by side. A piece's trips get their
 // numbers once all the pieces before it have been counted.
 import bitset { BitSet }
-import ./network { FlightId }
+import ./pages { Page }
 import ./split { Stretch }
 import ./walk { Node, Tree, Walk }
 
@@ -19,11 +19,6 @@ const overrun_factor = 6
 // At most this many rounds' pieces wait for an earlier one that overran.
 const backlog_rounds = 4
 
-// Consecutive trips that one thread can write. They're found again by walking on from `start`.
-pub data Page { first_number: Int, trips: Int, start: Node }
-
-pub inline fn Page.has(self, number: Int) -> Bool { 0 <= number - @first_number < @trips }
-
 // A page whose place in the numbering isn't known yet.
 data LoosePage { trips: Int, start: Node }
 
@@ -35,7 +30,7 @@ pub type Census {
   sizes: Sizes,
   jobs: List<Job>,              // These are in the walk's order, and hold every unnumbered trip.
   pub readonly trips: Int = 0,  // This is how many have been numbered.
-  covered: BitSet = BitSet.new(),
+  pub readonly covered: BitSet = BitSet.new(),
 }
 
 pub fn Census.new(tree: Tree, sizes: Sizes) -> Census {
@@ -53,17 +48,6 @@ pub fn Census.next_pages(edit self, tree: Tree) -> List<Page> {
   })
 
   @number_pages()
-}
-
-// Returns the flights that no trip has, in the order that they leave.
-pub fn Census.uncovered(self, tree: Tree) -> List<FlightId> {
-  require @is_complete()
-
-  flights = tree.network.flights
-  List
-    .filled_by(flights.size, flight => u32(flight))
-    .filter(flight => not @covered.has(flight))
-    .sorted_by(flight => (flights[flight].departs, flights[flight].name[..]))
 }
 
 fn Census.cut_pieces(edit self, tree: Tree) {

@@ -15,7 +15,7 @@ test "the count and the uncovered flights are the model's, however the work is d
     var census = Census(tree, Sizes { round_pieces, piece_nodes, page_trips })
     while not census.is_complete() { _ = census.next_pages(tree) }
     expect census.trips == airline.trips().size
-    expect census.uncovered(tree).map(flight => tree.network.flights[flight].name)
+    expect tree.network.all_but(census.covered).map(flight => tree.network.flights[flight].name)
       == airline.uncovered_names()
   })
 }

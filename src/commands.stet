@@ -1,7 +1,9 @@
 // What each command prints.
+import bitset { BitSet }
 import cores
 import io
 import ./census { Census, Sizes }
+import ./fetching
 import ./listing
 import ./walk { Tree }
 
@@ -10,33 +12,21 @@ pub type OutputLost = closed | failed(Text)
 pub fn count(tree: Tree, sizes: Sizes) {
   var census = Census(tree, sizes)
   while not census.is_complete() { _ = census.next_pages(tree) }
-  write_summary(tree, census)
+  write_summary(tree, census.trips, census.covered)
 }
 
-pub fn list(tree: Tree, sizes: Sizes) {
-  var census = Census(tree, sizes)
-  while not census.is_complete() {
-    // The fold runs only a few pages ahead of the one that's being written, so a slow reader holds
-    // the search back and doesn't fill the memory.
-    _ = cores.fold(
-      census.next_pages(tree),
-      :in_order,
-      0,
-      page => listing.page_text(tree, page),
-      (edit _, take text) => write(text),
-    )
-  }
-
-  write_summary(tree, census)
+pub fn list(tree: Tree) {
+  totals = listing.list(tree, cores.count(), listing.Sizes {}, text => write(text))
+  write_summary(tree, totals.trips, totals.covered)
 }
 
-pub fn get(tree: Tree, sizes: Sizes, numbers: [listing.TripNumber]) {
-  write(listing.fetch(tree, sizes, numbers))
+pub fn get(tree: Tree, sizes: Sizes, numbers: [fetching.TripNumber]) {
+  write(fetching.fetch(tree, sizes, numbers))
 }
 
-fn write_summary(tree: Tree, census: Census) {
-  var summary = "trips {census.trips}\n"
-  for flight in census.uncovered(tree) {
+fn write_summary(tree: Tree, trips: Int, covered: BitSet) {
+  var summary = "trips {trips}\n"
+  for flight in tree.network.all_but(covered) {
     summary.add("uncovered {tree.network.flights[flight].name}\n")
   }
 

@@ -2,7 +2,7 @@
 import bitset { BitSet }
 import ./memo { Summary }
 import ./network { FlightId }
-import ./search { Visitor }
+import ./search { Children, Visitor }
 import ./walk { Tree }
 
 // Its summary of a subtree is the number of trips there.
@@ -30,12 +30,12 @@ pub Counter is Visitor {
 
   inline fn take_subtrees(
     edit self,
-    _depth: Int,
-    count: Int,
+    _tree: Tree,
+    children: Children,
     summary_of: fn(Int) -> Summary,
   ) -> Int {
     var room = @most - @trips, taken = 0
-    while taken < count {
+    while taken < children.count {
       trips = summary_of(taken)
       if not (0 <= trips <= room) { break }
       room -= trips

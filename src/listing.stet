@@ -1,71 +1,94 @@
-// Turns a page of trips into text, such as "3 MEM 101 205 | 412 311", with a bar for each rest.
-import ./census { Census, Page, Sizes }
-import ./walk { Step, Tree, Walk }
+// Lists every trip, on as many threads as the reader can keep up with.
+//
+// A thread takes the next page, writes its lines, and waits for its turn to print them. Only one
+// can print at a time, so if that takes longer than the writing does, as it often will into a
+// pipe, more threads would only queue for it, and each turn would have to wake one. The first
+// thread then works alone, and prints a little at a time, while it's still in the core's cache.
+import cores
+import tasks
+import ./pages { Pager, Scribe, Totals }
+import ./walk { Tree }
 
-// The text of a walk's node. Neighboring nodes share all but their last flights, so only those are
-// written again.
-type Line {
-  bytes: List<u8> = [],
-  step_ends: List<Int> = [],  // This is where each step's text ends.
+pub data PageSize { trips: Int, bytes_at_once: Int } where trips >= 1 and bytes_at_once >= 1
+
+// How the work is divided. None of these changes what's printed.
+pub data Sizes {
+  alone: PageSize = PageSize { trips: 1 << 18, bytes_at_once: 200 << 10 },
+  together: PageSize = PageSize { trips: 1 << 14, bytes_at_once: 2 << 20 },
+  patience: Int = 1 << 17,
+  // The other threads join in once writing has taken this much longer than printing.
+  lag_for_help: Duration = 4ms,
 }
 
-// Puts the step at this depth, and drops any that were there or deeper.
-inline fn Line.set_step(edit self, tree: Tree, depth: Int, step: Step) {
-  flight = tree.network.flights[step.flight]
-  if depth == 0 {
-    @bytes.clear()
-    @bytes.extend(" {flight.from}")
-  } else {
-    @bytes.truncate(@step_ends[depth - 1])
+pub fn list<E: Copy>(
+  tree: Tree,
+  threads: Int,
+  sizes: Sizes,
+  print: concurrent fn([u8]) fails E,
+) -> Totals {
+  with Pages = Pager(tree, sizes.patience), Press = Turns { lag_for_help: sizes.lag_for_help } {
+    cores.each(threads, thread => print_pages(tree, thread == 0, sizes, print))
+    Pages.totals()
   }
-
-  if step.follows_rest { @bytes.extend(" |") }
-  @bytes.push(' ')
-  @bytes.extend(flight.name)
-  @step_ends.truncate(depth)
-  @step_ends.push(@bytes.size)
 }
 
-// Returns a line for each of the page's trips.
-pub fn page_text(tree: Tree, page: Page) -> List<u8> {
-  var walk = Walk.at(tree, page.start), line = Line {}, text = List<u8>()
-  for depth, step in walk.steps { line.set_step(tree, depth, step) }
-
-  var number = page.first_number
-  loop {
-    if walk.is_trip(tree) {
-      text.extend_number(number, 10)
-      text.extend(line.bytes)
-      text.push('\n')
-      number += 1
-      if not page.has(number) { return text }
+// A wait here is canceled, and returns false, if another thread fails to print.
+fn print_pages<E>(tree: Tree, is_first: Bool, sizes: Sizes, print: fn([u8]) fails E) {
+  var scribe = Scribe(tree)
+  while is_first or help_wanted.wait_until(forever, () => Press.wants_help()) {
+    started = Clock.monotonic()
+    size = if Press.wants_help() { sizes.together } else { sizes.alone }
+    page = Pages.next(tree, size.trips) else return Press.finish()
+    scribe.begin(tree, page)
+    var lag = Clock.monotonic() - started
+    while not scribe.is_done() {
+      lag += time_of(() => scribe.write_next(tree, size.bytes_at_once))
+      number = page.first_number
+      if not turn_of(number).wait_until(forever, () => Press.is_turn_of(number)) { return }
+      lag -= time_of(() => print(scribe.lines()))
     }
 
-    if not walk.advance(tree) { panic("a page's trips were counted by the same walk") }
-    line.set_step(tree, walk.steps.size - 1, walk.last_step())
+    Press.pass_turn(page.first_number + page.trips, lag)
   }
 }
 
-pub type TripNumber = Int where it >= 1
-pub data NoSuchTrip { number: Int, trips: Int }
+inline fn time_of<E>(work: fn() fails E) -> Duration {
+  started = Clock.monotonic()
+  work()
+  Clock.monotonic() - started
+}
 
-// Returns the lines of these trips, in the order that they're asked for. It counts only as far as
-// the highest, and takes each line from the page that a listing would print.
-pub fn fetch(tree: Tree, sizes: Sizes, numbers: [TripNumber]) -> List<u8> {
-  var census = Census(tree, sizes), lines = Map<Int, List<u8>>()
-  var wanted = numbers.sorted().reversed()  // The lowest is last.
-  while wanted.last() is some(lowest) {
-    if census.is_complete() { fail NoSuchTrip { number: lowest, trips: census.trips } }
-    for page in census.next_pages(tree) {
-      if not (wanted.last() is some(next) and page.has(next)) { continue }
-      text = page_text(tree, page)
-      page_lines = text.split_inclusive('\n')
-      while wanted.last() is some(number) and page.has(number) {
-        lines[number] = page_lines[number - page.first_number]
-        wanted.pop()
-      }
-    }
-  }
+locked port Pages = Pager { next, totals }
+locked port Press = Turns { is_turn_of, pass_turn, wants_help, finish }
 
-  numbers.flat_map(number => lines[number])
+type Turns {
+  next_number: Int = 1,  // The page that starts with this trip may be printed.
+  lag: Duration = 0s,    // This is how much longer writing has taken than printing, lately.
+  lag_for_help: Duration,
+  is_finished: Bool = false,
+}
+
+// The lag is kept within this, so that what's long past is forgotten.
+const most_lag = 20ms
+
+const turns = tasks.Notify.new()
+const help_wanted = tasks.Notify.new()
+
+fn turn_of(number: Int) -> tasks.Notify { turns.derive(number) }
+
+fn Turns.is_turn_of(self, number: Int) -> Bool { number == @next_number }
+
+fn Turns.pass_turn(edit self, next_number: Int, lag: Duration) {
+  wanted_help = @wants_help()
+  (@next_number, @lag) = (next_number, max(0s - most_lag, min(@lag + lag, most_lag)))
+  turn_of(next_number).wake_all()
+  if @wants_help() and not wanted_help { help_wanted.wake_all() }
+}
+
+// At the end, this lets the other threads find that there are no more pages.
+fn Turns.wants_help(self) -> Bool { @is_finished or @lag >= @lag_for_help }
+
+fn Turns.finish(edit self) {
+  @is_finished = true
+  help_wanted.wake_all()
 }

@@ -5,8 +5,8 @@ import io
 import system
 import ./census { Sizes }
 import ./commands { OutputLost }
+import ./fetching { NoSuchTrip, TripNumber }
 import ./input { Mistake }
-import ./listing { NoSuchTrip, TripNumber }
 import ./network { Network }
 import ./rules
 import ./timetable
@@ -56,7 +56,7 @@ fn run(options: Options) {
   sizes = Sizes { round_pieces: pieces_per_thread * cores.count() }
   match options.command {
     :count(timetable_file, rules_file) => commands.count(load(timetable_file, rules_file), sizes)
-    :list(timetable_file, rules_file) => commands.list(load(timetable_file, rules_file), sizes)
+    :list(timetable_file, rules_file) => commands.list(load(timetable_file, rules_file))
     :get(timetable_file, rules_file, numbers) =>
       commands.get(load(timetable_file, rules_file), sizes, numbers)
   }

@@ -43,6 +43,34 @@ pub fn random_airline(seed: u64) -> Airline {
   Airline { flights, rules }
 }
 
+// An airline that's too busy for the model, with up to some thousands of trips. Its names vary from
+// a few bytes to many more than a line usually has.
+pub fn busy_airline(seed: u64) -> Airline {
+  var rng = random.new(seed)
+  longest_name = [0, 12, 40, 150][rng.below(4)]
+  flights = List.filled_by(rng.between(90, 140), number => {
+    (spoke, departs) = (["B", "C", "D"][rng.below(3)], rng.below(200))
+    (from, to) = [("A", spoke), (spoke, "A"), ("B", spoke)][rng.below(5) / 2]
+    name = "F{number}" + "x".repeat(rng.between(0, longest_name))
+    Flight { name, from, to, departs, arrives: departs + rng.between(4, 12) }
+  })
+
+  rules = Rules {
+    bases: Set.of(["A", "B"]),
+    at_base: AtBase.all[rng.below(3)],
+    max_connection: rng.between(10, 20),
+    min_rest: 20,
+    max_rest: rng.between(30, 70),
+    max_duty: rng.between(25, 45),
+    max_duty_flying: rng.between(15, 30),
+    max_duty_flights: rng.between(2, 3),
+    max_duties: rng.between(2, 3),
+    max_trip: rng.between(100, 160),
+  }
+
+  Airline { flights, rules }
+}
+
 // Flies from A to B and back again, `count` times. With no limits, the number of trips from A is
 // one less than the Fibonacci number 2 * count + 1.
 pub fn shuttle(count: Int) -> List<Flight> {

@@ -3,6 +3,7 @@
 // Flights are sorted by the airport that they leave, then by time, then by name. So the flights
 // that can follow one are next to each other, and their order doesn't depend on the timetable's
 // rows. That order is what numbers the trips.
+import bitset { BitSet }
 import ./allowance { Window }
 import ./rules { Rules }
 import ./timetable { Flight, Time }
@@ -130,6 +131,14 @@ fn leaving(
   start = departures.partition_point(each => each < opens)
   end = departures.partition_point(each => each <= closes)
   Flights { start: u32(start), end: u32(max(start, end)) }
+}
+
+// Returns the flights that aren't in the set, in the order that they leave.
+pub fn Network.all_but(self, excluded: BitSet) -> List<FlightId> {
+  excluded.complement(@flights.size)
+    .list()
+    .map(flight => u32(flight))
+    .sorted_by(flight => (@flights[flight].departs, @flights[flight].name[..]))
 }
 
 // Returns the flights that leave the airport from one time up to, but not including, another.

@@ -7,6 +7,9 @@ import ./memo { Memo, Summary, no_trips, unknown }
 import ./network { Airport, FlightId, Flights, no_flights }
 import ./walk { Node, Step, Tree }
 
+// Consecutive children of the current node, which have `depth` steps before them.
+pub data Children { depth: Int, first: FlightId, count: Int, follow_rest: Bool }
+
 pub trait Visitor {
   // The search has dropped all of the summaries.
   forget(edit self)
@@ -17,9 +20,9 @@ pub trait Visitor {
   // That node is a trip. Returns false to pause the search before it.
   visit_trip(edit self, depth: Int) -> Bool
 
-  // Takes the subtrees of the next children at this depth, and returns how many it took. It has to
+  // Takes the subtrees of some children, and returns how many it took. It has to
   // stop at one that's unknown, and may stop sooner.
-  take_subtrees(edit self, depth: Int, count: Int, summary_of: fn(Int) -> Summary) -> Int
+  take_subtrees(edit self, tree: Tree, children: Children, summary_of: fn(Int) -> Summary) -> Int
 
   // The search has finished with the node that had this mark.
   leave(edit self, flight: FlightId, mark: Int)
@@ -75,7 +78,7 @@ pub fn Search.node(self) -> Node { @frames.map(frame => frame.step.flight) }
 
 // Visits the current node and those after it. Unless it finishes, it's left at a node that it
 // hasn't visited.
-pub inline fn Search.run<V: Visitor>(edit self, tree: Tree, edit visitor: V) -> Pause {
+pub simd fn Search.run<V: Visitor>(edit self, tree: Tree, edit visitor: V) -> Pause {
   loop {
     depth = @frames.size - 1
     if @frames[depth].is_trip and not visitor.visit_trip(depth) { return :at_trip }
@@ -172,7 +175,8 @@ inline fn Search.next_child<V: Visitor>(edit self, tree: Tree, edit visitor: V) 
     left = parent.step.left
     hops = tree.hops[start..end]
     cells = @memo.cells[parent.connection_cells + start..parent.connection_cells + end]
-    taken = visitor.take_subtrees(depth, hops.size, i => {
+    children = Children { depth, first: start, count: hops.size, follow_rest: false }
+    taken = visitor.take_subtrees(tree, children, i => {
       known = if hops[i].ends_duty(left) { cells[i] } else { unknown }
       if left.covers(hops[i].departs, hops[i].arrives) { known } else { no_trips }
     })
@@ -188,7 +192,8 @@ inline fn Search.next_child<V: Visitor>(edit self, tree: Tree, edit visitor: V) 
   if not parent.after_rest.is_empty() {
     Flights { start, end } = parent.after_rest
     cells = @memo.cells[parent.after_rest_cells + start..parent.after_rest_cells + end]
-    flight = start + u32(visitor.take_subtrees(depth, cells.size, i => cells[i]))
+    children = Children { depth, first: start, count: cells.size, follow_rest: true }
+    flight = start + u32(visitor.take_subtrees(tree, children, i => cells[i]))
     parent.after_rest = parent.after_rest.after(flight)
     if flight < end {
       return Child { flight, follows_rest: true, cell: parent.after_rest_cells + flight }

@@ -1,0 +1,33 @@
+import random
+import ./model
+import ./network { Network }
+import ./rules { Rules }
+
+type Few = Int where 1 <= it <= 6
+
+test "a fetched trip is the model's, however the work is divided" (
+  seed: u64,
+  round_pieces: Few,
+  piece_nodes: Few,
+  page_trips: Few,
+) {
+  var rng = random.new(seed)
+  sizes = Sizes { round_pieces, piece_nodes, page_trips }
+  model.each_airline(seed, airline => {
+    tree = Tree(Network(airline.flights, airline.rules))
+    lines = airline.numbered_lines()
+    trips = lines.size
+    expect fetch(tree, sizes, [trips + 1]) fails NoSuchTrip { number: trips + 1, trips }
+    if trips == 0 { return }
+
+    var numbers: List<TripNumber> = [trips, 1, 1]
+    for _ in 0..5 { numbers.push(rng.between(1, trips)) }
+    expect fetch(tree, sizes, numbers).utf8_lossy() == numbers.map(n => lines[n - 1]).join("")
+  })
+}
+
+test "an early trip is fetched from a tree that's too large ever to count" {
+  tree = Tree(Network(model.shuttle(60), Rules { bases: Set.of(["A"]), min_rest: 1000 }))
+  expect fetch(tree, Sizes { round_pieces: 2, piece_nodes: 50 }, [2]).utf8_lossy()
+    == "2 A S0 S1 S2 S3\n"
+}

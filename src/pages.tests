@@ -1,0 +1,51 @@
+import ./model
+import ./network { Network }
+import ./walk { Walk }
+
+// Visits every node, and spells out each line.
+fn plain_listing(tree: Tree) -> Text {
+  var text = "", number = 0
+  var walk = Walk.first(tree) else return text
+  loop {
+    if walk.is_trip(tree) {
+      number += 1
+      text.add("{number} {tree.network.flights[walk.steps[0].flight].from}")
+      for step in walk.steps {
+        text.add(if step.follows_rest { " | " } else { " " })
+        text.add(tree.network.flights[step.flight].name)
+      }
+
+      text.add("\n")
+    }
+
+    if not walk.advance(tree) { return text }
+  }
+}
+
+test "a busy airline's pages are a plain walk's lines" (seed: u64) {
+  airline = model.busy_airline(seed)
+  tree = Tree(Network(airline.flights, airline.rules))
+  (page_trips, enough_text) = [(1 << 20, 1 << 20), (150, 1 << 20), (1 << 20, 3000)][seed % 3]
+  var pager = Pager(tree, 1000), scribe = Scribe(tree), text = List<u8>()
+  while pager.next(tree, page_trips) is some(page) {
+    scribe.begin(tree, page)
+    while not scribe.is_done() {
+      scribe.write_next(tree, enough_text)
+      text.extend(scribe.lines())
+    }
+  }
+
+  expect text.utf8_lossy() == plain_listing(tree)
+}
+
+test "some busy airlines have thousands of trips" {
+  counts = List.filled_by(30, seed => {
+    airline = model.busy_airline(u64(seed))
+    tree = Tree(Network(airline.flights, airline.rules))
+    var pager = Pager(tree, 1000)
+    while pager.next(tree, 1 << 20) is not none {}
+    pager.totals().trips
+  })
+
+  expect counts.count(n => n > 2000) >= 3 and counts.count(n => n > 300) >= 15
+}
