@@ -1,18 +1,22 @@
 // Counts the trips on all threads, numbers them, and notes which flights they cover.
 //
-// It works in rounds, so that it holds only a few pieces however large the tree is. A round cuts
-// pieces from the front of what's left, and counts them side by side. A piece's trips get their
-// numbers once all the pieces before it have been counted.
+// It starts with a piece for each run of first flights, and counts them side by side. A piece's
+// trips get their numbers once all the pieces before it have been counted.
+//
+// A piece overruns if it has a large subtree that its memo can't shorten. What's left of it is then
+// cut by estimated sizes, in rounds, so that only a few pieces are held however large the tree is.
 import bitset { BitSet }
+import ./counter { Counter }
 import ./pages { Page }
+import ./search { Search }
 import ./split { Stretch }
-import ./walk { Node, Tree, Walk }
+import ./walk { Node, Tree }
 
 // How the work is divided. None of these changes a trip's number.
-pub data Sizes { round_pieces: Int, piece_nodes: Int = 1 << 17, page_trips: Int = 1 << 11 }
+pub data Sizes { round_pieces: Int, piece_nodes: Int = 1 << 17, page_trips: Int = 1 << 18 }
   where round_pieces >= 1 and piece_nodes >= 1 and page_trips >= 1
 
-// A piece that runs to this many times its intended size is stopped, and its rest is cut again. So
+// A piece that runs to this many times its intended size, with nothing to remember, is stopped. So
 // a bad estimate can't leave one thread with most of the work.
 const overrun_factor = 6
 
@@ -28,23 +32,27 @@ type Job = uncut(Stretch) | piece(Stretch) | counted(Tally)
 
 pub type Census {
   sizes: Sizes,
+  enough: Int,                  // It stops once it has numbered this many trips.
   jobs: List<Job>,              // These are in the walk's order, and hold every unnumbered trip.
   pub readonly trips: Int = 0,  // This is how many have been numbered.
   pub readonly covered: BitSet = BitSet.new(),
 }
 
-pub fn Census.new(tree: Tree, sizes: Sizes) -> Census {
-  Census { sizes, jobs: if split.whole_tree(tree) is some(whole) { [:uncut(whole)] } else { [] } }
+pub fn Census.new(tree: Tree, sizes: Sizes, enough: Int = Int.max_value()) -> Census {
+  pieces = split.by_first_flights(tree, sizes.round_pieces)
+  Census { sizes, enough, jobs: pieces.map(piece => Job.piece(piece)) }
 }
 
-pub fn Census.is_complete(self) -> Bool { @jobs.is_empty() }
+pub fn Census.is_over(self) -> Bool { @jobs.is_empty() or @trips == @enough }
 
 // Runs one round, and returns the pages that follow the last round's. The first trip is number 1.
 pub fn Census.next_pages(edit self, tree: Tree) -> List<Page> {
+  require not @is_over()
+
   @cut_pieces(tree)
-  sizes = @sizes
+  (sizes, most) = (@sizes, @enough - @trips)
   @jobs.parallel_each((_, edit job) => {
-    if job is :piece(piece) { job = :counted(count(tree, piece, sizes)) }
+    if job is :piece(piece) { job = :counted(count(tree, piece, sizes, most)) }
   })
 
   @number_pages()
@@ -84,8 +92,12 @@ fn Census.number_pages(edit self) -> List<Page> {
     @covered.add_all(tally.covered)
     if @jobs.is_empty() {
       for page in tally.pages {
-        numbered.push(Page { first_number: @trips + 1, trips: page.trips, start: page.start })
-        @trips += page.trips
+        trips = min(page.trips, @enough - @trips)
+        if trips > 0 {
+          numbered.push(Page { first_number: @trips + 1, trips, start: page.start })
+        }
+
+        @trips += trips
       }
     } else {
       @jobs.push(:counted(Tally { pages: tally.pages, covered: BitSet.new(), overrun: none }))
@@ -97,25 +109,27 @@ fn Census.number_pages(edit self) -> List<Page> {
   numbered
 }
 
-fn count(tree: Tree, piece: Stretch, sizes: Sizes) -> Tally {
-  var walk = Walk.at(tree, piece.start), pages = List<LoosePage>(), covered = BitSet.new()
-  var marked = 0  // This many of the walk's first steps are already in `covered`.
-  for _ in 0..overrun_factor * sizes.piece_nodes {
-    marked = min(marked, walk.steps.size - 1)
-    if walk.is_trip(tree) {
-      if pages.is_empty() or pages[pages.size - 1].trips == sizes.page_trips {
-        pages.push(LoosePage { trips: 0, start: walk.node() })
+// Counts no further than `most` trips. A page ends only at a first flight, so a piece has few.
+fn count(tree: Tree, piece: Stretch, sizes: Sizes, most: Int) -> Tally {
+  var search = Search(tree, overrun_factor * sizes.piece_nodes), counter = Counter(most)
+  search.go_to(tree, edit counter, piece.start, piece.stop)
+  var pages = List<LoosePage>(), page_start = piece.start, trips_in_pages = 0
+  loop {
+    pause = search.run(tree, edit counter)
+    trips = counter.trips - trips_in_pages
+    if pause is :at_start and trips < sizes.page_trips { continue }
+
+    if trips > 0 { pages.push(LoosePage { trips, start: page_start }) }
+    (page_start, trips_in_pages) = (search.node(), counter.trips)
+    if pause is not :at_start {
+      overrun: Stretch? = if pause is :overran {
+        Stretch { start: page_start, stop: piece.stop }
+      } else {
+        none
       }
 
-      pages[pages.size - 1].trips += 1
-      for step in walk.steps[marked..] { covered.add(step.flight) }
-      marked = walk.steps.size
-    }
-
-    if not walk.advance(tree) or piece.stops_at(walk) {
-      return Tally { pages, covered, overrun: none }
+      search.abandon(edit counter)
+      return Tally { pages, covered: counter.covered, overrun }
     }
   }
-
-  Tally { pages, covered, overrun: Stretch { start: walk.node(), stop: piece.stop } }
 }

@@ -1,6 +1,7 @@
 import ./model
 import ./network { Network }
 import ./rules { Rules }
+import ./walk { Walk }
 
 type Few = Int where 1 <= it <= 6
 
@@ -13,7 +14,7 @@ test "the count and the uncovered flights are the model's, however the work is d
   model.each_airline(seed, airline => {
     tree = Tree(Network(airline.flights, airline.rules))
     var census = Census(tree, Sizes { round_pieces, piece_nodes, page_trips })
-    while not census.is_complete() { _ = census.next_pages(tree) }
+    while not census.is_over() { _ = census.next_pages(tree) }
     expect census.trips == airline.trips().size
     expect tree.network.all_but(census.covered).map(flight => tree.network.flights[flight].name)
       == airline.uncovered_names()
@@ -43,13 +44,14 @@ test "pieces that overrun are cut again, and later ones wait for their numbers" 
 
   var pages = census.next_pages(tree)
   expect census.jobs[0] is :uncut(_) and census.jobs[1] is :counted(_)
-  while not census.is_complete() { pages.append(census.next_pages(tree)) }
+  while not census.is_over() { pages.append(census.next_pages(tree)) }
 
   trips = trips_in(tree)
   expect trips.size == 609 and census.trips == 609
   var number = 1
   for page in pages {
-    expect page.first_number == number and page.start == trips[number - 1]
+    expect page.first_number == number and page.start <= trips[number - 1]
+    expect number == 1 or trips[number - 2] < page.start
     number += page.trips
   }
 

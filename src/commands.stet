@@ -9,9 +9,13 @@ import ./walk { Tree }
 
 pub type OutputLost = closed | failed(Text)
 
+// The count would reach the largest Int.
+pub data TooManyTrips {}
+
 pub fn count(tree: Tree, sizes: Sizes) {
   var census = Census(tree, sizes)
-  while not census.is_complete() { _ = census.next_pages(tree) }
+  while not census.is_over() { _ = census.next_pages(tree) }
+  if census.trips == Int.max_value() { fail TooManyTrips {} }
   write_summary(tree, census.trips, census.covered)
 }
 

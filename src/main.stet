@@ -4,7 +4,7 @@ import cores
 import io
 import system
 import ./census { Sizes }
-import ./commands { OutputLost }
+import ./commands { OutputLost, TooManyTrips }
 import ./fetching { NoSuchTrip, TripNumber }
 import ./input { Mistake }
 import ./network { Network }
@@ -73,6 +73,7 @@ fn main() -> u8 {
     return match e {
       NoSuchTrip(asked) =>
         report(1, "there's no trip {asked.number}, as the count is {asked.trips}")
+      TooManyTrips(_) => report(2, "there are too many trips to count: at least {Int.max_value()}")
       Mistake(mistake) => report(2, mistake.message)
       io.Error(problem) => report(2, problem.unquoted())
       // A reader that has seen enough, such as head, ends the program as SIGPIPE would.

@@ -81,6 +81,20 @@ test "a base with no flights gets a warning, and the rest still count" with scen
   })
 }
 
+test "a count that doesn't fit is refused, but its trips can be fetched" with scenarios {
+  stamp_of = List.filled_by(121, minute => time.format(Moment.from_seconds(60 * minute)))
+  rows = model.shuttle(60)
+    .map(f => "{f.name},{f.from},{f.to},{stamp_of[f.departs]},{stamp_of[f.arrives]}\n")
+  with_example(() => {
+    write_file("shuttle", "flight,from,to,departs,arrives\n" + rows.join(""))
+    write_file("restful", "bases = A\nmin_rest = 0m\nat_base = rest\n")
+    expect run_command("count shuttle restful")
+      == refusal("there are too many trips to count: at least 9223372036854775807")
+    fetched = run_command("get shuttle restful 2 9223372036854775807")
+    expect fetched.stdout.starts_with("2 A S0 | S1 | S2 | S3\n9223372036854775807 A S0 | S1 | S2 |")
+  })
+}
+
 test "a wrong command line is refused" with scenarios {
   arguments = each(
     "",

@@ -12,24 +12,25 @@ pub inline fn Page.has(self, number: Int) -> Bool { 0 <= number - @first_number 
 
 // Cuts the tree into pages, by counting their trips. A page takes small subtrees whole, and large
 // ones are split among pages.
-pub type Pager { search: Search, counter: Counter, trips_before: Int, is_finished: Bool }
+pub type Pager {
+  search: Search,
+  counter: Counter,
+  is_finished: Bool = false,
+  trips_before: Int = 0,
+}
 
 // `patience` ends a page early where its trips are slow to count.
 pub fn Pager.new(tree: Tree, patience: Int) -> Pager {
-  var pager = Pager {
-    search: Search(tree, patience),
-    counter: Counter(0),
-    trips_before: 0,
-    is_finished: true,
-  }
-
-  if tree.start_from(0) is some(first) { pager.go_to(tree, 1, [first.flight]) }
-  pager
+  var search = Search(tree, patience), counter = Counter(0)
+  first = tree.start_from(0) else return Pager { search, counter, is_finished: true }
+  search.go_to(tree, edit counter, [first.flight], none)
+  Pager { search, counter }
 }
 
-fn Pager.go_to(edit self, tree: Tree, number: Int, node: Node) {
-  @search.go_to(tree, edit @counter, node, none)
-  (@trips_before, @is_finished) = (number - 1 - @counter.trips, false)
+pub fn Pager.at(tree: Tree, page: Page) -> Pager {
+  var search = Search(tree), counter = Counter(0)
+  search.go_to(tree, edit counter, page.start, none)
+  Pager { search, counter, trips_before: page.first_number - 1 }
 }
 
 // Returns the number of trips that come before the next page.
@@ -55,6 +56,20 @@ pub fn Pager.next(edit self, tree: Tree, most_trips: Int) -> Page? {
     }
 
     if @is_finished { return none }
+  }
+}
+
+// Moves on to a trip that's known to exist, and returns a page of just that one.
+pub fn Pager.skip_to(edit self, tree: Tree, number: Int) -> Page {
+  require number > @trips()
+
+  @counter.most = number - 1 - @trips_before
+  loop {
+    match @search.run(tree, edit @counter) {
+      :at_start | :overran => {}
+      :at_trip => return Page { first_number: number, trips: 1, start: @search.node() }
+      :finished => panic("the trip was counted by the same search")
+    }
   }
 }
 

@@ -34,7 +34,7 @@ pub trait Visitor {
 pub type Pause =
   | at_start  // It has come to a new first flight.
   | at_trip   // The visitor refused this trip.
-  | overran   // It has been through many nodes without finding one to remember.
+  | overran   // It has been through many nodes without finding a duty to remember.
   | finished
 
 const no_cell = -1
@@ -229,7 +229,7 @@ inline fn Search.leave<V: Visitor>(edit self, edit visitor: V) -> FlightId {
   visitor.leave(frame.step.flight, frame.mark)
   if frame.cell != no_cell {
     @memo.cells[frame.cell] = visitor.summarize(@frames.size, frame.mark)
-    @patience_left = @patience
+    if frame.step.follows_rest { @patience_left = @patience }
   }
 
   frame.step.flight

@@ -8,8 +8,23 @@ import ./walk { Node, Step, Tree, Walk }
 // The nodes from `start` up to, but not including, `stop`. With no stop, it runs to the end.
 pub data Stretch { start: Node, stop: Node? }
 
-pub fn whole_tree(tree: Tree) -> Stretch? {
-  Stretch { start: (try Walk.first(tree)).node(), stop: none }
+// Cuts the whole tree between its first flights, into about this many pieces. Those that have the
+// same base and deadline share most of their subtrees, so they stay together unless they're many.
+pub fn by_first_flights(tree: Tree, count: Int) -> List<Stretch> {
+  var pieces = List<Stretch>(), start = tree.start_from(0)
+  least_flights = tree.network.base_departures.size().ceil_div(count)
+  while start is some(first) {
+    from = u32(min(first.flight + least_flights, tree.network.base_departures.end))
+    stop = tree.start_from(tree.end_of_kind(from - 1, 8 * least_flights))
+    pieces.push(Stretch {
+      start: [first.flight],
+      stop: stop.map(step => List.filled(1, step.flight)),
+    })
+
+    start = stop
+  }
+
+  pieces
 }
 
 pub inline fn Stretch.stops_at(self, walk: Walk) -> Bool {

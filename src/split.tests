@@ -2,6 +2,10 @@ import ./model
 import ./network { Network }
 import ./rules { Rules }
 
+fn whole_tree(tree: Tree) -> Stretch? {
+  Stretch { start: (try Walk.first(tree)).node(), stop: none }
+}
+
 fn Stretch.nodes(self, tree: Tree) -> List<Node> {
   var walk = Walk.at(tree, @start), nodes: List<Node> = [walk.node()]
   while walk.advance(tree) and not @stops_at(walk) { nodes.push(walk.node()) }
@@ -26,6 +30,16 @@ test "pieces, and pieces of those, hold each node once and in order" (seed: u64)
     for (large, small) in [(1, 1), (5, 2), (30, 4), (3, 50)] {
       pieces = whole.pieces(tree, large).flat_map(piece => piece.pieces(tree, small))
       expect pieces.flat_map(piece => piece.nodes(tree)) == whole.nodes(tree)
+    }
+  })
+}
+
+test "the pieces between first flights hold each node once and in order" (seed: u64) {
+  model.each_airline(seed, airline => {
+    tree = Tree(Network(airline.flights, airline.rules))
+    nodes = whole_tree(tree).map(whole => whole.nodes(tree)) else []
+    for count in [1, 2, 5, 100] {
+      expect by_first_flights(tree, count).flat_map(piece => piece.nodes(tree)) == nodes
     }
   })
 }

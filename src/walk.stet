@@ -81,6 +81,20 @@ pub fn Tree.allowance_for(self, first: FlightId) -> Allowance {
   Allowance { ..fresh, trip_deadline, duty_deadline: min(fresh.duty_deadline, trip_deadline) }
 }
 
+// Returns the first flight after this one that starts trips with another base or deadline, or
+// that's `most` after it.
+pub fn Tree.end_of_kind(self, first: FlightId, most: Int) -> FlightId {
+  (base, deadline) = (@network.legs[first].from, @allowance_for(first).trip_deadline)
+  var next = first + 1
+  while next < min(first + most, @network.base_departures.end)
+      and @network.legs[next].from == base
+      and @allowance_for(next).trip_deadline == deadline {
+    next += 1
+  }
+
+  next
+}
+
 // Returns the first step of the first node at the top of the tree whose flight is `first` or later.
 pub fn Tree.start_from(self, first: FlightId) -> Step? {
   for flight in first..@network.base_departures.end {

@@ -29,10 +29,10 @@ const enough_tail_text = 1 << 20
 const newline = Tail.of(0, 1) else panic("it fits")
 
 // Lines in the text that have the same stem, and numbers of the same width.
-data Run { first_number: Int, count: Int, at: Int, width: Int, stem_size: Int }
+data Run { number_before: Int, count: Int, at: Int, width: Int, stem_size: Int }
 
 pub type Writer {
-  number: Int = 1,  // This is the next trip's.
+  last_number: Int = 0,  // The next trip's is one more.
   numerals: Numerals = Numerals(1),
   pub readonly trips_left: Int = 0,
   text: List<u8> = [],  // Only the first `text_size` bytes have been written.
@@ -41,7 +41,7 @@ pub type Writer {
   stem: List<u8> = [],
   stem_sizes: List<Int> = [0],  // Item i is the size of the stem's first i steps.
   // These are the lines that could still be kept, which are the latest ones in the text.
-  first_recent: Int = 1,
+  before_recent: Int = 0,
   recent_runs: List<Run> = [],
   recent_tails: List<Tail> = [],
   // These are what's kept. Both have padding at their ends.
@@ -53,7 +53,7 @@ pub type Writer {
 pub fn Writer.new() -> Writer { Writer {} }
 
 pub fn Writer.begin_page(edit self, first_number: Int, trips: Int) {
-  (@number, @trips_left) = (first_number, trips)
+  (@last_number, @trips_left) = (first_number - 1, trips)
   @clear_recent()
 }
 
@@ -74,7 +74,7 @@ pub Writer is Visitor {
 
   inline fn enter(edit self, tree: Tree, depth: Int, flight: FlightId, follows_rest: Bool) -> Int {
     @set_step(tree, depth, flight, follows_rest)
-    @number
+    @last_number
   }
 
   inline fn visit_trip(edit self, depth: Int) -> Bool {
@@ -123,9 +123,9 @@ pub Writer is Visitor {
   fn leave(edit self, _flight: FlightId, _mark: Int) {}
 
   inline fn summarize(edit self, depth: Int, mark: Int) -> Summary {
-    trips = @number - mark
+    trips = @last_number - mark
     if trips == 0 { return no_trips }
-    if trips > large or mark < @first_recent { return unknown }
+    if trips > large or mark < @before_recent { return unknown }
     if trips <= small { return @keep(mark, @stem_sizes[depth]) }
     if @tails.size > enough_tails or @tail_text.size > enough_tail_text { return unknown }
 
@@ -143,10 +143,10 @@ inline fn Writer.room(self) -> Int {
   if @text_size < @enough_text { min(@trips_left, large) } else { 0 }
 }
 
-inline fn Writer.recent_count(self) -> Int { @number - @first_recent }
+inline fn Writer.recent_count(self) -> Int { @last_number - @before_recent }
 
 inline fn Writer.clear_recent(edit self) {
-  @first_recent = @number
+  @before_recent = @last_number
   @recent_runs.clear()
 }
 
@@ -176,11 +176,11 @@ inline fn Writer.write(edit self, count: Int, stem_size: Int, first_kept: Int?) 
 
   @trips_left -= count
   while not tails.is_empty() {
-    @numerals.move_to(@number)
+    @numerals.move_to(@last_number + 1)
     part = tails[..min(tails.size, @numerals.left())]
     at = @text_size
     @recent_runs.push(Run {
-      first_number: @number,
+      number_before: @last_number,
       count: part.size,
       at,
       width: @numerals.width,
@@ -188,17 +188,17 @@ inline fn Writer.write(edit self, count: Int, stem_size: Int, first_kept: Int?) 
     })
 
     @text_size += lines.write(edit @text[at..], @numerals, @stem, stem_size, part, @tail_text)
-    @number += part.size
+    @last_number += part.size
     tails = tails[part.size..]
   }
 }
 
-// Keeps what follows this much of the stem in each line from `first_number` on.
-fn Writer.keep(edit self, first_number: Int, stem_size: Int) -> Summary {
+// Keeps what follows this much of the stem in each line after the one numbered `mark`.
+fn Writer.keep(edit self, mark: Int, stem_size: Int) -> Summary {
   (tails_size, text_size) = (@tails.size - small, @tail_text.size - padding)
   @tails.truncate(tails_size)
   @tail_text.truncate(text_size)
-  is_kept = @add_tails(first_number, stem_size)
+  is_kept = @add_tails(mark, stem_size)
   if not is_kept {
     @tails.truncate(tails_size)
     @tail_text.truncate(text_size)
@@ -206,16 +206,16 @@ fn Writer.keep(edit self, first_number: Int, stem_size: Int) -> Summary {
 
   @tails.extend([newline; small])
   @tail_text.extend([u8(0); padding])
-  if is_kept { (tails_size << count_bits) | (@number - first_number) } else { unknown }
+  if is_kept { (tails_size << count_bits) | (@last_number - mark) } else { unknown }
 }
 
 // Returns false if one of them doesn't fit in a Tail.
-inline fn Writer.add_tails(edit self, first_number: Int, stem_size: Int) -> Bool {
+inline fn Writer.add_tails(edit self, mark: Int, stem_size: Int) -> Bool {
   var first_run = @recent_runs.size - 1
-  while @recent_runs[first_run].first_number > first_number { first_run -= 1 }
+  while @recent_runs[first_run].number_before > mark { first_run -= 1 }
 
   for run in @recent_runs[first_run..] {
-    written = @recent_tails[run.first_number - @first_recent..][..run.count]
+    written = @recent_tails[run.number_before - @before_recent..][..run.count]
     if run.stem_size == stem_size {
       @tails.extend(written)
       continue
