@@ -1,5 +1,4 @@
 import ./model
-import ./network { Network }
 import ./rules { Rules }
 import ./walk { Walk }
 
@@ -12,17 +11,17 @@ test "the count and the uncovered flights are the model's, however the work is d
   page_trips: Few,
 ) {
   model.each_airline(seed, airline => {
-    tree = Tree(Network(airline.flights, airline.rules))
+    tree = Tree(model.network_of(airline.flights, airline.rules))
     var census = Census(tree, Sizes { round_pieces, piece_nodes, page_trips })
     while not census.is_over() { _ = census.next_pages(tree) }
     expect census.trips == airline.trips().size
-    expect tree.network.all_but(census.covered).map(flight => tree.network.flights[flight].name)
+    expect tree.network.all_but(census.covered).map(flight => model.name_of(tree.network, flight))
       == airline.uncovered_names()
   })
 }
 
 fn shuttle_tree(count: Int) -> Tree {
-  Tree(Network(model.shuttle(count), Rules { bases: Set.of(["A"]), min_rest: 1000 }))
+  Tree(model.network_of(model.shuttle(count), Rules { bases: Set.of(["A"]), min_rest: 1000 }))
 }
 
 fn trips_in(tree: Tree) -> List<Node> {

@@ -29,9 +29,11 @@ pub fn get(tree: Tree, sizes: Sizes, numbers: [fetching.TripNumber]) {
 }
 
 fn write_summary(tree: Tree, trips: Int, covered: BitSet) {
-  var summary = "trips {trips}\n"
+  var summary = "trips {trips}\n".into_bytes()
   for flight in tree.network.all_but(covered) {
-    summary.add("uncovered {tree.network.flights[flight].name}\n")
+    summary.extend("uncovered ")
+    summary.extend(tree.network.name_of(flight))
+    summary.push('\n')
   }
 
   write(summary)

@@ -5,6 +5,9 @@ import ./network { FlightId }
 import ./search { Children, Visitor }
 import ./walk { Tree }
 
+// Subtrees are added up this many at a time, in a vector.
+const lanes = 8
+
 // Its summary of a subtree is the number of trips there.
 pub type Counter {
   pub readonly trips: Int = 0,
@@ -35,6 +38,20 @@ pub Counter is Visitor {
     summary_of: fn(Int) -> Summary,
   ) -> Int {
     var room = @most - @trips, taken = 0
+    while taken + lanes <= children.count {
+      var bits = 0, sum = 0
+      for lane in 0..lanes {
+        trips = summary_of(taken + lane)
+        bits |= trips
+        sum +%= trips
+      }
+
+      // The bits show that none is unknown, and that none is large enough for the sum to wrap.
+      if not (0 <= bits <= Int.max_value() / lanes and sum <= room) { break }
+      room -= sum
+      taken += lanes
+    }
+
     while taken < children.count {
       trips = summary_of(taken)
       if not (0 <= trips <= room) { break }

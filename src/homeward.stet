@@ -91,9 +91,14 @@ pub fn outlooks(network: Network) -> List<List<Outlook>> {
 fn outlooks_for(network: Network, base: Airport, latest_first: [u32]) -> List<Outlook> {
   rules = network.rules
   var known = List.filled(network.legs.size, Outlook {})
-  var connections = List.filled(network.airport_count, SlidingBest {})
-  var rests = List.filled(network.airport_count, SlidingBest {})
-  for flight in latest_first {
+  var connections = List.filled(network.departures.size, SlidingBest {})
+  var rests = List.filled(network.departures.size, SlidingBest {})
+  for i, flight in latest_first {
+    if latest_first.get(i + 12) is some(soon) {
+      network.legs.prefetch(soon)
+      known.prefetch(soon)
+    }
+
     leg = network.legs[flight]
     connecting = connections[leg.to].move_to(
       leg.connections_for(base, rules),

@@ -10,12 +10,13 @@ pub fn mistake_on_line(line: Int, message: Str) -> Mistake {
 // Tests whether text can name a flight or an airport. The output separates names with spaces and
 // bars, and the rules file with spaces and commas, so a name can't hold those.
 pub fn is_name(text: Str) -> Bool {
-  not text.is_empty()
-    and text.char_list().all(c => not (c.is_space() or c.is_unsafe_to_print() or c is '|' | ','))
+  if text.bytes.all(byte => byte is '-'..='{') { return not text.is_empty() }
+  text.char_list().all(c => not (c.is_space() or c.is_unsafe_to_print() or c is '|' | ','))
 }
 
 test is_name {
   "FX101/04" => true
+  "#1"       => true
   "Köln"     => true
   ""         => false
   "FX 101"   => false

@@ -1,5 +1,4 @@
 import ./model
-import ./network { Network }
 import ./rules { Rules }
 
 type Few = Int where 1 <= it <= 6
@@ -11,12 +10,12 @@ fn Sheet.add(edit self, bytes: [u8]) { @bytes.extend(bytes) }
 fn Sheet.text(self) -> Text { @bytes.utf8_lossy() }
 
 fn expect_the_models_listing(airline: model.Airline, threads: Int, sizes: Sizes) {
-  tree = Tree(Network(airline.flights, airline.rules))
+  tree = Tree(model.network_of(airline.flights, airline.rules))
   with Paper = Sheet {} {
     totals = list(tree, threads, sizes, bytes => Paper.add(bytes))
     lines = airline.numbered_lines()
     expect Paper.text() == lines.join("") and totals.trips == lines.size
-    expect tree.network.all_but(totals.covered).map(flight => tree.network.flights[flight].name)
+    expect tree.network.all_but(totals.covered).map(flight => model.name_of(tree.network, flight))
       == airline.uncovered_names()
   }
 }
@@ -73,7 +72,7 @@ test "threads join in while writing is the slower job, and stand down when print
 data Jammed {}
 
 test "a failure to print ends every thread" {
-  tree = Tree(Network(model.shuttle(60), Rules { bases: Set.of(["A"]), min_rest: 1000 }))
+  tree = Tree(model.network_of(model.shuttle(60), Rules { bases: Set.of(["A"]), min_rest: 1000 }))
   size = PageSize { trips: 5, bytes_at_once: 40 }
   sizes = Sizes { alone: size, together: size, lag_for_help: each(0s, 1s) }
   simulate(only: [], () => {

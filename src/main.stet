@@ -13,7 +13,7 @@ import ./timetable
 import ./walk { Tree }
 
 // Enough that a thread seldom waits long for the others at the end of a round.
-const pieces_per_thread = 32
+const pieces_per_thread = 16
 
 // Counts and lists every crew trip that a timetable and a set of rules allow.
 data Options {
@@ -38,17 +38,15 @@ fn read_input<T: Owned>(file: cli.File, parse: fn(Str) -> T fails Mistake) -> T 
 }
 
 fn load(timetable_file: cli.File, rules_file: cli.File) -> Tree {
-  flights = read_input(timetable_file, timetable.parse)
-  supplied = read_input(rules_file, rules.parse)
+  flights = read_input(timetable_file, text => timetable.parse(text))
+  network = Network(flights, read_input(rules_file, rules.parse))
 
   // This may be a misspelling, but it may also be a base that's idle for the period.
-  for base in supplied.bases {
-    if not flights.any(flight => flight.from == base) {
-      Log.line("trips: warning: no flight leaves the base {base}")
-    }
+  for base in network.rules.bases {
+    if network.is_idle(base) { Log.line("trips: warning: no flight leaves the base {base}") }
   }
 
-  Tree(Network(flights, supplied))
+  Tree(network)
 }
 
 fn run(options: Options) {

@@ -40,7 +40,7 @@ pub fn Memo.new(network: Network) -> Memo {
   Memo {
     top_level: if can_run_out { min(rests, most_levels) } else { 0 },
     most_rests: if can_run_out { most_levels - 1 } else { rests },
-    rows: List.filled(network.airport_count, none),
+    rows: List.filled(network.departures.size, none),
   }
 }
 

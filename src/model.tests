@@ -1,10 +1,26 @@
 // A slow and plain version of the whole program, written from README.md, and small airlines to
-// compare it on. It shares only the types Flight and Rules with the real code.
+// compare it on. It shares only the type Rules with the real code.
 import random
 import ./rules { AtBase, Rules }
-import ./timetable { Flight }
+import ./network { FlightId, Network }
+import ./timetable { Time, Timetable }
+
+pub data Flight { name: Text, from: Text, to: Text, departs: Time, arrives: Time }
 
 pub data Airline { flights: List<Flight>, rules: Rules }
+
+// Hands an airline to the real code.
+pub fn network_of(flights: [Flight], rules: Rules) -> Network {
+  var timetable = Timetable {}
+  for flight in flights {
+    (from, to) = (timetable.airport(flight.from), timetable.airport(flight.to))
+    timetable.add(flight.name, from, to, flight.departs, flight.arrives)
+  }
+
+  Network(timetable, rules)
+}
+
+pub fn name_of(network: Network, flight: FlightId) -> Text { network.name_of(flight).utf8_lossy() }
 
 // Times are multiples of 10 or one off them, so ties and values at or beside a limit are common.
 pub fn random_airline(seed: u64) -> Airline {

@@ -4,15 +4,16 @@
 // that can follow one are next to each other, and their order doesn't depend on the timetable's
 // rows. That order is what numbers the trips.
 import bitset { BitSet }
+import parallel
 import ./allowance { Window }
 import ./rules { Rules }
-import ./timetable { Flight, Time }
+import ./timetable { Flight, Names, Time, Timetable }
 
-// A position in Network.flights, and in Network.legs.
+// A position in Network.legs.
 pub type FlightId = u32
 
-// Airports are numbered with the bases first, so this is also a position among the bases.
-pub type Airport = u32
+// Airports are numbered again here, with the bases first, so this is also a position among them.
+pub type Airport = timetable.Airport
 
 // The flights from `start` up to, but not including, `end`.
 pub data Flights { start: FlightId, end: FlightId }
@@ -32,121 +33,164 @@ pub inline fn Flights.after(self, flight: FlightId) -> Flights {
 
 // The part of a flight that the search reads.
 pub data Leg {
+  name: u32,
   departs: Time,
   arrives: Time,
   from: Airport,
   to: Airport,
-  connections: Flights,  // These can follow it in the same duty,
-  after_rest: Flights,   // and these after a rest.
+  connections: Flights = no_flights,  // These can follow it in the same duty,
+  after_rest: Flights = no_flights,   // and these after a rest.
 }
 
 pub type Network {
   pub readonly rules: Rules,
-  pub readonly flights: List<Flight>,
   pub readonly legs: List<Leg>,
-  pub readonly airport_count: Int,
-  pub readonly span: Int,  // This is the time from the first departure to the last arrival.
+  pub readonly departure_times: List<Time>,  // These are the legs' too, but quicker to search.
+  pub readonly departures: List<Flights>,    // These are the flights that leave each airport.
   pub readonly base_departures: Flights,
+  pub readonly span: Int,  // This is the time from the first departure to the last arrival.
+  names: Names,
+  base_names: List<Text>,
 }
 
-pub fn Network.new(take flights: List<Flight>, take rules: Rules) -> Network {
-  // No flight is lost, and each is followed by exactly those that leave where it lands, in time.
-  claim is_permutation(result.flights, old flights) and result.legs.size == result.flights.size
-  claim identical(result.rules, old rules)
-  claim every i, landed in result.flights {
-    every j, next in result.flights {
-      result.legs[i].connections.has(j)
+pub fn Network.new(take timetable: Timetable, take rules: Rules) -> Network {
+  // Each flight is followed by exactly those that leave where it lands, in time.
+  tested claim every landed in result.legs {
+    every j, next in result.legs {
+      landed.connections.has(j)
           == can_follow(landed, next, allowance.connection_window(result.rules))
-        and result.legs[i].after_rest.has(j)
+        and landed.after_rest.has(j)
           == can_follow(landed, next, allowance.rest_window(result.rules))
     }
   }
 
-  airports = number_airports(flights, rules.bases)
-  flights.sort_by(flight => (airports[flight.from], flight.departs, flight.name[..]))
-  departures = flights.map(flight => (airports[flight.from], Int(flight.departs)))
-  connection = allowance.connection_window(rules)
-  rest = allowance.rest_window(rules)
-  legs = flights.map(flight => {
-    to = airports[flight.to]
-    Leg {
-      departs: flight.departs,
-      arrives: flight.arrives,
-      from: airports[flight.from],
-      to,
-      connections: leaving(departures, to, flight.arrives, connection),
-      after_rest: leaving(departures, to, flight.arrives, rest),
-    }
-  })
+  tested claim identical(result.rules, old rules)
 
-  base_departures = Flights { start: 0, end: u32(legs.count(leg => leg.from < rules.bases.size)) }
-  span = (legs.map(leg => leg.arrives).max() else 0) - (legs.map(leg => leg.departs).min() else 0)
-  Network { rules, flights, legs, airport_count: airports.size, span, base_departures }
+  base_names = rules.bases.keys().sorted()
+  (numbers, airport_count) = number_airports(timetable.airports.keys(), base_names)
+  var (legs, departures) = group_by_airport(take timetable.flights, numbers, airport_count)
+  sort_each_airport(edit legs, departures, timetable.names)
+  departure_times = legs.map(leg => leg.departs)
+  link(edit legs, departure_times, departures, rules)
+
+  var earliest = departure_times.min() else 0, span = 0
+  for leg in legs { span = max(span, leg.arrives - earliest) }
+  base_departures = Flights { start: 0, end: departures[base_names.size - 1].end }
+  Network {
+    rules,
+    legs,
+    departure_times,
+    departures,
+    base_departures,
+    span,
+    names: timetable.names,
+    base_names,
+  }
 }
 
 spec fn Flights.has(self, flight: Int) -> Bool { @start <= flight < @end }
 
-spec fn can_follow(landed: Flight, next: Flight, window: Window) -> Bool {
+spec fn can_follow(landed: Leg, next: Leg, window: Window) -> Bool {
   next.from == landed.to and window.has(next.departs - landed.arrives)
 }
 
-fn number_airports(flights: [Flight], bases: Set<Text>) -> Map<Text, Airport> {
-  claim every a, m in result {
-    every b, n in result { (m == n) == (a == b) }
-  }
+pub inline fn Network.name_of(self, flight: FlightId) -> [u8] { @names.get(@legs[flight].name) }
+pub inline fn Network.base_name(self, base: Airport) -> Str { @base_names[base] }
 
-  var names = Set.of(bases.keys().sorted())
-  for flight in flights {
-    names.add(flight.from)
-    names.add(flight.to)
-  }
-
-  var numbers = Map<Text, Airport>()
-  for name in names {
-    invariant every a, m in numbers { m < numbers.size and not _rest.has(a) }
-
-    numbers[name] = u32(numbers.size)
-  }
-
-  numbers
+pub fn Network.is_idle(self, base: Str) -> Bool {
+  @departures[@base_names.partition_point(name => name < base)].is_empty()
 }
 
-// Finds the flights that leave the airport within the window after an arrival there.
-fn leaving(
-  departures: [(Airport, Int)],
-  airport: Airport,
-  arrives: Time,
-  window: Window,
-) -> Flights {
-  proved require every i in 0..departures.size {
-    every j in i..departures.size { departures[i] <= departures[j] }
+// Returns the new number of each airport, and how many there are with the bases.
+fn number_airports(airports: [Text], bases: [Text]) -> (List<Airport>, Size) {
+  var numbers = Map<Text, Airport>()
+  for name in bases.list() + airports {
+    next = u32(numbers.size)
+    _ = numbers.get_or_insert(name, next)
   }
 
-  claim every i in 0..departures.size {
-    result.has(i) == (departures[i].0 == airport and window.has(departures[i].1 - arrives))
+  (airports.map(name => numbers[name]), numbers.size)
+}
+
+// Returns a leg for each flight, with no links yet, and those that leave each airport.
+fn group_by_airport(
+  take flights: List<Flight>,
+  numbers: [Airport],
+  airport_count: Size,
+) -> (List<Leg>, List<Flights>) {
+  var counts = List.filled(airport_count, u32(0)), start: FlightId = 0
+  for flight in flights { counts[numbers[flight.from]] += 1 }
+
+  var departures = List<Flights>()
+  for count in counts {
+    departures.push(Flights { start, end: start })
+    start += count
   }
 
-  opens = (airport, arrives + window.shortest)
-  closes = (airport, arrives + window.longest)
-  start = departures.partition_point(each => each < opens)
-  end = departures.partition_point(each => each <= closes)
+  var legs = List.filled(flights.size, Leg { name: 0, departs: 0, arrives: 0, from: 0, to: 0 })
+  for flight in flights {
+    Flight { name, from, to, departs, arrives } = flight
+    edit place = departures[numbers[from]].end
+    legs[place] = Leg { name, departs, arrives, from: numbers[from], to: numbers[to] }
+    place += 1
+  }
+
+  (legs, departures)
+}
+
+// Names are slow to compare, so that's left for the flights that leave at the same time.
+fn sort_each_airport(edit legs: [Leg], departures: [Flights], names: Names) {
+  bounds = [0].list() + departures.map(flights => Int(flights.end))
+  parallel.parts(edit legs, bounds, (_, edit there) => {
+    there.sort_by_int(leg => leg.departs)
+    var start = 0
+    for end in 1..=there.size {
+      if end < there.size and there[end].departs == there[start].departs { continue }
+      there[start..end].sort_with((a, b) => names.get(a.name).less(names.get(b.name)))
+      start = end
+    }
+  })
+}
+
+fn link(edit legs: [Leg], times: [Time], departures: [Flights], rules: Rules) {
+  connection = allowance.connection_window(rules)
+  rest = allowance.rest_window(rules)
+  legs.parallel_each((_, edit leg) => {
+    leg.connections = leaving(times, departures[leg.to], leg.arrives, connection)
+    leg.after_rest = leaving(times, departures[leg.to], leg.arrives, rest)
+  })
+}
+
+// Finds those of an airport's flights that leave within the window after a time. Its two binary
+// searches run side by side, and have no branch that depends on the times.
+inline fn leaving(times: [Time], airport: Flights, after: Int, window: Window) -> Flights {
+  if airport.is_empty() { return airport }
+
+  (opens, closes) = (after + window.shortest, after + window.longest)
+  var start = Int(airport.start), end = Int(airport.start), size = airport.size()
+  while size > 1 {
+    half = size / 2
+    start += if times[start + half - 1] < opens { half } else { 0 }
+    end += if times[end + half - 1] <= closes { half } else { 0 }
+    size -= half
+  }
+
+  start += Int(times[start] < opens)
+  end += Int(times[end] <= closes)
   Flights { start: u32(start), end: u32(max(start, end)) }
 }
 
 // Returns the flights that aren't in the set, in the order that they leave.
 pub fn Network.all_but(self, excluded: BitSet) -> List<FlightId> {
-  excluded.complement(@flights.size)
+  excluded.complement(@legs.size)
     .list()
     .map(flight => u32(flight))
-    .sorted_by(flight => (@flights[flight].departs, @flights[flight].name[..]))
+    .sorted_by(flight => (@legs[flight].departs, @name_of(flight)))
 }
 
 // Returns the flights that leave the airport from one time up to, but not including, another.
 pub fn Network.leaving_between(self, airport: Airport, from: Int, until: Int) -> Flights {
-  Flights {
-    start: u32(@legs.partition_point(leg => (leg.from, Int(leg.departs)) < (airport, from))),
-    end: u32(@legs.partition_point(leg => (leg.from, Int(leg.departs)) < (airport, until))),
-  }
+  leaving(@departure_times, @departures[airport], 0, Window { shortest: from, longest: until - 1 })
 }
 
 // Cuts off the flights from one airport that leave at the deadline or later. With no max_rest, the

@@ -1,5 +1,4 @@
 import ./model
-import ./network { Network }
 import ./walk { Walk }
 
 // Visits every node, and spells out each line.
@@ -9,10 +8,10 @@ fn plain_listing(tree: Tree) -> Text {
   loop {
     if walk.is_trip(tree) {
       number += 1
-      text.add("{number} {tree.network.flights[walk.steps[0].flight].from}")
+      text.add("{number} {tree.network.base_name(walk.base)}")
       for step in walk.steps {
         text.add(if step.follows_rest { " | " } else { " " })
-        text.add(tree.network.flights[step.flight].name)
+        text.add(model.name_of(tree.network, step.flight))
       }
 
       text.add("\n")
@@ -24,7 +23,7 @@ fn plain_listing(tree: Tree) -> Text {
 
 test "a busy airline's pages are a plain walk's lines" (seed: u64) {
   airline = model.busy_airline(seed)
-  tree = Tree(Network(airline.flights, airline.rules))
+  tree = Tree(model.network_of(airline.flights, airline.rules))
   (page_trips, enough_text) = [(1 << 20, 1 << 20), (150, 1 << 20), (1 << 20, 3000)][seed % 3]
   var pager = Pager(tree, 1000), scribe = Scribe(tree), text = List<u8>()
   while pager.next(tree, page_trips) is some(page) {
@@ -41,7 +40,7 @@ test "a busy airline's pages are a plain walk's lines" (seed: u64) {
 test "some busy airlines have thousands of trips" {
   counts = List.filled_by(30, seed => {
     airline = model.busy_airline(u64(seed))
-    tree = Tree(Network(airline.flights, airline.rules))
+    tree = Tree(model.network_of(airline.flights, airline.rules))
     var pager = Pager(tree, 1000)
     while pager.next(tree, 1 << 20) is not none {}
     pager.totals().trips

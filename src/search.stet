@@ -173,18 +173,22 @@ inline fn Search.next_child<V: Visitor>(edit self, tree: Tree, edit visitor: V) 
   if not parent.connections.is_empty() {
     Flights { start, end } = parent.connections
     left = parent.step.left
-    hops = tree.hops[start..end]
+    (departs, arrives) = (tree.network.departure_times[start..end], tree.arrival_times[start..end])
+    onward = tree.onward_arrivals[start..end]
+
+    // A flight ends the duty if all that it connects to would land after this.
+    latest_onward = if left.flights == 1 { Int.min_value() } else { left.duty_deadline }
     cells = @memo.cells[parent.connection_cells + start..parent.connection_cells + end]
-    children = Children { depth, first: start, count: hops.size, follow_rest: false }
+    children = Children { depth, first: start, count: cells.size, follow_rest: false }
     taken = visitor.take_subtrees(tree, children, i => {
-      known = if hops[i].ends_duty(left) { cells[i] } else { unknown }
-      if left.covers(hops[i].departs, hops[i].arrives) { known } else { no_trips }
+      known = if onward[i] > latest_onward { cells[i] } else { unknown }
+      if left.covers(departs[i], arrives[i]) { known } else { no_trips }
     })
 
     flight = start + u32(taken)
     parent.connections = parent.connections.after(flight)
     if flight < end {
-      cell = if hops[taken].ends_duty(left) { parent.connection_cells + flight } else { no_cell }
+      cell = if onward[taken] > latest_onward { parent.connection_cells + flight } else { no_cell }
       return Child { flight, follows_rest: false, cell }
     }
   }

@@ -1,7 +1,6 @@
 import random
 import ./counter { Counter }
 import ./model
-import ./network { Network }
 import ./rules { Rules }
 import ./walk { Walk }
 
@@ -33,7 +32,7 @@ type Few = Int where 1 <= it <= 6
 
 test "it pauses at the trips that a plain walk comes to" (seed: u64, stride: Few, patience: Few) {
   model.each_airline(seed, airline => {
-    tree = Tree(Network(airline.flights, airline.rules))
+    tree = Tree(model.network_of(airline.flights, airline.rules))
     nodes = nodes_of(tree)
     if nodes.is_empty() { return }
 
@@ -52,7 +51,7 @@ test "it pauses at the trips that a plain walk comes to" (seed: u64, stride: Few
 test "between any two nodes, it finds a plain walk's trips and their flights" (seed: u64) {
   var rng = random.new(seed)
   model.each_airline(seed, airline => {
-    tree = Tree(Network(airline.flights, airline.rules))
+    tree = Tree(model.network_of(airline.flights, airline.rules))
     nodes = nodes_of(tree)
     if nodes.is_empty() { return }
 
@@ -70,7 +69,7 @@ test "between any two nodes, it finds a plain walk's trips and their flights" (s
 
 fn count_shuttle(count: Int, max_duties: Int) -> Int {
   rules = Rules { bases: Set.of(["A"]), at_base: :rest, min_rest: 0, max_rest: 2, max_duties }
-  tree = Tree(Network(model.shuttle(count), rules))
+  tree = Tree(model.network_of(model.shuttle(count), rules))
   var search = Search(tree), counter = Counter(Int.max_value())
   search.go_to(tree, edit counter, [0], none)
   expect search.run_to_trip(tree, edit counter) is none

@@ -1,5 +1,4 @@
 import ./model
-import ./network { Network }
 import ./rules { Rules }
 
 fn whole_tree(tree: Tree) -> Stretch? {
@@ -25,7 +24,7 @@ fn Stretch.pieces(self, tree: Tree, nodes: Int) -> List<Stretch> {
 
 test "pieces, and pieces of those, hold each node once and in order" (seed: u64) {
   model.each_airline(seed, airline => {
-    tree = Tree(Network(airline.flights, airline.rules))
+    tree = Tree(model.network_of(airline.flights, airline.rules))
     whole = whole_tree(tree) else return
     for (large, small) in [(1, 1), (5, 2), (30, 4), (3, 50)] {
       pieces = whole.pieces(tree, large).flat_map(piece => piece.pieces(tree, small))
@@ -36,7 +35,7 @@ test "pieces, and pieces of those, hold each node once and in order" (seed: u64)
 
 test "the pieces between first flights hold each node once and in order" (seed: u64) {
   model.each_airline(seed, airline => {
-    tree = Tree(Network(airline.flights, airline.rules))
+    tree = Tree(model.network_of(airline.flights, airline.rules))
     nodes = whole_tree(tree).map(whole => whole.nodes(tree)) else []
     for count in [1, 2, 5, 100] {
       expect by_first_flights(tree, count).flat_map(piece => piece.nodes(tree)) == nodes
@@ -47,7 +46,7 @@ test "the pieces between first flights hold each node once and in order" (seed: 
 // The first flight out has over half of the tree below it, and the last has one node.
 test "a lopsided tree is cut into even pieces" {
   rules = Rules { bases: Set.of(["A"]), min_rest: 1000 }
-  tree = Tree(Network(model.shuttle(11), rules))
+  tree = Tree(model.network_of(model.shuttle(11), rules))
   whole = try whole_tree(tree)
   expect whole.nodes(tree).size > 10_000
 

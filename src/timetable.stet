@@ -1,66 +1,195 @@
 // Reads the timetable, which is a CSV file with one row for each dated flight.
 import csv
+import parallel
 import time
+import xxh
+import csv/split
 import ./input { Mistake, is_name, mistake_on_line }
 
 // Minutes since 1970 began in UTC. The range holds the years 0 to 9999.
 pub type Time = Int where -(1 << 32) <= it <= 1 << 32
 
-pub data Flight { name: Text, from: Text, to: Text, departs: Time, arrives: Time }
+// A position in Timetable.airports.
+pub type Airport = u32
+
+// `name` is a position in the timetable's names.
+pub data Flight { name: u32, from: Airport, to: Airport, departs: Time, arrives: Time }
   where departs < arrives
 
-data Row { flight: Text, from: Text, to: Text, departs: Text, arrives: Text }
+// Many short texts, kept in one.
+pub type Names { bytes: List<u8> = [], bounds: List<Size> = [0] }
 
-Row is csv.Csv
+pub inline fn Names.get(self, name: Int) -> [u8] { @bytes[@bounds[name]..@bounds[name + 1]] }
 
-// Returns the flights in the order of their rows. No two have the same name.
-pub fn parse(text: Str) -> List<Flight> {
-  read_rows(text) catch e {
+pub data Timetable {
+  flights: List<Flight> = [],  // These are in the order of their rows.
+  names: Names = Names {},
+  airports: Map<Text, Airport> = Map(),
+}
+
+pub fn Timetable.add(
+  edit self,
+  name: Str,
+  from: Airport,
+  to: Airport,
+  departs: Time,
+  arrives: Time,
+) {
+  @flights.push(Flight { name: u32(@flights.size), from, to, departs, arrives })
+  @names.bytes.extend(name)
+  @names.bounds.push(@names.bytes.size)
+}
+
+// Numbers the airport if it's new.
+pub fn Timetable.airport(edit self, name: Str) -> Airport {
+  count = u32(@airports.size)
+  @airports.get_or_insert(name, count)
+}
+
+// No two of its flights have the same name. A text that's longer than `part_size` is read in parts
+// on all threads, and if anything looks wrong, it's read again in order to say what and where.
+pub fn parse(text: Str, part_size: Size = 1 << 16) -> Timetable {
+  if text.size > part_size and read_in_parts(text, part_size) is some(timetable) {
+    return timetable
+  }
+
+  read_in_order(text) catch e {
     match e {
       Mistake(mistake) => fail mistake
       csv.ParseError(problem) => fail mistake_on_line(problem.line, "{problem.kind.message()}")
-      csv.RecordError(problem) => fail Mistake { message: "{problem}" }
     }
   }
 }
 
-fn read_rows(text: Str) -> List<Flight> {
+fn read_in_order(text: Str) -> Timetable {
   var reader = csv.named_reader(text, ',')
-  for column in csv.column_names<Row>() {
-    if not reader.names.has(column) { fail Mistake { message: "there's no column named {column}" } }
-  }
-
-  var flights = List<Flight>(), line_of_name = Map<Text, Int>()
+  columns = Columns(reader.names)
+  var timetable = Timetable {}, line_of_name = Map<Text, Int>()
   while reader.next() {
-    // A spreadsheet saves a blank row as a line of commas.
-    if reader.row.all(cell => cell.is_blank()) { continue }
-
-    flight = flight_in(reader.decode<Row>(), reader.line)
-    if line_of_name.get(flight.name) is some(earlier) {
-      fail mistake_on_line(reader.line, "flight {flight.name} is already on line {earlier}")
+    name = timetable.add_row(reader.row, columns, reader.line) else continue
+    if line_of_name.get(name) is some(earlier) {
+      fail mistake_on_line(reader.line, "flight {name} is already on line {earlier}")
     }
 
-    line_of_name[flight.name] = reader.line
-    flights.push(flight)
+    line_of_name[name] = reader.line
   }
 
-  flights
+  timetable
 }
 
-fn flight_in(row: Row, line: Int) -> Flight {
-  name = name_in(row.flight, "flight", line)
-  from = name_in(row.from, "from", line)
-  to = name_in(row.to, "to", line)
-  departs = time_in(row.departs, "departs", line)
-  arrives = time_in(row.arrives, "arrives", line)
+data Part { timetable: Timetable, name_hashes: List<u64> }
+
+fn read_in_parts(text: Str, part_size: Size) -> Timetable? {
+  offsets = [0].list() + split.split_offsets(text, part_size) + [text.size]
+  parts = {
+    columns = Columns(csv.named_reader(text, ',').names)
+    parallel.filled_by(
+      offsets.size - 1,
+      i => read_part(text[offsets[i]..offsets[i + 1]], columns, i == 0),
+    )
+  } catch _ {
+    return none
+  }
+
+  flights = parts.sum(part => part.name_hashes.size)
+  if may_repeat_a_name(parts, flights) { return none }
+
+  var whole = Timetable {}
+  whole.flights.reserve_exact(flights)
+  whole.names.bounds.reserve_exact(flights)
+  for part in take parts { whole.append(part.timetable) }
+  whole
+}
+
+data Unusual {}
+
+const shortest_row = "F,A,B,2027-01-04T08:30:00Z,2027-01-04T09:30:00Z\n".size
+
+fn read_part(text: Str, columns: Columns, has_header: Bool) -> Part {
+  // A reader would skip a byte-order mark, though it's in the middle of the file.
+  if not has_header and text.starts_with("\u{feff}") { fail Unusual {} }
+
+  var reader = if has_header { csv.named_reader(text, ',') } else { csv.reader(text, ',') }
+  var part = Part { timetable: Timetable {}, name_hashes: [] }
+  most_rows = text.size / shortest_row + 1
+  part.timetable.flights.reserve_exact(most_rows)
+  part.timetable.names.bounds.reserve_exact(most_rows)
+  part.name_hashes.reserve_exact(most_rows)
+  while reader.next() {
+    if reader.row.size != columns.count { fail Unusual {} }
+    name = part.timetable.add_row(reader.row, columns, reader.line) else continue
+    part.name_hashes.push(xxh.xxh64(name))
+  }
+
+  part
+}
+
+// Tests whether two names have the same hash, apart from its lowest bit.
+fn may_repeat_a_name(parts: [Part], flights: Size) -> Bool {
+  var slots = List.filled(2 * flights + 1, u64(0))
+  for part in parts {
+    for hash in part.name_hashes {
+      var slot = Int(hash.mul_high(u64(slots.size)))
+      while slots[slot] != 0 {
+        if slots[slot] == hash | 1 { return true }
+        slot = if slot + 1 == slots.size { 0 } else { slot + 1 }
+      }
+
+      slots[slot] = hash | 1
+    }
+  }
+
+  false
+}
+
+fn Timetable.append(edit self, later: Timetable) {
+  airports = later.airports.map((name, _) => @airport(name))
+  for flight in later.flights {
+    name = u32(@flights.size)
+    @flights.push(Flight { ..flight, name, from: airports[flight.from], to: airports[flight.to] })
+  }
+
+  for end in later.names.bounds[1..] { @names.bounds.push(@names.bytes.size + end) }
+  @names.bytes.extend(later.names.bytes)
+}
+
+data Columns { flight: Int, from: Int, to: Int, departs: Int, arrives: Int, count: Int }
+
+fn Columns.new(names: [Text]) -> Columns {
+  Columns {
+    flight: column_named("flight", names),
+    from: column_named("from", names),
+    to: column_named("to", names),
+    departs: column_named("departs", names),
+    arrives: column_named("arrives", names),
+    count: names.size,
+  }
+}
+
+fn column_named(name: Str, names: [Text]) -> Int {
+  names.find_where(each => each == name)
+    else fail Mistake { message: "there's no column named {name}" }
+}
+
+// Returns the flight's name, or none if the row is blank.
+fn Timetable.add_row(edit self, row: [Text], columns: Columns, line: Int) -> Str? {
+  // A spreadsheet saves a blank row as a line of commas.
+  if row.all(cell => cell.is_blank()) { return none }
+
+  name = name_in(row[columns.flight], "flight", line)
+  from = @airport(name_in(row[columns.from], "from", line))
+  to = @airport(name_in(row[columns.to], "to", line))
+  departs = time_in(row[columns.departs], "departs", line)
+  arrives = time_in(row[columns.arrives], "arrives", line)
   if arrives <= departs {
     fail mistake_on_line(line, "a flight has to arrive after it departs")
   }
 
-  Flight { name, from, to, departs, arrives }
+  @add(name, from, to, departs, arrives)
+  name
 }
 
-fn name_in(cell: Str, column: Str, line: Int) -> Text {
+fn name_in(cell: Str, column: Str, line: Int) -> Str {
   name = cell.trim()
   if not is_name(name) {
     fail mistake_on_line(line, "{column} has to be one word, with no comma or |")

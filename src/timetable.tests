@@ -1,5 +1,20 @@
+import random
+import ./model
+
 const header = "flight,from,to,departs,arrives\n"
 const times = "1970-01-01T01:00:00Z,1970-01-01T02:30:00Z"
+
+fn flights_in(text: Str, part_size: Size = 1 << 16) -> List<model.Flight> {
+  timetable = parse(text, part_size)
+  airports = timetable.airports.keys()
+  timetable.flights.map(flight => model.Flight {
+    name: timetable.names.get(flight.name).utf8_lossy(),
+    from: airports[flight.from],
+    to: airports[flight.to],
+    departs: flight.departs,
+    arrives: flight.arrives,
+  })
+}
 
 fn mistake_in(text: Str) -> Text {
   _ = parse(text) catch mistake { return mistake.message }
@@ -9,20 +24,21 @@ fn mistake_in(text: Str) -> Text {
 test "columns are found by name, and others are ignored" {
   text = "to,tail,flight,arrives,departs,from\r\n"
     + " IND ,N1,F1,1970-01-01T02:30:00Z,1970-01-01T01:00:00Z,MEM\r\n,,,,,\r\n"
-  expect parse(text) == [Flight { name: "F1", from: "MEM", to: "IND", departs: 60, arrives: 150 }]
+  expect flights_in(text)
+    == [model.Flight { name: "F1", from: "MEM", to: "IND", departs: 60, arrives: 150 }]
 }
 
 test "local times are compared in UTC" {
-  flights = parse(header + "F1,IND,MEM,1970-01-01T10:00:00-05:00,1970-01-01T09:55:00-06:00")
+  flights = flights_in(header + "F1,IND,MEM,1970-01-01T10:00:00-05:00,1970-01-01T09:55:00-06:00")
   expect flights[0].departs == 900 and flights[0].arrives == 955
 }
 
 test "the first and last dates can be read" {
-  flights = parse(header + "F1,A,B,0000-01-01T00:00:00Z,9999-12-31T23:59:00Z")
+  flights = flights_in(header + "F1,A,B,0000-01-01T00:00:00Z,9999-12-31T23:59:00Z")
   expect flights[0].arrives - flights[0].departs == 3_652_425 * 24 * 60 - 1
 }
 
-test "a timetable may be empty" { expect parse(header).is_empty() }
+test "a timetable may be empty" { expect flights_in(header).is_empty() }
 
 test "each mistake is reported with its line" {
   expect mistake_in("") == "there's no column named flight"
@@ -40,4 +56,32 @@ test "each mistake is reported with its line" {
     == "line 2: arrives has to be a whole minute"
   expect mistake_in(header + "F1,A,B,1970-01-01T01:00:00Z,1970-01-01T01:00:00Z")
     == "line 2: a flight has to arrive after it departs"
+}
+
+fn outcome(text: Str, part_size: Size) -> Text {
+  "{flights_in(text, part_size)}" catch mistake { mistake.message }
+}
+
+test "reading in parts gives the same flights or the same mistake" (seed: u64) {
+  var rng = random.new(seed)
+  oddities = ["\n", "\r\n", "\r", " ", ",", ",,,,,\n", "\"", "\"\"\n", "\u{feff}", "é", "|", "0"]
+  notes = ["", "x", "\"a\nb\"", "\"\"\",\""]
+  for _ in 0..20 {
+    var text = ["", "\u{feff}", "\n\n"][rng.below(3)] + "flight,from,to,departs,arrives,note\n"
+    for _ in 0..rng.below(12) {
+      var row = "F{rng.below(200)},P{rng.below(5)},P{rng.below(5)},{times},{notes[rng.below(4)]}\n"
+      if rng.chance(0.1) {
+        row.insert([0, rng.below(row.size)][rng.below(2)], oddities[rng.below(oddities.size)])
+      }
+
+      text.add(row)
+    }
+
+    expect outcome(text, rng.between(1, 200)) == outcome(text, text.size)
+  }
+}
+
+test "a sound timetable doesn't have to be read again" {
+  text = header + List.filled_by(50, n => "F{n},A,B{n},{times}\n").join("")
+  expect read_in_parts(text, 100)?.flights.size == 50
 }

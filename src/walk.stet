@@ -14,7 +14,10 @@ import ./timetable { Time }
 pub type Tree {
   pub readonly network: Network,
   pub readonly outlooks: List<List<Outlook>>,
-  pub readonly hops: List<Hop>,
+  // A search scans these by vectors. They have each flight's landing, and a time that's no later
+  // than the landing of any flight that it connects to.
+  pub readonly arrival_times: List<Time>,
+  pub readonly onward_arrivals: List<Int>,
   landings: List<List<Time>>,  // Each base's list has the times that flights land there, in order.
 }
 
@@ -30,24 +33,12 @@ pub fn Tree.new(take network: Network) -> Tree {
   }
 
   outlooks = homeward.outlooks(network)
-  hops = hops_of(network)
-  Tree { network, outlooks, hops, landings }
+  arrival_times = network.legs.map(leg => leg.arrives)
+  onward_arrivals = onward_arrivals_of(network)
+  Tree { network, outlooks, arrival_times, onward_arrivals, landings }
 }
 
-// What a search reads of each of the many flights that a crew could connect to.
-pub data Hop {
-  departs: Time,
-  arrives: Time,
-  next_arrives: Int,  // No flight that this one connects to lands before then.
-}
-
-// Tests whether a crew that has this much left before the flight is sure to fly no more after it
-// without a rest.
-pub inline fn Hop.ends_duty(self, left: Allowance) -> Bool {
-  @next_arrives > left.duty_deadline or left.flights == 1
-}
-
-fn hops_of(network: Network) -> List<Hop> {
+fn onward_arrivals_of(network: Network) -> List<Int> {
   // Each item is the first landing of that flight and those after it from the same airport.
   legs = network.legs
   var soonest = legs.map(leg => leg.arrives)
@@ -57,14 +48,10 @@ fn hops_of(network: Network) -> List<Hop> {
     }
   }
 
-  legs.map(leg => Hop {
-    departs: leg.departs,
-    arrives: leg.arrives,
-    next_arrives: if leg.connections.is_empty() {
-      Int.max_value()
-    } else {
-      soonest[leg.connections.start]
-    },
+  legs.map(leg => if leg.connections.is_empty() {
+    Int.max_value()
+  } else {
+    soonest[leg.connections.start]
   })
 }
 

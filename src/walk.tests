@@ -1,6 +1,5 @@
-import ./model
 import ./rules { Rules }
-import ./timetable { Flight }
+import ./model { Flight }
 
 fn trip_texts(take network: Network) -> List<Text> {
   tree = Tree(network)
@@ -9,7 +8,7 @@ fn trip_texts(take network: Network) -> List<Text> {
   loop {
     if walk.is_trip(tree) {
       words = walk.steps.map(step => {
-        (if step.follows_rest { "| " } else { "" }) + tree.network.flights[step.flight].name
+        (if step.follows_rest { "| " } else { "" }) + model.name_of(tree.network, step.flight)
       })
 
       texts.push(words.join(" "))
@@ -21,20 +20,20 @@ fn trip_texts(take network: Network) -> List<Text> {
 
 test "it finds the model's trips, in the model's order" (seed: u64) {
   model.each_airline(seed, airline => {
-    expect trip_texts(Network(airline.flights, airline.rules)) == airline.trip_texts()
+    expect trip_texts(model.network_of(airline.flights, airline.rules)) == airline.trip_texts()
   })
 }
 
 test "the order of the timetable's rows doesn't matter" (seed: u64) {
   model.each_airline(seed, airline => {
-    expect trip_texts(Network(airline.flights.reversed(), airline.rules))
-      == trip_texts(Network(airline.flights, airline.rules))
+    expect trip_texts(model.network_of(airline.flights.reversed(), airline.rules))
+      == trip_texts(model.network_of(airline.flights, airline.rules))
   })
 }
 
 test "a walk can be taken up at any node" (seed: u64) {
   airline = model.random_airline(seed)
-  tree = Tree(Network(airline.flights, airline.rules))
+  tree = Tree(model.network_of(airline.flights, airline.rules))
   var walk = Walk.first(tree) else return
   loop {
     expect Walk.at(tree, walk.node()) == walk
@@ -59,7 +58,7 @@ fn maze() -> List<Flight> {
 test "a sequence that can't get home in time is dropped at once" {
   one_duty = Rules { bases: Set.of(["A"]), min_rest: 2000 }
   short_rests = Rules { ..one_duty, min_rest: 10, max_rest: 20 }
-  expect Walk.first(Tree(Network(maze(), each(one_duty, short_rests)))) is not none
+  expect Walk.first(Tree(model.network_of(maze(), each(one_duty, short_rests)))) is not none
 
   too_strict = each(
     Rules { ..one_duty, max_trip: 1019 },
@@ -69,5 +68,5 @@ test "a sequence that can't get home in time is dropped at once" {
     Rules { ..short_rests, max_trip: 1019 },
     Rules { ..short_rests, min_connection: 10, max_duties: 20 },
   )
-  expect Walk.first(Tree(Network(maze(), too_strict))) is none
+  expect Walk.first(Tree(model.network_of(maze(), too_strict))) is none
 }

@@ -154,10 +154,13 @@ inline fn Writer.clear_recent(edit self) {
 inline fn Writer.set_step(edit self, tree: Tree, depth: Int, flight: FlightId, follows_rest: Bool) {
   @stem_sizes.truncate(depth + 1)
   @stem.truncate(@stem_sizes[depth])
-  if depth == 0 { @stem.extend(" {tree.network.flights[flight].from}") }
+  if depth == 0 {
+    @stem.extend(" {tree.network.base_name(tree.network.legs[flight].from)}")
+  }
+
   if follows_rest { @stem.extend(" |") }
   @stem.push(' ')
-  @stem.extend(tree.network.flights[flight].name)
+  @stem.extend(tree.network.name_of(flight))
   @stem_sizes.push(@stem.size)
   @stem.extend([u8(0); padding])
 }
