@@ -3,6 +3,7 @@
 // It goes through a Walk's nodes in the same order, but passes over each subtree that its memo has,
 // and hands the summary to its visitor. It can pause at any trip, and keeps its own stack, since a
 // trip may have any number of flights.
+import ./allowance { Allowance }
 import ./memo { Memo, Summary, no_trips, unknown }
 import ./network { Airport, FlightId, Flights, no_flights }
 import ./walk { Node, Step, Tree }
@@ -175,20 +176,22 @@ inline fn Search.next_child<V: Visitor>(edit self, tree: Tree, edit visitor: V) 
     left = parent.step.left
     (departs, arrives) = (tree.network.departure_times[start..end], tree.arrival_times[start..end])
     onward = tree.onward_arrivals[start..end]
-
-    // A flight ends the duty if all that it connects to would land after this.
-    latest_onward = if left.flights == 1 { Int.min_value() } else { left.duty_deadline }
     cells = @memo.cells[parent.connection_cells + start..parent.connection_cells + end]
-    children = Children { depth, first: start, count: cells.size, follow_rest: false }
-    taken = visitor.take_subtrees(tree, children, i => {
-      known = if onward[i] > latest_onward { cells[i] } else { unknown }
-      if left.covers(departs[i], arrives[i]) { known } else { no_trips }
-    })
+
+    // Within a long duty most children have no cell, and it's no use asking the visitor.
+    var taken = 0
+    if ends_duty(left, onward[0]) or not left.covers(departs[0], arrives[0]) {
+      children = Children { depth, first: start, count: cells.size, follow_rest: false }
+      taken = visitor.take_subtrees(tree, children, i => {
+        known = if ends_duty(left, onward[i]) { cells[i] } else { unknown }
+        if left.covers(departs[i], arrives[i]) { known } else { no_trips }
+      })
+    }
 
     flight = start + u32(taken)
     parent.connections = parent.connections.after(flight)
     if flight < end {
-      cell = if onward[taken] > latest_onward { parent.connection_cells + flight } else { no_cell }
+      cell = if ends_duty(left, onward[taken]) { parent.connection_cells + flight } else { no_cell }
       return Child { flight, follows_rest: false, cell }
     }
   }
@@ -205,6 +208,12 @@ inline fn Search.next_child<V: Visitor>(edit self, tree: Tree, edit visitor: V) 
   }
 
   none
+}
+
+// Tests whether a crew that has this much left before a flight is sure to fly no more after it
+// without a rest.
+inline fn ends_duty(left: Allowance, onward_arrival: Int) -> Bool {
+  onward_arrival > (if left.flights == 1 { Int.min_value() } else { left.duty_deadline })
 }
 
 inline fn Search.enter<V: Visitor>(edit self, tree: Tree, edit visitor: V, step: Step, cell: Int) {

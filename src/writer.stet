@@ -38,7 +38,7 @@ pub type Writer {
   text: List<u8> = [],  // Only the first `text_size` bytes have been written.
   text_size: Int = 0,
   enough_text: Int = 0,
-  stem: List<u8> = [],
+  stem: List<u8> = [],          // This has padding at its end.
   stem_sizes: List<Int> = [0],  // Item i is the size of the stem's first i steps.
   // These are the lines that could still be kept, which are the latest ones in the text.
   before_recent: Int = 0,
@@ -153,16 +153,18 @@ inline fn Writer.clear_recent(edit self) {
 // Puts a step in the stem at this depth, and drops any that were there or deeper.
 inline fn Writer.set_step(edit self, tree: Tree, depth: Int, flight: FlightId, follows_rest: Bool) {
   @stem_sizes.truncate(depth + 1)
-  @stem.truncate(@stem_sizes[depth])
+  var size = @stem_sizes[depth]
   if depth == 0 {
-    @stem.extend(" {tree.network.base_name(tree.network.legs[flight].from)}")
+    @stem = " {tree.network.base_name(tree.network.legs[flight].from)}".into_bytes()
+    size = @stem.size
   }
 
-  if follows_rest { @stem.extend(" |") }
-  @stem.push(' ')
-  @stem.extend(tree.network.name_of(flight))
-  @stem_sizes.push(@stem.size)
-  @stem.extend([u8(0); padding])
+  name = tree.network.name_of(flight)
+  @stem.grow_to(size + 3 + name.size + padding, 0)
+  @stem[size..size + 3].copy_from(" | ")
+  size += if follows_rest { 3 } else { 1 }
+  @stem[size..size + name.size].copy_from(name)
+  @stem_sizes.push(size + name.size)
 }
 
 // Writes this many lines, with the kept tails from `first_kept` on, or else the next recent ones.
