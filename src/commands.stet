@@ -1,6 +1,5 @@
 // What each command prints.
 import bitset { BitSet }
-import cores
 import io
 import ./census { Census, Sizes }
 import ./fetching
@@ -20,7 +19,7 @@ pub fn count(tree: Tree, sizes: Sizes) {
 }
 
 pub fn list(tree: Tree) {
-  totals = listing.list(tree, cores.count(), listing.Sizes {}, text => write(text))
+  totals = listing.list(tree, listing.Sizes {}, text => write(text))
   write_summary(tree, totals.trips, totals.covered)
 }
 

@@ -1,55 +1,117 @@
 // Lists every trip, on as many threads as the reader can keep up with.
 //
-// A thread takes the next page, writes its lines, and waits for its turn to print them. Only one
-// can print at a time, so if that takes longer than the writing does, as it often will into a
-// pipe, more threads would only queue for it, and each turn would have to wake one. The first
-// thread then works alone, and prints a little at a time, while it's still in the core's cache.
+// Threads write pages side by side, but only one can print at a time. If printing takes longer than
+// the writing does, as it often will into a pipe, they would only queue for it, and it's quicker
+// for one thread to do both, a little at a time, while the text is still in its core's cache. So
+// the listing goes in spells, and times each one to choose how to do the next.
 import cores
-import tasks
-import ./pages { Pager, Scribe, Totals }
+import ./pages { Page, Pager, Scribe, Totals }
 import ./walk { Tree }
-
-pub data PageSize { trips: Int, bytes_at_once: Int } where trips >= 1 and bytes_at_once >= 1
 
 // How the work is divided. None of these changes what's printed.
 pub data Sizes {
-  alone: PageSize = PageSize { trips: 1 << 18, bytes_at_once: 200 << 10 },
-  together: PageSize = PageSize { trips: 1 << 14, bytes_at_once: 2 << 20 },
-  patience: Int = 1 << 17,
-  // The other threads join in once writing has taken this much longer than printing.
-  lag_for_help: Duration = 4ms,
+  // One thread's spell is a page of this many trips, which is printed in parts of about this size.
+  trips_alone: Count = 1 << 18,
+  bytes_alone: Count = 200 << 10,
+  // A shared spell has this many pages, of about this size.
+  shared_pages: Count = 1024,
+  page_bytes: Count = 512 << 10,
+  patience: Count = 1 << 17,
+  // Spells are shared once writing has taken this much longer than printing.
+  lag_for_sharing: Duration = 4ms,
 }
 
-pub fn list<E: Copy>(
-  tree: Tree,
-  threads: Int,
-  sizes: Sizes,
-  print: concurrent fn([u8]) fails E,
-) -> Totals {
-  with Pages = Pager(tree, sizes.patience), Press = Turns { lag_for_help: sizes.lag_for_help } {
-    cores.each(threads, thread => print_pages(tree, thread == 0, sizes, print))
-    Pages.totals()
-  }
-}
+type Count = Int where it >= 1
 
-// A wait here is canceled, and returns false, if another thread fails to print.
-fn print_pages<E>(tree: Tree, is_first: Bool, sizes: Sizes, print: fn([u8]) fails E) {
-  var scribe = Scribe(tree)
-  while is_first or help_wanted.wait_until(forever, () => Press.wants_help()) {
-    started = Clock.monotonic()
-    size = if Press.wants_help() { sizes.together } else { sizes.alone }
-    page = Pages.next(tree, size.trips) else return Press.finish()
-    scribe.begin(tree, page)
-    var lag = Clock.monotonic() - started
-    while not scribe.is_done() {
-      lag += time_of(() => scribe.write_next(tree, size.bytes_at_once))
-      number = page.first_number
-      if not turn_of(number).wait_until(forever, () => Press.is_turn_of(number)) { return }
-      lag -= time_of(() => print(scribe.lines()))
+// `lag` is how much longer the writing took than the printing.
+data Spell { trips: Int = 0, bytes: Int = 0, lag: Duration = 0s }
+
+// The lag is kept within this, so that what's long past is forgotten.
+const most_lag = 20ms
+
+pub fn list<E: Copy>(tree: Tree, sizes: Sizes, print: concurrent fn([u8]) fails E) -> Totals {
+  var pager = Pager(tree, sizes.patience), lag = 0s, line_bytes = 64
+  with Spare = Spares {} {
+    while not pager.is_finished {
+      spell = if lag >= sizes.lag_for_sharing and cores.count() > 1 {
+        page_trips = sizes.page_bytes.ceil_div(line_bytes)
+        (shared, rest) =
+          print_shared(tree, Batch { pager, pages: sizes.shared_pages, page_trips }, print)
+        pager = rest
+        shared
+      } else {
+        print_alone(tree, edit pager, sizes, print)
+      }
+
+      lag = max(0s - most_lag, min(lag + spell.lag, most_lag))
+      if spell.trips > 0 { line_bytes = spell.bytes / spell.trips }
     }
-
-    Press.pass_turn(page.first_number + page.trips, lag)
   }
+
+  pager.totals()
+}
+
+fn print_alone<E>(tree: Tree, edit pager: Pager, sizes: Sizes, print: fn([u8]) fails E) -> Spell {
+  started = Clock.monotonic()
+  page = pager.next(tree, sizes.trips_alone) else return Spell {}
+  var scribe = Spare.take_scribe() else Scribe(tree)
+  scribe.begin(tree, page)
+  var bytes = 0, printing = 0s
+  while not scribe.is_done() {
+    scribe.write_next(tree, sizes.bytes_alone)
+    bytes += scribe.lines().size
+    printing += time_of(() => print(scribe.lines()))
+  }
+
+  Spare.put_scribe(scribe)
+  writing = Clock.monotonic() - started - printing
+  Spell { trips: page.trips, bytes, lag: writing - printing }
+}
+
+type Batch { pager: Pager, pages: Int, page_trips: Int }
+
+fn Batch.next(edit self, tree: Tree) -> Page? {
+  if @pages == 0 { return none }
+  @pages -= 1
+  @pager.next(tree, @page_trips)
+}
+
+// The page's text is at the start of the buffer.
+data Sheet { buffer: List<u8>, bytes: Size, trips: Int, writing: Duration }
+
+// The fold runs only a few pages ahead of the one that's being printed, so a slow reader holds the
+// search back and doesn't fill the memory.
+fn print_shared<E: Copy>(
+  tree: Tree,
+  take batch: Batch,
+  print: concurrent fn([u8]) fails E,
+) -> (Spell, Pager) {
+  (whole, rest) = cores.fold_stream(
+    batch,
+    (edit source) => source.next(tree),
+    :in_order,
+    Spell {},
+    page => write_sheet(tree, page),
+    (edit spell, take sheet) => {
+      spell.trips += sheet.trips
+      spell.bytes += sheet.bytes
+      spell.lag += sheet.writing - time_of(() => print(sheet.buffer[..sheet.bytes]))
+      Spare.put_buffer(take sheet.buffer)
+    },
+  )
+
+  (whole, rest.pager)
+}
+
+fn write_sheet(tree: Tree, page: Page) -> Sheet {
+  started = Clock.monotonic()
+  var scribe = Spare.take_scribe() else Scribe(tree)
+  scribe.begin(tree, page)
+  scribe.write_next(tree, Int.max_value())
+  bytes = scribe.lines().size
+  buffer = scribe.swap_buffer(Spare.take_buffer())
+  Spare.put_scribe(scribe)
+  Sheet { buffer, bytes, trips: page.trips, writing: Clock.monotonic() - started }
 }
 
 inline fn time_of<E>(work: fn() fails E) -> Duration {
@@ -58,37 +120,12 @@ inline fn time_of<E>(work: fn() fails E) -> Duration {
   Clock.monotonic() - started
 }
 
-locked port Pages = Pager { next, totals }
-locked port Press = Turns { is_turn_of, pass_turn, wants_help, finish }
+// Scribes are used again for what they remember, and buffers to save clearing new ones.
+locked port Spare = Spares { take_scribe, put_scribe, take_buffer, put_buffer }
 
-type Turns {
-  next_number: Int = 1,  // The page that starts with this trip may be printed.
-  lag: Duration = 0s,    // This is how much longer writing has taken than printing, lately.
-  lag_for_help: Duration,
-  is_finished: Bool = false,
-}
+type Spares { scribes: List<Scribe> = [], buffers: List<List<u8>> = [] }
 
-// The lag is kept within this, so that what's long past is forgotten.
-const most_lag = 20ms
-
-const turns = tasks.Notify.new()
-const help_wanted = tasks.Notify.new()
-
-fn turn_of(number: Int) -> tasks.Notify { turns.derive(number) }
-
-fn Turns.is_turn_of(self, number: Int) -> Bool { number == @next_number }
-
-fn Turns.pass_turn(edit self, next_number: Int, lag: Duration) {
-  wanted_help = @wants_help()
-  (@next_number, @lag) = (next_number, max(0s - most_lag, min(@lag + lag, most_lag)))
-  turn_of(next_number).wake_all()
-  if @wants_help() and not wanted_help { help_wanted.wake_all() }
-}
-
-// At the end, this lets the other threads find that there are no more pages.
-fn Turns.wants_help(self) -> Bool { @is_finished or @lag >= @lag_for_help }
-
-fn Turns.finish(edit self) {
-  @is_finished = true
-  help_wanted.wake_all()
-}
+fn Spares.take_scribe(edit self) -> Scribe? { @scribes.pop() }
+fn Spares.put_scribe(edit self, take scribe: Scribe) { @scribes.push(scribe) }
+fn Spares.take_buffer(edit self) -> List<u8> { @buffers.pop() else [] }
+fn Spares.put_buffer(edit self, take buffer: List<u8>) { @buffers.push(buffer) }

@@ -15,7 +15,7 @@ pub inline fn Page.has(self, number: Int) -> Bool { 0 <= number - @first_number 
 pub type Pager {
   search: Search,
   counter: Counter,
-  is_finished: Bool = false,
+  pub readonly is_finished: Bool = false,
   trips_before: Int = 0,
 }
 
@@ -98,3 +98,8 @@ pub fn Scribe.write_next(edit self, tree: Tree, enough_text: Int) {
 }
 
 pub fn Scribe.lines(self) -> [u8] { @writer.written() }
+
+// Returns the buffer that starts with those lines, and takes another to write over.
+pub fn Scribe.swap_buffer(edit self, take buffer: List<u8>) -> List<u8> {
+  @writer.swap_buffer(buffer)
+}

@@ -65,6 +65,12 @@ pub fn Writer.begin_text(edit self, enough_text: Int) {
 
 pub fn Writer.written(self) -> [u8] { @text[..@text_size] }
 
+// Returns the buffer that starts with the text, and takes another to write over.
+pub fn Writer.swap_buffer(edit self, take buffer: List<u8>) -> List<u8> {
+  @begin_text(0)
+  replace(edit @text, buffer)
+}
+
 pub Writer is Visitor {
   fn forget(edit self) {
     @tails.truncate(small)
