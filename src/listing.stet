@@ -58,7 +58,10 @@ fn print_alone<E>(tree: Tree, edit pager: Pager, sizes: Sizes, print: fn([u8]) f
   scribe.begin(tree, page)
   var bytes = 0, printing = 0s
   while not scribe.is_done() {
-    scribe.write_next(tree, sizes.bytes_alone)
+    // The runtime enlarges a pipe to hold a write. So a large first one gets a pipe of 1 MB, and
+    // then neither side has to sleep as often.
+    is_first = page.first_number == 1 and bytes == 0
+    scribe.write_next(tree, if is_first { 3 * sizes.bytes_alone } else { sizes.bytes_alone })
     bytes += scribe.lines().size
     printing += time_of(() => print(scribe.lines()))
   }
