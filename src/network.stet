@@ -64,7 +64,7 @@ pub fn Network.new(take timetable: Timetable, take rules: Rules) -> Network {
     }
   }
 
-  tested claim identical(result.rules, old rules)
+  claim identical(result.rules, old rules)
 
   base_names = rules.bases.keys().sorted()
   (numbers, airport_count) = number_airports(timetable.airports.keys(), base_names)
@@ -164,11 +164,28 @@ fn link(edit legs: [Leg], times: [Time], departures: [Flights], rules: Rules) {
 // Finds those of an airport's flights that leave within the window after a time. Its two binary
 // searches run side by side, and have no branch that depends on the times.
 inline fn leaving(times: [Time], airport: Flights, after: Int, window: Window) -> Flights {
+  claim if is_in_order(times, airport) {
+    every i in 0..times.size {
+      result.has(i) == (airport.has(i) and window.has(times[i] - after))
+    }
+  }
+
   if airport.is_empty() { return airport }
 
   (opens, closes) = (after + window.shortest, after + window.longest)
   var start = Int(airport.start), end = Int(airport.start), size = airport.size()
   while size > 1 {
+    invariant airport.start <= start <= airport.end - size
+      and airport.start <= end <= airport.end - size
+    invariant if is_in_order(times, airport) {
+      every i in Int(airport.start)..airport.end {
+        (if i < start { times[i] < opens })
+          and (if i >= start + size { times[i] >= opens })
+          and (if i < end { times[i] <= closes })
+          and (if i >= end + size { times[i] > closes })
+      }
+    }
+
     half = size / 2
     start += if times[start + half - 1] < opens { half } else { 0 }
     end += if times[end + half - 1] <= closes { half } else { 0 }
@@ -178,6 +195,12 @@ inline fn leaving(times: [Time], airport: Flights, after: Int, window: Window) -
   start += Int(times[start] < opens)
   end += Int(times[end] <= closes)
   Flights { start: u32(start), end: u32(max(start, end)) }
+}
+
+spec fn is_in_order(times: [Time], airport: Flights) -> Bool {
+  airport.end <= times.size and every i in Int(airport.start)..airport.end {
+    every j in i..airport.end { times[i] <= times[j] }
+  }
 }
 
 // Returns the flights that aren't in the set, in the order that they leave.

@@ -21,8 +21,8 @@ pub trait Visitor {
   // That node is a trip. Returns false to pause the search before it.
   visit_trip(edit self, depth: Int) -> Bool
 
-  // Takes the subtrees of some children, and returns how many it took. It has to
-  // stop at one that's unknown, and may stop sooner.
+  // Takes the subtrees of some children, and returns how many it took. It has to stop at one that's
+  // unknown, and may stop sooner.
   take_subtrees(edit self, tree: Tree, children: Children, summary_of: fn(Int) -> Summary) -> Int
 
   // The search has finished with the node that had this mark.

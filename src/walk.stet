@@ -1,4 +1,4 @@
-// The depth-first search.
+// The search tree, and a plain depth-first walk of it.
 //
 // Each node of the search tree is a sequence of flights that leaves a base and keeps within the
 // rules, and that might still get home in time. Its children add one more flight. A node that's
