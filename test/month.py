@@ -1,0 +1,67 @@
+#!/usr/bin/env python3
+"""Runs the built program, $PROGRAM, on the timetables that it was tuned for and against.
+
+The hub's digests were recorded from the program as it was when it visited every trip.
+"""
+import hashlib
+import os
+import pathlib
+import subprocess
+import sys
+
+MAKE_LOAD = pathlib.Path(__file__).parent / "../bench/make_load.py"
+MONTH_TRIPS = 392_025_340
+
+
+def start(threads, command, folder, *numbers, stdout=subprocess.PIPE):
+    arguments = [command, f"{folder}/timetable.csv", f"{folder}/rules.txt", *map(str, numbers)]
+    environment = {**os.environ, "STET_CORES": str(threads)}
+    return subprocess.Popen([os.environ["PROGRAM"], *arguments], stdout=stdout, env=environment)
+
+
+def digest_of(process):
+    digest = hashlib.sha256()
+    while chunk := process.stdout.read(1 << 20):
+        digest.update(chunk)
+    assert process.wait() == 0
+    return digest.hexdigest()[:16]
+
+
+def check_hub():
+    subprocess.run([sys.executable, MAKE_LOAD, "month"], check=True)
+    numbers = [1 + (MONTH_TRIPS - 1) * i // 99 for i in range(100)]
+    for threads in [1, 4, 7]:
+        assert digest_of(start(threads, "count", "month")) == "d82fe8731db0bb1c"
+        assert digest_of(start(threads, "get", "month", *numbers)) == "9cce0e95832ffc38"
+
+    subprocess.run([sys.executable, MAKE_LOAD, "days", "116", "6"], check=True)
+    assert digest_of(start(4, "list", "days")) == "9d5e2655cd1f17de"
+
+
+def check_shuttle(flights=30):
+    """One long duty leaves nothing to remember, so writing is slow and the threads share it."""
+    def trips(text, last):
+        if last % 2:
+            yield text
+        for flight in range(last + 1, flights, 2):
+            yield from trips(f"{text} S{flight}", flight)
+
+    lines = [trip for first in range(0, flights, 2) for trip in trips(f"A S{first}", first)]
+    expected = "".join(f"{n} {line}\n" for n, line in enumerate(lines, 1)) + f"trips {len(lines)}\n"
+
+    folder = pathlib.Path("shuttle")
+    folder.mkdir()
+    (folder / "rules.txt").write_text("bases = A\nmin_rest = 10h\n")
+    (folder / "timetable.csv").write_text("flight,from,to,departs,arrives\n" + "".join(
+        f"S{n},{'AB'[n % 2]},{'BA'[n % 2]},2027-01-04T00:{n:02}:00Z,2027-01-04T00:{n + 1:02}:00Z\n"
+        for n in range(flights)))
+    for threads in [1, 4, 7]:
+        with open("listing", "w") as out:
+            assert start(threads, "list", folder, stdout=out).wait() == 0
+        assert pathlib.Path("listing").read_text() == expected
+        assert start(threads, "count", folder).communicate()[0] == b"trips %d\n" % len(lines)
+
+
+if __name__ == "__main__":
+    check_hub()
+    check_shuttle()
