@@ -7,6 +7,10 @@
 - **Which duty and rest rules?** SPEC.md names none, so the rules file has the usual fixed limits.
   There are none that vary with the time of day or the length of the last duty, and crews never
   ride as passengers. Does the airline need those?
+- **How closely must the threads follow SPEC.md's method?** It says to estimate subtree sizes and
+  split the large ones among threads. `list` has exact sizes to split by, and uses one thread while
+  its reader is the limit, since more were slower. `count` and `get` split between first flights,
+  and sample estimates only for a piece that turns out to be large. Is that close enough?
 
 ## What must always hold
 1. Every listed trip connects airport to airport, and ends at the base that it left.
@@ -24,4 +28,6 @@
 - A rule that's unknown, given twice, or has its minimum above its maximum is refused.
 - Uncovered flights are listed by departure time and then name, and don't change the exit code.
 - `get` prints nothing unless every number that it's given exists.
+- `count` refuses, with exit code 2, if there are 2^63 - 1 trips or more. `get` and `list` still
+  work on such a timetable.
 - `--threads` can lower the number of threads, but can't raise it above the number of cores.

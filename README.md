@@ -1,7 +1,7 @@
 # trips
 Counts and lists every crew trip that a cargo airline's timetable allows: each sequence of flights
-that leaves a base and returns to it within the duty and rest rules. It uses all cores, and a trip
-has the same number however many there are.
+that leaves a base and returns to it within the duty and rest rules. It uses as many cores as
+help, and a trip has the same number however many there are.
 
     $ stet build -o tmp/trips
     $ tmp/trips list example/timetable.csv example/rules.txt
@@ -27,7 +27,7 @@ name. A trip comes before those that extend it. So a number holds for as long as
 the rules are the same, even if the timetable's rows are reordered.
 
 The exit code is 1 if `get` is asked for a trip that doesn't exist, 2 for a bad input or command
-line, and 3 if output was lost.
+line or a count of 2^63 - 1 or more, and 3 if output was lost.
 
 ## The timetable
 It's a CSV file with a row for each dated flight, and the columns `flight`, `from`, `to`, `departs`
@@ -59,35 +59,51 @@ and a value that equals its limit is allowed.
 | network.stet | Sorts the flights, and links each to those that can follow it |
 | allowance.stet | Tracks what's left of a crew's limits |
 | homeward.stet | Works out the least that it takes to get home from each flight, for pruning |
-| walk.stet | Searches depth first, and can be taken up at any node |
-| split.stet | Estimates subtree sizes by sampling, and cuts the search into even pieces |
-| census.stet | Counts a round of pieces on all threads, cuts again any that overrun, and numbers them |
-| listing.stet | Walks the numbered pieces again, a page at a time, to write or fetch their trips |
+| walk.stet | Defines the search tree, and walks it a node at a time |
+| search.stet, memo.stet | Searches depth first, and passes over the subtrees that it has been through |
+| counter.stet, writer.stet, lines.stet | Count the trips that a search comes to, or write them |
+| split.stet | Cuts the search into pieces, by first flights or by sampled estimates of subtree sizes |
+| census.stet | Counts the pieces on all threads, cuts again any that overrun, and numbers them |
+| pages.stet, listing.stet, fetching.stet | Count off pages of trips, and then print or fetch them |
+
+A flight that begins or ends a duty has the same subtree for every crew with the same base, deadline
+and rests left. So that subtree is searched once, and after that its count is added, or its text is
+copied. Nothing like that is possible within one long duty, where every trip is still visited.
+
+`list` shares the writing among threads while that's slower than printing. A pipe is usually the
+slower one, and then one thread keeps it full.
 
 Memory depends on the timetable, the threads and the length of a trip, and not on how many trips
-there are. `get` counts only as far as the highest number, so ask for many in one call. On four
-cores, with the example's limits and three bases:
+there are. `get` counts only as far as the highest number. `python3 bench/make_load.py FOLDER` writes
+a hub airline's month, with 15,721 flights and 392 million trips. On four cores:
 
-| Flights | Trips | `count` | `list`, to /dev/null | Peak memory |
-|-:|-:|-:|-:|-:|
-| 1,400 | 3 million | 0.05 s | 0.12 s | 11 MB |
-| 3,600 | 66 million | 1.0 s | 2.6 s | 20 MB |
-| 47,000 | 1.7 billion | 27 s | 73 s | 57 MB |
+| Command | Time | Peak memory |
+|-|-:|-:|
+| `count` | 0.011 s | 7 MB |
+| `get`, of 100 numbers | 0.015 s | 8 MB |
+| `list`, 25 GB into a pipe | 7 to 8 s, mostly in the kernel | 9 MB |
+| `list`, to /dev/null | 0.7 s | 26 MB |
+| `count`, of a whole year | 0.12 s | 41 MB |
 
 ## What's proved and what's tested
 **Proved**
-- Arranging the timetable loses no flight. One flight is linked to another exactly when the second
-  leaves where the first lands, after a gap that the rules allow as a connection or as a rest. No
-  gap counts as both, and none is negative.
+- The gaps that count as a connection or as a rest are exactly those that the rules allow. No gap
+  counts as both, and none is negative.
+- If an airport's departures are in order, the search for those that can follow a landing finds
+  exactly the ones whose gap is allowed. Sorting them, and storing the links, is only tested.
 - Taken a flight at a time, the running allowances accept a sequence of duties exactly when it keeps
   all five limits on duties and trips (src/limits.stet).
 
-**Only tested:** reading the files, and the search itself. That includes its use of those links and
-allowances, returning to base, pruning, splitting, numbering, fetching and the uncovered flights.
+**Only tested:** reading the files, arranging the timetable without losing a flight, and the search
+itself. That includes its use of the links and allowances, returning to base, pruning, remembering
+subtrees, splitting, numbering, writing, fetching and the uncovered flights.
 - On random small airlines, the whole listing is compared with a plain model that tries every chain
-  of flights, with the work divided in many ways.
+  of flights, with the work divided in many ways. Busier ones are compared with the walk, which
+  remembers nothing.
 - test/large.py runs the built program on three million trips. It compares the count and the
   uncovered flights with a separate count, checks a fifth of the lines against the rules, and expects
   the same bytes from 1, 2, 4 and 7 threads.
+- test/month.py counts the month above and fetches from it, and expects the answers of an earlier
+  version that visited every trip.
 
 Time and memory were measured by hand.
