@@ -1,7 +1,5 @@
 // Puts lines of text together from a number, a stem that they share, and a tail for each.
 
-import hint
-
 // Text is copied in blocks of this many bytes, and what follows overwrites any excess. So any text
 // that's copied from or to needs `padding` bytes to spare.
 const block = 32
@@ -68,8 +66,6 @@ pub simd fn write(
   tail_text: [u8],
 ) -> Size {
   require tails.size <= numerals.left(), stem_size + padding <= stem.size
-
-  hint.no_inline()
 
   Numerals { first, digits, ending_at, width, passed, .. } = numerals
   all_endings = if first < 1000 { whole_endings[first..] } else { padded_endings[..] }
