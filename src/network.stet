@@ -3,6 +3,8 @@
 // Flights are sorted by the airport that they leave, then by time, then by name. So the flights
 // that can follow one are next to each other, and their order doesn't depend on the timetable's
 // rows. That order is what numbers the trips.
+part proofs/network
+
 import bitset { BitSet }
 import parallel
 import ./allowance { Window }
@@ -51,30 +53,60 @@ pub type Network {
   pub readonly span: Int,  // This is the time from the first departure to the last arrival.
   names: Names,
   base_names: List<Text>,
+  numbers: ProofOnly<List<Airport>>,  // This has the new number of each airport in the timetable.
 }
-
-pub fn Network.new(take timetable: Timetable, take rules: Rules) -> Network {
   // Each flight is followed by exactly those that leave where it lands, in time.
-  tested claim every landed in result.legs {
-    every j, next in result.legs {
-      landed.connections.has(j)
-          == can_follow(landed, next, allowance.connection_window(result.rules))
-        and landed.after_rest.has(j)
-          == can_follow(landed, next, allowance.rest_window(result.rules))
-    }
+  claim are_linked(@legs, @rules)
+  claim is_grouped(@legs, @departures) and is_in_time_order(@legs)
+  claim every leg in @legs { leg.departs < leg.arrives and leg.to < @departures.size }
+  claim @legs.size <= u32.max_value()
+  claim @departure_times.size == @legs.size
+    and every i, leg in @legs { @departure_times[i] == leg.departs }
+  claim @base_departures.end <= @legs.size
+    and every i, leg in @legs { @base_departures.has(i) == (leg.from < @rules.bases.size) }
+  claim @span >= 0 and every a in @legs {
+    every b in @legs { b.arrives - a.departs <= @span }
   }
 
+pub fn Network.new(take timetable: Timetable, take rules: Rules) -> Network {
+  // Each airport has a number of its own, and the bases come first, in the order of their names.
+  claim is_numbering(result.numbers, timetable.airports.keys(), result.base_names)
+  claim result.base_names == rules.bases.keys().sorted()
+
+  // No flight is lost, repeated or changed.
+  claim is_permutation(
+    result.legs.map(leg => leg.unlinked()),
+    timetable.flights.map(flight => leg_for(flight, result.numbers)),
+  )
+  claim identical(result.names, timetable.names)
   claim identical(result.rules, old rules)
 
   base_names = rules.bases.keys().sorted()
   (numbers, airport_count) = number_airports(timetable.airports.keys(), base_names)
   var (legs, departures) = group_by_airport(take timetable.flights, numbers, airport_count)
+  spec all = (old timetable).flights.map(flight => leg_for(flight, numbers))
+  spec grouped = legs
   sort_each_airport(edit legs, departures, timetable.names)
+  spec sorted = legs
+  proof permutation_transitive(sorted, grouped, all)
+  proof permutation_all(
+    sorted,
+    all,
+    leg => leg.departs < leg.arrives and leg.to < airport_count and leg == leg.unlinked(),
+  )
   departure_times = legs.map(leg => leg.departs)
   link(edit legs, departure_times, departures, rules)
+  prove legs.map(leg => leg.unlinked()) == sorted
+  prove is_grouped(legs, departures)
+  prove is_in_time_order(legs)
 
   var earliest = departure_times.min() else 0, span = 0
-  for leg in legs { span = max(span, leg.arrives - earliest) }
+  for done, leg in legs {
+    invariant span >= 0 and every i in 0..done { legs[i].arrives - earliest <= span }
+
+    span = max(span, leg.arrives - earliest)
+  }
+
   base_departures = Flights { start: 0, end: departures[base_names.size - 1].end }
   Network {
     rules,
@@ -85,13 +117,43 @@ pub fn Network.new(take timetable: Timetable, take rules: Rules) -> Network {
     span,
     names: timetable.names,
     base_names,
+    numbers: proof_only(numbers),
   }
 }
 
-spec fn Flights.has(self, flight: Int) -> Bool { @start <= flight < @end }
+pub spec fn Flights.has(self, flight: Int) -> Bool { @start <= flight < @end }
 
-spec fn can_follow(landed: Leg, next: Leg, window: Window) -> Bool {
+pub spec fn can_follow(landed: Leg, next: Leg, window: Window) -> Bool {
   next.from == landed.to and window.has(next.departs - landed.arrives)
+}
+
+pub spec fn are_linked(legs: [Leg], rules: Rules) -> Bool {
+  opaque
+  every landed in legs { is_linked(landed, legs, rules) }
+}
+
+// Its connections also come before the flights that follow a rest, even if it has none.
+pub spec fn is_linked(landed: Leg, legs: [Leg], rules: Rules) -> Bool {
+  landed.connections.end <= legs.size
+    and landed.after_rest.end <= legs.size
+    and every j, next in legs {
+      landed.connections.has(j) == can_follow(landed, next, allowance.connection_window(rules))
+        and landed.after_rest.has(j) == can_follow(landed, next, allowance.rest_window(rules))
+        and if landed.after_rest.has(j) { landed.connections.end <= j }
+    }
+}
+
+spec fn Leg.unlinked(self) -> Leg {
+  Leg { ..self, connections: no_flights, after_rest: no_flights }
+}
+
+pub spec fn is_in_time_order(legs: [Leg]) -> Bool {
+  opaque
+  every j in 0..legs.size {
+    every i in 0..j {
+      if legs[i].from == legs[j].from { legs[i].departs <= legs[j].departs }
+    }
+  }
 }
 
 pub inline fn Network.name_of(self, flight: FlightId) -> [u8] { @names.get(@legs[flight].name) }
@@ -103,13 +165,31 @@ pub fn Network.is_idle(self, base: Str) -> Bool {
 
 // Returns the new number of each airport, and how many there are with the bases.
 fn number_airports(airports: [Text], bases: [Text]) -> (List<Airport>, Size) {
+  proved require bases.all_distinct(name => name)
+  claim is_numbering(result.0, airports, bases)
+  claim bases.size <= result.1 and every number in result.0 { number < result.1 }
+
   var numbers = Map<Text, Airport>()
-  for name in bases.list() + airports {
+  names = bases.list() + airports
+  for done, name in names {
+    invariant every i, entry in numbers.entry_list() { entry.value == i }
+    invariant every i in 0..done { numbers.has(names[i]) }
+    invariant if done <= bases.size { numbers.size == done } else { numbers.size >= bases.size }
+    invariant every i in 0..min(done, bases.size) { numbers.entry_list()[i].key == bases[i] }
+
     next = u32(numbers.size)
     _ = numbers.get_or_insert(name, next)
   }
 
   (airports.map(name => numbers[name]), numbers.size)
+}
+
+// Each airport has a number of its own, and a base's is its position among the bases.
+spec fn is_numbering(numbers: [Airport], airports: [Text], bases: [Text]) -> Bool {
+  numbers.size == airports.size and every i, name in airports {
+    (every j, other in airports { (numbers[i] == numbers[j]) == (name == other) })
+      and every position, base in bases { (numbers[i] == position) == (name == base) }
+  }
 }
 
 // Returns a leg for each flight, with no links yet, and those that leave each airport.
@@ -118,44 +198,135 @@ fn group_by_airport(
   numbers: [Airport],
   airport_count: Size,
 ) -> (List<Leg>, List<Flights>) {
+  claim is_permutation(result.0, flights.map(flight => leg_for(flight, numbers)))
+  claim result.1.size == airport_count and is_grouped(result.0, result.1)
+  claim result.0.size <= u32.max_value()
+
+  spec all = flights.map(flight => leg_for(flight, numbers))
   var counts = List.filled(airport_count, u32(0)), start: FlightId = 0
-  for flight in flights { counts[numbers[flight.from]] += 1 }
+  for done, flight in flights {
+    invariant counts.size == airport_count
+    invariant every a, count in counts { count == count_from(all[..done], a) }
+    invariant every i in 0..done { all[i].from < airport_count }
+
+    proof count_one_more(all, done)
+    counts[numbers[flight.from]] += 1
+  }
 
   var departures = List<Flights>()
-  for count in counts {
+  for airport, count in counts {
+    invariant departures.size == airport and start == count_before(all, airport)
+    invariant every a, there in departures {
+      there.start == count_before(all, a) and there.end == there.start
+    }
+
+    proof next_airport(all, airport)
     departures.push(Flights { start, end: start })
     start += count
   }
 
-  var legs = List.filled(flights.size, Leg { name: 0, departs: 0, arrives: 0, from: 0, to: 0 })
-  for flight in flights {
+  var legs = List.filled(flights.size, vacant)
+  proof nothing_placed(all, legs, departures)
+  for done, flight in flights {
+    invariant departures.size == airport_count and are_placed(all, done, legs, departures)
+
     Flight { name, from, to, departs, arrives } = flight
+    proof place_one(all, done, legs, departures)
     edit place = departures[numbers[from]].end
     legs[place] = Leg { name, departs, arrives, from: numbers[from], to: numbers[to] }
     place += 1
   }
 
+  proof all_placed(all, legs, departures)
   (legs, departures)
 }
 
-// Names are slow to compare, so that's left for the flights that leave at the same time.
+const vacant = Leg { name: 0, departs: 0, arrives: 0, from: 0, to: 0 }
+
+// The flight, with its airports' new numbers and no links.
+spec fn leg_for(flight: Flight, numbers: [Airport]) -> Leg {
+  Flight { name, from, to, departs, arrives } = flight
+  Leg { name, departs, arrives, from: numbers.get(from) else 0, to: numbers.get(to) else 0 }
+}
+
+// Each airport's range has exactly the flights that leave it, and follows the last one's.
+pub spec fn is_grouped(legs: [Leg], departures: [Flights]) -> Bool {
+  opaque
+  (every leg in legs { leg.from < departures.size }) and every airport, there in departures {
+    there.start <= there.end <= legs.size
+      and there.start == (if airport == 0 { 0 } else { departures[airport - 1].end })
+      and every i, leg in legs {
+        (i < there.start) == (leg.from < airport) and (i < there.end) == (leg.from <= airport)
+      }
+  }
+}
+
 fn sort_each_airport(edit legs: [Leg], departures: [Flights], names: Names) {
+  proved require is_grouped(legs, departures)
+  claim is_permutation(legs, old legs) and is_grouped(legs, departures) and is_in_time_order(legs)
+
   bounds = [0].list() + departures.map(flights => Int(flights.end))
-  parallel.parts(edit legs, bounds, (_, edit there) => {
-    there.sort_by_int(leg => leg.departs)
-    var start = 0
-    for end in 1..=there.size {
-      if end < there.size and there[end].departs == there[start].departs { continue }
-      there[start..end].sort_with((a, b) => names.get(a.name).less(names.get(b.name)))
-      start = end
+  proof unfold is_grouped(legs, departures)
+  prove every a, there in departures { bounds[a] == there.start and bounds[a + 1] == there.end }
+  parallel.parts(edit legs, bounds, (airport, edit there) => {
+    invariant legs.size == (old legs).size and is_permutation(legs, old legs)
+    invariant every i, leg in legs { leg.from == (old legs)[i].from }
+    invariant every j in 0..legs.size {
+      every i in 0..j {
+        if legs[i].from == legs[j].from and legs[j].from < airport {
+          legs[i].departs <= legs[j].departs
+        }
+      }
     }
+
+    spec before = there
+    prove every leg in there { leg.from == airport }
+    sort_airport(edit there, names)
+    proof permutation_all(there, before, leg => leg.from == airport)
   })
 }
 
+// Names are slow to compare, so that's left for the flights that leave at the same time.
+fn sort_airport(edit legs: [Leg], names: Names) {
+  claim is_permutation(legs, old legs)
+  claim legs.sorted((a, b) => a.departs < b.departs)
+
+  legs.sort_by_int(leg => leg.departs)
+  spec by_time = legs
+  var start = 0
+  for end in 1..=legs.size {
+    invariant legs.size == by_time.size and is_permutation(legs, by_time) and 0 <= start < end
+    invariant every i, leg in legs { leg.departs == by_time[i].departs }
+    invariant every i in start..min(end, legs.size) { by_time[i].departs == by_time[start].departs }
+
+    if end < legs.size and legs[end].departs == legs[start].departs { continue }
+    spec before = legs
+    legs[start..end].sort_with((a, b) => names.get(a.name).less(names.get(b.name)))
+    proof permutation_all(
+      legs[start..end],
+      before[start..end],
+      leg => leg.departs == before[start].departs,
+    )
+    prove is_permutation(legs, before)
+    start = end
+  }
+}
+
 fn link(edit legs: [Leg], times: [Time], departures: [Flights], rules: Rules) {
+  proved require is_grouped(legs, departures) and is_in_time_order(legs)
+  proved require times.size == legs.size and every i, leg in legs { times[i] == leg.departs }
+  claim are_linked(legs, rules)
+  claim legs.size == (old legs).size
+    and every i, leg in legs { leg.unlinked() == (old legs)[i].unlinked() }
+
   connection = allowance.connection_window(rules)
   rest = allowance.rest_window(rules)
-  legs.parallel_each((_, edit leg) => {
+  prove every there in departures { is_in_order(times, there) }
+  legs.parallel_each((done, edit leg) => {
+    invariant legs.size == (old legs).size
+      and every i in 0..legs.size { legs[i].unlinked() == (old legs)[i].unlinked() }
+    invariant every i in 0..done { is_linked(legs[i], old legs, rules) }
+
     leg.connections = leaving(times, departures[leg.to], leg.arrives, connection)
     leg.after_rest = leaving(times, departures[leg.to], leg.arrives, rest)
   })
@@ -164,10 +335,14 @@ fn link(edit legs: [Leg], times: [Time], departures: [Flights], rules: Rules) {
 // Finds those of an airport's flights that leave within the window after a time. Its two binary
 // searches run side by side, and have no branch that depends on the times.
 inline fn leaving(times: [Time], airport: Flights, after: Int, window: Window) -> Flights {
-  claim if is_in_order(times, airport) {
-    every i in 0..times.size {
-      result.has(i) == (airport.has(i) and window.has(times[i] - after))
-    }
+  proved require is_in_order(times, airport)
+  claim result.end <= airport.end
+  claim every i in 0..times.size {
+    result.has(i) == (airport.has(i) and window.has(times[i] - after))
+  }
+
+  claim every i in Int(airport.start)..result.end {
+    times[i] - after < window.shortest or times[i] - after <= window.longest
   }
 
   if airport.is_empty() { return airport }
@@ -177,13 +352,11 @@ inline fn leaving(times: [Time], airport: Flights, after: Int, window: Window) -
   while size > 1 {
     invariant airport.start <= start <= airport.end - size
       and airport.start <= end <= airport.end - size
-    invariant if is_in_order(times, airport) {
-      every i in Int(airport.start)..airport.end {
-        (if i < start { times[i] < opens })
-          and (if i >= start + size { times[i] >= opens })
-          and (if i < end { times[i] <= closes })
-          and (if i >= end + size { times[i] > closes })
-      }
+    invariant every i in Int(airport.start)..airport.end {
+      (if i < start { times[i] < opens })
+        and (if i >= start + size { times[i] >= opens })
+        and (if i < end { times[i] <= closes })
+        and (if i >= end + size { times[i] > closes })
     }
 
     half = size / 2
@@ -213,6 +386,11 @@ pub fn Network.all_but(self, excluded: BitSet) -> List<FlightId> {
 
 // Returns the flights that leave the airport from one time up to, but not including, another.
 pub fn Network.leaving_between(self, airport: Airport, from: Int, until: Int) -> Flights {
+  claim result.end <= @legs.size
+  claim every i, leg in @legs {
+    result.has(i) == (leg.from == airport and from <= leg.departs < until)
+  }
+
   leaving(@departure_times, @departures[airport], 0, Window { shortest: from, longest: until - 1 })
 }
 

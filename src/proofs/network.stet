@@ -1,0 +1,127 @@
+// Why grouping and sorting the flights loses none of them.
+part of network
+
+spec fn count_from(legs: [Leg], airport: Int) -> Int { legs.count(leg => leg.from == airport) }
+spec fn count_before(legs: [Leg], airport: Int) -> Int { legs.count(leg => leg.from < airport) }
+
+proof fn count_one_more(legs: [Leg], done: Int) {
+  require 0 <= done < legs.size
+  claim every a: Int {
+    count_from(legs[..done + 1], a) == count_from(legs[..done], a) + Int(legs[done].from == a)
+  }
+}
+
+proof fn next_airport(legs: [Leg], airport: Int) {
+  claim count_before(legs, airport + 1) == count_before(legs, airport) + count_from(legs, airport)
+}
+
+proof fn airports_in_order(legs: [Leg], a: Int, b: Int) {
+  require a <= b
+  claim count_before(legs, a) <= count_before(legs, b)
+}
+
+// The first `done` of all the legs are at the start of their airports' ranges, and the rest of each
+// range is vacant.
+spec fn are_placed(all: [Leg], done: Int, legs: [Leg], departures: [Flights]) -> Bool {
+  opaque
+  0 <= done <= all.size
+    and legs.size == all.size
+    and (every leg: Leg {
+      leg == vacant or legs.count_of(leg) == all[..done].count_of(leg)
+    })
+    and every a, there in departures {
+      there.start == count_before(all, a)
+        and there.end == there.start + count_from(all[..done], a)
+        and every i, leg in legs {
+          if there.start <= i < count_before(all, a + 1) {
+            if i < there.end { leg.from == a and leg != vacant } else { leg == vacant }
+          }
+        }
+    }
+}
+
+proof fn nothing_placed(all: [Leg], legs: [Leg], departures: [Flights]) {
+  require legs.size == all.size, every leg in legs { leg == vacant }
+  require every a, there in departures {
+    there.start == count_before(all, a) and there.end == there.start
+  }
+
+  claim are_placed(all, 0, legs, departures)
+
+  unfold are_placed(all, 0, legs, departures)
+}
+
+proof fn place_one(all: [Leg], done: Int, legs: [Leg], departures: [Flights]) {
+  require 0 <= done < all.size, all[done].from < departures.size, all[done] != vacant
+  require are_placed(all, done, legs, departures)
+
+  spec from = all[done].from
+  spec there = departures[from]
+  claim there.end < legs.size
+  claim if there.end < u32.max_value() {
+    are_placed(
+      all,
+      done + 1,
+      legs.with_item_at(there.end, all[done]),
+      departures.with_item_at(from, Flights { ..there, end: there.end + 1 }),
+    )
+  }
+
+  unfold are_placed(all, done, legs, departures)
+  count_one_more(all, done)
+  next_airport(all, from)
+  prove count_from(all[..done + 1], from) <= count_from(all, from)
+  prove there.end < count_before(all, from + 1) <= legs.size
+  prove legs[there.end] == vacant
+  prove every a in 0..from { count_before(all, a + 1) <= there.start } by {
+    airports_in_order(all, a + 1, from)
+  }
+
+  prove every a in from + 1..departures.size { there.end < count_before(all, a) } by {
+    airports_in_order(all, from + 1, a)
+  }
+
+  prove all[..done + 1] == all[..done] + [all[done]]
+  prove every leg: Leg {
+    leg == vacant
+      or legs.with_item_at(there.end, all[done]).count_of(leg) == all[..done + 1].count_of(leg)
+  }
+}
+
+proof fn range_of(all: [Leg], i: Int, airports: Int) {
+  require 0 <= airports, 0 <= i < count_before(all, airports)
+  decreases airports
+  claim any a in 0..airports { count_before(all, a) <= i < count_before(all, a + 1) }
+
+  if airports > 0 and i < count_before(all, airports - 1) { range_of(all, i, airports - 1) }
+}
+
+proof fn all_placed(all: [Leg], legs: [Leg], departures: [Flights]) {
+  require are_placed(all, all.size, legs, departures)
+  require every leg in all { leg.from < departures.size and leg != vacant }
+  claim is_permutation(legs, all) and is_grouped(legs, departures)
+
+  unfold are_placed(all, all.size, legs, departures)
+  prove all[..all.size] == all
+  prove count_before(all, departures.size) == all.size
+  prove every a, there in departures { there.end == count_before(all, a + 1) } by {
+    next_airport(all, a)
+  }
+
+  prove every i, leg in legs {
+    leg != vacant
+      and leg.from < departures.size
+      and count_before(all, leg.from) <= i < count_before(all, leg.from + 1)
+  } by {
+    range_of(all, i, departures.size)
+  }
+
+  prove every a, there in departures {
+    every i, leg in legs {
+      (i < there.start) == (leg.from < a) and (i < there.end) == (leg.from <= a)
+    }
+  } by {
+    if leg.from < a { airports_in_order(all, leg.from + 1, a) }
+    if leg.from > a { airports_in_order(all, a + 1, leg.from) }
+  }
+}
