@@ -57,7 +57,10 @@ pub type Network {
 }
   // Each flight is followed by exactly those that leave where it lands, in time.
   claim are_linked(@legs, @rules)
-  claim is_grouped(@legs, @departures) and is_in_time_order(@legs)
+  // The flights are in order of airport, then time, and then name.
+  claim is_grouped(@legs, @departures)
+    and is_in_time_order(@legs)
+    and is_in_name_order(@legs, @names)
   claim every leg in @legs { leg.departs < leg.arrives and leg.to < @departures.size }
   claim @legs.size <= u32.max_value()
   claim @departure_times.size == @legs.size
@@ -154,6 +157,20 @@ pub spec fn is_in_time_order(legs: [Leg]) -> Bool {
       if legs[i].from == legs[j].from { legs[i].departs <= legs[j].departs }
     }
   }
+}
+
+spec fn is_in_name_order(legs: [Leg], names: Names) -> Bool {
+  opaque
+  every j in 0..legs.size {
+    every i in 0..j {
+      legs[i].from != legs[j].from or may_precede(legs[i], legs[j], names)
+    }
+  }
+}
+
+spec fn may_precede(a: Leg, b: Leg, names: Names) -> Bool {
+  a.departs < b.departs
+    or (a.departs == b.departs and not names.spelling(b.name).less(names.spelling(a.name)))
 }
 
 pub inline fn Network.name_of(self, flight: FlightId) -> [u8] { @names.get(@legs[flight].name) }
@@ -263,7 +280,8 @@ pub spec fn is_grouped(legs: [Leg], departures: [Flights]) -> Bool {
 
 fn sort_each_airport(edit legs: [Leg], departures: [Flights], names: Names) {
   proved require is_grouped(legs, departures)
-  claim is_permutation(legs, old legs) and is_grouped(legs, departures) and is_in_time_order(legs)
+  claim is_permutation(legs, old legs) and is_grouped(legs, departures)
+  claim is_in_time_order(legs) and is_in_name_order(legs, names)
 
   bounds = [0].list() + departures.map(flights => Int(flights.end))
   proof unfold is_grouped(legs, departures)
@@ -274,7 +292,7 @@ fn sort_each_airport(edit legs: [Leg], departures: [Flights], names: Names) {
     invariant every j in 0..legs.size {
       every i in 0..j {
         if legs[i].from == legs[j].from and legs[j].from < airport {
-          legs[i].departs <= legs[j].departs
+          may_precede(legs[i], legs[j], names)
         }
       }
     }
@@ -289,15 +307,25 @@ fn sort_each_airport(edit legs: [Leg], departures: [Flights], names: Names) {
 // Names are slow to compare, so that's left for the flights that leave at the same time.
 fn sort_airport(edit legs: [Leg], names: Names) {
   claim is_permutation(legs, old legs)
-  claim legs.sorted((a, b) => a.departs < b.departs)
+  claim every j in 0..legs.size {
+    every i in 0..j { may_precede(legs[i], legs[j], names) }
+  }
 
   legs.sort_by_int(leg => leg.departs)
   spec by_time = legs
   var start = 0
-  for end in 1..=legs.size {
+  for end in 1..legs.size + 1 {
     invariant legs.size == by_time.size and is_permutation(legs, by_time) and 0 <= start < end
+    invariant end <= legs.size or start == legs.size
     invariant every i, leg in legs { leg.departs == by_time[i].departs }
     invariant every i in start..min(end, legs.size) { by_time[i].departs == by_time[start].departs }
+    invariant every j in start..legs.size {
+      every i in 0..start { by_time[i].departs < by_time[j].departs }
+    }
+
+    invariant every j in 0..start {
+      every i in 0..j { may_precede(legs[i], legs[j], names) }
+    }
 
     if end < legs.size and legs[end].departs == legs[start].departs { continue }
     spec before = legs

@@ -19,7 +19,17 @@ pub data Flight { name: u32, from: Airport, to: Airport, departs: Time, arrives:
 // Many short texts, kept in one.
 pub type Names { bytes: List<u8> = [], bounds: List<Size> = [0] }
 
-pub inline fn Names.get(self, name: Int) -> [u8] { @bytes[@bounds[name]..@bounds[name + 1]] }
+pub inline fn Names.get(self, name: Int) -> [u8] {
+  claim result == @spelling(name)
+
+  @bytes[@bounds[name]..@bounds[name + 1]]
+}
+
+// What `get` returns, for claims, which need an answer for any number.
+pub spec fn Names.spelling(self, name: Int) -> [u8] {
+  (start, end) = (@bounds.get(name) else 0, @bounds.get(name + 1) else 0)
+  @bytes.slice(start, end) else []
+}
 
 pub data Timetable {
   flights: List<Flight> = [],  // These are in the order of their rows.
