@@ -173,6 +173,9 @@ spec fn may_precede(a: Leg, b: Leg, names: Names) -> Bool {
     or (a.departs == b.departs and not names.spelling(b.name).less(names.spelling(a.name)))
 }
 
+// Claims use this in place of an index, since they need an answer for any number.
+pub spec fn Network.leg(self, flight: Int) -> Leg { @legs.get(flight) else vacant }
+
 pub inline fn Network.name_of(self, flight: FlightId) -> [u8] { @names.get(@legs[flight].name) }
 pub inline fn Network.base_name(self, base: Airport) -> Str { @base_names[base] }
 

@@ -1,0 +1,135 @@
+// Which trips are allowable, in a planner's terms. The claims about the search are all measured
+// against this, so it uses none of the search's code. The program doesn't call anything here.
+import ./network { FlightId, Leg, Network }
+import ./rules { Rules }
+
+pub spec fn is_allowable(network: Network, trip: [FlightId]) -> Bool {
+  trip.size > 0
+    and keeps_rules(network, trip)
+    and last_leg(network, trip).to == first_leg(network, trip).from
+}
+
+// The chain of flights leaves a base, and has broken no rule so far. It needn't be home yet.
+pub spec fn keeps_rules(network: Network, chain: [FlightId]) -> Bool {
+  if chain.is_empty() { return true }
+  earlier = chain[..chain.size - 1]
+  keeps_rules(network, earlier)
+    and may_add(network, earlier, chain[chain.size - 1])
+    and is_within_limits(network, chain)
+}
+
+pub spec fn may_add(network: Network, chain: [FlightId], flight: Int) -> Bool {
+  next = network.leg(flight)
+  0 <= flight < network.legs.size
+    and if chain.is_empty() {
+      next.from < network.rules.bases.size
+    } else {
+      is_allowed_stop(network.rules, first_leg(network, chain).from, last_leg(network, chain), next)
+    }
+}
+
+pub spec fn is_allowed_stop(rules: Rules, base: Int, landed: Leg, next: Leg) -> Bool {
+  gap = next.departs - landed.arrives
+  landed.to == next.from
+    and gap >= rules.min_connection
+    and if is_rest(rules, landed, next) {
+      gap - rules.release - rules.report <= rules.max_rest
+        and (landed.to != base or rules.at_base is :rest)
+    } else {
+      gap <= rules.max_connection and (landed.to != base or rules.at_base is not :end)
+    }
+}
+
+pub spec fn is_rest(rules: Rules, landed: Leg, next: Leg) -> Bool {
+  (next.departs - rules.report) - (landed.arrives + rules.release) >= rules.min_rest
+}
+
+// The limits hold as the chain's last flight lands.
+pub spec fn is_within_limits(network: Network, chain: [FlightId]) -> Bool {
+  (rules, duty) = (network.rules, last_duty(network, chain))
+  report_to_release(network, chain) <= rules.max_trip
+    and duty_count(network, chain) <= rules.max_duties
+    and report_to_release(network, duty) <= rules.max_duty
+    and flying(network, duty) <= rules.max_duty_flying
+    and duty.size <= rules.max_duty_flights
+}
+
+spec fn report_to_release(network: Network, flights: [FlightId]) -> Int {
+  (last_leg(network, flights).arrives + network.rules.release)
+    - (first_leg(network, flights).departs - network.rules.report)
+}
+
+pub spec fn flying(network: Network, flights: [FlightId]) -> Int {
+  flights.sum(flight => network.leg(flight).arrives - network.leg(flight).departs)
+}
+
+// The flights since the last rest.
+pub spec fn last_duty(network: Network, chain: [FlightId]) -> [FlightId] {
+  claim result.is_empty() == chain.is_empty() and result.last() == chain.last()
+
+  last = chain.last() else return []
+  earlier = chain[..chain.size - 1]
+  if begins_duty(network, earlier, last) { [last] } else { last_duty(network, earlier) + [last] }
+}
+
+pub spec fn duty_count(network: Network, chain: [FlightId]) -> Int {
+  claim result >= min(chain.size, 1)
+
+  last = chain.last() else return 0
+  earlier = chain[..chain.size - 1]
+  duty_count(network, earlier) + Int(begins_duty(network, earlier, last))
+}
+
+pub spec fn begins_duty(network: Network, chain: [FlightId], next: Int) -> Bool {
+  chain.is_empty() or is_rest(network.rules, last_leg(network, chain), network.leg(next))
+}
+
+pub spec fn first_leg(network: Network, chain: [FlightId]) -> Leg {
+  network.leg(chain.first() else 0)
+}
+
+pub spec fn last_leg(network: Network, chain: [FlightId]) -> Leg {
+  network.leg(chain.last() else 0)
+}
+
+// Whatever the rules are, an allowable trip leaves a base and ends there. Each flight leaves from
+// where the one before it landed, and not until it has. So no flight is in a trip twice.
+pub proof fn trips_can_be_flown(network: Network, trip: [FlightId]) {
+  require is_allowable(network, trip)
+
+  spec legs = trip.map(flight => network.leg(flight))
+  claim every flight in trip { flight < network.legs.size }
+  claim legs[0].from < network.rules.bases.size and legs[legs.size - 1].to == legs[0].from
+  claim every i in 1..legs.size {
+    legs[i].from == legs[i - 1].to and legs[i].departs >= legs[i - 1].arrives
+  }
+
+  claim trip.all_distinct(flight => flight)
+
+  chains_run_forward(network, trip)
+}
+
+pub proof fn chains_run_forward(network: Network, chain: [FlightId]) {
+  require keeps_rules(network, chain)
+  claim chain.is_empty() or first_leg(network, chain).from < network.rules.bases.size
+  claim every flight in chain { flight < network.legs.size }
+  claim every i in 1..chain.size { network.leg(chain[i]).from == network.leg(chain[i - 1]).to }
+  claim every j in 0..chain.size {
+    every i in 0..j {
+      network.leg(chain[i]).arrives <= network.leg(chain[j]).departs
+    }
+  }
+
+  if chain.size > 0 { chains_run_forward(network, chain[..chain.size - 1]) }
+}
+
+pub proof fn beginnings_keep_rules(network: Network, chain: [FlightId], rest: [FlightId]) {
+  require keeps_rules(network, chain + rest)
+  decreases rest.size
+  claim keeps_rules(network, chain)
+
+  if rest.size > 0 {
+    prove (chain + rest)[..chain.size + rest.size - 1] == chain + rest[..rest.size - 1]
+    beginnings_keep_rules(network, chain, rest[..rest.size - 1])
+  }
+}

@@ -1,0 +1,64 @@
+// The list of every allowable trip, which gives each its number. It tries every chain of flights,
+// with no pruning and nothing remembered. The program doesn't call anything here.
+part proofs/numbering
+
+import ./allowable { is_allowable, keeps_rules, last_leg }
+import ./network { FlightId, Network }
+
+// Some flights in a row, which may be a trip or the end of one.
+pub type Chain = List<FlightId>
+
+// Trip number 1 is the first of these.
+pub spec fn all_trips(network: Network) -> [Chain] { endings(network, []) }
+
+// The list has every allowable trip, and no other. They're in order, so it has none twice.
+pub proof fn each_trip_has_one_number(network: Network, trip: [FlightId]) {
+  claim all_trips(network).has(trip) == is_allowable(network, trip)
+  claim all_trips(network).strictly_sorted((a, b) => precedes(a, b))
+
+  endings_are_exact(network, [], trip)
+  endings_are_in_order(network, [], network.legs.size)
+}
+
+// Chains are ordered flight by flight, and one comes before those that extend it.
+pub spec fn precedes(a: [FlightId], b: [FlightId]) -> Bool {
+  if a.is_empty() or b.is_empty() { return not b.is_empty() }
+  if a[0] != b[0] { a[0] < b[0] } else { precedes(a[1..], b[1..]) }
+}
+
+// What can be added to the chain to make an allowable trip. The first is empty if it's one already.
+pub spec fn endings(network: Network, chain: [FlightId]) -> [Chain] {
+  endings_before(network, chain, network.legs.size)
+}
+
+// Those of them that are empty, or whose first flight is before `end`.
+pub spec fn endings_before(network: Network, chain: [FlightId], end: Int) -> [Chain] {
+  opaque
+
+  require end <= network.legs.size
+  decreases (time_left(network, chain), end)
+
+  if end <= 0 {
+    return if is_allowable(network, chain) { [[]] } else { [] }
+  }
+
+  next = u32(end - 1)
+  earlier = endings_before(network, chain, next)
+  if not keeps_rules(network, chain + [next]) { return earlier }
+  earlier + endings_before(network, chain + [next], network.legs.size).map(rest => [next] + rest)
+}
+
+// Each flight that's added makes this smaller, so a chain can't go on forever.
+spec fn time_left(network: Network, chain: [FlightId]) -> Int {
+  if chain.is_empty() { 1 << 34 } else { (1 << 32) - last_leg(network, chain).arrives }
+}
+
+// The number of trips that come before the chain. If it's a trip, its own number is one more.
+pub spec fn trips_before(network: Network, chain: [FlightId]) -> Int {
+  claim result >= 0
+
+  last = chain.last() else return 0
+  earlier = chain[..chain.size - 1]
+  trips_before(network, earlier)
+    + endings_before(network, earlier, min(last, network.legs.size)).size
+}

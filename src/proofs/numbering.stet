@@ -1,0 +1,149 @@
+// What the list of trips has, and where.
+part of numbering
+
+pub proof fn first_ending(network: Network, chain: [FlightId]) {
+  claim endings_before(network, chain, 0) == if is_allowable(network, chain) { [[]] } else { [] }
+
+  unfold endings_before(network, chain, 0)
+}
+
+pub proof fn next_endings(network: Network, chain: [FlightId], next: FlightId) {
+  require next < network.legs.size
+  claim endings_before(network, chain, next + 1)
+    == endings_before(network, chain, next)
+      + endings(network, chain + [next]).map(rest => [next] + rest)
+
+  unfold endings_before(network, chain, next + 1)
+  if not keeps_rules(network, chain + [next]) {
+    broken_chains_end_nowhere(network, chain + [next], network.legs.size)
+  }
+}
+
+pub proof fn broken_chains_end_nowhere(network: Network, chain: [FlightId], end: Int) {
+  require not keeps_rules(network, chain), end <= network.legs.size
+  decreases end
+  claim endings_before(network, chain, end).is_empty()
+
+  unfold endings_before(network, chain, end)
+  if end > 0 {
+    broken_chains_end_nowhere(network, chain, end - 1)
+    prove (chain + [u32(end - 1)])[..chain.size] == chain
+  }
+}
+
+pub proof fn endings_are_exact(network: Network, chain: [FlightId], ending: [FlightId]) {
+  claim endings(network, chain).has(ending) == is_allowable(network, chain + ending)
+
+  early_endings_are_exact(network, chain, ending, network.legs.size)
+  if ending.size > 0 and is_allowable(network, chain + ending) {
+    allowable.chains_run_forward(network, chain + ending)
+    prove (chain + ending)[chain.size] == ending[0]
+  }
+}
+
+proof fn early_endings_are_exact(
+  network: Network,
+  chain: [FlightId],
+  ending: [FlightId],
+  end: Int,
+) {
+  require 0 <= end <= network.legs.size
+  decreases (ending.size, end)
+  claim endings_before(network, chain, end).has(ending)
+    == (is_allowable(network, chain + ending) and (ending.is_empty() or ending[0] < end))
+
+  if end == 0 {
+    first_ending(network, chain)
+    return
+  }
+
+  next = u32(end - 1)
+  next_endings(network, chain, next)
+  early_endings_are_exact(network, chain, ending, next)
+  prefixed_has(next, endings(network, chain + [next]), ending)
+  if ending.size > 0 and ending[0] == next {
+    rest = ending[1..]
+    prove (chain + [next]) + rest == chain + ending
+    early_endings_are_exact(network, chain + [next], rest, network.legs.size)
+    if rest.size > 0 and is_allowable(network, chain + ending) {
+      allowable.chains_run_forward(network, chain + ending)
+      prove (chain + ending)[chain.size + 1] == rest[0]
+    }
+  }
+}
+
+proof fn prefixed_has(first: FlightId, rests: [Chain], chain: [FlightId]) {
+  claim rests.map(rest => [first] + rest).has(chain)
+    == (chain.size > 0 and chain[0] == first and rests.has(chain[1..]))
+
+  if chain.size > 0 and chain[0] == first { prove [first] + chain[1..] == chain }
+  prove every rest in rests { ([first] + rest)[1..] == rest }
+}
+
+pub proof fn endings_are_in_order(network: Network, chain: [FlightId], end: Int) {
+  require 0 <= end <= network.legs.size
+  decreases (time_left(network, chain), end)
+  claim endings_before(network, chain, end).strictly_sorted((a, b) => precedes(a, b))
+  claim every ending in endings_before(network, chain, end) { ending.is_empty() or ending[0] < end }
+
+  unfold endings_before(network, chain, end)
+  if end == 0 { return }
+  next = u32(end - 1)
+  endings_are_in_order(network, chain, next)
+  if keeps_rules(network, chain + [next]) {
+    endings_are_in_order(network, chain + [next], network.legs.size)
+    join_in_order(endings_before(network, chain, next), next, endings(network, chain + [next]))
+  }
+}
+
+proof fn join_in_order(earlier: [Chain], next: FlightId, rests: [Chain]) {
+  require earlier.strictly_sorted((a, b) => precedes(a, b))
+  require rests.strictly_sorted((a, b) => precedes(a, b))
+  require every ending in earlier { ending.is_empty() or ending[0] < next }
+  claim (earlier + rests.map(rest => [next] + rest)).strictly_sorted((a, b) => precedes(a, b))
+
+  prove every a in rests {
+    every b in rests { precedes([next] + a, [next] + b) == precedes(a, b) }
+  } by {
+    prove ([next] + a)[1..] == a and ([next] + b)[1..] == b
+  }
+
+  prove every a in earlier {
+    every b in rests { precedes(a, [next] + b) and not precedes([next] + b, a) }
+  }
+}
+
+pub proof fn endings_grow(network: Network, chain: [FlightId], end: Int, later_end: Int) {
+  require 0 <= end <= later_end <= network.legs.size
+  decreases later_end
+  claim endings_before(network, chain, end).is_prefix_of(endings_before(network, chain, later_end))
+
+  if end < later_end {
+    endings_grow(network, chain, end, later_end - 1)
+    next_endings(network, chain, u32(later_end - 1))
+  }
+}
+
+// The trips that begin with a chain are next to each other in the list.
+pub proof fn trips_below(network: Network, chain: [FlightId]) {
+  require every flight in chain { flight < network.legs.size }
+  decreases chain.size
+
+  spec first = trips_before(network, chain)
+  claim first + endings(network, chain).size <= all_trips(network).size
+  claim every i, ending in endings(network, chain) {
+    all_trips(network)[first + i] == chain + ending
+  }
+
+  if chain.is_empty() { return }
+  (earlier, last) = (chain[..chain.size - 1], chain[chain.size - 1])
+  prove earlier + [last] == chain
+  trips_below(network, earlier)
+  next_endings(network, earlier, last)
+  endings_grow(network, earlier, last + 1, network.legs.size)
+  skipped = endings_before(network, earlier, last).size
+  prove every i, ending in endings(network, chain) {
+    endings(network, earlier)[skipped + i] == [last] + ending
+      and earlier + ([last] + ending) == chain + ending
+  }
+}
