@@ -5,7 +5,9 @@
 // back at its base is a trip. A Walk visits a node before its children, and takes those in the
 // order of their ids. It visits every node, so it's only used to cut the tree into pieces, and
 // search.stet goes through the same nodes to count and write the trips.
+import ./allowable { keeps_rules }
 import ./allowance { Allowance }
+import ./crew { Crew, is_fair_deadline }
 import ./homeward { Outlook }
 import ./network { Airport, FlightId, Network }
 import ./timetable { Time }
@@ -20,22 +22,51 @@ pub type Tree {
   pub readonly onward_arrivals: List<Int>,
   landings: List<List<Time>>,  // Each base's list has the times that flights land there, in order.
 }
+  claim @landings.size == @network.rules.bases.size
+    and every base, times in @landings { are_landings(times, @network, base) }
+
+spec fn are_landings(times: [Time], network: Network, base: Int) -> Bool {
+  opaque
+  times.sorted((a, b) => a < b)
+    and every leg in network.legs { leg.to != base or times.has(leg.arrives) }
+}
 
 pub fn Tree.new(take network: Network) -> Tree {
-  var landings = List.filled(network.rules.bases.size, List<Time>())
-  for leg in network.legs {
-    if leg.to < landings.size { landings[leg.to].push(leg.arrives) }
-  }
+  claim identical(result.network, network)
 
-  for edit times in landings {
-    times.sort_by_int(time => time)
-    times.dedup()
-  }
-
+  landings = landings_of(network)
   outlooks = homeward.outlooks(network)
   arrival_times = network.legs.map(leg => leg.arrives)
   onward_arrivals = onward_arrivals_of(network)
   Tree { network, outlooks, arrival_times, onward_arrivals, landings }
+}
+
+fn landings_of(network: Network) -> List<List<Time>> {
+  claim result.size == network.rules.bases.size
+  claim every base, times in result { are_landings(times, network, base) }
+
+  var landings = List.filled(network.rules.bases.size, List<Time>())
+  for done, leg in network.legs {
+    invariant landings.size == network.rules.bases.size
+    invariant every i in 0..done {
+      if landings.get(network.legs[i].to) is some(times) { times.has(network.legs[i].arrives) }
+    }
+
+    if leg.to < landings.size { landings[leg.to].push(leg.arrives) }
+  }
+
+  spec unsorted = landings
+  for done, edit times in landings {
+    invariant landings.size == unsorted.size
+    invariant every base in 0..done { are_landings(landings[base], network, base) }
+    invariant every base in done..landings.size { landings[base] == unsorted[base] }
+
+    times.sort_by_int(time => time)
+    times.dedup()
+    prove are_landings(times, network, done)
+  }
+
+  landings
 }
 
 fn onward_arrivals_of(network: Network) -> List<Int> {
@@ -59,9 +90,19 @@ fn onward_arrivals_of(network: Network) -> List<Int> {
 // forward to the last landing at its base that it could make, so that the flights of a bank tend
 // to share one.
 pub fn Tree.allowance_for(self, first: FlightId) -> Allowance {
+  // Moving the deadline neither lets in a trip nor rules one out (crew.allowance_is_exact).
+  claim first < @network.legs.size and @network.legs[first].from < @network.rules.bases.size
+  claim is_fair_deadline(@network, @network.legs[first], result.trip_deadline)
+  claim result.rests == @network.rules.max_duties - 1
+    and result.flying == @network.rules.max_duty_flying
+    and result.flights == @network.rules.max_duty_flights
+    and result.duty_deadline
+      == Crew.fresh(@network, 0, first, result.trip_deadline, 0).duty_deadline
+
   leg = @network.legs[first]
   fresh = Allowance.for_trip(@network.rules, leg.departs)
   times = @landings[leg.from]
+  proof unfold are_landings(times, @network, leg.from)
   in_time = times.partition_point(time => time <= fresh.trip_deadline)
   if in_time == 0 { return fresh }
   trip_deadline = times[in_time - 1]
@@ -82,17 +123,30 @@ pub fn Tree.end_of_kind(self, first: FlightId, most: Int) -> FlightId {
   next
 }
 
+// Returns the step of a crew that starts its trip with this flight.
+pub fn Tree.first_step(self, flight: FlightId) -> Step {
+  claim result.flight == flight and result.is_end_of(@network, [flight])
+
+  leg = @network.legs[flight]
+  left = @allowance_for(flight).after_flight(leg.departs, leg.arrives)
+  proof crew.begin_trip(@network, flight, left.trip_deadline)
+  Step { flight, follows_rest: false, left }
+}
+
 // Returns the first step of the first node at the top of the tree whose flight is `first` or later.
 pub fn Tree.start_from(self, first: FlightId) -> Step? {
+  claim if result is some(step) {
+    step.flight >= first
+      and step.is_end_of(@network, [step.flight])
+      and keeps_rules(@network, [step.flight])
+  }
+
   for flight in first..@network.base_departures.end {
-    leg = @network.legs[flight]
-    fresh = @allowance_for(flight)
-    if @is_open(leg.from, flight, fresh) {
-      return Step {
-        flight,
-        follows_rest: false,
-        left: fresh.after_flight(leg.departs, leg.arrives),
-      }
+    base = @network.legs[flight].from
+    if @is_open(base, flight, @allowance_for(flight)) {
+      step = @first_step(flight)
+      proof crew.legal_crews_keep_rules(@network, step.crew(base), [flight])
+      return step
     }
   }
 
@@ -146,6 +200,22 @@ pub type Node = List<FlightId>
 
 // One flight of the sequence, and what the crew has left after it.
 pub data Step { flight: FlightId, follows_rest: Bool, left: Allowance }
+
+pub spec fn Step.crew(self, base: Int) -> Crew { Crew.of(base, @flight, @left) }
+
+// This is the last step of a crew that has flown the chain.
+pub spec fn Step.is_end_of(self, network: Network, chain: [FlightId]) -> Bool {
+  chain.size > 0
+    and @flight == chain[chain.size - 1]
+    and @follows_rest
+      == (chain.size > 1
+        and allowable.is_rest(
+          network.rules,
+          network.leg(chain[chain.size - 2]),
+          network.leg(@flight),
+        ))
+    and @crew(network.leg(chain[0]).from).has_flown(network, chain)
+}
 
 // A node that's still to be visited, whose parent is the first `depth` steps.
 data Branch { flight: FlightId, follows_rest: Bool, depth: u32 }

@@ -1,0 +1,187 @@
+// Why the search can go by a crew's running allowance, and never look back at its earlier flights.
+// The program doesn't call anything here.
+import ./allowable {
+  duty_count, first_leg, flying, is_allowable, is_allowed_stop, is_rest, is_within_limits,
+  keeps_rules, last_duty, may_add,
+}
+import ./allowance { Allowance }
+import ./network { FlightId, Leg, Network, is_linked }
+
+// A crew that has just landed, and what it has left, as in an Allowance.
+pub spec data Crew {
+  base: Int,
+  flight: Int,
+  trip_deadline: Int,
+  duty_deadline: Int,
+  flying: Int,
+  flights: Int,
+  rests: Int,
+}
+
+pub spec fn Crew.of(base: Int, flight: Int, left: Allowance) -> Crew {
+  Allowance { trip_deadline, duty_deadline, flying: minutes, flights, rests } = left
+  Crew { base, flight, trip_deadline, duty_deadline, flying: minutes, flights, rests }
+}
+
+// A crew whose duty began with this flight.
+pub spec fn Crew.fresh(
+  network: Network,
+  base: Int,
+  flight: Int,
+  trip_deadline: Int,
+  rests: Int,
+) -> Crew {
+  (rules, leg) = (network.rules, network.leg(flight))
+  Crew {
+    base,
+    flight,
+    trip_deadline,
+    duty_deadline: min(leg.departs - rules.report + rules.max_duty - rules.release, trip_deadline),
+    flying: rules.max_duty_flying - (leg.arrives - leg.departs),
+    flights: rules.max_duty_flights - 1,
+    rests,
+  }
+}
+
+pub spec fn Crew.may_take(self, network: Network, next: Int) -> Bool {
+  0 <= next < network.legs.size
+    and is_allowed_stop(network.rules, @base, network.leg(@flight), network.leg(next))
+}
+
+pub spec fn Crew.rests_before(self, network: Network, next: Int) -> Bool {
+  is_rest(network.rules, network.leg(@flight), network.leg(next))
+}
+
+pub spec fn Crew.after(self, network: Network, next: Int) -> Crew {
+  if @rests_before(network, next) {
+    return Crew.fresh(network, @base, next, @trip_deadline, @rests - 1)
+  }
+
+  leg = network.leg(next)
+  Crew {
+    ..self,
+    flight: next,
+    flying: @flying - (leg.arrives - leg.departs),
+    flights: @flights - 1,
+  }
+}
+
+pub spec fn Crew.is_legal(self, network: Network) -> Bool {
+  network.leg(@flight).arrives <= @duty_deadline <= @trip_deadline
+    and @flying >= 0
+    and @flights >= 0
+    and @rests >= 0
+}
+
+// These flights take the crew back to its base, within its allowance.
+pub spec fn Crew.gets_home(self, network: Network, way: [FlightId]) -> Bool {
+  decreases way.size
+
+  if not @is_legal(network) { return false }
+  next = way.first() else return network.leg(@flight).to == @base
+  @may_take(network, next) and @after(network, next).gets_home(network, way[1..])
+}
+
+// The chain is how the crew got here. Its last flight may have broken a limit.
+pub spec fn Crew.has_flown(self, network: Network, chain: [FlightId]) -> Bool {
+  opaque
+  last = chain.last() else return false
+  (rules, earlier, duty) = (network.rules, chain[..chain.size - 1], last_duty(network, chain))
+  duty_deadline = first_leg(network, duty).departs - rules.report + rules.max_duty - rules.release
+  keeps_rules(network, earlier)
+    and may_add(network, earlier, last)
+    and @flight == last
+    and @base == first_leg(network, chain).from
+    and is_fair_deadline(network, first_leg(network, chain), @trip_deadline)
+    and @duty_deadline == min(duty_deadline, @trip_deadline)
+    and @flying == rules.max_duty_flying - flying(network, duty)
+    and @flights == rules.max_duty_flights - duty.size
+    and @rests == rules.max_duties - duty_count(network, chain)
+}
+
+// A trip's deadline may be brought forward, as long as that passes no landing at its base.
+pub spec fn is_fair_deadline(network: Network, first: Leg, deadline: Int) -> Bool {
+  latest = first.departs - network.rules.report + network.rules.max_trip - network.rules.release
+  deadline <= latest and every leg in network.legs {
+    if leg.to == first.from and leg.arrives <= latest { leg.arrives <= deadline }
+  }
+}
+
+// The allowance accepts exactly the flights that make an allowable trip of the chain.
+pub proof fn allowance_is_exact(network: Network, crew: Crew, chain: [FlightId], way: [FlightId]) {
+  require crew.has_flown(network, chain)
+  decreases way.size
+  claim crew.gets_home(network, way) == is_allowable(network, chain + way)
+
+  unfold crew.has_flown(network, chain)
+  if crew.is_legal(network) { legal_crews_keep_rules(network, crew, chain) }
+  if is_allowable(network, chain + way) {
+    trip = chain + way
+    allowable.beginnings_keep_rules(network, chain, way)
+    allowable.chains_run_forward(network, trip)
+    prove trip[chain.size - 1] == crew.flight and trip[0] == chain[0]
+    prove is_within_limits(network, trip) and is_within_limits(network, chain)
+    prove allowable.last_leg(network, trip).arrives <= crew.trip_deadline
+    prove crew.is_legal(network)
+  }
+
+  if way.size > 0 and crew.is_legal(network) {
+    longer = chain + [way[0]]
+    prove longer + way[1..] == chain + way and longer[..chain.size] == chain
+    if crew.may_take(network, way[0]) {
+      take_flight(network, crew, chain, way[0])
+      allowance_is_exact(network, crew.after(network, way[0]), longer, way[1..])
+    } else {
+      if is_allowable(network, chain + way) {
+        allowable.beginnings_keep_rules(network, longer, way[1..])
+      }
+    }
+  }
+}
+
+pub proof fn legal_crews_keep_rules(network: Network, crew: Crew, chain: [FlightId]) {
+  require crew.has_flown(network, chain), crew.is_legal(network)
+  claim keeps_rules(network, chain)
+
+  unfold crew.has_flown(network, chain)
+}
+
+pub proof fn begin_trip(network: Network, first: FlightId, deadline: Int) {
+  spec leg = network.leg(first)
+
+  require first < network.legs.size, leg.from < network.rules.bases.size
+  require is_fair_deadline(network, leg, deadline)
+
+  claim Crew.fresh(network, leg.from, first, deadline, network.rules.max_duties - 1)
+    .has_flown(network, [first])
+
+  unfold Crew.fresh(network, leg.from, first, deadline, network.rules.max_duties - 1)
+    .has_flown(network, [first])
+}
+
+pub proof fn take_flight(network: Network, crew: Crew, chain: [FlightId], next: FlightId) {
+  require crew.has_flown(network, chain), keeps_rules(network, chain), crew.may_take(network, next)
+  claim crew.after(network, next).has_flown(network, chain + [next])
+
+  unfold crew.has_flown(network, chain)
+  unfold crew.after(network, next).has_flown(network, chain + [next])
+  prove (chain + [next])[..chain.size] == chain
+  prove last_duty(network, chain + [next])
+    == if crew.rests_before(network, next) { [next] } else { last_duty(network, chain) + [next] }
+}
+
+// The network's links are exactly the flights that a crew may take next.
+pub proof fn links_follow_the_rules(network: Network, crew: Crew) {
+  require 0 <= crew.flight < network.legs.size, 0 <= crew.base <= u32.max_value()
+
+  spec leg = network.legs[crew.flight]
+  claim every next: FlightId {
+    leg.connections_for(u32(crew.base), network.rules).has(next)
+        == (crew.may_take(network, next) and not crew.rests_before(network, next))
+      and leg.after_rest_for(u32(crew.base), network.rules).has(next)
+        == (crew.may_take(network, next) and crew.rests_before(network, next))
+      and if leg.after_rest.has(next) { leg.connections.end <= next }
+  }
+
+  prove is_linked(leg, network.legs, network.rules)
+}
