@@ -57,13 +57,13 @@ pub spec fn Crew.after(self, network: Network, next: Int) -> Crew {
     return Crew.fresh(network, @base, next, @trip_deadline, @rests - 1)
   }
 
-  leg = network.leg(next)
-  Crew {
-    ..self,
-    flight: next,
-    flying: @flying - (leg.arrives - leg.departs),
-    flights: @flights - 1,
-  }
+  Crew { ..self, flight: next }.after_flying(network)
+}
+
+// Takes its own flight out of what it has left.
+pub spec fn Crew.after_flying(self, network: Network) -> Crew {
+  leg = network.leg(@flight)
+  Crew { ..self, flying: @flying - (leg.arrives - leg.departs), flights: @flights - 1 }
 }
 
 pub spec fn Crew.is_legal(self, network: Network) -> Bool {
@@ -71,6 +71,18 @@ pub spec fn Crew.is_legal(self, network: Network) -> Bool {
     and @flying >= 0
     and @flights >= 0
     and @rests >= 0
+}
+
+// It has no more left than one that began its trip with this flight.
+pub spec fn Crew.is_plausible(self, network: Network) -> Bool {
+  (rules, leg) = (network.rules, network.leg(@flight))
+  trip_deadline = leg.departs - rules.report + rules.max_trip - rules.release
+  fresh = Crew.fresh(network, @base, @flight, trip_deadline, rules.max_duties - 1)
+  @trip_deadline <= fresh.trip_deadline
+    and @duty_deadline <= fresh.duty_deadline
+    and @flying <= fresh.flying
+    and @flights <= fresh.flights
+    and @rests <= fresh.rests
 }
 
 // These flights take the crew back to its base, within its allowance.
@@ -168,6 +180,34 @@ pub proof fn take_flight(network: Network, crew: Crew, chain: [FlightId], next: 
   prove (chain + [next])[..chain.size] == chain
   prove last_duty(network, chain + [next])
     == if crew.rests_before(network, next) { [next] } else { last_duty(network, chain) + [next] }
+}
+
+pub proof fn real_crews_are_plausible(network: Network, crew: Crew, chain: [FlightId]) {
+  require crew.has_flown(network, chain)
+  decreases chain.size
+  claim crew.is_plausible(network) and 0 <= crew.flight < network.legs.size
+  claim crew.base == first_leg(network, chain).from < network.rules.bases.size
+
+  unfold crew.has_flown(network, chain)
+  earlier = chain[..chain.size - 1]
+  allowable.chains_run_forward(network, earlier)
+  duties_run_forward(network, earlier)
+  prove last_duty(network, chain)
+    == if allowable.begins_duty(network, earlier, crew.flight) {
+      [chain[chain.size - 1]]
+    } else {
+      last_duty(network, earlier) + [chain[chain.size - 1]]
+    }
+}
+
+proof fn duties_run_forward(network: Network, chain: [FlightId]) {
+  require keeps_rules(network, chain)
+
+  spec duty = last_duty(network, chain)
+  claim flying(network, duty) >= 0
+  claim first_leg(network, duty).departs <= allowable.last_leg(network, chain).departs
+
+  if chain.size > 0 { duties_run_forward(network, chain[..chain.size - 1]) }
 }
 
 // The network's links are exactly the flights that a crew may take next.

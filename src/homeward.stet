@@ -4,9 +4,13 @@
 // Each figure is the best of any way home, and different ways may give the different figures. So
 // they can be too hopeful, which only wastes time, but they're never too gloomy, which would lose
 // trips.
+part proofs/homeward
+
 import parallel
 import ./allowance { Allowance }
-import ./network { Airport, Flights, Leg, Network }
+import ./allowable
+import ./crew { Crew, allowance_is_exact, links_follow_the_rules, real_crews_are_plausible }
+import ./network { Airport, FlightId, Flights, Leg, Network, is_linked, no_flights }
 import ./rules { Rules }
 
 // What it takes to get home once a flight has landed. Minutes count from that landing.
@@ -25,6 +29,8 @@ pub type Outlook {
 
 // Tests whether a crew that lands with this much left might get home if it connects.
 pub inline fn Outlook.allows_connection(self, arrives: Int, left: Allowance) -> Bool {
+  claim result == @lets_connect(arrives, Crew.of(0, 0, left))
+
   (is_met(@duty_minutes, left.duty_deadline - arrives)
       and @duty_flying <= left.flying
       and @duty_flights <= left.flights)
@@ -32,6 +38,8 @@ pub inline fn Outlook.allows_connection(self, arrives: Int, left: Allowance) -> 
 }
 
 pub inline fn Outlook.allows_rest(self, arrives: Int, left: Allowance) -> Bool {
+  claim result == @lets_rest(arrives, Crew.of(0, 0, left))
+
   is_met(@resting_minutes, left.trip_deadline - arrives) and @resting_rests <= left.rests
 }
 
@@ -77,11 +85,65 @@ inline fn best(a: Prospect, b: Prospect) -> Prospect {
   }
 }
 
+pub spec fn are_sound(outlooks: [List<Outlook>], network: Network) -> Bool {
+  opaque
+  outlooks.size == network.rules.bases.size and every base, row in outlooks {
+    row.size == network.legs.size
+      and every flight, after in row { after.is_sound(network, base, flight) }
+  }
+}
+
+// It's never too gloomy, and it never offers a stop that the rule `at_base` forbids.
+pub spec fn Outlook.is_sound(self, network: Network, base: Int, flight: Int) -> Bool {
+  is_home = network.leg(flight).to == base
+  @is_hopeful(network, base, flight)
+    and @resting_rests >= 1
+    and (if is_home and network.rules.at_base is :end {
+      @duty_minutes == no_way and @later_minutes == no_way
+    })
+    and (if is_home and network.rules.at_base is not :rest { @resting_minutes == no_way })
+}
+
+pub spec data Attempt { crew: Crew, way: List<FlightId> }
+
+// Whatever a crew has left, if there's a way to get it home, the outlook lets it start on that way.
+pub spec fn Outlook.is_hopeful(self, network: Network, base: Int, flight: Int) -> Bool {
+  opaque
+  every attempt: Attempt {
+    if attempt.crew.base == base
+        and attempt.crew.flight == flight
+        and attempt.succeeds_in(network) {
+      @lets_take(network, attempt.crew, attempt.way[0])
+    }
+  }
+}
+
+pub spec fn Attempt.succeeds_in(self, network: Network) -> Bool {
+  @way.size > 0 and @crew.is_plausible(network) and @crew.gets_home(network, @way)
+}
+
+pub spec fn Outlook.lets_take(self, network: Network, crew: Crew, next: Int) -> Bool {
+  arrives = network.leg(crew.flight).arrives
+  if crew.rests_before(network, next) {
+    @lets_rest(arrives, crew)
+  } else {
+    @lets_connect(arrives, crew)
+  }
+}
+
 // Returns a list for each base, with an item for each flight.
 pub fn outlooks(network: Network) -> List<List<Outlook>> {
+  claim are_sound(result, network)
+
   // A flight's outlook comes from those of the flights that can follow it, which all land later.
   var latest_first = List.filled_by(network.legs.size, flight => u32(flight))
+  spec unsorted = latest_first
   latest_first.sort_by_int(flight => -network.legs[flight].arrives)
+  prove every flight in 0..network.legs.size { latest_first.has(u32(flight)) } by {
+    prove unsorted[flight] == flight
+  }
+
+  prove is_latest_first(latest_first, network)
   parallel.filled_by(
     network.rules.bases.size,
     base => outlooks_for(network, u32(base), latest_first),
@@ -89,26 +151,64 @@ pub fn outlooks(network: Network) -> List<List<Outlook>> {
 }
 
 fn outlooks_for(network: Network, base: Airport, latest_first: [u32]) -> List<Outlook> {
+  proved require is_latest_first(latest_first, network)
+  claim result.size == network.legs.size
+  claim every flight, after in result { after.is_sound(network, base, flight) }
+
   rules = network.rules
   var known = List.filled(network.legs.size, Outlook {})
   var connections = List.filled(network.departures.size, SlidingBest {})
   var rests = List.filled(network.departures.size, SlidingBest {})
   for i, flight in latest_first {
+    invariant known.size == network.legs.size
+    invariant every j in 0..i {
+      known[latest_first[j]].is_sound(network, base, latest_first[j])
+    }
+
+    spec now = if i == 0 { 1 << 32 } else { network.leg(latest_first[i - 1]).arrives }
+
+    spec prospects = prospects_in(network, base, known)
+
+    invariant every sliding in connections { sliding.is_current(network, prospects, now) }
+    invariant every sliding in rests { sliding.is_current(network, prospects, now) }
+
     if latest_first.get(i + 12) is some(soon) {
       network.legs.prefetch(soon)
       known.prefetch(soon)
     }
 
     leg = network.legs[flight]
+    prove is_linked(leg, network.legs, rules)
     connecting = connections[leg.to].move_to(
       leg.connections_for(base, rules),
       next => prospect(rules, base, network.legs[next], known[next]),
+      proof_only(prospects_in(network, base, known)),
     )
     resting = rests[leg.to].move_to(
       leg.after_rest_for(base, rules),
       next => prospect(rules, base, network.legs[next], known[next]),
+      proof_only(prospects_in(network, base, known)),
     )
+    spec before = known
+    prove if leg.connections_for(base, rules) == no_flights { connecting == hopeless }
+    prove if leg.after_rest_for(base, rules) == no_flights { resting == hopeless }
     known[flight] = outlook(leg.arrives, connecting, resting)
+    prove every next, later in network.legs {
+      if later.arrives > leg.arrives { before[next].is_sound(network, base, next) }
+    } by {
+      prove latest_first.has(u32(next))
+    }
+
+    proof outlook_is_hopeful(network, base, flight, before, connecting, resting, known[flight])
+    prove known[flight].is_sound(network, base, flight)
+    prove every other in 0..known.size {
+      other == flight
+        or prospects_in(network, base, known)[other] == prospects_in(network, base, before)[other]
+    }
+  }
+
+  prove every flight, after in known { after.is_sound(network, base, flight) } by {
+    prove latest_first.has(u32(flight))
   }
 
   known
@@ -127,11 +227,29 @@ inline fn SlidingBest.move_to(
   edit self,
   flights: Flights,
   prospect_of: fn(Int) -> Prospect,
+  prospects: ProofOnly<List<Prospect>>,
 ) -> Prospect {
+  proved require @is_best_of(prospects) and flights.end <= prospects.size
+  proved require every flight in Int(flights.start)..flights.end {
+    prospect_of(flight) == prospects[flight] and prospects[flight].later.rests >= 0
+  }
+
+  claim if flights.start == flights.end { result == hopeless }
+  claim @is_best_of(prospects) and result.later.rests >= 0
+  claim every flight in Int(flights.start)..flights.end { result.is_as_good_as(prospects[flight]) }
+  claim every flight in @start..@end() {
+    flights.has(flight) or old @start <= flight < (old self).end()
+  }
+
   if flights.start == flights.end { return hopeless }
 
   if flights.start <= @start and @middle < flights.end <= @middle + @from_middle.size {
     for flight in flights.start..@start {
+      invariant every other in @start..@middle { @before_middle.is_as_good_as(prospects[other]) }
+      invariant every other in Int(flights.start)..flight {
+        @before_middle.is_as_good_as(prospects[other])
+      }
+
       @before_middle = best(@before_middle, prospect_of(flight))
     }
   } else {
@@ -139,6 +257,13 @@ inline fn SlidingBest.move_to(
     @from_middle.clear()
     var so_far = hopeless
     for flight in flights.start..flights.end {
+      invariant @from_middle.size == flight - flights.start
+      invariant every other in Int(flights.start)..flight { so_far.is_as_good_as(prospects[other]) }
+
+      invariant every i, bound in @from_middle {
+        every other in @middle..@middle + i + 1 { bound.is_as_good_as(prospects[other]) }
+      }
+
       so_far = best(so_far, prospect_of(flight))
       @from_middle.push(so_far)
     }
@@ -150,6 +275,9 @@ inline fn SlidingBest.move_to(
 
 // `connecting` and `resting` are the best prospects of the flights that can follow a landing.
 inline fn outlook(arrives: Int, connecting: Prospect, resting: Prospect) -> Outlook {
+  claim result.reflects(arrives, connecting, resting)
+  claim if resting.later.rests >= 0 { result.resting_rests >= 1 }
+
   lands_after_rest = min(resting.this_duty.lands, resting.later.lands)
   is_one_rest_enough = resting.this_duty.lands < out_of_reach
   Outlook {
@@ -168,6 +296,8 @@ inline fn minutes_until(lands: Int, now: Int) -> Need {
 }
 
 inline fn prospect(rules: Rules, base: Airport, leg: Leg, after: Outlook) -> Prospect {
+  claim never panics
+
   // No crew has more left for this flight than one that starts its trip with it.
   fresh = Allowance.for_trip(rules, leg.departs)
   if not fresh.covers(leg.departs, leg.arrives) { return hopeless }

@@ -14,8 +14,9 @@ test "a sliding best is the best of its range, however the range moves" (seed: u
     end = rng.between(start, 12)
     var expected = hopeless
     for each in prospects[start..end] { expected = best(expected, each) }
-    expect sliding.move_to(Flights { start: u32(start), end: u32(end) }, i => prospects[i])
-      == expected
+    flights = Flights { start: u32(start), end: u32(end) }
+    found = sliding.move_to(flights, i => prospects[i], proof_only(prospects))
+    expect found == expected
   }
 }
 

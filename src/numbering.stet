@@ -62,3 +62,13 @@ pub spec fn trips_before(network: Network, chain: [FlightId]) -> Int {
   trips_before(network, earlier)
     + endings_before(network, earlier, min(last, network.legs.size)).size
 }
+
+// The same, once a search is past the chain and all that it leads to by flights before `end`.
+pub spec fn trips_up_to(network: Network, chain: [FlightId], end: Int) -> Int {
+  trips_before(network, chain) + endings_before(network, chain, min(end, network.legs.size)).size
+}
+
+// No allowable trip begins with the chain and then this flight.
+pub spec fn is_dead_end(network: Network, chain: [FlightId], next: Int) -> Bool {
+  0 <= next < network.legs.size and endings(network, chain + [u32(next)]).is_empty()
+}

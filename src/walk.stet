@@ -9,7 +9,8 @@ import ./allowable { keeps_rules }
 import ./allowance { Allowance }
 import ./crew { Crew, is_fair_deadline }
 import ./homeward { Outlook }
-import ./network { Airport, FlightId, Network }
+import ./network { Airport, FlightId, Network, is_linked }
+import ./numbering { endings, is_dead_end, trips_up_to }
 import ./timetable { Time }
 
 // All that a search reads. Threads share one, and each has its own Walk or Search.
@@ -22,8 +23,21 @@ pub type Tree {
   pub readonly onward_arrivals: List<Int>,
   landings: List<List<Time>>,  // Each base's list has the times that flights land there, in order.
 }
+  claim homeward.are_sound(@outlooks, @network)
+  claim @arrival_times.size == @network.legs.size
+    and every i, leg in @network.legs { @arrival_times[i] == leg.arrives }
+  claim are_onward_arrivals(@onward_arrivals, @network)
   claim @landings.size == @network.rules.bases.size
     and every base, times in @landings { are_landings(times, @network, base) }
+
+pub spec fn are_onward_arrivals(times: [Int], network: Network) -> Bool {
+  opaque
+  times.size == network.legs.size and every flight, leg in network.legs {
+    every next in Int(leg.connections.start)..leg.connections.end {
+      times[flight] <= network.leg(next).arrives
+    }
+  }
+}
 
 spec fn are_landings(times: [Time], network: Network, base: Int) -> Bool {
   opaque
@@ -70,15 +84,26 @@ fn landings_of(network: Network) -> List<List<Time>> {
 }
 
 fn onward_arrivals_of(network: Network) -> List<Int> {
+  claim are_onward_arrivals(result, network)
+
   // Each item is the first landing of that flight and those after it from the same airport.
   legs = network.legs
   var soonest = legs.map(leg => leg.arrives)
   for flight in reverse 1..legs.size {
+    invariant soonest.size == legs.size and every i, leg in legs { soonest[i] <= leg.arrives }
+    invariant every i in max(flight - 1, 0)..legs.size {
+      every j in i..legs.size {
+        if legs[j].from == legs[i].from { soonest[i] <= legs[j].arrives }
+      }
+    }
+
+    proof network.airports_are_together(flight - 1)
     if legs[flight - 1].from == legs[flight].from {
       soonest[flight - 1] = min(soonest[flight - 1], soonest[flight])
     }
   }
 
+  prove every leg in legs { is_linked(leg, legs, network.rules) }
   legs.map(leg => if leg.connections.is_empty() {
     Int.max_value()
   } else {
@@ -141,13 +166,26 @@ pub fn Tree.start_from(self, first: FlightId) -> Step? {
       and keeps_rules(@network, [step.flight])
   }
 
+  // No trip starts with a flight that it passes over.
+  claim every flight in Int(first)..(result?.flight else u32(@network.legs.size)) {
+    is_dead_end(@network, [], flight)
+  }
+
+  prove every flight in Int(@network.base_departures.end)..@network.legs.size {
+    is_dead_end(@network, [], flight)
+  } by {
+    numbering.take_an_ending(@network, [u32(flight)])
+  }
+
   for flight in first..@network.base_departures.end {
-    base = @network.legs[flight].from
-    if @is_open(base, flight, @allowance_for(flight)) {
-      step = @first_step(flight)
-      proof crew.legal_crews_keep_rules(@network, step.crew(base), [flight])
-      return step
-    }
+    invariant every passed in Int(first)..flight { is_dead_end(@network, [], passed) }
+
+    leg = @network.legs[flight]
+    fresh = @allowance_for(flight)
+    step = Step { flight, follows_rest: false, left: fresh.after_flight(leg.departs, leg.arrives) }
+    proof crew.begin_trip(@network, flight, fresh.trip_deadline)
+    proof @closed_flights_are_dead_ends(step.crew(leg.from), [flight])
+    if @is_open(leg.from, flight, fresh) { return step }
   }
 
   none
@@ -155,6 +193,8 @@ pub fn Tree.start_from(self, first: FlightId) -> Step? {
 
 // Tests whether a crew from `base` that has this much left should try the flight.
 pub inline fn Tree.is_open(self, base: Airport, flight: FlightId, left: Allowance) -> Bool {
+  claim result == @admits(Crew.of(base, flight, left).after_flying(@network))
+
   leg = @network.legs[flight]
   if not left.covers(leg.departs, leg.arrives) { return false }
   after = left.after_flight(leg.departs, leg.arrives)
@@ -162,6 +202,44 @@ pub inline fn Tree.is_open(self, base: Airport, flight: FlightId, left: Allowanc
   leg.to == base
     or outlook.allows_connection(leg.arrives, after)
     or outlook.allows_rest(leg.arrives, after)
+}
+
+// The same test, of a crew that has just landed.
+pub spec fn Tree.admits(self, landed: Crew) -> Bool {
+  (leg, after) = (@network.leg(landed.flight), @outlook_for(landed))
+  leg.arrives <= landed.duty_deadline
+    and landed.flying >= 0
+    and landed.flights >= 0
+    and landed.rests >= 0
+    and (leg.to == landed.base
+      or (after is some(outlook)
+        and (outlook.lets_connect(leg.arrives, landed) or outlook.lets_rest(leg.arrives, landed))))
+}
+
+pub spec fn Tree.outlook_for(self, landed: Crew) -> Outlook? {
+  (try @outlooks.get(landed.base)).get(landed.flight)
+}
+
+// A flight that's open keeps the rules, and one that isn't leads to no allowable trip.
+pub proof fn Tree.closed_flights_are_dead_ends(self, landed: Crew, chain: [FlightId]) {
+  require landed.has_flown(@network, chain)
+  claim if @admits(landed) {
+    keeps_rules(@network, chain) and landed.is_legal(@network)
+  } else {
+    endings(@network, chain).is_empty()
+  }
+
+  unfold landed.has_flown(@network, chain)
+  unfold homeward.are_sound(@outlooks, @network)
+  crew.real_crews_are_plausible(@network, landed, chain)
+  if @admits(landed) { crew.legal_crews_keep_rules(@network, landed, chain) }
+  numbering.take_an_ending(@network, chain)
+  if endings(@network, chain).first() is some(way) {
+    crew.allowance_is_exact(@network, landed, chain, way)
+    if way.size > 0 {
+      homeward.pruning_is_safe(@network, @outlooks, landed, chain, way)
+    }
+  }
 }
 
 inline fn Tree.is_open_after_rest(self, base: Airport, flight: FlightId, left: Allowance) -> Bool {

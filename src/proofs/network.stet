@@ -125,3 +125,12 @@ proof fn all_placed(all: [Leg], legs: [Leg], departures: [Flights]) {
     if leg.from > a { airports_in_order(all, a + 1, leg.from) }
   }
 }
+
+pub proof fn Network.airports_are_together(self, flight: Int) {
+  require 0 <= flight < @legs.size
+  claim every later in flight..@legs.size { @legs[flight].from <= @legs[later].from }
+  claim every later in flight + 1..@legs.size { @legs[flight + 1].from <= @legs[later].from }
+
+  unfold is_grouped(@legs, @departures)
+  prove every i in 0..@legs.size { i >= @departures[@legs[i].from].start }
+}

@@ -147,3 +147,38 @@ pub proof fn trips_below(network: Network, chain: [FlightId]) {
       and earlier + ([last] + ending) == chain + ending
   }
 }
+
+pub proof fn pass_child(network: Network, chain: [FlightId], next: FlightId) {
+  require next < network.legs.size
+  claim trips_before(network, chain + [next]) == trips_up_to(network, chain, next)
+  claim trips_up_to(network, chain, next + 1)
+    == trips_up_to(network, chain, next) + endings(network, chain + [next]).size
+
+  prove (chain + [next])[..chain.size] == chain
+
+  next_endings(network, chain, next)
+}
+
+pub proof fn pass_dead_ends(network: Network, chain: [FlightId], start: Int, end: Int) {
+  require 0 <= start <= end, every next in start..end { is_dead_end(network, chain, next) }
+  decreases end
+  claim trips_up_to(network, chain, start) == trips_up_to(network, chain, end)
+
+  if start < end {
+    prove is_dead_end(network, chain, end - 1)
+    pass_dead_ends(network, chain, start, end - 1)
+    pass_child(network, chain, u32(end - 1))
+  }
+}
+
+// A chain that has endings can be made into an allowable trip.
+pub proof fn take_an_ending(network: Network, chain: [FlightId]) {
+  spec found = endings(network, chain)
+  claim found.is_empty()
+    or (is_allowable(network, chain + found[0]) and keeps_rules(network, chain))
+
+  if found.size > 0 {
+    endings_are_exact(network, chain, found[0])
+    allowable.beginnings_keep_rules(network, chain, found[0])
+  }
+}

@@ -1,0 +1,176 @@
+// Why the ways home are never too gloomy.
+part of homeward
+
+pub spec fn Outlook.lets_connect(self, arrives: Int, crew: Crew) -> Bool {
+  (@duty_minutes != no_way
+      and arrives + @duty_minutes <= crew.duty_deadline
+      and @duty_flying <= crew.flying
+      and @duty_flights <= crew.flights)
+    or (@later_minutes != no_way
+      and arrives + @later_minutes <= crew.trip_deadline
+      and @later_rests <= crew.rests)
+}
+
+pub spec fn Outlook.lets_rest(self, arrives: Int, crew: Crew) -> Bool {
+  @resting_minutes != no_way
+    and arrives + @resting_minutes <= crew.trip_deadline
+    and @resting_rests <= crew.rests
+}
+
+spec fn Prospect.is_as_good_as(self, other: Prospect) -> Bool {
+  @this_duty.lands <= other.this_duty.lands
+    and @this_duty.flying <= other.this_duty.flying
+    and @this_duty.flights <= other.this_duty.flights
+    and @later.lands <= other.later.lands
+    and @later.rests <= other.later.rests
+}
+
+// The crew has just flown the prospect's flight, and had enough for the prospect before it.
+spec fn Prospect.is_open_to(self, network: Network, crew: Crew) -> Bool {
+  leg = network.leg(crew.flight)
+  (@this_duty.lands <= crew.duty_deadline
+      and @this_duty.flying <= crew.flying + (leg.arrives - leg.departs)
+      and @this_duty.flights <= crew.flights + 1)
+    or (@later.lands <= crew.trip_deadline and @later.rests <= crew.rests)
+}
+
+// No need is above what the prospects give.
+spec fn Outlook.reflects(self, arrives: Int, connecting: Prospect, resting: Prospect) -> Bool {
+  says_by(@duty_minutes, arrives, connecting.this_duty.lands)
+    and @duty_flying <= connecting.this_duty.flying
+    and @duty_flights <= connecting.this_duty.flights
+    and says_by(@later_minutes, arrives, connecting.later.lands)
+    and @later_rests <= connecting.later.rests
+    and says_by(@resting_minutes, arrives, min(resting.this_duty.lands, resting.later.lands))
+    and @resting_rests
+      <= if resting.this_duty.lands < out_of_reach { 1 } else { resting.later.rests + 1 }
+}
+
+spec fn says_by(minutes: Need, now: Int, lands: Int) -> Bool {
+  if lands >= out_of_reach { return minutes == no_way }
+  lands - now >= out_of_reach or (minutes != no_way and now + minutes <= lands)
+}
+
+spec fn is_latest_first(order: [u32], network: Network) -> Bool {
+  (every flight in order { flight < network.legs.size })
+    and (every flight in 0..network.legs.size { order.has(u32(flight)) })
+    and order.sorted((a, b) => network.leg(a).arrives > network.leg(b).arrives)
+}
+
+spec fn SlidingBest.end(self) -> Int { @middle + @from_middle.size }
+
+spec fn SlidingBest.is_best_of(self, prospects: [Prospect]) -> Bool {
+  0 <= @start <= @middle
+    and @end() <= prospects.size
+    and @before_middle.later.rests >= 0
+    and (every flight in @start..@middle { @before_middle.is_as_good_as(prospects[flight]) })
+    and every i, bound in @from_middle {
+      bound.later.rests >= 0
+        and every flight in @middle..@middle + i + 1 { bound.is_as_good_as(prospects[flight]) }
+    }
+}
+
+// Each flight's prospect, going by the outlooks that are known so far.
+spec fn prospects_in(network: Network, base: Airport, known: [Outlook]) -> [Prospect] {
+  opaque
+
+  claim result.size == network.legs.size
+  claim every flight, each in result {
+    each == prospect(network.rules, base, network.legs[flight], known.get(flight) else Outlook {})
+  }
+
+  range_list(0, network.legs.size).map(
+    flight => prospect(network.rules, base, network.leg(flight), known.get(flight) else Outlook {})
+  )
+}
+
+// It has only read flights that land after now, whose outlooks won't change.
+spec fn SlidingBest.is_current(self, network: Network, prospects: [Prospect], now: Int) -> Bool {
+  @is_best_of(prospects) and every flight in @start..@end() { network.leg(flight).arrives > now }
+}
+
+proof fn prospect_is_hopeful(
+  network: Network,
+  base: Airport,
+  after: Outlook,
+  crew: Crew,
+  way: [FlightId],
+) {
+  require crew.base == base,
+    0 <= crew.flight < network.legs.size,
+    after.is_hopeful(network, base, crew.flight)
+  require crew.is_plausible(network), crew.gets_home(network, way)
+  claim prospect(network.rules, base, network.leg(crew.flight), after).is_open_to(network, crew)
+
+  if way.size > 0 {
+    prove Attempt { crew, way }.succeeds_in(network)
+    prove after.lets_take(network, crew, way[0]) by {
+      unfold after.is_hopeful(network, base, crew.flight)
+    }
+  }
+}
+
+proof fn outlook_is_hopeful(
+  network: Network,
+  base: Airport,
+  flight: Int,
+  known: [Outlook],
+  connecting: Prospect,
+  resting: Prospect,
+  after: Outlook,
+) {
+  spec leg = network.leg(flight)
+
+  require 0 <= flight < network.legs.size, known.size == network.legs.size
+  require after.reflects(leg.arrives, connecting, resting)
+  require every next, later in network.legs {
+    (if later.arrives > leg.arrives { known[next].is_hopeful(network, base, next) })
+      and (if leg.connections_for(base, network.rules).has(next) {
+        connecting.is_as_good_as(prospects_in(network, base, known)[next])
+      })
+      and (if leg.after_rest_for(base, network.rules).has(next) {
+        resting.is_as_good_as(prospects_in(network, base, known)[next])
+      })
+  }
+
+  claim after.is_hopeful(network, base, flight)
+
+  prove every attempt: Attempt {
+    if attempt.crew.base == base
+        and attempt.crew.flight == flight
+        and attempt.succeeds_in(network) {
+      after.lets_take(network, attempt.crew, attempt.way[0])
+    }
+  } by {
+    next = attempt.way[0]
+    later = attempt.crew.after(network, next)
+    prove attempt.crew.may_take(network, next) and later.gets_home(network, attempt.way[1..])
+    prove later.is_plausible(network) and later.is_legal(network)
+    links_follow_the_rules(network, attempt.crew)
+    prospect_is_hopeful(network, base, known[next], later, attempt.way[1..])
+  }
+
+  unfold after.is_hopeful(network, base, flight)
+}
+
+// The search drops no chain that leads to an allowable trip.
+pub proof fn pruning_is_safe(
+  network: Network,
+  outlooks: [List<Outlook>],
+  crew: Crew,
+  chain: [FlightId],
+  way: [FlightId],
+) {
+  require are_sound(outlooks, network), crew.has_flown(network, chain), way.size > 0
+  claim if allowable.is_allowable(network, chain + way) {
+    outlooks[crew.base][crew.flight].lets_take(network, crew, way[0])
+  }
+
+  unfold are_sound(outlooks, network)
+  allowance_is_exact(network, crew, chain, way)
+  real_crews_are_plausible(network, crew, chain)
+  if allowable.is_allowable(network, chain + way) {
+    prove Attempt { crew, way }.succeeds_in(network)
+    unfold outlooks[crew.base][crew.flight].is_hopeful(network, crew.base, crew.flight)
+  }
+}
