@@ -84,6 +84,12 @@ pub spec fn begins_duty(network: Network, chain: [FlightId], next: Int) -> Bool 
   chain.is_empty() or is_rest(network.rules, last_leg(network, chain), network.leg(next))
 }
 
+// There's a rest before the chain's last flight.
+pub spec fn follows_a_rest(network: Network, chain: [FlightId]) -> Bool {
+  chain.size > 1
+    and is_rest(network.rules, network.leg(chain[chain.size - 2]), last_leg(network, chain))
+}
+
 pub spec fn first_leg(network: Network, chain: [FlightId]) -> Leg {
   network.leg(chain.first() else 0)
 }

@@ -4,8 +4,14 @@
 // or has to end one, since then it doesn't matter how much of the duty's allowance is left. What's
 // below it depends only on the crew's base, its deadline and the rests that it has left. A memo is
 // for one base and deadline, so it only has room for the flights that a single trip could span.
+part proofs/memo
+
+import ./allowable { duty_count, first_leg, follows_a_rest, is_allowable, keeps_rules, last_leg }
 import ./allowance
-import ./network { Airport, Flights, Network }
+import ./crew { Crew }
+import ./network { Airport, FlightId, Flights, Network }
+import ./numbering { Chain, endings }
+import ./rules { Rules }
 
 // What a search's visitor keeps of a subtree, such as its number of trips.
 pub type Summary = Int
@@ -31,9 +37,135 @@ pub type Memo {
   rows: List<Row?>,
   airports_with_rows: List<Airport> = [],
   pub cells: List<Summary> = [],
+  pub readonly keys: ProofOnly<List<Key>> = proof_only([]),  // These say what each cell is for.
+}
+
+// What stays the same from one reset to the next.
+pub spec data Scope { base: Int, deadline: Int, top_level: Int, most_rests: Int }
+
+pub spec fn Memo.scope(self) -> Scope {
+  Scope { base: @base, deadline: @deadline, top_level: @top_level, most_rests: @most_rests }
+}
+
+pub spec data Key { flight: Int, place: Place, level: Int }
+
+// A crew, and the flights that it came by.
+pub spec data Arrival { crew: Crew, chain: Chain }
+
+// This is the key of the cell that the crew uses.
+pub spec fn Scope.files_under(self, network: Network, arrival: Arrival, key: Key) -> Bool {
+  opaque
+  Arrival { crew: landed, chain } = arrival
+  landed.has_flown(network, chain)
+    and chain.size > 1
+    and landed.base == @base
+    and landed.trip_deadline == @deadline
+    and landed.rests >= 0
+    and key.flight == landed.flight
+    and key.level == min(landed.rests, @top_level)
+    and (key.place is :first) == follows_a_rest(network, chain)
+    and (key.place is :first or must_end_duty(network, landed))
+}
+
+pub spec fn must_end_duty(network: Network, landed: Crew) -> Bool {
+  connections = network.leg(landed.flight).connections
+  landed.is_legal(network)
+    and (landed.flights == 0 or every next in Int(connections.start)..connections.end {
+      network.leg(next).arrives > landed.duty_deadline
+    })
+}
+
+// A crew that may write to a cell has the same ways home as any other that uses it.
+pub proof fn sharers_have_one_subtree(
+  network: Network,
+  scope: Scope,
+  key: Key,
+  a: Arrival,
+  b: Arrival,
+) {
+  require scope.suits(network), a.crew.rests <= scope.most_rests
+  require scope.files_under(network, a, key), scope.files_under(network, b, key)
+  claim endings(network, a.chain) == endings(network, b.chain)
+
+  prove every way in endings(network, a.chain) { is_allowable(network, b.chain + way) } by {
+    numbering.endings_are_exact(network, a.chain, way)
+    sharers_get_home_alike(network, scope, key, a, b, way)
+  }
+
+  prove every way in endings(network, b.chain) { is_allowable(network, a.chain + way) } by {
+    numbering.endings_are_exact(network, b.chain, way)
+    sharers_get_home_alike(network, scope, key, a, b, way)
+  }
+
+  numbering.same_endings(network, a.chain, b.chain)
+}
+
+// Its levels tell apart all the crews that have to be.
+pub spec fn Scope.suits(self, network: Network) -> Bool {
+  opaque
+  @top_level >= 0
+    and (can_never_run_out(network)
+      or @most_rests < @top_level
+      or @top_level == network.rules.max_duties - 1)
+}
+
+// Each row has a cell for each level of each flight that could be in a trip with this deadline.
+pub spec fn Memo.is_laid_out(self, network: Network) -> Bool {
+  opaque
+  @top_level >= 0 and @cells.size == @keys.size and every airport, slot in @rows {
+    if slot is some(row) {
+      airport <= u32.max_value()
+        and @airports_with_rows.has(u32(airport))
+        and @has_row(network, airport, row)
+    }
+  }
+}
+
+pub spec fn Memo.has_row(self, network: Network, airport: Int, row: Row) -> Bool {
+  @scope().spans(network, airport, row.flights) and row.is_in(@keys, @top_level)
+}
+
+pub spec fn Scope.spans(self, network: Network, airport: Int, flights: Flights) -> Bool {
+  flights.start <= flights.end <= network.legs.size and every flight, leg in network.legs {
+    flights.has(flight)
+        == (leg.from == airport and @deadline - network.rules.max_trip <= leg.departs < @deadline)
+      and if flight < flights.end and leg.from == airport { leg.departs < @deadline }
+  }
+}
+
+pub spec fn Row.is_in(self, keys: [Key], top_level: Int) -> Bool {
+  opaque
+  mine = @keys_up_to(top_level + 1)
+  0 <= @first_cell <= keys.size - mine.size and keys[@first_cell..@first_cell + mine.size] == mine
+}
+
+spec fn Row.keys_up_to(self, levels: Int) -> [Key] {
+  decreases levels
+  claim result.size == 2 * max(levels, 0) * max(@flights.end - @flights.start, 0)
+
+  if levels <= 0 { return [] }
+  flights = range_list(@flights.start, @flights.end)
+  @keys_up_to(levels - 1)
+    + flights.map(flight => Key { flight, place: :first, level: levels - 1 })
+    + flights.map(flight => Key { flight, place: :last, level: levels - 1 })
+}
+
+// Adding the offset to each of these flights gives its cell.
+pub spec fn are_cells_for(
+  keys: [Key],
+  offset: Int,
+  flights: Flights,
+  place: Place,
+  level: Int,
+) -> Bool {
+  every flight in Int(flights.start)..flights.end {
+    keys.get(offset + flight) == Key { flight, place, level }
+  }
 }
 
 pub fn Memo.new(network: Network) -> Memo {
+  claim result.scope().suits(network) and result.is_laid_out(network) and result.cells.is_empty()
+
   rests = network.rules.max_duties - 1
   longest_trip = min(network.rules.max_trip, network.span)
   can_run_out = rests < longest_trip / (allowance.rest_window(network.rules).shortest + 1)
@@ -49,28 +181,78 @@ pub fn Memo.is_for(self, base: Airport, deadline: Int) -> Bool {
 }
 
 pub fn Memo.reset(edit self, base: Airport, deadline: Int) {
+  claim @scope() == Scope { ..(old self).scope(), base, deadline } and @cells.is_empty()
+  claim every network: Network {
+    if (old self).is_laid_out(network) { @is_laid_out(network) }
+  }
+
   (@base, @deadline) = (base, deadline)
-  for airport in @airports_with_rows { @rows[airport] = none }
+  for done, airport in @airports_with_rows {
+    invariant @rows.size == old @rows.size
+    invariant every i, row in @rows {
+      row is none or (row == (old @rows)[i] and every j in 0..done { @airports_with_rows[j] != i })
+    }
+
+    @rows[airport] = none
+  }
+
+  @keys = proof_only([])
   @airports_with_rows.clear()
   @cells.clear()
 }
 
 pub inline fn Memo.row(edit self, network: Network, airport: Airport) -> Row {
+  claim if (old self).is_laid_out(network) {
+    @is_laid_out(network) and @has_row(network, airport, result) and @extends(old self)
+  }
+
   @rows[airport] else @add_row(network, airport)
 }
 
 fn Memo.add_row(edit self, network: Network, airport: Airport) -> Row {
+  claim if (old self).is_laid_out(network) {
+    @is_laid_out(network) and @has_row(network, airport, result) and @extends(old self)
+  }
+
   flights = network.leaving_between(airport, @deadline - network.rules.max_trip, @deadline)
   row = Row { flights, first_cell: @cells.size }
   @cells.grow_by(2 * (@top_level + 1) * flights.size(), unknown)
+  @keys = proof_only(@keys + row.keys_up_to(@top_level + 1))
+  proof if (old self).is_laid_out(network) {
+    unfold (old self).is_laid_out(network)
+    prove row.is_in(@keys, @top_level)
+    prove every slot in @rows {
+      if slot is some(other) { other.is_in(@keys, @top_level) }
+    } by {
+      if slot is some(earlier) { rows_stay(earlier, old @keys, @keys, @top_level) }
+    }
+  }
+
   @rows[airport] = row
   @airports_with_rows.push(airport)
   row
 }
 
+// It only differs by having more cells, which are unknown.
+pub spec fn Memo.extends(self, earlier: Memo) -> Bool {
+  @scope() == earlier.scope()
+    and earlier.keys.is_prefix_of(@keys)
+    and @cells.size == @keys.size
+    and every i, cell in @cells { cell == (earlier.cells.get(i) else unknown) }
+}
+
 // Returns the number to add to a flight's id to get its cell, for a crew that has this many rests
 // left after the flight.
 pub inline fn Memo.offset(self, row: Row, place: Place, rests: Int) -> Int {
+  spec is_mine = row.is_in(@keys, @top_level) and row.flights.start <= row.flights.end
+  spec my_level = min(rests, @top_level)
+  claim if is_mine and my_level >= 0 { are_cells_for(@keys, result, row.flights, place, my_level) }
+
+  proof if is_mine and my_level >= 0 {
+    unfold row.is_in(@keys, @top_level)
+    keys_are_in_rows(row, @top_level + 1, place, min(rests, @top_level))
+  }
+
   level = 2 * min(rests, @top_level) + Int(place is :last)
   row.first_cell + level * row.flights.size() - row.flights.start
 }

@@ -367,7 +367,7 @@ fn link(edit legs: [Leg], times: [Time], departures: [Flights], rules: Rules) {
 // searches run side by side, and have no branch that depends on the times.
 inline fn leaving(times: [Time], airport: Flights, after: Int, window: Window) -> Flights {
   proved require is_in_order(times, airport)
-  claim result.end <= airport.end
+  claim result.end <= airport.end and (result.start <= result.end or result == airport)
   claim every i in 0..times.size {
     result.has(i) == (airport.has(i) and window.has(times[i] - after))
   }
@@ -417,9 +417,10 @@ pub fn Network.all_but(self, excluded: BitSet) -> List<FlightId> {
 
 // Returns the flights that leave the airport from one time up to, but not including, another.
 pub fn Network.leaving_between(self, airport: Airport, from: Int, until: Int) -> Flights {
-  claim result.end <= @legs.size
+  claim result.start <= result.end <= @legs.size
   claim every i, leg in @legs {
     result.has(i) == (leg.from == airport and from <= leg.departs < until)
+      and if i < result.end and leg.from == airport { leg.departs < max(from, until) }
   }
 
   leaving(@departure_times, @departures[airport], 0, Window { shortest: from, longest: until - 1 })

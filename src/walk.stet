@@ -285,13 +285,7 @@ pub spec fn Step.crew(self, base: Int) -> Crew { Crew.of(base, @flight, @left) }
 pub spec fn Step.is_end_of(self, network: Network, chain: [FlightId]) -> Bool {
   chain.size > 0
     and @flight == chain[chain.size - 1]
-    and @follows_rest
-      == (chain.size > 1
-        and allowable.is_rest(
-          network.rules,
-          network.leg(chain[chain.size - 2]),
-          network.leg(@flight),
-        ))
+    and @follows_rest == allowable.follows_a_rest(network, chain)
     and @crew(network.leg(chain[0]).from).has_flown(network, chain)
 }
 

@@ -182,3 +182,21 @@ pub proof fn take_an_ending(network: Network, chain: [FlightId]) {
     allowable.beginnings_keep_rules(network, chain, found[0])
   }
 }
+
+pub proof fn same_endings(network: Network, a: [FlightId], b: [FlightId]) {
+  require every ending in endings(network, a) { is_allowable(network, b + ending) }
+  require every ending in endings(network, b) { is_allowable(network, a + ending) }
+  claim endings(network, a) == endings(network, b)
+
+  prove every ending in endings(network, a) { endings(network, b).has(ending) } by {
+    endings_are_exact(network, b, ending)
+  }
+
+  prove every ending in endings(network, b) { endings(network, a).has(ending) } by {
+    endings_are_exact(network, a, ending)
+  }
+
+  endings_are_in_order(network, a, network.legs.size)
+  endings_are_in_order(network, b, network.legs.size)
+  same_members_sorted(endings(network, a), endings(network, b), (x, y) => precedes(x, y))
+}

@@ -1,0 +1,171 @@
+// Why crews that share a cell have the same subtree.
+part of memo
+
+// A crew that has this many rests left can't use them up before its deadline.
+spec fn has_rests_to_spare(network: Network, landed: Crew) -> Bool {
+  opaque
+  now = network.leg(landed.flight).arrives
+  every leg in network.legs {
+    if leg.arrives <= landed.trip_deadline {
+      leg.arrives - now < (landed.rests + 1) * rest_and_flight(network.rules)
+    }
+  }
+}
+
+// The least time from one landing to the next, with a rest between them.
+spec fn rest_and_flight(rules: Rules) -> Int {
+  max(rules.min_connection, rules.release + rules.min_rest + rules.report) + 1
+}
+
+spec fn can_never_run_out(network: Network) -> Bool {
+  min(network.rules.max_trip, network.span)
+    < network.rules.max_duties * rest_and_flight(network.rules)
+}
+
+proof fn rests_take_time(network: Network, chain: [FlightId]) {
+  require chain.size > 0, keeps_rules(network, chain[..chain.size - 1])
+  require allowable.may_add(network, chain[..chain.size - 1], chain[chain.size - 1])
+  decreases chain.size
+  claim (duty_count(network, chain) - 1) * rest_and_flight(network.rules)
+    <= last_leg(network, chain).arrives - first_leg(network, chain).departs
+
+  if chain.size > 1 { rests_take_time(network, chain[..chain.size - 1]) }
+}
+
+proof fn real_crews_have_rests_to_spare(network: Network, landed: Crew, chain: [FlightId]) {
+  require can_never_run_out(network), landed.has_flown(network, chain)
+  claim has_rests_to_spare(network, landed)
+
+  unfold landed.has_flown(network, chain)
+  unfold has_rests_to_spare(network, landed)
+  rests_take_time(network, chain)
+  allowable.chains_run_forward(network, chain[..chain.size - 1])
+  first = first_leg(network, chain)
+  prove chain[0] < network.legs.size
+  prove every leg in network.legs {
+    if leg.arrives <= landed.trip_deadline {
+      leg.arrives - first.departs <= min(network.rules.max_trip, network.span)
+    }
+  }
+}
+
+// The crews have the same rests left, or else so many that it makes no difference.
+spec fn have_like_rests(network: Network, a: Crew, b: Crew) -> Bool {
+  a.rests == b.rests or (has_rests_to_spare(network, a) and has_rests_to_spare(network, b))
+}
+
+proof fn rests_stay_spare(network: Network, landed: Crew, next: Int) {
+  require has_rests_to_spare(network, landed), landed.may_take(network, next)
+  claim has_rests_to_spare(network, landed.after(network, next))
+
+  unfold has_rests_to_spare(network, landed)
+  unfold has_rests_to_spare(network, landed.after(network, next))
+}
+
+proof fn spare_rests_are_left(network: Network, landed: Crew) {
+  require has_rests_to_spare(network, landed), 0 <= landed.flight < network.legs.size
+  claim if network.legs[landed.flight].arrives <= landed.trip_deadline { landed.rests >= 0 }
+
+  unfold has_rests_to_spare(network, landed)
+}
+
+proof fn like_crews_get_home_alike(network: Network, a: Crew, b: Crew, way: [FlightId]) {
+  require 0 <= a.flight < network.legs.size,
+    b == Crew { ..a, rests: b.rests },
+    have_like_rests(network, a, b)
+  decreases way.size
+  claim a.gets_home(network, way) == b.gets_home(network, way)
+
+  if a.rests == b.rests { return }
+  spare_rests_are_left(network, a)
+  spare_rests_are_left(network, b)
+  if way.size > 0 and a.may_take(network, way[0]) {
+    rests_stay_spare(network, a, way[0])
+    rests_stay_spare(network, b, way[0])
+    like_crews_get_home_alike(network, a.after(network, way[0]), b.after(network, way[0]), way[1..])
+  }
+}
+
+// Neither can connect, so it doesn't matter what they have left of this duty.
+proof fn tired_crews_get_home_alike(network: Network, a: Crew, b: Crew, way: [FlightId]) {
+  require 0 <= a.flight < network.legs.size, 0 <= a.base <= u32.max_value()
+  require a.base == b.base, a.flight == b.flight, a.trip_deadline == b.trip_deadline
+  require have_like_rests(network, a, b), must_end_duty(network, a), must_end_duty(network, b)
+  claim a.gets_home(network, way) == b.gets_home(network, way)
+
+  if way.size == 0 or not a.may_take(network, way[0]) { return }
+  (next_a, next_b) = (a.after(network, way[0]), b.after(network, way[0]))
+  if a.rests_before(network, way[0]) {
+    if a.rests != b.rests {
+      rests_stay_spare(network, a, way[0])
+      rests_stay_spare(network, b, way[0])
+    }
+
+    like_crews_get_home_alike(network, next_a, next_b, way[1..])
+  } else {
+    crew.links_follow_the_rules(network, a)
+    prove network.leg(a.flight).connections.has(way[0])
+    prove not next_a.is_legal(network) and not next_b.is_legal(network)
+  }
+}
+
+proof fn sharers_get_home_alike(
+  network: Network,
+  scope: Scope,
+  key: Key,
+  a: Arrival,
+  b: Arrival,
+  way: [FlightId],
+) {
+  require scope.suits(network), a.crew.rests <= scope.most_rests
+  require scope.files_under(network, a, key), scope.files_under(network, b, key)
+  claim is_allowable(network, a.chain + way) == is_allowable(network, b.chain + way)
+
+  unfold scope.files_under(network, a, key)
+  unfold scope.files_under(network, b, key)
+  crew.allowance_is_exact(network, a.crew, a.chain, way)
+  crew.allowance_is_exact(network, b.crew, b.chain, way)
+  crew.real_crews_are_plausible(network, a.crew, a.chain)
+  crew.real_crews_are_plausible(network, b.crew, b.chain)
+  if can_never_run_out(network) {
+    real_crews_have_rests_to_spare(network, a.crew, a.chain)
+    real_crews_have_rests_to_spare(network, b.crew, b.chain)
+  }
+
+  prove have_like_rests(network, a.crew, b.crew)
+  if key.place is :last {
+    tired_crews_get_home_alike(network, a.crew, b.crew, way)
+  } else {
+    rested_crews_are_fresh(network, a.crew, a.chain)
+    rested_crews_are_fresh(network, b.crew, b.chain)
+    like_crews_get_home_alike(network, a.crew, b.crew, way)
+  }
+}
+
+proof fn rested_crews_are_fresh(network: Network, landed: Crew, chain: [FlightId]) {
+  require landed.has_flown(network, chain), follows_a_rest(network, chain)
+  claim landed
+    == Crew.fresh(network, landed.base, landed.flight, landed.trip_deadline, landed.rests)
+
+  unfold landed.has_flown(network, chain)
+  prove allowable.last_duty(network, chain) == [chain[chain.size - 1]]
+}
+
+proof fn rows_stay(row: Row, keys: [Key], more: [Key], top_level: Int) {
+  require row.is_in(keys, top_level), keys.is_prefix_of(more)
+  claim row.is_in(more, top_level)
+
+  unfold row.is_in(keys, top_level)
+  unfold row.is_in(more, top_level)
+}
+
+proof fn keys_are_in_rows(row: Row, levels: Int, place: Place, level: Int) {
+  require 0 <= level < levels, row.flights.start <= row.flights.end
+  decreases levels
+
+  spec before = (2 * level + Int(place is :last)) * (row.flights.end - row.flights.start)
+  claim before >= 0
+    and are_cells_for(row.keys_up_to(levels), before - row.flights.start, row.flights, place, level)
+
+  if level < levels - 1 { keys_are_in_rows(row, levels - 1, place, level) }
+}
