@@ -128,7 +128,7 @@ fn count(tree: Tree, piece: Stretch, sizes: Sizes, most: Int) -> Tally {
         none
       }
 
-      search.abandon(edit counter)
+      search.abandon(tree, edit counter)
       return Tally { pages, covered: counter.covered, overrun }
     }
   }

@@ -1,8 +1,12 @@
 // Counts the trips that a search comes to, and notes which flights they cover.
+part proofs/counter
+
 import bitset { BitSet }
-import ./memo { Summary }
-import ./network { FlightId }
-import ./search { Children, Visitor }
+import ./allowable
+import ./memo { Summary, unknown }
+import ./network { FlightId, Network }
+import ./numbering { all_trips, is_flown, trips_before, trips_up_to }
+import ./visitor { Children, Subtree, Trail, Visitor, subtree_of }
 import ./walk { Tree }
 
 // Subtrees are added up this many at a time, in a vector.
@@ -14,34 +18,63 @@ pub type Counter {
   pub most: Int,  // It refuses any trip after this many.
   // A flight is added as the search leaves it. A subtree that's taken whole was left before.
   pub readonly covered: BitSet = BitSet.new(),
+  pub readonly way: ProofOnly<Trail> = proof_only(Trail { skipped: 0 }),
 }
 
 pub fn Counter.new(most: Int) -> Counter { Counter { most } }
 
 pub Counter is Visitor {
-  fn forget(edit self) {}
+  spec fn trail(self) -> Trail { @way }
+  spec fn passed(self) -> Int { @trips }
+  spec fn is_full(self) -> Bool { @trips == @most }
+  spec fn has_same_task(self, earlier: Counter) -> Bool { @most == earlier.most }
 
-  fn enter(edit self, _tree: Tree, _depth: Int, _flight: FlightId, _follows_rest: Bool) -> Int {
+  spec fn is_sound(self, network: Network) -> Bool {
+    0 <= @trips <= @most and is_covering(network, @way, @trips, @covered)
+  }
+
+  spec fn recalls(self, _network: Network, summary: Summary, subtree: Subtree) -> Bool {
+    summary == unknown or is_summed_up(@covered, summary, subtree)
+  }
+
+  fn forget(edit self, _tree: Tree) {}
+
+  fn enter(edit self, _tree: Tree, _depth: Int, flight: FlightId, _follows_rest: Bool) -> Int {
+    @way = proof_only(@way.down_to(flight, @trips))
     @trips
   }
 
-  fn visit_trip(edit self, _depth: Int) -> Bool {
+  fn visit_trip(edit self, tree: Tree, _depth: Int) -> Bool {
     if @trips == @most { return false }
+    proof add_trip(tree.network, @way, @trips, @covered, [])
     @trips += 1
     true
   }
 
   inline fn take_subtrees(
     edit self,
-    _tree: Tree,
+    tree: Tree,
     children: Children,
     summary_of: fn(Int) -> Summary,
   ) -> Int {
     var room = @most - @trips, taken = 0
     while taken + lanes <= children.count {
+      invariant 0 <= room <= @most - @trips and 0 <= taken <= children.count
+      invariant @could_take(tree.network, children, taken, @most - room)
+
       var bits = 0, sum = 0
       for lane in 0..lanes {
+        invariant if 0 <= bits <= Int.max_value() / lanes {
+          0 <= sum <= lane * (Int.max_value() / lanes)
+            and @could_take(tree.network, children, taken + lane, @most - room + sum)
+        }
+
         trips = summary_of(taken + lane)
+        proof @take_one_more(tree.network, children, taken + lane, @most - room + sum, trips)
+        prove if 0 <= (bits | trips) {
+          0 <= bits <= (bits | trips) and 0 <= trips <= (bits | trips)
+        } by bits
+
         bits |= trips
         sum +%= trips
       }
@@ -53,7 +86,11 @@ pub Counter is Visitor {
     }
 
     while taken < children.count {
+      invariant 0 <= room <= @most - @trips and 0 <= taken <= children.count
+      invariant @could_take(tree.network, children, taken, @most - room)
+
       trips = summary_of(taken)
+      proof @take_one_more(tree.network, children, taken, @most - room, trips)
       if not (0 <= trips <= room) { break }
       room -= trips
       taken += 1
@@ -63,9 +100,16 @@ pub Counter is Visitor {
     taken
   }
 
-  fn leave(edit self, flight: FlightId, mark: Int) {
+  fn leave(edit self, _tree: Tree, flight: FlightId, mark: Int) {
     if @trips > mark { @covered.add(flight) }
+    @way = proof_only(@way.up())
   }
 
-  fn summarize(edit self, _depth: Int, mark: Int) -> Summary { @trips - mark }
+  fn leave_whole(edit self, tree: Tree, _depth: Int, flight: FlightId, mark: Int) -> Summary {
+    spec node = @way.path
+    proof unfold is_covering(tree.network, @way, @trips, @covered)
+    @leave(tree, flight, mark)
+    proof whole_subtrees_are_covered(tree.network, @way, node, @trips, @covered)
+    @trips - mark
+  }
 }

@@ -20,6 +20,12 @@ pub proof fn each_trip_has_one_number(network: Network, trip: [FlightId]) {
   endings_are_in_order(network, [], network.legs.size)
 }
 
+// One of the trips from position `start` in the list up to `end` has the flight.
+pub spec fn is_flown(network: Network, flight: FlightId, start: Int, end: Int) -> Bool {
+  opaque
+  any i, trip in all_trips(network) { start <= i < end and trip.has(flight) }
+}
+
 // Chains are ordered flight by flight, and one comes before those that extend it.
 pub spec fn precedes(a: [FlightId], b: [FlightId]) -> Bool {
   if a.is_empty() or b.is_empty() { return not b.is_empty() }

@@ -6,31 +6,8 @@
 import ./allowance { Allowance }
 import ./memo { Memo, Summary, no_trips, unknown }
 import ./network { Airport, FlightId, Flights, no_flights }
+import ./visitor { Children, Visitor }
 import ./walk { Node, Step, Tree }
-
-// Consecutive children of the current node, which have `depth` steps before them.
-pub data Children { depth: Int, first: FlightId, count: Int, follow_rest: Bool }
-
-pub trait Visitor {
-  // The search has dropped all of the summaries.
-  forget(edit self)
-
-  // The search has come to a node that has `depth` steps before this one. The result is a mark.
-  enter(edit self, tree: Tree, depth: Int, flight: FlightId, follows_rest: Bool) -> Int
-
-  // That node is a trip. Returns false to pause the search before it.
-  visit_trip(edit self, depth: Int) -> Bool
-
-  // Takes the subtrees of some children, and returns how many it took. It has to stop at one that's
-  // unknown, and may stop sooner.
-  take_subtrees(edit self, tree: Tree, children: Children, summary_of: fn(Int) -> Summary) -> Int
-
-  // The search has finished with the node that had this mark.
-  leave(edit self, flight: FlightId, mark: Int)
-
-  // Sums up the whole subtree that it's leaving, or returns unknown.
-  summarize(edit self, depth: Int, mark: Int) -> Summary
-}
 
 pub type Pause =
   | at_start  // It has come to a new first flight.
@@ -82,7 +59,7 @@ pub fn Search.node(self) -> Node { @frames.map(frame => frame.step.flight) }
 pub simd fn Search.run<V: Visitor>(edit self, tree: Tree, edit visitor: V) -> Pause {
   loop {
     depth = @frames.size - 1
-    if @frames[depth].is_trip and not visitor.visit_trip(depth) { return :at_trip }
+    if @frames[depth].is_trip and not visitor.visit_trip(tree, depth) { return :at_trip }
 
     while not @enter_next_child(tree, edit visitor) {
       if @frames.size == @frames_to_stop {
@@ -91,7 +68,7 @@ pub simd fn Search.run<V: Visitor>(edit self, tree: Tree, edit visitor: V) -> Pa
         break
       }
 
-      flight = @leave(edit visitor)
+      flight = @leave(tree, edit visitor)
       if @frames.is_empty() {
         first = tree.start_from(flight + 1) else return :finished
         if @stop.size == 1 and first.flight == @stop[0] { return :finished }
@@ -109,15 +86,15 @@ pub simd fn Search.run<V: Visitor>(edit self, tree: Tree, edit visitor: V) -> Pa
 }
 
 // Leaves the nodes that it's part of the way through.
-pub fn Search.abandon<V: Visitor>(edit self, edit visitor: V) {
-  while @frames.pop() is some(frame) { visitor.leave(frame.step.flight, frame.mark) }
+pub fn Search.abandon<V: Visitor>(edit self, tree: Tree, edit visitor: V) {
+  while @frames.pop() is some(frame) { visitor.leave(tree, frame.step.flight, frame.mark) }
 }
 
 fn Search.start<V: Visitor>(edit self, tree: Tree, edit visitor: V, first: Step) {
   @base = tree.network.legs[first.flight].from
   if not @memo.is_for(@base, first.left.trip_deadline) {
     @memo.reset(@base, first.left.trip_deadline)
-    visitor.forget()
+    visitor.forget(tree)
   }
 
   @enter(tree, edit visitor, first, no_cell)
@@ -237,11 +214,12 @@ inline fn Search.enter<V: Visitor>(edit self, tree: Tree, edit visitor: V, step:
 }
 
 // Returns the flight that it has left.
-inline fn Search.leave<V: Visitor>(edit self, edit visitor: V) -> FlightId {
+inline fn Search.leave<V: Visitor>(edit self, tree: Tree, edit visitor: V) -> FlightId {
   frame = @frames.pop() else panic("a search is at a node until it has finished")
-  visitor.leave(frame.step.flight, frame.mark)
-  if frame.cell != no_cell {
-    @memo.cells[frame.cell] = visitor.summarize(@frames.size, frame.mark)
+  if frame.cell == no_cell {
+    visitor.leave(tree, frame.step.flight, frame.mark)
+  } else {
+    @memo.cells[frame.cell] = visitor.leave_whole(tree, @frames.size, frame.step.flight, frame.mark)
     if frame.step.follows_rest { @patience_left = @patience }
   }
 

@@ -61,7 +61,7 @@ test "between any two nodes, it finds a plain walk's trips and their flights" (s
     var search = Search(tree), counter = Counter(Int.max_value())
     search.go_to(tree, edit counter, nodes[start], nodes.get(stop))
     expect search.run_to_trip(tree, edit counter) is none
-    search.abandon(edit counter)
+    search.abandon(tree, edit counter)
     expect counter.trips == trips.size
     expect Set.of(counter.covered.list().map(flight => u32(flight))) == Set.of(trips.flatten())
   })

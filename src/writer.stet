@@ -10,8 +10,9 @@
 //   and their text is shared.
 import ./lines { Numerals, Tail, most_digits, padding }
 import ./memo { Summary, no_trips, unknown }
-import ./network { FlightId }
-import ./search { Children, Visitor }
+import ./network { FlightId, Network }
+import ./numbering { trips_up_to }
+import ./visitor { Children, Subtree, Trail, Visitor }
 import ./walk { Tree }
 
 // A subtree's summary has the index of its first tail, and then their number in this many bits.
@@ -48,6 +49,7 @@ pub type Writer {
   tails: List<Tail> = List.filled(small, newline),
   tail_text: List<u8> = List.filled(1 + padding, '\n'),
   longest_tail: Int = 1,
+  way: ProofOnly<Trail> = proof_only(Trail { skipped: 0 }),
 }
 
 pub fn Writer.new() -> Writer { Writer {} }
@@ -72,7 +74,21 @@ pub fn Writer.swap_buffer(edit self, take buffer: List<u8>) -> List<u8> {
 }
 
 pub Writer is Visitor {
-  fn forget(edit self) {
+  spec fn trail(self) -> Trail { @way }
+  spec fn passed(self) -> Int { @last_number }
+  spec fn is_full(self) -> Bool { @trips_left == 0 or @text_size >= @enough_text }
+  spec fn is_sound(self, _network: Network) -> Bool { @trips_left >= 0 }
+
+  spec fn has_same_task(self, earlier: Writer) -> Bool {
+    @last_number + @trips_left == earlier.last_number + earlier.trips_left
+      and @enough_text == earlier.enough_text
+  }
+
+  spec fn recalls(self, _network: Network, summary: Summary, subtree: Subtree) -> Bool {
+    summary == unknown or (summary >= 0 and summary % (large + 1) == subtree.endings.size)
+  }
+
+  fn forget(edit self, _tree: Tree) {
     @tails.truncate(small)
     @tail_text.truncate(1 + padding)
     @clear_recent()
@@ -80,10 +96,11 @@ pub Writer is Visitor {
 
   inline fn enter(edit self, tree: Tree, depth: Int, flight: FlightId, follows_rest: Bool) -> Int {
     @set_step(tree, depth, flight, follows_rest)
+    @way = proof_only(@way.down_to(flight, @last_number))
     @last_number
   }
 
-  inline fn visit_trip(edit self, depth: Int) -> Bool {
+  inline fn visit_trip(edit self, _tree: Tree, depth: Int) -> Bool {
     if @room() == 0 { return false }
     @recent_tails.grow_to(@recent_count() + 1, newline)
     @recent_tails[@recent_count()] = newline
@@ -126,9 +143,16 @@ pub Writer is Visitor {
     }
   }
 
-  fn leave(edit self, _flight: FlightId, _mark: Int) {}
+  fn leave(edit self, _tree: Tree, _flight: FlightId, _mark: Int) { @way = proof_only(@way.up()) }
 
-  inline fn summarize(edit self, depth: Int, mark: Int) -> Summary {
+  inline fn leave_whole(
+    edit self,
+    _tree: Tree,
+    depth: Int,
+    _flight: FlightId,
+    mark: Int,
+  ) -> Summary {
+    @way = proof_only(@way.up())
     trips = @last_number - mark
     if trips == 0 { return no_trips }
     if trips > large or mark < @before_recent { return unknown }
