@@ -36,7 +36,7 @@ pub type Memo {
   pub readonly most_rests: Int,  // and those with more than this mustn't write to them.
   rows: List<Row?>,
   airports_with_rows: List<Airport> = [],
-  pub cells: List<Summary> = [],
+  pub readonly cells: List<Summary> = [],
   pub readonly keys: ProofOnly<List<Key>> = proof_only([]),  // These say what each cell is for.
 }
 
@@ -199,6 +199,17 @@ pub fn Memo.reset(edit self, base: Airport, deadline: Int) {
   @keys = proof_only([])
   @airports_with_rows.clear()
   @cells.clear()
+}
+
+pub inline fn Memo.set(edit self, cell: Int, summary: Summary) {
+  claim @cells == (old @cells).with_item_at(cell, summary)
+    and @keys == old @keys
+    and @scope() == (old self).scope()
+  claim every network: Network {
+    if (old self).is_laid_out(network) { @is_laid_out(network) }
+  }
+
+  @cells[cell] = summary
 }
 
 pub inline fn Memo.row(edit self, network: Network, airport: Airport) -> Row {

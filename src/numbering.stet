@@ -78,3 +78,8 @@ pub spec fn trips_up_to(network: Network, chain: [FlightId], end: Int) -> Int {
 pub spec fn is_dead_end(network: Network, chain: [FlightId], next: Int) -> Bool {
   0 <= next < network.legs.size and endings(network, chain + [u32(next)]).is_empty()
 }
+
+// A search can start or stop at any such chain.
+pub spec fn is_node(network: Network, chain: [FlightId]) -> Bool {
+  chain.size > 0 and keeps_rules(network, chain)
+}

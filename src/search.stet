@@ -3,10 +3,18 @@
 // It goes through a Walk's nodes in the same order, but passes over each subtree that its memo has,
 // and hands the summary to its visitor. It can pause at any trip, and keeps its own stack, since a
 // trip may have any number of flights.
+part proofs/search
+
+import ./allowable { follows_a_rest, is_allowable, keeps_rules }
 import ./allowance { Allowance }
-import ./memo { Memo, Summary, no_trips, unknown }
-import ./network { Airport, FlightId, Flights, no_flights }
-import ./visitor { Children, Visitor }
+import ./crew { Crew }
+import ./homeward
+import ./memo { Arrival, Key, Memo, Row, Scope, Summary, are_cells_for, no_trips, unknown }
+import ./network { Airport, FlightId, Flights, Network, no_flights }
+import ./numbering {
+  Chain, all_trips, endings, is_dead_end, is_node, precedes, trips_before, trips_up_to,
+}
+import ./visitor { Children, Trail, Visitor, carries_on, forgets_nothing, position_of, subtree_of }
 import ./walk { Node, Step, Tree }
 
 pub type Pause =
@@ -27,6 +35,9 @@ data Frame {
   after_rest_cells: Int,
   cell: Int,  // This is where its own summary goes.
   mark: Int,
+  node: ProofOnly<Chain>,
+  done: ProofOnly<Int>,   // It's past the children before this flight,
+  limit: ProofOnly<Int>,  // and won't go on to this one or any later.
 }
 
 pub type Search {
@@ -35,34 +46,136 @@ pub type Search {
   patience_left: Int,
   base: Airport = 0,
   frames: List<Frame> = [],
-  stop: Node = [],          // It ends just before this node, or with the tree if this is empty.
+  // It ends just before this node, or with the tree if this is empty.
+  pub readonly stop: Node = [],
   frames_to_stop: Int = 0,  // This many of the first frames lead there.
 }
 
+// It's at a node that it hasn't visited, and the visitor has passed just the trips before that.
+pub spec fn Search.is_at<V: Visitor>(self, network: Network, visitor: V) -> Bool {
+  @is_sound(network, visitor)
+    and @frames.last() is some(top)
+    and top.done == 0
+    and position_of(visitor) == trips_before(network, visitor.trail().path)
+}
+
+// The visitor could take any summary in the memo, wherever the search would offer it.
+pub spec fn Search.remembers<V: Visitor>(self, network: Network, visitor: V) -> Bool {
+  @memo.scope().suits(network)
+    and @memo.is_laid_out(network)
+    and are_cells_right(network, @memo.scope(), @memo.keys, @memo.cells, visitor)
+}
+
+pub spec fn Search.is_blank(self, network: Network) -> Bool {
+  @memo.scope().suits(network) and @memo.is_laid_out(network) and @memo.cells.is_empty()
+}
+
+pub spec fn Search.path(self) -> Chain { @frames.map(frame => frame.step.flight) }
+
+// The number of trips that come before the stop.
+pub spec fn trips_to(network: Network, stop: [FlightId]) -> Int {
+  if stop.is_empty() { all_trips(network).size } else { trips_before(network, stop) }
+}
+
+pub proof fn Search.is_at_a_node<V: Visitor>(self, network: Network, visitor: V) {
+  require @is_at(network, visitor)
+  claim @path() == visitor.trail().path and is_node(network, @path())
+  claim @stop.is_empty() or precedes(@path(), @stop)
+
+  last_frame(network, @memo.scope(), @memo.keys, @frames, visitor.trail())
+  is_before_stop(
+    network,
+    @frames,
+    @stop,
+    @frames_to_stop,
+    @memo.scope(),
+    @memo.keys,
+    visitor.trail(),
+  )
+}
+
 pub fn Search.new(tree: Tree, patience: Int = Int.max_value()) -> Search {
+  claim result.is_blank(tree.network)
+
   Search { memo: Memo(tree.network), patience, patience_left: patience }
 }
 
 // Moves to a node that hasn't been visited yet. The memo is kept if it still applies.
 pub fn Search.go_to<V: Visitor>(edit self, tree: Tree, edit visitor: V, node: Node, stop: Node?) {
+  proved require @remembers(tree.network, visitor) and visitor.is_sound(tree.network)
+  proved require visitor.trail().path.is_empty() and visitor.trail().marks.is_empty()
+  proved require is_node(tree.network, node)
+    and position_of(visitor) == trips_before(tree.network, node)
+  proved require if stop is some(end) { is_node(tree.network, end) and precedes(node, end) }
+  claim @is_at(tree.network, visitor) and visitor.trail().path == node and @stop == (stop else [])
+  claim carries_on(visitor, old visitor) and visitor.passed() == (old visitor).passed()
+
   @frames.clear()
   (@stop, @frames_to_stop) = (stop else [], 0)
-  first = tree.start_from(node[0]) else panic("a Node comes from a walk of the same tree")
-  @start(tree, edit visitor, first)
-  for flight in node[1..] { @skip_to_child(tree, edit visitor, flight) }
+  prove are_frames(tree.network, @memo.scope(), @memo.keys, @frames, visitor.trail()) by {
+    unfold are_frames(tree.network, @memo.scope(), @memo.keys, @frames, visitor.trail())
+  }
+
+  prove every size in 1..node.size + 1 {
+    keeps_rules(tree.network, node[..size]) and (@stop.is_empty() or precedes(node[..size], @stop))
+  } by {
+    prove node[..size] + node[size..] == node
+    allowable.beginnings_keep_rules(tree.network, node[..size], node[size..])
+    if @stop.size > 0 { numbering.beginnings_precede(node, size, @stop) }
+  }
+
+  prove node[..1] == [node[0]]
+  @start(tree, edit visitor, tree.first_step(node[0]))
+  for depth in 1..node.size {
+    invariant @is_sound(tree.network, visitor) and @frames.size > 0 and @top().done == 0
+    invariant visitor.trail().path == node[..depth] and @stop == (stop else [])
+    invariant carries_on(visitor, old visitor) and visitor.passed() == (old visitor).passed()
+
+    prove node[..depth] + [node[depth]] == node[..depth + 1]
+    @skip_to_child(tree, edit visitor, node[depth])
+  }
 }
 
-pub fn Search.node(self) -> Node { @frames.map(frame => frame.step.flight) }
+pub fn Search.node(self) -> Node {
+  claim result == @path()
+
+  @frames.map(frame => frame.step.flight)
+}
 
 // Visits the current node and those after it. Unless it finishes, it's left at a node that it
 // hasn't visited.
 pub simd fn Search.run<V: Visitor>(edit self, tree: Tree, edit visitor: V) -> Pause {
+  proved require @is_at(tree.network, visitor)
+  claim @has_frames(tree.network, visitor)
+    and carries_on(visitor, old visitor)
+    and @stop == old @stop
+
+  // Wherever it pauses, the visitor has passed each trip before there once, and no others.
+  claim if result is :finished {
+    position_of(visitor) == trips_to(tree.network, @stop)
+      and (@stop.size > 0 or visitor.trail().path.is_empty())
+  } else {
+    @is_at(tree.network, visitor)
+  }
+
+  claim if result is :at_trip {
+    is_allowable(tree.network, visitor.trail().path) and visitor.is_full()
+  }
+
   loop {
-    depth = @frames.size - 1
-    if @frames[depth].is_trip and not visitor.visit_trip(tree, depth) { return :at_trip }
+    invariant @is_at(tree.network, visitor)
+      and carries_on(visitor, old visitor)
+      and @stop == old @stop
+
+    if not @visit(tree, edit visitor) { return :at_trip }
 
     while not @enter_next_child(tree, edit visitor) {
+      invariant @is_within(tree.network, visitor)
+        and carries_on(visitor, old visitor)
+        and @stop == old @stop
+
       if @frames.size == @frames_to_stop {
+        proof @next_is_toward_stop(tree.network, visitor)
         if @frames.size + 1 == @stop.size { return :finished }
         @skip_to_child(tree, edit visitor, @stop[@frames.size])
         break
@@ -70,10 +183,7 @@ pub simd fn Search.run<V: Visitor>(edit self, tree: Tree, edit visitor: V) -> Pa
 
       flight = @leave(tree, edit visitor)
       if @frames.is_empty() {
-        first = tree.start_from(flight + 1) else return :finished
-        if @stop.size == 1 and first.flight == @stop[0] { return :finished }
-        @start(tree, edit visitor, first)
-        return :at_start
+        return if @start_after(tree, edit visitor, flight) { :at_start } else { :finished }
       }
     }
 
@@ -87,49 +197,218 @@ pub simd fn Search.run<V: Visitor>(edit self, tree: Tree, edit visitor: V) -> Pa
 
 // Leaves the nodes that it's part of the way through.
 pub fn Search.abandon<V: Visitor>(edit self, tree: Tree, edit visitor: V) {
-  while @frames.pop() is some(frame) { visitor.leave(tree, frame.step.flight, frame.mark) }
+  proved require @has_frames(tree.network, visitor)
+  claim visitor.is_sound(tree.network) and visitor.trail().path.is_empty()
+  claim carries_on(visitor, old visitor) and visitor.passed() == (old visitor).passed()
+
+  loop {
+    invariant visitor.is_sound(tree.network)
+      and are_frames(tree.network, @memo.scope(), @memo.keys, @frames, visitor.trail())
+    invariant carries_on(visitor, old visitor) and visitor.passed() == (old visitor).passed()
+
+    proof last_frame(tree.network, @memo.scope(), @memo.keys, @frames, visitor.trail())
+    frame = @frames.pop() else return
+    visitor.leave(tree, frame.step.flight, frame.mark)
+  }
+}
+
+// Returns false if the current node is a trip, and the visitor refuses it.
+inline fn Search.visit<V: Visitor>(self, tree: Tree, edit visitor: V) -> Bool {
+  proved require @is_at(tree.network, visitor)
+  claim carries_on(visitor, old visitor)
+  claim if result {
+    @is_within(tree.network, visitor)
+  } else {
+    @is_at(tree.network, visitor)
+      and is_allowable(tree.network, visitor.trail().path)
+      and visitor.is_full()
+  }
+
+  spec node = visitor.trail().path
+  proof {
+    last_frame(tree.network, @memo.scope(), @memo.keys, @frames, visitor.trail())
+    numbering.visit_node(tree.network, node)
+  }
+
+  depth = @frames.size - 1
+  if not @frames[depth].is_trip { return true }
+  is_taken = visitor.visit_trip(tree, depth)
+  proof cells_stay_right(tree.network, @memo, old visitor, visitor)
+  is_taken
+}
+
+// Moves to the next first flight, and returns false if there's none before the stop.
+fn Search.start_after<V: Visitor>(
+  edit self,
+  tree: Tree,
+  edit visitor: V,
+  flight: FlightId,
+) -> Bool {
+  proved require @is_sound(tree.network, visitor) and @frames.is_empty()
+  proved require flight < tree.network.legs.size and (@stop.is_empty() or flight < @stop[0])
+  proved require position_of(visitor) == trips_up_to(tree.network, [], flight + 1)
+  claim @has_frames(tree.network, visitor)
+    and carries_on(visitor, old visitor)
+    and @stop == old @stop
+  claim if result {
+    @is_at(tree.network, visitor)
+  } else {
+    position_of(visitor) == trips_to(tree.network, @stop) and visitor.trail().path.is_empty()
+  }
+
+  next = tree.start_from(flight + 1)
+  spec end = next?.flight else u32(tree.network.legs.size)
+  proof {
+    last_frame(tree.network, @memo.scope(), @memo.keys, @frames, visitor.trail())
+    numbering.pass_dead_ends(tree.network, [], flight + 1, end)
+    if @stop.size > 0 and @stop[0] <= end {
+      allowable.chains_run_forward(tree.network, @stop)
+      numbering.place_by_first_flight(tree.network, @stop)
+      numbering.pass_dead_ends(tree.network, [], flight + 1, @stop[0])
+      if @stop[0] < end {
+        numbering.pass_dead_ends(tree.network, [], flight + 1, @stop[0] + 1)
+      }
+    }
+  }
+
+  first = next else return false
+  if @stop.first() is some(last) and first.flight >= Int(last) + Int(@stop.size > 1) {
+    return false
+  }
+
+  @start(tree, edit visitor, first)
+  true
 }
 
 fn Search.start<V: Visitor>(edit self, tree: Tree, edit visitor: V, first: Step) {
+  proved require @is_sound(tree.network, visitor) and @frames.is_empty()
+  proved require first.is_end_of(tree.network, [first.flight])
+    and keeps_rules(tree.network, [first.flight])
+  proved require @stop.is_empty() or precedes([first.flight], @stop)
+  claim @is_sound(tree.network, visitor) and @frames.size > 0 and @top().done == 0
+  claim visitor.trail().path == [first.flight] and @stop == old @stop
+  claim carries_on(visitor, old visitor) and visitor.passed() == (old visitor).passed()
+
+  proof last_frame(tree.network, @memo.scope(), @memo.keys, @frames, visitor.trail())
   @base = tree.network.legs[first.flight].from
   if not @memo.is_for(@base, first.left.trip_deadline) {
     @memo.reset(@base, first.left.trip_deadline)
     visitor.forget(tree)
+    prove @memo.scope().suits(tree.network) by {
+      unfold @memo.scope().suits(tree.network)
+      unfold (old @memo).scope().suits(tree.network)
+    }
+
+    proof @starts_blank(tree.network, visitor)
+    prove are_frames(tree.network, @memo.scope(), @memo.keys, @frames, visitor.trail()) by {
+      unfold are_frames(tree.network, @memo.scope(), @memo.keys, @frames, visitor.trail())
+    }
   }
 
   @enter(tree, edit visitor, first, no_cell)
-  @note_stop()
+  @note_stop(proof_only(tree.network), proof_only(visitor.trail()))
 }
 
 // Enters a child of the current node, and drops those before it.
 fn Search.skip_to_child<V: Visitor>(edit self, tree: Tree, edit visitor: V, flight: FlightId) {
+  spec node = (old visitor).trail().path + [flight]
+  proved require @is_sound(tree.network, visitor) and @frames.size > 0 and @top().done <= flight
+  proved require keeps_rules(tree.network, node) and (@stop.is_empty() or precedes(node, @stop))
+  claim @is_sound(tree.network, visitor) and @frames.size > 0 and @top().done == 0
+  claim visitor.trail().path == node and @stop == old @stop
+  claim carries_on(visitor, old visitor) and visitor.passed() == (old visitor).passed()
+
+  spec (scope, trail) = (@memo.scope(), visitor.trail())
+  proof {
+    last_frame(tree.network, scope, @memo.keys, @frames, trail)
+    is_before_stop(tree.network, @frames, @stop, @frames_to_stop, scope, @memo.keys, trail)
+    prove node[..trail.path.size] == trail.path
+    prove @top().step.crew(scope.base).may_take(tree.network, flight)
+    crew.links_follow_the_rules(tree.network, @top().step.crew(scope.base))
+    crew.take_flight(tree.network, @top().step.crew(scope.base), trail.path, flight)
+    if @frames.size == @frames_to_stop { numbering.precedes_at(node, @stop, @frames.size) }
+    if @frames.size == @frames_to_stop and flight == @stop[@frames.size] {
+      prove node[..@frames.size + 1] == @stop[..@frames.size + 1]
+      numbering.precedes_at(node, @stop, @frames.size + 1)
+    }
+  }
+
   edit parent = @frames[@frames.size - 1]
   follows_rest = flight >= tree.network.legs[parent.step.flight].connections.end
   parent.connections = parent.connections.after(flight)
   parent.after_rest = parent.after_rest.after(flight)
+  parent.done = proof_only(flight + 1)
   step = tree.step_after(parent.step, flight, follows_rest)
+  proof {
+    unfold (old self).top().is_sound(tree.network, scope, @memo.keys, trail.skipped)
+    narrow_frame(tree.network, scope, @memo.keys, trail.skipped, (old self).top(), @top())
+    change_last_frame(tree.network, scope, @memo.keys, old @frames, @frames, trail)
+  }
+
   @enter(tree, edit visitor, step, no_cell)
-  @note_stop()
+  @note_stop(proof_only(tree.network), proof_only(visitor.trail()))
 }
 
 // If the current node leads to the stop, this drops its children from there on.
-fn Search.note_stop(edit self) {
+fn Search.note_stop(edit self, network: ProofOnly<Network>, trail: ProofOnly<Trail>) {
+  spec last = old @frames.size - 1
+  spec leads_there = old @frames_to_stop == last
+    and last + 1 < old @stop.size
+    and old @frames[last].step.flight == old @stop[last]
+  proved require are_frames(network, @memo.scope(), @memo.keys, @frames, trail)
+    and keeps_rules(network, @stop)
+  proved require @frames.size > 0 and @top().limit == network.legs.size and @top().done == 0
+  claim are_frames(network, @memo.scope(), @memo.keys, @frames, trail)
+  claim @frames.size == last + 1 and @frames[..last] == old @frames[..last]
+  claim @frames_to_stop == old @frames_to_stop + Int(leads_there)
+  claim @top().limit == (if leads_there { Int(@stop[last + 1]) } else { network.legs.size })
+  claim @top().done == 0
+    and @top().cell == (old self).top().cell
+    and @top().step == (old self).top().step
+
   depth = @frames.size - 1
   edit frame = @frames[depth]
   if @frames_to_stop == depth and depth + 1 < @stop.size and frame.step.flight == @stop[depth] {
     frame.connections = frame.connections.before(@stop[depth + 1])
     frame.after_rest = frame.after_rest.before(@stop[depth + 1])
+    frame.limit = proof_only(Int(@stop[depth + 1]))
     @frames_to_stop += 1
+    proof {
+      allowable.chains_run_forward(network, @stop)
+      last_frame(network, @memo.scope(), @memo.keys, old @frames, trail)
+      narrow_frame(network, @memo.scope(), @memo.keys, trail.skipped, (old self).top(), @top())
+      change_last_frame(network, @memo.scope(), @memo.keys, old @frames, @frames, trail)
+    }
   }
 }
 
 // Passes over the children that the visitor takes whole, and enters the next one, if there is one.
 inline fn Search.enter_next_child<V: Visitor>(edit self, tree: Tree, edit visitor: V) -> Bool {
+  proved require @is_within(tree.network, visitor)
+  claim carries_on(visitor, old visitor) and @stop == old @stop
+  claim if result {
+    @is_at(tree.network, visitor)
+  } else {
+    @is_past_children(tree.network, visitor)
+  }
+
   while @next_child(tree, edit visitor) is some(child) {
+    invariant @is_within(tree.network, visitor)
+      and carries_on(visitor, old visitor)
+      and @stop == old @stop
+
     Child { flight, follows_rest, cell } = child
+    spec arrival = @top().child(tree.network, @memo.scope(), flight)
+    proof {
+      last_frame(tree.network, @memo.scope(), @memo.keys, @frames, visitor.trail())
+      tree.closed_flights_are_dead_ends(arrival.crew, arrival.chain)
+      numbering.pass_child(tree.network, visitor.trail().path, flight)
+    }
+
     leg = tree.network.legs[flight]
     left = @frames[@frames.size - 1].step.left
     before = if follows_rest { left.after_rest(tree.network.rules, leg.departs) } else { left }
+    prove Crew.of(@base, flight, before).after_flying(tree.network) == arrival.crew
     writable_cell = if before.rests <= @memo.most_rests { cell } else { no_cell }
     if tree.is_open(@base, flight, before) {
       step = Step { flight, follows_rest, left: before.after_flight(leg.departs, leg.arrives) }
@@ -137,7 +416,11 @@ inline fn Search.enter_next_child<V: Visitor>(edit self, tree: Tree, edit visito
       return true
     }
 
-    if writable_cell != no_cell { @memo.cells[writable_cell] = no_trips }
+    if writable_cell != no_cell {
+      spec earlier = @memo
+      @memo.set(writable_cell, no_trips)
+      proof write_cell(tree.network, earlier, @memo, visitor, writable_cell, arrival)
+    }
   }
 
   false
@@ -146,45 +429,108 @@ inline fn Search.enter_next_child<V: Visitor>(edit self, tree: Tree, edit visito
 data Child { flight: FlightId, follows_rest: Bool, cell: Int }
 
 inline fn Search.next_child<V: Visitor>(edit self, tree: Tree, edit visitor: V) -> Child? {
+  proved require @is_within(tree.network, visitor)
+  claim carries_on(visitor, old visitor) and @stop == old @stop
+  claim if result is some(child) {
+    @is_about_to_try(tree.network, visitor, child)
+  } else {
+    @is_past_children(tree.network, visitor)
+  }
+
+  if @next_connection(tree, edit visitor) is some(child) { return child }
+  @next_after_rest(tree, edit visitor)
+}
+
+inline fn Search.next_connection<V: Visitor>(edit self, tree: Tree, edit visitor: V) -> Child? {
+  proved require @is_within(tree.network, visitor)
+  claim carries_on(visitor, old visitor) and @stop == old @stop
+  claim if result is some(child) {
+    @is_about_to_try(tree.network, visitor, child)
+  } else {
+    @is_within(tree.network, visitor) and @top().connections.is_empty()
+  }
+
   depth = @frames.size
+  spec (scope, trail, top) = (@memo.scope(), visitor.trail(), @top())
+  Flights { start, end } = @frames[depth - 1].connections
+  if start >= end { return none }
+
+  proof {
+    last_frame(tree.network, scope, @memo.keys, @frames, trail)
+    reach_next_child(tree.network, scope, @memo.keys, trail.skipped, top)
+    @connections_are_recalled(tree, visitor)
+  }
+
   edit parent = @frames[depth - 1]
-  if not parent.connections.is_empty() {
-    Flights { start, end } = parent.connections
-    left = parent.step.left
-    (departs, arrives) = (tree.network.departure_times[start..end], tree.arrival_times[start..end])
-    onward = tree.onward_arrivals[start..end]
-    cells = @memo.cells[parent.connection_cells + start..parent.connection_cells + end]
+  left = parent.step.left
+  (departs, arrives) = (tree.network.departure_times[start..end], tree.arrival_times[start..end])
+  onward = tree.onward_arrivals[start..end]
+  cells = @memo.cells[parent.connection_cells + start..parent.connection_cells + end]
 
-    // Within a long duty most children have no cell, and it's no use asking the visitor.
-    var taken = 0
-    if ends_duty(left, onward[0]) or not left.covers(departs[0], arrives[0]) {
-      children = Children { depth, first: start, count: cells.size, follow_rest: false }
-      taken = visitor.take_subtrees(tree, children, i => {
-        known = if ends_duty(left, onward[i]) { cells[i] } else { unknown }
-        if left.covers(departs[i], arrives[i]) { known } else { no_trips }
-      })
-    }
+  // Within a long duty most children have no cell, and it's no use asking the visitor.
+  var taken = 0
+  if ends_duty(left, onward[0]) or not left.covers(departs[0], arrives[0]) {
+    children = Children { depth, first: start, count: cells.size, follow_rest: false }
+    taken = visitor.take_subtrees(tree, children, i => {
+      known = if ends_duty(left, onward[i]) { cells[i] } else { unknown }
+      if left.covers(departs[i], arrives[i]) { known } else { no_trips }
+    })
 
-    flight = start + u32(taken)
-    parent.connections = parent.connections.after(flight)
-    if flight < end {
-      cell = if ends_duty(left, onward[taken]) { parent.connection_cells + flight } else { no_cell }
-      return Child { flight, follows_rest: false, cell }
-    }
+    proof cells_stay_right(tree.network, @memo, old visitor, visitor)
   }
 
-  if not parent.after_rest.is_empty() {
-    Flights { start, end } = parent.after_rest
-    cells = @memo.cells[parent.after_rest_cells + start..parent.after_rest_cells + end]
-    children = Children { depth, first: start, count: cells.size, follow_rest: true }
-    flight = start + u32(visitor.take_subtrees(tree, children, i => cells[i]))
-    parent.after_rest = parent.after_rest.after(flight)
-    if flight < end {
-      return Child { flight, follows_rest: true, cell: parent.after_rest_cells + flight }
-    }
+  flight = start + u32(taken)
+  parent.connections = parent.connections.after(flight)
+  parent.done = proof_only(min(flight + 1, end))
+  cells_at = parent.connection_cells
+  proof {
+    narrow_frame(tree.network, scope, @memo.keys, trail.skipped, top, @top())
+    change_last_frame(tree.network, scope, @memo.keys, old @frames, @frames, trail)
   }
 
-  none
+  if flight == end { return none }
+  proof look_at_child(tree, scope, @memo.keys, trail.skipped, top, flight)
+  cell = if ends_duty(left, onward[taken]) { cells_at + flight } else { no_cell }
+  Child { flight, follows_rest: false, cell }
+}
+
+inline fn Search.next_after_rest<V: Visitor>(edit self, tree: Tree, edit visitor: V) -> Child? {
+  proved require @is_within(tree.network, visitor) and @top().connections.is_empty()
+  claim carries_on(visitor, old visitor) and @stop == old @stop
+  claim if result is some(child) {
+    @is_about_to_try(tree.network, visitor, child)
+  } else {
+    @is_past_children(tree.network, visitor)
+  }
+
+  depth = @frames.size
+  spec (scope, trail, top) = (@memo.scope(), visitor.trail(), @top())
+  proof {
+    last_frame(tree.network, scope, @memo.keys, @frames, trail)
+    reach_next_child(tree.network, scope, @memo.keys, trail.skipped, top)
+  }
+
+  Flights { start, end } = @frames[depth - 1].after_rest
+  if start >= end { return none }
+
+  proof @rests_are_recalled(tree, visitor)
+  edit parent = @frames[depth - 1]
+  cells_at = parent.after_rest_cells
+  cells = @memo.cells[cells_at + start..cells_at + end]
+  children = Children { depth, first: start, count: cells.size, follow_rest: true }
+  flight = start + u32(visitor.take_subtrees(tree, children, i => cells[i]))
+  parent.after_rest = parent.after_rest.after(flight)
+  parent.done = proof_only(min(flight + 1, end))
+  proof {
+    cells_stay_right(tree.network, @memo, old visitor, visitor)
+    narrow_frame(tree.network, scope, @memo.keys, trail.skipped, top, @top())
+    change_last_frame(tree.network, scope, @memo.keys, old @frames, @frames, trail)
+    reach_next_child(tree.network, scope, @memo.keys, trail.skipped, @top())
+  }
+
+  if flight == end { return none }
+  proof look_at_child(tree, scope, @memo.keys, trail.skipped, top, flight)
+  Child { flight, follows_rest: true, cell: cells_at + flight }
 }
 
 // Tests whether a crew that has this much left before a flight is sure to fly no more after it
@@ -194,6 +540,26 @@ inline fn ends_duty(left: Allowance, onward_arrival: Int) -> Bool {
 }
 
 inline fn Search.enter<V: Visitor>(edit self, tree: Tree, edit visitor: V, step: Step, cell: Int) {
+  spec node = (old visitor).trail().path + [step.flight]
+  proved require @has_frames(tree.network, visitor) and @base == @memo.scope().base
+  proved require is_step_to(tree.network, @memo.scope(), step, node)
+  proved require @frames.is_empty() or @top().done == step.flight + 1
+  proved require cell == no_cell
+    or (may_write(tree.network, @memo.scope(), @memo.keys, cell, Arrival {
+      crew: step.crew(@base),
+      chain: node,
+    }) and position_of(visitor) == trips_before(tree.network, node))
+
+  claim @has_frames(tree.network, visitor) and visitor.trail().path == node
+  claim @frames.size > 0 and @frames == old @frames + [@top()]
+  claim @top().step == step
+    and @top().cell == cell
+    and @top().done == 0
+    and @top().limit == tree.network.legs.size
+  claim carries_on(visitor, old visitor) and visitor.passed() == (old visitor).passed()
+
+  spec (scope, trail) = (@memo.scope(), visitor.trail())
+  proof last_frame(tree.network, scope, @memo.keys, @frames, trail)
   Step { flight, follows_rest, left } = step
   leg = tree.network.legs[flight]
   outlook = tree.outlooks[@base][flight]
@@ -201,7 +567,7 @@ inline fn Search.enter<V: Visitor>(edit self, tree: Tree, edit visitor: V, step:
   may_connect = outlook.allows_connection(leg.arrives, left)
   may_rest = outlook.allows_rest(leg.arrives, left)
   mark = visitor.enter(tree, @frames.size, flight, follows_rest)
-  @frames.push(Frame {
+  frame = Frame {
     step,
     is_trip: leg.to == @base,
     connections: if may_connect { leg.connections.before(row.flights.end) } else { no_flights },
@@ -210,16 +576,68 @@ inline fn Search.enter<V: Visitor>(edit self, tree: Tree, edit visitor: V, step:
     after_rest_cells: @memo.offset(row, :first, left.rests - 1),
     cell,
     mark,
-  })
+    node: proof_only(node),
+    done: proof_only(0),
+    limit: proof_only(tree.network.legs.size),
+  }
+
+  proof {
+    add_cells(tree.network, old @memo, @memo, old visitor)
+    cells_stay_right(tree.network, @memo, old visitor, visitor)
+    frames_allow_more_keys(tree.network, scope, old @memo.keys, @memo.keys, @frames, trail)
+    children_are_complete(tree, scope, row, frame)
+    prove scope.top_level >= 0 by { unfold scope.suits(tree.network) }
+    prove frame.is_sound(tree.network, scope, @memo.keys, trail.skipped) by {
+      unfold frame.is_sound(tree.network, scope, @memo.keys, trail.skipped)
+    }
+
+    push_frame(tree.network, scope, @memo.keys, @frames, trail, frame)
+  }
+
+  @frames.push(frame)
 }
 
 // Returns the flight that it has left.
 inline fn Search.leave<V: Visitor>(edit self, tree: Tree, edit visitor: V) -> FlightId {
+  proved require @is_past_children(tree.network, visitor) and @frames.size != @frames_to_stop
+  claim carries_on(visitor, old visitor) and @stop == old @stop and @is_sound(tree.network, visitor)
+  claim if @frames.is_empty() {
+    result < tree.network.legs.size
+      and (@stop.is_empty() or result < @stop[0])
+      and position_of(visitor) == trips_up_to(tree.network, [], result + 1)
+  } else {
+    @is_within(tree.network, visitor)
+  }
+
+  spec (scope, trail) = (@memo.scope(), visitor.trail())
+  proof last_frame(tree.network, scope, @memo.keys, @frames, trail)
   frame = @frames.pop() else panic("a search is at a node until it has finished")
+  proof {
+    unfold frame.is_sound(tree.network, scope, @memo.keys, trail.skipped)
+    prove trail.up().path + [frame.step.flight] == trail.path
+    numbering.pass_child(tree.network, trail.up().path, frame.step.flight)
+  }
+
   if frame.cell == no_cell {
     visitor.leave(tree, frame.step.flight, frame.mark)
+    proof cells_stay_right(tree.network, @memo, old visitor, visitor)
   } else {
-    @memo.cells[frame.cell] = visitor.leave_whole(tree, @frames.size, frame.step.flight, frame.mark)
+    prove @frames.size > 0 by {
+      unfold scope.files_under(
+        tree.network,
+        Arrival { crew: frame.step.crew(scope.base), chain: frame.node },
+        @memo.keys[frame.cell],
+      )
+    }
+
+    summary = visitor.leave_whole(tree, @frames.size, frame.step.flight, frame.mark)
+    proof cells_stay_right(tree.network, @memo, old visitor, visitor)
+    @memo.set(frame.cell, summary)
+    proof write_cell(tree.network, old @memo, @memo, visitor, frame.cell, Arrival {
+      crew: frame.step.crew(scope.base),
+      chain: frame.node,
+    })
+
     if frame.step.follows_rest { @patience_left = @patience }
   }
 

@@ -126,10 +126,16 @@ pub spec fn Children.are_below(self, network: Network, parent: [FlightId]) -> Bo
 }
 
 pub spec fn goes_on_from<V: Visitor>(now: V, earlier: V, network: Network) -> Bool {
-  now.is_sound(network) and now.has_same_task(earlier) and forgets_nothing(now, earlier, network)
+  now.is_sound(network) and carries_on(now, earlier) and forgets_nothing(now, earlier, network)
 }
 
-pub spec data Memory { summary: Summary, subtree: Subtree }
+pub spec fn carries_on<V: Visitor>(now: V, earlier: V) -> Bool {
+  now.has_same_task(earlier)
+    and now.trail().skipped == earlier.trail().skipped
+    and now.passed() >= earlier.passed()
+}
+
+pub spec data Memory { summary: Int, subtree: Subtree }
 
 pub spec fn forgets_nothing<V: Visitor>(now: V, earlier: V, network: Network) -> Bool {
   opaque
@@ -138,6 +144,21 @@ pub spec fn forgets_nothing<V: Visitor>(now: V, earlier: V, network: Network) ->
       now.recalls(network, memory.summary, memory.subtree)
     }
   }
+}
+
+pub proof fn recall<V: Visitor>(
+  now: V,
+  earlier: V,
+  network: Network,
+  summary: Summary,
+  subtree: Subtree,
+) {
+  require forgets_nothing(now, earlier, network), earlier.recalls(network, summary, subtree)
+  claim now.recalls(network, summary, subtree)
+
+  memory = Memory { summary, subtree }
+  prove earlier.recalls(network, memory.summary, memory.subtree)
+  unfold forgets_nothing(now, earlier, network)
 }
 
 // These are the trips that a visitor passes as it takes one of the children.

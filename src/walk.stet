@@ -268,6 +268,12 @@ pub inline fn Tree.each_child(self, base: Airport, step: Step, visit: fn(FlightI
 }
 
 pub inline fn Tree.step_after(self, step: Step, flight: FlightId, follows_rest: Bool) -> Step {
+  spec landed = step.crew(0)
+  claim result.flight == flight and result.follows_rest == follows_rest
+  claim if follows_rest == landed.rests_before(@network, flight) {
+    result.crew(0) == landed.after(@network, flight)
+  }
+
   leg = @network.legs[flight]
   before = if follows_rest { step.left.after_rest(@network.rules, leg.departs) } else { step.left }
   Step { flight, follows_rest, left: before.after_flight(leg.departs, leg.arrives) }

@@ -200,3 +200,62 @@ pub proof fn same_endings(network: Network, a: [FlightId], b: [FlightId]) {
   endings_are_in_order(network, b, network.legs.size)
   same_members_sorted(endings(network, a), endings(network, b), (x, y) => precedes(x, y))
 }
+
+// Two chains that start alike are ordered by what comes next.
+pub proof fn precedes_at(a: [FlightId], b: [FlightId], same: Int) {
+  require 0 <= same <= min(a.size, b.size), a[..same] == b[..same]
+  decreases same
+  claim if same == a.size or same == b.size {
+    precedes(a, b) == (same < b.size)
+  } else {
+    a[same] == b[same] or precedes(a, b) == (a[same] < b[same])
+  }
+
+  if same > 0 {
+    prove a[0] == a[..same][0] and a[1..][..same - 1] == a[..same][1..]
+    precedes_at(a[1..], b[1..], same - 1)
+  }
+}
+
+pub proof fn beginnings_precede(a: [FlightId], size: Int, b: [FlightId]) {
+  require 0 <= size <= a.size, precedes(a, b)
+  decreases size
+  claim precedes(a[..size], b)
+
+  if size > 0 and a[0] == b[0] {
+    beginnings_precede(a[1..], size - 1, b[1..])
+    prove a[..size][1..] == a[1..][..size - 1]
+  }
+}
+
+// A chain's place in the list is among the trips that start with its first flight.
+pub proof fn place_by_first_flight(network: Network, chain: [FlightId]) {
+  require chain.size > 0, every flight in chain { flight < network.legs.size }
+  decreases chain.size
+  claim trips_up_to(network, [], chain[0]) <= trips_before(network, chain)
+  claim trips_before(network, chain) + endings(network, chain).size
+    <= trips_up_to(network, [], chain[0] + 1)
+
+  (earlier, last) = (chain[..chain.size - 1], chain[chain.size - 1])
+  prove earlier + [last] == chain
+  pass_child(network, earlier, last)
+  if earlier.size > 0 {
+    place_by_first_flight(network, earlier)
+    endings_grow(network, earlier, last + 1, network.legs.size)
+  }
+}
+
+pub proof fn visit_node(network: Network, node: [FlightId]) {
+  require keeps_rules(network, node)
+  claim trips_up_to(network, node, 0)
+    == trips_before(network, node) + Int(is_allowable(network, node))
+  claim if is_allowable(network, node) {
+    all_trips(network).get(trips_before(network, node)) == node
+  }
+
+  allowable.chains_run_forward(network, node)
+  first_ending(network, node)
+  endings_grow(network, node, 0, network.legs.size)
+  trips_below(network, node)
+  if is_allowable(network, node) { prove endings(network, node)[0] == [] }
+}

@@ -1,0 +1,635 @@
+// Why a search passes each trip once, in order, and never takes a summary for the wrong subtree.
+part of search
+
+// Its frames, its memo and its stop agree with the visitor.
+spec fn Search.is_sound<V: Visitor>(self, network: Network, visitor: V) -> Bool {
+  @has_frames(network, visitor) and respects_stop(network, @frames, @stop, @frames_to_stop)
+}
+
+pub spec fn Search.has_frames<V: Visitor>(self, network: Network, visitor: V) -> Bool {
+  @remembers(network, visitor)
+    and visitor.is_sound(network)
+    and (@frames.is_empty() or @base == @memo.scope().base)
+    and are_frames(network, @memo.scope(), @memo.keys, @frames, visitor.trail())
+}
+
+// It has visited the current node, and is between two of its children.
+spec fn Search.is_within<V: Visitor>(self, network: Network, visitor: V) -> Bool {
+  @is_sound(network, visitor)
+    and @frames.last() is some(top)
+    and position_of(visitor) == trips_up_to(network, visitor.trail().path, top.done)
+}
+
+spec fn Search.top(self) -> Frame {
+  require @frames.size > 0
+
+  @frames[@frames.size - 1]
+}
+
+// It has been through all the children of the current node that come before the stop.
+spec fn Search.is_past_children<V: Visitor>(self, network: Network, visitor: V) -> Bool {
+  @is_within(network, visitor)
+    and position_of(visitor) == trips_up_to(network, visitor.trail().path, @top().limit)
+}
+
+// It has passed the children before this one, and has taken this one off its frame.
+spec fn Search.is_about_to_try<V: Visitor>(
+  self,
+  network: Network,
+  visitor: V,
+  child: Child,
+) -> Bool {
+  top = @frames.last() else return false
+  arrival = top.child(network, @memo.scope(), child.flight)
+  @is_sound(network, visitor)
+    and top.done == child.flight + 1
+    and child.flight < network.legs.size
+    and position_of(visitor) == trips_up_to(network, visitor.trail().path, child.flight)
+    and arrival.crew.has_flown(network, arrival.chain)
+    and child.follows_rest == follows_a_rest(network, arrival.chain)
+    and (child.cell == no_cell
+      or uses_cell(network, @memo.scope(), @memo.keys, child.cell, arrival))
+}
+
+spec fn are_frames(
+  network: Network,
+  scope: Scope,
+  keys: [Key],
+  frames: [Frame],
+  trail: Trail,
+) -> Bool {
+  opaque
+  trail.path.size == frames.size
+    and trail.marks.size == frames.size
+    and every depth, frame in frames {
+      frame.node == trail.path[..depth + 1]
+        and frame.step.flight == trail.path[depth]
+        and frame.mark == trail.marks[depth]
+        and frame.is_sound(network, scope, keys, trail.skipped)
+        and (depth == 0 or frames[depth - 1].done == frame.step.flight + 1)
+    }
+}
+
+spec fn Frame.is_sound(self, network: Network, scope: Scope, keys: [Key], skipped: Int) -> Bool {
+  opaque
+  rests = @step.left.rests
+  is_step_to(network, scope, @step, @node)
+    and @is_trip == is_allowable(network, @node)
+    and @has_children(network, @step.crew(scope.base))
+    and are_cells_for(keys, @connection_cells, @connections, :last, min(rests, scope.top_level))
+    and are_cells_for(keys, @after_rest_cells, @after_rest, :first, min(rests - 1, scope.top_level))
+    and rests >= Int(not @after_rest.is_empty())
+    and (@cell == no_cell
+      or (may_write(network, scope, keys, @cell, Arrival {
+        crew: @step.crew(scope.base),
+        chain: @node,
+      }) and skipped + @mark == trips_before(network, @node)))
+}
+
+spec fn is_step_to(network: Network, scope: Scope, step: Step, node: [FlightId]) -> Bool {
+  step.is_end_of(network, node)
+    and keeps_rules(network, node)
+    and network.leg(node[0]).from == scope.base
+    and step.left.trip_deadline == scope.deadline
+}
+
+// Each child that's still to be tried may follow it, and the other flights lead to no trip.
+spec fn Frame.has_children(self, network: Network, landed: Crew) -> Bool {
+  @done >= 0
+    and @limit <= network.legs.size
+    and (every next in Int(@connections.start)..@connections.end {
+      @done <= next < @limit
+        and landed.may_take(network, next)
+        and not landed.rests_before(network, next)
+    })
+    and (every next in Int(@after_rest.start)..@after_rest.end {
+      @done <= next < @limit
+        and landed.may_take(network, next)
+        and landed.rests_before(network, next)
+    })
+    and (@connections.is_empty() or @after_rest.is_empty() or @connections.end <= @after_rest.start)
+    and every next in @done..@limit {
+      @connections.has(next) or @after_rest.has(next) or is_dead_end(network, @node, next)
+    }
+}
+
+spec fn uses_cell(
+  network: Network,
+  scope: Scope,
+  keys: [Key],
+  cell: Int,
+  arrival: Arrival,
+) -> Bool {
+  0 <= cell < keys.size and scope.files_under(network, arrival, keys[cell])
+}
+
+spec fn may_write(
+  network: Network,
+  scope: Scope,
+  keys: [Key],
+  cell: Int,
+  arrival: Arrival,
+) -> Bool {
+  uses_cell(network, scope, keys, cell, arrival) and arrival.crew.rests <= scope.most_rests
+}
+
+// The first `leading` frames are on the way to the stop, and the others are before it.
+spec fn respects_stop(network: Network, frames: [Frame], stop: [FlightId], leading: Int) -> Bool {
+  keeps_rules(network, stop)
+    and 0 <= leading <= frames.size
+    and (leading < stop.size or leading == 0)
+    and (leading > 0 or stop.is_empty() or frames.is_empty() or frames[0].step.flight < stop[0])
+    and every depth, frame in frames {
+      (depth + 1 < leading or frame.done <= frame.limit)
+        and if depth < leading {
+          frame.step.flight == stop[depth]
+            and frame.limit == stop[depth + 1]
+            and frame.cell == no_cell
+        } else {
+          frame.limit == network.legs.size
+        }
+    }
+}
+
+// Each cell is right for every crew that could look there.
+spec fn are_cells_right<V: Visitor>(
+  network: Network,
+  scope: Scope,
+  keys: [Key],
+  cells: [Summary],
+  visitor: V,
+) -> Bool {
+  opaque
+  cells.size == keys.size and every cell, summary in cells {
+    summary == unknown or every arrival: Arrival {
+      if scope.files_under(network, arrival, keys[cell]) {
+        visitor.recalls(network, summary, subtree_of(network, arrival.chain))
+      }
+    }
+  }
+}
+
+// The memo
+
+proof fn read_cell<V: Visitor>(
+  network: Network,
+  search: Search,
+  visitor: V,
+  cell: Int,
+  arrival: Arrival,
+) {
+  spec memo = search.memo
+
+  require search.remembers(network, visitor),
+    uses_cell(network, memo.scope(), memo.keys, cell, arrival)
+
+  claim cell < memo.cells.size
+    and visitor.recalls(network, memo.cells[cell], subtree_of(network, arrival.chain))
+
+  unfold are_cells_right(network, memo.scope(), memo.keys, memo.cells, visitor)
+}
+
+proof fn write_cell<V: Visitor>(
+  network: Network,
+  before: Memo,
+  after: Memo,
+  visitor: V,
+  cell: Int,
+  arrival: Arrival,
+) {
+  spec scope = before.scope()
+  spec keys = before.keys
+
+  require scope.suits(network), are_cells_right(network, scope, keys, before.cells, visitor)
+  require may_write(network, scope, keys, cell, arrival)
+  require after.cells.size == before.cells.size,
+    every i, summary in after.cells { i == cell or summary == before.cells[i] }
+  require after.cells.get(cell) is some(summary)
+    and visitor.recalls(network, summary, subtree_of(network, arrival.chain))
+
+  claim are_cells_right(network, scope, keys, after.cells, visitor)
+
+  unfold are_cells_right(network, scope, keys, before.cells, visitor)
+  unfold are_cells_right(network, scope, keys, after.cells, visitor)
+  prove every other: Arrival {
+    if scope.files_under(network, other, keys[cell]) {
+      subtree_of(network, other.chain) == subtree_of(network, arrival.chain)
+    }
+  } by {
+    memo.sharers_have_one_subtree(network, scope, keys[cell], arrival, other)
+    unfold scope.files_under(network, other, keys[cell])
+    unfold scope.files_under(network, arrival, keys[cell])
+    unfold other.crew.has_flown(network, other.chain)
+    unfold arrival.crew.has_flown(network, arrival.chain)
+  }
+}
+
+pub proof fn Search.still_remembers<V: Visitor>(self, network: Network, earlier: V, now: V) {
+  require @remembers(network, earlier), forgets_nothing(now, earlier, network)
+  claim @remembers(network, now)
+
+  cells_stay_right(network, @memo, earlier, now)
+}
+
+proof fn cells_stay_right<V: Visitor>(network: Network, memo: Memo, earlier: V, now: V) {
+  require are_cells_right(network, memo.scope(), memo.keys, memo.cells, earlier),
+    forgets_nothing(now, earlier, network)
+  claim are_cells_right(network, memo.scope(), memo.keys, memo.cells, now)
+
+  unfold are_cells_right(network, memo.scope(), memo.keys, memo.cells, earlier)
+  unfold are_cells_right(network, memo.scope(), memo.keys, memo.cells, now)
+  unfold forgets_nothing(now, earlier, network)
+  prove every summary in memo.cells {
+    every arrival: Arrival {
+      if earlier.recalls(network, summary, subtree_of(network, arrival.chain)) {
+        now.recalls(network, summary, subtree_of(network, arrival.chain))
+      }
+    }
+  } by {
+    visitor.recall(now, earlier, network, summary, subtree_of(network, arrival.chain))
+  }
+}
+
+proof fn add_cells<V: Visitor>(network: Network, before: Memo, after: Memo, visitor: V) {
+  require are_cells_right(network, before.scope(), before.keys, before.cells, visitor),
+    after.extends(before)
+  claim are_cells_right(network, after.scope(), after.keys, after.cells, visitor)
+
+  unfold are_cells_right(network, before.scope(), before.keys, before.cells, visitor)
+  unfold are_cells_right(network, after.scope(), after.keys, after.cells, visitor)
+}
+
+pub proof fn Search.starts_blank<V: Visitor>(self, network: Network, visitor: V) {
+  require @is_blank(network)
+  claim @remembers(network, visitor)
+
+  unfold @memo.is_laid_out(network)
+  unfold are_cells_right(network, @memo.scope(), @memo.keys, @memo.cells, visitor)
+}
+
+// The frames
+
+proof fn last_frame(network: Network, scope: Scope, keys: [Key], frames: [Frame], trail: Trail) {
+  require are_frames(network, scope, keys, frames, trail)
+  claim trail.path == frames.map(frame => frame.step.flight)
+    and trail.marks == frames.map(frame => frame.mark)
+  claim if frames.last() is some(top) {
+    top.node == trail.path
+      and trail.ends_with(top.step.flight, top.mark)
+      and top.is_sound(network, scope, keys, trail.skipped)
+      and is_step_to(network, scope, top.step, top.node)
+      and top.step.flight < network.legs.size
+      and top.is_trip == is_allowable(network, top.node)
+      and top.done >= 0
+      and are_frames(network, scope, keys, frames[..frames.size - 1], trail.up())
+      and (frames.size == 1 or frames[frames.size - 2].done == top.step.flight + 1)
+  }
+
+  unfold are_frames(network, scope, keys, frames, trail)
+  if frames.last() is some(top) {
+    unfold top.is_sound(network, scope, keys, trail.skipped)
+    unfold are_frames(network, scope, keys, frames[..frames.size - 1], trail.up())
+    prove top.node == trail.path
+  }
+}
+
+proof fn push_frame(
+  network: Network,
+  scope: Scope,
+  keys: [Key],
+  frames: [Frame],
+  trail: Trail,
+  frame: Frame,
+) {
+  require are_frames(network, scope, keys, frames, trail),
+    frame.is_sound(network, scope, keys, trail.skipped)
+  require frame.node == trail.path + [frame.step.flight]
+  require frames.is_empty() or frames[frames.size - 1].done == frame.step.flight + 1
+  claim are_frames(
+    network,
+    scope,
+    keys,
+    frames + [frame],
+    trail.down_to(frame.step.flight, frame.mark),
+  )
+
+  unfold are_frames(network, scope, keys, frames, trail)
+  unfold are_frames(
+    network,
+    scope,
+    keys,
+    frames + [frame],
+    trail.down_to(frame.step.flight, frame.mark),
+  )
+}
+
+proof fn change_last_frame(
+  network: Network,
+  scope: Scope,
+  keys: [Key],
+  before: [Frame],
+  after: [Frame],
+  trail: Trail,
+) {
+  spec depth = before.size - 1
+
+  require are_frames(network, scope, keys, before, trail), depth >= 0, after.size == before.size
+  require after[..depth] == before[..depth],
+    after[depth].is_sound(network, scope, keys, trail.skipped)
+  require after[depth].node == before[depth].node,
+    after[depth].step == before[depth].step,
+    after[depth].mark == before[depth].mark
+
+  claim are_frames(network, scope, keys, after, trail)
+
+  unfold are_frames(network, scope, keys, before, trail)
+  unfold are_frames(network, scope, keys, after, trail)
+  prove every i in 0..depth { after[i] == before[i] }
+}
+
+proof fn frames_allow_more_keys(
+  network: Network,
+  scope: Scope,
+  keys: [Key],
+  more: [Key],
+  frames: [Frame],
+  trail: Trail,
+) {
+  require are_frames(network, scope, keys, frames, trail), keys.is_prefix_of(more)
+  claim are_frames(network, scope, more, frames, trail)
+
+  unfold are_frames(network, scope, keys, frames, trail)
+  unfold are_frames(network, scope, more, frames, trail)
+  prove every i in 0..keys.size { more[i] == keys[i] }
+  prove every frame in frames { frame.is_sound(network, scope, more, trail.skipped) } by {
+    unfold frame.is_sound(network, scope, keys, trail.skipped)
+    unfold frame.is_sound(network, scope, more, trail.skipped)
+  }
+}
+
+// A frame stays sound as it drops children from either end.
+proof fn narrow_frame(
+  network: Network,
+  scope: Scope,
+  keys: [Key],
+  skipped: Int,
+  before: Frame,
+  after: Frame,
+) {
+  require before.is_sound(network, scope, keys, skipped),
+    after.done >= before.done,
+    after.limit <= before.limit
+  require after == Frame {
+    ..before,
+    connections: after.connections,
+    after_rest: after.after_rest,
+    done: after.done,
+    limit: after.limit,
+  }
+
+  require is_cut_from(after.connections, before.connections, after.done, after.limit)
+  require is_cut_from(after.after_rest, before.after_rest, after.done, after.limit)
+  claim after.is_sound(network, scope, keys, skipped)
+
+  unfold before.is_sound(network, scope, keys, skipped)
+  unfold after.is_sound(network, scope, keys, skipped)
+}
+
+spec fn is_cut_from(part: Flights, whole: Flights, start: Int, end: Int) -> Bool {
+  (first, past) = (max(start, whole.start), min(end, whole.end))
+  if first < past { part.start == first and part.end == past } else { part.is_empty() }
+}
+
+// The first child that's left to try, or the limit if there's none.
+spec fn Frame.next(self) -> Int {
+  if not @connections.is_empty() { return @connections.start }
+  if not @after_rest.is_empty() { @after_rest.start } else { @limit }
+}
+
+proof fn reach_next_child(network: Network, scope: Scope, keys: [Key], skipped: Int, frame: Frame) {
+  require frame.is_sound(network, scope, keys, skipped), frame.done <= frame.limit
+  claim trips_up_to(network, frame.node, frame.done)
+    == trips_up_to(network, frame.node, frame.next())
+  claim 0 <= frame.done <= frame.next() and frame.limit <= network.legs.size
+  claim frame.connections.is_empty() or frame.connections.end <= frame.limit
+  claim frame.after_rest.is_empty() or frame.after_rest.end <= frame.limit
+  claim frame.connections.is_empty()
+    or frame.after_rest.is_empty()
+    or frame.connections.end <= frame.after_rest.start
+
+  unfold frame.is_sound(network, scope, keys, skipped)
+  prove frame.connections.is_empty()
+    or (frame.connections.has(frame.connections.start)
+      and frame.connections.has(frame.connections.end - 1))
+  prove frame.after_rest.is_empty()
+    or (frame.after_rest.has(frame.after_rest.start)
+      and frame.after_rest.has(frame.after_rest.end - 1))
+  numbering.pass_dead_ends(network, frame.node, frame.done, frame.next())
+}
+
+spec fn Frame.child(self, network: Network, scope: Scope, flight: FlightId) -> Arrival {
+  Arrival { crew: @step.crew(scope.base).after(network, flight), chain: @node + [flight] }
+}
+
+// A child after a rest has a cell, and so does one that has to end its duty.
+proof fn look_at_child(
+  tree: Tree,
+  scope: Scope,
+  keys: [Key],
+  skipped: Int,
+  frame: Frame,
+  flight: FlightId,
+) {
+  spec network = tree.network
+  spec child = frame.child(network, scope, flight)
+  spec leg = network.leg(flight)
+  spec left = frame.step.left
+
+  require frame.is_sound(network, scope, keys, skipped),
+    frame.connections.has(flight) or frame.after_rest.has(flight)
+
+  claim flight < network.legs.size and child.crew.has_flown(network, child.chain)
+  claim follows_a_rest(network, child.chain) == frame.after_rest.has(flight)
+  claim frame.step.crew(scope.base).rests_before(network, flight) == frame.after_rest.has(flight)
+  claim if frame.after_rest.has(flight) {
+    uses_cell(network, scope, keys, frame.after_rest_cells + flight, child)
+      and not frame.connections.has(flight)
+  } else if not left.covers(leg.departs, leg.arrives) {
+    endings(network, child.chain).is_empty()
+  } else {
+    not ends_duty(left, tree.onward_arrivals.get(flight) else 0)
+      or uses_cell(network, scope, keys, frame.connection_cells + flight, child)
+  }
+
+  unfold frame.is_sound(network, scope, keys, skipped)
+  crew.take_flight(network, frame.step.crew(scope.base), frame.node, flight)
+  tree.closed_flights_are_dead_ends(child.crew, child.chain)
+  unfold child.crew.has_flown(network, child.chain)
+  unfold walk.are_onward_arrivals(tree.onward_arrivals, network)
+  if frame.after_rest.has(flight) {
+    unfold scope.files_under(network, child, keys[frame.after_rest_cells + flight])
+  } else {
+    unfold scope.files_under(network, child, keys[frame.connection_cells + flight])
+  }
+}
+
+proof fn Search.connections_are_recalled<V: Visitor>(self, tree: Tree, visitor: V) {
+  require @has_frames(tree.network, visitor), @frames.size > 0
+
+  spec (network, top) = (tree.network, @top())
+  claim every flight in Int(top.connections.start)..top.connections.end {
+    leg = network.leg(flight)
+    subtree = subtree_of(network, visitor.trail().path + [u32(flight)])
+    not subtree.follows_rest
+      and if top.step.left.covers(leg.departs, leg.arrives) {
+        not ends_duty(top.step.left, tree.onward_arrivals.get(flight) else 0)
+          or visitor.recalls(
+            network,
+            @memo.cells.get(top.connection_cells + flight) else unknown,
+            subtree,
+          )
+      } else {
+        subtree.endings.is_empty()
+      }
+  } by {
+    last_frame(network, @memo.scope(), @memo.keys, @frames, visitor.trail())
+    look_at_child(tree, @memo.scope(), @memo.keys, visitor.trail().skipped, top, u32(flight))
+    child = top.child(network, @memo.scope(), u32(flight))
+    if uses_cell(network, @memo.scope(), @memo.keys, top.connection_cells + flight, child) {
+      read_cell(network, self, visitor, top.connection_cells + flight, child)
+    }
+  }
+}
+
+proof fn Search.rests_are_recalled<V: Visitor>(self, tree: Tree, visitor: V) {
+  require @has_frames(tree.network, visitor), @frames.size > 0
+
+  spec (network, top) = (tree.network, @top())
+  claim every flight in Int(top.after_rest.start)..top.after_rest.end {
+    subtree = subtree_of(network, visitor.trail().path + [u32(flight)])
+    subtree.follows_rest
+      and visitor.recalls(
+        network,
+        @memo.cells.get(top.after_rest_cells + flight) else unknown,
+        subtree,
+      )
+  } by {
+    last_frame(network, @memo.scope(), @memo.keys, @frames, visitor.trail())
+    look_at_child(tree, @memo.scope(), @memo.keys, visitor.trail().skipped, top, u32(flight))
+    read_cell(
+      network,
+      self,
+      visitor,
+      top.after_rest_cells + flight,
+      top.child(network, @memo.scope(), u32(flight)),
+    )
+  }
+}
+
+// The links, the outlook and the memo's row leave out no child that leads to a trip.
+proof fn children_are_complete(tree: Tree, scope: Scope, row: Row, frame: Frame) {
+  spec network = tree.network
+  spec landed = frame.step.crew(scope.base)
+  spec leg = network.leg(frame.step.flight)
+
+  require is_step_to(network, scope, frame.step, frame.node),
+    scope.spans(network, leg.to, row.flights)
+  require frame.done == 0, frame.limit == network.legs.size
+  require tree.outlook_for(landed) is some(outlook)
+    and frame.connections
+      == (if outlook.lets_connect(leg.arrives, landed) {
+        leg.connections.before(row.flights.end)
+      } else {
+        no_flights
+      })
+    and frame.after_rest
+      == (if outlook.lets_rest(leg.arrives, landed) {
+        leg.after_rest.before(row.flights.end)
+      } else {
+        no_flights
+      })
+
+  claim frame.has_children(network, landed)
+  claim frame.step.left.rests >= Int(not frame.after_rest.is_empty())
+  claim every next in 0..u32.max_value() {
+    if frame.connections.has(next) or frame.after_rest.has(next) { row.flights.has(next) }
+  }
+
+  unfold homeward.are_sound(tree.outlooks, network)
+  crew.real_crews_are_plausible(network, landed, frame.node)
+  crew.links_follow_the_rules(network, landed)
+  prove landed.rests >= 0 by { unfold landed.has_flown(network, frame.node) }
+  prove tree.outlooks[landed.base][landed.flight].is_sound(network, landed.base, landed.flight)
+  prove every next in Int(frame.connections.start)..frame.connections.end {
+    leg.connections_for(u32(landed.base), network.rules).has(u32(next))
+  }
+
+  prove every next in Int(frame.after_rest.start)..frame.after_rest.end {
+    leg.after_rest_for(u32(landed.base), network.rules).has(u32(next))
+  }
+
+  prove every next in 0..network.legs.size {
+    frame.connections.has(next)
+      or frame.after_rest.has(next)
+      or is_dead_end(network, frame.node, next)
+  } by {
+    child = frame.node + [u32(next)]
+    numbering.take_an_ending(network, child)
+    if endings(network, child).first() is some(rest) {
+      way = [u32(next)] + rest
+      prove frame.node + way == child + rest and way[0] == next
+      crew.allowance_is_exact(network, landed, frame.node, way)
+      homeward.pruning_is_safe(network, tree.outlooks, landed, frame.node, way)
+      prove landed.may_take(network, next)
+        and landed.after(network, next).gets_home(network, way[1..])
+      prove landed.after(network, next).is_legal(network)
+      prove row.flights.has(next)
+    }
+  }
+}
+
+// The stop
+
+proof fn is_before_stop(
+  network: Network,
+  frames: [Frame],
+  stop: [FlightId],
+  leading: Int,
+  scope: Scope,
+  keys: [Key],
+  trail: Trail,
+) {
+  require respects_stop(network, frames, stop, leading),
+    are_frames(network, scope, keys, frames, trail),
+    frames.size > 0
+  claim trail.path[..leading] == stop[..leading]
+  claim stop.is_empty() or precedes(trail.path, stop)
+
+  unfold are_frames(network, scope, keys, frames, trail)
+  prove every depth in 0..leading { trail.path[depth] == frames[depth].step.flight }
+  if stop.size > 0 { numbering.precedes_at(trail.path, stop, leading) }
+}
+
+proof fn Search.next_is_toward_stop<V: Visitor>(self, network: Network, visitor: V) {
+  require @is_past_children(network, visitor), @frames.size == @frames_to_stop
+
+  spec node = visitor.trail().path + [@stop[@frames.size]]
+  claim position_of(visitor) == trips_before(network, node) and keeps_rules(network, node)
+  claim if @frames.size + 1 == @stop.size { node == @stop } else { precedes(node, @stop) }
+
+  last_frame(network, @memo.scope(), @memo.keys, @frames, visitor.trail())
+  is_before_stop(
+    network,
+    @frames,
+    @stop,
+    @frames_to_stop,
+    @memo.scope(),
+    @memo.keys,
+    visitor.trail(),
+  )
+  allowable.chains_run_forward(network, @stop)
+  prove node == @stop[..@frames.size + 1] and node + @stop[@frames.size + 1..] == @stop
+  allowable.beginnings_keep_rules(network, node, @stop[@frames.size + 1..])
+  numbering.pass_child(network, visitor.trail().path, @stop[@frames.size])
+  numbering.precedes_at(node, @stop, node.size)
+}
