@@ -179,6 +179,13 @@ pub spec fn Network.leg(self, flight: Int) -> Leg { @legs.get(flight) else vacan
 pub inline fn Network.name_of(self, flight: FlightId) -> [u8] { @names.get(@legs[flight].name) }
 pub inline fn Network.base_name(self, base: Airport) -> Str { @base_names[base] }
 
+// What those two return, for claims.
+pub spec fn Network.flight_spelling(self, flight: Int) -> [u8] {
+  @names.spelling(@leg(flight).name)
+}
+
+pub spec fn Network.base_spelling(self, base: Int) -> [u8] { @base_names.get(base) else "" }
+
 pub fn Network.is_idle(self, base: Str) -> Bool {
   @departures[@base_names.partition_point(name => name < base)].is_empty()
 }

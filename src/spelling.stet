@@ -1,0 +1,79 @@
+// What each line of a listing says. The program doesn't call anything here.
+import ./allowable { follows_a_rest, is_rest }
+import ./network { FlightId, Network }
+import ./numbering { all_trips }
+
+// The lines of the trips from position `start` in the list up to `end`.
+pub spec fn listing_of(network: Network, start: Int, end: Int) -> [u8] {
+  decreases end - start
+
+  if end <= start { [] } else { listing_of(network, start, end - 1) + line_of(network, end) }
+}
+
+pub spec fn line_of(network: Network, number: Int) -> [u8] {
+  signed_decimal(number) + after_number(network, number)
+}
+
+pub spec fn after_number(network: Network, number: Int) -> [u8] {
+  opaque
+  chain_text(network, all_trips(network).get(number - 1) else []) + "\n"
+}
+
+// Its base, and then its flights, with a bar for each rest.
+pub spec fn chain_text(network: Network, chain: [FlightId]) -> [u8] {
+  last = chain.last() else return []
+  before = if chain.size == 1 {
+    " " + network.base_spelling(network.leg(last).from)
+  } else {
+    chain_text(network, chain[..chain.size - 1])
+  }
+
+  before + step_text(network, last, follows_a_rest(network, chain))
+}
+
+pub spec fn step_text(network: Network, flight: Int, follows_rest: Bool) -> [u8] {
+  (if follows_rest { " | " } else { " " }) + network.flight_spelling(flight)
+}
+
+// What a line says after a flight, if the trip goes on this way from there.
+pub spec fn way_text(network: Network, flight: Int, way: [FlightId]) -> [u8] {
+  decreases way.size
+
+  next = way.first() else return "\n"
+  step_text(network, next, is_rest(network.rules, network.leg(flight), network.leg(next)))
+    + way_text(network, next, way[1..])
+}
+
+pub proof fn split_line(network: Network, number: Int, node: [FlightId], way: [FlightId]) {
+  require node.size > 0, all_trips(network).get(number - 1) == node + way
+  decreases way.size
+  claim after_number(network, number)
+    == chain_text(network, node) + way_text(network, node[node.size - 1], way)
+
+  if way.is_empty() {
+    unfold after_number(network, number)
+  } else {
+    prove (node + [way[0]]) + way[1..] == node + way and (node + [way[0]])[..node.size] == node
+    split_line(network, number, node + [way[0]], way[1..])
+  }
+}
+
+pub proof fn join_listings(network: Network, start: Int, middle: Int, end: Int) {
+  require start <= middle <= end
+  decreases end - middle
+  claim listing_of(network, start, end)
+    == listing_of(network, start, middle) + listing_of(network, middle, end)
+
+  if middle < end { join_listings(network, start, middle, end - 1) }
+}
+
+pub proof fn texts_grow(network: Network, chain: [FlightId], size: Int) {
+  require 0 <= size <= chain.size
+  decreases chain.size
+  claim chain_text(network, chain[..size]).is_prefix_of(chain_text(network, chain))
+
+  if 0 < size < chain.size {
+    prove chain[..chain.size - 1][..size] == chain[..size]
+    texts_grow(network, chain[..chain.size - 1], size)
+  }
+}
