@@ -111,7 +111,8 @@ fn Census.number_pages(edit self) -> List<Page> {
 
 // Counts no further than `most` trips. A page ends only at a first flight, so a piece has few.
 fn count(tree: Tree, piece: Stretch, sizes: Sizes, most: Int) -> Tally {
-  var search = Search(tree, overrun_factor * sizes.piece_nodes), counter = Counter(most)
+  var search = Search(tree, overrun_factor * sizes.piece_nodes)
+  var counter = Counter(tree, piece.start, most)
   search.go_to(tree, edit counter, piece.start, piece.stop)
   var pages = List<LoosePage>(), page_start = piece.start, trips_in_pages = 0
   loop {

@@ -18,10 +18,43 @@ pub type Counter {
   pub most: Int,  // It refuses any trip after this many.
   // A flight is added as the search leaves it. A subtree that's taken whole was left before.
   pub readonly covered: BitSet = BitSet.new(),
-  pub readonly way: ProofOnly<Trail> = proof_only(Trail { skipped: 0 }),
+  pub readonly way: ProofOnly<Trail>,
 }
 
-pub fn Counter.new(most: Int) -> Counter { Counter { most } }
+// Returns a counter for a search that starts at this node.
+pub fn Counter.new(tree: Tree, start: [FlightId], most: Int) -> Counter {
+  proved require allowable.keeps_rules(tree.network, start) and most >= 0
+  claim result.is_sound(tree.network) and result.trips == 0 and result.most == most
+  claim result.way == Trail { skipped: trips_before(tree.network, start) }
+
+  counter = Counter { most, way: proof_only(Trail { skipped: trips_before(tree.network, start) }) }
+  proof {
+    allowable.chains_run_forward(tree.network, start)
+    numbering.trips_below(tree.network, start)
+    unfold is_covering(tree.network, counter.way, 0, counter.covered)
+    prove every flight: FlightId {
+      not is_flown(tree.network, flight, counter.way.skipped, counter.way.skipped)
+    }
+  }
+
+  counter
+}
+
+// Once the search has left every node, the covered flights are exactly those of the counted trips.
+pub proof fn Counter.covers_its_trips(self, network: Network) {
+  require @is_sound(network)
+
+  spec start = @way.skipped
+  spec end = @way.skipped + @trips
+  claim 0 <= start <= end <= all_trips(network).size
+  claim if @way.path.is_empty() {
+    every flight: FlightId {
+      @covered.has(flight) == is_flown(network, flight, start, end)
+    }
+  }
+
+  unfold is_covering(network, @way, @trips, @covered)
+}
 
 pub Counter is Visitor {
   spec fn trail(self) -> Trail { @way }

@@ -112,7 +112,7 @@ fn write_sheet(tree: Tree, page: Page) -> Sheet {
   scribe.begin(tree, page)
   scribe.write_next(tree, Int.max_value())
   bytes = scribe.lines().size
-  buffer = scribe.swap_buffer(Spare.take_buffer())
+  buffer = scribe.swap_buffer(tree, Spare.take_buffer())
   Spare.put_scribe(scribe)
   Sheet { buffer, bytes, trips: page.trips, writing: Clock.monotonic() - started }
 }

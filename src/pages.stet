@@ -1,7 +1,11 @@
 // Finds trips by their numbers, and turns a page of them into text.
 import bitset { BitSet }
 import ./counter { Counter }
+import ./network { FlightId, Network }
+import ./numbering { all_trips, is_flown, is_node, trips_before }
 import ./search { Search }
+import ./spelling { listing_of }
+import ./visitor { position_of }
 import ./walk { Node, Tree }
 import ./writer { Writer }
 
@@ -10,46 +14,118 @@ pub data Page { first_number: Int, trips: Int, start: Node }
 
 pub inline fn Page.has(self, number: Int) -> Bool { 0 <= number - @first_number < @trips }
 
+// Its trips all exist, and its first number is that of the first trip from its start.
+pub spec fn Page.is_in(self, network: Network) -> Bool {
+  is_node(network, @start)
+    and trips_before(network, @start) == @first_number - 1
+    and 1 <= @trips <= all_trips(network).size - (@first_number - 1)
+}
+
 // Cuts the tree into pages, by counting their trips. A page takes small subtrees whole, and large
 // ones are split among pages.
 pub type Pager {
   search: Search,
   counter: Counter,
   pub readonly is_finished: Bool = false,
-  trips_before: Int = 0,
+  skipped: Int = 0,  // This many trips come before where it started.
 }
+
+pub spec fn Pager.is_in(self, network: Network) -> Bool {
+  @counter.is_sound(network)
+    and @counter.way.skipped == @skipped
+    and if @is_finished {
+      @passed() == all_trips(network).size and @counter.way.path.is_empty()
+    } else {
+      @search.is_at(network, @counter) and @search.stop.is_empty()
+    }
+}
+
+// This many trips come before the next page.
+pub spec fn Pager.passed(self) -> Int { @skipped + @counter.trips }
+
+pub spec fn Pager.began_at_first(self) -> Bool { @skipped == 0 }
 
 // `patience` ends a page early where its trips are slow to count.
 pub fn Pager.new(tree: Tree, patience: Int) -> Pager {
-  var search = Search(tree, patience), counter = Counter(0)
-  first = tree.start_from(0) else return Pager { search, counter, is_finished: true }
-  search.go_to(tree, edit counter, [first.flight], none)
+  claim result.is_in(tree.network) and result.passed() == 0 and result.began_at_first()
+
+  var search = Search(tree, patience)
+  first = tree.first_node()
+    else return Pager { search, counter: Counter(tree, [], 0), is_finished: true }
+  var counter = Counter(tree, first, 0)
+  proof search.starts_blank(tree.network, counter)
+  search.go_to(tree, edit counter, first, none)
   Pager { search, counter }
 }
 
 pub fn Pager.at(tree: Tree, page: Page) -> Pager {
-  var search = Search(tree), counter = Counter(0)
+  proved require page.is_in(tree.network)
+  claim result.is_in(tree.network)
+    and not result.is_finished
+    and result.passed() == page.first_number - 1
+
+  var search = Search(tree), counter = Counter(tree, page.start, 0)
+  proof search.starts_blank(tree.network, counter)
   search.go_to(tree, edit counter, page.start, none)
-  Pager { search, counter, trips_before: page.first_number - 1 }
+  Pager { search, counter, skipped: page.first_number - 1 }
 }
 
 // Returns the number of trips that come before the next page.
-fn Pager.trips(self) -> Int { @trips_before + @counter.trips }
+fn Pager.trips(self) -> Int { @skipped + @counter.trips }
 
 pub data Totals { trips: Int, covered: BitSet }
 
+// It has the number of allowable trips, and exactly the flights that they have.
+pub spec fn Totals.are_of(self, network: Network) -> Bool {
+  @trips == all_trips(network).size
+    and every flight: FlightId { @covered.has(flight) == is_flown(network, flight, 0, @trips) }
+}
+
 // These are the whole tree's once there's no next page.
-pub fn Pager.totals(self) -> Totals { Totals { trips: @trips(), covered: @counter.covered } }
+pub fn Pager.totals(self) -> Totals {
+  claim every network: Network {
+    if @is_in(network) and @is_finished and @began_at_first() { result.are_of(network) }
+  }
+
+  prove every network: Network {
+    if @is_in(network) and @is_finished and @began_at_first() {
+      every flight: FlightId {
+        @counter.covered.has(flight) == is_flown(network, flight, 0, @counter.trips)
+      }
+    }
+  } by {
+    @counter.covers_its_trips(network)
+  }
+
+  Totals { trips: @trips(), covered: @counter.covered }
+}
 
 // Returns the next page, which has from one trip up to this many.
 pub fn Pager.next(edit self, tree: Tree, most_trips: Int) -> Page? {
+  require most_trips >= 1
+  proved require @is_in(tree.network)
+  claim @is_in(tree.network) and @began_at_first() == (old self).began_at_first()
+
+  // Each page starts where the last one ended, and they run to the end of the list.
+  claim if result is some(page) {
+    page.is_in(tree.network)
+      and page.first_number == (old self).passed() + 1
+      and @passed() == (old self).passed() + page.trips
+  } else {
+    @is_finished and @passed() == (old self).passed()
+  }
+
   if @is_finished { return none }
 
+  proof @search.is_at_a_node(tree.network, @counter)
   (before, start) = (@trips(), @search.node())
-  @counter.most = @counter.trips + most_trips
+  @allow(tree, @counter.trips + most_trips)
   loop {
+    invariant @is_in(tree.network) and not @is_finished and @passed() >= before
+
     pause = @search.run(tree, edit @counter)
     @is_finished = pause is :finished
+    proof @counter.covers_its_trips(tree.network)
     trips = @trips() - before
     if trips > 0 and pause is not :at_start {
       return Page { first_number: before + 1, trips, start }
@@ -62,24 +138,72 @@ pub fn Pager.next(edit self, tree: Tree, most_trips: Int) -> Page? {
 // Moves on to a trip that's known to exist, and returns a page of just that one.
 pub fn Pager.skip_to(edit self, tree: Tree, number: Int) -> Page {
   require number > @trips()
+  proved require @is_in(tree.network) and not @is_finished
+  claim @is_in(tree.network) and not @is_finished
+  claim result.is_in(tree.network) and result.first_number == number and result.trips == 1
 
-  @counter.most = number - 1 - @trips_before
+  @allow(tree, number - 1 - @skipped)
   loop {
+    invariant @is_in(tree.network) and @counter.most == number - 1 - @skipped
+
     match @search.run(tree, edit @counter) {
       :at_start | :overran => {}
-      :at_trip => return Page { first_number: number, trips: 1, start: @search.node() }
+      :at_trip => break
       :finished => panic("the trip was counted by the same search")
     }
   }
+
+  proof {
+    @search.is_at_a_node(tree.network, @counter)
+    numbering.visit_node(tree.network, @search.path())
+  }
+
+  Page { first_number: number, trips: 1, start: @search.node() }
+}
+
+// Lets the counter go on to this many trips.
+fn Pager.allow(edit self, tree: Tree, most: Int) {
+  proved require @is_in(tree.network) and not @is_finished and most >= @counter.trips
+  claim @is_in(tree.network) and @counter.most == most and @counter.trips == old @counter.trips
+
+  @counter.most = most
+  proof @search.still_remembers(tree.network, old @counter, @counter)
 }
 
 // Writes pages. It's quickest with one that's near the last.
 pub type Scribe { search: Search, writer: Writer }
 
-pub fn Scribe.new(tree: Tree) -> Scribe { Scribe { search: Search(tree), writer: Writer() } }
+// All that it remembers is from this network.
+pub spec fn Scribe.is_for(self, network: Network) -> Bool {
+  @writer.is_sound(network) and @search.remembers(network, @writer)
+}
+
+// It has written the lines up to number `written`, and its page ends with number `last`.
+pub spec fn Scribe.is_writing(self, network: Network, last: Int) -> Bool {
+  @is_for(network)
+    and @written() + @writer.trips_left == last
+    and (@written() == last or (@search.is_at(network, @writer) and @search.stop.is_empty()))
+}
+
+pub spec fn Scribe.written(self) -> Int { @writer.last_number }
+
+// Its text has the lines after this number.
+pub spec fn Scribe.before_text(self) -> Int { @writer.before_text }
+
+pub fn Scribe.new(tree: Tree) -> Scribe {
+  claim result.is_for(tree.network)
+
+  scribe = Scribe { search: Search(tree), writer: Writer() }
+  proof scribe.search.starts_blank(tree.network, scribe.writer)
+  scribe
+}
 
 pub fn Scribe.begin(edit self, tree: Tree, page: Page) {
+  proved require @is_for(tree.network) and page.is_in(tree.network)
+  claim @written() == page.first_number - 1 and @is_writing(tree.network, @written() + page.trips)
+
   @writer.begin_page(page.first_number, page.trips)
+  proof @keeps_its_memo(tree.network, old self)
   @search.go_to(tree, edit @writer, page.start, none)
 }
 
@@ -87,8 +211,18 @@ pub fn Scribe.is_done(self) -> Bool { @writer.trips_left == 0 }
 
 // Writes the page's next lines, and stops soon after they come to this many bytes.
 pub fn Scribe.write_next(edit self, tree: Tree, enough_text: Int) {
+  spec last = old @writer.last_number + old @writer.trips_left
+  proved require @is_writing(tree.network, last)
+  claim @is_writing(tree.network, last) and @before_text() == (old self).written() <= @written()
+  claim if enough_text == Int.max_value() { @written() == last }
+
   @writer.begin_text(enough_text)
+  proof @keeps_its_memo(tree.network, old self)
   while not @is_done() {
+    invariant @is_writing(tree.network, last)
+      and @before_text() == (old self).written() <= @written()
+    invariant @writer.enough_text == enough_text
+
     match @search.run(tree, edit @writer) {
       :at_start | :overran => {}
       :at_trip => return
@@ -97,9 +231,32 @@ pub fn Scribe.write_next(edit self, tree: Tree, enough_text: Int) {
   }
 }
 
-pub fn Scribe.lines(self) -> [u8] { @writer.written() }
+pub fn Scribe.lines(self) -> [u8] {
+  claim every network: Network {
+    if @is_for(network) { result == listing_of(network, @before_text(), @written()) }
+  }
+
+  @writer.written()
+}
 
 // Returns the buffer that starts with those lines, and takes another to write over.
-pub fn Scribe.swap_buffer(edit self, take buffer: List<u8>) -> List<u8> {
-  @writer.swap_buffer(buffer)
+pub fn Scribe.swap_buffer(edit self, tree: Tree, take buffer: List<u8>) -> List<u8> {
+  proved require @is_for(tree.network)
+  claim @is_for(tree.network)
+    and listing_of(tree.network, (old self).before_text(), (old self).written())
+      .is_prefix_of(result)
+
+  full = @writer.swap_buffer(buffer)
+  proof @keeps_its_memo(tree.network, old self)
+  full
+}
+
+proof fn Scribe.keeps_its_memo(self, network: Network, earlier: Scribe) {
+  require earlier.is_for(network),
+    identical(@search, earlier.search),
+    @writer.keeps_all_of(earlier.writer)
+  claim @search.remembers(network, @writer)
+
+  @writer.keeps_summaries(network, earlier.writer)
+  @search.still_remembers(network, earlier.writer, @writer)
 }

@@ -37,7 +37,7 @@ test "it pauses at the trips that a plain walk comes to" (seed: u64, stride: Few
     if nodes.is_empty() { return }
 
     trips = nodes.filter(node => is_trip(tree, node))
-    var search = Search(tree, patience), counter = Counter(0)
+    var search = Search(tree, patience), counter = Counter(tree, nodes[0], 0)
     search.go_to(tree, edit counter, nodes[0], none)
     while search.run_to_trip(tree, edit counter) is some(trip) {
       expect trip == trips[counter.trips]
@@ -58,7 +58,7 @@ test "between any two nodes, it finds a plain walk's trips and their flights" (s
     start = rng.below(nodes.size)
     stop = rng.between(start + 1, nodes.size)
     trips = nodes[start..stop].filter(node => is_trip(tree, node))
-    var search = Search(tree), counter = Counter(Int.max_value())
+    var search = Search(tree), counter = Counter(tree, nodes[start], Int.max_value())
     search.go_to(tree, edit counter, nodes[start], nodes.get(stop))
     expect search.run_to_trip(tree, edit counter) is none
     search.abandon(tree, edit counter)
@@ -70,7 +70,7 @@ test "between any two nodes, it finds a plain walk's trips and their flights" (s
 fn count_shuttle(count: Int, max_duties: Int) -> Int {
   rules = Rules { bases: Set.of(["A"]), at_base: :rest, min_rest: 0, max_rest: 2, max_duties }
   tree = Tree(model.network_of(model.shuttle(count), rules))
-  var search = Search(tree), counter = Counter(Int.max_value())
+  var search = Search(tree), counter = Counter(tree, [0], Int.max_value())
   search.go_to(tree, edit counter, [0], none)
   expect search.run_to_trip(tree, edit counter) is none
   counter.trips

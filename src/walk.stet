@@ -191,6 +191,21 @@ pub fn Tree.start_from(self, first: FlightId) -> Step? {
   none
 }
 
+// Returns the first node of the tree, or none if there are no trips.
+pub fn Tree.first_node(self) -> Node? {
+  claim if result is some(node) {
+    numbering.is_node(@network, node)
+      and node.size == 1
+      and numbering.trips_before(@network, node) == 0
+  } else {
+    numbering.all_trips(@network).is_empty()
+  }
+
+  first = @start_from(0)
+  proof numbering.start_of_list(@network, first?.flight else u32(@network.legs.size))
+  [(try first).flight]
+}
+
 // Tests whether a crew from `base` that has this much left should try the flight.
 pub inline fn Tree.is_open(self, base: Airport, flight: FlightId, left: Allowance) -> Bool {
   claim result == @admits(Crew.of(base, flight, left).after_flying(@network))

@@ -259,3 +259,13 @@ pub proof fn visit_node(network: Network, node: [FlightId]) {
   trips_below(network, node)
   if is_allowable(network, node) { prove endings(network, node)[0] == [] }
 }
+
+// The trips before a first flight that the search comes to are none, if it passed only dead ends.
+pub proof fn start_of_list(network: Network, first: Int) {
+  require 0 <= first <= network.legs.size,
+    every flight in 0..first { is_dead_end(network, [], flight) }
+  claim trips_up_to(network, [], first) == 0
+
+  first_ending(network, [])
+  pass_dead_ends(network, [], 0, first)
+}
