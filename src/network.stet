@@ -24,6 +24,7 @@ pub const no_flights = Flights { start: 0, end: 0 }
 
 pub inline fn Flights.size(self) -> Int { Int(@end) - @start }
 pub inline fn Flights.is_empty(self) -> Bool { @start >= @end }
+pub inline fn Flights.contains(self, flight: FlightId) -> Bool { @start <= flight < @end }
 
 pub inline fn Flights.before(self, flight: FlightId) -> Flights {
   Flights { start: min(@start, flight), end: min(@end, flight) }

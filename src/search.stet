@@ -263,7 +263,9 @@ fn Search.start_after<V: Visitor>(
     numbering.pass_dead_ends(tree.network, [], flight + 1, end)
     if @stop.size > 0 and @stop[0] <= end {
       allowable.chains_run_forward(tree.network, @stop)
-      numbering.place_by_first_flight(tree.network, @stop)
+      numbering.place_by_beginning(tree.network, @stop, 1)
+      prove @stop[..1] == [] + [@stop[0]]
+      numbering.pass_child(tree.network, [], @stop[0])
       numbering.pass_dead_ends(tree.network, [], flight + 1, @stop[0])
       if @stop[0] < end {
         numbering.pass_dead_ends(tree.network, [], flight + 1, @stop[0] + 1)

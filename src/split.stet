@@ -3,28 +3,68 @@
 // A piece is a stretch of the walk's own order, and each starts where the last one stopped. So the
 // estimates only decide who does the work, and a bad one can't lose, repeat or reorder a trip.
 import random
+import ./allowable
+import ./network { Network }
+import ./numbering { all_trips, is_node, precedes, trips_before }
+import ./search { trips_to }
 import ./walk { Node, Step, Tree, Walk }
 
 // The nodes from `start` up to, but not including, `stop`. With no stop, it runs to the end.
 pub data Stretch { start: Node, stop: Node? }
 
+pub spec fn Stretch.is_in(self, network: Network) -> Bool {
+  is_node(network, @start)
+    and if @stop is some(stop) { is_node(network, stop) and precedes(@start, stop) } else { true }
+}
+
+// It has the trips from this position in the list,
+pub spec fn Stretch.first(self, network: Network) -> Int { trips_before(network, @start) }
+
+// up to this one.
+pub spec fn Stretch.end(self, network: Network) -> Int { trips_to(network, @stop else []) }
+
+pub proof fn Stretch.runs_forward(self, network: Network) {
+  require @is_in(network)
+  claim 0 <= @first(network) <= @end(network) <= all_trips(network).size
+
+  last = @stop else @start
+  allowable.chains_run_forward(network, last)
+  numbering.trips_below(network, last)
+  if @stop is some(stop) { numbering.places_are_in_order(network, @start, stop, 0) }
+}
+
 // Cuts the whole tree between its first flights, into about this many pieces. Those that have the
 // same base and deadline share most of their subtrees, so they stay together unless they're many.
 pub fn by_first_flights(tree: Tree, count: Int) -> List<Stretch> {
-  var pieces = List<Stretch>(), start = tree.start_from(0)
+  require count >= 1
+
+  // The pieces follow one another, from the first trip to the last.
+  claim are_in_a_row(tree.network, result, all_trips(tree.network).size)
+
+  var pieces = List<Stretch>(), start = tree.first_node()
   least_flights = tree.network.base_departures.size().ceil_div(count)
   while start is some(first) {
-    from = u32(min(first.flight + least_flights, tree.network.base_departures.end))
-    stop = tree.start_from(tree.end_of_kind(from - 1, 8 * least_flights))
-    pieces.push(Stretch {
-      start: [first.flight],
-      stop: stop.map(step => List.filled(1, step.flight)),
-    })
+    invariant are_in_a_row(tree.network, pieces, trips_to(tree.network, start else []))
+    invariant if start is some(node) { node.size == 1 and is_node(tree.network, node) }
 
+    prove first[0] < tree.network.base_departures.end and least_flights >= 1
+    from = u32(min(first[0] + least_flights, tree.network.base_departures.end))
+    next = tree.start_from(tree.end_of_kind(from - 1, 8 * least_flights))
+    stop = next.map(step => List.filled(1, step.flight))
+    prove if next is some(step) { stop == [step.flight] and step.flight > first[0] }
+    pieces.push(Stretch { start: first, stop })
     start = stop
   }
 
   pieces
+}
+
+pub spec fn are_in_a_row(network: Network, pieces: [Stretch], end: Int) -> Bool {
+  (if pieces.last() is some(last) { last.end(network) } else { 0 }) == end
+    and every i, piece in pieces {
+      piece.is_in(network)
+        and piece.first(network) == if i == 0 { 0 } else { pieces[i - 1].end(network) }
+    }
 }
 
 pub inline fn Stretch.stops_at(self, walk: Walk) -> Bool {
@@ -34,6 +74,38 @@ pub inline fn Stretch.stops_at(self, walk: Walk) -> Bool {
 // Returns a first piece that's estimated to have between one and two times `nodes`, and the rest of
 // the stretch. If there's no rest, the piece may be smaller.
 pub fn Stretch.cut(self, tree: Tree, nodes: Int) -> (Stretch, Stretch?) {
+  proved require @is_in(tree.network)
+  claim result.0.is_in(tree.network) and result.0.start == @start
+  claim if result.1 is some(rest) {
+    rest.is_in(tree.network) and result.0.stop == rest.start and rest.stop == @stop
+  } else {
+    result.0.stop == @stop
+  }
+
+  node = @find_cut(tree, nodes) else return (self, none)
+
+  // This test stands in for a proof about the walk, which can then only make the pieces uneven.
+  is_inside = comes_before(@start, node)
+    and (@stop is none or (@stop is some(stop) and comes_before(node, stop)))
+  if not is_inside or not tree.has_node(node) { return (self, none) }
+  (Stretch { start: @start, stop: node }, Stretch { start: node, stop: @stop })
+}
+
+fn comes_before(a: Node, b: Node) -> Bool {
+  claim result == precedes(a, b)
+
+  var same = 0
+  while same < min(a.size, b.size) and a[same] == b[same] {
+    invariant 0 <= same <= min(a.size, b.size) and a[..same] == b[..same]
+
+    same += 1
+  }
+
+  proof numbering.precedes_at(a, b, same)
+  same < b.size and (same == a.size or a[same] < b[same])
+}
+
+fn Stretch.find_cut(self, tree: Tree, nodes: Int) -> Node? {
   var walk = Walk.at(tree, @start), rng = random.new(@start[@start.size - 1]), size = 0
   while size < nodes {
     // A subtree is taken whole, unless it's too large or runs past the stop.
@@ -41,10 +113,10 @@ pub fn Stretch.cut(self, tree: Tree, nodes: Int) -> (Stretch, Stretch?) {
     subtree = if holds_stop { none } else { estimate(walk, tree, edit rng, nodes) }
     size += subtree else 1
     has_moved = if subtree is none { walk.advance(tree) } else { walk.skip(tree) }
-    if not has_moved or @stops_at(walk) { return (self, none) }
+    if not has_moved or @stops_at(walk) { return none }
   }
 
-  (Stretch { start: @start, stop: walk.node() }, Stretch { start: walk.node(), stop: @stop })
+  walk.node()
 }
 
 // A node that stands for `weight` nodes like it.

@@ -33,6 +33,15 @@ test "pieces, and pieces of those, hold each node once and in order" (seed: u64)
   })
 }
 
+// A cut that fails its check is dropped, which the test above wouldn't notice.
+test "a stretch can be cut at every node" (seed: u64) {
+  model.each_airline(seed, airline => {
+    tree = Tree(model.network_of(airline.flights, airline.rules))
+    whole = whole_tree(tree) else return
+    expect whole.pieces(tree, 1).map(piece => piece.start) == whole.nodes(tree)
+  })
+}
+
 test "the pieces between first flights hold each node once and in order" (seed: u64) {
   model.each_airline(seed, airline => {
     tree = Tree(model.network_of(airline.flights, airline.rules))

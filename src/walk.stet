@@ -137,6 +137,8 @@ pub fn Tree.allowance_for(self, first: FlightId) -> Allowance {
 // Returns the first flight after this one that starts trips with another base or deadline, or
 // that's `most` after it.
 pub fn Tree.end_of_kind(self, first: FlightId, most: Int) -> FlightId {
+  claim result > first
+
   (base, deadline) = (@network.legs[first].from, @allowance_for(first).trip_deadline)
   var next = first + 1
   while next < min(first + most, @network.base_departures.end)
@@ -292,6 +294,43 @@ pub inline fn Tree.step_after(self, step: Step, flight: FlightId, follows_rest: 
   leg = @network.legs[flight]
   before = if follows_rest { step.left.after_rest(@network.rules, leg.departs) } else { step.left }
   Step { flight, follows_rest, left: before.after_flight(leg.departs, leg.arrives) }
+}
+
+// Tests whether the flights are a node that a search could start or stop at.
+pub fn Tree.has_node(self, node: Node) -> Bool {
+  claim if result { numbering.is_node(@network, node) }
+
+  first = node.first() else return false
+  base = @network.legs[first].from
+  var step = @first_step(first)
+  for depth in 1..node.size + 1 {
+    invariant depth > node.size or step.is_end_of(@network, node[..depth])
+    invariant keeps_rules(@network, node[..depth - 1])
+
+    leg = @network.legs[step.flight]
+    Allowance { duty_deadline, flying, flights, rests, .. } = step.left
+    if leg.arrives > duty_deadline or flying < 0 or flights < 0 or rests < 0 { return false }
+    proof {
+      unfold step.crew(base).has_flown(@network, node[..depth])
+      crew.legal_crews_keep_rules(@network, step.crew(base), node[..depth])
+    }
+
+    next = node.get(depth) else continue
+    follows_rest = leg.after_rest_for(base, @network.rules).contains(next)
+    if not follows_rest and not leg.connections_for(base, @network.rules).contains(next) {
+      return false
+    }
+
+    proof {
+      crew.links_follow_the_rules(@network, step.crew(base))
+      crew.take_flight(@network, step.crew(base), node[..depth], next)
+      prove node[..depth] + [next] == node[..depth + 1]
+    }
+
+    step = @step_after(step, next, follows_rest)
+  }
+
+  true
 }
 
 // A node's flights, which are enough to find it again.

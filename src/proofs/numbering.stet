@@ -228,20 +228,50 @@ pub proof fn beginnings_precede(a: [FlightId], size: Int, b: [FlightId]) {
   }
 }
 
-// A chain's place in the list is among the trips that start with its first flight.
-pub proof fn place_by_first_flight(network: Network, chain: [FlightId]) {
-  require chain.size > 0, every flight in chain { flight < network.legs.size }
-  decreases chain.size
-  claim trips_up_to(network, [], chain[0]) <= trips_before(network, chain)
-  claim trips_before(network, chain) + endings(network, chain).size
-    <= trips_up_to(network, [], chain[0] + 1)
+// A chain's place in the list is among the trips that start with any beginning of it.
+pub proof fn place_by_beginning(network: Network, chain: [FlightId], size: Int) {
+  spec beginning = chain[..size]
 
+  require 0 <= size <= chain.size, every flight in chain { flight < network.legs.size }
+  decreases chain.size
+
+  claim trips_before(network, beginning) <= trips_before(network, chain)
+  claim trips_before(network, chain) + endings(network, chain).size
+    <= trips_before(network, beginning) + endings(network, beginning).size
+
+  if size == chain.size { return }
   (earlier, last) = (chain[..chain.size - 1], chain[chain.size - 1])
-  prove earlier + [last] == chain
+  prove earlier + [last] == chain and earlier[..size] == beginning
   pass_child(network, earlier, last)
-  if earlier.size > 0 {
-    place_by_first_flight(network, earlier)
-    endings_grow(network, earlier, last + 1, network.legs.size)
+  place_by_beginning(network, earlier, size)
+  endings_grow(network, earlier, last + 1, network.legs.size)
+}
+
+// The chains have at least `same` flights in common at their starts.
+pub proof fn places_are_in_order(network: Network, a: [FlightId], b: [FlightId], same: Int) {
+  require keeps_rules(network, a), keeps_rules(network, b), precedes(a, b)
+  require 0 <= same <= min(a.size, b.size), a[..same] == b[..same]
+  decreases a.size - same
+  claim trips_before(network, a) <= trips_before(network, b)
+
+  allowable.chains_run_forward(network, a)
+  allowable.chains_run_forward(network, b)
+  precedes_at(a, b, same)
+  if same == a.size {
+    prove b[..same] == a
+    place_by_beginning(network, b, same)
+    return
+  }
+
+  prove a[..same + 1] == a[..same] + [a[same]] and b[..same + 1] == a[..same] + [b[same]]
+  if a[same] == b[same] {
+    places_are_in_order(network, a, b, same + 1)
+  } else {
+    place_by_beginning(network, a, same + 1)
+    place_by_beginning(network, b, same + 1)
+    pass_child(network, a[..same], a[same])
+    pass_child(network, a[..same], b[same])
+    endings_grow(network, a[..same], a[same] + 1, b[same])
   }
 }
 
