@@ -6,7 +6,7 @@ import ./allowable
 import ./memo { Summary, unknown }
 import ./network { FlightId, Network }
 import ./numbering { all_trips, is_flown, trips_before, trips_up_to }
-import ./visitor { Children, Subtree, Trail, Visitor, subtree_of }
+import ./visitor { Children, Subtree, Summaries, Trail, Visitor, subtree_of }
 import ./walk { Tree }
 
 // Subtrees are added up this many at a time, in a vector.
@@ -84,11 +84,11 @@ pub Counter is Visitor {
     true
   }
 
-  inline fn take_subtrees(
+  inline fn take_subtrees<S: Summaries>(
     edit self,
     tree: Tree,
     children: Children,
-    summary_of: fn(Int) -> Summary,
+    summaries: S,
   ) -> Int {
     var room = @most - @trips, taken = 0
     while taken + lanes <= children.count {
@@ -102,7 +102,7 @@ pub Counter is Visitor {
             and @could_take(tree.network, children, taken + lane, @most - room + sum)
         }
 
-        trips = summary_of(taken + lane)
+        trips = summaries.of(taken + lane)
         proof @take_one_more(tree.network, children, taken + lane, @most - room + sum, trips)
         prove if 0 <= (bits | trips) {
           0 <= bits <= (bits | trips) and 0 <= trips <= (bits | trips)
@@ -122,7 +122,7 @@ pub Counter is Visitor {
       invariant 0 <= room <= @most - @trips and 0 <= taken <= children.count
       invariant @could_take(tree.network, children, taken, @most - room)
 
-      trips = summary_of(taken)
+      trips = summaries.of(taken)
       proof @take_one_more(tree.network, children, taken, @most - room, trips)
       if not (0 <= trips <= room) { break }
       room -= trips

@@ -14,7 +14,10 @@ import ./network { Airport, FlightId, Flights, Network, no_flights }
 import ./numbering {
   Chain, all_trips, endings, is_dead_end, is_node, precedes, trips_before, trips_up_to,
 }
-import ./visitor { Children, Trail, Visitor, carries_on, forgets_nothing, position_of, subtree_of }
+import ./timetable { Time }
+import ./visitor {
+  Children, Summaries, Trail, Visitor, carries_on, forgets_nothing, position_of, subtree_of,
+}
 import ./walk { Node, Step, Tree }
 
 pub type Pause =
@@ -473,11 +476,8 @@ inline fn Search.next_connection<V: Visitor>(edit self, tree: Tree, edit visitor
   var taken = 0
   if ends_duty(left, onward[0]) or not left.covers(departs[0], arrives[0]) {
     children = Children { depth, first: start, count: cells.size, follow_rest: false }
-    taken = visitor.take_subtrees(tree, children, i => {
-      known = if ends_duty(left, onward[i]) { cells[i] } else { unknown }
-      if left.covers(departs[i], arrives[i]) { known } else { no_trips }
-    })
-
+    taken =
+      visitor.take_subtrees(tree, children, Connections { left, departs, arrives, onward, cells })
     proof cells_stay_right(tree.network, @memo, old visitor, visitor)
   }
 
@@ -520,7 +520,7 @@ inline fn Search.next_after_rest<V: Visitor>(edit self, tree: Tree, edit visitor
   cells_at = parent.after_rest_cells
   cells = @memo.cells[cells_at + start..cells_at + end]
   children = Children { depth, first: start, count: cells.size, follow_rest: true }
-  flight = start + u32(visitor.take_subtrees(tree, children, i => cells[i]))
+  flight = start + u32(visitor.take_subtrees(tree, children, AfterRest { cells }))
   parent.after_rest = parent.after_rest.after(flight)
   parent.done = proof_only(min(flight + 1, end))
   proof {
@@ -533,6 +533,38 @@ inline fn Search.next_after_rest<V: Visitor>(edit self, tree: Tree, edit visitor
   if flight == end { return none }
   proof look_at_child(tree, scope, @memo.keys, trail.skipped, top, flight)
   Child { flight, follows_rest: true, cell: cells_at + flight }
+}
+
+// The flights that a crew can connect to, and their cells.
+data Connections {
+  left: Allowance,
+  departs: [Time],
+  arrives: [Time],
+  onward: [Int],
+  cells: [Summary],
+}
+
+Connections is Summaries {
+  spec fn at(self, child: Int) -> Summary {
+    if not @left.covers(@departs.get(child) else 0, @arrives.get(child) else 0) { return no_trips }
+    if ends_duty(@left, @onward.get(child) else 0) {
+      @cells.get(child) else unknown
+    } else {
+      unknown
+    }
+  }
+
+  inline fn of(self, child: Int) -> Summary {
+    known = if ends_duty(@left, @onward[child]) { @cells[child] } else { unknown }
+    if @left.covers(@departs[child], @arrives[child]) { known } else { no_trips }
+  }
+}
+
+data AfterRest { cells: [Summary] }
+
+AfterRest is Summaries {
+  spec fn at(self, child: Int) -> Summary { @cells.get(child) else unknown }
+  inline fn of(self, child: Int) -> Summary { @cells[child] }
 }
 
 // Tests whether a crew that has this much left before a flight is sure to fly no more after it

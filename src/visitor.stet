@@ -10,6 +10,14 @@ import ./walk { Tree }
 // Consecutive children of the current node, which have `depth` steps before them.
 pub data Children { depth: Int, first: FlightId, count: Int, follow_rest: Bool }
 
+// What the search knows of each of those children.
+pub trait Summaries {
+  spec at(self, child: Int) -> Summary
+
+  of(self, child: Int) -> Summary
+    claim result == @at(child)
+}
+
 pub trait Visitor {
   spec trail(self) -> Trail
 
@@ -52,15 +60,15 @@ pub trait Visitor {
 
   // Takes the subtrees of some children, and returns how many it took. It has to stop at one that's
   // unknown, and may stop sooner, but not at one with no trips.
-  take_subtrees(edit self, tree: Tree, children: Children, summary_of: fn(Int) -> Summary) -> Int
+  take_subtrees<S: Summaries>(edit self, tree: Tree, children: Children, summaries: S) -> Int
     proved require @is_sound(tree.network) and children.are_below(tree.network, @trail().path)
     proved require position_of(self) == trips_up_to(tree.network, @trail().path, children.first)
     proved require every i in 0..children.count {
-      @recalls(tree.network, summary_of(i), children.subtree(tree.network, @trail().path, i))
+      @recalls(tree.network, summaries.at(i), children.subtree(tree.network, @trail().path, i))
     }
     claim goes_on_from(self, old self, tree.network) and @trail() == (old self).trail()
     claim 0 <= result <= children.count
-    claim result == children.count or summary_of(result) != no_trips
+    claim result == children.count or summaries.at(result) != no_trips
     claim position_of(self) == trips_up_to(tree.network, @trail().path, children.first + result)
 
   // The search has finished with the node that had this mark.

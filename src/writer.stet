@@ -16,7 +16,9 @@ import ./memo { Summary, no_trips, unknown }
 import ./network { FlightId, Network }
 import ./numbering { trips_before, trips_up_to }
 import ./spelling { after_number, chain_text, listing_of, step_text, way_text }
-import ./visitor { Children, Memory, Subtree, Trail, Visitor, forgets_nothing, subtree_of }
+import ./visitor {
+  Children, Memory, Subtree, Summaries, Trail, Visitor, forgets_nothing, subtree_of,
+}
 import ./walk { Tree }
 
 // A subtree's summary has the index of its first tail, and then their number in this many bits.
@@ -183,11 +185,11 @@ pub Writer is Visitor {
     true
   }
 
-  inline fn take_subtrees(
+  inline fn take_subtrees<S: Summaries>(
     edit self,
     tree: Tree,
     children: Children,
-    summary_of: fn(Int) -> Summary,
+    summaries: S,
   ) -> Int {
     spec (network, path) = (tree.network, @way.path)
     var taken = 0
@@ -218,7 +220,7 @@ pub Writer is Visitor {
           @kept_text(),
         )
 
-        summary = summary_of(taken)
+        summary = summaries.of(taken)
         (first, trips) = tails_of(summary)
         if summary == unknown or trips > small or count + trips > room { break }
         spec so_far = chosen[..count]
