@@ -5,9 +5,13 @@
 //
 // A piece overruns if it has a large subtree that its memo can't shorten. What's left of it is then
 // cut by estimated sizes, in rounds, so that only a few pieces are held however large the tree is.
+part proofs/census
+
 import bitset { BitSet }
 import ./counter { Counter }
-import ./pages { Page }
+import ./network { FlightId, Network }
+import ./numbering { all_trips, is_flown, is_node, trips_before }
+import ./pages { Page, are_pages }
 import ./search { Search }
 import ./split { Stretch }
 import ./walk { Node, Tree }
@@ -26,19 +30,56 @@ const backlog_rounds = 4
 // A page whose place in the numbering isn't known yet.
 data LoosePage { trips: Int, start: Node }
 
-data Tally { pages: List<LoosePage>, covered: BitSet, overrun: Stretch? }
+data Tally {
+  pages: List<LoosePage>,
+  covered: BitSet,
+  overrun: Stretch?,
+  counted: ProofOnly<Span> = proof_only(Span { first: 0, end: 0 }),
+}
+
+// The pages have the trips between these two positions in the list.
+spec data Span { first: Int, end: Int }
 
 type Job = uncut(Stretch) | piece(Stretch) | counted(Tally)
 
 pub type Census {
   sizes: Sizes,
-  enough: Int,                  // It stops once it has numbered this many trips.
+  pub readonly enough: Int,     // It stops once it has numbered this many trips.
   jobs: List<Job>,              // These are in the walk's order, and hold every unnumbered trip.
   pub readonly trips: Int = 0,  // This is how many have been numbered.
   pub readonly covered: BitSet = BitSet.new(),
 }
 
+pub spec fn Census.is_in(self, network: Network) -> Bool {
+  @enough >= 0
+    and 0 <= @trips <= min(all_trips(network).size, @enough)
+    and are_jobs(network, @covered, @enough, @jobs, @trips, min(all_trips(network).size, @enough))
+    and has_only_flown(network, @covered)
+    and has_all_flown(network, @covered, 0, @trips)
+}
+
+// A census that's over has counted every trip, or else enough. If it's every one, it has covered
+// exactly their flights.
+pub proof fn Census.is_complete(self, network: Network) {
+  require @is_in(network), @is_over()
+  claim @trips == min(all_trips(network).size, @enough)
+  claim if @trips < @enough {
+    every flight: FlightId { @covered.has(flight) == is_flown(network, flight, 0, @trips) }
+  }
+
+  unfold has_only_flown(network, @covered)
+  unfold has_all_flown(network, @covered, 0, @trips)
+  prove every flight: FlightId {
+    if is_flown(network, flight, 0, @trips) { @covered.has(flight) }
+  } by {
+    unfold is_flown(network, flight, 0, @trips)
+  }
+}
+
 pub fn Census.new(tree: Tree, sizes: Sizes, enough: Int = Int.max_value()) -> Census {
+  require enough >= 0
+  claim result.is_in(tree.network) and result.trips == 0 and result.enough == enough
+
   pieces = split.by_first_flights(tree, sizes.round_pieces)
   Census { sizes, enough, jobs: pieces.map(piece => Job.piece(piece)) }
 }
@@ -48,19 +89,46 @@ pub fn Census.is_over(self) -> Bool { @jobs.is_empty() or @trips == @enough }
 // Runs one round, and returns the pages that follow the last round's. The first trip is number 1.
 pub fn Census.next_pages(edit self, tree: Tree) -> List<Page> {
   require not @is_over()
+  proved require @is_in(tree.network)
+  claim @is_in(tree.network) and are_pages(tree.network, result, old @trips, @trips)
 
   @cut_pieces(tree)
   (sizes, most) = (@sizes, @enough - @trips)
-  @jobs.parallel_each((_, edit job) => {
+  spec (waiting, covered, enough) = (@jobs, @covered, @enough)
+  @jobs.parallel_each((done, edit job) => {
+    invariant @jobs.size == waiting.size
+      and every i in done..waiting.size { @jobs[i] == waiting[i] }
+    invariant every i in 0..done {
+      @jobs[i].is_sound(tree.network, covered)
+        and @jobs[i].first(tree.network) == waiting[i].first(tree.network)
+        and min(@jobs[i].end(tree.network), enough) == min(waiting[i].end(tree.network), enough)
+    }
+
+    proof unfold job.is_sound(tree.network, covered)
     if job is :piece(piece) { job = :counted(count(tree, piece, sizes, most)) }
+    proof unfold job.is_sound(tree.network, covered)
   })
 
-  @number_pages()
+  @number_pages(tree)
 }
 
 fn Census.cut_pieces(edit self, tree: Tree) {
+  proved require @is_in(tree.network)
+  claim @is_in(tree.network)
+
+  spec (network, waiting) = (tree.network, @jobs)
   var pieces = 0
-  for job in take @jobs.take() {
+  for done, job in take @jobs.take() {
+    invariant are_jobs(
+      network,
+      @covered,
+      @enough,
+      @jobs,
+      @trips,
+      end_of(network, @enough, waiting[..done], @trips),
+    )
+
+    proof unfold job.is_sound(network, @covered)
     :uncut(stretch) = job else {
       @jobs.push(job)
       continue
@@ -70,58 +138,173 @@ fn Census.cut_pieces(edit self, tree: Tree) {
     while rest is some(uncut)
         and pieces < @sizes.round_pieces
         and @jobs.size < backlog_rounds * @sizes.round_pieces {
+      invariant if rest is some(left) {
+        left.is_in(network)
+          and left.end(network) == stretch.end(network)
+          and left.first(network) >= stretch.first(network)
+      }
+
+      invariant are_jobs(
+        network,
+        @covered,
+        @enough,
+        @jobs,
+        @trips,
+        min(if rest is some(left) { left.first(network) } else { stretch.end(network) }, @enough),
+      )
+
       (piece, after) = uncut.cut(tree, @sizes.piece_nodes)
+      proof piece.runs_forward(network)
+      prove Job.piece(piece).is_sound(network, @covered)
       @jobs.push(:piece(piece))
       pieces += 1
       rest = after
     }
 
+    prove if rest is some(uncut) { Job.uncut(uncut).is_sound(network, @covered) }
     if rest is some(uncut) { @jobs.push(:uncut(uncut)) }
   }
 }
 
 // Numbers the counted pieces at the front, and gives each overrun a job of its own.
-fn Census.number_pages(edit self) -> List<Page> {
+fn Census.number_pages(edit self, tree: Tree) -> List<Page> {
+  proved require @is_in(tree.network)
+  claim @is_in(tree.network) and are_pages(tree.network, result, old @trips, @trips)
+
+  spec (network, waiting) = (tree.network, @jobs)
   var numbered = List<Page>()
-  for job in take @jobs.take() {
+  for done, job in take @jobs.take() {
+    invariant are_jobs(
+      network,
+      @covered,
+      @enough,
+      @jobs,
+      @trips,
+      end_of(network, @enough, waiting[..done], old @trips),
+    )
+    invariant 0 <= @trips <= min(all_trips(network).size, @enough)
+      and are_pages(network, numbered, old @trips, @trips)
+    invariant @trips <= end_of(network, @enough, waiting[..done], old @trips)
+    invariant has_only_flown(network, @covered)
+      and has_all_flown(network, @covered, 0, @trips)
+      and is_subset(old @covered, @covered)
+
+    proof {
+      job.allows_more_covered(network, old @covered, @covered)
+      job.runs_forward(network, @covered)
+      unfold job.is_sound(network, @covered)
+    }
+
     :counted(tally) = job else {
       @jobs.push(job)
       continue
     }
 
+    spec earlier = @covered
     @covered.add_all(tally.covered)
-    if @jobs.is_empty() {
-      for page in tally.pages {
-        trips = min(page.trips, @enough - @trips)
-        if trips > 0 {
-          numbered.push(Page { first_number: @trips + 1, trips, start: page.start })
-        }
-
-        @trips += trips
+    proof {
+      prove every waiter in @jobs { waiter.is_sound(network, @covered) } by {
+        waiter.allows_more_covered(network, earlier, @covered)
       }
-    } else {
-      @jobs.push(:counted(Tally { pages: tally.pages, covered: BitSet.new(), overrun: none }))
+
+      cover_more(network, earlier, @covered, 0, @trips)
+      cover_more(network, earlier, @covered, tally.counted.first, tally.counted.end)
+      cover_more(network, tally.covered, @covered, tally.counted.first, tally.counted.end)
+      prove has_only_flown(network, @covered)
     }
 
+    if @jobs.is_empty() {
+      spec before = @trips
+      @number(tree, tally, edit numbered)
+      prove has_all_flown(network, @covered, 0, @trips) by {
+        unfold has_all_flown(network, @covered, 0, before)
+        unfold has_all_flown(network, @covered, tally.counted.first, tally.counted.end)
+        unfold has_all_flown(network, @covered, 0, @trips)
+      }
+    } else {
+      waiter = Job.counted(Tally {
+        pages: tally.pages,
+        covered: BitSet.new(),
+        overrun: none,
+        counted: tally.counted,
+      })
+
+      prove waiter.is_sound(network, @covered)
+      @jobs.push(waiter)
+    }
+
+    prove if tally.overrun is some(rest) { Job.uncut(rest).is_sound(network, @covered) }
     if tally.overrun is some(rest) { @jobs.push(:uncut(rest)) }
   }
 
   numbered
 }
 
+fn Census.number(edit self, tree: Tree, tally: Tally, edit numbered: List<Page>) {
+  spec before = if (old numbered).first() is some(page) {
+    page.first_number - 1
+  } else {
+    old @trips
+  }
+
+  proved require tally.is_sound(tree.network, @covered)
+    and @trips == min(tally.counted.first, @enough)
+  proved require are_pages(tree.network, numbered, before, @trips)
+  claim @trips == min(tally.counted.end, @enough)
+    and are_pages(tree.network, numbered, before, @trips)
+
+  for done, page in tally.pages {
+    invariant @trips == min(
+      if done == 0 { tally.counted.first } else { tally.pages[done - 1].end(tree.network) },
+      @enough,
+    )
+    invariant are_pages(tree.network, numbered, before, @trips)
+
+    trips = min(page.trips, @enough - @trips)
+    if trips > 0 {
+      numbered.push(Page { first_number: @trips + 1, trips, start: page.start })
+    }
+
+    @trips += trips
+  }
+}
+
 // Counts no further than `most` trips. A page ends only at a first flight, so a piece has few.
 fn count(tree: Tree, piece: Stretch, sizes: Sizes, most: Int) -> Tally {
+  spec network = tree.network
+  spec end = Job.counted(result).end(network)
+  proved require piece.is_in(network) and most >= 0
+  claim result.counted.first == piece.first(network)
+    and every covered: BitSet { result.is_sound(network, covered) }
+  claim end == piece.end(network) or result.counted.first + most == end <= piece.end(network)
+
   var search = Search(tree, overrun_factor * sizes.piece_nodes)
   var counter = Counter(tree, piece.start, most)
+  proof search.starts_blank(network, counter)
   search.go_to(tree, edit counter, piece.start, piece.stop)
+  spec first = piece.first(network)
   var pages = List<LoosePage>(), page_start = piece.start, trips_in_pages = 0
   loop {
+    invariant search.is_at(network, counter) and search.stop == (piece.stop else [])
+    invariant counter.most == most
+      and counter.way.skipped == first
+      and 0 <= trips_in_pages <= counter.trips
+    invariant is_node(network, page_start)
+      and trips_before(network, page_start) == first + trips_in_pages
+    invariant are_loose_pages(network, pages, first, first + trips_in_pages)
+
     pause = search.run(tree, edit counter)
     trips = counter.trips - trips_in_pages
     if pause is :at_start and trips < sizes.page_trips { continue }
 
     if trips > 0 { pages.push(LoosePage { trips, start: page_start }) }
     (page_start, trips_in_pages) = (search.node(), counter.trips)
+    proof if pause is not :finished {
+      search.is_at_a_node(network, counter)
+      rest = Stretch { start: page_start, stop: piece.stop }
+      rest.runs_forward(network)
+    }
+
     if pause is not :at_start {
       overrun: Stretch? = if pause is :overran {
         Stretch { start: page_start, stop: piece.stop }
@@ -130,7 +313,17 @@ fn count(tree: Tree, piece: Stretch, sizes: Sizes, most: Int) -> Tally {
       }
 
       search.abandon(tree, edit counter)
-      return Tally { pages, covered: counter.covered, overrun }
+      proof {
+        counter.covers_its_trips(network)
+        flown_exactly(network, counter.covered, first, first + counter.trips)
+      }
+
+      return Tally {
+        pages,
+        covered: counter.covered,
+        overrun,
+        counted: proof_only(Span { first, end: first + counter.trips }),
+      }
     }
   }
 }

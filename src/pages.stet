@@ -21,6 +21,17 @@ pub spec fn Page.is_in(self, network: Network) -> Bool {
     and 1 <= @trips <= all_trips(network).size - (@first_number - 1)
 }
 
+// The pages follow one another, and have the trips after number `before`, up to number `last`.
+pub spec fn are_pages(network: Network, pages: [Page], before: Int, last: Int) -> Bool {
+  (if pages.last() is some(page) { page.last_number() } else { before }) == last
+    and every i, page in pages {
+      page.is_in(network)
+        and page.first_number == 1 + if i == 0 { before } else { pages[i - 1].last_number() }
+    }
+}
+
+pub spec fn Page.last_number(self) -> Int { @first_number + @trips - 1 }
+
 // Cuts the tree into pages, by counting their trips. A page takes small subtrees whole, and large
 // ones are split among pages.
 pub type Pager {
