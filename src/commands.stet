@@ -1,9 +1,11 @@
 // What each command prints.
-import bitset { BitSet }
 import io
 import ./census { Census, Sizes }
 import ./fetching
 import ./listing
+import ./numbering { all_trips }
+import ./pages { Totals }
+import ./spelling { is_summary, line_of, summary_text }
 import ./walk { Tree }
 
 pub type OutputLost = closed | failed(Text)
@@ -12,30 +14,56 @@ pub type OutputLost = closed | failed(Text)
 pub data TooManyTrips {}
 
 pub fn count(tree: Tree, sizes: Sizes) {
+  claim (fails TooManyTrips) == (all_trips(tree.network).size >= Int.max_value())
+  claim if succeeds {
+    io.printed() is some(text) and is_summary(tree.network, text)
+  }
+
   var census = Census(tree, sizes)
-  while not census.is_over() { _ = census.next_pages(tree) }
+  while not census.is_over() {
+    invariant census.is_in(tree.network) and census.enough == Int.max_value()
+
+    _ = census.next_pages(tree)
+  }
+
+  proof census.is_complete(tree.network)
   if census.trips == Int.max_value() { fail TooManyTrips {} }
-  write_summary(tree, census.trips, census.covered)
+  write(summary(tree, Totals { trips: census.trips, covered: census.covered }))
 }
 
 pub fn list(tree: Tree) {
   totals = listing.list(tree, listing.Sizes {}, text => write(text))
-  write_summary(tree, totals.trips, totals.covered)
+  write(summary(tree, totals))
 }
 
 pub fn get(tree: Tree, sizes: Sizes, numbers: [fetching.TripNumber]) {
+  claim (fails fetching.NoSuchTrip)
+    == any number in numbers { number > all_trips(tree.network).size }
+  claim if fails fetching.NoSuchTrip(_) { write never called }
+  claim if succeeds {
+    io.printed() == numbers.flat_map(number => line_of(tree.network, number))
+  }
+
   write(fetching.fetch(tree, sizes, numbers))
 }
 
-fn write_summary(tree: Tree, trips: Int, covered: BitSet) {
-  var summary = "trips {trips}\n".into_bytes()
-  for flight in tree.network.all_but(covered) {
-    summary.extend("uncovered ")
-    summary.extend(tree.network.name_of(flight))
-    summary.push('\n')
+fn summary(tree: Tree, totals: Totals) -> List<u8> {
+  proved require totals.are_of(tree.network)
+  claim is_summary(tree.network, result)
+
+  uncovered = tree.network.all_but(totals.covered)
+  var text = "trips {totals.trips}\n".into_bytes()
+  for done, flight in uncovered {
+    invariant text == summary_text(tree.network, uncovered[..done])
+
+    text.extend("uncovered ")
+    text.extend(tree.network.name_of(flight))
+    text.push('\n')
   }
 
-  write(summary)
+  prove spelling.are_uncovered(tree.network, uncovered)
+    and text == summary_text(tree.network, uncovered)
+  text
 }
 
 fn write(bytes: [u8]) {

@@ -417,10 +417,33 @@ spec fn is_in_order(times: [Time], airport: Flights) -> Bool {
 
 // Returns the flights that aren't in the set, in the order that they leave.
 pub fn Network.all_but(self, excluded: BitSet) -> List<FlightId> {
-  excluded.complement(@legs.size)
-    .list()
-    .map(flight => u32(flight))
-    .sorted_by(flight => (@legs[flight].departs, @name_of(flight)))
+  claim every flight: FlightId {
+    result.has(flight) == (flight < @legs.size and not excluded.has(flight))
+  }
+
+  claim result.all_distinct(flight => flight) and @is_in_leaving_order(result)
+
+  numbers = excluded.complement(@legs.size).list()
+  var flights = numbers.map(flight => u32(flight))
+  prove flights.all_distinct(flight => flight)
+  spec unsorted = flights
+  flights.sort_with((a, b) => @leaves_before(a, b))
+  proof permutation_distinct(flights, unsorted, flight => flight)
+  flights
+}
+
+fn Network.leaves_before(self, a: FlightId, b: FlightId) -> Bool {
+  claim result == not may_precede(@leg(b), @leg(a), @names)
+
+  (first, second) = (@legs[a].departs, @legs[b].departs)
+  first < second or (first == second and @name_of(a).less(@name_of(b)))
+}
+
+// By time, and then by name.
+pub spec fn Network.is_in_leaving_order(self, flights: [FlightId]) -> Bool {
+  every j in 0..flights.size {
+    every i in 0..j { may_precede(@leg(flights[i]), @leg(flights[j]), @names) }
+  }
 }
 
 // Returns the flights that leave the airport from one time up to, but not including, another.

@@ -1,7 +1,7 @@
 // What each line of a listing says. The program doesn't call anything here.
 import ./allowable { follows_a_rest, is_rest }
 import ./network { FlightId, Network }
-import ./numbering { all_trips }
+import ./numbering { all_trips, is_flown }
 
 // The lines of the trips from position `start` in the list up to `end`.
 pub spec fn listing_of(network: Network, start: Int, end: Int) -> [u8] {
@@ -42,6 +42,30 @@ pub spec fn way_text(network: Network, flight: Int, way: [FlightId]) -> [u8] {
   next = way.first() else return "\n"
   step_text(network, next, is_rest(network.rules, network.leg(flight), network.leg(next)))
     + way_text(network, next, way[1..])
+}
+
+// The text has the number of allowable trips, and then names each flight that none of them has.
+pub spec fn is_summary(network: Network, text: [u8]) -> Bool {
+  any uncovered: List<FlightId> {
+    are_uncovered(network, uncovered) and text == summary_text(network, uncovered)
+  }
+}
+
+pub spec fn are_uncovered(network: Network, flights: [FlightId]) -> Bool {
+  flights.all_distinct(flight => flight)
+    and network.is_in_leaving_order(flights)
+    and every flight: FlightId {
+      flights.has(flight)
+        == (flight < network.legs.size
+          and not is_flown(network, flight, 0, all_trips(network).size))
+    }
+}
+
+pub spec fn summary_text(network: Network, uncovered: [FlightId]) -> [u8] {
+  "trips "
+    + signed_decimal(all_trips(network).size)
+    + "\n"
+    + uncovered.flat_map(flight => "uncovered " + network.flight_spelling(flight) + "\n")
 }
 
 pub proof fn split_line(network: Network, number: Int, node: [FlightId], way: [FlightId]) {
