@@ -1,6 +1,4 @@
-fn loose() -> Rules {
-  Rules { bases: Set(), report: 60, release: 15, min_rest: 600 }
-}
+fn loose() -> Rules { Rules { bases: [], report: 60, release: 15, min_rest: 600 } }
 
 test "a duty runs from report to release, and may end on the limit" {
   fresh = Allowance.for_trip(Rules { ..loose(), max_duty: 175 }, 1000)

@@ -21,7 +21,7 @@ test "the count and the uncovered flights are the model's, however the work is d
 }
 
 fn shuttle_tree(count: Int) -> Tree {
-  Tree(model.network_of(model.shuttle(count), Rules { bases: Set.of(["A"]), min_rest: 1000 }))
+  Tree(model.network_of(model.shuttle(count), Rules { bases: ["A"], min_rest: 1000 }))
 }
 
 fn trips_in(tree: Tree) -> List<Node> {

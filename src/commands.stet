@@ -5,6 +5,7 @@ import ./fetching
 import ./listing
 import ./numbering { all_trips }
 import ./pages { Totals }
+import ./shared_tree { SharedTree }
 import ./spelling { is_summary, line_of, summary_text }
 import ./walk { Tree }
 
@@ -31,9 +32,14 @@ pub fn count(tree: Tree, sizes: Sizes) {
   write(summary(tree, Totals { trips: census.trips, covered: census.covered }))
 }
 
-pub fn list(tree: Tree) {
-  totals = listing.list(tree, listing.Sizes {}, text => write(text))
-  write(summary(tree, totals))
+pub fn list(take tree: Tree) {
+  claim if succeeds {
+    any write(text) returned _ { is_summary(tree.network, text) }
+  }
+
+  shared = SharedTree(tree)
+  totals = listing.list(shared, listing.Sizes {}, text => write(text))
+  write(summary(shared.tree, totals))
 }
 
 pub fn get(tree: Tree, sizes: Sizes, numbers: [fetching.TripNumber]) {

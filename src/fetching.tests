@@ -26,7 +26,7 @@ test "a fetched trip is the model's, however the work is divided" (
 }
 
 test "an early trip is fetched from a tree that's too large ever to count" {
-  tree = Tree(model.network_of(model.shuttle(60), Rules { bases: Set.of(["A"]), min_rest: 1000 }))
+  tree = Tree(model.network_of(model.shuttle(60), Rules { bases: ["A"], min_rest: 1000 }))
   expect fetch(tree, Sizes { round_pieces: 2, piece_nodes: 50 }, [2]).utf8_lossy()
     == "2 A S0 S1 S2 S3\n"
 }

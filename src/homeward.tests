@@ -26,7 +26,7 @@ test "a need that's too large to store doesn't rule out a trip" {
     Flight { name: "out", from: "A", to: "B", departs: -10, arrives: 0 },
     Flight { name: "home", from: "B", to: "A", departs: 1, arrives: wait },
   ]
-  rules = Rules { bases: Set.of(["A"]), min_rest: each(0, 5), max_trip: wait + 10 }
+  rules = Rules { bases: ["A"], min_rest: each(0, 5), max_trip: wait + 10 }
   after_out = outlooks(model.network_of(flights, rules))[0][0]
   left = Allowance.for_trip(rules, -10).after_flight(-10, 0)
   expect after_out.allows_connection(0, left) != after_out.allows_rest(0, left)

@@ -6,6 +6,8 @@
 // the listing goes in spells, and times each one to choose how to do the next.
 import cores
 import ./pages { Page, Pager, Scribe, Totals }
+import ./shared_tree { SharedTree }
+import ./spelling { listing_of }
 import ./walk { Tree }
 
 // How the work is divided. None of these changes what's printed.
@@ -24,23 +26,42 @@ pub data Sizes {
 type Count = Int where it >= 1
 
 // `lag` is how much longer the writing took than the printing.
-data Spell { trips: Int = 0, bytes: Int = 0, lag: Duration = 0s }
+data Spell { before: Int, trips: Int = 0, bytes: Int = 0, lag: Duration = 0s }
+
+// All of a listing is printed here, so each text has the lines that follow the last one's.
+fn Spell.print_next<E>(edit self, tree: Tree, text: [u8], trips: Int, print: fn([u8]) fails E) {
+  proved require text == listing_of(tree.network, @before + @trips, @before + @trips + trips)
+  claim if succeeds { @trips == old @trips + trips }
+
+  @lag -= time_of(() => print(text))
+  @trips += trips
+  @bytes += text.size
+}
 
 // The lag is kept within this, so that what's long past is forgotten.
 const most_lag = 20ms
 
-pub fn list<E: Copy>(tree: Tree, sizes: Sizes, print: concurrent fn([u8]) fails E) -> Totals {
+pub fn list<E: Copy>(
+  shared: Frozen<SharedTree>,
+  sizes: Sizes,
+  print: concurrent fn([u8]) fails E,
+) -> Totals {
+  claim if succeeds { result.are_of(shared.tree.network) }
+
+  tree = shared.tree
   var pager = Pager(tree, sizes.patience), lag = 0s, line_bytes = 64
   with Spare = Spares {} {
     while not pager.is_finished {
+      invariant pager.is_in(tree.network) and pager.began_at_first()
+
       spell = if lag >= sizes.lag_for_sharing and cores.count() > 1 {
         page_trips = sizes.page_bytes.ceil_div(line_bytes)
-        (shared, rest) =
-          print_shared(tree, Batch { pager, pages: sizes.shared_pages, page_trips }, print)
+        (together, rest) =
+          print_shared(Batch { shared, pager, pages: sizes.shared_pages, page_trips }, print)
         pager = rest
-        shared
+        together
       } else {
-        print_alone(tree, edit pager, sizes, print)
+        print_alone(shared, edit pager, sizes, print)
       }
 
       lag = max(0s - most_lag, min(lag + spell.lag, most_lag))
@@ -51,70 +72,127 @@ pub fn list<E: Copy>(tree: Tree, sizes: Sizes, print: concurrent fn([u8]) fails 
   pager.totals()
 }
 
-fn print_alone<E>(tree: Tree, edit pager: Pager, sizes: Sizes, print: fn([u8]) fails E) -> Spell {
+// The spell has printed just the lines that the pager has passed since it was at `earlier`.
+spec fn Spell.has_printed(self, tree: Tree, earlier: Pager, pager: Pager) -> Bool {
+  pager.is_in(tree.network)
+    and pager.began_at_first()
+    and @before == earlier.passed()
+    and @before + @trips == pager.passed()
+}
+
+fn print_alone<E>(
+  shared: Frozen<SharedTree>,
+  edit pager: Pager,
+  sizes: Sizes,
+  print: fn([u8]) fails E,
+) -> Spell {
+  proved require pager.is_in(shared.tree.network) and pager.began_at_first()
+  claim if succeeds { result.has_printed(shared.tree, old pager, pager) }
+
+  tree = shared.tree
   started = Clock.monotonic()
-  page = pager.next(tree, sizes.trips_alone) else return Spell {}
-  var scribe = Spare.take_scribe() else Scribe(tree)
+  var spell = Spell { before: pager.trips() }
+  page = pager.next(tree, sizes.trips_alone) else return spell
+  var scribe = take_scribe(shared)
   scribe.begin(tree, page)
-  var bytes = 0, printing = 0s
   while not scribe.is_done() {
+    invariant scribe.is_writing(tree.network, page.last_number())
+    invariant spell.before == page.first_number - 1
+      and spell.before + spell.trips == scribe.written()
+
     // The runtime enlarges a pipe to hold a write. So a large first one gets a pipe of 1 MB, and
     // then neither side has to sleep as often.
-    is_first = page.first_number == 1 and bytes == 0
+    is_first = page.first_number == 1 and spell.bytes == 0
     scribe.write_next(tree, if is_first { 3 * sizes.bytes_alone } else { sizes.bytes_alone })
-    bytes += scribe.lines().size
-    printing += time_of(() => print(scribe.lines()))
+    spell.print_next(tree, scribe.lines(), scribe.last_number() - spell.before - spell.trips, print)
   }
 
-  Spare.put_scribe(scribe)
-  writing = Clock.monotonic() - started - printing
-  Spell { trips: page.trips, bytes, lag: writing - printing }
+  Spare.put_scribe(IdleScribe { shared, scribe })
+  printing = 0s - spell.lag
+  spell.lag += Clock.monotonic() - started - printing
+  spell
 }
 
-type Batch { pager: Pager, pages: Int, page_trips: Int }
+// These four pass between threads, so each says which tree it's for.
+type Batch { shared: Frozen<SharedTree>, pager: Pager, pages: Int, page_trips: Int }
+  claim @pager.is_in(@shared.tree.network) and @pager.began_at_first()
 
-fn Batch.next(edit self, tree: Tree) -> Page? {
-  if @pages == 0 { return none }
-  @pages -= 1
-  @pager.next(tree, @page_trips)
-}
+type Order { shared: Frozen<SharedTree>, page: Page }
+  claim @page.is_in(@shared.tree.network)
 
 // The page's text is at the start of the buffer.
-data Sheet { buffer: List<u8>, bytes: Size, trips: Int, writing: Duration }
+type Sheet {
+  shared: Frozen<SharedTree>,
+  before: Int,
+  trips: Int,
+  buffer: List<u8>,
+  bytes: Size,
+  writing: Duration,
+}
+  claim @bytes <= @buffer.size
+    and @buffer[..@bytes] == listing_of(@shared.tree.network, @before, @before + @trips)
+
+type IdleScribe { shared: Frozen<SharedTree>, scribe: Scribe }
+  claim @scribe.is_for(@shared.tree.network)
+
+fn Batch.next(edit self) -> Order? {
+  if @pages == 0 { return none }
+  @pages -= 1
+  page = try @pager.next(@shared.tree, @page_trips)
+  Order { shared: @shared, page }
+}
 
 // The fold runs only a few pages ahead of the one that's being printed, so a slow reader holds the
 // search back and doesn't fill the memory.
-fn print_shared<E: Copy>(
-  tree: Tree,
-  take batch: Batch,
-  print: concurrent fn([u8]) fails E,
-) -> (Spell, Pager) {
+fn print_shared<E: Copy>(take batch: Batch, print: concurrent fn([u8]) fails E) -> (Spell, Pager) {
+  claim if succeeds {
+    result.0.has_printed(batch.shared.tree, batch.pager, result.1)
+  }
+
+  (shared, before) = (copy batch.shared, batch.pager.trips())
   (whole, rest) = cores.fold_stream(
     batch,
-    (edit source) => source.next(tree),
+    (edit source) => source.next(),
     :in_order,
-    Spell {},
-    page => write_sheet(tree, page),
+    Spell { before },
+    order => write_sheet(order),
     (edit spell, take sheet) => {
-      spell.trips += sheet.trips
-      spell.bytes += sheet.bytes
-      spell.lag += sheet.writing - time_of(() => print(sheet.buffer[..sheet.bytes]))
+      shared.check_same(sheet.shared)
+      if sheet.before != spell.before + spell.trips { panic("the fold keeps the pages in order") }
+      spell.lag += sheet.writing
+      spell.print_next(shared.tree, sheet.buffer[..sheet.bytes], sheet.trips, print)
       Spare.put_buffer(take sheet.buffer)
     },
   )
 
+  shared.check_same(rest.shared)
+  if whole.before != before or before + whole.trips != rest.pager.trips() {
+    panic("the fold prints every page")
+  }
+
   (whole, rest.pager)
 }
 
-fn write_sheet(tree: Tree, page: Page) -> Sheet {
+fn write_sheet(order: Order) -> Sheet {
   started = Clock.monotonic()
-  var scribe = Spare.take_scribe() else Scribe(tree)
+  Order { shared, page } = order
+  tree = shared.tree
+  var scribe = take_scribe(shared)
   scribe.begin(tree, page)
   scribe.write_next(tree, Int.max_value())
   bytes = scribe.lines().size
   buffer = scribe.swap_buffer(tree, Spare.take_buffer())
-  Spare.put_scribe(scribe)
-  Sheet { buffer, bytes, trips: page.trips, writing: Clock.monotonic() - started }
+  Spare.put_scribe(IdleScribe { shared, scribe })
+  writing = Clock.monotonic() - started
+  Sheet { shared, before: page.first_number - 1, trips: page.trips, buffer, bytes, writing }
+}
+
+fn take_scribe(shared: Frozen<SharedTree>) -> Scribe {
+  claim result.is_for(shared.tree.network)
+
+  idle = Spare.take_scribe() else return Scribe(shared.tree)
+  shared.check_same(idle.shared)
+  take idle.scribe
 }
 
 inline fn time_of<E>(work: fn() fails E) -> Duration {
@@ -126,9 +204,9 @@ inline fn time_of<E>(work: fn() fails E) -> Duration {
 // Scribes are used again for what they remember, and buffers to save clearing new ones.
 locked port Spare = Spares { take_scribe, put_scribe, take_buffer, put_buffer }
 
-type Spares { scribes: List<Scribe> = [], buffers: List<List<u8>> = [] }
+type Spares { scribes: List<IdleScribe> = [], buffers: List<List<u8>> = [] }
 
-fn Spares.take_scribe(edit self) -> Scribe? { @scribes.pop() }
-fn Spares.put_scribe(edit self, take scribe: Scribe) { @scribes.push(scribe) }
+fn Spares.take_scribe(edit self) -> IdleScribe? { @scribes.pop() }
+fn Spares.put_scribe(edit self, take scribe: IdleScribe) { @scribes.push(scribe) }
 fn Spares.take_buffer(edit self) -> List<u8> { @buffers.pop() else [] }
 fn Spares.put_buffer(edit self, take buffer: List<u8>) { @buffers.push(buffer) }

@@ -13,7 +13,7 @@ fn Printed.text(self) -> Text { @bytes.utf8_lossy() }
 fn expect_the_models_listing(airline: model.Airline, sizes: Sizes) {
   tree = Tree(model.network_of(airline.flights, airline.rules))
   with Paper = Printed {} {
-    totals = list(tree, sizes, bytes => Paper.add(bytes))
+    totals = list(SharedTree(tree), sizes, bytes => Paper.add(bytes))
     lines = airline.numbered_lines()
     expect Paper.text() == lines.join("") and totals.trips == lines.size
     expect tree.network.all_but(totals.covered).map(flight => model.name_of(tree.network, flight))
@@ -46,7 +46,7 @@ test "long pages, which reuse the most text, make up the model's listing" (seed:
 }
 
 test "pages come out in order, whichever thread is ready first" {
-  rules = Rules { bases: Set.of(["A"]), min_rest: 2, at_base: :rest }
+  rules = Rules { bases: ["A"], min_rest: 2, at_base: :rest }
   sizes = Sizes { shared_pages: 6, page_bytes: 100, lag_for_sharing: 0s - most_lag }
   simulate(only: [], () => {
     expect_the_models_listing(model.Airline { flights: model.shuttle(4), rules }, sizes)
@@ -55,15 +55,12 @@ test "pages come out in order, whichever thread is ready first" {
 
 // The listing starts out shared, and any time that's spent printing ends that.
 test "one thread goes on from where the others were, once printing is the slower job" {
-  airline = model.Airline {
-    flights: model.shuttle(4),
-    rules: Rules { bases: Set.of(["A"]), min_rest: 2 },
-  }
+  airline = model.Airline { flights: model.shuttle(4), rules: Rules { bases: ["A"], min_rest: 2 } }
 
   tree = Tree(model.network_of(airline.flights, airline.rules))
   sizes = Sizes { shared_pages: 3, page_bytes: 1, lag_for_sharing: 0s }
   with Paper = Printed {} {
-    _ = list(tree, sizes, bytes => {
+    _ = list(SharedTree(tree), sizes, bytes => {
       Paper.add(concat([bytes, "--"]))
       _ = tasks.sleep(1ms)
     })
@@ -76,10 +73,10 @@ test "one thread goes on from where the others were, once printing is the slower
 data Jammed {}
 
 test "a failure to print ends the listing" {
-  tree = Tree(model.network_of(model.shuttle(60), Rules { bases: Set.of(["A"]), min_rest: 1000 }))
+  tree = Tree(model.network_of(model.shuttle(60), Rules { bases: ["A"], min_rest: 1000 }))
   sizes = Sizes { trips_alone: 5, page_bytes: 1, lag_for_sharing: each(0s - most_lag, 1s) }
   simulate(only: [], () => {
-    expect list(tree, sizes, bytes => if bytes.starts_with("21 ") {
+    expect list(SharedTree(tree), sizes, bytes => if bytes.starts_with("21 ") {
       fail Jammed {}
     }) fails Jammed {}
   })

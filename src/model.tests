@@ -38,7 +38,7 @@ pub fn random_airline(seed: u64) -> Airline {
   })
 
   var rules = Rules {
-    bases: Set.of(rng.sample(["B", "C", "A"], rng.between(1, 3))),
+    bases: rng.sample(["B", "C", "A"], rng.between(1, 3)).map(name => Text(name)),
     at_base: AtBase.all[rng.below(3)],
     report: 10 * rng.below(3),
     release: 10 * rng.below(2),
@@ -72,7 +72,7 @@ pub fn busy_airline(seed: u64) -> Airline {
   })
 
   rules = Rules {
-    bases: Set.of(["A", "B"]),
+    bases: ["A", "B"],
     at_base: AtBase.all[rng.below(3)],
     max_connection: rng.between(10, 20),
     min_rest: 20,

@@ -54,7 +54,7 @@ pub type Network {
   pub readonly span: Int,  // This is the time from the first departure to the last arrival.
   names: Names,
   base_names: List<Text>,
-  numbers: ProofOnly<List<Airport>>,  // This has the new number of each airport in the timetable.
+  numbers: List<Airport>,  // This has the new number of each airport in the timetable.
 }
   // Each flight is followed by exactly those that leave where it lands, in time.
   claim are_linked(@legs, @rules)
@@ -75,7 +75,7 @@ pub type Network {
 pub fn Network.new(take timetable: Timetable, take rules: Rules) -> Network {
   // Each airport has a number of its own, and the bases come first, in the order of their names.
   claim is_numbering(result.numbers, timetable.airports.keys(), result.base_names)
-  claim result.base_names == rules.bases.keys().sorted()
+  claim result.base_names == rules.bases.sorted()
 
   // No flight is lost, repeated or changed.
   claim is_permutation(
@@ -85,7 +85,7 @@ pub fn Network.new(take timetable: Timetable, take rules: Rules) -> Network {
   claim identical(result.names, timetable.names)
   claim identical(result.rules, old rules)
 
-  base_names = rules.bases.keys().sorted()
+  base_names = rules.bases.sorted()
   (numbers, airport_count) = number_airports(timetable.airports.keys(), base_names)
   var (legs, departures) = group_by_airport(take timetable.flights, numbers, airport_count)
   spec all = (old timetable).flights.map(flight => leg_for(flight, numbers))
@@ -121,7 +121,7 @@ pub fn Network.new(take timetable: Timetable, take rules: Rules) -> Network {
     span,
     names: timetable.names,
     base_names,
-    numbers: proof_only(numbers),
+    numbers,
   }
 }
 
@@ -186,6 +186,21 @@ pub spec fn Network.flight_spelling(self, flight: Int) -> [u8] {
 }
 
 pub spec fn Network.base_spelling(self, base: Int) -> [u8] { @base_names.get(base) else "" }
+
+pub fn Network.is_same_but_for_legs(self, other: Network) -> Bool {
+  claim if result {
+    @departure_times == other.departure_times and (@legs != other.legs or identical(self, other))
+  }
+
+  @rules == other.rules
+    and @departure_times == other.departure_times
+    and @departures == other.departures
+    and @base_departures == other.base_departures
+    and @span == other.span
+    and @names == other.names
+    and @base_names == other.base_names
+    and @numbers == other.numbers
+}
 
 pub fn Network.is_idle(self, base: Str) -> Bool {
   @departures[@base_names.partition_point(name => name < base)].is_empty()

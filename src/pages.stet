@@ -82,7 +82,7 @@ pub fn Pager.at(tree: Tree, page: Page) -> Pager {
 }
 
 // Returns the number of trips that come before the next page.
-fn Pager.trips(self) -> Int { @skipped + @counter.trips }
+pub fn Pager.trips(self) -> Int { @skipped + @counter.trips }
 
 pub data Totals { trips: Int, covered: BitSet }
 
@@ -197,6 +197,8 @@ pub spec fn Scribe.is_writing(self, network: Network, last: Int) -> Bool {
 }
 
 pub spec fn Scribe.written(self) -> Int { @writer.last_number }
+
+pub fn Scribe.last_number(self) -> Int { @writer.last_number }
 
 // Its text has the lines after this number.
 pub spec fn Scribe.before_text(self) -> Int { @writer.before_text }

@@ -9,12 +9,18 @@ pub const no_count_limit = Int.max_value()
 pub type Minutes = Int where 0 <= it <= no_time_limit
 pub type Count = Int where it >= 1
 
+// These are in the order that they were given, and none is repeated.
+pub type Bases = List<Text>
+  where every j in 0..it.size {
+    every i in 0..j { it[i] != it[j] }
+  }
+
 // The most that a crew may do at its own base, other than end the trip.
 pub type AtBase = end | connect | rest
 
 // README.md defines each rule. A value that equals its limit is allowed.
 pub data Rules {
-  bases: Set<Text>,
+  bases: Bases,
   at_base: AtBase = :connect,
   report: Minutes = 0,
   release: Minutes = 0,
@@ -31,7 +37,7 @@ pub data Rules {
 
 // Reads lines such as "min_rest = 10h". Blank lines, and those that start with #, are skipped.
 pub fn parse(text: Str) -> Rules {
-  var rules = Rules { bases: Set(), min_rest: 0 }, given = Set<Text>()
+  var rules = Rules { bases: [], min_rest: 0 }, given = Set<Text>()
   for index, line in text.trim_prefix("\u{feff}").lines() {
     if line.is_blank() or line.trim().starts_with("#") { continue }
     (before, some(value)) =
@@ -82,7 +88,7 @@ fn Rules.set(edit self, name: Str, value: Str) {
   }
 }
 
-fn airports_in(value: Str) -> Set<Text> {
+fn airports_in(value: Str) -> Bases {
   names = value.replace(",", " ").words().map(word => Text(word))
 
   // A comment can't follow a rule, and its words mustn't be taken for airports.
@@ -90,7 +96,7 @@ fn airports_in(value: Str) -> Set<Text> {
     fail BadRule.airports
   }
 
-  Set.of(names)
+  Set.of(names).keys()
 }
 
 fn minutes_in(value: Str) -> Minutes {

@@ -24,7 +24,7 @@ test "each rule sets its own field" {
     max_trip = 2d
     """
   expect parse(text) == Rules {
-    bases: Set.of(["MEM", "IND", "OAK"]),
+    bases: ["MEM", "IND", "OAK"],
     at_base: :rest,
     report: 1,
     release: 2,
@@ -41,7 +41,7 @@ test "each rule sets its own field" {
 }
 
 test "a limit that's left out doesn't apply" {
-  expect parse(least) == Rules { bases: Set.of(["MEM"]), min_rest: 600 }
+  expect parse(least) == Rules { bases: ["MEM"], min_rest: 600 }
 }
 
 test "a file from a Windows editor can be read" {

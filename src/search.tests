@@ -68,7 +68,7 @@ test "between any two nodes, it finds a plain walk's trips and their flights" (s
 }
 
 fn count_shuttle(count: Int, max_duties: Int) -> Int {
-  rules = Rules { bases: Set.of(["A"]), at_base: :rest, min_rest: 0, max_rest: 2, max_duties }
+  rules = Rules { bases: ["A"], at_base: :rest, min_rest: 0, max_rest: 2, max_duties }
   tree = Tree(model.network_of(model.shuttle(count), rules))
   var search = Search(tree), counter = Counter(tree, [0], Int.max_value())
   search.go_to(tree, edit counter, [0], none)

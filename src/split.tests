@@ -54,7 +54,7 @@ test "the pieces between first flights hold each node once and in order" (seed: 
 
 // The first flight out has over half of the tree below it, and the last has one node.
 test "a lopsided tree is cut into even pieces" {
-  rules = Rules { bases: Set.of(["A"]), min_rest: 1000 }
+  rules = Rules { bases: ["A"], min_rest: 1000 }
   tree = Tree(model.network_of(model.shuttle(11), rules))
   whole = try whole_tree(tree)
   expect whole.nodes(tree).size > 10_000

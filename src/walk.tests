@@ -56,7 +56,7 @@ fn maze() -> List<Flight> {
 }
 
 test "a sequence that can't get home in time is dropped at once" {
-  one_duty = Rules { bases: Set.of(["A"]), min_rest: 2000 }
+  one_duty = Rules { bases: ["A"], min_rest: 2000 }
   short_rests = Rules { ..one_duty, min_rest: 10, max_rest: 20 }
   expect Walk.first(Tree(model.network_of(maze(), each(one_duty, short_rests)))) is not none
 
