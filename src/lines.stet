@@ -102,7 +102,7 @@ pub spec fn lines_for(number: Int, stem: [u8], tails: [Tail], tail_text: [u8]) -
 }
 
 // Writes a line for each tail, and returns the number of bytes that they took.
-pub simd fn write(
+pub inline simd fn write(
   edit text: [u8],
   numerals: Numerals,
   stem: [u8],

@@ -442,8 +442,7 @@ inline fn Search.next_child<V: Visitor>(edit self, tree: Tree, edit visitor: V) 
     @is_past_children(tree.network, visitor)
   }
 
-  if @next_connection(tree, edit visitor) is some(child) { return child }
-  @next_after_rest(tree, edit visitor)
+  @next_connection(tree, edit visitor) else @next_after_rest(tree, edit visitor)
 }
 
 inline fn Search.next_connection<V: Visitor>(edit self, tree: Tree, edit visitor: V) -> Child? {
@@ -457,9 +456,6 @@ inline fn Search.next_connection<V: Visitor>(edit self, tree: Tree, edit visitor
 
   depth = @frames.size
   spec (scope, trail, top) = (@memo.scope(), visitor.trail(), @top())
-  Flights { start, end } = @frames[depth - 1].connections
-  if start >= end { return none }
-
   proof {
     last_frame(tree.network, scope, @memo.keys, @frames, trail)
     reach_next_child(tree.network, scope, @memo.keys, trail.skipped, top)
@@ -467,6 +463,9 @@ inline fn Search.next_connection<V: Visitor>(edit self, tree: Tree, edit visitor
   }
 
   edit parent = @frames[depth - 1]
+  Flights { start, end } = parent.connections
+  if start >= end { return none }
+
   left = parent.step.left
   (departs, arrives) = (tree.network.departure_times[start..end], tree.arrival_times[start..end])
   onward = tree.onward_arrivals[start..end]
@@ -490,7 +489,7 @@ inline fn Search.next_connection<V: Visitor>(edit self, tree: Tree, edit visitor
     change_last_frame(tree.network, scope, @memo.keys, old @frames, @frames, trail)
   }
 
-  if flight == end { return none }
+  if flight >= end { return none }
   proof look_at_child(tree, scope, @memo.keys, trail.skipped, top, flight)
   cell = if ends_duty(left, onward[taken]) { cells_at + flight } else { no_cell }
   Child { flight, follows_rest: false, cell }
@@ -510,13 +509,13 @@ inline fn Search.next_after_rest<V: Visitor>(edit self, tree: Tree, edit visitor
   proof {
     last_frame(tree.network, scope, @memo.keys, @frames, trail)
     reach_next_child(tree.network, scope, @memo.keys, trail.skipped, top)
+    @rests_are_recalled(tree, visitor)
   }
 
-  Flights { start, end } = @frames[depth - 1].after_rest
+  edit parent = @frames[depth - 1]
+  Flights { start, end } = parent.after_rest
   if start >= end { return none }
 
-  proof @rests_are_recalled(tree, visitor)
-  edit parent = @frames[depth - 1]
   cells_at = parent.after_rest_cells
   cells = @memo.cells[cells_at + start..cells_at + end]
   children = Children { depth, first: start, count: cells.size, follow_rest: true }
@@ -530,7 +529,7 @@ inline fn Search.next_after_rest<V: Visitor>(edit self, tree: Tree, edit visitor
     reach_next_child(tree.network, scope, @memo.keys, trail.skipped, @top())
   }
 
-  if flight == end { return none }
+  if flight >= end { return none }
   proof look_at_child(tree, scope, @memo.keys, trail.skipped, top, flight)
   Child { flight, follows_rest: true, cell: cells_at + flight }
 }
@@ -601,7 +600,7 @@ inline fn Search.enter<V: Visitor>(edit self, tree: Tree, edit visitor: V, step:
   may_connect = outlook.allows_connection(leg.arrives, left)
   may_rest = outlook.allows_rest(leg.arrives, left)
   mark = visitor.enter(tree, @frames.size, flight, follows_rest)
-  frame = Frame {
+  @frames.push(Frame {
     step,
     is_trip: leg.to == @base,
     connections: if may_connect { leg.connections.before(row.flights.end) } else { no_flights },
@@ -613,22 +612,21 @@ inline fn Search.enter<V: Visitor>(edit self, tree: Tree, edit visitor: V, step:
     node: proof_only(node),
     done: proof_only(0),
     limit: proof_only(tree.network.legs.size),
-  }
+  })
 
   proof {
+    frame = @top()
     add_cells(tree.network, old @memo, @memo, old visitor)
     cells_stay_right(tree.network, @memo, old visitor, visitor)
-    frames_allow_more_keys(tree.network, scope, old @memo.keys, @memo.keys, @frames, trail)
+    frames_allow_more_keys(tree.network, scope, old @memo.keys, @memo.keys, old @frames, trail)
     children_are_complete(tree, scope, row, frame)
     prove scope.top_level >= 0 by { unfold scope.suits(tree.network) }
     prove frame.is_sound(tree.network, scope, @memo.keys, trail.skipped) by {
       unfold frame.is_sound(tree.network, scope, @memo.keys, trail.skipped)
     }
 
-    push_frame(tree.network, scope, @memo.keys, @frames, trail, frame)
+    push_frame(tree.network, scope, @memo.keys, old @frames, trail, frame)
   }
-
-  @frames.push(frame)
 }
 
 // Returns the flight that it has left.
