@@ -650,7 +650,9 @@ inline fn Search.leave<V: Visitor>(edit self, tree: Tree, edit visitor: V) -> Fl
     numbering.pass_child(tree.network, trail.up().path, frame.step.flight)
   }
 
-  if frame.cell == no_cell {
+  // It also enters a subtree that's known but too large to take. Summing that up again would make a
+  // writer keep its text again, and memory would grow with the listing.
+  if frame.cell == no_cell or @memo.cells[frame.cell] != unknown {
     visitor.leave(tree, frame.step.flight, frame.mark)
     proof cells_stay_right(tree.network, @memo, old visitor, visitor)
   } else {
