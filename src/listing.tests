@@ -70,6 +70,32 @@ test "one thread goes on from where the others were, once printing is the slower
   }
 }
 
+// Each sheet holds a buffer until it's printed, and one is made only if none is spare. So those
+// that are left at the end are the most that were ever in use.
+test "a slow reader holds the threads back" {
+  tree = Tree(model.network_of(model.shuttle(60), Rules { bases: ["A"], min_rest: 1000 }))
+  batch = Batch { shared: SharedTree(tree), pager: Pager(tree, 1000), pages: 100, page_trips: 2 }
+  simulate(only: [], () => with Spare = Spares {} {
+    (spell, _) = print_shared(batch, _ => { _ = tasks.sleep(1s) })
+    var buffers = 0, scribes = 0
+    while not Spare.take_buffer().is_empty() { buffers += 1 }
+    while Spare.take_scribe() is not none { scribes += 1 }
+    expect spell.trips == 200
+    expect 1 < buffers <= 4 * cores.count() + 1 and scribes <= cores.count()
+  })
+}
+
+test "one thread holds only a little text, however long its page is" {
+  tree = Tree(model.network_of(model.shuttle(8), Rules { bases: ["A"], min_rest: 1000 }))
+  sizes = Sizes { bytes_alone: 1000, lag_for_sharing: 1s }
+  totals = list(SharedTree(tree), sizes, bytes => {
+    expect bytes.size < 5000
+    _ = tasks.sleep(1s)
+  })
+
+  expect totals.trips == 1596
+}
+
 data Jammed {}
 
 test "a failure to print ends the listing" {
