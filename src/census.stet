@@ -10,7 +10,7 @@ part proofs/census
 import bitset { BitSet }
 import ./counter { Counter }
 import ./network { FlightId, Network }
-import ./numbering { all_trips, is_flown, is_node, trips_before }
+import ./numbering { Span, all_trips, is_flown, is_node, trips_before }
 import ./pages { Page, are_pages }
 import ./search { Search }
 import ./split { Stretch }
@@ -34,11 +34,8 @@ data Tally {
   pages: List<LoosePage>,
   covered: BitSet,
   overrun: Stretch?,
-  counted: ProofOnly<Span> = proof_only(Span { first: 0, end: 0 }),
+  counted: ProofOnly<Span> = proof_only(Span { first: 0, end: 0 }),  // These are the pages' trips.
 }
-
-// The pages have the trips between these two positions in the list.
-spec data Span { first: Int, end: Int }
 
 type Job = uncut(Stretch) | piece(Stretch) | counted(Tally)
 

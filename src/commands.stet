@@ -33,6 +33,10 @@ pub fn count(tree: Tree, sizes: Sizes) {
 }
 
 pub fn list(take tree: Tree) {
+  claim before write(text) {
+    spelling.is_in_listing(tree.network, text) or is_summary(tree.network, text)
+  }
+
   claim if succeeds {
     any write(text) returned _ { is_summary(tree.network, text) }
   }

@@ -46,13 +46,14 @@ pub fn list<E: Copy>(
   sizes: Sizes,
   print: concurrent fn([u8]) fails E,
 ) -> Totals {
+  // Its count is that of the lines that it has printed.
   claim if succeeds { result.are_of(shared.tree.network) }
 
   tree = shared.tree
-  var pager = Pager(tree, sizes.patience), lag = 0s, line_bytes = 64
+  var pager = Pager(tree, sizes.patience), printed = 0, lag = 0s, line_bytes = 64
   with Spare = Spares {} {
     while not pager.is_finished {
-      invariant pager.is_in(tree.network) and pager.began_at_first()
+      invariant pager.is_in(tree.network) and pager.began_at_first() and printed == pager.passed()
 
       spell = if lag >= sizes.lag_for_sharing and cores.count() > 1 {
         page_trips = sizes.page_bytes.ceil_div(line_bytes)
@@ -64,12 +65,13 @@ pub fn list<E: Copy>(
         print_alone(shared, edit pager, sizes, print)
       }
 
+      printed += spell.trips
       lag = max(0s - most_lag, min(lag + spell.lag, most_lag))
       if spell.trips > 0 { line_bytes = spell.bytes / spell.trips }
     }
   }
 
-  pager.totals()
+  Totals { ..pager.totals(), trips: printed }
 }
 
 // The spell has printed just the lines that the pager has passed since it was at `earlier`.

@@ -11,6 +11,9 @@ pub type Chain = List<FlightId>
 // Trip number 1 is the first of these.
 pub spec fn all_trips(network: Network) -> [Chain] { endings(network, []) }
 
+// The trips from one position in that list up to another.
+pub spec data Span { first: Int, end: Int }
+
 // The list has every allowable trip, and no other. They're in order, so it has none twice.
 pub proof fn each_trip_has_one_number(network: Network, trip: [FlightId]) {
   claim all_trips(network).has(trip) == is_allowable(network, trip)

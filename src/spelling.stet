@@ -1,13 +1,18 @@
 // What each line of a listing says. The program doesn't call anything here.
 import ./allowable { follows_a_rest, is_rest }
 import ./network { FlightId, Network }
-import ./numbering { all_trips, is_flown }
+import ./numbering { Span, all_trips, is_flown }
 
 // The lines of the trips from position `start` in the list up to `end`.
 pub spec fn listing_of(network: Network, start: Int, end: Int) -> [u8] {
   decreases end - start
 
   if end <= start { [] } else { listing_of(network, start, end - 1) + line_of(network, end) }
+}
+
+// The text is some consecutive lines of the listing.
+pub spec fn is_in_listing(network: Network, text: [u8]) -> Bool {
+  any span: Span { text == listing_of(network, span.first, span.end) }
 }
 
 pub spec fn line_of(network: Network, number: Int) -> [u8] {
