@@ -134,8 +134,5 @@ pub proof fn beginnings_keep_rules(network: Network, chain: [FlightId], rest: [F
   decreases rest.size
   claim keeps_rules(network, chain)
 
-  if rest.size > 0 {
-    prove (chain + rest)[..chain.size + rest.size - 1] == chain + rest[..rest.size - 1]
-    beginnings_keep_rules(network, chain, rest[..rest.size - 1])
-  }
+  if rest.size > 0 { beginnings_keep_rules(network, chain, rest[..rest.size - 1]) }
 }

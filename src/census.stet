@@ -63,14 +63,6 @@ pub proof fn Census.is_complete(self, network: Network) {
   claim if @trips < @enough {
     every flight: FlightId { @covered.has(flight) == is_flown(network, flight, 0, @trips) }
   }
-
-  unfold has_only_flown(network, @covered)
-  unfold has_all_flown(network, @covered, 0, @trips)
-  prove every flight: FlightId {
-    if is_flown(network, flight, 0, @trips) { @covered.has(flight) }
-  } by {
-    unfold is_flown(network, flight, 0, @trips)
-  }
 }
 
 pub fn Census.new(tree: Tree, sizes: Sizes, enough: Int = Int.max_value()) -> Census {
@@ -93,15 +85,12 @@ pub fn Census.next_pages(edit self, tree: Tree) -> List<Page> {
   (sizes, most) = (@sizes, @enough - @trips)
   spec (waiting, covered, enough) = (@jobs, @covered, @enough)
   @jobs.parallel_each((done, edit job) => {
-    invariant @jobs.size == waiting.size
-      and every i in done..waiting.size { @jobs[i] == waiting[i] }
     invariant every i in 0..done {
       @jobs[i].is_sound(tree.network, covered)
         and @jobs[i].first(tree.network) == waiting[i].first(tree.network)
         and min(@jobs[i].end(tree.network), enough) == min(waiting[i].end(tree.network), enough)
     }
 
-    proof unfold job.is_sound(tree.network, covered)
     if job is :piece(piece) { job = :counted(count(tree, piece, sizes, most)) }
     proof unfold job.is_sound(tree.network, covered)
   })
@@ -125,7 +114,6 @@ fn Census.cut_pieces(edit self, tree: Tree) {
       end_of(network, @enough, waiting[..done], @trips),
     )
 
-    proof unfold job.is_sound(network, @covered)
     :uncut(stretch) = job else {
       @jobs.push(job)
       continue
@@ -152,7 +140,6 @@ fn Census.cut_pieces(edit self, tree: Tree) {
 
       (piece, after) = uncut.cut(tree, @sizes.piece_nodes)
       proof piece.runs_forward(network)
-      prove Job.piece(piece).is_sound(network, @covered)
       @jobs.push(:piece(piece))
       pieces += 1
       rest = after
@@ -182,14 +169,10 @@ fn Census.number_pages(edit self, tree: Tree) -> List<Page> {
     invariant 0 <= @trips <= min(all_trips(network).size, @enough)
       and are_pages(network, numbered, old @trips, @trips)
     invariant @trips <= end_of(network, @enough, waiting[..done], old @trips)
-    invariant has_only_flown(network, @covered)
-      and has_all_flown(network, @covered, 0, @trips)
-      and is_subset(old @covered, @covered)
 
     proof {
       job.allows_more_covered(network, old @covered, @covered)
       job.runs_forward(network, @covered)
-      unfold job.is_sound(network, @covered)
     }
 
     :counted(tally) = job else {
@@ -204,20 +187,12 @@ fn Census.number_pages(edit self, tree: Tree) -> List<Page> {
         waiter.allows_more_covered(network, earlier, @covered)
       }
 
-      cover_more(network, earlier, @covered, 0, @trips)
       cover_more(network, earlier, @covered, tally.counted.first, tally.counted.end)
       cover_more(network, tally.covered, @covered, tally.counted.first, tally.counted.end)
-      prove has_only_flown(network, @covered)
     }
 
     if @jobs.is_empty() {
-      spec before = @trips
       @number(tree, tally, edit numbered)
-      prove has_all_flown(network, @covered, 0, @trips) by {
-        unfold has_all_flown(network, @covered, 0, before)
-        unfold has_all_flown(network, @covered, tally.counted.first, tally.counted.end)
-        unfold has_all_flown(network, @covered, 0, @trips)
-      }
     } else {
       waiter = Job.counted(Tally {
         pages: tally.pages,
@@ -230,7 +205,6 @@ fn Census.number_pages(edit self, tree: Tree) -> List<Page> {
       @jobs.push(waiter)
     }
 
-    prove if tally.overrun is some(rest) { Job.uncut(rest).is_sound(network, @covered) }
     if tally.overrun is some(rest) { @jobs.push(:uncut(rest)) }
   }
 
@@ -255,7 +229,6 @@ fn Census.number(edit self, tree: Tree, tally: Tally, edit numbered: List<Page>)
       if done == 0 { tally.counted.first } else { tally.pages[done - 1].end(tree.network) },
       @enough,
     )
-    invariant are_pages(tree.network, numbered, before, @trips)
 
     trips = min(page.trips, @enough - @trips)
     if trips > 0 {
@@ -277,12 +250,10 @@ fn count(tree: Tree, piece: Stretch, sizes: Sizes, most: Int) -> Tally {
 
   var search = Search(tree, overrun_factor * sizes.piece_nodes)
   var counter = Counter(tree, piece.start, most)
-  proof search.starts_blank(network, counter)
   search.go_to(tree, edit counter, piece.start, piece.stop)
   spec first = piece.first(network)
   var pages = List<LoosePage>(), page_start = piece.start, trips_in_pages = 0
   loop {
-    invariant search.is_at(network, counter) and search.stop == (piece.stop else [])
     invariant counter.most == most
       and counter.way.skipped == first
       and 0 <= trips_in_pages <= counter.trips

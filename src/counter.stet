@@ -31,10 +31,6 @@ pub fn Counter.new(tree: Tree, start: [FlightId], most: Int) -> Counter {
   proof {
     allowable.chains_run_forward(tree.network, start)
     numbering.trips_below(tree.network, start)
-    unfold is_covering(tree.network, counter.way, 0, counter.covered)
-    prove every flight: FlightId {
-      not is_flown(tree.network, flight, counter.way.skipped, counter.way.skipped)
-    }
   }
 
   counter
@@ -52,8 +48,6 @@ pub proof fn Counter.covers_its_trips(self, network: Network) {
       @covered.has(flight) == is_flown(network, flight, start, end)
     }
   }
-
-  unfold is_covering(network, @way, @trips, @covered)
 }
 
 pub Counter is Visitor {
@@ -79,7 +73,6 @@ pub Counter is Visitor {
 
   fn visit_trip(edit self, tree: Tree, _depth: Int) -> Bool {
     if @trips == @most { return false }
-    proof add_trip(tree.network, @way, @trips, @covered, [])
     @trips += 1
     true
   }
@@ -140,7 +133,6 @@ pub Counter is Visitor {
 
   fn leave_whole(edit self, tree: Tree, _depth: Int, flight: FlightId, mark: Int) -> Summary {
     spec node = @way.path
-    proof unfold is_covering(tree.network, @way, @trips, @covered)
     @leave(tree, flight, mark)
     proof whole_subtrees_are_covered(tree.network, @way, node, @trips, @covered)
     @trips - mark

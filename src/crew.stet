@@ -1,11 +1,11 @@
 // Why the search can go by a crew's running allowance, and never look back at its earlier flights.
 // The program doesn't call anything here.
 import ./allowable {
-  duty_count, first_leg, flying, is_allowable, is_allowed_stop, is_rest, is_within_limits,
-  keeps_rules, last_duty, may_add,
+  duty_count, first_leg, flying, is_allowable, is_allowed_stop, is_rest, keeps_rules, last_duty,
+  may_add,
 }
 import ./allowance { Allowance }
-import ./network { FlightId, Leg, Network, is_linked }
+import ./network { FlightId, Leg, Network }
 
 // A crew that has just landed, and what it has left, as in an Allowance.
 pub spec data Crew {
@@ -125,16 +125,11 @@ pub proof fn allowance_is_exact(network: Network, crew: Crew, chain: [FlightId],
   decreases way.size
   claim crew.gets_home(network, way) == is_allowable(network, chain + way)
 
-  unfold crew.has_flown(network, chain)
-  if crew.is_legal(network) { legal_crews_keep_rules(network, crew, chain) }
   if is_allowable(network, chain + way) {
     trip = chain + way
     allowable.beginnings_keep_rules(network, chain, way)
     allowable.chains_run_forward(network, trip)
     prove trip[chain.size - 1] == crew.flight and trip[0] == chain[0]
-    prove is_within_limits(network, trip) and is_within_limits(network, chain)
-    prove allowable.last_leg(network, trip).arrives <= crew.trip_deadline
-    prove crew.is_legal(network)
   }
 
   if way.size > 0 and crew.is_legal(network) {
@@ -154,8 +149,6 @@ pub proof fn allowance_is_exact(network: Network, crew: Crew, chain: [FlightId],
 pub proof fn legal_crews_keep_rules(network: Network, crew: Crew, chain: [FlightId]) {
   require crew.has_flown(network, chain), crew.is_legal(network)
   claim keeps_rules(network, chain)
-
-  unfold crew.has_flown(network, chain)
 }
 
 pub proof fn begin_trip(network: Network, first: FlightId, deadline: Int) {
@@ -166,17 +159,12 @@ pub proof fn begin_trip(network: Network, first: FlightId, deadline: Int) {
 
   claim Crew.fresh(network, leg.from, first, deadline, network.rules.max_duties - 1)
     .has_flown(network, [first])
-
-  unfold Crew.fresh(network, leg.from, first, deadline, network.rules.max_duties - 1)
-    .has_flown(network, [first])
 }
 
 pub proof fn take_flight(network: Network, crew: Crew, chain: [FlightId], next: FlightId) {
   require crew.has_flown(network, chain), keeps_rules(network, chain), crew.may_take(network, next)
   claim crew.after(network, next).has_flown(network, chain + [next])
 
-  unfold crew.has_flown(network, chain)
-  unfold crew.after(network, next).has_flown(network, chain + [next])
   prove (chain + [next])[..chain.size] == chain
   prove last_duty(network, chain + [next])
     == if crew.rests_before(network, next) { [next] } else { last_duty(network, chain) + [next] }
@@ -188,16 +176,9 @@ pub proof fn real_crews_are_plausible(network: Network, crew: Crew, chain: [Flig
   claim crew.is_plausible(network) and 0 <= crew.flight < network.legs.size
   claim crew.base == first_leg(network, chain).from < network.rules.bases.size
 
-  unfold crew.has_flown(network, chain)
   earlier = chain[..chain.size - 1]
   allowable.chains_run_forward(network, earlier)
   duties_run_forward(network, earlier)
-  prove last_duty(network, chain)
-    == if allowable.begins_duty(network, earlier, crew.flight) {
-      [chain[chain.size - 1]]
-    } else {
-      last_duty(network, earlier) + [chain[chain.size - 1]]
-    }
 }
 
 proof fn duties_run_forward(network: Network, chain: [FlightId]) {
@@ -222,6 +203,4 @@ pub proof fn links_follow_the_rules(network: Network, crew: Crew) {
         == (crew.may_take(network, next) and crew.rests_before(network, next))
       and if leg.after_rest.has(next) { leg.connections.end <= next }
   }
-
-  prove is_linked(leg, network.legs, network.rules)
 }

@@ -80,9 +80,6 @@ fn errands_for(tree: Tree, sizes: Sizes, wanted: [TripNumber]) -> List<Errand> {
 
   var census = Census(tree, sizes, wanted.last() else 0), errands = List<Errand>(), given = 0
   while not census.is_over() {
-    invariant census.is_in(tree.network) and census.enough == (wanted.last() else 0)
-    invariant are_given(tree.network, errands, wanted, given, census.trips)
-
     spec before = census.trips
     pages = census.next_pages(tree)
     for done, page in pages {
@@ -97,12 +94,10 @@ fn errands_for(tree: Tree, sizes: Sizes, wanted: [TripNumber]) -> List<Errand> {
       rest = wanted[given..]
       count = rest.partition_point(number => page.has(number))
       if count > 0 { errands.push(Errand { page, numbers: rest[..count] }) }
-      prove wanted[..given] + rest[..count] == wanted[..given + count]
       given += count
     }
   }
 
-  proof census.is_complete(tree.network)
   if wanted.get(given) is some(number) { fail NoSuchTrip { number, trips: census.trips } }
   errands
 }
@@ -127,10 +122,7 @@ fn Errand.run(self, tree: Tree) -> List<List<u8>> {
   claim are_lines_of(tree.network, @numbers, result)
 
   var pager = Pager.at(tree, @page), scribe = Scribe(tree), lines = List<List<u8>>()
-  for done, number in @numbers {
-    invariant pager.is_in(tree.network) and not pager.is_finished and scribe.is_for(tree.network)
-    invariant are_lines_of(tree.network, @numbers[..done], lines)
-
+  for number in @numbers {
     scribe.begin(tree, pager.skip_to(tree, number))
     scribe.write_next(tree, Int.max_value())
     prove spelling.listing_of(tree.network, number - 1, number) == line_of(tree.network, number)

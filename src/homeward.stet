@@ -137,13 +137,8 @@ pub fn outlooks(network: Network) -> List<List<Outlook>> {
 
   // A flight's outlook comes from those of the flights that can follow it, which all land later.
   var latest_first = List.filled_by(network.legs.size, flight => u32(flight))
-  spec unsorted = latest_first
   latest_first.sort_by_int(flight => -network.legs[flight].arrives)
-  prove every flight in 0..network.legs.size { latest_first.has(u32(flight)) } by {
-    prove unsorted[flight] == flight
-  }
 
-  prove is_latest_first(latest_first, network)
   parallel.filled_by(
     network.rules.bases.size,
     base => outlooks_for(network, u32(base), latest_first),
@@ -245,11 +240,6 @@ inline fn SlidingBest.move_to(
 
   if flights.start <= @start and @middle < flights.end <= @middle + @from_middle.size {
     for flight in flights.start..@start {
-      invariant every other in @start..@middle { @before_middle.is_as_good_as(prospects[other]) }
-      invariant every other in Int(flights.start)..flight {
-        @before_middle.is_as_good_as(prospects[other])
-      }
-
       @before_middle = best(@before_middle, prospect_of(flight))
     }
   } else {
@@ -258,11 +248,6 @@ inline fn SlidingBest.move_to(
     var so_far = hopeless
     for flight in flights.start..flights.end {
       invariant @from_middle.size == flight - flights.start
-      invariant every other in Int(flights.start)..flight { so_far.is_as_good_as(prospects[other]) }
-
-      invariant every i, bound in @from_middle {
-        every other in @middle..@middle + i + 1 { bound.is_as_good_as(prospects[other]) }
-      }
 
       so_far = best(so_far, prospect_of(flight))
       @from_middle.push(so_far)

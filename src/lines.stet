@@ -40,12 +40,6 @@ pub type Numerals {
 
 pub spec fn Numerals.number(self) -> Int { @first + @passed }
 
-pub proof fn Numerals.have_one_width(self) {
-  claim every number in @number()..@number() + @left() { signed_decimal(number).size == @width }
-
-  unfold are_digits_for(@first, @count, @digits, @ending_at, @width)
-}
-
 pub fn Numerals.new(number: Int) -> Numerals {
   require number >= 1
   claim result.number() == number
@@ -54,8 +48,6 @@ pub fn Numerals.new(number: Int) -> Numerals {
   if number < 1000 {
     proof short_number(number)
     first = 10.pow(text.size - 1)
-    prove first == if number < 10 { 1 } else if number < 100 { 10 } else { 100 }
-    proof short_numbers(first, text.size, [0; 16])
     return Numerals { first, count: 9 * first, width: text.size, passed: number - first }
   }
 
@@ -64,7 +56,6 @@ pub fn Numerals.new(number: Int) -> Numerals {
   digits[..ending_at].copy_from(text.bytes[..ending_at])
   passed = number % 1000
   proof long_number(number)
-  proof long_numbers(number / 1000, digits)
   Numerals { first: number - passed, count: 1000, digits, ending_at, width: text.size, passed }
 }
 
@@ -119,34 +110,24 @@ pub inline simd fn write(
   endings = from_first[passed..passed + tails.size]
   var at: Size = 0
   for i, tail in tails {
-    invariant at <= text.size and text.size == (old text).size
     invariant text[..at] == lines_for(first + passed, stem[..stem_size], tails[..i], tail_text)
 
     spec number = first + passed + i
-    spec earlier = text[..at]
     prove endings[i] == ending_of(first, number)
-        and is_spelled(number, digits, ending_at, width, endings[i]) by {
-      unfold are_digits_for(first, numerals.count, digits, ending_at, width)
-    }
+      and is_spelled(number, digits, ending_at, width, endings[i])
 
     edit line = text[at..at + padding]
     line[..16].copy_from(digits)
     line.store_le32(ending_at, endings[i])
     line[width..width + 2 * block].copy_from(stem[..2 * block])
     at += width
-    prove text[..at] == earlier + signed_decimal(number)
     if stem_size > 2 * block { copy_rest(edit text[at..], stem, 2 * block, stem_size) }
     at += stem_size
-    prove at <= text.size and text[..at] == earlier + signed_decimal(number) + stem[..stem_size]
 
     (start, size) = (tail.start(), tail.size())
     text[at..at + block].copy_from(tail_text[start..start + block])
     if size > block { copy_rest(edit text[at..], tail_text[start..], block, size) }
     at += size
-    prove at <= text.size
-      and text[..at]
-        == earlier + signed_decimal(number) + stem[..stem_size] + tail_text[start..start + size]
-    prove tails[..i + 1][..i] == tails[..i]
   }
 
   at
@@ -159,10 +140,6 @@ inline fn copy_rest(edit to: [u8], from: [u8], copied: Int, size: Int) {
 
   var at = copied
   while at < size {
-    invariant to.size == (old to).size
-      and 0 <= at <= min(to.size, from.size)
-      and every i in 0..at { to[i] == from[i] }
-
     to[at..at + block].copy_from(from[at..at + block])
     at += block
   }

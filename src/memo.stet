@@ -188,7 +188,6 @@ pub fn Memo.reset(edit self, base: Airport, deadline: Int) {
 
   (@base, @deadline) = (base, deadline)
   for done, airport in @airports_with_rows {
-    invariant @rows.size == old @rows.size
     invariant every i, row in @rows {
       row is none or (row == (old @rows)[i] and every j in 0..done { @airports_with_rows[j] != i })
     }
@@ -229,15 +228,6 @@ fn Memo.add_row(edit self, network: Network, airport: Airport) -> Row {
   row = Row { flights, first_cell: @cells.size }
   @cells.grow_by(2 * (@top_level + 1) * flights.size(), unknown)
   @keys = proof_only(@keys + row.keys_up_to(@top_level + 1))
-  proof if (old self).is_laid_out(network) {
-    unfold (old self).is_laid_out(network)
-    prove row.is_in(@keys, @top_level)
-    prove every slot in @rows {
-      if slot is some(other) { other.is_in(@keys, @top_level) }
-    } by {
-      if slot is some(earlier) { rows_stay(earlier, old @keys, @keys, @top_level) }
-    }
-  }
 
   @rows[airport] = row
   @airports_with_rows.push(airport)
@@ -260,7 +250,6 @@ pub inline fn Memo.offset(self, row: Row, place: Place, rests: Int) -> Int {
   claim if is_mine and my_level >= 0 { are_cells_for(@keys, result, row.flights, place, my_level) }
 
   proof if is_mine and my_level >= 0 {
-    unfold row.is_in(@keys, @top_level)
     keys_are_in_rows(row, @top_level + 1, place, min(rests, @top_level))
   }
 

@@ -100,9 +100,6 @@ pub fn Network.new(take timetable: Timetable, take rules: Rules) -> Network {
   )
   departure_times = legs.map(leg => leg.departs)
   link(edit legs, departure_times, departures, rules)
-  prove legs.map(leg => leg.unlinked()) == sorted
-  prove is_grouped(legs, departures)
-  prove is_in_time_order(legs)
 
   var earliest = departure_times.min() else 0, span = 0
   for done, leg in legs {
@@ -216,7 +213,6 @@ fn number_airports(airports: [Text], bases: [Text]) -> (List<Airport>, Size) {
   names = bases.list() + airports
   for done, name in names {
     invariant every i, entry in numbers.entry_list() { entry.value == i }
-    invariant every i in 0..done { numbers.has(names[i]) }
     invariant if done <= bases.size { numbers.size == done } else { numbers.size >= bases.size }
     invariant every i in 0..min(done, bases.size) { numbers.entry_list()[i].key == bases[i] }
 
@@ -248,28 +244,21 @@ fn group_by_airport(
   spec all = flights.map(flight => leg_for(flight, numbers))
   var counts = List.filled(airport_count, u32(0)), start: FlightId = 0
   for done, flight in flights {
-    invariant counts.size == airport_count
     invariant every a, count in counts { count == count_from(all[..done], a) }
     invariant every i in 0..done { all[i].from < airport_count }
 
-    proof count_one_more(all, done)
     counts[numbers[flight.from]] += 1
   }
 
   var departures = List<Flights>()
   for airport, count in counts {
     invariant departures.size == airport and start == count_before(all, airport)
-    invariant every a, there in departures {
-      there.start == count_before(all, a) and there.end == there.start
-    }
 
-    proof next_airport(all, airport)
     departures.push(Flights { start, end: start })
     start += count
   }
 
   var legs = List.filled(flights.size, vacant)
-  proof nothing_placed(all, legs, departures)
   for done, flight in flights {
     invariant departures.size == airport_count and are_placed(all, done, legs, departures)
 
@@ -310,10 +299,7 @@ fn sort_each_airport(edit legs: [Leg], departures: [Flights], names: Names) {
   claim is_in_time_order(legs) and is_in_name_order(legs, names)
 
   bounds = [0].list() + departures.map(flights => Int(flights.end))
-  proof unfold is_grouped(legs, departures)
-  prove every a, there in departures { bounds[a] == there.start and bounds[a + 1] == there.end }
   parallel.parts(edit legs, bounds, (airport, edit there) => {
-    invariant legs.size == (old legs).size and is_permutation(legs, old legs)
     invariant every i, leg in legs { leg.from == (old legs)[i].from }
     invariant every j in 0..legs.size {
       every i in 0..j {
@@ -323,10 +309,7 @@ fn sort_each_airport(edit legs: [Leg], departures: [Flights], names: Names) {
       }
     }
 
-    spec before = there
-    prove every leg in there { leg.from == airport }
     sort_airport(edit there, names)
-    proof permutation_all(there, before, leg => leg.from == airport)
   })
 }
 
@@ -375,10 +358,7 @@ fn link(edit legs: [Leg], times: [Time], departures: [Flights], rules: Rules) {
 
   connection = allowance.connection_window(rules)
   rest = allowance.rest_window(rules)
-  prove every there in departures { is_in_order(times, there) }
   legs.parallel_each((done, edit leg) => {
-    invariant legs.size == (old legs).size
-      and every i in 0..legs.size { legs[i].unlinked() == (old legs)[i].unlinked() }
     invariant every i in 0..done { is_linked(legs[i], old legs, rules) }
 
     leg.connections = leaving(times, departures[leg.to], leg.arrives, connection)

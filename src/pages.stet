@@ -5,7 +5,6 @@ import ./network { FlightId, Network }
 import ./numbering { all_trips, is_flown, is_node, trips_before }
 import ./search { Search }
 import ./spelling { listing_of }
-import ./visitor { position_of }
 import ./walk { Node, Tree }
 import ./writer { Writer }
 
@@ -64,7 +63,6 @@ pub fn Pager.new(tree: Tree, patience: Int) -> Pager {
   first = tree.first_node()
     else return Pager { search, counter: Counter(tree, [], 0), is_finished: true }
   var counter = Counter(tree, first, 0)
-  proof search.starts_blank(tree.network, counter)
   search.go_to(tree, edit counter, first, none)
   Pager { search, counter }
 }
@@ -76,7 +74,6 @@ pub fn Pager.at(tree: Tree, page: Page) -> Pager {
     and result.passed() == page.first_number - 1
 
   var search = Search(tree), counter = Counter(tree, page.start, 0)
-  proof search.starts_blank(tree.network, counter)
   search.go_to(tree, edit counter, page.start, none)
   Pager { search, counter, skipped: page.first_number - 1 }
 }
@@ -96,16 +93,6 @@ pub spec fn Totals.are_of(self, network: Network) -> Bool {
 pub fn Pager.totals(self) -> Totals {
   claim every network: Network {
     if @is_in(network) and @is_finished and @began_at_first() { result.are_of(network) }
-  }
-
-  prove every network: Network {
-    if @is_in(network) and @is_finished and @began_at_first() {
-      every flight: FlightId {
-        @counter.covered.has(flight) == is_flown(network, flight, 0, @counter.trips)
-      }
-    }
-  } by {
-    @counter.covers_its_trips(network)
   }
 
   Totals { trips: @trips(), covered: @counter.covered }
@@ -132,11 +119,8 @@ pub fn Pager.next(edit self, tree: Tree, most_trips: Int) -> Page? {
   (before, start) = (@trips(), @search.node())
   @allow(tree, @counter.trips + most_trips)
   loop {
-    invariant @is_in(tree.network) and not @is_finished and @passed() >= before
-
     pause = @search.run(tree, edit @counter)
     @is_finished = pause is :finished
-    proof @counter.covers_its_trips(tree.network)
     trips = @trips() - before
     if trips > 0 and pause is not :at_start {
       return Page { first_number: before + 1, trips, start }
@@ -155,8 +139,6 @@ pub fn Pager.skip_to(edit self, tree: Tree, number: Int) -> Page {
 
   @allow(tree, number - 1 - @skipped)
   loop {
-    invariant @is_in(tree.network) and @counter.most == number - 1 - @skipped
-
     match @search.run(tree, edit @counter) {
       :at_start | :overran => {}
       :at_trip => break
@@ -178,7 +160,6 @@ fn Pager.allow(edit self, tree: Tree, most: Int) {
   claim @is_in(tree.network) and @counter.most == most and @counter.trips == old @counter.trips
 
   @counter.most = most
-  proof @search.still_remembers(tree.network, old @counter, @counter)
 }
 
 // Writes pages. It's quickest with one that's near the last.
@@ -207,7 +188,6 @@ pub fn Scribe.new(tree: Tree) -> Scribe {
   claim result.is_for(tree.network)
 
   scribe = Scribe { search: Search(tree), writer: Writer() }
-  proof scribe.search.starts_blank(tree.network, scribe.writer)
   scribe
 }
 
@@ -216,7 +196,6 @@ pub fn Scribe.begin(edit self, tree: Tree, page: Page) {
   claim @written() == page.first_number - 1 and @is_writing(tree.network, @written() + page.trips)
 
   @writer.begin_page(page.first_number, page.trips)
-  proof @keeps_its_memo(tree.network, old self)
   @search.go_to(tree, edit @writer, page.start, none)
 }
 
@@ -230,12 +209,7 @@ pub fn Scribe.write_next(edit self, tree: Tree, enough_text: Int) {
   claim if enough_text == Int.max_value() { @written() == last }
 
   @writer.begin_text(enough_text)
-  proof @keeps_its_memo(tree.network, old self)
   while not @is_done() {
-    invariant @is_writing(tree.network, last)
-      and @before_text() == (old self).written() <= @written()
-    invariant @writer.enough_text == enough_text
-
     match @search.run(tree, edit @writer) {
       :at_start | :overran => {}
       :at_trip => return
@@ -260,16 +234,5 @@ pub fn Scribe.swap_buffer(edit self, tree: Tree, take buffer: List<u8>) -> List<
       .is_prefix_of(result)
 
   full = @writer.swap_buffer(buffer)
-  proof @keeps_its_memo(tree.network, old self)
   full
-}
-
-proof fn Scribe.keeps_its_memo(self, network: Network, earlier: Scribe) {
-  require earlier.is_for(network),
-    identical(@search, earlier.search),
-    @writer.keeps_all_of(earlier.writer)
-  claim @search.remembers(network, @writer)
-
-  @writer.keeps_summaries(network, earlier.writer)
-  @search.still_remembers(network, earlier.writer, @writer)
 }

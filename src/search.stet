@@ -85,7 +85,6 @@ pub proof fn Search.is_at_a_node<V: Visitor>(self, network: Network, visitor: V)
   claim @path() == visitor.trail().path and is_node(network, @path())
   claim @stop.is_empty() or precedes(@path(), @stop)
 
-  last_frame(network, @memo.scope(), @memo.keys, @frames, visitor.trail())
   is_before_stop(
     network,
     @frames,
@@ -115,14 +114,10 @@ pub fn Search.go_to<V: Visitor>(edit self, tree: Tree, edit visitor: V, node: No
 
   @frames.clear()
   (@stop, @frames_to_stop) = (stop else [], 0)
-  prove are_frames(tree.network, @memo.scope(), @memo.keys, @frames, visitor.trail()) by {
-    unfold are_frames(tree.network, @memo.scope(), @memo.keys, @frames, visitor.trail())
-  }
 
   prove every size in 1..node.size + 1 {
     keeps_rules(tree.network, node[..size]) and (@stop.is_empty() or precedes(node[..size], @stop))
   } by {
-    prove node[..size] + node[size..] == node
     allowable.beginnings_keep_rules(tree.network, node[..size], node[size..])
     if @stop.size > 0 { numbering.beginnings_precede(node, size, @stop) }
   }
@@ -132,7 +127,6 @@ pub fn Search.go_to<V: Visitor>(edit self, tree: Tree, edit visitor: V, node: No
   for depth in 1..node.size {
     invariant @is_sound(tree.network, visitor) and @frames.size > 0 and @top().done == 0
     invariant visitor.trail().path == node[..depth] and @stop == (stop else [])
-    invariant carries_on(visitor, old visitor) and visitor.passed() == (old visitor).passed()
 
     prove node[..depth] + [node[depth]] == node[..depth + 1]
     @skip_to_child(tree, edit visitor, node[depth])
@@ -207,9 +201,7 @@ pub fn Search.abandon<V: Visitor>(edit self, tree: Tree, edit visitor: V) {
   loop {
     invariant visitor.is_sound(tree.network)
       and are_frames(tree.network, @memo.scope(), @memo.keys, @frames, visitor.trail())
-    invariant carries_on(visitor, old visitor) and visitor.passed() == (old visitor).passed()
 
-    proof last_frame(tree.network, @memo.scope(), @memo.keys, @frames, visitor.trail())
     frame = @frames.pop() else return
     visitor.leave(tree, frame.step.flight, frame.mark)
   }
@@ -236,7 +228,6 @@ inline fn Search.visit<V: Visitor>(self, tree: Tree, edit visitor: V) -> Bool {
   depth = @frames.size - 1
   if not @frames[depth].is_trip { return true }
   is_taken = visitor.visit_trip(tree, depth)
-  proof cells_stay_right(tree.network, @memo, old visitor, visitor)
   is_taken
 }
 
@@ -267,7 +258,6 @@ fn Search.start_after<V: Visitor>(
     if @stop.size > 0 and @stop[0] <= end {
       allowable.chains_run_forward(tree.network, @stop)
       numbering.place_by_beginning(tree.network, @stop, 1)
-      prove @stop[..1] == [] + [@stop[0]]
       numbering.pass_child(tree.network, [], @stop[0])
       numbering.pass_dead_ends(tree.network, [], flight + 1, @stop[0])
       if @stop[0] < end {
@@ -294,20 +284,13 @@ fn Search.start<V: Visitor>(edit self, tree: Tree, edit visitor: V, first: Step)
   claim visitor.trail().path == [first.flight] and @stop == old @stop
   claim carries_on(visitor, old visitor) and visitor.passed() == (old visitor).passed()
 
-  proof last_frame(tree.network, @memo.scope(), @memo.keys, @frames, visitor.trail())
   @base = tree.network.legs[first.flight].from
   if not @memo.is_for(@base, first.left.trip_deadline) {
     @memo.reset(@base, first.left.trip_deadline)
     visitor.forget(tree)
-    prove @memo.scope().suits(tree.network) by {
-      unfold @memo.scope().suits(tree.network)
-      unfold (old @memo).scope().suits(tree.network)
-    }
 
     proof @starts_blank(tree.network, visitor)
-    prove are_frames(tree.network, @memo.scope(), @memo.keys, @frames, visitor.trail()) by {
-      unfold are_frames(tree.network, @memo.scope(), @memo.keys, @frames, visitor.trail())
-    }
+    prove are_frames(tree.network, @memo.scope(), @memo.keys, @frames, visitor.trail())
   }
 
   @enter(tree, edit visitor, first, no_cell)
@@ -326,14 +309,11 @@ fn Search.skip_to_child<V: Visitor>(edit self, tree: Tree, edit visitor: V, flig
   spec (scope, trail) = (@memo.scope(), visitor.trail())
   proof {
     last_frame(tree.network, scope, @memo.keys, @frames, trail)
-    is_before_stop(tree.network, @frames, @stop, @frames_to_stop, scope, @memo.keys, trail)
     prove node[..trail.path.size] == trail.path
-    prove @top().step.crew(scope.base).may_take(tree.network, flight)
     crew.links_follow_the_rules(tree.network, @top().step.crew(scope.base))
     crew.take_flight(tree.network, @top().step.crew(scope.base), trail.path, flight)
     if @frames.size == @frames_to_stop { numbering.precedes_at(node, @stop, @frames.size) }
     if @frames.size == @frames_to_stop and flight == @stop[@frames.size] {
-      prove node[..@frames.size + 1] == @stop[..@frames.size + 1]
       numbering.precedes_at(node, @stop, @frames.size + 1)
     }
   }
@@ -345,7 +325,6 @@ fn Search.skip_to_child<V: Visitor>(edit self, tree: Tree, edit visitor: V, flig
   parent.done = proof_only(flight + 1)
   step = tree.step_after(parent.step, flight, follows_rest)
   proof {
-    unfold (old self).top().is_sound(tree.network, scope, @memo.keys, trail.skipped)
     narrow_frame(tree.network, scope, @memo.keys, trail.skipped, (old self).top(), @top())
     change_last_frame(tree.network, scope, @memo.keys, old @frames, @frames, trail)
   }
@@ -380,9 +359,7 @@ fn Search.note_stop(edit self, network: ProofOnly<Network>, trail: ProofOnly<Tra
     @frames_to_stop += 1
     proof {
       allowable.chains_run_forward(network, @stop)
-      last_frame(network, @memo.scope(), @memo.keys, old @frames, trail)
       narrow_frame(network, @memo.scope(), @memo.keys, trail.skipped, (old self).top(), @top())
-      change_last_frame(network, @memo.scope(), @memo.keys, old @frames, @frames, trail)
     }
   }
 }
@@ -398,10 +375,6 @@ inline fn Search.enter_next_child<V: Visitor>(edit self, tree: Tree, edit visito
   }
 
   while @next_child(tree, edit visitor) is some(child) {
-    invariant @is_within(tree.network, visitor)
-      and carries_on(visitor, old visitor)
-      and @stop == old @stop
-
     Child { flight, follows_rest, cell } = child
     spec arrival = @top().child(tree.network, @memo.scope(), flight)
     proof {
@@ -457,7 +430,6 @@ inline fn Search.next_connection<V: Visitor>(edit self, tree: Tree, edit visitor
   depth = @frames.size
   spec (scope, trail, top) = (@memo.scope(), visitor.trail(), @top())
   proof {
-    last_frame(tree.network, scope, @memo.keys, @frames, trail)
     reach_next_child(tree.network, scope, @memo.keys, trail.skipped, top)
     @connections_are_recalled(tree, visitor)
   }
@@ -524,7 +496,6 @@ inline fn Search.next_after_rest<V: Visitor>(edit self, tree: Tree, edit visitor
   parent.done = proof_only(min(flight + 1, end))
   proof {
     cells_stay_right(tree.network, @memo, old visitor, visitor)
-    narrow_frame(tree.network, scope, @memo.keys, trail.skipped, top, @top())
     change_last_frame(tree.network, scope, @memo.keys, old @frames, @frames, trail)
     reach_next_child(tree.network, scope, @memo.keys, trail.skipped, @top())
   }
@@ -645,7 +616,6 @@ inline fn Search.leave<V: Visitor>(edit self, tree: Tree, edit visitor: V) -> Fl
   proof last_frame(tree.network, scope, @memo.keys, @frames, trail)
   frame = @frames.pop() else panic("a search is at a node until it has finished")
   proof {
-    unfold frame.is_sound(tree.network, scope, @memo.keys, trail.skipped)
     prove trail.up().path + [frame.step.flight] == trail.path
     numbering.pass_child(tree.network, trail.up().path, frame.step.flight)
   }
@@ -656,16 +626,7 @@ inline fn Search.leave<V: Visitor>(edit self, tree: Tree, edit visitor: V) -> Fl
     visitor.leave(tree, frame.step.flight, frame.mark)
     proof cells_stay_right(tree.network, @memo, old visitor, visitor)
   } else {
-    prove @frames.size > 0 by {
-      unfold scope.files_under(
-        tree.network,
-        Arrival { crew: frame.step.crew(scope.base), chain: frame.node },
-        @memo.keys[frame.cell],
-      )
-    }
-
     summary = visitor.leave_whole(tree, @frames.size, frame.step.flight, frame.mark)
-    proof cells_stay_right(tree.network, @memo, old visitor, visitor)
     @memo.set(frame.cell, summary)
     proof write_cell(tree.network, old @memo, @memo, visitor, frame.cell, Arrival {
       crew: frame.step.crew(scope.base),

@@ -37,7 +37,4 @@ pub fn SharedTree.check_same(self, other: SharedTree) {
     and @tree.arrival_times == other.tree.arrival_times
     and @tree.network.is_same_but_for_legs(other.tree.network)
   if not is_same { panic("a listing has one tree") }
-  prove every i, leg in @tree.network.legs { leg == other.tree.network.legs[i] } by {
-    prove every column in 0..7 { @columns[column][i] == other.columns[column][i] }
-  }
 }

@@ -79,12 +79,7 @@ pub proof fn split_line(network: Network, number: Int, node: [FlightId], way: [F
   claim after_number(network, number)
     == chain_text(network, node) + way_text(network, node[node.size - 1], way)
 
-  if way.is_empty() {
-    unfold after_number(network, number)
-  } else {
-    prove (node + [way[0]]) + way[1..] == node + way and (node + [way[0]])[..node.size] == node
-    split_line(network, number, node + [way[0]], way[1..])
-  }
+  if way.size > 0 { split_line(network, number, node + [way[0]], way[1..]) }
 }
 
 pub proof fn join_listings(network: Network, start: Int, middle: Int, end: Int) {
@@ -101,8 +96,5 @@ pub proof fn texts_grow(network: Network, chain: [FlightId], size: Int) {
   decreases chain.size
   claim chain_text(network, chain[..size]).is_prefix_of(chain_text(network, chain))
 
-  if 0 < size < chain.size {
-    prove chain[..chain.size - 1][..size] == chain[..size]
-    texts_grow(network, chain[..chain.size - 1], size)
-  }
+  if 0 < size < chain.size { texts_grow(network, chain[..chain.size - 1], size) }
 }

@@ -47,11 +47,9 @@ pub fn by_first_flights(tree: Tree, count: Int) -> List<Stretch> {
     invariant are_in_a_row(tree.network, pieces, trips_to(tree.network, start else []))
     invariant if start is some(node) { node.size == 1 and is_node(tree.network, node) }
 
-    prove first[0] < tree.network.base_departures.end and least_flights >= 1
     from = u32(min(first[0] + least_flights, tree.network.base_departures.end))
     next = tree.start_from(tree.end_of_kind(from - 1, 8 * least_flights))
     stop = next.map(step => List.filled(1, step.flight))
-    prove if next is some(step) { stop == [step.flight] and step.flight > first[0] }
     pieces.push(Stretch { start: first, stop })
     start = stop
   }
@@ -95,13 +93,8 @@ fn comes_before(a: Node, b: Node) -> Bool {
   claim result == precedes(a, b)
 
   var same = 0
-  while same < min(a.size, b.size) and a[same] == b[same] {
-    invariant 0 <= same <= min(a.size, b.size) and a[..same] == b[..same]
+  while same < min(a.size, b.size) and a[same] == b[same] { same += 1 }
 
-    same += 1
-  }
-
-  proof numbering.precedes_at(a, b, same)
   same < b.size and (same == a.size or a[same] < b[same])
 }
 

@@ -154,21 +154,6 @@ pub spec fn forgets_nothing<V: Visitor>(now: V, earlier: V, network: Network) ->
   }
 }
 
-pub proof fn recall<V: Visitor>(
-  now: V,
-  earlier: V,
-  network: Network,
-  summary: Summary,
-  subtree: Subtree,
-) {
-  require forgets_nothing(now, earlier, network), earlier.recalls(network, summary, subtree)
-  claim now.recalls(network, summary, subtree)
-
-  memory = Memory { summary, subtree }
-  prove earlier.recalls(network, memory.summary, memory.subtree)
-  unfold forgets_nothing(now, earlier, network)
-}
-
 // These are the trips that a visitor passes as it takes one of the children.
 pub proof fn child_trips(network: Network, children: Children, parent: [FlightId], i: Int) {
   require children.are_below(network, parent), 0 <= i < children.count
@@ -183,6 +168,5 @@ pub proof fn child_trips(network: Network, children: Children, parent: [FlightId
   }
 
   allowable.chains_run_forward(network, parent)
-  numbering.pass_child(network, parent, u32(children.first + i))
   numbering.trips_below(network, parent + [u32(children.first + i)])
 }

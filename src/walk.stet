@@ -9,8 +9,8 @@ import ./allowable { keeps_rules }
 import ./allowance { Allowance }
 import ./crew { Crew, is_fair_deadline }
 import ./homeward { Outlook }
-import ./network { Airport, FlightId, Network, is_linked }
-import ./numbering { endings, is_dead_end, trips_up_to }
+import ./network { Airport, FlightId, Network }
+import ./numbering { endings, is_dead_end }
 import ./timetable { Time }
 
 // All that a search reads. Threads share one, and each has its own Walk or Search.
@@ -61,7 +61,6 @@ fn landings_of(network: Network) -> List<List<Time>> {
 
   var landings = List.filled(network.rules.bases.size, List<Time>())
   for done, leg in network.legs {
-    invariant landings.size == network.rules.bases.size
     invariant every i in 0..done {
       if landings.get(network.legs[i].to) is some(times) { times.has(network.legs[i].arrives) }
     }
@@ -69,11 +68,8 @@ fn landings_of(network: Network) -> List<List<Time>> {
     if leg.to < landings.size { landings[leg.to].push(leg.arrives) }
   }
 
-  spec unsorted = landings
   for done, edit times in landings {
-    invariant landings.size == unsorted.size
     invariant every base in 0..done { are_landings(landings[base], network, base) }
-    invariant every base in done..landings.size { landings[base] == unsorted[base] }
 
     times.sort_by_int(time => time)
     times.dedup()
@@ -103,7 +99,6 @@ fn onward_arrivals_of(network: Network) -> List<Int> {
     }
   }
 
-  prove every leg in legs { is_linked(leg, legs, network.rules) }
   legs.map(leg => if leg.connections.is_empty() {
     Int.max_value()
   } else {
@@ -127,7 +122,6 @@ pub fn Tree.allowance_for(self, first: FlightId) -> Allowance {
   leg = @network.legs[first]
   fresh = Allowance.for_trip(@network.rules, leg.departs)
   times = @landings[leg.from]
-  proof unfold are_landings(times, @network, leg.from)
   in_time = times.partition_point(time => time <= fresh.trip_deadline)
   if in_time == 0 { return fresh }
   trip_deadline = times[in_time - 1]
@@ -156,7 +150,6 @@ pub fn Tree.first_step(self, flight: FlightId) -> Step {
 
   leg = @network.legs[flight]
   left = @allowance_for(flight).after_flight(leg.departs, leg.arrives)
-  proof crew.begin_trip(@network, flight, left.trip_deadline)
   Step { flight, follows_rest: false, left }
 }
 
@@ -180,8 +173,6 @@ pub fn Tree.start_from(self, first: FlightId) -> Step? {
   }
 
   for flight in first..@network.base_departures.end {
-    invariant every passed in Int(first)..flight { is_dead_end(@network, [], passed) }
-
     leg = @network.legs[flight]
     fresh = @allowance_for(flight)
     step = Step { flight, follows_rest: false, left: fresh.after_flight(leg.departs, leg.arrives) }
@@ -246,13 +237,9 @@ pub proof fn Tree.closed_flights_are_dead_ends(self, landed: Crew, chain: [Fligh
     endings(@network, chain).is_empty()
   }
 
-  unfold landed.has_flown(@network, chain)
-  unfold homeward.are_sound(@outlooks, @network)
   crew.real_crews_are_plausible(@network, landed, chain)
-  if @admits(landed) { crew.legal_crews_keep_rules(@network, landed, chain) }
   numbering.take_an_ending(@network, chain)
   if endings(@network, chain).first() is some(way) {
-    crew.allowance_is_exact(@network, landed, chain, way)
     if way.size > 0 {
       homeward.pruning_is_safe(@network, @outlooks, landed, chain, way)
     }
@@ -311,7 +298,6 @@ pub fn Tree.has_node(self, node: Node) -> Bool {
     Allowance { duty_deadline, flying, flights, rests, .. } = step.left
     if leg.arrives > duty_deadline or flying < 0 or flights < 0 or rests < 0 { return false }
     proof {
-      unfold step.crew(base).has_flown(@network, node[..depth])
       crew.legal_crews_keep_rules(@network, step.crew(base), node[..depth])
     }
 

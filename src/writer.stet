@@ -16,9 +16,7 @@ import ./memo { Summary, no_trips, unknown }
 import ./network { FlightId, Network }
 import ./numbering { trips_before, trips_up_to }
 import ./spelling { after_number, chain_text, listing_of, step_text, way_text }
-import ./visitor {
-  Children, Memory, Subtree, Summaries, Trail, Visitor, forgets_nothing, subtree_of,
-}
+import ./visitor { Children, Subtree, Summaries, Trail, Visitor, forgets_nothing, subtree_of }
 import ./walk { Tree }
 
 // A subtree's summary has the index of its first tail, and then their number in this many bits.
@@ -73,12 +71,6 @@ pub fn Writer.begin_page(edit self, first_number: Int, trips: Int) {
     and @trail() == Trail { skipped: 0 }
   claim @keeps_all_of(old self) and every network: Network {
     if (old self).is_sound(network) { @is_sound(network) }
-  }
-
-  prove every network: Network {
-    if @is_sound(network) { is_stem(network, [], @stem, @stem_sizes) }
-  } by {
-    read_stem(network, @way.path, @stem, @stem_sizes, 0)
   }
 
   (@last_number, @trips_left) = (first_number - 1, trips)
@@ -156,7 +148,6 @@ pub Writer is Visitor {
     proof unfold are_runs(tree.network, @recent_runs, @before_text, @before_recent, @last_number)
     @set_step(tree, depth, flight, follows_rest)
     @way = proof_only(@way.down_to(flight, @last_number))
-    proof @keeps_summaries(tree.network, old self)
     @last_number
   }
 
@@ -165,17 +156,6 @@ pub Writer is Visitor {
     if @room() == 0 { return false }
     proof {
       unfold are_runs(tree.network, @recent_runs, @before_text, @before_recent, @last_number)
-      read_stem(tree.network, @way.path, @stem, @stem_sizes, depth + 1)
-      prove @way.path[..depth + 1] == @way.path and @way.path + [] == @way.path
-      spelling.split_line(tree.network, @last_number + 1, @way.path, [])
-      prove newline.start() == 0 and newline.size() == 1
-      unfold is_tail_of(
-        tree.network,
-        @last_number + 1,
-        @stem_sizes[depth + 1],
-        newline,
-        @kept_text(),
-      )
     }
 
     @recent_tails.grow_to(@recent_count() + 1, newline)
@@ -202,7 +182,6 @@ pub Writer is Visitor {
         and @last_number == trips_up_to(network, path, children.first + taken)
 
       (room, recent) = (@room(), @recent_count())
-      proof unfold are_runs(network, @recent_runs, @before_text, @before_recent, @last_number)
       spec earlier = @recent_tails
       @recent_tails.grow_to(recent + room + small, newline)
       edit chosen = @recent_tails[recent..]
@@ -212,29 +191,12 @@ pub Writer is Visitor {
           and 0 <= count <= room
           and chosen.size >= room + small
         invariant @last_number + count == trips_up_to(network, path, children.first + taken)
-        invariant are_tails_for(
-          network,
-          @last_number,
-          chain_text(network, path),
-          chosen[..count],
-          @kept_text(),
-        )
 
         summary = summaries.of(taken)
         (first, trips) = tails_of(summary)
         if summary == unknown or trips > small or count + trips > room { break }
         spec so_far = chosen[..count]
-        proof {
-          (old self).read_summary(network, children, taken, summary)
-          join_tails(
-            network,
-            @last_number,
-            chain_text(network, path),
-            so_far,
-            @tails[first..first + trips],
-            @kept_text(),
-          )
-        }
+        proof { (old self).read_summary(network, children, taken, summary) }
 
         chosen[count..count + small].copy_from(@tails[first..first + small])
         prove chosen[..count + trips] == so_far + @tails[first..first + trips]
@@ -248,7 +210,6 @@ pub Writer is Visitor {
       prove path[..children.depth] == path
       if count > 0 { @write(tree, count, @stem_sizes[children.depth], none) }
       (first, trips) = tails_of(summary)
-      proof @keeps_summaries(network, old self)
       if taken == children.count or summary == unknown or trips > @room() { return taken }
 
       if trips > small {
@@ -268,11 +229,7 @@ pub Writer is Visitor {
     }
   }
 
-  fn leave(edit self, tree: Tree, _flight: FlightId, _mark: Int) {
-    proof read_stem(tree.network, @way.path, @stem, @stem_sizes, @way.path.size - 1)
-    @way = proof_only(@way.up())
-    proof @keeps_summaries(tree.network, old self)
-  }
+  fn leave(edit self, tree: Tree, _flight: FlightId, _mark: Int) { @way = proof_only(@way.up()) }
 
   inline fn leave_whole(edit self, tree: Tree, depth: Int, flight: FlightId, mark: Int) -> Summary {
     summary = @summarize(tree, depth, mark)
@@ -305,7 +262,6 @@ inline fn Writer.summarize(edit self, tree: Tree, depth: Int, mark: Int) -> Summ
   stem_size = @stem_sizes[depth + Int(trips > small)]
   proof {
     read_stem(tree.network, node, @stem, @stem_sizes, depth + Int(trips > small))
-    prove node[..depth + 1] == node
   }
 
   summary = @keep(tree, mark, stem_size)
@@ -349,8 +305,6 @@ inline fn Writer.set_step(edit self, tree: Tree, depth: Int, flight: FlightId, f
   proved require follows_rest == allowable.follows_a_rest(tree.network, node)
   claim is_stem(tree.network, node, @stem, @stem_sizes)
 
-  proof read_stem(tree.network, @way.path, @stem, @stem_sizes, depth)
-  prove node[..depth] == @way.path and @way.path[..depth] == @way.path
   @stem_sizes.truncate(depth + 1)
   var size = @stem_sizes[depth]
   if depth == 0 {
@@ -358,17 +312,12 @@ inline fn Writer.set_step(edit self, tree: Tree, depth: Int, flight: FlightId, f
     size = @stem.size
   }
 
-  spec before = @stem[..size]
   name = tree.network.name_of(flight)
-  prove chain_text(tree.network, node) == before + step_text(tree.network, flight, follows_rest)
   @stem.grow_to(size + 3 + name.size + padding, 0)
   @stem[size..size + 3].copy_from(" | ")
   size += if follows_rest { 3 } else { 1 }
-  prove @stem[..size] == before + if follows_rest { " | " } else { " " }
   @stem[size..size + name.size].copy_from(name)
-  prove @stem[..size + name.size] == chain_text(tree.network, node)
   @stem_sizes.push(size + name.size)
-  proof extend_stem(tree.network, @way.path, flight, old @stem, old @stem_sizes, @stem)
 }
 
 // Writes this many lines, with the kept tails from `first_kept` on, or else the next recent ones.
@@ -409,12 +358,6 @@ inline fn Writer.write(edit self, tree: Tree, count: Int, stem_size: Int, first_
     invariant @has_text(tree.network)
       and tails.size <= count
       and @last_number + tails.size == old @last_number + count
-    invariant tails == source[start + count - tails.size..start + count]
-    invariant are_tails_for(tree.network, @last_number, @stem[..stem_size], tails, @kept_text())
-    invariant are_between_runs(@way.marks, @recent_runs, @last_number)
-    invariant if first_kept is none and (old self).has_recent_tails(tree.network) {
-      @has_recent_tails(tree.network)
-    }
 
     @numerals.move_to(@last_number + 1)
     part = tails[..min(tails.size, @numerals.left())]
@@ -428,7 +371,6 @@ inline fn Writer.write(edit self, tree: Tree, count: Int, stem_size: Int, first_
     }
 
     proof {
-      @numerals.have_one_width()
       add_run(tree.network, @recent_runs, @before_text, @before_recent, run)
       lines_are_right(
         tree.network,
@@ -439,14 +381,10 @@ inline fn Writer.write(edit self, tree: Tree, count: Int, stem_size: Int, first_
         @tail_text,
       )
       spelling.join_listings(tree.network, @before_text, @last_number, run.end())
-      prove every number in @last_number + 1..run.end() + 1 {
-        is_tail_of(tree.network, number, stem_size, tails[number - 1 - @last_number], @kept_text())
-      }
     }
 
     @recent_runs.push(run)
     @text_size += lines.write(edit @text[at..], @numerals, @stem, stem_size, part, @tail_text)
-    prove @text[..@text_size] == @text[..at] + @text[at..][..@text_size - at]
     @last_number += part.size
     tails = tails[part.size..]
   }
@@ -476,18 +414,8 @@ fn Writer.keep(edit self, tree: Tree, mark: Int, stem_size: Int) -> Summary {
     @tail_text.truncate(text_size)
   }
 
-  spec (new_tails, new_text) = (@tails, @tail_text)
   @tails.extend([newline; small])
   @tail_text.extend([u8(0); padding])
-  prove @kept_tails() == new_tails and @kept_text() == new_text
-  proof recent_tails_stay(
-    tree.network,
-    @recent_runs,
-    @recent_tails,
-    @before_recent,
-    (old self).kept_text(),
-    new_text,
-  )
   if is_kept { (tails_size << count_bits) + (@last_number - mark) } else { unknown }
 }
 
@@ -506,7 +434,6 @@ inline fn Writer.add_tails(edit self, tree: Tree, mark: Int, stem_size: Int) -> 
       and are_tails_from(network, mark, stem_size, @tails[first..], @tail_text)
   }
 
-  proof unfold are_runs(network, @recent_runs, @before_text, @before_recent, @last_number)
   var first_run = @recent_runs.size - 1
   while @recent_runs[first_run].number_before > mark {
     invariant 0 <= first_run < @recent_runs.size and @recent_runs[first_run].end() > mark
@@ -514,12 +441,9 @@ inline fn Writer.add_tails(edit self, tree: Tree, mark: Int, stem_size: Int) -> 
     first_run -= 1
   }
 
-  prove @recent_runs[first_run].number_before == mark
   for done, run in @recent_runs[first_run..] {
-    invariant (old @tails).is_prefix_of(@tails) and (old @tail_text).is_prefix_of(@tail_text)
     invariant @tails.size - first + mark
       == if done == 0 { mark } else { @recent_runs[first_run + done - 1].end() }
-    invariant are_tails_from(network, mark, stem_size, @tails[first..], @tail_text)
 
     prove run == @recent_runs[first_run + done] and @tails.size - first + mark == run.number_before
     written = @recent_tails[run.number_before - @before_recent..][..run.count]
@@ -535,9 +459,7 @@ inline fn Writer.add_tails(edit self, tree: Tree, mark: Int, stem_size: Int) -> 
 
     var at = run.at
     for i, old_tail in written {
-      invariant (old @tails).is_prefix_of(@tails) and (old @tail_text).is_prefix_of(@tail_text)
       invariant @tails.size - first + mark == run.number_before + i
-      invariant are_tails_from(network, mark, stem_size, @tails[first..], @tail_text)
       invariant at == listing_of(network, @before_text, run.number_before + i).size
 
       spec number = run.number_before + i + 1
@@ -554,9 +476,6 @@ inline fn Writer.add_tails(edit self, tree: Tree, mark: Int, stem_size: Int) -> 
       proof tails_stay(network, mark, stem_size, @tails[first..], @tail_text, @tail_text + text)
       @tails.push(tail)
       @tail_text.extend(text)
-      prove is_tail_of(network, number, stem_size, tail, @tail_text) by {
-        unfold is_tail_of(network, number, stem_size, tail, @tail_text)
-      }
 
       @longest_tail = max(@longest_tail, text.size)
       at = line_end

@@ -102,7 +102,6 @@ proof fn Job.runs_forward(self, network: Network, covered: BitSet) {
   require @is_sound(network, covered)
   claim 0 <= @first(network) <= @end(network) <= all_trips(network).size
 
-  unfold @is_sound(network, covered)
   if self is :uncut(stretch) { stretch.runs_forward(network) }
   if self is :piece(stretch) { stretch.runs_forward(network) }
   if self is :counted(tally) and tally.overrun is some(rest) { rest.runs_forward(network) }
@@ -111,39 +110,15 @@ proof fn Job.runs_forward(self, network: Network, covered: BitSet) {
 proof fn Job.allows_more_covered(self, network: Network, covered: BitSet, more: BitSet) {
   require @is_sound(network, covered), is_subset(covered, more)
   claim @is_sound(network, more)
-
-  unfold @is_sound(network, covered)
-  unfold @is_sound(network, more)
-  if self is :counted(tally) {
-    cover_more(network, covered, more, tally.counted.first, tally.counted.end)
-  }
 }
 
 proof fn cover_more(network: Network, covered: BitSet, more: BitSet, start: Int, end: Int) {
   require is_subset(covered, more)
   claim if has_all_flown(network, covered, start, end) { has_all_flown(network, more, start, end) }
-
-  unfold has_all_flown(network, covered, start, end)
-  unfold has_all_flown(network, more, start, end)
 }
 
 proof fn flown_exactly(network: Network, covered: BitSet, start: Int, end: Int) {
   require 0 <= start,
     every flight: FlightId { covered.has(flight) == is_flown(network, flight, start, end) }
   claim has_only_flown(network, covered) and has_all_flown(network, covered, start, end)
-
-  unfold has_only_flown(network, covered)
-  unfold has_all_flown(network, covered, start, end)
-  prove every flight: FlightId {
-    if covered.has(flight) { is_flown(network, flight, 0, all_trips(network).size) }
-  } by {
-    unfold is_flown(network, flight, start, end)
-    unfold is_flown(network, flight, 0, all_trips(network).size)
-  }
-
-  prove every i, trip in all_trips(network) {
-    if start <= i < end {
-      every flight in trip { is_flown(network, flight, start, end) }
-    }
-  }
 }

@@ -26,17 +26,6 @@ proof fn add_trip(network: Network, trail: Trail, trips: Int, covered: BitSet, r
   require is_covering(network, trail, trips, covered), every flight in rest { covered.has(flight) }
   require all_trips(network).get(trail.skipped + trips) == trail.path + rest
   claim is_covering(network, trail, trips + 1, covered)
-
-  unfold is_covering(network, trail, trips, covered)
-  unfold is_covering(network, trail, trips + 1, covered)
-  (start, end) = (trail.skipped, trail.skipped + trips)
-  prove every flight: FlightId {
-    is_flown(network, flight, start, end + 1)
-      == (is_flown(network, flight, start, end) or trail.path.has(flight) or rest.has(flight))
-  } by {
-    unfold is_flown(network, flight, start, end)
-    unfold is_flown(network, flight, start, end + 1)
-  }
 }
 
 proof fn add_subtree(
@@ -58,10 +47,8 @@ proof fn add_subtree(
   claim is_covering(network, trail, trips + count, covered)
 
   if count > 0 {
-    unfold is_summed_up(covered, subtree.endings.size, subtree)
     add_subtree(network, trail, trips, covered, subtree, count - 1)
     rest = [subtree.flight] + subtree.endings[count - 1]
-    prove trail.path + [subtree.flight] + subtree.endings[count - 1] == trail.path + rest
     add_trip(network, trail, trips + count - 1, covered, rest)
   }
 }
@@ -97,9 +84,6 @@ proof fn Counter.take_one_more(
     @could_take(network, children, taken + 1, trips + summary)
   }
 
-  unfold is_summed_up(@covered, summary, subtree)
-  unfold @could_take(network, children, taken, trips)
-  unfold @could_take(network, children, taken + 1, trips + summary)
   if summary >= 0 and @could_take(network, children, taken, trips) {
     visitor.child_trips(network, children, @way.path, taken)
     add_subtree(network, @way, trips, @covered, subtree, summary)
@@ -123,8 +107,6 @@ proof fn whole_subtrees_are_covered(
 
   claim is_summed_up(covered, subtree.endings.size, subtree)
 
-  unfold is_covering(network, trail, trips, covered)
-  unfold is_summed_up(covered, subtree.endings.size, subtree)
   allowable.chains_run_forward(network, node)
   numbering.trips_below(network, node)
   prove every j, ending in subtree.endings {
@@ -134,13 +116,7 @@ proof fn whole_subtrees_are_covered(
     numbering.endings_are_exact(network, node, ending)
     allowable.trips_can_be_flown(network, trip)
     prove all_trips(network)[trips_before(network, node) + j] == trip
-    prove is_flown(network, trip[i], trail.skipped, trail.skipped + trips) by {
-      unfold is_flown(network, trip[i], trail.skipped, trail.skipped + trips)
-    }
-
-    prove every depth in 0..trail.path.size {
-      trail.path[depth] == trip[depth] and trip[depth] != trip[i]
-    }
+    prove is_flown(network, trip[i], trail.skipped, trail.skipped + trips)
   }
 
   prove every ending in subtree.endings {

@@ -89,6 +89,7 @@ spec fn SlidingBest.is_current(self, network: Network, prospects: [Prospect], no
   @is_best_of(prospects) and every flight in @start..@end() { network.leg(flight).arrives > now }
 }
 
+// A hopeful outlook after a flight gives a hopeful prospect before it.
 proof fn prospect_is_hopeful(
   network: Network,
   base: Airport,
@@ -144,13 +145,12 @@ proof fn outlook_is_hopeful(
   } by {
     next = attempt.way[0]
     later = attempt.crew.after(network, next)
-    prove attempt.crew.may_take(network, next) and later.gets_home(network, attempt.way[1..])
     prove later.is_plausible(network) and later.is_legal(network)
     links_follow_the_rules(network, attempt.crew)
+
+    // The next flight lands later, so its outlook is already known to be hopeful.
     prospect_is_hopeful(network, base, known[next], later, attempt.way[1..])
   }
-
-  unfold after.is_hopeful(network, base, flight)
 }
 
 // The search drops no chain that leads to an allowable trip.
@@ -169,8 +169,4 @@ pub proof fn pruning_is_safe(
   unfold are_sound(outlooks, network)
   allowance_is_exact(network, crew, chain, way)
   real_crews_are_plausible(network, crew, chain)
-  if allowable.is_allowable(network, chain + way) {
-    prove Attempt { crew, way }.succeeds_in(network)
-    unfold outlooks[crew.base][crew.flight].is_hopeful(network, crew.base, crew.flight)
-  }
 }

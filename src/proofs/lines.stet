@@ -47,8 +47,6 @@ fn check_endings(padded: [u32], whole: [u32]) -> Bool {
 
   if padded.size != 1000 or whole.size != 1000 { return false }
   for n in 0..1000 {
-    invariant every done in 0..n { are_endings_of(done, padded[done], whole[done]) }
-
     (hundreds, tens, ones) = (48 + n / 100 % 10, 48 + n / 10 % 10, 48 + n % 10)
     all_three = hundreds + 256 * tens + 65_536 * ones
     is_whole_right = if n < 10 {
@@ -74,43 +72,9 @@ spec fn are_endings_of(n: Int, padded: u32, whole: u32) -> Bool {
 proof fn short_number(n: Int) {
   require 0 <= n < 1000
   claim signed_decimal(n) == three_digits(n)[3 - short_width(n)..]
-
-  unfold decimal(n) 3
 }
 
 proof fn long_number(n: Int) {
   require n >= 1000
   claim signed_decimal(n) == signed_decimal(n / 1000) + three_digits(n % 1000)
-
-  unfold decimal(n) 3
-}
-
-proof fn short_numbers(first: Int, width: Int, digits: [u8]) {
-  require first == 1 or first == 10 or first == 100, width == short_width(first)
-  claim are_digits_for(first, 9 * first, digits, 0, width)
-
-  prove every n in first..10 * first { is_spelled(n, digits, 0, width, ending_of(first, n)) } by {
-    short_number(n)
-    prove are_endings_of(n, all_endings.padded[n], all_endings.whole[n])
-  }
-
-  unfold are_digits_for(first, 9 * first, digits, 0, width)
-}
-
-proof fn long_numbers(thousands: Int, digits: [u8]) {
-  spec size = signed_decimal(thousands).size
-
-  require thousands >= 1, signed_decimal(thousands).is_prefix_of(digits)
-
-  claim are_digits_for(1000 * thousands, 1000, digits, size, size + 3)
-
-  first = 1000 * thousands
-  prove every n in first..first + 1000 {
-    is_spelled(n, digits, size, size + 3, ending_of(first, n))
-  } by {
-    long_number(n)
-    prove are_endings_of(n - first, all_endings.padded[n - first], all_endings.whole[n - first])
-  }
-
-  unfold are_digits_for(first, 1000, digits, size, size + 3)
 }

@@ -36,37 +36,13 @@ proof fn real_crews_have_rests_to_spare(network: Network, landed: Crew, chain: [
   require can_never_run_out(network), landed.has_flown(network, chain)
   claim has_rests_to_spare(network, landed)
 
-  unfold landed.has_flown(network, chain)
-  unfold has_rests_to_spare(network, landed)
   rests_take_time(network, chain)
   allowable.chains_run_forward(network, chain[..chain.size - 1])
-  first = first_leg(network, chain)
-  prove chain[0] < network.legs.size
-  prove every leg in network.legs {
-    if leg.arrives <= landed.trip_deadline {
-      leg.arrives - first.departs <= min(network.rules.max_trip, network.span)
-    }
-  }
 }
 
 // The crews have the same rests left, or else so many that it makes no difference.
 spec fn have_like_rests(network: Network, a: Crew, b: Crew) -> Bool {
   a.rests == b.rests or (has_rests_to_spare(network, a) and has_rests_to_spare(network, b))
-}
-
-proof fn rests_stay_spare(network: Network, landed: Crew, next: Int) {
-  require has_rests_to_spare(network, landed), landed.may_take(network, next)
-  claim has_rests_to_spare(network, landed.after(network, next))
-
-  unfold has_rests_to_spare(network, landed)
-  unfold has_rests_to_spare(network, landed.after(network, next))
-}
-
-proof fn spare_rests_are_left(network: Network, landed: Crew) {
-  require has_rests_to_spare(network, landed), 0 <= landed.flight < network.legs.size
-  claim if network.legs[landed.flight].arrives <= landed.trip_deadline { landed.rests >= 0 }
-
-  unfold has_rests_to_spare(network, landed)
 }
 
 proof fn like_crews_get_home_alike(network: Network, a: Crew, b: Crew, way: [FlightId]) {
@@ -77,11 +53,7 @@ proof fn like_crews_get_home_alike(network: Network, a: Crew, b: Crew, way: [Fli
   claim a.gets_home(network, way) == b.gets_home(network, way)
 
   if a.rests == b.rests { return }
-  spare_rests_are_left(network, a)
-  spare_rests_are_left(network, b)
   if way.size > 0 and a.may_take(network, way[0]) {
-    rests_stay_spare(network, a, way[0])
-    rests_stay_spare(network, b, way[0])
     like_crews_get_home_alike(network, a.after(network, way[0]), b.after(network, way[0]), way[1..])
   }
 }
@@ -96,16 +68,9 @@ proof fn tired_crews_get_home_alike(network: Network, a: Crew, b: Crew, way: [Fl
   if way.size == 0 or not a.may_take(network, way[0]) { return }
   (next_a, next_b) = (a.after(network, way[0]), b.after(network, way[0]))
   if a.rests_before(network, way[0]) {
-    if a.rests != b.rests {
-      rests_stay_spare(network, a, way[0])
-      rests_stay_spare(network, b, way[0])
-    }
-
     like_crews_get_home_alike(network, next_a, next_b, way[1..])
   } else {
     crew.links_follow_the_rules(network, a)
-    prove network.leg(a.flight).connections.has(way[0])
-    prove not next_a.is_legal(network) and not next_b.is_legal(network)
   }
 }
 
@@ -121,12 +86,15 @@ proof fn sharers_get_home_alike(
   require scope.files_under(network, a, key), scope.files_under(network, b, key)
   claim is_allowable(network, a.chain + way) == is_allowable(network, b.chain + way)
 
-  unfold scope.files_under(network, a, key)
-  unfold scope.files_under(network, b, key)
+  // Each crew's allowance stands for the flights that it came by.
   crew.allowance_is_exact(network, a.crew, a.chain, way)
+
+  // So does this one's, though its flights may be quite different.
   crew.allowance_is_exact(network, b.crew, b.chain, way)
   crew.real_crews_are_plausible(network, a.crew, a.chain)
   crew.real_crews_are_plausible(network, b.crew, b.chain)
+
+  // If they share a level but have different rests left, neither can run out.
   if can_never_run_out(network) {
     real_crews_have_rests_to_spare(network, a.crew, a.chain)
     real_crews_have_rests_to_spare(network, b.crew, b.chain)
@@ -137,7 +105,7 @@ proof fn sharers_get_home_alike(
     tired_crews_get_home_alike(network, a.crew, b.crew, way)
   } else {
     rested_crews_are_fresh(network, a.crew, a.chain)
-    rested_crews_are_fresh(network, b.crew, b.chain)
+    rested_crews_are_fresh(network, b.crew, b.chain)  // So they differ only in their rests.
     like_crews_get_home_alike(network, a.crew, b.crew, way)
   }
 }
@@ -146,17 +114,6 @@ proof fn rested_crews_are_fresh(network: Network, landed: Crew, chain: [FlightId
   require landed.has_flown(network, chain), follows_a_rest(network, chain)
   claim landed
     == Crew.fresh(network, landed.base, landed.flight, landed.trip_deadline, landed.rests)
-
-  unfold landed.has_flown(network, chain)
-  prove allowable.last_duty(network, chain) == [chain[chain.size - 1]]
-}
-
-proof fn rows_stay(row: Row, keys: [Key], more: [Key], top_level: Int) {
-  require row.is_in(keys, top_level), keys.is_prefix_of(more)
-  claim row.is_in(more, top_level)
-
-  unfold row.is_in(keys, top_level)
-  unfold row.is_in(more, top_level)
 }
 
 proof fn keys_are_in_rows(row: Row, levels: Int, place: Place, level: Int) {

@@ -4,13 +4,6 @@ part of network
 spec fn count_from(legs: [Leg], airport: Int) -> Int { legs.count(leg => leg.from == airport) }
 spec fn count_before(legs: [Leg], airport: Int) -> Int { legs.count(leg => leg.from < airport) }
 
-proof fn count_one_more(legs: [Leg], done: Int) {
-  require 0 <= done < legs.size
-  claim every a: Int {
-    count_from(legs[..done + 1], a) == count_from(legs[..done], a) + Int(legs[done].from == a)
-  }
-}
-
 proof fn next_airport(legs: [Leg], airport: Int) {
   claim count_before(legs, airport + 1) == count_before(legs, airport) + count_from(legs, airport)
 }
@@ -40,17 +33,6 @@ spec fn are_placed(all: [Leg], done: Int, legs: [Leg], departures: [Flights]) ->
     }
 }
 
-proof fn nothing_placed(all: [Leg], legs: [Leg], departures: [Flights]) {
-  require legs.size == all.size, every leg in legs { leg == vacant }
-  require every a, there in departures {
-    there.start == count_before(all, a) and there.end == there.start
-  }
-
-  claim are_placed(all, 0, legs, departures)
-
-  unfold are_placed(all, 0, legs, departures)
-}
-
 proof fn place_one(all: [Leg], done: Int, legs: [Leg], departures: [Flights]) {
   require 0 <= done < all.size, all[done].from < departures.size, all[done] != vacant
   require are_placed(all, done, legs, departures)
@@ -67,25 +49,11 @@ proof fn place_one(all: [Leg], done: Int, legs: [Leg], departures: [Flights]) {
     )
   }
 
-  unfold are_placed(all, done, legs, departures)
-  count_one_more(all, done)
   next_airport(all, from)
-  prove count_from(all[..done + 1], from) <= count_from(all, from)
   prove there.end < count_before(all, from + 1) <= legs.size
-  prove legs[there.end] == vacant
-  prove every a in 0..from { count_before(all, a + 1) <= there.start } by {
-    airports_in_order(all, a + 1, from)
-  }
+  prove every a in 0..from { count_before(all, a + 1) <= there.start }
 
-  prove every a in from + 1..departures.size { there.end < count_before(all, a) } by {
-    airports_in_order(all, from + 1, a)
-  }
-
-  prove all[..done + 1] == all[..done] + [all[done]]
-  prove every leg: Leg {
-    leg == vacant
-      or legs.with_item_at(there.end, all[done]).count_of(leg) == all[..done + 1].count_of(leg)
-  }
+  prove every a in from + 1..departures.size { there.end < count_before(all, a) }
 }
 
 proof fn range_of(all: [Leg], i: Int, airports: Int) {
@@ -101,12 +69,7 @@ proof fn all_placed(all: [Leg], legs: [Leg], departures: [Flights]) {
   require every leg in all { leg.from < departures.size and leg != vacant }
   claim is_permutation(legs, all) and is_grouped(legs, departures)
 
-  unfold are_placed(all, all.size, legs, departures)
-  prove all[..all.size] == all
-  prove count_before(all, departures.size) == all.size
-  prove every a, there in departures { there.end == count_before(all, a + 1) } by {
-    next_airport(all, a)
-  }
+  prove every a, there in departures { there.end == count_before(all, a + 1) }
 
   prove every i, leg in legs {
     leg != vacant
@@ -121,7 +84,6 @@ proof fn all_placed(all: [Leg], legs: [Leg], departures: [Flights]) {
       (i < there.start) == (leg.from < a) and (i < there.end) == (leg.from <= a)
     }
   } by {
-    if leg.from < a { airports_in_order(all, leg.from + 1, a) }
     if leg.from > a { airports_in_order(all, a + 1, leg.from) }
   }
 }
@@ -131,6 +93,5 @@ pub proof fn Network.airports_are_together(self, flight: Int) {
   claim every later in flight..@legs.size { @legs[flight].from <= @legs[later].from }
   claim every later in flight + 1..@legs.size { @legs[flight + 1].from <= @legs[later].from }
 
-  unfold is_grouped(@legs, @departures)
   prove every i in 0..@legs.size { i >= @departures[@legs[i].from].start }
 }

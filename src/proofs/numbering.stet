@@ -1,19 +1,12 @@
 // What the list of trips has, and where.
 part of numbering
 
-pub proof fn first_ending(network: Network, chain: [FlightId]) {
-  claim endings_before(network, chain, 0) == if is_allowable(network, chain) { [[]] } else { [] }
-
-  unfold endings_before(network, chain, 0)
-}
-
 pub proof fn next_endings(network: Network, chain: [FlightId], next: FlightId) {
   require next < network.legs.size
   claim endings_before(network, chain, next + 1)
     == endings_before(network, chain, next)
       + endings(network, chain + [next]).map(rest => [next] + rest)
 
-  unfold endings_before(network, chain, next + 1)
   if not keeps_rules(network, chain + [next]) {
     broken_chains_end_nowhere(network, chain + [next], network.legs.size)
   }
@@ -24,11 +17,7 @@ pub proof fn broken_chains_end_nowhere(network: Network, chain: [FlightId], end:
   decreases end
   claim endings_before(network, chain, end).is_empty()
 
-  unfold endings_before(network, chain, end)
-  if end > 0 {
-    broken_chains_end_nowhere(network, chain, end - 1)
-    prove (chain + [u32(end - 1)])[..chain.size] == chain
-  }
+  if end > 0 { broken_chains_end_nowhere(network, chain, end - 1) }
 }
 
 pub proof fn endings_are_exact(network: Network, chain: [FlightId], ending: [FlightId]) {
@@ -37,7 +26,6 @@ pub proof fn endings_are_exact(network: Network, chain: [FlightId], ending: [Fli
   early_endings_are_exact(network, chain, ending, network.legs.size)
   if ending.size > 0 and is_allowable(network, chain + ending) {
     allowable.chains_run_forward(network, chain + ending)
-    prove (chain + ending)[chain.size] == ending[0]
   }
 }
 
@@ -52,10 +40,7 @@ proof fn early_endings_are_exact(
   claim endings_before(network, chain, end).has(ending)
     == (is_allowable(network, chain + ending) and (ending.is_empty() or ending[0] < end))
 
-  if end == 0 {
-    first_ending(network, chain)
-    return
-  }
+  if end == 0 { return }
 
   next = u32(end - 1)
   next_endings(network, chain, next)
@@ -63,11 +48,9 @@ proof fn early_endings_are_exact(
   prefixed_has(next, endings(network, chain + [next]), ending)
   if ending.size > 0 and ending[0] == next {
     rest = ending[1..]
-    prove (chain + [next]) + rest == chain + ending
     early_endings_are_exact(network, chain + [next], rest, network.legs.size)
     if rest.size > 0 and is_allowable(network, chain + ending) {
       allowable.chains_run_forward(network, chain + ending)
-      prove (chain + ending)[chain.size + 1] == rest[0]
     }
   }
 }
@@ -75,9 +58,6 @@ proof fn early_endings_are_exact(
 proof fn prefixed_has(first: FlightId, rests: [Chain], chain: [FlightId]) {
   claim rests.map(rest => [first] + rest).has(chain)
     == (chain.size > 0 and chain[0] == first and rests.has(chain[1..]))
-
-  if chain.size > 0 and chain[0] == first { prove [first] + chain[1..] == chain }
-  prove every rest in rests { ([first] + rest)[1..] == rest }
 }
 
 pub proof fn endings_are_in_order(network: Network, chain: [FlightId], end: Int) {
@@ -86,7 +66,6 @@ pub proof fn endings_are_in_order(network: Network, chain: [FlightId], end: Int)
   claim endings_before(network, chain, end).strictly_sorted((a, b) => precedes(a, b))
   claim every ending in endings_before(network, chain, end) { ending.is_empty() or ending[0] < end }
 
-  unfold endings_before(network, chain, end)
   if end == 0 { return }
   next = u32(end - 1)
   endings_are_in_order(network, chain, next)
@@ -101,16 +80,6 @@ proof fn join_in_order(earlier: [Chain], next: FlightId, rests: [Chain]) {
   require rests.strictly_sorted((a, b) => precedes(a, b))
   require every ending in earlier { ending.is_empty() or ending[0] < next }
   claim (earlier + rests.map(rest => [next] + rest)).strictly_sorted((a, b) => precedes(a, b))
-
-  prove every a in rests {
-    every b in rests { precedes([next] + a, [next] + b) == precedes(a, b) }
-  } by {
-    prove ([next] + a)[1..] == a and ([next] + b)[1..] == b
-  }
-
-  prove every a in earlier {
-    every b in rests { precedes(a, [next] + b) and not precedes([next] + b, a) }
-  }
 }
 
 pub proof fn endings_grow(network: Network, chain: [FlightId], end: Int, later_end: Int) {
@@ -118,10 +87,7 @@ pub proof fn endings_grow(network: Network, chain: [FlightId], end: Int, later_e
   decreases later_end
   claim endings_before(network, chain, end).is_prefix_of(endings_before(network, chain, later_end))
 
-  if end < later_end {
-    endings_grow(network, chain, end, later_end - 1)
-    next_endings(network, chain, u32(later_end - 1))
-  }
+  if end < later_end { endings_grow(network, chain, end, later_end - 1) }
 }
 
 // The trips that begin with a chain are next to each other in the list.
@@ -137,15 +103,9 @@ pub proof fn trips_below(network: Network, chain: [FlightId]) {
 
   if chain.is_empty() { return }
   (earlier, last) = (chain[..chain.size - 1], chain[chain.size - 1])
-  prove earlier + [last] == chain
   trips_below(network, earlier)
   next_endings(network, earlier, last)
   endings_grow(network, earlier, last + 1, network.legs.size)
-  skipped = endings_before(network, earlier, last).size
-  prove every i, ending in endings(network, chain) {
-    endings(network, earlier)[skipped + i] == [last] + ending
-      and earlier + ([last] + ending) == chain + ending
-  }
 }
 
 pub proof fn pass_child(network: Network, chain: [FlightId], next: FlightId) {
@@ -153,8 +113,6 @@ pub proof fn pass_child(network: Network, chain: [FlightId], next: FlightId) {
   claim trips_before(network, chain + [next]) == trips_up_to(network, chain, next)
   claim trips_up_to(network, chain, next + 1)
     == trips_up_to(network, chain, next) + endings(network, chain + [next]).size
-
-  prove (chain + [next])[..chain.size] == chain
 
   next_endings(network, chain, next)
 }
@@ -167,7 +125,6 @@ pub proof fn pass_dead_ends(network: Network, chain: [FlightId], start: Int, end
   if start < end {
     prove is_dead_end(network, chain, end - 1)
     pass_dead_ends(network, chain, start, end - 1)
-    pass_child(network, chain, u32(end - 1))
   }
 }
 
@@ -177,10 +134,7 @@ pub proof fn take_an_ending(network: Network, chain: [FlightId]) {
   claim found.is_empty()
     or (is_allowable(network, chain + found[0]) and keeps_rules(network, chain))
 
-  if found.size > 0 {
-    endings_are_exact(network, chain, found[0])
-    allowable.beginnings_keep_rules(network, chain, found[0])
-  }
+  if found.size > 0 { endings_are_exact(network, chain, found[0]) }
 }
 
 pub proof fn same_endings(network: Network, a: [FlightId], b: [FlightId]) {
@@ -192,6 +146,7 @@ pub proof fn same_endings(network: Network, a: [FlightId], b: [FlightId]) {
     endings_are_exact(network, b, ending)
   }
 
+  // With this the two lists have the same members, and both are in order.
   prove every ending in endings(network, b) { endings(network, a).has(ending) } by {
     endings_are_exact(network, a, ending)
   }
@@ -211,10 +166,7 @@ pub proof fn precedes_at(a: [FlightId], b: [FlightId], same: Int) {
     a[same] == b[same] or precedes(a, b) == (a[same] < b[same])
   }
 
-  if same > 0 {
-    prove a[0] == a[..same][0] and a[1..][..same - 1] == a[..same][1..]
-    precedes_at(a[1..], b[1..], same - 1)
-  }
+  if same > 0 { precedes_at(a[1..], b[1..], same - 1) }
 }
 
 pub proof fn beginnings_precede(a: [FlightId], size: Int, b: [FlightId]) {
@@ -222,10 +174,7 @@ pub proof fn beginnings_precede(a: [FlightId], size: Int, b: [FlightId]) {
   decreases size
   claim precedes(a[..size], b)
 
-  if size > 0 and a[0] == b[0] {
-    beginnings_precede(a[1..], size - 1, b[1..])
-    prove a[..size][1..] == a[1..][..size - 1]
-  }
+  if size > 0 and a[0] == b[0] { beginnings_precede(a[1..], size - 1, b[1..]) }
 }
 
 // A chain's place in the list is among the trips that start with any beginning of it.
@@ -284,10 +233,8 @@ pub proof fn visit_node(network: Network, node: [FlightId]) {
   }
 
   allowable.chains_run_forward(network, node)
-  first_ending(network, node)
   endings_grow(network, node, 0, network.legs.size)
   trips_below(network, node)
-  if is_allowable(network, node) { prove endings(network, node)[0] == [] }
 }
 
 // The trips before a first flight that the search comes to are none, if it passed only dead ends.
@@ -296,6 +243,5 @@ pub proof fn start_of_list(network: Network, first: Int) {
     every flight in 0..first { is_dead_end(network, [], flight) }
   claim trips_up_to(network, [], first) == 0
 
-  first_ending(network, [])
   pass_dead_ends(network, [], 0, first)
 }

@@ -171,24 +171,6 @@ spec fn are_cells_right<V: Visitor>(
 
 // The memo
 
-proof fn read_cell<V: Visitor>(
-  network: Network,
-  search: Search,
-  visitor: V,
-  cell: Int,
-  arrival: Arrival,
-) {
-  spec memo = search.memo
-
-  require search.remembers(network, visitor),
-    uses_cell(network, memo.scope(), memo.keys, cell, arrival)
-
-  claim cell < memo.cells.size
-    and visitor.recalls(network, memo.cells[cell], subtree_of(network, arrival.chain))
-
-  unfold are_cells_right(network, memo.scope(), memo.keys, memo.cells, visitor)
-}
-
 proof fn write_cell<V: Visitor>(
   network: Network,
   before: Memo,
@@ -209,62 +191,30 @@ proof fn write_cell<V: Visitor>(
 
   claim are_cells_right(network, scope, keys, after.cells, visitor)
 
-  unfold are_cells_right(network, scope, keys, before.cells, visitor)
-  unfold are_cells_right(network, scope, keys, after.cells, visitor)
   prove every other: Arrival {
     if scope.files_under(network, other, keys[cell]) {
       subtree_of(network, other.chain) == subtree_of(network, arrival.chain)
     }
   } by {
     memo.sharers_have_one_subtree(network, scope, keys[cell], arrival, other)
-    unfold scope.files_under(network, other, keys[cell])
-    unfold scope.files_under(network, arrival, keys[cell])
-    unfold other.crew.has_flown(network, other.chain)
-    unfold arrival.crew.has_flown(network, arrival.chain)
   }
-}
-
-pub proof fn Search.still_remembers<V: Visitor>(self, network: Network, earlier: V, now: V) {
-  require @remembers(network, earlier), forgets_nothing(now, earlier, network)
-  claim @remembers(network, now)
-
-  cells_stay_right(network, @memo, earlier, now)
 }
 
 proof fn cells_stay_right<V: Visitor>(network: Network, memo: Memo, earlier: V, now: V) {
   require are_cells_right(network, memo.scope(), memo.keys, memo.cells, earlier),
     forgets_nothing(now, earlier, network)
   claim are_cells_right(network, memo.scope(), memo.keys, memo.cells, now)
-
-  unfold are_cells_right(network, memo.scope(), memo.keys, memo.cells, earlier)
-  unfold are_cells_right(network, memo.scope(), memo.keys, memo.cells, now)
-  unfold forgets_nothing(now, earlier, network)
-  prove every summary in memo.cells {
-    every arrival: Arrival {
-      if earlier.recalls(network, summary, subtree_of(network, arrival.chain)) {
-        now.recalls(network, summary, subtree_of(network, arrival.chain))
-      }
-    }
-  } by {
-    visitor.recall(now, earlier, network, summary, subtree_of(network, arrival.chain))
-  }
 }
 
 proof fn add_cells<V: Visitor>(network: Network, before: Memo, after: Memo, visitor: V) {
   require are_cells_right(network, before.scope(), before.keys, before.cells, visitor),
     after.extends(before)
   claim are_cells_right(network, after.scope(), after.keys, after.cells, visitor)
-
-  unfold are_cells_right(network, before.scope(), before.keys, before.cells, visitor)
-  unfold are_cells_right(network, after.scope(), after.keys, after.cells, visitor)
 }
 
 pub proof fn Search.starts_blank<V: Visitor>(self, network: Network, visitor: V) {
   require @is_blank(network)
   claim @remembers(network, visitor)
-
-  unfold @memo.is_laid_out(network)
-  unfold are_cells_right(network, @memo.scope(), @memo.keys, @memo.cells, visitor)
 }
 
 // The frames
@@ -284,13 +234,6 @@ proof fn last_frame(network: Network, scope: Scope, keys: [Key], frames: [Frame]
       and are_frames(network, scope, keys, frames[..frames.size - 1], trail.up())
       and (frames.size == 1 or frames[frames.size - 2].done == top.step.flight + 1)
   }
-
-  unfold are_frames(network, scope, keys, frames, trail)
-  if frames.last() is some(top) {
-    unfold top.is_sound(network, scope, keys, trail.skipped)
-    unfold are_frames(network, scope, keys, frames[..frames.size - 1], trail.up())
-    prove top.node == trail.path
-  }
 }
 
 proof fn push_frame(
@@ -306,15 +249,6 @@ proof fn push_frame(
   require frame.node == trail.path + [frame.step.flight]
   require frames.is_empty() or frames[frames.size - 1].done == frame.step.flight + 1
   claim are_frames(
-    network,
-    scope,
-    keys,
-    frames + [frame],
-    trail.down_to(frame.step.flight, frame.mark),
-  )
-
-  unfold are_frames(network, scope, keys, frames, trail)
-  unfold are_frames(
     network,
     scope,
     keys,
@@ -341,10 +275,6 @@ proof fn change_last_frame(
     after[depth].mark == before[depth].mark
 
   claim are_frames(network, scope, keys, after, trail)
-
-  unfold are_frames(network, scope, keys, before, trail)
-  unfold are_frames(network, scope, keys, after, trail)
-  prove every i in 0..depth { after[i] == before[i] }
 }
 
 proof fn frames_allow_more_keys(
@@ -357,14 +287,6 @@ proof fn frames_allow_more_keys(
 ) {
   require are_frames(network, scope, keys, frames, trail), keys.is_prefix_of(more)
   claim are_frames(network, scope, more, frames, trail)
-
-  unfold are_frames(network, scope, keys, frames, trail)
-  unfold are_frames(network, scope, more, frames, trail)
-  prove every i in 0..keys.size { more[i] == keys[i] }
-  prove every frame in frames { frame.is_sound(network, scope, more, trail.skipped) } by {
-    unfold frame.is_sound(network, scope, keys, trail.skipped)
-    unfold frame.is_sound(network, scope, more, trail.skipped)
-  }
 }
 
 // A frame stays sound as it drops children from either end.
@@ -390,9 +312,6 @@ proof fn narrow_frame(
   require is_cut_from(after.connections, before.connections, after.done, after.limit)
   require is_cut_from(after.after_rest, before.after_rest, after.done, after.limit)
   claim after.is_sound(network, scope, keys, skipped)
-
-  unfold before.is_sound(network, scope, keys, skipped)
-  unfold after.is_sound(network, scope, keys, skipped)
 }
 
 spec fn is_cut_from(part: Flights, whole: Flights, start: Int, end: Int) -> Bool {
@@ -417,13 +336,6 @@ proof fn reach_next_child(network: Network, scope: Scope, keys: [Key], skipped: 
     or frame.after_rest.is_empty()
     or frame.connections.end <= frame.after_rest.start
 
-  unfold frame.is_sound(network, scope, keys, skipped)
-  prove frame.connections.is_empty()
-    or (frame.connections.has(frame.connections.start)
-      and frame.connections.has(frame.connections.end - 1))
-  prove frame.after_rest.is_empty()
-    or (frame.after_rest.has(frame.after_rest.start)
-      and frame.after_rest.has(frame.after_rest.end - 1))
   numbering.pass_dead_ends(network, frame.node, frame.done, frame.next())
 }
 
@@ -461,11 +373,8 @@ proof fn look_at_child(
       or uses_cell(network, scope, keys, frame.connection_cells + flight, child)
   }
 
-  unfold frame.is_sound(network, scope, keys, skipped)
   crew.take_flight(network, frame.step.crew(scope.base), frame.node, flight)
   tree.closed_flights_are_dead_ends(child.crew, child.chain)
-  unfold child.crew.has_flown(network, child.chain)
-  unfold walk.are_onward_arrivals(tree.onward_arrivals, network)
   if frame.after_rest.has(flight) {
     unfold scope.files_under(network, child, keys[frame.after_rest_cells + flight])
   } else {
@@ -494,10 +403,6 @@ proof fn Search.connections_are_recalled<V: Visitor>(self, tree: Tree, visitor: 
   } by {
     last_frame(network, @memo.scope(), @memo.keys, @frames, visitor.trail())
     look_at_child(tree, @memo.scope(), @memo.keys, visitor.trail().skipped, top, u32(flight))
-    child = top.child(network, @memo.scope(), u32(flight))
-    if uses_cell(network, @memo.scope(), @memo.keys, top.connection_cells + flight, child) {
-      read_cell(network, self, visitor, top.connection_cells + flight, child)
-    }
   }
 }
 
@@ -516,13 +421,6 @@ proof fn Search.rests_are_recalled<V: Visitor>(self, tree: Tree, visitor: V) {
   } by {
     last_frame(network, @memo.scope(), @memo.keys, @frames, visitor.trail())
     look_at_child(tree, @memo.scope(), @memo.keys, visitor.trail().skipped, top, u32(flight))
-    read_cell(
-      network,
-      self,
-      visitor,
-      top.after_rest_cells + flight,
-      top.child(network, @memo.scope(), u32(flight)),
-    )
   }
 }
 
@@ -605,8 +503,6 @@ proof fn is_before_stop(
   claim trail.path[..leading] == stop[..leading]
   claim stop.is_empty() or precedes(trail.path, stop)
 
-  unfold are_frames(network, scope, keys, frames, trail)
-  prove every depth in 0..leading { trail.path[depth] == frames[depth].step.flight }
   if stop.size > 0 { numbering.precedes_at(trail.path, stop, leading) }
 }
 
@@ -617,7 +513,6 @@ proof fn Search.next_is_toward_stop<V: Visitor>(self, network: Network, visitor:
   claim position_of(visitor) == trips_before(network, node) and keeps_rules(network, node)
   claim if @frames.size + 1 == @stop.size { node == @stop } else { precedes(node, @stop) }
 
-  last_frame(network, @memo.scope(), @memo.keys, @frames, visitor.trail())
   is_before_stop(
     network,
     @frames,
@@ -627,9 +522,6 @@ proof fn Search.next_is_toward_stop<V: Visitor>(self, network: Network, visitor:
     @memo.keys,
     visitor.trail(),
   )
-  allowable.chains_run_forward(network, @stop)
-  prove node == @stop[..@frames.size + 1] and node + @stop[@frames.size + 1..] == @stop
   allowable.beginnings_keep_rules(network, node, @stop[@frames.size + 1..])
-  numbering.pass_child(network, visitor.trail().path, @stop[@frames.size])
   numbering.precedes_at(node, @stop, node.size)
 }

@@ -83,32 +83,6 @@ proof fn read_stem(network: Network, path: [FlightId], stem: [u8], sizes: [Int],
     and depth < sizes.size
     and 0 <= sizes[depth] <= stem.size
   claim stem[..sizes[depth]] == chain_text(network, path[..depth])
-
-  unfold is_stem(network, path, stem, sizes)
-  unfold is_stem(network, path[..depth], stem, sizes)
-  spelling.texts_grow(network, path, depth)
-  prove every i in 0..depth + 1 { path[..depth][..i] == path[..i] }
-}
-
-proof fn extend_stem(
-  network: Network,
-  path: [FlightId],
-  flight: FlightId,
-  earlier: [u8],
-  sizes: [Int],
-  stem: [u8],
-) {
-  spec text = chain_text(network, path + [flight])
-
-  require is_stem(network, path, earlier, sizes), text.is_prefix_of(stem)
-
-  claim sizes.size > path.size
-    and is_stem(network, path + [flight], stem, sizes[..path.size + 1] + [text.size])
-
-  unfold is_stem(network, path, earlier, sizes)
-  unfold is_stem(network, path + [flight], stem, sizes[..path.size + 1] + [text.size])
-  prove every i in 0..path.size + 1 { (path + [flight])[..i] == path[..i] }
-  prove (path + [flight])[..path.size + 1] == path + [flight]
 }
 
 // The summary points to a tail for each of the subtree's trips.
@@ -154,7 +128,6 @@ proof fn lines_below(network: Network, node: [FlightId]) {
   } by {
     numbering.trips_below(network, node)
     spelling.split_line(network, trips_before(network, node) + i + 1, node, subtree.endings[i])
-    unfold tail_in(network, subtree, i)
   }
 }
 
@@ -187,33 +160,13 @@ proof fn Writer.read_summary(self, network: Network, children: Children, i: Int,
   claim subtree.flight == children.first + i and subtree.follows_rest == children.follow_rest
   claim are_tails_for(network, before, stem, @tails[first..first + count], @kept_text())
 
-  unfold is_kept_as(network, summary, subtree, @kept_tails(), @kept_text())
-  visitor.child_trips(network, children, @way.path, i)
   node = @way.path + [subtree.flight]
   allowable.chains_run_forward(network, @way.path)
-  numbering.pass_child(network, @way.path, subtree.flight)
-  prove node[..node.size - 1] == @way.path
   lines_below(network, node)
   prove every j in 0..count {
     stem.is_prefix_of(after_number(network, before + j + 1))
       and is_tail_of(network, before + j + 1, stem.size, @tails[first + j], @kept_text())
-  } by {
-    prove after_number(network, before + j + 1) == stem + tail_in(network, subtree, j)
-    unfold is_tail_of(network, before + j + 1, stem.size, @tails[first + j], @kept_text())
   }
-}
-
-proof fn join_tails(
-  network: Network,
-  before: Int,
-  stem: [u8],
-  first: [Tail],
-  more: [Tail],
-  tail_text: [u8],
-) {
-  require are_tails_for(network, before, stem, first, tail_text),
-    are_tails_for(network, before + first.size, stem, more, tail_text)
-  claim are_tails_for(network, before, stem, first + more, tail_text)
 }
 
 proof fn lines_are_right(
@@ -231,12 +184,6 @@ proof fn lines_are_right(
 
   if tails.last() is some(last) {
     lines_are_right(network, before, stem, tails[..tails.size - 1], kept, tail_text)
-    line = after_number(network, before + tails.size)
-    prove stem.is_prefix_of(line)
-      and is_tail_of(network, before + tails.size, stem.size, last, kept)
-    unfold is_tail_of(network, before + tails.size, stem.size, last, kept)
-    prove tail_text[last.start()..last.start() + last.size()] == line[stem.size..]
-    prove stem + line[stem.size..] == line
   }
 }
 
@@ -250,9 +197,6 @@ proof fn add_run(network: Network, runs: [Run], before_text: Int, start: Int, ru
   }
 
   claim are_runs(network, runs + [run], before_text, start, run.end())
-
-  unfold are_runs(network, runs, before_text, start, run.number_before)
-  unfold are_runs(network, runs + [run], before_text, start, run.end())
 }
 
 // A line of the text is between the lines before it and those after.
@@ -271,25 +215,6 @@ proof fn find_line(
 
   claim listing_of(network, before_text, number).size == at + line.size <= text.size
   claim if 0 <= stem_size <= line.size { text[at + stem_size..at + line.size] == line[stem_size..] }
-
-  spelling.join_listings(network, before_text, number, last_number)
-  prove listing_of(network, before_text, number)
-    == listing_of(network, before_text, number - 1) + signed_decimal(number) + line
-}
-
-proof fn tail_stays(
-  network: Network,
-  number: Int,
-  stem_size: Int,
-  tail: Tail,
-  text: [u8],
-  more: [u8],
-) {
-  require is_tail_of(network, number, stem_size, tail, text), text.is_prefix_of(more)
-  claim is_tail_of(network, number, stem_size, tail, more)
-
-  unfold is_tail_of(network, number, stem_size, tail, text)
-  unfold is_tail_of(network, number, stem_size, tail, more)
 }
 
 // These are the tails of the lines after `before`, from this far in.
@@ -314,57 +239,12 @@ proof fn tails_stay(
   more: [u8],
 ) {
   require are_tails_from(network, before, stem_size, tails, text), text.is_prefix_of(more)
-  claim every i, tail in tails { is_tail_of(network, before + i + 1, stem_size, tail, more) } by {
-    tail_stays(network, before + i + 1, stem_size, tail, text, more)
-  }
-}
-
-proof fn recent_tails_stay(
-  network: Network,
-  runs: [Run],
-  tails: [Tail],
-  before: Int,
-  text: [u8],
-  more: [u8],
-) {
-  require are_recent(network, runs, tails, before, text), text.is_prefix_of(more)
-  claim are_recent(network, runs, tails, before, more)
-
-  prove every run in runs {
-    every number in run.number_before + 1..run.end() + 1 {
-      tails.get(number - 1 - before) is some(tail)
-        and is_tail_of(network, number, run.stem_size, tail, more)
-    }
-  } by {
-    tail_stays(network, number, run.stem_size, tails[number - 1 - before], text, more)
-  }
+  claim every i, tail in tails { is_tail_of(network, before + i + 1, stem_size, tail, more) }
 }
 
 pub proof fn Writer.keeps_summaries(self, network: Network, earlier: Writer) {
   require @keeps_all_of(earlier)
   claim forgets_nothing(self, earlier, network)
-
-  unfold forgets_nothing(self, earlier, network)
-  prove every memory: Memory {
-    if is_kept_as(
-      network,
-      memory.summary,
-      memory.subtree,
-      earlier.kept_tails(),
-      earlier.kept_text(),
-    ) {
-      is_kept_as(network, memory.summary, memory.subtree, @kept_tails(), @kept_text())
-    }
-  } by {
-    unfold is_kept_as(
-      network,
-      memory.summary,
-      memory.subtree,
-      earlier.kept_tails(),
-      earlier.kept_text(),
-    )
-    unfold is_kept_as(network, memory.summary, memory.subtree, @kept_tails(), @kept_text())
-  }
 }
 
 pub spec fn Writer.keeps_all_of(self, earlier: Writer) -> Bool {
@@ -397,13 +277,4 @@ proof fn sum_up(
 
   allowable.chains_run_forward(network, node)
   lines_below(network, node)
-  unfold is_kept_as(network, summary, subtree, tails, tail_text)
-  prove every i in 0..count {
-    tails[first + i].spells(tail_text, tail_in(network, subtree, i))
-  } by {
-    number = trips_before(network, node) + i + 1
-    prove is_tail_of(network, number, stem_size, tails[first..][i], tail_text)
-    unfold is_tail_of(network, number, stem_size, tails[first + i], tail_text)
-    prove after_number(network, number)[stem_size..] == tail_in(network, subtree, i)
-  }
 }
