@@ -61,10 +61,13 @@ and a value that equals its limit is allowed.
 | homeward.stet | Works out the least that it takes to get home from each flight, for pruning |
 | walk.stet | Defines the search tree, and walks it a node at a time |
 | search.stet, memo.stet | Searches depth first, and passes over the subtrees that it has been through |
-| counter.stet, writer.stet, lines.stet | Count the trips that a search comes to, or write them |
+| visitor.stet, counter.stet, writer.stet, lines.stet | Count the trips that a search comes to, or write them |
 | split.stet | Cuts the search into pieces, by first flights or by sampled estimates of subtree sizes |
 | census.stet | Counts the pieces on all threads, cuts again any that overrun, and numbers them |
 | pages.stet, listing.stet, fetching.stet | Count off pages of trips, and then print or fetch them |
+| shared_tree.stet | Lets a page say which tree it's for, as it passes between threads |
+| allowable.stet, numbering.stet, spelling.stet | Say which trips are allowable, how they're numbered and what's printed. Only claims use these |
+| crew.stet, proofs/ | Hold the longer proofs. `stet doc FILE --code` prints any file without its own |
 
 A flight that begins or ends a duty has the same subtree for every crew with the same base, deadline
 and rests left. So that subtree is searched once, and after that its count is added, or its text is
@@ -86,24 +89,52 @@ a hub airline's month, with 15,721 flights and 392 million trips. On four cores:
 | `count`, of a whole year | 0.12 s | 41 MB |
 
 ## What's proved and what's tested
-**Proved**
-- The gaps that count as a connection or as a rest are exactly those that the rules allow. No gap
-  counts as both, and none is negative.
-- If an airport's departures are in order, the search for those that can follow a landing finds
-  exactly the ones whose gap is allowed. Sorting them, and storing the links, is only tested.
-- Taken a flight at a time, the running allowances accept a sequence of duties exactly when it keeps
-  all five limits on duties and trips (src/limits.stet).
+The proofs start from the flights and the rules as they were read, and end at the bytes that are
+printed. To judge them, read allowable.stet, the first claims in numbering.stet and spelling.stet,
+and the claims in commands.stet and on `Network.new`.
 
-**Only tested:** reading the files, arranging the timetable without losing a flight, and the search
-itself. That includes its use of the links and allowances, returning to base, pruning, remembering
-subtrees, splitting, numbering, writing, fetching and the uncovered flights.
+**Proved**, for any timetable and rules, and however the work is divided:
+- Arranging the timetable loses, repeats and changes no flight, and gives each airport a number of
+  its own. Flights are put in order of airport, time and name, and each is linked to exactly those
+  that can follow it.
+- The numbered trips are exactly those that keep every rule above, each once, in the order given
+  above. Each leaves a base, connects airport to airport, never takes off before it has landed, and
+  ends at the base that it left.
+- No shortcut loses or adds a trip. That covers moving a trip's deadline, pruning by the ways home,
+  and sharing a memo's cell among crews.
+- `count` prints the number of those trips, and then exactly the flights that none of them has, in
+  order. It refuses exactly when there are 2^63 - 1 trips or more.
+- `get` prints exactly the lines that have the numbers asked for. It refuses, and prints nothing,
+  exactly when a number is above the count.
+- Whatever `list` prints is a run of those same lines, or the same summary as `count`'s. The runs
+  that it makes on one thread follow one another, and all its runs add up to the count.
+
+**Checked at run time**
+- When `list` shares pages among threads, the proof can't follow them. So it checks that each page
+  is the next one and is for the same timetable, and that none is left out, and panics if not.
+- A cut that the estimates propose is dropped unless it's inside its piece and keeps the rules. So
+  the walk and the estimates aren't proved, but can only make the pieces uneven.
+
+**Where the proofs stop**
+- They don't say that a run ends, or that it never panics, so they only cover what it prints if it
+  gets that far. They say nothing of time or memory.
+- They assume that Stet's libraries keep their claims, and that a parallel loop gives a plain loop's
+  result.
+- That `list` hands each run to the output once, and the summary last, is only tested.
+
+**Only tested:** reading the command line and the two files, the exit codes, the warning for an idle
+base, how even the pieces are, and memory.
 - On random small airlines, the whole listing is compared with a plain model that tries every chain
-  of flights, with the work divided in many ways. Busier ones are compared with the walk, which
-  remembers nothing.
+  of flights, with the work divided in many ways. The model shares nothing with allowable.stet, so
+  this also checks that the proofs are about the right rules. Busier airlines are compared with the
+  walk, which remembers nothing.
 - test/large.py runs the built program on three million trips. It compares the count and the
   uncovered flights with a separate count, checks a fifth of the lines against the rules, and expects
   the same bytes from 1, 2, 4 and 7 threads.
 - test/month.py counts the month above and fetches from it, and expects the answers of an earlier
   version that visited every trip.
+- For memory, tests check that a writer's lists stop growing as it goes on, that a slow reader holds
+  the threads to a few pages, and that a count holds only a few pieces. slow/memory.py, which is run
+  by hand, measures the built program over 50 GB of listing, and with a slow and a stalled reader.
 
-Time and memory were measured by hand.
+The times and sizes in the table above were measured by hand.
