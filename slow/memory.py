@@ -57,13 +57,21 @@ def listing(arguments, threads, stdout):
             process.kill()
 
 
+def confine(process, cores):
+    for thread in os.listdir(f"/proc/{process.pid}/task"):
+        os.sched_setaffinity(int(thread), cores)
+
+
 def peaks_with_no_reader(arguments, threads):
     deadline = time.monotonic() + 300
+    every_core = os.sched_getaffinity(0)
     with listing(arguments, threads, subprocess.DEVNULL) as process:
-        for size in [5 * GB, 50 * GB]:
+        # Buffers are only made when a thread falls behind. So the warm-up's threads share a core.
+        for size, cores in [(5 * GB, {min(every_core)}), (50 * GB, every_core)]:
             while number_in(process, "io", "wchar:") < size:
                 assert time.monotonic() < deadline, "the listing is too slow"
                 time.sleep(0.01)
+                confine(process, cores)
             yield peak_memory(process)
 
 
