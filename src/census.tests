@@ -77,3 +77,18 @@ test "while many pieces wait for an earlier one, only that one is worked on" {
   census.cut_pieces(tree)
   expect census.jobs[0] is :piece(_) and census.jobs[401] is :uncut(_)
 }
+
+fn tree_by_day(flights_by_day: [Int]) -> Tree {
+  rules = Rules { bases: ["A"], min_rest: 600, at_base: :rest }
+  Tree(model.network_of(model.shuttle_by_day(flights_by_day), rules))
+}
+
+test "a busy first day doesn't make a count go through the later days trip by trip" {
+  tree = tree_by_day([14].list() + List.filled(40, 1))
+  var census = Census(tree, Sizes { round_pieces: 4, piece_nodes: 20 })
+  for _ in 0..50 {
+    if not census.is_over() { _ = census.next_pages(tree) }
+  }
+
+  expect census.trips == 139_583_862_444 and census.is_over()
+}

@@ -99,6 +99,20 @@ pub fn shuttle(count: Int) -> List<Flight> {
   })
 }
 
+// The same shuttle, with this many of its flights on each day.
+pub fn shuttle_by_day(flights_by_day: [Int]) -> List<Flight> {
+  var days = List<Int>()
+  for day, count in flights_by_day { days.grow_by(count, day) }
+
+  var flights = shuttle(days.size / 2)
+  for n, edit flight in flights {
+    flight.departs += 24 * 60 * days[n]
+    flight.arrives += 24 * 60 * days[n]
+  }
+
+  flights
+}
+
 // Runs a check on many airlines, since a good part of them have few trips or none.
 pub fn each_airline(seed: u64, check: fn(Airline)) {
   var rng = random.new(seed)
