@@ -34,6 +34,7 @@ data Tally {
   pages: List<LoosePage>,
   covered: BitSet,
   overrun: Stretch?,
+  nodes: Int = 0,  // The search visited this many.
   counted: ProofOnly<Span> = proof_only(Span { first: 0, end: 0 }),  // These are the pages' trips.
 }
 
@@ -45,6 +46,7 @@ pub type Census {
   jobs: List<Job>,              // These are in the walk's order, and hold every unnumbered trip.
   pub readonly trips: Int = 0,  // This is how many have been numbered.
   pub readonly covered: BitSet = BitSet.new(),
+  nodes: Int = 0,  // Its pieces have visited this many.
 }
 
 pub spec fn Census.is_in(self, network: Network) -> Bool {
@@ -181,6 +183,7 @@ fn Census.number_pages(edit self, tree: Tree) -> List<Page> {
     }
 
     spec earlier = @covered
+    @nodes += tally.nodes
     @covered.add_all(tally.covered)
     proof {
       prove every waiter in @jobs { waiter.is_sound(network, @covered) } by {
@@ -290,6 +293,7 @@ fn count(tree: Tree, piece: Stretch, sizes: Sizes, most: Int) -> Tally {
         pages,
         covered: counter.covered,
         overrun,
+        nodes: search.nodes,
         counted: proof_only(Span { first, end: first + counter.trips }),
       }
     }

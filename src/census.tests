@@ -1,3 +1,4 @@
+import random
 import ./model
 import ./rules { Rules }
 import ./walk { Walk }
@@ -91,4 +92,29 @@ test "a busy first day doesn't make a count go through the later days trip by tr
   }
 
   expect census.trips == 139_583_862_444 and census.is_over()
+}
+
+// Each piece has to fill a memo of its own, so some work is repeated. But how much mustn't depend
+// on the number of trips, which here can be billions of times the number of nodes.
+test "dividing a count costs at most a fixed multiple of one search" (
+  seed: u64,
+  round_pieces: Few,
+  piece_nodes: Few,
+) {
+  var rng = random.new(seed), flights_by_day = List.filled(rng.between(1, 30), 1)
+  for _ in 0..3 {
+    flights_by_day[rng.below(flights_by_day.size)] = rng.between(2, 14)
+  }
+
+  tree = tree_by_day(flights_by_day)
+  undivided = Sizes { round_pieces: 1, piece_nodes: 1 << 40 }
+  whole = count(tree, Stretch { start: [0], stop: none }, undivided, Int.max_value())
+
+  var census = Census(tree, Sizes { round_pieces, piece_nodes })
+  while not census.is_over() {
+    _ = census.next_pages(tree)
+    expect 0 < census.nodes <= 16 * round_pieces * whole.nodes
+  }
+
+  expect census.trips == whole.pages.sum(page => page.trips)
 }

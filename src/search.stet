@@ -47,6 +47,7 @@ pub type Search {
   memo: Memo,
   patience: Int,  // It overruns after this many nodes in a row.
   patience_left: Int,
+  pub readonly nodes: Int = 0,  // It has visited this many, which measures its work.
   base: Airport = 0,
   frames: List<Frame> = [],
   // It ends just before this node, or with the tree if this is empty.
@@ -165,6 +166,7 @@ pub simd fn Search.run<V: Visitor>(edit self, tree: Tree, edit visitor: V) -> Pa
       and @stop == old @stop
 
     if not @visit(tree, edit visitor) { return :at_trip }
+    @nodes += 1
 
     while not @enter_next_child(tree, edit visitor) {
       invariant @is_within(tree.network, visitor)
