@@ -27,6 +27,10 @@ const overrun_factor = 6
 // At most this many rounds' pieces wait for an earlier one that overran.
 const backlog_rounds = 4
 
+// Each piece has to fill a memo of its own, which may take far more than `piece_nodes`. So pieces
+// grow with the work that's been done, and this many rounds of them would come to as much again.
+const doubling_rounds = 4
+
 // A page whose place in the numbering isn't known yet.
 data LoosePage { trips: Int, start: Node }
 
@@ -105,6 +109,7 @@ fn Census.cut_pieces(edit self, tree: Tree) {
   claim @is_in(tree.network)
 
   spec (network, waiting) = (tree.network, @jobs)
+  @sizes.piece_nodes = max(@sizes.piece_nodes, @nodes / (doubling_rounds * @sizes.round_pieces))
   var pieces = 0
   for done, job in take @jobs.take() {
     invariant are_jobs(

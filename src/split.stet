@@ -2,6 +2,9 @@
 //
 // A piece is a stretch of the walk's own order, and each starts where the last one stopped. So the
 // estimates only decide who does the work, and a bad one can't lose, repeat or reorder a trip.
+//
+// A subtree that follows a rest counts as one node, since a search usually has it in its memo. If
+// it turns out to be slow, the piece overruns inside it, and is cut again from there.
 import random
 import ./allowable
 import ./network { Network }
@@ -115,16 +118,18 @@ fn Stretch.find_cut(self, tree: Tree, nodes: Int) -> Node? {
 // A node that stands for `weight` nodes like it.
 data Sample { step: Step, weight: Int }
 
-// Returns the estimated size of the subtree at the walk's node, or none if that's above `most`. It
-// goes down a level at a time, and follows only a sample of each level.
+// Returns the estimated size of the subtree at the walk's node, as far as the end of its duty, or
+// none if that's above `most`. It goes down a level at a time, and follows only a sample of each.
 fn estimate(walk: Walk, tree: Tree, edit rng: random.Rng, most: Int) -> Int? {
+  if walk.last_step().follows_rest { return 1 }
+
   var level: List<Sample> = [Sample { step: walk.last_step(), weight: 1 }]
   var children = List<Sample>(), nodes = 1
   while nodes <= most {
     children.clear()
     for parent in level {
-      tree.each_child(walk.base, parent.step, (flight, follows_rest) => {
-        step = tree.step_after(parent.step, flight, follows_rest)
+      tree.each_connection(walk.base, parent.step, flight => {
+        step = tree.step_after(parent.step, flight, false)
         children.push(Sample { step, weight: parent.weight })
       })
     }

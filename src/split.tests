@@ -34,11 +34,18 @@ test "pieces, and pieces of those, hold each node once and in order" (seed: u64)
 }
 
 // A cut that fails its check is dropped, which the test above wouldn't notice.
-test "a stretch can be cut at every node" (seed: u64) {
+test "a stretch can be cut at every node, but takes what follows a rest whole" (seed: u64) {
   model.each_airline(seed, airline => {
     tree = Tree(model.network_of(airline.flights, airline.rules))
     whole = whole_tree(tree) else return
-    expect whole.pieces(tree, 1).map(piece => piece.start) == whole.nodes(tree)
+    nodes = whole.nodes(tree)
+    for i, start in nodes {
+      // A node's connections come before its other children.
+      is_whole = nodes[i..].first_items(2).any(node => Walk.at(tree, node).last_step().follows_rest)
+      next = nodes[i + 1..].first_where(node => not is_whole or node.size <= start.size)
+      expect tree.has_node(start)
+      expect Stretch { start, stop: none }.cut(tree, 1).0.stop == next
+    }
   })
 }
 

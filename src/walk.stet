@@ -252,7 +252,7 @@ inline fn Tree.is_open_after_rest(self, base: Airport, flight: FlightId, left: A
 
 // Calls visit with each flight that can follow the step, and whether a rest comes first. It goes
 // from the last to the first, which suits a stack.
-pub inline fn Tree.each_child(self, base: Airport, step: Step, visit: fn(FlightId, Bool)) {
+inline fn Tree.each_child(self, base: Airport, step: Step, visit: fn(FlightId, Bool)) {
   Step { flight: parent, left, .. } = step
   (outlook, arrives) = (@outlooks[base][parent], @network.legs[parent].arrives)
   if outlook.allows_rest(arrives, left) {
@@ -263,10 +263,16 @@ pub inline fn Tree.each_child(self, base: Airport, step: Step, visit: fn(FlightI
     }
   }
 
-  if outlook.allows_connection(arrives, left) {
+  @each_connection(base, step, flight => visit(flight, false))
+}
+
+// The same, for just those that follow it in the same duty.
+pub inline fn Tree.each_connection(self, base: Airport, step: Step, visit: fn(FlightId)) {
+  Step { flight: parent, left, .. } = step
+  if @outlooks[base][parent].allows_connection(@network.legs[parent].arrives, left) {
     connections = @network.legs[parent].connections_for(base, @network.rules)
     for flight in reverse connections.start..connections.end {
-      if @is_open(base, flight, left) { visit(flight, false) }
+      if @is_open(base, flight, left) { visit(flight) }
     }
   }
 }
