@@ -97,3 +97,16 @@ test "trips with more rests than a memo has room for are counted too" {
 test "trips that are far too many to visit are counted" {
   expect count_shuttle(50, 1000) == shuttle_trips(50, 1000) and shuttle_trips(50, 1000) > 1 << 50
 }
+
+fn finishes_within(nodes: Int, tree: Tree) -> Bool {
+  first = tree.first_node() else return true
+  var search = Search(tree, 100), counter = Counter(tree, first, Int.max_value())
+  search.go_to(tree, edit counter, first, none)
+  while search.nodes <= nodes and search.run(tree, edit counter) is not :finished {}
+  search.nodes <= nodes
+}
+
+test "a generous max_duties doesn't stop the search from remembering" {
+  rules = Rules { bases: ["A"], at_base: :rest, min_rest: 0, max_duties: 40 }
+  expect finishes_within(10_000, Tree(model.network_of(model.shuttle(40), rules)))
+}
