@@ -110,3 +110,16 @@ test "a generous max_duties doesn't stop the search from remembering" {
   rules = Rules { bases: ["A"], at_base: :rest, min_rest: 0, max_duties: 40 }
   expect finishes_within(10_000, Tree(model.network_of(model.shuttle(40), rules)))
 }
+
+type UpTo80 = Int where 1 <= it <= 80
+
+// Each flight is a duty here. A max_trip can give each of the 40 first flights its own deadline.
+test "a duty is searched once for each deadline and number of rests left" (
+  max_duties: UpTo80,
+  max_trip: UpTo80?,
+) {
+  var rules = Rules { bases: ["A"], at_base: :rest, min_rest: 0, max_duties }, deadlines = 1
+  if max_trip is some(minutes) { (rules.max_trip, deadlines) = (minutes, 40) }
+  tree = Tree(model.network_of(model.shuttle(40), rules))
+  expect finishes_within(deadlines * max_duties * (max_trip else 80), tree)
+}
