@@ -72,7 +72,8 @@ and a value that equals its limit is allowed.
 A flight that begins or ends a duty has the same subtree for every crew with the same base, deadline
 and rests left. So that subtree is searched once, and after that its count is added, or its text is
 copied. Nothing like that is possible within one long duty, where every trip is still visited.
-Each piece of a count remembers only for itself, so pieces grow as the count goes on.
+Each piece of a count remembers only for itself, so pieces grow as the count goes on. Subtrees with
+16 rests left or more are remembered only as far as they fit in 16 MB a thread.
 
 `list` shares the writing among threads while that's slower than printing. A pipe is usually the
 slower one, and then one thread keeps it full.

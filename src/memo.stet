@@ -22,9 +22,11 @@ pub const no_trips: Summary = 0
 // A flight's place in its duty.
 pub type Place = first | last
 
-// A subtree with this many rests left or more isn't remembered, unless the crew can never run out
-// of them. That bounds a memo's size, whatever max_duties is.
-const most_levels = 16
+// A memo has a level for each number of rests left, unless a crew can never run out of them. To
+// bound its size whatever max_duties is, it has more than `least_levels` only if they fit in
+// `enough_cells`. A subtree with no level isn't remembered.
+const least_levels = 16
+const enough_cells = 1 << 21
 
 // The cells for the flights that leave one airport.
 pub data Row { flights: Flights, first_cell: Int }
@@ -163,17 +165,32 @@ pub spec fn are_cells_for(
   }
 }
 
-pub fn Memo.new(network: Network) -> Memo {
+pub fn Memo.new(network: Network, cells: Int = enough_cells) -> Memo {
   claim result.scope().suits(network) and result.is_laid_out(network) and result.cells.is_empty()
 
   rests = network.rules.max_duties - 1
   longest_trip = min(network.rules.max_trip, network.span)
   can_run_out = rests < longest_trip / (allowance.rest_window(network.rules).shortest + 1)
+  var levels = least_levels
+  if can_run_out and rests >= levels { levels = max(levels, cells / (2 * most_in_rows(network))) }
   Memo {
-    top_level: if can_run_out { min(rests, most_levels) } else { 0 },
-    most_rests: if can_run_out { most_levels - 1 } else { rests },
+    top_level: if can_run_out { min(rests, levels) } else { 0 },
+    most_rests: if can_run_out { levels - 1 } else { rests },
     rows: List.filled(network.departures.size, none),
   }
+}
+
+// Adds up the most flights that each airport's row can have, for any deadline.
+fn most_in_rows(network: Network) -> Int {
+  network.departures.sum(flights => {
+    times = network.departure_times[flights.start..flights.end]
+    var most = 0
+    for i, time in times {
+      if time - times[i - most] < network.rules.max_trip { most += 1 }
+    }
+
+    most
+  })
 }
 
 pub fn Memo.is_for(self, base: Airport, deadline: Int) -> Bool {

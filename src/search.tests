@@ -67,10 +67,11 @@ test "between any two nodes, it finds a plain walk's trips and their flights" (s
   })
 }
 
-fn count_shuttle(count: Int, max_duties: Int) -> Int {
+fn count_shuttle(count: Int, max_duties: Int, cells: Int = 0) -> Int {
   rules = Rules { bases: ["A"], at_base: :rest, min_rest: 0, max_rest: 2, max_duties }
   tree = Tree(model.network_of(model.shuttle(count), rules))
   var search = Search(tree), counter = Counter(tree, [0], Int.max_value())
+  search.memo = Memo(tree.network, cells)
   search.go_to(tree, edit counter, [0], none)
   expect search.run_to_trip(tree, edit counter) is none
   counter.trips
@@ -91,7 +92,7 @@ fn shuttle_trips(count: Int, max_duties: Int) -> Int {
 
 test "trips with more rests than a memo has room for are counted too" {
   max_duties = each(15, 16, 17, 18, 19, 20, 22, 1000)
-  expect count_shuttle(13, max_duties) == shuttle_trips(13, max_duties)
+  expect count_shuttle(13, max_duties, each(0, 1000, 10_000)) == shuttle_trips(13, max_duties)
 }
 
 test "trips that are far too many to visit are counted" {
