@@ -96,6 +96,27 @@ test "one thread holds only a little text, however long its page is" {
   expect totals.trips == 1596
 }
 
+// A and C are bases, each with a shuttle, whose flights' names have this much padding.
+fn two_shuttles(count: Int, padding_at_a: Size, padding_at_c: Size) -> model.Airline {
+  shuttle = model.shuttle(count)
+  at_a = shuttle.map(f => model.Flight { ..f, name: f.name + "a".repeat(padding_at_a) })
+  at_c = shuttle.map(f => model.Flight {
+    ..f,
+    name: "C" + f.name + "c".repeat(padding_at_c),
+    from: if f.from == "A" { "C" } else { "D" },
+    to: if f.to == "A" { "C" } else { "D" },
+  })
+
+  model.Airline { flights: at_a + at_c, rules: Rules { bases: ["A", "C"], min_rest: 1000 } }
+}
+
+test "threads hold only a little text when long lines follow short ones" {
+  airline = two_shuttles(6, 0, 300)
+  tree = Tree(model.network_of(airline.flights, airline.rules))
+  sizes = Sizes { page_bytes: 4000, lag_for_sharing: 0s - most_lag }
+  _ = list(SharedTree(tree), sizes, bytes => { expect bytes.size < 25_000 })
+}
+
 data Jammed {}
 
 test "a failure to print ends the listing" {
