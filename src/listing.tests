@@ -117,6 +117,36 @@ test "threads hold only a little text when long lines follow short ones" {
   _ = list(SharedTree(tree), sizes, bytes => { expect bytes.size < 25_000 })
 }
 
+// A writer finishes the subtrees that it has begun to copy, which here have one line.
+test "no text is much larger than was asked for, whatever its lines are like" (
+  padding_at_a: u8,
+  padding_at_c: u8,
+  hundreds_of_bytes: Few,
+  shared_pages: Few,
+  is_shared: Bool,
+) {
+  airline = two_shuttles(4, padding_at_a, padding_at_c)
+  tree = Tree(model.network_of(airline.flights, airline.rules))
+  lines = airline.numbered_lines()
+  longest_line = try lines.map(line => line.size).max()
+  bytes = 100 * hundreds_of_bytes
+  sizes = Sizes {
+    bytes_alone: bytes,
+    page_bytes: bytes,
+    shared_pages,
+    lag_for_sharing: if is_shared { 0s - most_lag } else { 1s },
+  }
+
+  with Paper = Printed {} {
+    totals = list(SharedTree(tree), sizes, text => {
+      expect text.size < 4 * bytes + longest_line
+      Paper.add(text)
+    })
+
+    expect Paper.text() == lines.join("") and totals.trips == lines.size
+  }
+}
+
 data Jammed {}
 
 test "a failure to print ends the listing" {
