@@ -58,7 +58,7 @@ pub fn list<E: Copy>(
       spell = if lag >= sizes.lag_for_sharing and cores.count() > 1 {
         page_trips = sizes.page_bytes.ceil_div(line_bytes)
         (together, rest) =
-          print_shared(Batch { shared, pager, pages: sizes.shared_pages, page_trips }, print)
+          print_shared(Batch { shared, pager, pages: sizes.shared_pages, page_trips }, sizes, print)
         pager = rest
         together
       } else {
@@ -95,24 +95,37 @@ fn print_alone<E>(
   started = Clock.monotonic()
   var spell = Spell { before: pager.trips() }
   page = pager.next(tree, sizes.trips_alone) else return spell
+  spell.print_page(shared, page, sizes.bytes_alone, print)
+  printing = 0s - spell.lag
+  spell.lag += Clock.monotonic() - started - printing
+  spell
+}
+
+// Writes and prints a page in parts of about this many bytes.
+fn Spell.print_page<E>(
+  edit self,
+  shared: Frozen<SharedTree>,
+  page: Page,
+  bytes: Int,
+  print: fn([u8]) fails E,
+) {
+  proved require page.is_in(shared.tree.network) and @before + @trips == page.first_number - 1
+  claim if succeeds { @before == old @before and @trips == old @trips + page.trips }
+
+  tree = shared.tree
   var scribe = take_scribe(shared)
   scribe.begin(tree, page)
   while not scribe.is_done() {
     invariant scribe.is_writing(tree.network, page.last_number())
-    invariant spell.before == page.first_number - 1
-      and spell.before + spell.trips == scribe.written()
+    invariant @before == old @before and @before + @trips == scribe.written()
 
     // The runtime enlarges a pipe to hold a write. So a large first one gets a pipe of 1 MB, and
     // then neither side has to sleep as often.
-    is_first = page.first_number == 1 and spell.bytes == 0
-    scribe.write_next(tree, if is_first { 3 * sizes.bytes_alone } else { sizes.bytes_alone })
-    spell.print_next(tree, scribe.lines(), scribe.last_number() - spell.before - spell.trips, print)
+    scribe.write_next(tree, if @before + @trips == 0 { 3 * bytes } else { bytes })
+    @print_next(tree, scribe.lines(), scribe.last_number() - @before - @trips, print)
   }
 
   Spare.put_scribe(IdleScribe { shared, scribe })
-  printing = 0s - spell.lag
-  spell.lag += Clock.monotonic() - started - printing
-  spell
 }
 
 // These four pass between threads, so each says which tree it's for.
@@ -146,7 +159,11 @@ fn Batch.next(edit self) -> Order? {
 
 // The fold runs only a few pages ahead of the one that's being printed, so a slow reader holds the
 // search back and doesn't fill the memory.
-fn print_shared<E: Copy>(take batch: Batch, print: concurrent fn([u8]) fails E) -> (Spell, Pager) {
+fn print_shared<E: Copy>(
+  take batch: Batch,
+  sizes: Sizes,
+  print: concurrent fn([u8]) fails E,
+) -> (Spell, Pager) {
   claim if succeeds {
     result.0.has_printed(batch.shared.tree, batch.pager, result.1)
   }
@@ -157,13 +174,20 @@ fn print_shared<E: Copy>(take batch: Batch, print: concurrent fn([u8]) fails E) 
     (edit source) => source.next(),
     :in_order,
     Spell { before },
-    order => write_sheet(order),
-    (edit spell, take sheet) => {
-      shared.check_same(sheet.shared)
-      if sheet.before != spell.before + spell.trips { panic("the fold keeps the pages in order") }
-      spell.lag += sheet.writing
-      spell.print_next(shared.tree, sheet.buffer[..sheet.bytes], sheet.trips, print)
-      Spare.put_buffer(take sheet.buffer)
+    order => write_sheet(order, oversize_factor * sizes.page_bytes),
+    (edit spell, take draft) => match take draft {
+      :written(sheet) => {
+        shared.check_same(sheet.shared)
+        spell.check_is_at(sheet.before)
+        spell.lag += sheet.writing
+        spell.print_next(shared.tree, sheet.buffer[..sheet.bytes], sheet.trips, print)
+        Spare.put_buffer(take sheet.buffer)
+      }
+      :too_long(order) => {
+        shared.check_same(order.shared)
+        spell.check_is_at(order.page.first_number - 1)
+        spell.print_page(shared, order.page, sizes.bytes_alone, print)
+      }
     },
   )
 
@@ -175,18 +199,36 @@ fn print_shared<E: Copy>(take batch: Batch, print: concurrent fn([u8]) fails E) 
   (whole, rest.pager)
 }
 
-fn write_sheet(order: Order) -> Sheet {
+fn Spell.check_is_at(self, printed: Int) {
+  claim @before + @trips == printed
+
+  if @before + @trips != printed { panic("the fold keeps the pages in order") }
+}
+
+// A page's number of trips is chosen from earlier lines, and its own may be far longer. If it comes
+// to this many times its intended size, it's left for the thread that prints, to write in parts.
+const oversize_factor = 4
+
+type Draft = written(Sheet) | too_long(Order)
+
+fn write_sheet(order: Order, most_bytes: Int) -> Draft {
   started = Clock.monotonic()
   Order { shared, page } = order
   tree = shared.tree
   var scribe = take_scribe(shared)
   scribe.begin(tree, page)
-  scribe.write_next(tree, Int.max_value())
+  scribe.write_next(tree, most_bytes)
+  if not scribe.is_done() {
+    Spare.put_scribe(IdleScribe { shared, scribe })
+    return :too_long(order)
+  }
+
   bytes = scribe.lines().size
   buffer = scribe.swap_buffer(tree, Spare.take_buffer())
   Spare.put_scribe(IdleScribe { shared, scribe })
   writing = Clock.monotonic() - started
-  Sheet { shared, before: page.first_number - 1, trips: page.trips, buffer, bytes, writing }
+  before = page.first_number - 1
+  :written(Sheet { shared, before, trips: page.trips, buffer, bytes, writing })
 }
 
 fn take_scribe(shared: Frozen<SharedTree>) -> Scribe {

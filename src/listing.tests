@@ -76,7 +76,7 @@ test "a slow reader holds the threads back" {
   tree = Tree(model.network_of(model.shuttle(60), Rules { bases: ["A"], min_rest: 1000 }))
   batch = Batch { shared: SharedTree(tree), pager: Pager(tree, 1000), pages: 100, page_trips: 2 }
   simulate(only: [], () => with Spare = Spares {} {
-    (spell, _) = print_shared(batch, _ => { _ = tasks.sleep(1s) })
+    (spell, _) = print_shared(batch, Sizes {}, _ => { _ = tasks.sleep(1s) })
     var buffers = 0, scribes = 0
     while not Spare.take_buffer().is_empty() { buffers += 1 }
     while Spare.take_scribe() is not none { scribes += 1 }
@@ -113,7 +113,7 @@ fn two_shuttles(count: Int, padding_at_a: Size, padding_at_c: Size) -> model.Air
 test "threads hold only a little text when long lines follow short ones" {
   airline = two_shuttles(6, 0, 300)
   tree = Tree(model.network_of(airline.flights, airline.rules))
-  sizes = Sizes { page_bytes: 4000, lag_for_sharing: 0s - most_lag }
+  sizes = Sizes { bytes_alone: 4000, page_bytes: 4000, lag_for_sharing: 0s - most_lag }
   _ = list(SharedTree(tree), sizes, bytes => { expect bytes.size < 25_000 })
 }
 
@@ -145,6 +145,11 @@ test "no text is much larger than was asked for, whatever its lines are like" (
 
     expect Paper.text() == lines.join("") and totals.trips == lines.size
   }
+}
+
+test "a page that's too long to write ahead keeps its place, whichever thread is ready first" {
+  sizes = Sizes { shared_pages: 6, page_bytes: 100, lag_for_sharing: 0s - most_lag }
+  simulate(only: [], () => expect_the_models_listing(two_shuttles(3, 0, 70), sizes))
 }
 
 data Jammed {}
