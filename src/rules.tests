@@ -68,3 +68,8 @@ test "each other mistake is reported" {
   expect mistake_in(least + "min_connection = 2h\nmax_connection = 1h")
     == "min_connection is above max_connection"
 }
+
+test "a rule isn't lost in a comment that ends with a lone CR" {
+  expect mistake_in(least + "# Short trips only.\rmax_trip = 1d\n")
+    == "line 3: a line has to end with LF or CR LF"
+}
