@@ -73,3 +73,24 @@ test "a rule isn't lost in a comment that ends with a lone CR" {
   expect mistake_in(least + "# Short trips only.\rmax_trip = 1d\n")
     == "line 3: a line has to end with LF or CR LF"
 }
+
+const line_endings: List<Text> = [
+  "\n",
+  "\r\n",
+  "\r\r\n",
+  "\r",
+  "\u{b}",
+  "\u{c}",
+  "\u{85}",
+  "\u{2028}",
+  "\u{2029}",
+]
+
+test "however a line ends, the next rule applies or the file is refused" {
+  lines = ["# A comment.", "max_trip = 2d", "bases = MEM", "max_duty = 9h", "", "min_rest = 10h"]
+  (at, ending) = (each(1..lines.size), each(line_endings))
+  text = lines[..at].join("\n") + ending + lines[at..].join("\n")
+  if ending.ends_with("\n") or mistake_in(text) == "none" {
+    expect parse(text) == Rules { bases: ["MEM"], min_rest: 600, max_duty: 540, max_trip: 2880 }
+  }
+}
