@@ -26,6 +26,9 @@
 - Names are compared exactly, so `mem` isn't `MEM`.
 - A base that no flight leaves gets a warning on standard error, and the run goes on.
 - A rule that's unknown, given twice, or has its minimum above its maximum is refused.
+- Both files are UTF-8, with lines that end in LF or CR LF. A lone CR or any other line break in the
+  middle of a line of rules is refused, even in a comment.
+- A timetable is refused if two columns have the same name, even if both would be ignored.
 - Uncovered flights are listed by departure time and then name, and don't change the exit code.
 - `get` prints nothing unless every number that it's given exists.
 - `count` refuses, with exit code 2, if there are 2^63 - 1 trips or more. `get` and `list` still

@@ -39,6 +39,10 @@ pub data Rules {
 pub fn parse(text: Str) -> Rules {
   var rules = Rules { bases: [], min_rest: 0 }, given = Set<Text>()
   for index, line in text.trim_prefix("\u{feff}").lines() {
+    if line.trim().char_list().any(is_line_break) {
+      fail mistake_on_line(index + 1, "a line has to end with LF or CR LF")
+    }
+
     if line.is_blank() or line.trim().starts_with("#") { continue }
     (before, some(value)) =
       line.cut('=') else fail mistake_on_line(index + 1, "expected a rule such as min_rest = 10h")
@@ -58,6 +62,11 @@ pub fn parse(text: Str) -> Rules {
 
   if rules.min_rest > rules.max_rest { fail Mistake { message: "min_rest is above max_rest" } }
   rules
+}
+
+// An editor may start a new line at one of these, though `lines` doesn't.
+fn is_line_break(c: Char) -> Bool {
+  c is '\r' | '\u{b}' | '\u{c}' | '\u{85}' | '\u{2028}' | '\u{2029}'
 }
 
 // Each message follows the rule's name.
