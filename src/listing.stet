@@ -5,6 +5,7 @@
 // for one thread to do both, a little at a time, while the text is still in its core's cache. So
 // the listing goes in spells, and times each one to choose how to do the next.
 import cores
+import ./numbering { all_trips }
 import ./pages { Page, Pager, Scribe, Totals }
 import ./shared_tree { SharedTree }
 import ./spelling { listing_of }
@@ -31,6 +32,7 @@ data Spell { before: Int, trips: Int = 0, bytes: Int = 0, lag: Duration = 0s }
 // All of a listing is printed here, so each text has the lines that follow the last one's.
 fn Spell.print_next<E>(edit self, tree: Tree, text: [u8], trips: Int, print: fn([u8]) fails E) {
   proved require text == listing_of(tree.network, @before + @trips, @before + @trips + trips)
+  proved require 0 <= @before + @trips and @before + @trips + trips <= all_trips(tree.network).size
   claim if succeeds { @trips == old @trips + trips }
 
   @lag -= time_of(() => print(text))
@@ -144,6 +146,7 @@ type Sheet {
   bytes: Size,
   writing: Duration,
 }
+  claim 0 <= @before and @before + @trips <= all_trips(@shared.tree.network).size
   claim @bytes <= @buffer.size
     and @buffer[..@bytes] == listing_of(@shared.tree.network, @before, @before + @trips)
 

@@ -12,7 +12,11 @@ pub spec fn listing_of(network: Network, start: Int, end: Int) -> [u8] {
 
 // The text is some consecutive lines of the listing.
 pub spec fn is_in_listing(network: Network, text: [u8]) -> Bool {
-  any span: Span { text == listing_of(network, span.first, span.end) }
+  any span: Span {
+    0 <= span.first
+      and span.end <= all_trips(network).size
+      and text == listing_of(network, span.first, span.end)
+  }
 }
 
 pub spec fn line_of(network: Network, number: Int) -> [u8] {
