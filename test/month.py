@@ -8,6 +8,7 @@ import os
 import pathlib
 import subprocess
 import sys
+import time
 
 MAKE_LOAD = pathlib.Path(__file__).parent / "../bench/make_load.py"
 MONTH_TRIPS = 392_025_340
@@ -62,6 +63,15 @@ def check_shuttle(flights=30):
         assert start(threads, "count", folder).communicate()[0] == b"trips %d\n" % len(lines)
 
 
+def check_one_thread():
+    """One thread can't use more processor time than has passed."""
+    started = time.monotonic()
+    process = start(4, "list", "shuttle", "--threads", 1, stdout=subprocess.DEVNULL)
+    _, status, usage = os.wait4(process.pid, 0)
+    assert status == 0 and usage.ru_utime <= 1.2 * (time.monotonic() - started)
+
+
 if __name__ == "__main__":
     check_hub()
     check_shuttle()
+    check_one_thread()
