@@ -11,6 +11,14 @@
   split the large ones among threads. `list` has exact sizes to split by, and uses one thread while
   its reader is the limit, since more were slower. `count` and `get` split between first flights,
   and sample estimates only for a piece that turns out to be large. Is that close enough?
+- **Do rules with no real limit on a duty have to be quick?** Time then grows with the number of
+  chains in one duty, even if none of them gets home. Pruning tests time and rests separately, so it
+  misses a crew whose quick way home takes too many rests while its other way is too slow. A duty of
+  40 such flights takes 7 s of processor time to find no trips. Exact pruning would need a figure
+  for each flight, base and number of rests, and so more memory.
+- **Can a trip have hundreds of duties?** A search gives up speed to keep its memory small. So with
+  a year of flights, no `max_trip` and `max_duties = 500`, `count` stalls where it should refuse.
+  The alternative is over 1 GB a thread.
 
 ## What must always hold
 1. Every listed trip connects airport to airport, and ends at the base that it left.

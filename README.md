@@ -115,7 +115,7 @@ and the claims in commands.stet and on `Network.new`.
 - When `list` shares pages among threads, the proof can't follow them. So it checks that each page
   is the next one and is for the same timetable, and that none is left out, and panics if not.
 - A cut that the estimates propose is dropped unless it's inside its piece and keeps the rules. So
-  the walk and the estimates aren't proved, but can only make the pieces uneven.
+  the walk and the estimates aren't proved, and could make a run slow or panic, but not wrong.
 
 **Where the proofs stop**
 - They don't say that a run ends, or that it never panics, so they only cover what it prints if it
@@ -125,7 +125,7 @@ and the claims in commands.stet and on `Network.new`.
 - That `list` hands each run to the output once, and the summary last, is only tested.
 
 **Only tested:** reading the command line and the two files, the exit codes, the warning for an idle
-base, how even the pieces are, and memory.
+base, how even the pieces are, how much work is repeated, and memory.
 - On random small airlines, the whole listing is compared with a plain model that tries every chain
   of flights, with the work divided in many ways. The model shares nothing with allowable.stet, so
   this also checks that the proofs are about the right rules. Busier airlines are compared with the
@@ -135,8 +135,11 @@ base, how even the pieces are, and memory.
   the same bytes from 1, 2, 4 and 7 threads.
 - test/month.py counts the month above and fetches from it, and expects the answers of an earlier
   version that visited every trip.
+- For repeated work, tests count the nodes that a search visits, and compare a divided count's with
+  an undivided one's.
 - For memory, tests check that a writer's lists stop growing as it goes on, that a slow reader holds
-  the threads to a few pages, and that a count holds only a few pieces. slow/memory.py, which is run
-  by hand, measures the built program over 50 GB of listing, and with a slow and a stalled reader.
+  the threads to a few pages, that a page's text stays small when its lines grow longer, and that a
+  count holds only a few pieces. slow/memory.py, which is run by hand, measures the built program
+  over 50 GB of listing, and with a slow and a stalled reader.
 
 The times and sizes in the table above were measured by hand.

@@ -2,7 +2,7 @@
 
     python3 bench/make_load.py FOLDER [OUTSTATIONS [DAYS]]
 
-The defaults give TICKET.md's month. The limits are those in example/rules.txt.
+The defaults give README.md's month. The limits are those in example/rules.txt.
 """
 import datetime
 import pathlib

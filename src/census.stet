@@ -16,7 +16,7 @@ import ./search { Search }
 import ./split { Stretch }
 import ./walk { Node, Tree }
 
-// How the work is divided. None of these changes a trip's number.
+// How the work is divided at first. None of these changes a trip's number.
 pub data Sizes { round_pieces: Int, piece_nodes: Int = 1 << 17, page_trips: Int = 1 << 18 }
   where round_pieces >= 1 and piece_nodes >= 1 and page_trips >= 1
 
