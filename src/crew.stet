@@ -164,10 +164,6 @@ pub proof fn begin_trip(network: Network, first: FlightId, deadline: Int) {
 pub proof fn take_flight(network: Network, crew: Crew, chain: [FlightId], next: FlightId) {
   require crew.has_flown(network, chain), keeps_rules(network, chain), crew.may_take(network, next)
   claim crew.after(network, next).has_flown(network, chain + [next])
-
-  prove (chain + [next])[..chain.size] == chain
-  prove last_duty(network, chain + [next])
-    == if crew.rests_before(network, next) { [next] } else { last_duty(network, chain) + [next] }
 }
 
 pub proof fn real_crews_are_plausible(network: Network, crew: Crew, chain: [FlightId]) {

@@ -126,7 +126,6 @@ pub fn Search.go_to<V: Visitor>(edit self, tree: Tree, edit visitor: V, node: No
   prove node[..1] == [node[0]]
   @start(tree, edit visitor, tree.first_step(node[0]))
   for depth in 1..node.size {
-    invariant @is_sound(tree.network, visitor) and @frames.size > 0 and @top().done == 0
     invariant visitor.trail().path == node[..depth] and @stop == (stop else [])
 
     prove node[..depth] + [node[depth]] == node[..depth + 1]

@@ -145,7 +145,6 @@ pub Writer is Visitor {
   }
 
   inline fn enter(edit self, tree: Tree, depth: Int, flight: FlightId, follows_rest: Bool) -> Int {
-    proof unfold are_runs(tree.network, @recent_runs, @before_text, @before_recent, @last_number)
     @set_step(tree, depth, flight, follows_rest)
     @way = proof_only(@way.down_to(flight, @last_number))
     @last_number
@@ -161,7 +160,6 @@ pub Writer is Visitor {
     @recent_tails.grow_to(@recent_count() + 1, newline)
     @recent_tails[@recent_count()] = newline
     @write(tree, 1, @stem_sizes[depth + 1], none)
-    proof @keeps_summaries(tree.network, old self)
     true
   }
 
@@ -471,7 +469,6 @@ inline fn Writer.add_tails(edit self, tree: Tree, mark: Int, stem_size: Int) -> 
 
       line_end = at + run.width + run.stem_size + old_tail.size()
       text = @text[at + run.width + stem_size..line_end]
-      prove text == after_number(network, number)[stem_size..]
       tail = Tail.of(@tail_text.size, text.size) else return false
       proof tails_stay(network, mark, stem_size, @tails[first..], @tail_text, @tail_text + text)
       @tails.push(tail)

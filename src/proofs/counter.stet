@@ -118,9 +118,4 @@ proof fn whole_subtrees_are_covered(
     prove all_trips(network)[trips_before(network, node) + j] == trip
     prove is_flown(network, trip[i], trail.skipped, trail.skipped + trips)
   }
-
-  prove every ending in subtree.endings {
-    (node + ending)[trail.path.size] == subtree.flight
-      and every i, flight in ending { (node + ending)[node.size + i] == flight }
-  }
 }

@@ -103,6 +103,7 @@ proof fn prospect_is_hopeful(
   require crew.is_plausible(network), crew.gets_home(network, way)
   claim prospect(network.rules, base, network.leg(crew.flight), after).is_open_to(network, crew)
 
+  // The flight's own outlook is hopeful, so it lets the crew start on this way.
   if way.size > 0 {
     prove Attempt { crew, way }.succeeds_in(network)
     prove after.lets_take(network, crew, way[0]) by {

@@ -69,8 +69,6 @@ proof fn tired_crews_get_home_alike(network: Network, a: Crew, b: Crew, way: [Fl
   (next_a, next_b) = (a.after(network, way[0]), b.after(network, way[0]))
   if a.rests_before(network, way[0]) {
     like_crews_get_home_alike(network, next_a, next_b, way[1..])
-  } else {
-    crew.links_follow_the_rules(network, a)
   }
 }
 

@@ -8,11 +8,6 @@ proof fn next_airport(legs: [Leg], airport: Int) {
   claim count_before(legs, airport + 1) == count_before(legs, airport) + count_from(legs, airport)
 }
 
-proof fn airports_in_order(legs: [Leg], a: Int, b: Int) {
-  require a <= b
-  claim count_before(legs, a) <= count_before(legs, b)
-}
-
 // The first `done` of all the legs are at the start of their airports' ranges, and the rest of each
 // range is vacant.
 spec fn are_placed(all: [Leg], done: Int, legs: [Leg], departures: [Flights]) -> Bool {
@@ -50,10 +45,7 @@ proof fn place_one(all: [Leg], done: Int, legs: [Leg], departures: [Flights]) {
   }
 
   next_airport(all, from)
-  prove there.end < count_before(all, from + 1) <= legs.size
   prove every a in 0..from { count_before(all, a + 1) <= there.start }
-
-  prove every a in from + 1..departures.size { there.end < count_before(all, a) }
 }
 
 proof fn range_of(all: [Leg], i: Int, airports: Int) {
@@ -83,8 +75,6 @@ proof fn all_placed(all: [Leg], legs: [Leg], departures: [Flights]) {
     every i, leg in legs {
       (i < there.start) == (leg.from < a) and (i < there.end) == (leg.from <= a)
     }
-  } by {
-    if leg.from > a { airports_in_order(all, a + 1, leg.from) }
   }
 }
 

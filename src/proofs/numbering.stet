@@ -216,6 +216,7 @@ pub proof fn places_are_in_order(network: Network, a: [FlightId], b: [FlightId],
   if a[same] == b[same] {
     places_are_in_order(network, a, b, same + 1)
   } else {
+    // They part here, and all the trips below an earlier child come before a later one's.
     place_by_beginning(network, a, same + 1)
     place_by_beginning(network, b, same + 1)
     pass_child(network, a[..same], a[same])
