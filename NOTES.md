@@ -1,38 +1,30 @@
 # Notes
 
 ## Open questions
-- **May a trip touch its own base on the way?** SPEC.md doesn't say. By default a crew may connect
-  there, but a rest there ends the trip, since what follows is listed as a trip of its own. The rule
-  `at_base` chooses either of the other readings.
-- **Which duty and rest rules?** SPEC.md names none, so the rules file has the usual fixed limits.
-  There are none that vary with the time of day or the length of the last duty, and crews never
-  ride as passengers. Does the airline need those?
-- **How closely must the threads follow SPEC.md's method?** It says to estimate subtree sizes and
-  split the large ones among threads. `list` has exact sizes to split by, and uses one thread while
-  its reader is the limit, since more were slower. `count` and `get` split between first flights,
-  and sample estimates only for a piece that turns out to be large. Is that close enough?
-- **Do rules with no real limit on a duty have to be quick?** Time then grows with the number of
-  chains in one duty, even if none of them gets home. Pruning tests time and rests separately, so it
-  misses a crew whose quick way home takes too many rests while its other way is too slow. A duty of
-  40 such flights takes 7 s of processor time to find no trips. Exact pruning would need a figure
-  for each flight, base and number of rests, and so more memory.
-- **Can a trip have hundreds of duties?** A search gives up speed to keep its memory small. So with
-  a year of flights, no `max_trip` and `max_duties = 500`, `count` stalls where it should refuse.
-  The alternative is over 1 GB a thread.
+- **Should a misspelled `deadhead` column be refused?** A header such as `Deadhead`, or one with a
+  space before it, is ignored like any unknown column, so its `only` rows count as our flights.
+  Refusing it would change the output for a timetable without the column, so it's left.
 
 ## What must always hold
 1. Every listed trip connects airport to airport, and ends at the base that it left.
-2. Every listed trip obeys every limit that was supplied.
-3. No allowable trip is missed, and none is listed twice.
-4. A trip's number gives the same flights at any thread count, whether it's listed or fetched.
-5. A flight is reported as uncovered exactly when no allowable trip has it.
+2. Every listed trip obeys every limit that was supplied, and flies at least one flight.
+3. No allowable trip, with rides or without, is missed, and none is listed twice.
+4. A trip's number gives the same line at any thread count, whether it's listed or fetched.
+5. One of our flights is reported as uncovered exactly when no allowable trip flies it. Riding it
+   doesn't cover it, and another carrier's flight is never reported.
 6. Memory doesn't grow with the number of trips.
+7. A crew never rides a flight that's closed to riders, and never flies another carrier's.
+8. A timetable without the `deadhead` column gives the same output as it did before crews could
+   ride, as quickly.
 
 ## Other rules
 - The timetable doesn't repeat, so a trip has to begin and end within its dates.
 - A flight may land where it took off. From a base, that's a trip of one flight.
 - Names are compared exactly, so `mem` isn't `MEM`.
-- A base that no flight leaves gets a warning on standard error, and the run goes on.
+- A base that no flight leaves gets a warning on standard error, and the run goes on. Another
+  carrier's flight is enough to prevent that, even with `max_deadheads = 0`.
+- Spaces around a `deadhead` value are ignored, as they are in the other columns.
+- A number in the rules, such as `max_deadheads`, is refused if it's 2^63 or more.
 - A rule that's unknown, given twice, or has its minimum above its maximum is refused.
 - Both files are UTF-8, with lines that end in LF or CR LF. A lone CR or any other line break in the
   middle of a line of rules is refused, even in a comment.
