@@ -1,11 +1,18 @@
 // A slow and plain version of the whole program, written from README.md, and small airlines to
-// compare it on. It shares only the type Rules with the real code.
+// compare it on. It shares only Rules and Deadhead with the real code.
 import random
 import ./rules { AtBase, Rules }
 import ./network { FlightId, Network }
-import ./timetable { Time, Timetable }
+import ./timetable { Deadhead, Time, Timetable }
 
-pub data Flight { name: Text, from: Text, to: Text, departs: Time, arrives: Time }
+pub data Flight {
+  name: Text,
+  from: Text,
+  to: Text,
+  departs: Time,
+  arrives: Time,
+  deadhead: Deadhead = :no,
+}
 
 pub data Airline { flights: List<Flight>, rules: Rules }
 
@@ -14,7 +21,7 @@ pub fn network_of(flights: [Flight], rules: Rules) -> Network {
   var timetable = Timetable {}
   for flight in flights {
     (from, to) = (timetable.airport(flight.from), timetable.airport(flight.to))
-    timetable.add(flight.name, from, to, flight.departs, flight.arrives)
+    timetable.add(flight.name, from, to, flight.departs, flight.arrives, flight.deadhead)
   }
 
   Network(timetable, rules)

@@ -262,7 +262,7 @@ fn group_by_airport(
   for done, flight in flights {
     invariant departures.size == airport_count and are_placed(all, done, legs, departures)
 
-    Flight { name, from, to, departs, arrives } = flight
+    Flight { name, from, to, departs, arrives, .. } = flight
     proof place_one(all, done, legs, departures)
     edit place = departures[numbers[from]].end
     legs[place] = Leg { name, departs, arrives, from: numbers[from], to: numbers[to] }
@@ -277,7 +277,7 @@ const vacant = Leg { name: 0, departs: 0, arrives: 0, from: 0, to: 0 }
 
 // The flight, with its airports' new numbers and no links.
 spec fn leg_for(flight: Flight, numbers: [Airport]) -> Leg {
-  Flight { name, from, to, departs, arrives } = flight
+  Flight { name, from, to, departs, arrives, .. } = flight
   Leg { name, departs, arrives, from: numbers.get(from) else 0, to: numbers.get(to) else 0 }
 }
 

@@ -8,6 +8,7 @@ pub const no_count_limit = Int.max_value()
 
 pub type Minutes = Int where 0 <= it <= no_time_limit
 pub type Count = Int where it >= 1
+pub type Rides = Int where it >= 0
 
 // These are in the order that they were given, and none is repeated.
 pub type Bases = List<Text>
@@ -33,6 +34,7 @@ pub data Rules {
   max_duty_flights: Count = no_count_limit,
   max_duties: Count = no_count_limit,
   max_trip: Minutes = no_time_limit,
+  max_deadheads: Rides = no_count_limit,
 }
 
 // Reads lines such as "min_rest = 10h". Blank lines, and those that start with #, are skipped.
@@ -76,6 +78,7 @@ table BadRule | message: Str {
   at_base     | "has to be end, connect or rest"
   minutes     | "has to be a length of time in whole minutes, such as 45m, 9h30m or 4d"
   count       | "has to be a whole number, from 1 up"
+  rides       | "has to be a whole number, from 0 up"
 }
 
 fn Rules.set(edit self, name: Str, value: Str) {
@@ -93,6 +96,7 @@ fn Rules.set(edit self, name: Str, value: Str) {
     "max_duty_flights" => @max_duty_flights = count_in(value)
     "max_duties" => @max_duties = count_in(value)
     "max_trip" => @max_trip = minutes_in(value)
+    "max_deadheads" => @max_deadheads = rides_in(value)
     else => fail BadRule.unknown
   }
 }
@@ -117,4 +121,9 @@ fn minutes_in(value: Str) -> Minutes {
 fn count_in(value: Str) -> Count {
   number = value.to_int() else fail BadRule.count
   Count.of(number) else fail BadRule.count
+}
+
+fn rides_in(value: Str) -> Rides {
+  number = value.to_int() else fail BadRule.rides
+  Rides.of(number) else fail BadRule.rides
 }

@@ -22,6 +22,7 @@ test "each rule sets its own field" {
     max_duty_flights = 5
     max_duties = 6
     max_trip = 2d
+    max_deadheads = 7
     """
   expect parse(text) == Rules {
     bases: ["MEM", "IND", "OAK"],
@@ -37,6 +38,7 @@ test "each rule sets its own field" {
     max_duty_flights: 5,
     max_duties: 6,
     max_trip: 2880,
+    max_deadheads: 7,
   }
 }
 
@@ -51,6 +53,12 @@ test "a file from a Windows editor can be read" {
 test "a length of time needs a unit, and can't be negative or have seconds" {
   expect mistake_in(least + "max_duty = " + each("12", "-1h", "90s", "", "12h # long"))
     == "line 3: max_duty has to be a length of time in whole minutes, such as 45m, 9h30m or 4d"
+}
+
+test "max_deadheads is a whole number, from 0 up" {
+  expect parse(least + "max_deadheads = 0").max_deadheads == 0
+  expect mistake_in(least + "max_deadheads = " + each("-1", "1.5", "", "two", "2h", "1 # ride"))
+    == "line 3: max_deadheads has to be a whole number, from 0 up"
 }
 
 test "each other mistake is reported" {

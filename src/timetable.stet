@@ -12,9 +12,18 @@ pub type Time = Int where -(1 << 32) <= it <= 1 << 32
 // A position in Timetable.airports.
 pub type Airport = u32
 
+// Whether a crew may ride a flight as passengers. It may fly any but another carrier's.
+pub type Deadhead = no | yes | only
+
 // `name` is a position in the timetable's names.
-pub data Flight { name: u32, from: Airport, to: Airport, departs: Time, arrives: Time }
-  where departs < arrives
+pub data Flight {
+  name: u32,
+  from: Airport,
+  to: Airport,
+  departs: Time,
+  arrives: Time,
+  deadhead: Deadhead,
+} where departs < arrives
 
 // Many short texts, kept in one.
 pub type Names { bytes: List<u8> = [], bounds: List<Size> = [0] }
@@ -44,8 +53,9 @@ pub fn Timetable.add(
   to: Airport,
   departs: Time,
   arrives: Time,
+  deadhead: Deadhead,
 ) {
-  @flights.push(Flight { name: u32(@flights.size), from, to, departs, arrives })
+  @flights.push(Flight { name: u32(@flights.size), from, to, departs, arrives, deadhead })
   @names.bytes.extend(name)
   @names.bounds.push(@names.bytes.size)
 }
@@ -163,7 +173,15 @@ fn Timetable.append(edit self, later: Timetable) {
   @names.bytes.extend(later.names.bytes)
 }
 
-data Columns { flight: Int, from: Int, to: Int, departs: Int, arrives: Int, count: Int }
+data Columns {
+  flight: Int,
+  from: Int,
+  to: Int,
+  departs: Int,
+  arrives: Int,
+  deadhead: Int?,
+  count: Int,
+}
 
 fn Columns.new(names: [Text]) -> Columns {
   Columns {
@@ -172,6 +190,7 @@ fn Columns.new(names: [Text]) -> Columns {
     to: column_named("to", names),
     departs: column_named("departs", names),
     arrives: column_named("arrives", names),
+    deadhead: names.find_where(each => each == "deadhead"),
     count: names.size,
   }
 }
@@ -195,7 +214,8 @@ fn Timetable.add_row(edit self, row: [Text], columns: Columns, line: Int) -> Str
     fail mistake_on_line(line, "a flight has to arrive after it departs")
   }
 
-  @add(name, from, to, departs, arrives)
+  deadhead = if columns.deadhead is some(column) { deadhead_in(row[column], line) } else { :no }
+  @add(name, from, to, departs, arrives, deadhead)
   name
 }
 
@@ -206,6 +226,12 @@ fn name_in(cell: Str, column: Str, line: Int) -> Str {
   }
 
   name
+}
+
+fn deadhead_in(cell: Str, line: Int) -> Deadhead {
+  if cell.is_blank() { return :no }
+  Deadhead.from_name(cell.trim())
+    else fail mistake_on_line(line, "deadhead has to be yes, no, only or empty")
 }
 
 fn time_in(cell: Str, column: Str, line: Int) -> Time {

@@ -13,6 +13,7 @@ fn flights_in(text: Str, part_size: Size = 1 << 16) -> List<model.Flight> {
     to: airports[flight.to],
     departs: flight.departs,
     arrives: flight.arrives,
+    deadhead: flight.deadhead,
   })
 }
 
@@ -55,6 +56,28 @@ test "each mistake is reported with its line" {
   expect mistake_in(header + "F1,A,B,1970-01-01T01:00:00Z,1970-01-01T02:00:30Z")
     == "line 2: arrives has to be a whole minute"
   expect mistake_in(header + "F1,A,B,1970-01-01T01:00:00Z,1970-01-01T01:00:00Z")
+    == "line 2: a flight has to arrive after it departs"
+}
+
+const with_deadhead = "deadhead," + header
+
+test "the column deadhead says whether a crew may ride, however the file is read" {
+  rows = ["no", "", "yes", "only", " ", " only "]
+  text = with_deadhead + List.filled_by(rows.size, n => "{rows[n]},F{n},A,B,{times}\n").join("")
+  expect flights_in(text, each(50, 1000)).map(flight => flight.deadhead)
+    == [:no, :no, :yes, :only, :no, :only]
+}
+
+test "any other value for deadhead is refused" {
+  value = each("Yes", "ONLY", "y", "1", "yes no")
+  expect outcome(with_deadhead + "no,F1,A,B,{times}\n{value},F2,A,B,{times}\n", each(50, 1000))
+    == "line 3: deadhead has to be yes, no, only or empty"
+}
+
+test "another carrier's row is checked like any other" {
+  expect mistake_in(with_deadhead + "no,F1,A,B,{times}\nonly,F1,B,A,{times}")
+    == "line 3: flight F1 is already on line 2"
+  expect mistake_in(with_deadhead + "only,F1,A,B,1970-01-01T01:00:00Z,1970-01-01T01:00:00Z")
     == "line 2: a flight has to arrive after it departs"
 }
 
