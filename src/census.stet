@@ -10,7 +10,7 @@ part proofs/census
 import bitset { BitSet }
 import ./counter { Counter }
 import ./network { FlightId, Network }
-import ./numbering { Span, all_trips, is_flown, is_node, trips_before }
+import ./numbering { Span, all_trips, is_taken, is_node, trips_before }
 import ./pages { Page, are_pages }
 import ./search { Search }
 import ./split { Stretch }
@@ -57,8 +57,8 @@ pub spec fn Census.is_in(self, network: Network) -> Bool {
   @enough >= 0
     and 0 <= @trips <= min(all_trips(network).size, @enough)
     and are_jobs(network, @covered, @enough, @jobs, @trips, min(all_trips(network).size, @enough))
-    and has_only_flown(network, @covered)
-    and has_all_flown(network, @covered, 0, @trips)
+    and has_only_taken(network, @covered)
+    and has_all_taken(network, @covered, 0, @trips)
 }
 
 // A census that's over has counted every trip, or else enough. If it's every one, it has covered
@@ -67,7 +67,7 @@ pub proof fn Census.is_complete(self, network: Network) {
   require @is_in(network), @is_over()
   claim @trips == min(all_trips(network).size, @enough)
   claim if @trips < @enough {
-    every flight: FlightId { @covered.has(flight) == is_flown(network, flight, 0, @trips) }
+    every flight: FlightId { @covered.has(flight) == is_taken(network, flight, 0, @trips) }
   }
 }
 
@@ -291,7 +291,7 @@ fn count(tree: Tree, piece: Stretch, sizes: Sizes, most: Int) -> Tally {
       search.abandon(tree, edit counter)
       proof {
         counter.covers_its_trips(network)
-        flown_exactly(network, counter.covered, first, first + counter.trips)
+        taken_exactly(network, counter.covered, first, first + counter.trips)
       }
 
       return Tally {

@@ -5,7 +5,7 @@ import bitset { BitSet }
 import ./allowable
 import ./memo { Summary, unknown }
 import ./network { FlightId, Network }
-import ./numbering { all_trips, is_flown, trips_before, trips_up_to }
+import ./numbering { all_trips, is_taken, trips_before, trips_up_to }
 import ./visitor { Children, Subtree, Summaries, Trail, Visitor, subtree_of }
 import ./walk { Tree }
 
@@ -45,7 +45,7 @@ pub proof fn Counter.covers_its_trips(self, network: Network) {
   claim 0 <= start <= end <= all_trips(network).size
   claim if @way.path.is_empty() {
     every flight: FlightId {
-      @covered.has(flight) == is_flown(network, flight, start, end)
+      @covered.has(flight) == is_taken(network, flight, start, end)
     }
   }
 }

@@ -95,7 +95,7 @@ pub spec fn Crew.gets_home(self, network: Network, way: [FlightId]) -> Bool {
 }
 
 // The chain is how the crew got here. Its last flight may have broken a limit.
-pub spec fn Crew.has_flown(self, network: Network, chain: [FlightId]) -> Bool {
+pub spec fn Crew.came_by(self, network: Network, chain: [FlightId]) -> Bool {
   opaque
   last = chain.last() else return false
   (rules, earlier, duty) = (network.rules, chain[..chain.size - 1], last_duty(network, chain))
@@ -121,7 +121,7 @@ pub spec fn is_fair_deadline(network: Network, first: Leg, deadline: Int) -> Boo
 
 // The allowance accepts exactly the flights that make an allowable trip of the chain.
 pub proof fn allowance_is_exact(network: Network, crew: Crew, chain: [FlightId], way: [FlightId]) {
-  require crew.has_flown(network, chain)
+  require crew.came_by(network, chain)
   decreases way.size
   claim crew.gets_home(network, way) == is_allowable(network, chain + way)
 
@@ -147,7 +147,7 @@ pub proof fn allowance_is_exact(network: Network, crew: Crew, chain: [FlightId],
 }
 
 pub proof fn legal_crews_keep_rules(network: Network, crew: Crew, chain: [FlightId]) {
-  require crew.has_flown(network, chain), crew.is_legal(network)
+  require crew.came_by(network, chain), crew.is_legal(network)
   claim keeps_rules(network, chain)
 }
 
@@ -158,16 +158,16 @@ pub proof fn begin_trip(network: Network, first: FlightId, deadline: Int) {
   require is_fair_deadline(network, leg, deadline)
 
   claim Crew.fresh(network, leg.from, first, deadline, network.rules.max_duties - 1)
-    .has_flown(network, [first])
+    .came_by(network, [first])
 }
 
 pub proof fn take_flight(network: Network, crew: Crew, chain: [FlightId], next: FlightId) {
-  require crew.has_flown(network, chain), keeps_rules(network, chain), crew.may_take(network, next)
-  claim crew.after(network, next).has_flown(network, chain + [next])
+  require crew.came_by(network, chain), keeps_rules(network, chain), crew.may_take(network, next)
+  claim crew.after(network, next).came_by(network, chain + [next])
 }
 
 pub proof fn real_crews_are_plausible(network: Network, crew: Crew, chain: [FlightId]) {
-  require crew.has_flown(network, chain)
+  require crew.came_by(network, chain)
   decreases chain.size
   claim crew.is_plausible(network) and 0 <= crew.flight < network.legs.size
   claim crew.base == first_leg(network, chain).from < network.rules.bases.size

@@ -58,7 +58,7 @@ pub spec data Arrival { crew: Crew, chain: Chain }
 pub spec fn Scope.files_under(self, network: Network, arrival: Arrival, key: Key) -> Bool {
   opaque
   Arrival { crew: landed, chain } = arrival
-  landed.has_flown(network, chain)
+  landed.came_by(network, chain)
     and chain.size > 1
     and landed.base == @base
     and landed.trip_deadline == @deadline

@@ -24,7 +24,7 @@ pub proof fn each_trip_has_one_number(network: Network, trip: [FlightId]) {
 }
 
 // One of the trips from position `start` in the list up to `end` has the flight.
-pub spec fn is_flown(network: Network, flight: FlightId, start: Int, end: Int) -> Bool {
+pub spec fn is_taken(network: Network, flight: FlightId, start: Int, end: Int) -> Bool {
   opaque
   any i, trip in all_trips(network) { start <= i < end and trip.has(flight) }
 }

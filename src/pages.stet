@@ -2,7 +2,7 @@
 import bitset { BitSet }
 import ./counter { Counter }
 import ./network { FlightId, Network }
-import ./numbering { all_trips, is_flown, is_node, trips_before }
+import ./numbering { all_trips, is_taken, is_node, trips_before }
 import ./search { Search }
 import ./spelling { listing_of }
 import ./walk { Node, Tree }
@@ -86,7 +86,7 @@ pub data Totals { trips: Int, covered: BitSet }
 // It has the number of allowable trips, and exactly the flights that they have.
 pub spec fn Totals.are_of(self, network: Network) -> Bool {
   @trips == all_trips(network).size
-    and every flight: FlightId { @covered.has(flight) == is_flown(network, flight, 0, @trips) }
+    and every flight: FlightId { @covered.has(flight) == is_taken(network, flight, 0, @trips) }
 }
 
 // These are the whole tree's once there's no next page.

@@ -1,7 +1,7 @@
 // What each line of a listing says. The program doesn't call anything here.
 import ./allowable { follows_a_rest, is_rest }
 import ./network { FlightId, Network }
-import ./numbering { Span, all_trips, is_flown }
+import ./numbering { Span, all_trips, is_taken }
 
 // The lines of the trips from position `start` in the list up to `end`.
 pub spec fn listing_of(network: Network, start: Int, end: Int) -> [u8] {
@@ -66,7 +66,7 @@ pub spec fn are_uncovered(network: Network, flights: [FlightId]) -> Bool {
     and every flight: FlightId {
       flights.has(flight)
         == (flight < network.legs.size
-          and not is_flown(network, flight, 0, all_trips(network).size))
+          and not is_taken(network, flight, 0, all_trips(network).size))
     }
 }
 

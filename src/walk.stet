@@ -230,7 +230,7 @@ pub spec fn Tree.outlook_for(self, landed: Crew) -> Outlook? {
 
 // A flight that's open keeps the rules, and one that isn't leads to no allowable trip.
 pub proof fn Tree.closed_flights_are_dead_ends(self, landed: Crew, chain: [FlightId]) {
-  require landed.has_flown(@network, chain)
+  require landed.came_by(@network, chain)
   claim if @admits(landed) {
     keeps_rules(@network, chain) and landed.is_legal(@network)
   } else {
@@ -333,12 +333,12 @@ pub data Step { flight: FlightId, follows_rest: Bool, left: Allowance }
 
 pub spec fn Step.crew(self, base: Int) -> Crew { Crew.of(base, @flight, @left) }
 
-// This is the last step of a crew that has flown the chain.
+// This is the last step of a crew that came by the chain.
 pub spec fn Step.is_end_of(self, network: Network, chain: [FlightId]) -> Bool {
   chain.size > 0
     and @flight == chain[chain.size - 1]
     and @follows_rest == allowable.follows_a_rest(network, chain)
-    and @crew(network.leg(chain[0]).from).has_flown(network, chain)
+    and @crew(network.leg(chain[0]).from).came_by(network, chain)
 }
 
 // A node that's still to be visited, whose parent is the first `depth` steps.

@@ -31,9 +31,9 @@ spec fn Job.is_sound(self, network: Network, covered: BitSet) -> Bool {
 spec fn Tally.is_sound(self, network: Network, covered: BitSet) -> Bool {
   0 <= @counted.first <= @counted.end <= all_trips(network).size
     and are_loose_pages(network, @pages, @counted.first, @counted.end)
-    and has_only_flown(network, @covered)
-    and (has_all_flown(network, @covered, @counted.first, @counted.end)
-      or has_all_flown(network, covered, @counted.first, @counted.end))
+    and has_only_taken(network, @covered)
+    and (has_all_taken(network, @covered, @counted.first, @counted.end)
+      or has_all_taken(network, covered, @counted.first, @counted.end))
     and if @overrun is some(rest) {
       rest.is_in(network) and rest.first(network) == @counted.end
     } else {
@@ -54,14 +54,14 @@ spec fn are_loose_pages(network: Network, pages: [LoosePage], first: Int, end: I
 
 spec fn LoosePage.end(self, network: Network) -> Int { trips_before(network, @start) + @trips }
 
-spec fn has_only_flown(network: Network, covered: BitSet) -> Bool {
+spec fn has_only_taken(network: Network, covered: BitSet) -> Bool {
   opaque
   every flight: FlightId {
-    if covered.has(flight) { is_flown(network, flight, 0, all_trips(network).size) }
+    if covered.has(flight) { is_taken(network, flight, 0, all_trips(network).size) }
   }
 }
 
-spec fn has_all_flown(network: Network, covered: BitSet, start: Int, end: Int) -> Bool {
+spec fn has_all_taken(network: Network, covered: BitSet, start: Int, end: Int) -> Bool {
   opaque
   every i, trip in all_trips(network) {
     if start <= i < end {
@@ -114,11 +114,11 @@ proof fn Job.allows_more_covered(self, network: Network, covered: BitSet, more: 
 
 proof fn cover_more(network: Network, covered: BitSet, more: BitSet, start: Int, end: Int) {
   require is_subset(covered, more)
-  claim if has_all_flown(network, covered, start, end) { has_all_flown(network, more, start, end) }
+  claim if has_all_taken(network, covered, start, end) { has_all_taken(network, more, start, end) }
 }
 
-proof fn flown_exactly(network: Network, covered: BitSet, start: Int, end: Int) {
+proof fn taken_exactly(network: Network, covered: BitSet, start: Int, end: Int) {
   require 0 <= start,
-    every flight: FlightId { covered.has(flight) == is_flown(network, flight, start, end) }
-  claim has_only_flown(network, covered) and has_all_flown(network, covered, start, end)
+    every flight: FlightId { covered.has(flight) == is_taken(network, flight, start, end) }
+  claim has_only_taken(network, covered) and has_all_taken(network, covered, start, end)
 }

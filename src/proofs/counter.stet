@@ -9,7 +9,7 @@ spec fn is_covering(network: Network, trail: Trail, trips: Int, covered: BitSet)
     and trail.marks.size == trail.path.size
     and (every mark in trail.marks { 0 <= mark <= trips })
     and every flight: FlightId {
-      is_flown(network, flight, trail.skipped, trail.skipped + trips)
+      is_taken(network, flight, trail.skipped, trail.skipped + trips)
         == (covered.has(flight)
           or any depth, mark in trail.marks { trail.path[depth] == flight and mark < trips })
     }
@@ -116,6 +116,6 @@ proof fn whole_subtrees_are_covered(
     numbering.endings_are_exact(network, node, ending)
     allowable.trips_can_be_flown(network, trip)
     prove all_trips(network)[trips_before(network, node) + j] == trip
-    prove is_flown(network, trip[i], trail.skipped, trail.skipped + trips)
+    prove is_taken(network, trip[i], trail.skipped, trail.skipped + trips)
   }
 }

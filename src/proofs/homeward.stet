@@ -25,7 +25,7 @@ spec fn Prospect.is_as_good_as(self, other: Prospect) -> Bool {
     and @later.rests <= other.later.rests
 }
 
-// The crew has just flown the prospect's flight, and had enough for the prospect before it.
+// The crew has just taken the prospect's flight, and had enough for the prospect before it.
 spec fn Prospect.is_open_to(self, network: Network, crew: Crew) -> Bool {
   leg = network.leg(crew.flight)
   (@this_duty.lands <= crew.duty_deadline
@@ -162,7 +162,7 @@ pub proof fn pruning_is_safe(
   chain: [FlightId],
   way: [FlightId],
 ) {
-  require are_sound(outlooks, network), crew.has_flown(network, chain), way.size > 0
+  require are_sound(outlooks, network), crew.came_by(network, chain), way.size > 0
   claim if allowable.is_allowable(network, chain + way) {
     outlooks[crew.base][crew.flight].lets_take(network, crew, way[0])
   }

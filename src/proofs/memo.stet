@@ -33,7 +33,7 @@ proof fn rests_take_time(network: Network, chain: [FlightId]) {
 }
 
 proof fn real_crews_have_rests_to_spare(network: Network, landed: Crew, chain: [FlightId]) {
-  require can_never_run_out(network), landed.has_flown(network, chain)
+  require can_never_run_out(network), landed.came_by(network, chain)
   claim has_rests_to_spare(network, landed)
 
   rests_take_time(network, chain)
@@ -109,7 +109,7 @@ proof fn sharers_get_home_alike(
 }
 
 proof fn rested_crews_are_fresh(network: Network, landed: Crew, chain: [FlightId]) {
-  require landed.has_flown(network, chain), follows_a_rest(network, chain)
+  require landed.came_by(network, chain), follows_a_rest(network, chain)
   claim landed
     == Crew.fresh(network, landed.base, landed.flight, landed.trip_deadline, landed.rests)
 }

@@ -45,7 +45,7 @@ spec fn Search.is_about_to_try<V: Visitor>(
     and top.done == child.flight + 1
     and child.flight < network.legs.size
     and position_of(visitor) == trips_up_to(network, visitor.trail().path, child.flight)
-    and arrival.crew.has_flown(network, arrival.chain)
+    and arrival.crew.came_by(network, arrival.chain)
     and child.follows_rest == follows_a_rest(network, arrival.chain)
     and (child.cell == no_cell
       or uses_cell(network, @memo.scope(), @memo.keys, child.cell, arrival))
@@ -360,7 +360,7 @@ proof fn look_at_child(
   require frame.is_sound(network, scope, keys, skipped),
     frame.connections.has(flight) or frame.after_rest.has(flight)
 
-  claim flight < network.legs.size and child.crew.has_flown(network, child.chain)
+  claim flight < network.legs.size and child.crew.came_by(network, child.chain)
   claim follows_a_rest(network, child.chain) == frame.after_rest.has(flight)
   claim frame.step.crew(scope.base).rests_before(network, flight) == frame.after_rest.has(flight)
   claim if frame.after_rest.has(flight) {
@@ -456,7 +456,7 @@ proof fn children_are_complete(tree: Tree, scope: Scope, row: Row, frame: Frame)
   unfold homeward.are_sound(tree.outlooks, network)
   crew.real_crews_are_plausible(network, landed, frame.node)
   crew.links_follow_the_rules(network, landed)
-  prove landed.rests >= 0 by { unfold landed.has_flown(network, frame.node) }
+  prove landed.rests >= 0 by { unfold landed.came_by(network, frame.node) }
   prove tree.outlooks[landed.base][landed.flight].is_sound(network, landed.base, landed.flight)
   prove every next in Int(frame.connections.start)..frame.connections.end {
     leg.connections_for(u32(landed.base), network.rules).has(u32(next))
