@@ -5,6 +5,7 @@ import ./rules { Rules }
 
 pub spec fn is_allowable(network: Network, trip: [FlightId]) -> Bool {
   trip.size > 0
+    and flights_flown(network, trip) > 0
     and keeps_rules(network, trip)
     and last_leg(network, trip).to == first_leg(network, trip).from
 }
@@ -51,7 +52,7 @@ pub spec fn is_within_limits(network: Network, chain: [FlightId]) -> Bool {
     and duty_count(network, chain) <= rules.max_duties
     and report_to_release(network, duty) <= rules.max_duty
     and flying(network, duty) <= rules.max_duty_flying
-    and duty.size <= rules.max_duty_flights
+    and flights_flown(network, duty) <= rules.max_duty_flights
 }
 
 spec fn report_to_release(network: Network, flights: [FlightId]) -> Int {
@@ -60,7 +61,14 @@ spec fn report_to_release(network: Network, flights: [FlightId]) -> Int {
 }
 
 pub spec fn flying(network: Network, flights: [FlightId]) -> Int {
-  flights.sum(flight => network.leg(flight).arrives - network.leg(flight).departs)
+  flights.sum(flight => {
+    leg = network.leg(flight)
+    if leg.is_ridden { 0 } else { leg.arrives - leg.departs }
+  })
+}
+
+pub spec fn flights_flown(network: Network, flights: [FlightId]) -> Int {
+  flights.count(flight => not network.leg(flight).is_ridden)
 }
 
 // The flights since the last rest.

@@ -7,39 +7,64 @@ import ./timetable { Time }
 pub data Allowance {
   trip_deadline: Int,  // The trip's last flight has to land by then,
   duty_deadline: Int,  // and this duty's last flight by then. It's never the later of the two.
-  flying: Int,         // These are minutes in this duty.
-  flights: Int,        // These are flights in this duty.
+  flying: Int,         // These are minutes to fly in this duty.
+  flights: Int,        // These are flights to fly in this duty.
   rests: Int,
+  has_flown: Bool,  // Until it has, getting home doesn't make a trip.
 }
 
 // What a crew has as it reports for a trip whose first flight leaves at `departs`.
 pub inline fn Allowance.for_trip(rules: Rules, departs: Time) -> Allowance {
   trip_deadline = departs - rules.report + rules.max_trip - rules.release
-  for_duty(rules, departs, trip_deadline, rules.max_duties - 1)
+  for_duty(rules, departs, trip_deadline, rules.max_duties - 1, false)
 }
 
 // What it has as it reports again after a rest.
 pub inline fn Allowance.after_rest(self, rules: Rules, departs: Time) -> Allowance {
-  for_duty(rules, departs, @trip_deadline, @rests - 1)
+  for_duty(rules, departs, @trip_deadline, @rests - 1, @has_flown)
 }
 
-inline fn for_duty(rules: Rules, departs: Time, trip_deadline: Int, rests: Int) -> Allowance {
+inline fn for_duty(
+  rules: Rules,
+  departs: Time,
+  trip_deadline: Int,
+  rests: Int,
+  has_flown: Bool,
+) -> Allowance {
   Allowance {
     trip_deadline,
     duty_deadline: min(departs - rules.report + rules.max_duty - rules.release, trip_deadline),
     flying: rules.max_duty_flying,
     flights: rules.max_duty_flights,
     rests,
+    has_flown,
   }
 }
 
-pub inline fn Allowance.after_flight(self, departs: Time, arrives: Time) -> Allowance {
-  Allowance { ..self, flying: @flying - (arrives - departs), flights: @flights - 1 }
+pub inline fn Allowance.after_flight(
+  self,
+  departs: Time,
+  arrives: Time,
+  is_ridden: Bool = false,
+) -> Allowance {
+  if is_ridden { return self }
+  Allowance {
+    ..self,
+    flying: @flying - (arrives - departs),
+    flights: @flights - 1,
+    has_flown: true,
+  }
 }
 
 // Tests whether one more flight fits.
-pub inline fn Allowance.covers(self, departs: Time, arrives: Time) -> Bool {
-  arrives <= @duty_deadline and arrives - departs <= @flying and @flights > 0 and @rests >= 0
+pub inline fn Allowance.covers(
+  self,
+  departs: Time,
+  arrives: Time,
+  is_ridden: Bool = false,
+) -> Bool {
+  after = @after_flight(departs, arrives, is_ridden)
+  arrives <= @duty_deadline and after.flying >= 0 and after.flights >= 0 and @rests >= 0
 }
 
 // The lengths that a gap between two flights may have, in minutes. It's empty if longest is less.

@@ -1,8 +1,8 @@
 // Why the search can go by a crew's running allowance, and never look back at its earlier flights.
 // The program doesn't call anything here.
 import ./allowable {
-  duty_count, first_leg, flying, is_allowable, is_allowed_stop, is_rest, keeps_rules, last_duty,
-  may_add,
+  duty_count, first_leg, flights_flown, flying, is_allowable, is_allowed_stop, is_rest, keeps_rules,
+  last_duty, may_add,
 }
 import ./allowance { Allowance }
 import ./network { FlightId, Leg, Network }
@@ -16,20 +16,22 @@ pub spec data Crew {
   flying: Int,
   flights: Int,
   rests: Int,
+  has_flown: Bool,
 }
 
 pub spec fn Crew.of(base: Int, flight: Int, left: Allowance) -> Crew {
-  Allowance { trip_deadline, duty_deadline, flying: minutes, flights, rests } = left
-  Crew { base, flight, trip_deadline, duty_deadline, flying: minutes, flights, rests }
+  Allowance { trip_deadline, duty_deadline, flying: minutes, flights, rests, has_flown } = left
+  Crew { base, flight, trip_deadline, duty_deadline, flying: minutes, flights, rests, has_flown }
 }
 
-// A crew whose duty began with this flight.
+// A crew whose duty began with this flight. `had_flown` is about its earlier duties.
 pub spec fn Crew.fresh(
   network: Network,
   base: Int,
   flight: Int,
   trip_deadline: Int,
   rests: Int,
+  had_flown: Bool,
 ) -> Crew {
   (rules, leg) = (network.rules, network.leg(flight))
   Crew {
@@ -37,10 +39,11 @@ pub spec fn Crew.fresh(
     flight,
     trip_deadline,
     duty_deadline: min(leg.departs - rules.report + rules.max_duty - rules.release, trip_deadline),
-    flying: rules.max_duty_flying - (leg.arrives - leg.departs),
-    flights: rules.max_duty_flights - 1,
+    flying: rules.max_duty_flying,
+    flights: rules.max_duty_flights,
     rests,
-  }
+    has_flown: had_flown,
+  }.after_flight(network)
 }
 
 pub spec fn Crew.may_take(self, network: Network, next: Int) -> Bool {
@@ -54,16 +57,22 @@ pub spec fn Crew.rests_before(self, network: Network, next: Int) -> Bool {
 
 pub spec fn Crew.after(self, network: Network, next: Int) -> Crew {
   if @rests_before(network, next) {
-    return Crew.fresh(network, @base, next, @trip_deadline, @rests - 1)
+    return Crew.fresh(network, @base, next, @trip_deadline, @rests - 1, @has_flown)
   }
 
-  Crew { ..self, flight: next }.after_flying(network)
+  Crew { ..self, flight: next }.after_flight(network)
 }
 
 // Takes its own flight out of what it has left.
-pub spec fn Crew.after_flying(self, network: Network) -> Crew {
+pub spec fn Crew.after_flight(self, network: Network) -> Crew {
   leg = network.leg(@flight)
-  Crew { ..self, flying: @flying - (leg.arrives - leg.departs), flights: @flights - 1 }
+  if leg.is_ridden { return self }
+  Crew {
+    ..self,
+    flying: @flying - (leg.arrives - leg.departs),
+    flights: @flights - 1,
+    has_flown: true,
+  }
 }
 
 pub spec fn Crew.is_legal(self, network: Network) -> Bool {
@@ -77,7 +86,7 @@ pub spec fn Crew.is_legal(self, network: Network) -> Bool {
 pub spec fn Crew.is_plausible(self, network: Network) -> Bool {
   (rules, leg) = (network.rules, network.leg(@flight))
   trip_deadline = leg.departs - rules.report + rules.max_trip - rules.release
-  fresh = Crew.fresh(network, @base, @flight, trip_deadline, rules.max_duties - 1)
+  fresh = Crew.fresh(network, @base, @flight, trip_deadline, rules.max_duties - 1, false)
   @trip_deadline <= fresh.trip_deadline
     and @duty_deadline <= fresh.duty_deadline
     and @flying <= fresh.flying
@@ -85,12 +94,12 @@ pub spec fn Crew.is_plausible(self, network: Network) -> Bool {
     and @rests <= fresh.rests
 }
 
-// These flights take the crew back to its base, within its allowance.
+// These flights take the crew back to its base, within its allowance, and it has flown by then.
 pub spec fn Crew.gets_home(self, network: Network, way: [FlightId]) -> Bool {
   decreases way.size
 
   if not @is_legal(network) { return false }
-  next = way.first() else return network.leg(@flight).to == @base
+  next = way.first() else return network.leg(@flight).to == @base and @has_flown
   @may_take(network, next) and @after(network, next).gets_home(network, way[1..])
 }
 
@@ -107,8 +116,9 @@ pub spec fn Crew.came_by(self, network: Network, chain: [FlightId]) -> Bool {
     and is_fair_deadline(network, first_leg(network, chain), @trip_deadline)
     and @duty_deadline == min(duty_deadline, @trip_deadline)
     and @flying == rules.max_duty_flying - flying(network, duty)
-    and @flights == rules.max_duty_flights - duty.size
+    and @flights == rules.max_duty_flights - flights_flown(network, duty)
     and @rests == rules.max_duties - duty_count(network, chain)
+    and @has_flown == (flights_flown(network, chain) > 0)
 }
 
 // A trip's deadline may be brought forward, as long as that passes no landing at its base.
@@ -157,7 +167,7 @@ pub proof fn begin_trip(network: Network, first: FlightId, deadline: Int) {
   require first < network.legs.size, leg.from < network.rules.bases.size
   require is_fair_deadline(network, leg, deadline)
 
-  claim Crew.fresh(network, leg.from, first, deadline, network.rules.max_duties - 1)
+  claim Crew.fresh(network, leg.from, first, deadline, network.rules.max_duties - 1, false)
     .came_by(network, [first])
 }
 

@@ -59,7 +59,7 @@ inline fn amount_of(need: Need) -> Int {
 
 inline fn is_met(need: Need, left: Int) -> Bool { need != no_way and need <= left }
 
-// What it takes to fly one flight and then get home, with no rest or with at least one.
+// What it takes to fly or ride one flight and then get home, with no rest or with at least one.
 data Prospect { this_duty: ThisDuty, later: Later }
 
 data ThisDuty { lands: Int, flying: Int, flights: Int }
@@ -285,17 +285,17 @@ inline fn prospect(rules: Rules, base: Airport, leg: Leg, after: Outlook) -> Pro
 
   // No crew has more left for this flight than one that starts its trip with it.
   fresh = Allowance.for_trip(rules, leg.departs)
-  if not fresh.covers(leg.departs, leg.arrives) { return hopeless }
+  if not fresh.covers(leg.departs, leg.arrives, leg.is_ridden) { return hopeless }
 
-  flying = leg.arrives - leg.departs
+  (flying, flights) = if leg.is_ridden { (0, 0) } else { (leg.arrives - leg.departs, 1) }
   if leg.to == base {
-    return Prospect { ..hopeless, this_duty: ThisDuty { lands: leg.arrives, flying, flights: 1 } }
+    return Prospect { ..hopeless, this_duty: ThisDuty { lands: leg.arrives, flying, flights } }
   }
 
   this_duty = ThisDuty {
     lands: leg.arrives + amount_of(after.duty_minutes),
     flying: flying + after.duty_flying,
-    flights: 1 + Int(after.duty_flights),
+    flights: flights + after.duty_flights,
   }
 
   later = Later {

@@ -126,3 +126,114 @@ test "a bad input is named" with scenarios {
       == refusal("junk: line 1: expected a rule such as min_rest = 10h")
   })
 }
+
+// The rows have the column deadhead, and the rules are in addition to a base and min_rest.
+fn with_rides(rows: Str, rules: Str, scene: fn()) {
+  with_example(() => {
+    write_file("timetable", "flight,from,to,departs,arrives,deadhead\n" + rows)
+    write_file("rules", "bases = MEM\nmin_rest = 10h\n" + rules)
+    scene()
+  })
+}
+
+fn expect_output(command: Str, rows: Str, rules: Str, stdout: Str) {
+  with_rides(rows, rules, () => { expect run_command(command) == CommandResult { stdout } })
+}
+
+const one_way_cargo = """
+  900,MEM,ANC,2027-01-04T04:00:00Z,2027-01-04T10:00:00Z,
+  AS12,ANC,MEM,2027-01-05T06:00:00Z,2027-01-05T12:00:00Z,only
+  AA7,MEM,DFW,2027-01-04T08:00:00Z,2027-01-04T09:30:00Z,only
+  311,DFW,MEM,2027-01-04T11:00:00Z,2027-01-04T12:30:00Z,no
+  AA8,DFW,MEM,2027-01-04T13:00:00Z,2027-01-04T14:30:00Z,only
+  UA1,ORD,DEN,2027-01-04T07:00:00Z,2027-01-04T09:00:00Z,only
+  555,ORD,MEM,2027-01-04T09:00:00Z,2027-01-04T10:30:00Z,
+
+  """
+
+test "crews ride other carriers' flights, which are never uncovered" with scenarios {
+  expect_output(
+    "list timetable rules",
+    one_way_cargo,
+    "",
+    "1 MEM 900 | AS12,dh\n2 MEM AA7,dh 311\ntrips 2\nuncovered 555\n",
+  )
+}
+
+const out_and_back = """
+  103,ORD,MEM,2027-01-04T05:00:00Z,2027-01-04T06:30:00Z,no
+  102,ORD,MEM,2027-01-04T05:00:00Z,2027-01-04T06:00:00Z,yes
+  101,MEM,ORD,2027-01-04T03:00:00Z,2027-01-04T04:00:00Z,yes
+
+  """
+
+test "flying a flight and riding it are different trips, in that order" with scenarios {
+  listing = """
+    1 MEM 101 102
+    2 MEM 101 102,dh
+    3 MEM 101 103
+    4 MEM 101,dh 102
+    5 MEM 101,dh 103
+    trips 5
+
+    """
+  expect_output("list timetable rules", out_and_back, "", listing)
+}
+
+test "a wrong value for deadhead is refused" with scenarios {
+  with_rides(out_and_back.replace("06:00:00Z,yes", "06:00:00Z,Yes"), "", () => {
+    expect run_command("list timetable rules")
+      == refusal("timetable: line 3: deadhead has to be yes, no, only or empty")
+  })
+}
+
+test "a ride is time on duty, but isn't flying and covers nothing" with scenarios {
+  rows = """
+    801,MEM,OAK,2027-01-04T02:00:00Z,2027-01-04T06:00:00Z,yes
+    802,OAK,MEM,2027-01-04T06:45:00Z,2027-01-04T08:45:00Z,no
+    804,OAK,MEM,2027-01-04T06:46:00Z,2027-01-04T08:46:00Z,no
+
+    """
+  expect_output(
+    "list timetable rules",
+    rows,
+    "report = 1h\nrelease = 15m\nmax_duty = 8h\nmax_duty_flying = 2h\nmax_duty_flights = 1\n",
+    "1 MEM 801,dh 802\ntrips 1\nuncovered 801\nuncovered 804\n",
+  )
+}
+
+test "a crew that has flown its last flight may connect to a ride home" with scenarios {
+  rows = """
+    201,MEM,DEN,2027-01-04T02:00:00Z,2027-01-04T04:00:00Z,no
+    202,DEN,MEM,2027-01-04T05:00:00Z,2027-01-04T07:00:00Z,yes
+    UA9,DEN,MEM,2027-01-04T04:44:00Z,2027-01-04T06:44:00Z,only
+    UA5,DEN,MEM,2027-01-04T04:45:00Z,2027-01-04T06:45:00Z,only
+
+    """
+  expect_output(
+    "list timetable rules",
+    rows,
+    "min_connection = 45m\nmax_duty_flights = 1\n",
+    "1 MEM 201 UA5,dh\n2 MEM 201 202,dh\ntrips 2\nuncovered 202\n",
+  )
+}
+
+test "rides alone get no number, though they may begin a trip" with scenarios {
+  rows = """
+    X,MEM,ORD,2027-01-04T01:00:00Z,2027-01-04T02:00:00Z,only
+    Y,ORD,MEM,2027-01-04T03:00:00Z,2027-01-04T04:00:00Z,yes
+    Z,MEM,MEM,2027-01-04T05:00:00Z,2027-01-04T06:00:00Z,yes
+
+    """
+  expect_output(
+    "get timetable rules 4 5 1 3 --threads 2",
+    rows,
+    "",
+    "4 MEM X,dh Y,dh Z\n5 MEM Z\n1 MEM X,dh Y\n3 MEM X,dh Y Z,dh\n",
+  )
+}
+
+test "a base that only another carrier leaves isn't idle" with scenarios {
+  rows = "AA7,MEM,MEM,2027-01-04T08:00:00Z,2027-01-04T09:30:00Z,only\n"
+  expect_output("count timetable rules", rows, "", "trips 0\n")
+}

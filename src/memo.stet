@@ -2,12 +2,13 @@
 //
 // Many sequences reach the same flight with the same future. That's so if the flight begins a duty,
 // or has to end one, since then it doesn't matter how much of the duty's allowance is left. What's
-// below it depends only on the crew's base, its deadline and the rests that it has left. A memo is
-// for one base and deadline, so it only has room for the flights that a single trip could span.
+// below it depends only on the crew's base, its deadline, the rests that it has left and its
+// history. A memo is for one base and deadline, so it only has room for the flights that a single
+// trip could span, and for the histories that a search has come to.
 part proofs/memo
 
 import ./allowable { duty_count, first_leg, follows_a_rest, is_allowable, keeps_rules, last_leg }
-import ./allowance
+import ./allowance { Allowance }
 import ./crew { Crew }
 import ./network { Airport, FlightId, Flights, Network }
 import ./numbering { Chain, endings }
@@ -28,15 +29,18 @@ pub type Place = first | last
 const least_levels = 16
 const enough_cells = 1 << 21
 
-// The cells for the flights that leave one airport.
-pub data Row { flights: Flights, first_cell: Int }
+// Stands for whether a crew has flown yet.
+pub type History = Int
+
+// The cells for the flights that leave one airport, for crews that are there with one history.
+pub data Row { flights: Flights, history: History, first_cell: Int }
 
 pub type Memo {
   base: Airport = 0,
   deadline: Int = Int.min_value(),
   top_level: Int,                // Crews with more rests left than this use the same cells,
   pub readonly most_rests: Int,  // and those with more than this mustn't write to them.
-  rows: List<Row?>,
+  rows: List<List<Row?>>,        // These are by airport, and then by history.
   airports_with_rows: List<Airport> = [],
   pub readonly cells: List<Summary> = [],
   pub readonly keys: ProofOnly<List<Key>> = proof_only([]),  // These say what each cell is for.
@@ -49,7 +53,7 @@ pub spec fn Memo.scope(self) -> Scope {
   Scope { base: @base, deadline: @deadline, top_level: @top_level, most_rests: @most_rests }
 }
 
-pub spec data Key { flight: Int, place: Place, level: Int }
+pub spec data Key { flight: Int, place: Place, level: Int, history: Int }
 
 // A crew, and the flights that it came by.
 pub spec data Arrival { crew: Crew, chain: Chain }
@@ -65,16 +69,17 @@ pub spec fn Scope.files_under(self, network: Network, arrival: Arrival, key: Key
     and landed.rests >= 0
     and key.flight == landed.flight
     and key.level == min(landed.rests, @top_level)
+    and (not network.leg(landed.flight).is_ridden or key.history == Int(landed.has_flown))
     and (key.place is :first) == follows_a_rest(network, chain)
     and (key.place is :first or must_end_duty(network, landed))
 }
 
 pub spec fn must_end_duty(network: Network, landed: Crew) -> Bool {
   connections = network.leg(landed.flight).connections
-  landed.is_legal(network)
-    and (landed.flights == 0 or every next in Int(connections.start)..connections.end {
-      network.leg(next).arrives > landed.duty_deadline
-    })
+  landed.is_legal(network) and every next in Int(connections.start)..connections.end {
+    network.leg(next).arrives > landed.duty_deadline
+      or (not network.leg(next).is_ridden and landed.flights == 0)
+  }
 }
 
 // A crew that may write to a cell has the same ways home as any other that uses it.
@@ -114,17 +119,18 @@ pub spec fn Scope.suits(self, network: Network) -> Bool {
 // Each row has a cell for each level of each flight that could be in a trip with this deadline.
 pub spec fn Memo.is_laid_out(self, network: Network) -> Bool {
   opaque
-  @top_level >= 0 and @cells.size == @keys.size and every airport, slot in @rows {
-    if slot is some(row) {
-      airport <= u32.max_value()
-        and @airports_with_rows.has(u32(airport))
-        and @has_row(network, airport, row)
-    }
+  @top_level >= 0 and @cells.size == @keys.size and every airport, slots in @rows {
+    (slots.is_empty() or (airport <= u32.max_value() and @airports_with_rows.has(u32(airport))))
+      and every history, slot in slots {
+        if slot is some(row) { @has_row(network, airport, history, row) }
+      }
   }
 }
 
-pub spec fn Memo.has_row(self, network: Network, airport: Int, row: Row) -> Bool {
-  @scope().spans(network, airport, row.flights) and row.is_in(@keys, @top_level)
+pub spec fn Memo.has_row(self, network: Network, airport: Int, history: Int, row: Row) -> Bool {
+  @scope().spans(network, airport, row.flights)
+    and row.history == history
+    and row.is_in(@keys, @top_level)
 }
 
 pub spec fn Scope.spans(self, network: Network, airport: Int, flights: Flights) -> Bool {
@@ -148,8 +154,8 @@ spec fn Row.keys_up_to(self, levels: Int) -> [Key] {
   if levels <= 0 { return [] }
   flights = range_list(@flights.start, @flights.end)
   @keys_up_to(levels - 1)
-    + flights.map(flight => Key { flight, place: :first, level: levels - 1 })
-    + flights.map(flight => Key { flight, place: :last, level: levels - 1 })
+    + flights.map(flight => Key { flight, place: :first, level: levels - 1, history: @history })
+    + flights.map(flight => Key { flight, place: :last, level: levels - 1, history: @history })
 }
 
 // Adding the offset to each of these flights gives its cell.
@@ -159,9 +165,10 @@ pub spec fn are_cells_for(
   flights: Flights,
   place: Place,
   level: Int,
+  history: Int,
 ) -> Bool {
   every flight in Int(flights.start)..flights.end {
-    keys.get(offset + flight) == Key { flight, place, level }
+    keys.get(offset + flight) == Key { flight, place, level, history }
   }
 }
 
@@ -176,7 +183,7 @@ pub fn Memo.new(network: Network, cells: Int = enough_cells) -> Memo {
   Memo {
     top_level: if can_run_out { min(rests, levels) } else { 0 },
     most_rests: if can_run_out { levels - 1 } else { rests },
-    rows: List.filled(network.departures.size, none),
+    rows: List.filled(network.departures.size, List<Row?>()),
   }
 }
 
@@ -205,11 +212,12 @@ pub fn Memo.reset(edit self, base: Airport, deadline: Int) {
 
   (@base, @deadline) = (base, deadline)
   for done, airport in @airports_with_rows {
-    invariant every i, row in @rows {
-      row is none or (row == (old @rows)[i] and every j in 0..done { @airports_with_rows[j] != i })
+    invariant every i, slots in @rows {
+      slots.is_empty()
+        or (slots == (old @rows)[i] and every j in 0..done { @airports_with_rows[j] != i })
     }
 
-    @rows[airport] = none
+    @rows[airport].clear()
   }
 
   @keys = proof_only([])
@@ -228,25 +236,28 @@ pub inline fn Memo.set(edit self, cell: Int, summary: Summary) {
   @cells[cell] = summary
 }
 
-pub inline fn Memo.row(edit self, network: Network, airport: Airport) -> Row {
+pub inline fn history_of(left: Allowance) -> History { Int(left.has_flown) }
+
+pub inline fn Memo.row(edit self, network: Network, airport: Airport, history: History) -> Row {
   claim if (old self).is_laid_out(network) {
-    @is_laid_out(network) and @has_row(network, airport, result) and @extends(old self)
+    @is_laid_out(network) and @has_row(network, airport, history, result) and @extends(old self)
   }
 
-  @rows[airport] else @add_row(network, airport)
+  (@rows[airport].get(history) else none) else @add_row(network, airport, history)
 }
 
-fn Memo.add_row(edit self, network: Network, airport: Airport) -> Row {
+fn Memo.add_row(edit self, network: Network, airport: Airport, history: History) -> Row {
   claim if (old self).is_laid_out(network) {
-    @is_laid_out(network) and @has_row(network, airport, result) and @extends(old self)
+    @is_laid_out(network) and @has_row(network, airport, history, result) and @extends(old self)
   }
 
   flights = network.leaving_between(airport, @deadline - network.rules.max_trip, @deadline)
-  row = Row { flights, first_cell: @cells.size }
+  row = Row { flights, history, first_cell: @cells.size }
   @cells.grow_by(2 * (@top_level + 1) * flights.size(), unknown)
   @keys = proof_only(@keys + row.keys_up_to(@top_level + 1))
 
-  @rows[airport] = row
+  @rows[airport].grow_to(history + 1, none)
+  @rows[airport][history] = row
   @airports_with_rows.push(airport)
   row
 }
@@ -264,7 +275,9 @@ pub spec fn Memo.extends(self, earlier: Memo) -> Bool {
 pub inline fn Memo.offset(self, row: Row, place: Place, rests: Int) -> Int {
   spec is_mine = row.is_in(@keys, @top_level) and row.flights.start <= row.flights.end
   spec my_level = min(rests, @top_level)
-  claim if is_mine and my_level >= 0 { are_cells_for(@keys, result, row.flights, place, my_level) }
+  claim if is_mine and my_level >= 0 {
+    are_cells_for(@keys, result, row.flights, place, my_level, row.history)
+  }
 
   proof if is_mine and my_level >= 0 {
     keys_are_in_rows(row, @top_level + 1, place, min(rests, @top_level))

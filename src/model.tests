@@ -14,6 +14,13 @@ pub data Flight {
   deadhead: Deadhead = :no,
 }
 
+// A flight in a trip.
+pub data Leg { flight: Flight, is_ridden: Bool }
+
+fn Leg.word(self) -> Text {
+  @flight.name + if @is_ridden { ",dh" } else { "" }
+}
+
 pub data Airline { flights: List<Flight>, rules: Rules }
 
 // Hands an airline to the real code.
@@ -28,6 +35,10 @@ pub fn network_of(flights: [Flight], rules: Rules) -> Network {
 }
 
 pub fn name_of(network: Network, flight: FlightId) -> Text { network.name_of(flight).utf8_lossy() }
+
+pub fn word_for(network: Network, flight: FlightId) -> Text {
+  name_of(network, flight) + if network.legs[flight].is_ridden { ",dh" } else { "" }
+}
 
 // Times are multiples of 10 or one off them, so ties and values at or beside a limit are common.
 pub fn random_airline(seed: u64) -> Airline {
@@ -64,6 +75,20 @@ pub fn random_airline(seed: u64) -> Airline {
   if rng.chance(0.5) { rules.max_duties = rng.between(1, 3) }
   if rng.chance(0.5) { rules.max_trip = 10 * rng.between(6, 24) }
   Airline { flights, rules }
+}
+
+// Opens up to about ten flights to riders, so that a small airline may have nothing else.
+pub fn Airline.with_rides(self, seed: u64) -> Airline {
+  var rng = random.new(seed), flights = @flights
+  share = F64(rng.between(2, 10)) / F64(flights.size)
+  ours = [0.0, 0.5, 1.0][rng.below(3)]
+  for edit flight in flights {
+    if rng.chance(share) {
+      flight.deadhead = if rng.chance(ours) { :yes } else { :only }
+    }
+  }
+
+  Airline { flights, rules: @rules }
 }
 
 // An airline that's too busy for the model, with up to some thousands of trips. Its names vary from
@@ -120,28 +145,34 @@ pub fn shuttle_by_day(flights_by_day: [Int]) -> List<Flight> {
   flights
 }
 
-// Runs a check on many airlines, since a good part of them have few trips or none.
+// Runs a check on many airlines, since a good part of them have few trips or none. Some of
+// them are tried with rides too.
 pub fn each_airline(seed: u64, check: fn(Airline)) {
   var rng = random.new(seed)
   for _ in 0..10 { check(random_airline(rng.next())) }
+  for _ in 0..6 { check(random_airline(rng.next()).with_rides(rng.next())) }
 }
 
 fn is_rest(rules: Rules, landed: Flight, next: Flight) -> Bool {
   (next.departs - rules.report) - (landed.arrives + rules.release) >= rules.min_rest
 }
 
-fn duties_of(rules: Rules, flights: [Flight]) -> List<List<Flight>> {
-  var duties = List<List<Flight>>()
-  for i, flight in flights {
-    if i == 0 or is_rest(rules, flights[i - 1], flight) { duties.push([]) }
-    duties[duties.size - 1].push(flight)
+fn duties_of(rules: Rules, legs: [Leg]) -> List<List<Leg>> {
+  var duties = List<List<Leg>>()
+  for i, leg in legs {
+    if i == 0 or is_rest(rules, legs[i - 1].flight, leg.flight) { duties.push([]) }
+    duties[duties.size - 1].push(leg)
   }
 
   duties
 }
 
-fn report_to_release(rules: Rules, flights: [Flight]) -> Int {
-  (flights[flights.size - 1].arrives + rules.release) - (flights[0].departs - rules.report)
+fn report_to_release(rules: Rules, legs: [Leg]) -> Int {
+  (legs[legs.size - 1].flight.arrives + rules.release) - (legs[0].flight.departs - rules.report)
+}
+
+fn flown_in(legs: [Leg]) -> List<Flight> {
+  legs.filter(leg => not leg.is_ridden).map(leg => leg.flight)
 }
 
 fn is_allowed_stop(rules: Rules, base: Str, landed: Flight, next: Flight) -> Bool {
@@ -155,61 +186,71 @@ fn is_allowed_stop(rules: Rules, base: Str, landed: Flight, next: Flight) -> Boo
   }
 }
 
-fn is_allowable_trip(rules: Rules, trip: [Flight]) -> Bool {
-  base = trip[0].from
-  if not rules.bases.has(base) or trip[trip.size - 1].to != base { return false }
+fn is_allowable_trip(rules: Rules, trip: [Leg]) -> Bool {
+  base = trip[0].flight.from
+  if not rules.bases.has(base) or trip[trip.size - 1].flight.to != base { return false }
   for i in 1..trip.size {
-    if not is_allowed_stop(rules, base, trip[i - 1], trip[i]) { return false }
+    if not is_allowed_stop(rules, base, trip[i - 1].flight, trip[i].flight) { return false }
   }
 
   duties = duties_of(rules, trip)
   report_to_release(rules, trip) <= rules.max_trip
+    and not flown_in(trip).is_empty()
     and duties.size <= rules.max_duties
     and duties.all(
       duty => report_to_release(rules, duty) <= rules.max_duty
-        and duty.sum(flight => flight.arrives - flight.departs) <= rules.max_duty_flying
-        and duty.size <= rules.max_duty_flights
+        and flown_in(duty).sum(flight => flight.arrives - flight.departs) <= rules.max_duty_flying
+        and flown_in(duty).size <= rules.max_duty_flights
     )
 }
 
 // Tries every chain of flights that one person could ride, with no thought for the rules.
-fn add_trips(airline: Airline, edit chain: List<Flight>, edit trips: List<List<Flight>>) {
+fn add_trips(airline: Airline, edit chain: List<Leg>, edit trips: List<List<Leg>>) {
   for flight in airline.flights {
-    if chain.last() is some(last) and (flight.from != last.to or flight.departs < last.arrives) {
+    if chain.last() is some(last)
+        and (flight.from != last.flight.to or flight.departs < last.flight.arrives) {
       continue
     }
 
-    chain.push(flight)
-    if is_allowable_trip(airline.rules, chain) { trips.push(chain) }
-    add_trips(airline, edit chain, edit trips)
-    chain.pop()
+    for is_ridden in [false, true] {
+      if flight.deadhead == (if is_ridden { Deadhead.no } else { Deadhead.only }) { continue }
+      chain.push(Leg { flight, is_ridden })
+      if is_allowable_trip(airline.rules, chain) { trips.push(chain) }
+      add_trips(airline, edit chain, edit trips)
+      chain.pop()
+    }
   }
 }
 
 // Returns every allowable trip, in the order that they're numbered.
-pub fn Airline.trips(self) -> List<List<Flight>> {
-  var chain = List<Flight>(), trips = List<List<Flight>>()
+pub fn Airline.trips(self) -> List<List<Leg>> {
+  var chain = List<Leg>(), trips = List<List<Leg>>()
   add_trips(self, edit chain, edit trips)
-  trips.sorted_by(trip => (trip[0].from, trip.map(flight => (flight.departs, flight.name))))
+  trips.sorted_by(
+    trip => (
+      trip[0].flight.from,
+      trip.map(leg => (leg.flight.departs, leg.flight.name, leg.is_ridden)),
+    )
+  )
 }
 
 // Returns each trip's flights, with a bar for each rest.
 pub fn Airline.trip_texts(self) -> List<Text> {
   @trips().map(trip => {
-    duties_of(@rules, trip).map(duty => duty.map(flight => flight.name).join(" ")).join(" | ")
+    duties_of(@rules, trip).map(duty => duty.map(leg => leg.word()).join(" ")).join(" | ")
   })
 }
 
 pub fn Airline.numbered_lines(self) -> List<Text> {
   trips = @trips()
   texts = @trip_texts()
-  List.filled_by(trips.size, i => "{i + 1} {trips[i][0].from} {texts[i]}\n")
+  List.filled_by(trips.size, i => "{i + 1} {trips[i][0].flight.from} {texts[i]}\n")
 }
 
 pub fn Airline.uncovered_names(self) -> List<Text> {
-  flown = @trips().flatten()
+  flown = flown_in(@trips().flatten())
   @flights
-    .filter(flight => not flown.has(flight))
+    .filter(flight => flight.deadhead != :only and not flown.has(flight))
     .sorted_by(flight => (flight.departs, flight.name))
     .map(flight => flight.name)
 }

@@ -3,6 +3,9 @@
 // Flights are sorted by the airport that they leave, then by time, then by name. So the flights
 // that can follow one are next to each other, and their order doesn't depend on the timetable's
 // rows. That order is what numbers the trips.
+//
+// A flight that a crew may either fly or ride is here twice, flown and then ridden. The search
+// treats those as two flights, each with its own FlightId.
 part proofs/network
 
 import bitset { BitSet }
@@ -41,6 +44,7 @@ pub data Leg {
   arrives: Time,
   from: Airport,
   to: Airport,
+  is_ridden: Bool,
   connections: Flights = no_flights,  // These can follow it in the same duty,
   after_rest: Flights = no_flights,   // and these after a rest.
 }
@@ -58,7 +62,7 @@ pub type Network {
 }
   // Each flight is followed by exactly those that leave where it lands, in time.
   claim are_linked(@legs, @rules)
-  // The flights are in order of airport, then time, and then name.
+  // The flights are in order of airport, then time, then name, and then flown before ridden.
   claim is_grouped(@legs, @departures)
     and is_in_time_order(@legs)
     and is_in_name_order(@legs, @names)
@@ -77,18 +81,24 @@ pub fn Network.new(take timetable: Timetable, take rules: Rules) -> Network {
   claim is_numbering(result.numbers, timetable.airports.keys(), result.base_names)
   claim result.base_names == rules.bases.sorted()
 
-  // No flight is lost, repeated or changed.
+  // No flight is lost, repeated or changed, except that one which may be flown or ridden has a leg
+  // for each.
   claim is_permutation(
     result.legs.map(leg => leg.unlinked()),
-    timetable.flights.map(flight => leg_for(flight, result.numbers)),
+    (timetable.flights + seats_on(timetable.flights)).map(
+      flight => leg_for(flight, result.numbers)
+    ),
   )
   claim identical(result.names, timetable.names)
   claim identical(result.rules, old rules)
 
   base_names = rules.bases.sorted()
   (numbers, airport_count) = number_airports(timetable.airports.keys(), base_names)
-  var (legs, departures) = group_by_airport(take timetable.flights, numbers, airport_count)
-  spec all = (old timetable).flights.map(flight => leg_for(flight, numbers))
+  var flights = take timetable.flights
+  seats = flights.filter(flight => flight.deadhead is :yes)
+  flights.append(seats.map(flight => Flight { ..flight, deadhead: :only }))
+  spec all = flights.map(flight => leg_for(flight, numbers))
+  var (legs, departures) = group_by_airport(flights, numbers, airport_count)
   spec grouped = legs
   sort_each_airport(edit legs, departures, timetable.names)
   spec sorted = legs
@@ -167,8 +177,9 @@ spec fn is_in_name_order(legs: [Leg], names: Names) -> Bool {
 }
 
 spec fn may_precede(a: Leg, b: Leg, names: Names) -> Bool {
-  a.departs < b.departs
-    or (a.departs == b.departs and not names.spelling(b.name).less(names.spelling(a.name)))
+  (first, second) = (names.spelling(a.name), names.spelling(b.name))
+  if a.departs != b.departs { return a.departs < b.departs }
+  first.less(second) or (not second.less(first) and (b.is_ridden or not a.is_ridden))
 }
 
 // Claims use this in place of an index, since they need an answer for any number.
@@ -262,10 +273,18 @@ fn group_by_airport(
   for done, flight in flights {
     invariant departures.size == airport_count and are_placed(all, done, legs, departures)
 
-    Flight { name, from, to, departs, arrives, .. } = flight
+    Flight { name, from, to, departs, arrives, deadhead } = flight
     proof place_one(all, done, legs, departures)
     edit place = departures[numbers[from]].end
-    legs[place] = Leg { name, departs, arrives, from: numbers[from], to: numbers[to] }
+    legs[place] = Leg {
+      name,
+      departs,
+      arrives,
+      from: numbers[from],
+      to: numbers[to],
+      is_ridden: deadhead is :only,
+    }
+
     place += 1
   }
 
@@ -273,12 +292,26 @@ fn group_by_airport(
   (legs, departures)
 }
 
-const vacant = Leg { name: 0, departs: 0, arrives: 0, from: 0, to: 0 }
+const vacant = Leg { name: 0, departs: 0, arrives: 0, from: 0, to: 0, is_ridden: false }
 
-// The flight, with its airports' new numbers and no links.
+// Riding one of our own flights is like riding another carrier's.
+spec fn seats_on(flights: [Flight]) -> [Flight] {
+  flights
+    .filter(flight => flight.deadhead is :yes)
+    .map(flight => Flight { ..flight, deadhead: :only })
+}
+
+// The flight, with its airports' new numbers and no links. It's flown if it's ours.
 spec fn leg_for(flight: Flight, numbers: [Airport]) -> Leg {
-  Flight { name, from, to, departs, arrives, .. } = flight
-  Leg { name, departs, arrives, from: numbers.get(from) else 0, to: numbers.get(to) else 0 }
+  Flight { name, from, to, departs, arrives, deadhead } = flight
+  Leg {
+    name,
+    departs,
+    arrives,
+    from: numbers.get(from) else 0,
+    to: numbers.get(to) else 0,
+    is_ridden: deadhead is :only,
+  }
 }
 
 // Each airport's range has exactly the flights that leave it, and follows the last one's.
@@ -338,7 +371,7 @@ fn sort_airport(edit legs: [Leg], names: Names) {
 
     if end < legs.size and legs[end].departs == legs[start].departs { continue }
     spec before = legs
-    legs[start..end].sort_with((a, b) => names.get(a.name).less(names.get(b.name)))
+    legs[start..end].sort_with((a, b) => breaks_tie(a, b, names))
     proof permutation_all(
       legs[start..end],
       before[start..end],
@@ -347,6 +380,12 @@ fn sort_airport(edit legs: [Leg], names: Names) {
     prove is_permutation(legs, before)
     start = end
   }
+}
+
+// Tests whether a comes before b, if they leave at the same time.
+inline fn breaks_tie(a: Leg, b: Leg, names: Names) -> Bool {
+  (first, second) = (names.get(a.name), names.get(b.name))
+  first.less(second) or (b.is_ridden and not a.is_ridden and not second.less(first))
 }
 
 fn link(edit legs: [Leg], times: [Time], departures: [Flights], rules: Rules) {
@@ -410,16 +449,18 @@ spec fn is_in_order(times: [Time], airport: Flights) -> Bool {
   }
 }
 
-// Returns the flights that aren't in the set, in the order that they leave.
+// Returns the flights to be flown that aren't in the set, in the order that they leave.
 pub fn Network.all_but(self, excluded: BitSet) -> List<FlightId> {
   claim every flight: FlightId {
-    result.has(flight) == (flight < @legs.size and not excluded.has(flight))
+    result.has(flight)
+      == (flight < @legs.size and not @leg(flight).is_ridden and not excluded.has(flight))
   }
 
   claim result.all_distinct(flight => flight) and @is_in_leaving_order(result)
 
   numbers = excluded.complement(@legs.size).list()
   var flights = numbers.map(flight => u32(flight))
+  flights.retain(flight => not @legs[flight].is_ridden)
   prove flights.all_distinct(flight => flight)
   spec unsorted = flights
   flights.sort_with((a, b) => @leaves_before(a, b))
@@ -431,7 +472,7 @@ fn Network.leaves_before(self, a: FlightId, b: FlightId) -> Bool {
   claim result == not may_precede(@leg(b), @leg(a), @names)
 
   (first, second) = (@legs[a].departs, @legs[b].departs)
-  first < second or (first == second and @name_of(a).less(@name_of(b)))
+  first < second or (first == second and breaks_tie(@legs[a], @legs[b], @names))
 }
 
 // By time, and then by name.

@@ -5,7 +5,11 @@ test "no flight is lost or changed, and each airport has one number" (seed: u64)
     network = model.network_of(airline.flights, airline.rules)
     by_name = Map.of(airline.flights, flight => (flight.name, flight))
     names = List.filled_by(network.legs.size, flight => model.name_of(network, u32(flight)))
-    expect names.sorted() == by_name.keys().sorted()
+    words = List.filled_by(network.legs.size, flight => model.word_for(network, u32(flight)))
+    flown = airline.flights.filter(flight => flight.deadhead != :only).map(flight => flight.name)
+    ridden =
+      airline.flights.filter(flight => flight.deadhead != :no).map(flight => "{flight.name},dh")
+    expect words.sorted() == (flown + ridden).sorted()
 
     var numbers = Map<Text, Airport>()
     for base in 0..airline.rules.bases.size { numbers[network.base_name(u32(base))] = u32(base) }

@@ -11,7 +11,7 @@ fn plain_listing(tree: Tree) -> Text {
       text.add("{number} {tree.network.base_name(walk.base)}")
       for step in walk.steps {
         text.add(if step.follows_rest { " | " } else { " " })
-        text.add(model.name_of(tree.network, step.flight))
+        text.add(model.word_for(tree.network, step.flight))
       }
 
       text.add("\n")
@@ -22,7 +22,7 @@ fn plain_listing(tree: Tree) -> Text {
 }
 
 test "a busy airline's pages are a plain walk's lines" (seed: u64) {
-  airline = model.busy_airline(seed)
+  airline = each(model.busy_airline(seed), model.busy_airline(seed).with_rides(seed))
   tree = Tree(model.network_of(airline.flights, airline.rules))
   (page_trips, enough_text) = [(1 << 20, 1 << 20), (150, 1 << 20), (1 << 20, 3000)][seed % 3]
   var pager = Pager(tree, 1000), scribe = Scribe(tree), text = List<u8>()

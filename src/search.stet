@@ -387,10 +387,15 @@ inline fn Search.enter_next_child<V: Visitor>(edit self, tree: Tree, edit visito
     leg = tree.network.legs[flight]
     left = @frames[@frames.size - 1].step.left
     before = if follows_rest { left.after_rest(tree.network.rules, leg.departs) } else { left }
-    prove Crew.of(@base, flight, before).after_flying(tree.network) == arrival.crew
+    prove Crew.of(@base, flight, before).after_flight(tree.network) == arrival.crew
     writable_cell = if before.rests <= @memo.most_rests { cell } else { no_cell }
     if tree.is_open(@base, flight, before) {
-      step = Step { flight, follows_rest, left: before.after_flight(leg.departs, leg.arrives) }
+      step = Step {
+        flight,
+        follows_rest,
+        left: before.after_flight(leg.departs, leg.arrives, leg.is_ridden),
+      }
+
       @enter(tree, edit visitor, step, writable_cell)
       return true
     }
@@ -441,15 +446,17 @@ inline fn Search.next_connection<V: Visitor>(edit self, tree: Tree, edit visitor
 
   left = parent.step.left
   (departs, arrives) = (tree.network.departure_times[start..end], tree.arrival_times[start..end])
-  onward = tree.onward_arrivals[start..end]
+  ridden = tree.ridden[start..end]
+  (onward_flown, onward_ridden) = (tree.onward_flown[start..end], tree.onward_ridden[start..end])
   cells = @memo.cells[parent.connection_cells + start..parent.connection_cells + end]
 
   // Within a long duty most children have no cell, and it's no use asking the visitor.
   var taken = 0
-  if ends_duty(left, onward[0]) or not left.covers(departs[0], arrives[0]) {
+  if ends_duty(left, ridden[0], onward_flown[0], onward_ridden[0])
+      or not left.covers(departs[0], arrives[0], ridden[0]) {
     children = Children { depth, first: start, count: cells.size, follow_rest: false }
-    taken =
-      visitor.take_subtrees(tree, children, Connections { left, departs, arrives, onward, cells })
+    summaries = Connections { left, departs, arrives, ridden, onward_flown, onward_ridden, cells }
+    taken = visitor.take_subtrees(tree, children, summaries)
     proof cells_stay_right(tree.network, @memo, old visitor, visitor)
   }
 
@@ -464,8 +471,8 @@ inline fn Search.next_connection<V: Visitor>(edit self, tree: Tree, edit visitor
 
   if flight >= end { return none }
   proof look_at_child(tree, scope, @memo.keys, trail.skipped, top, flight)
-  cell = if ends_duty(left, onward[taken]) { cells_at + flight } else { no_cell }
-  Child { flight, follows_rest: false, cell }
+  has_cell = ends_duty(left, ridden[taken], onward_flown[taken], onward_ridden[taken])
+  Child { flight, follows_rest: false, cell: if has_cell { cells_at + flight } else { no_cell } }
 }
 
 inline fn Search.next_after_rest<V: Visitor>(edit self, tree: Tree, edit visitor: V) -> Child? {
@@ -511,14 +518,25 @@ data Connections {
   left: Allowance,
   departs: [Time],
   arrives: [Time],
-  onward: [Int],
+  ridden: [Bool],
+  onward_flown: [Int],
+  onward_ridden: [Int],
   cells: [Summary],
 }
 
 Connections is Summaries {
   spec fn at(self, child: Int) -> Summary {
-    if not @left.covers(@departs.get(child) else 0, @arrives.get(child) else 0) { return no_trips }
-    if ends_duty(@left, @onward.get(child) else 0) {
+    is_ridden = @ridden.get(child) else false
+    if not @left.covers(@departs.get(child) else 0, @arrives.get(child) else 0, is_ridden) {
+      return no_trips
+    }
+
+    if ends_duty(
+      @left,
+      is_ridden,
+      @onward_flown.get(child) else 0,
+      @onward_ridden.get(child) else 0,
+    ) {
       @cells.get(child) else unknown
     } else {
       unknown
@@ -526,8 +544,9 @@ Connections is Summaries {
   }
 
   inline fn of(self, child: Int) -> Summary {
-    known = if ends_duty(@left, @onward[child]) { @cells[child] } else { unknown }
-    if @left.covers(@departs[child], @arrives[child]) { known } else { no_trips }
+    has_cell = ends_duty(@left, @ridden[child], @onward_flown[child], @onward_ridden[child])
+    known = if has_cell { @cells[child] } else { unknown }
+    if @left.covers(@departs[child], @arrives[child], @ridden[child]) { known } else { no_trips }
   }
 }
 
@@ -538,10 +557,16 @@ AfterRest is Summaries {
   inline fn of(self, child: Int) -> Summary { @cells[child] }
 }
 
-// Tests whether a crew that has this much left before a flight is sure to fly no more after it
+// Tests whether a crew that has this much left before a flight is sure to take no more after it
 // without a rest.
-inline fn ends_duty(left: Allowance, onward_arrival: Int) -> Bool {
-  onward_arrival > (if left.flights == 1 { Int.min_value() } else { left.duty_deadline })
+inline fn ends_duty(
+  left: Allowance,
+  is_ridden: Bool,
+  onward_flown: Int,
+  onward_ridden: Int,
+) -> Bool {
+  (left.flights == Int(not is_ridden) or onward_flown > left.duty_deadline)
+    and onward_ridden > left.duty_deadline
 }
 
 inline fn Search.enter<V: Visitor>(edit self, tree: Tree, edit visitor: V, step: Step, cell: Int) {
@@ -568,13 +593,13 @@ inline fn Search.enter<V: Visitor>(edit self, tree: Tree, edit visitor: V, step:
   Step { flight, follows_rest, left } = step
   leg = tree.network.legs[flight]
   outlook = tree.outlooks[@base][flight]
-  row = @memo.row(tree.network, leg.to)
+  row = @memo.row(tree.network, leg.to, memo.history_of(left))
   may_connect = outlook.allows_connection(leg.arrives, left)
   may_rest = outlook.allows_rest(leg.arrives, left)
   mark = visitor.enter(tree, @frames.size, flight, follows_rest)
   @frames.push(Frame {
     step,
-    is_trip: leg.to == @base,
+    is_trip: leg.to == @base and left.has_flown,
     connections: if may_connect { leg.connections.before(row.flights.end) } else { no_flights },
     after_rest: if may_rest { leg.after_rest.before(row.flights.end) } else { no_flights },
     connection_cells: @memo.offset(row, :last, left.rests),

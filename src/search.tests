@@ -14,7 +14,8 @@ fn nodes_of(tree: Tree) -> List<Node> {
 }
 
 fn is_trip(tree: Tree, node: Node) -> Bool {
-  tree.network.legs[node[node.size - 1]].to == tree.network.legs[node[0]].from
+  legs = node.map(flight => tree.network.legs[flight])
+  legs[legs.size - 1].to == legs[0].from and legs.any(leg => not leg.is_ridden)
 }
 
 // Returns the trip that the counter refused, or none if the search finished.

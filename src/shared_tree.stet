@@ -23,6 +23,7 @@ fn columns_of(legs: [Leg]) -> List<List<u32>> {
     legs.map(leg => leg.name),
     legs.map(leg => leg.from),
     legs.map(leg => leg.to),
+    legs.map(leg => u32(leg.is_ridden)),
     legs.map(leg => leg.connections.start),
     legs.map(leg => leg.connections.end),
     legs.map(leg => leg.after_rest.start),

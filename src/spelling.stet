@@ -41,7 +41,9 @@ pub spec fn chain_text(network: Network, chain: [FlightId]) -> [u8] {
 }
 
 pub spec fn step_text(network: Network, flight: Int, follows_rest: Bool) -> [u8] {
-  (if follows_rest { " | " } else { " " }) + network.flight_spelling(flight)
+  (if follows_rest { " | " } else { " " })
+    + network.flight_spelling(flight)
+    + (if network.leg(flight).is_ridden { ",dh" } else { "" })
 }
 
 // What a line says after a flight, if the trip goes on this way from there.
@@ -53,7 +55,7 @@ pub spec fn way_text(network: Network, flight: Int, way: [FlightId]) -> [u8] {
     + way_text(network, next, way[1..])
 }
 
-// The text has the number of allowable trips, and then names each flight that none of them has.
+// The text has the number of allowable trips, and then names each of our flights that none flies.
 pub spec fn is_summary(network: Network, text: [u8]) -> Bool {
   any uncovered: List<FlightId> {
     are_uncovered(network, uncovered) and text == summary_text(network, uncovered)
@@ -66,6 +68,7 @@ pub spec fn are_uncovered(network: Network, flights: [FlightId]) -> Bool {
     and every flight: FlightId {
       flights.has(flight)
         == (flight < network.legs.size
+          and not network.leg(flight).is_ridden
           and not is_taken(network, flight, 0, all_trips(network).size))
     }
 }

@@ -2,9 +2,9 @@
 //
 // Each node of the search tree is a sequence of flights that leaves a base and keeps within the
 // rules, and that might still get home in time. Its children add one more flight. A node that's
-// back at its base is a trip. A Walk visits a node before its children, and takes those in the
-// order of their ids. It visits every node, so it's only used to cut the tree into pieces, and
-// search.stet goes through the same nodes to count and write the trips.
+// back at its base is a trip, unless it's all rides. A Walk visits a node before its children, and
+// takes those in the order of their ids. It visits every node, so it's only used to cut the tree
+// into pieces, and search.stet goes through the same nodes to count and write the trips.
 import ./allowable { keeps_rules }
 import ./allowance { Allowance }
 import ./crew { Crew, is_fair_deadline }
@@ -17,24 +17,30 @@ import ./timetable { Time }
 pub type Tree {
   pub readonly network: Network,
   pub readonly outlooks: List<List<Outlook>>,
-  // A search scans these by vectors. They have each flight's landing, and a time that's no later
-  // than the landing of any flight that it connects to.
+  // A search scans these by vectors. They have each flight's landing and whether it's ridden, and
+  // times that are no later than the landing of any flown flight, and any ride, that it connects
+  // to.
   pub readonly arrival_times: List<Time>,
-  pub readonly onward_arrivals: List<Int>,
+  pub readonly ridden: List<Bool>,
+  pub readonly onward_flown: List<Int>,
+  pub readonly onward_ridden: List<Int>,
   landings: List<List<Time>>,  // Each base's list has the times that flights land there, in order.
 }
   claim homeward.are_sound(@outlooks, @network)
   claim @arrival_times.size == @network.legs.size
     and every i, leg in @network.legs { @arrival_times[i] == leg.arrives }
-  claim are_onward_arrivals(@onward_arrivals, @network)
+  claim @ridden.size == @network.legs.size
+    and every i, leg in @network.legs { @ridden[i] == leg.is_ridden }
+  claim are_onward_arrivals(@onward_flown, @network, false)
+  claim are_onward_arrivals(@onward_ridden, @network, true)
   claim @landings.size == @network.rules.bases.size
     and every base, times in @landings { are_landings(times, @network, base) }
 
-pub spec fn are_onward_arrivals(times: [Int], network: Network) -> Bool {
+pub spec fn are_onward_arrivals(times: [Int], network: Network, is_ridden: Bool) -> Bool {
   opaque
   times.size == network.legs.size and every flight, leg in network.legs {
     every next in Int(leg.connections.start)..leg.connections.end {
-      times[flight] <= network.leg(next).arrives
+      network.leg(next).is_ridden != is_ridden or times[flight] <= network.leg(next).arrives
     }
   }
 }
@@ -51,8 +57,10 @@ pub fn Tree.new(take network: Network) -> Tree {
   landings = landings_of(network)
   outlooks = homeward.outlooks(network)
   arrival_times = network.legs.map(leg => leg.arrives)
-  onward_arrivals = onward_arrivals_of(network)
-  Tree { network, outlooks, arrival_times, onward_arrivals, landings }
+  ridden = network.legs.map(leg => leg.is_ridden)
+  onward_flown = onward_arrivals_of(network, false)
+  onward_ridden = onward_arrivals_of(network, true)
+  Tree { network, outlooks, arrival_times, ridden, onward_flown, onward_ridden, landings }
 }
 
 fn landings_of(network: Network) -> List<List<Time>> {
@@ -79,17 +87,22 @@ fn landings_of(network: Network) -> List<List<Time>> {
   landings
 }
 
-fn onward_arrivals_of(network: Network) -> List<Int> {
-  claim are_onward_arrivals(result, network)
+fn onward_arrivals_of(network: Network, is_ridden: Bool) -> List<Int> {
+  claim are_onward_arrivals(result, network, is_ridden)
 
-  // Each item is the first landing of that flight and those after it from the same airport.
+  // Each item is the first landing of the right kind among that flight and the airport's later
+  // ones.
   legs = network.legs
-  var soonest = legs.map(leg => leg.arrives)
+  var soonest =
+    legs.map(leg => if leg.is_ridden == is_ridden { leg.arrives } else { Int.max_value() })
   for flight in reverse 1..legs.size {
-    invariant soonest.size == legs.size and every i, leg in legs { soonest[i] <= leg.arrives }
+    invariant soonest.size == legs.size
+      and every i, leg in legs { leg.is_ridden != is_ridden or soonest[i] <= leg.arrives }
     invariant every i in max(flight - 1, 0)..legs.size {
       every j in i..legs.size {
-        if legs[j].from == legs[i].from { soonest[i] <= legs[j].arrives }
+        if legs[j].from == legs[i].from and legs[j].is_ridden == is_ridden {
+          soonest[i] <= legs[j].arrives
+        }
       }
     }
 
@@ -116,8 +129,9 @@ pub fn Tree.allowance_for(self, first: FlightId) -> Allowance {
   claim result.rests == @network.rules.max_duties - 1
     and result.flying == @network.rules.max_duty_flying
     and result.flights == @network.rules.max_duty_flights
+    and not result.has_flown
     and result.duty_deadline
-      == Crew.fresh(@network, 0, first, result.trip_deadline, 0).duty_deadline
+      == Crew.fresh(@network, 0, first, result.trip_deadline, 0, false).duty_deadline
 
   leg = @network.legs[first]
   fresh = Allowance.for_trip(@network.rules, leg.departs)
@@ -149,7 +163,7 @@ pub fn Tree.first_step(self, flight: FlightId) -> Step {
   claim result.flight == flight and result.is_end_of(@network, [flight])
 
   leg = @network.legs[flight]
-  left = @allowance_for(flight).after_flight(leg.departs, leg.arrives)
+  left = @allowance_for(flight).after_flight(leg.departs, leg.arrives, leg.is_ridden)
   Step { flight, follows_rest: false, left }
 }
 
@@ -175,7 +189,12 @@ pub fn Tree.start_from(self, first: FlightId) -> Step? {
   for flight in first..@network.base_departures.end {
     leg = @network.legs[flight]
     fresh = @allowance_for(flight)
-    step = Step { flight, follows_rest: false, left: fresh.after_flight(leg.departs, leg.arrives) }
+    step = Step {
+      flight,
+      follows_rest: false,
+      left: fresh.after_flight(leg.departs, leg.arrives, leg.is_ridden),
+    }
+
     proof crew.begin_trip(@network, flight, fresh.trip_deadline)
     proof @closed_flights_are_dead_ends(step.crew(leg.from), [flight])
     if @is_open(leg.from, flight, fresh) { return step }
@@ -201,11 +220,11 @@ pub fn Tree.first_node(self) -> Node? {
 
 // Tests whether a crew from `base` that has this much left should try the flight.
 pub inline fn Tree.is_open(self, base: Airport, flight: FlightId, left: Allowance) -> Bool {
-  claim result == @admits(Crew.of(base, flight, left).after_flying(@network))
+  claim result == @admits(Crew.of(base, flight, left).after_flight(@network))
 
   leg = @network.legs[flight]
-  if not left.covers(leg.departs, leg.arrives) { return false }
-  after = left.after_flight(leg.departs, leg.arrives)
+  if not left.covers(leg.departs, leg.arrives, leg.is_ridden) { return false }
+  after = left.after_flight(leg.departs, leg.arrives, leg.is_ridden)
   outlook = @outlooks[base][flight]
   leg.to == base
     or outlook.allows_connection(leg.arrives, after)
@@ -286,7 +305,7 @@ pub inline fn Tree.step_after(self, step: Step, flight: FlightId, follows_rest: 
 
   leg = @network.legs[flight]
   before = if follows_rest { step.left.after_rest(@network.rules, leg.departs) } else { step.left }
-  Step { flight, follows_rest, left: before.after_flight(leg.departs, leg.arrives) }
+  Step { flight, follows_rest, left: before.after_flight(leg.departs, leg.arrives, leg.is_ridden) }
 }
 
 // Tests whether the flights are a node that a search could start or stop at.
@@ -393,7 +412,7 @@ pub fn Walk.leads_to(self, node: Node) -> Bool {
 pub inline fn Walk.last_step(self) -> Step { @steps[@steps.size - 1] }
 
 pub inline fn Walk.is_trip(self, tree: Tree) -> Bool {
-  tree.network.legs[@last_step().flight].to == @base
+  tree.network.legs[@last_step().flight].to == @base and @last_step().left.has_flown
 }
 
 // Moves to the next node, and returns false if there's none.

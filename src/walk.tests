@@ -8,7 +8,7 @@ fn trip_texts(take network: Network) -> List<Text> {
   loop {
     if walk.is_trip(tree) {
       words = walk.steps.map(step => {
-        (if step.follows_rest { "| " } else { "" }) + model.name_of(tree.network, step.flight)
+        (if step.follows_rest { "| " } else { "" }) + model.word_for(tree.network, step.flight)
       })
 
       texts.push(words.join(" "))

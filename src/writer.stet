@@ -1,5 +1,5 @@
-// Writes the trips that a search comes to, as lines such as "3 MEM 101 205 | 412 311", with a bar
-// for each rest.
+// Writes the trips that a search comes to, as lines such as "3 MEM 101 205 | 412 311,dh", with a
+// bar for each rest and ",dh" after each ride.
 //
 // A line is a number, a stem and a tail. The stem is the text of a node, and the tail is the rest
 // of the trip. A subtree's tails are kept once it has been written, so that its lines can be
@@ -311,11 +311,17 @@ inline fn Writer.set_step(edit self, tree: Tree, depth: Int, flight: FlightId, f
   }
 
   name = tree.network.name_of(flight)
-  @stem.grow_to(size + 3 + name.size + padding, 0)
+  @stem.grow_to(size + 3 + name.size + 3 + padding, 0)
   @stem[size..size + 3].copy_from(" | ")
   size += if follows_rest { 3 } else { 1 }
   @stem[size..size + name.size].copy_from(name)
-  @stem_sizes.push(size + name.size)
+  size += name.size
+  if tree.network.legs[flight].is_ridden {
+    @stem[size..size + 3].copy_from(",dh")
+    size += 3
+  }
+
+  @stem_sizes.push(size)
 }
 
 // Writes this many lines, with the kept tails from `first_kept` on, or else the next recent ones.

@@ -28,9 +28,10 @@ spec fn Prospect.is_as_good_as(self, other: Prospect) -> Bool {
 // The crew has just taken the prospect's flight, and had enough for the prospect before it.
 spec fn Prospect.is_open_to(self, network: Network, crew: Crew) -> Bool {
   leg = network.leg(crew.flight)
+  (flying, flights) = if leg.is_ridden { (0, 0) } else { (leg.arrives - leg.departs, 1) }
   (@this_duty.lands <= crew.duty_deadline
-      and @this_duty.flying <= crew.flying + (leg.arrives - leg.departs)
-      and @this_duty.flights <= crew.flights + 1)
+      and @this_duty.flying <= crew.flying + flying
+      and @this_duty.flights <= crew.flights + flights)
     or (@later.lands <= crew.trip_deadline and @later.rests <= crew.rests)
 }
 

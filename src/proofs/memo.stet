@@ -62,6 +62,7 @@ proof fn like_crews_get_home_alike(network: Network, a: Crew, b: Crew, way: [Fli
 proof fn tired_crews_get_home_alike(network: Network, a: Crew, b: Crew, way: [FlightId]) {
   require 0 <= a.flight < network.legs.size, 0 <= a.base <= u32.max_value()
   require a.base == b.base, a.flight == b.flight, a.trip_deadline == b.trip_deadline
+  require a.has_flown == b.has_flown
   require have_like_rests(network, a, b), must_end_duty(network, a), must_end_duty(network, b)
   claim a.gets_home(network, way) == b.gets_home(network, way)
 
@@ -110,8 +111,9 @@ proof fn sharers_get_home_alike(
 
 proof fn rested_crews_are_fresh(network: Network, landed: Crew, chain: [FlightId]) {
   require landed.came_by(network, chain), follows_a_rest(network, chain)
-  claim landed
-    == Crew.fresh(network, landed.base, landed.flight, landed.trip_deadline, landed.rests)
+  claim landed == Crew.fresh(
+    network, landed.base, landed.flight, landed.trip_deadline, landed.rests, landed.has_flown,
+  )
 }
 
 proof fn keys_are_in_rows(row: Row, levels: Int, place: Place, level: Int) {
@@ -120,7 +122,14 @@ proof fn keys_are_in_rows(row: Row, levels: Int, place: Place, level: Int) {
 
   spec before = (2 * level + Int(place is :last)) * (row.flights.end - row.flights.start)
   claim before >= 0
-    and are_cells_for(row.keys_up_to(levels), before - row.flights.start, row.flights, place, level)
+    and are_cells_for(
+      row.keys_up_to(levels),
+      before - row.flights.start,
+      row.flights,
+      place,
+      level,
+      row.history,
+    )
 
   if level < levels - 1 { keys_are_in_rows(row, levels - 1, place, level) }
 }

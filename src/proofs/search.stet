@@ -72,12 +72,26 @@ spec fn are_frames(
 
 spec fn Frame.is_sound(self, network: Network, scope: Scope, keys: [Key], skipped: Int) -> Bool {
   opaque
-  rests = @step.left.rests
+  (rests, history) = (@step.left.rests, Int(@step.left.has_flown))
   is_step_to(network, scope, @step, @node)
     and @is_trip == is_allowable(network, @node)
     and @has_children(network, @step.crew(scope.base))
-    and are_cells_for(keys, @connection_cells, @connections, :last, min(rests, scope.top_level))
-    and are_cells_for(keys, @after_rest_cells, @after_rest, :first, min(rests - 1, scope.top_level))
+    and are_cells_for(
+      keys,
+      @connection_cells,
+      @connections,
+      :last,
+      min(rests, scope.top_level),
+      history,
+    )
+    and are_cells_for(
+      keys,
+      @after_rest_cells,
+      @after_rest,
+      :first,
+      min(rests - 1, scope.top_level),
+      history,
+    )
     and rests >= Int(not @after_rest.is_empty())
     and (@cell == no_cell
       or (may_write(network, scope, keys, @cell, Arrival {
@@ -343,6 +357,15 @@ spec fn Frame.child(self, network: Network, scope: Scope, flight: FlightId) -> A
   Arrival { crew: @step.crew(scope.base).after(network, flight), chain: @node + [flight] }
 }
 
+spec fn must_be_last(tree: Tree, left: Allowance, flight: Int) -> Bool {
+  ends_duty(
+    left,
+    tree.network.leg(flight).is_ridden,
+    tree.onward_flown.get(flight) else 0,
+    tree.onward_ridden.get(flight) else 0,
+  )
+}
+
 // A child after a rest has a cell, and so does one that has to end its duty.
 proof fn look_at_child(
   tree: Tree,
@@ -366,10 +389,10 @@ proof fn look_at_child(
   claim if frame.after_rest.has(flight) {
     uses_cell(network, scope, keys, frame.after_rest_cells + flight, child)
       and not frame.connections.has(flight)
-  } else if not left.covers(leg.departs, leg.arrives) {
+  } else if not left.covers(leg.departs, leg.arrives, leg.is_ridden) {
     endings(network, child.chain).is_empty()
   } else {
-    not ends_duty(left, tree.onward_arrivals.get(flight) else 0)
+    not must_be_last(tree, left, flight)
       or uses_cell(network, scope, keys, frame.connection_cells + flight, child)
   }
 
@@ -390,8 +413,8 @@ proof fn Search.connections_are_recalled<V: Visitor>(self, tree: Tree, visitor: 
     leg = network.leg(flight)
     subtree = subtree_of(network, visitor.trail().path + [u32(flight)])
     not subtree.follows_rest
-      and if top.step.left.covers(leg.departs, leg.arrives) {
-        not ends_duty(top.step.left, tree.onward_arrivals.get(flight) else 0)
+      and if top.step.left.covers(leg.departs, leg.arrives, leg.is_ridden) {
+        not must_be_last(tree, top.step.left, flight)
           or visitor.recalls(
             network,
             @memo.cells.get(top.connection_cells + flight) else unknown,
