@@ -50,6 +50,7 @@ pub spec fn is_within_limits(network: Network, chain: [FlightId]) -> Bool {
   (rules, duty) = (network.rules, last_duty(network, chain))
   report_to_release(network, chain) <= rules.max_trip
     and duty_count(network, chain) <= rules.max_duties
+    and chain.size - flights_flown(network, chain) <= rules.max_deadheads
     and report_to_release(network, duty) <= rules.max_duty
     and flying(network, duty) <= rules.max_duty_flying
     and flights_flown(network, duty) <= rules.max_duty_flights

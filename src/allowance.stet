@@ -10,18 +10,19 @@ pub data Allowance {
   flying: Int,         // These are minutes to fly in this duty.
   flights: Int,        // These are flights to fly in this duty.
   rests: Int,
+  rides: Int,
   has_flown: Bool,  // Until it has, getting home doesn't make a trip.
 }
 
 // What a crew has as it reports for a trip whose first flight leaves at `departs`.
 pub inline fn Allowance.for_trip(rules: Rules, departs: Time) -> Allowance {
   trip_deadline = departs - rules.report + rules.max_trip - rules.release
-  for_duty(rules, departs, trip_deadline, rules.max_duties - 1, false)
+  for_duty(rules, departs, trip_deadline, rules.max_duties - 1, rules.max_deadheads, false)
 }
 
 // What it has as it reports again after a rest.
 pub inline fn Allowance.after_rest(self, rules: Rules, departs: Time) -> Allowance {
-  for_duty(rules, departs, @trip_deadline, @rests - 1, @has_flown)
+  for_duty(rules, departs, @trip_deadline, @rests - 1, @rides, @has_flown)
 }
 
 inline fn for_duty(
@@ -29,6 +30,7 @@ inline fn for_duty(
   departs: Time,
   trip_deadline: Int,
   rests: Int,
+  rides: Int,
   has_flown: Bool,
 ) -> Allowance {
   Allowance {
@@ -37,6 +39,7 @@ inline fn for_duty(
     flying: rules.max_duty_flying,
     flights: rules.max_duty_flights,
     rests,
+    rides,
     has_flown,
   }
 }
@@ -47,7 +50,7 @@ pub inline fn Allowance.after_flight(
   arrives: Time,
   is_ridden: Bool = false,
 ) -> Allowance {
-  if is_ridden { return self }
+  if is_ridden { return Allowance { ..self, rides: @rides - 1 } }
   Allowance {
     ..self,
     flying: @flying - (arrives - departs),
@@ -64,7 +67,11 @@ pub inline fn Allowance.covers(
   is_ridden: Bool = false,
 ) -> Bool {
   after = @after_flight(departs, arrives, is_ridden)
-  arrives <= @duty_deadline and after.flying >= 0 and after.flights >= 0 and @rests >= 0
+  arrives <= @duty_deadline
+    and after.flying >= 0
+    and after.flights >= 0
+    and after.rides >= 0
+    and @rests >= 0
 }
 
 // The lengths that a gap between two flights may have, in minutes. It's empty if longest is less.

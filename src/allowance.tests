@@ -21,6 +21,15 @@ test "the last duty can't be followed by another" {
   expect second.covers(1000, 1001) and not second.after_rest(rules, 2000).covers(2000, 2001)
 }
 
+test "a ride needs no flying time, and a rest doesn't give it back" {
+  rules = Rules { ..loose(), max_duty_flying: 70, max_duty_flights: 1, max_deadheads: 1 }
+  tired = Allowance.for_trip(rules, 0).after_flight(0, 70)
+  expect tired.covers(100, 300, is_ridden: true) and not tired.covers(100, 101)
+
+  rested = tired.after_flight(100, 300, is_ridden: true).after_rest(rules, 1000)
+  expect rested.covers(1000, 1070) and not rested.covers(1000, 1001, is_ridden: true)
+}
+
 test "a rest runs from release to report" {
   rules = Rules { ..loose(), min_connection: 30, max_rest: 700 }
   expect connection_window(rules) == Window { shortest: 30, longest: 674 }

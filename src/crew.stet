@@ -16,21 +16,34 @@ pub spec data Crew {
   flying: Int,
   flights: Int,
   rests: Int,
+  rides: Int,
   has_flown: Bool,
 }
 
 pub spec fn Crew.of(base: Int, flight: Int, left: Allowance) -> Crew {
-  Allowance { trip_deadline, duty_deadline, flying: minutes, flights, rests, has_flown } = left
-  Crew { base, flight, trip_deadline, duty_deadline, flying: minutes, flights, rests, has_flown }
+  Allowance { trip_deadline, duty_deadline, flying: minutes, flights, rests, rides, has_flown } =
+    left
+  Crew {
+    base,
+    flight,
+    trip_deadline,
+    duty_deadline,
+    flying: minutes,
+    flights,
+    rests,
+    rides,
+    has_flown,
+  }
 }
 
-// A crew whose duty began with this flight. `had_flown` is about its earlier duties.
+// A crew whose duty began with this flight. `rides` and `had_flown` are from before it.
 pub spec fn Crew.fresh(
   network: Network,
   base: Int,
   flight: Int,
   trip_deadline: Int,
   rests: Int,
+  rides: Int,
   had_flown: Bool,
 ) -> Crew {
   (rules, leg) = (network.rules, network.leg(flight))
@@ -42,6 +55,7 @@ pub spec fn Crew.fresh(
     flying: rules.max_duty_flying,
     flights: rules.max_duty_flights,
     rests,
+    rides,
     has_flown: had_flown,
   }.after_flight(network)
 }
@@ -57,7 +71,7 @@ pub spec fn Crew.rests_before(self, network: Network, next: Int) -> Bool {
 
 pub spec fn Crew.after(self, network: Network, next: Int) -> Crew {
   if @rests_before(network, next) {
-    return Crew.fresh(network, @base, next, @trip_deadline, @rests - 1, @has_flown)
+    return Crew.fresh(network, @base, next, @trip_deadline, @rests - 1, @rides, @has_flown)
   }
 
   Crew { ..self, flight: next }.after_flight(network)
@@ -66,7 +80,7 @@ pub spec fn Crew.after(self, network: Network, next: Int) -> Crew {
 // Takes its own flight out of what it has left.
 pub spec fn Crew.after_flight(self, network: Network) -> Crew {
   leg = network.leg(@flight)
-  if leg.is_ridden { return self }
+  if leg.is_ridden { return Crew { ..self, rides: @rides - 1 } }
   Crew {
     ..self,
     flying: @flying - (leg.arrives - leg.departs),
@@ -80,18 +94,28 @@ pub spec fn Crew.is_legal(self, network: Network) -> Bool {
     and @flying >= 0
     and @flights >= 0
     and @rests >= 0
+    and @rides >= 0
 }
 
 // It has no more left than one that began its trip with this flight.
 pub spec fn Crew.is_plausible(self, network: Network) -> Bool {
   (rules, leg) = (network.rules, network.leg(@flight))
   trip_deadline = leg.departs - rules.report + rules.max_trip - rules.release
-  fresh = Crew.fresh(network, @base, @flight, trip_deadline, rules.max_duties - 1, false)
+  fresh = Crew.fresh(
+    network,
+    @base,
+    @flight,
+    trip_deadline,
+    rules.max_duties - 1,
+    rules.max_deadheads,
+    false,
+  )
   @trip_deadline <= fresh.trip_deadline
     and @duty_deadline <= fresh.duty_deadline
     and @flying <= fresh.flying
     and @flights <= fresh.flights
     and @rests <= fresh.rests
+    and @rides <= fresh.rides
 }
 
 // These flights take the crew back to its base, within its allowance, and it has flown by then.
@@ -118,6 +142,7 @@ pub spec fn Crew.came_by(self, network: Network, chain: [FlightId]) -> Bool {
     and @flying == rules.max_duty_flying - flying(network, duty)
     and @flights == rules.max_duty_flights - flights_flown(network, duty)
     and @rests == rules.max_duties - duty_count(network, chain)
+    and @rides == rules.max_deadheads - (chain.size - flights_flown(network, chain))
     and @has_flown == (flights_flown(network, chain) > 0)
 }
 
@@ -167,8 +192,15 @@ pub proof fn begin_trip(network: Network, first: FlightId, deadline: Int) {
   require first < network.legs.size, leg.from < network.rules.bases.size
   require is_fair_deadline(network, leg, deadline)
 
-  claim Crew.fresh(network, leg.from, first, deadline, network.rules.max_duties - 1, false)
-    .came_by(network, [first])
+  claim Crew.fresh(
+    network,
+    leg.from,
+    first,
+    deadline,
+    network.rules.max_duties - 1,
+    network.rules.max_deadheads,
+    false,
+  ).came_by(network, [first])
 }
 
 pub proof fn take_flight(network: Network, crew: Crew, chain: [FlightId], next: FlightId) {

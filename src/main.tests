@@ -160,6 +160,11 @@ test "crews ride other carriers' flights, which are never uncovered" with scenar
   )
 }
 
+test "with no rides allowed, other carriers' flights make no difference" with scenarios {
+  summary = "trips 0\nuncovered 900\nuncovered 555\nuncovered 311\n"
+  expect_output("count timetable rules", one_way_cargo, "max_deadheads = 0\n", summary)
+}
+
 const out_and_back = """
   103,ORD,MEM,2027-01-04T05:00:00Z,2027-01-04T06:30:00Z,no
   102,ORD,MEM,2027-01-04T05:00:00Z,2027-01-04T06:00:00Z,yes
@@ -233,7 +238,25 @@ test "rides alone get no number, though they may begin a trip" with scenarios {
   )
 }
 
+test "max_deadheads limits the rides in a whole trip" with scenarios {
+  rows = """
+    P1,MEM,ORD,2027-01-04T08:00:00Z,2027-01-04T09:00:00Z,only
+    P2,ORD,DEN,2027-01-04T10:00:00Z,2027-01-04T12:00:00Z,only
+    P3,MEM,DEN,2027-01-04T09:00:00Z,2027-01-04T11:00:00Z,only
+    700,DEN,SEA,2027-01-05T02:00:00Z,2027-01-05T04:00:00Z,no
+    P4,SEA,MEM,2027-01-05T06:00:00Z,2027-01-05T10:00:00Z,only
+    P5,SEA,MEM,2027-01-06T06:00:00Z,2027-01-06T10:00:00Z,only
+
+    """
+  expect_output(
+    "list timetable rules",
+    rows,
+    "max_duties = 2\nmax_deadheads = 2\n",
+    "1 MEM P3,dh | 700 P4,dh\ntrips 1\n",
+  )
+}
+
 test "a base that only another carrier leaves isn't idle" with scenarios {
   rows = "AA7,MEM,MEM,2027-01-04T08:00:00Z,2027-01-04T09:30:00Z,only\n"
-  expect_output("count timetable rules", rows, "", "trips 0\n")
+  expect_output("count timetable rules", rows, each("", "max_deadheads = 0\n"), "trips 0\n")
 }

@@ -29,7 +29,7 @@ pub type Place = first | last
 const least_levels = 16
 const enough_cells = 1 << 21
 
-// Stands for whether a crew has flown yet.
+// Stands for whether a crew has flown yet, and for how often it has ridden if that could matter.
 pub type History = Int
 
 // The cells for the flights that leave one airport, for crews that are there with one history.
@@ -69,16 +69,26 @@ pub spec fn Scope.files_under(self, network: Network, arrival: Arrival, key: Key
     and landed.rests >= 0
     and key.flight == landed.flight
     and key.level == min(landed.rests, @top_level)
-    and (not network.leg(landed.flight).is_ridden or key.history == Int(landed.has_flown))
+    and could_have_had(network, landed, key.history)
     and (key.place is :first) == follows_a_rest(network, chain)
     and (key.place is :first or must_end_duty(network, landed))
+}
+
+// A key has the crew's history from before its flight, so that a node's children share a row.
+spec fn could_have_had(network: Network, landed: Crew, history: Int) -> Bool {
+  if network.leg(landed.flight).is_ridden {
+    history == history_for(network, landed.rides + 1, landed.has_flown)
+  } else {
+    history == history_for(network, landed.rides, false)
+      or history == history_for(network, landed.rides, true)
+  }
 }
 
 pub spec fn must_end_duty(network: Network, landed: Crew) -> Bool {
   connections = network.leg(landed.flight).connections
   landed.is_legal(network) and every next in Int(connections.start)..connections.end {
     network.leg(next).arrives > landed.duty_deadline
-      or (not network.leg(next).is_ridden and landed.flights == 0)
+      or (if network.leg(next).is_ridden { landed.rides } else { landed.flights }) == 0
   }
 }
 
@@ -236,7 +246,19 @@ pub inline fn Memo.set(edit self, cell: Int, summary: Summary) {
   @cells[cell] = summary
 }
 
-pub inline fn history_of(left: Allowance) -> History { Int(left.has_flown) }
+pub inline fn history_of(network: Network, left: Allowance) -> History {
+  claim result == history_for(network, left.rides, left.has_flown)
+
+  // A ride takes a minute at least, so this many can't be used up.
+  is_unlimited = network.rules.max_deadheads >= min(network.rules.max_trip, network.span)
+  (if is_unlimited { 0 } else { 2 * (network.rules.max_deadheads - left.rides) })
+    + Int(left.has_flown)
+}
+
+pub spec fn history_for(network: Network, rides: Int, has_flown: Bool) -> Int {
+  (if has_rides_for_any_trip(network) { 0 } else { 2 * (network.rules.max_deadheads - rides) })
+    + Int(has_flown)
+}
 
 pub inline fn Memo.row(edit self, network: Network, airport: Airport, history: History) -> Row {
   claim if (old self).is_laid_out(network) {

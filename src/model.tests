@@ -88,7 +88,8 @@ pub fn Airline.with_rides(self, seed: u64) -> Airline {
     }
   }
 
-  Airline { flights, rules: @rules }
+  max_deadheads = [0, 1, 1, 2, 3, @rules.max_deadheads, @rules.max_deadheads][rng.below(7)]
+  Airline { flights, rules: Rules { ..@rules, max_deadheads } }
 }
 
 // An airline that's too busy for the model, with up to some thousands of trips. Its names vary from
@@ -196,6 +197,7 @@ fn is_allowable_trip(rules: Rules, trip: [Leg]) -> Bool {
   duties = duties_of(rules, trip)
   report_to_release(rules, trip) <= rules.max_trip
     and not flown_in(trip).is_empty()
+    and trip.count(leg => leg.is_ridden) <= rules.max_deadheads
     and duties.size <= rules.max_duties
     and duties.all(
       duty => report_to_release(rules, duty) <= rules.max_duty

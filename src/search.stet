@@ -566,7 +566,7 @@ inline fn ends_duty(
   onward_ridden: Int,
 ) -> Bool {
   (left.flights == Int(not is_ridden) or onward_flown > left.duty_deadline)
-    and onward_ridden > left.duty_deadline
+    and (left.rides == Int(is_ridden) or onward_ridden > left.duty_deadline)
 }
 
 inline fn Search.enter<V: Visitor>(edit self, tree: Tree, edit visitor: V, step: Step, cell: Int) {
@@ -593,7 +593,7 @@ inline fn Search.enter<V: Visitor>(edit self, tree: Tree, edit visitor: V, step:
   Step { flight, follows_rest, left } = step
   leg = tree.network.legs[flight]
   outlook = tree.outlooks[@base][flight]
-  row = @memo.row(tree.network, leg.to, memo.history_of(left))
+  row = @memo.row(tree.network, leg.to, memo.history_of(tree.network, left))
   may_connect = outlook.allows_connection(leg.arrives, left)
   may_rest = outlook.allows_rest(leg.arrives, left)
   mark = visitor.enter(tree, @frames.size, flight, follows_rest)

@@ -129,9 +129,10 @@ pub fn Tree.allowance_for(self, first: FlightId) -> Allowance {
   claim result.rests == @network.rules.max_duties - 1
     and result.flying == @network.rules.max_duty_flying
     and result.flights == @network.rules.max_duty_flights
+    and result.rides == @network.rules.max_deadheads
     and not result.has_flown
     and result.duty_deadline
-      == Crew.fresh(@network, 0, first, result.trip_deadline, 0, false).duty_deadline
+      == Crew.fresh(@network, 0, first, result.trip_deadline, 0, 0, false).duty_deadline
 
   leg = @network.legs[first]
   fresh = Allowance.for_trip(@network.rules, leg.departs)
@@ -238,6 +239,7 @@ pub spec fn Tree.admits(self, landed: Crew) -> Bool {
     and landed.flying >= 0
     and landed.flights >= 0
     and landed.rests >= 0
+    and landed.rides >= 0
     and (leg.to == landed.base
       or (after is some(outlook)
         and (outlook.lets_connect(leg.arrives, landed) or outlook.lets_rest(leg.arrives, landed))))
@@ -320,8 +322,11 @@ pub fn Tree.has_node(self, node: Node) -> Bool {
     invariant keeps_rules(@network, node[..depth - 1])
 
     leg = @network.legs[step.flight]
-    Allowance { duty_deadline, flying, flights, rests, .. } = step.left
-    if leg.arrives > duty_deadline or flying < 0 or flights < 0 or rests < 0 { return false }
+    Allowance { duty_deadline, flying, flights, rests, rides, .. } = step.left
+    if leg.arrives > duty_deadline or flying < 0 or flights < 0 or rests < 0 or rides < 0 {
+      return false
+    }
+
     proof {
       crew.legal_crews_keep_rules(@network, step.crew(base), node[..depth])
     }

@@ -31,6 +31,18 @@ test "the order of the timetable's rows doesn't matter" (seed: u64) {
   })
 }
 
+test "with max_deadheads = 0, the trips are those of our own flights alone" (seed: u64) {
+  model.each_airline(seed, airline => {
+    ours = airline.flights
+      .filter(flight => flight.deadhead != :only)
+      .map(flight => Flight { ..flight, deadhead: :no })
+    expect trip_texts(model.network_of(airline.flights, Rules {
+      ..airline.rules,
+      max_deadheads: 0,
+    })) == trip_texts(model.network_of(ours, airline.rules))
+  })
+}
+
 test "a walk can be taken up at any node" (seed: u64) {
   airline = model.random_airline(seed)
   tree = Tree(model.network_of(airline.flights, airline.rules))

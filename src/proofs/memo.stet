@@ -22,6 +22,10 @@ spec fn can_never_run_out(network: Network) -> Bool {
     < network.rules.max_duties * rest_and_flight(network.rules)
 }
 
+spec fn has_rides_for_any_trip(network: Network) -> Bool {
+  network.rules.max_deadheads >= min(network.rules.max_trip, network.span)
+}
+
 proof fn rests_take_time(network: Network, chain: [FlightId]) {
   require chain.size > 0, keeps_rules(network, chain[..chain.size - 1])
   require allowable.may_add(network, chain[..chain.size - 1], chain[chain.size - 1])
@@ -112,7 +116,13 @@ proof fn sharers_get_home_alike(
 proof fn rested_crews_are_fresh(network: Network, landed: Crew, chain: [FlightId]) {
   require landed.came_by(network, chain), follows_a_rest(network, chain)
   claim landed == Crew.fresh(
-    network, landed.base, landed.flight, landed.trip_deadline, landed.rests, landed.has_flown,
+    network,
+    landed.base,
+    landed.flight,
+    landed.trip_deadline,
+    landed.rests,
+    landed.rides + Int(network.leg(landed.flight).is_ridden),
+    landed.has_flown,
   )
 }
 

@@ -72,7 +72,8 @@ spec fn are_frames(
 
 spec fn Frame.is_sound(self, network: Network, scope: Scope, keys: [Key], skipped: Int) -> Bool {
   opaque
-  (rests, history) = (@step.left.rests, Int(@step.left.has_flown))
+  rests = @step.left.rests
+  history = memo.history_for(network, @step.left.rides, @step.left.has_flown)
   is_step_to(network, scope, @step, @node)
     and @is_trip == is_allowable(network, @node)
     and @has_children(network, @step.crew(scope.base))
