@@ -66,12 +66,8 @@ pub inline fn Allowance.covers(
   arrives: Time,
   is_ridden: Bool = false,
 ) -> Bool {
-  after = @after_flight(departs, arrives, is_ridden)
-  arrives <= @duty_deadline
-    and after.flying >= 0
-    and after.flights >= 0
-    and after.rides >= 0
-    and @rests >= 0
+  (flying, legs_left) = if is_ridden { (0, @rides) } else { (arrives - departs, @flights) }
+  arrives <= @duty_deadline and flying <= @flying and legs_left > 0 and @rests >= 0
 }
 
 // The lengths that a gap between two flights may have, in minutes. It's empty if longest is less.

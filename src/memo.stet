@@ -32,16 +32,19 @@ const enough_cells = 1 << 21
 // Stands for whether a crew has flown yet, and for how often it has ridden if that could matter.
 pub type History = Int
 
+// A crew that has flown and never ridden has this one.
+pub const only_flown: History = 0
+
 // The cells for the flights that leave one airport, for crews that are there with one history.
-pub data Row { flights: Flights, history: History, first_cell: Int }
+pub data Row { flights: Flights, first_cell: Int, history: ProofOnly<History> }
 
 pub type Memo {
   base: Airport = 0,
   deadline: Int = Int.min_value(),
   top_level: Int,                // Crews with more rests left than this use the same cells,
   pub readonly most_rests: Int,  // and those with more than this mustn't write to them.
-  rows: List<List<Row?>>,        // These are by airport, and then by history.
-  airports_with_rows: List<Airport> = [],
+  rows: List<Row?> = [],         // There's a slot for each airport, for one history after another.
+  slots_with_rows: List<Int> = [],
   pub readonly cells: List<Summary> = [],
   pub readonly keys: ProofOnly<List<Key>> = proof_only([]),  // These say what each cell is for.
 }
@@ -129,11 +132,11 @@ pub spec fn Scope.suits(self, network: Network) -> Bool {
 // Each row has a cell for each level of each flight that could be in a trip with this deadline.
 pub spec fn Memo.is_laid_out(self, network: Network) -> Bool {
   opaque
-  @top_level >= 0 and @cells.size == @keys.size and every airport, slots in @rows {
-    (slots.is_empty() or (airport <= u32.max_value() and @airports_with_rows.has(u32(airport))))
-      and every history, slot in slots {
-        if slot is some(row) { @has_row(network, airport, history, row) }
-      }
+  airports = max(network.departures.size, 1)
+  @top_level >= 0 and @cells.size == @keys.size and every slot, content in @rows {
+    if content is some(row) {
+      @slots_with_rows.has(slot) and @has_row(network, slot % airports, slot / airports, row)
+    }
   }
 }
 
@@ -193,7 +196,6 @@ pub fn Memo.new(network: Network, cells: Int = enough_cells) -> Memo {
   Memo {
     top_level: if can_run_out { min(rests, levels) } else { 0 },
     most_rests: if can_run_out { levels - 1 } else { rests },
-    rows: List.filled(network.departures.size, List<Row?>()),
   }
 }
 
@@ -221,17 +223,16 @@ pub fn Memo.reset(edit self, base: Airport, deadline: Int) {
   }
 
   (@base, @deadline) = (base, deadline)
-  for done, airport in @airports_with_rows {
-    invariant every i, slots in @rows {
-      slots.is_empty()
-        or (slots == (old @rows)[i] and every j in 0..done { @airports_with_rows[j] != i })
+  for done, slot in @slots_with_rows {
+    invariant every i, row in @rows {
+      row is none or (row == (old @rows)[i] and every j in 0..done { @slots_with_rows[j] != i })
     }
 
-    @rows[airport].clear()
+    @rows[slot] = none
   }
 
   @keys = proof_only([])
-  @airports_with_rows.clear()
+  @slots_with_rows.clear()
   @cells.clear()
 }
 
@@ -252,12 +253,12 @@ pub inline fn history_of(network: Network, left: Allowance) -> History {
   // A ride takes a minute at least, so this many can't be used up.
   is_unlimited = network.rules.max_deadheads >= min(network.rules.max_trip, network.span)
   (if is_unlimited { 0 } else { 2 * (network.rules.max_deadheads - left.rides) })
-    + Int(left.has_flown)
+    + Int(not left.has_flown)
 }
 
 pub spec fn history_for(network: Network, rides: Int, has_flown: Bool) -> Int {
   (if has_rides_for_any_trip(network) { 0 } else { 2 * (network.rules.max_deadheads - rides) })
-    + Int(has_flown)
+    + Int(not has_flown)
 }
 
 pub inline fn Memo.row(edit self, network: Network, airport: Airport, history: History) -> Row {
@@ -265,23 +266,31 @@ pub inline fn Memo.row(edit self, network: Network, airport: Airport, history: H
     @is_laid_out(network) and @has_row(network, airport, history, result) and @extends(old self)
   }
 
-  (@rows[airport].get(history) else none) else @add_row(network, airport, history)
+  (@rows.get(slot_of(network, airport, history)) else none) else @add_row(network, airport, history)
 }
 
-fn Memo.add_row(edit self, network: Network, airport: Airport, history: History) -> Row {
+inline fn Memo.add_row(edit self, network: Network, airport: Airport, history: History) -> Row {
   claim if (old self).is_laid_out(network) {
     @is_laid_out(network) and @has_row(network, airport, history, result) and @extends(old self)
   }
 
   flights = network.leaving_between(airport, @deadline - network.rules.max_trip, @deadline)
-  row = Row { flights, history, first_cell: @cells.size }
+  row = Row { flights, first_cell: @cells.size, history: proof_only(history) }
   @cells.grow_by(2 * (@top_level + 1) * flights.size(), unknown)
   @keys = proof_only(@keys + row.keys_up_to(@top_level + 1))
 
-  @rows[airport].grow_to(history + 1, none)
-  @rows[airport][history] = row
-  @airports_with_rows.push(airport)
+  slot = slot_of(network, airport, history)
+  @rows.grow_to(slot + 1, none)
+  @rows[slot] = row
+  @slots_with_rows.push(slot)
   row
+}
+
+inline fn slot_of(network: Network, airport: Airport, history: History) -> Int {
+  require airport < network.departures.size and history >= 0
+  claim result % network.departures.size == airport and result / network.departures.size == history
+
+  history * network.departures.size + airport
 }
 
 // It only differs by having more cells, which are unknown.

@@ -12,6 +12,9 @@ test "a memo's extra levels stay within its cells" (
   network = model.network_of(model.shuttle(100), rules)
   var memo = Memo(network, cells)
   memo.reset(0, deadline)
-  level = 2 * (memo.row(network, 0, 1).flights.size() + memo.row(network, 1, 1).flights.size())
+  level = 2 * (
+    memo.row(network, 0, only_flown).flights.size()
+      + memo.row(network, 1, only_flown).flights.size()
+  )
   expect memo.cells.size <= max(least_levels * level, Int(cells)) + level
 }

@@ -159,6 +159,36 @@ pub simd fn Search.run<V: Visitor>(edit self, tree: Tree, edit visitor: V) -> Pa
     is_allowable(tree.network, visitor.trail().path) and visitor.is_full()
   }
 
+  // Each call is compiled for its own case, so a timetable with no rides doesn't pay for them.
+  if tree.has_rides {
+    @run_with(tree, edit visitor, true)
+  } else {
+    @run_with(tree, edit visitor, false)
+  }
+}
+
+inline fn Search.run_with<V: Visitor>(
+  edit self,
+  tree: Tree,
+  edit visitor: V,
+  has_rides: Bool,
+) -> Pause {
+  proved require @is_at(tree.network, visitor) and has_rides == tree.has_rides
+  claim @has_frames(tree.network, visitor)
+    and carries_on(visitor, old visitor)
+    and @stop == old @stop
+
+  claim if result is :finished {
+    position_of(visitor) == trips_to(tree.network, @stop)
+      and (@stop.size > 0 or visitor.trail().path.is_empty())
+  } else {
+    @is_at(tree.network, visitor)
+  }
+
+  claim if result is :at_trip {
+    is_allowable(tree.network, visitor.trail().path) and visitor.is_full()
+  }
+
   loop {
     invariant @is_at(tree.network, visitor)
       and carries_on(visitor, old visitor)
@@ -167,7 +197,7 @@ pub simd fn Search.run<V: Visitor>(edit self, tree: Tree, edit visitor: V) -> Pa
     if not @visit(tree, edit visitor) { return :at_trip }
     @nodes += 1
 
-    while not @enter_next_child(tree, edit visitor) {
+    while not @enter_next_child(tree, edit visitor, has_rides) {
       invariant @is_within(tree.network, visitor)
         and carries_on(visitor, old visitor)
         and @stop == old @stop
@@ -366,8 +396,13 @@ fn Search.note_stop(edit self, network: ProofOnly<Network>, trail: ProofOnly<Tra
 }
 
 // Passes over the children that the visitor takes whole, and enters the next one, if there is one.
-inline fn Search.enter_next_child<V: Visitor>(edit self, tree: Tree, edit visitor: V) -> Bool {
-  proved require @is_within(tree.network, visitor)
+inline fn Search.enter_next_child<V: Visitor>(
+  edit self,
+  tree: Tree,
+  edit visitor: V,
+  has_rides: Bool,
+) -> Bool {
+  proved require @is_within(tree.network, visitor) and has_rides == tree.has_rides
   claim carries_on(visitor, old visitor) and @stop == old @stop
   claim if result {
     @is_at(tree.network, visitor)
@@ -375,7 +410,7 @@ inline fn Search.enter_next_child<V: Visitor>(edit self, tree: Tree, edit visito
     @is_past_children(tree.network, visitor)
   }
 
-  while @next_child(tree, edit visitor) is some(child) {
+  while @next_child(tree, edit visitor, has_rides) is some(child) {
     Child { flight, follows_rest, cell } = child
     spec arrival = @top().child(tree.network, @memo.scope(), flight)
     proof {
@@ -389,14 +424,14 @@ inline fn Search.enter_next_child<V: Visitor>(edit self, tree: Tree, edit visito
     before = if follows_rest { left.after_rest(tree.network.rules, leg.departs) } else { left }
     prove Crew.of(@base, flight, before).after_flight(tree.network) == arrival.crew
     writable_cell = if before.rests <= @memo.most_rests { cell } else { no_cell }
-    if tree.is_open(@base, flight, before) {
+    if tree.is_open(@base, flight, before, has_rides) {
       step = Step {
         flight,
         follows_rest,
-        left: before.after_flight(leg.departs, leg.arrives, leg.is_ridden),
+        left: before.after_flight(leg.departs, leg.arrives, has_rides and leg.is_ridden),
       }
 
-      @enter(tree, edit visitor, step, writable_cell)
+      @enter(tree, edit visitor, step, writable_cell, has_rides)
       return true
     }
 
@@ -412,8 +447,13 @@ inline fn Search.enter_next_child<V: Visitor>(edit self, tree: Tree, edit visito
 
 data Child { flight: FlightId, follows_rest: Bool, cell: Int }
 
-inline fn Search.next_child<V: Visitor>(edit self, tree: Tree, edit visitor: V) -> Child? {
-  proved require @is_within(tree.network, visitor)
+inline fn Search.next_child<V: Visitor>(
+  edit self,
+  tree: Tree,
+  edit visitor: V,
+  has_rides: Bool,
+) -> Child? {
+  proved require @is_within(tree.network, visitor) and has_rides == tree.has_rides
   claim carries_on(visitor, old visitor) and @stop == old @stop
   claim if result is some(child) {
     @is_about_to_try(tree.network, visitor, child)
@@ -421,11 +461,16 @@ inline fn Search.next_child<V: Visitor>(edit self, tree: Tree, edit visitor: V) 
     @is_past_children(tree.network, visitor)
   }
 
-  @next_connection(tree, edit visitor) else @next_after_rest(tree, edit visitor)
+  @next_connection(tree, edit visitor, has_rides) else @next_after_rest(tree, edit visitor)
 }
 
-inline fn Search.next_connection<V: Visitor>(edit self, tree: Tree, edit visitor: V) -> Child? {
-  proved require @is_within(tree.network, visitor)
+inline fn Search.next_connection<V: Visitor>(
+  edit self,
+  tree: Tree,
+  edit visitor: V,
+  has_rides: Bool,
+) -> Child? {
+  proved require @is_within(tree.network, visitor) and has_rides == tree.has_rides
   claim carries_on(visitor, old visitor) and @stop == old @stop
   claim if result is some(child) {
     @is_about_to_try(tree.network, visitor, child)
@@ -444,19 +489,16 @@ inline fn Search.next_connection<V: Visitor>(edit self, tree: Tree, edit visitor
   Flights { start, end } = parent.connections
   if start >= end { return none }
 
-  left = parent.step.left
-  (departs, arrives) = (tree.network.departure_times[start..end], tree.arrival_times[start..end])
-  ridden = tree.ridden[start..end]
-  (onward_flown, onward_ridden) = (tree.onward_flown[start..end], tree.onward_ridden[start..end])
-  cells = @memo.cells[parent.connection_cells + start..parent.connection_cells + end]
+  (left, leg) = (parent.step.left, tree.network.legs[start])
 
   // Within a long duty most children have no cell, and it's no use asking the visitor.
   var taken = 0
-  if ends_duty(left, ridden[0], onward_flown[0], onward_ridden[0])
-      or not left.covers(departs[0], arrives[0], ridden[0]) {
-    children = Children { depth, first: start, count: cells.size, follow_rest: false }
-    summaries = Connections { left, departs, arrives, ridden, onward_flown, onward_ridden, cells }
-    taken = visitor.take_subtrees(tree, children, summaries)
+  if ends_duty(tree, left, start, has_rides)
+      or not left.covers(leg.departs, leg.arrives, has_rides and leg.is_ridden) {
+    children = Children { depth, first: start, count: end - start, follow_rest: false }
+    cells = @memo.cells[parent.connection_cells + start..parent.connection_cells + end]
+    taken =
+      visitor.take_subtrees(tree, children, Connections(tree, left, start, end, cells, has_rides))
     proof cells_stay_right(tree.network, @memo, old visitor, visitor)
   }
 
@@ -471,8 +513,8 @@ inline fn Search.next_connection<V: Visitor>(edit self, tree: Tree, edit visitor
 
   if flight >= end { return none }
   proof look_at_child(tree, scope, @memo.keys, trail.skipped, top, flight)
-  has_cell = ends_duty(left, ridden[taken], onward_flown[taken], onward_ridden[taken])
-  Child { flight, follows_rest: false, cell: if has_cell { cells_at + flight } else { no_cell } }
+  cell = if ends_duty(tree, left, flight, has_rides) { cells_at + flight } else { no_cell }
+  Child { flight, follows_rest: false, cell }
 }
 
 inline fn Search.next_after_rest<V: Visitor>(edit self, tree: Tree, edit visitor: V) -> Child? {
@@ -516,6 +558,7 @@ inline fn Search.next_after_rest<V: Visitor>(edit self, tree: Tree, edit visitor
 // The flights that a crew can connect to, and their cells.
 data Connections {
   left: Allowance,
+  has_rides: Bool,  // If not, `ridden` and `onward_ridden` are empty.
   departs: [Time],
   arrives: [Time],
   ridden: [Bool],
@@ -524,29 +567,56 @@ data Connections {
   cells: [Summary],
 }
 
+inline fn Connections.new(
+  tree: Tree,
+  left: Allowance,
+  start: FlightId,
+  end: FlightId,
+  cells: [Summary],
+  has_rides: Bool,
+) -> Connections {
+  Connections {
+    left,
+    has_rides,
+    departs: tree.network.departure_times[start..end],
+    arrives: tree.arrival_times[start..end],
+    ridden: if has_rides { tree.ridden[start..end] } else { [] },
+    onward_flown: tree.onward_flown[start..end],
+    onward_ridden: if has_rides { tree.onward_ridden[start..end] } else { [] },
+    cells,
+  }
+}
+
 Connections is Summaries {
   spec fn at(self, child: Int) -> Summary {
-    is_ridden = @ridden.get(child) else false
+    is_ridden = @has_rides and (@ridden.get(child) else false)
     if not @left.covers(@departs.get(child) else 0, @arrives.get(child) else 0, is_ridden) {
       return no_trips
     }
 
-    if ends_duty(
-      @left,
-      is_ridden,
-      @onward_flown.get(child) else 0,
-      @onward_ridden.get(child) else 0,
-    ) {
-      @cells.get(child) else unknown
-    } else {
-      unknown
-    }
+    is_last = flies_no_more(@left, is_ridden, @onward_flown.get(child) else 0)
+      and (not @has_rides or rides_no_more(@left, is_ridden, @onward_ridden.get(child) else 0))
+    if is_last { @cells.get(child) else unknown } else { unknown }
   }
 
   inline fn of(self, child: Int) -> Summary {
-    has_cell = ends_duty(@left, @ridden[child], @onward_flown[child], @onward_ridden[child])
-    known = if has_cell { @cells[child] } else { unknown }
-    if @left.covers(@departs[child], @arrives[child], @ridden[child]) { known } else { no_trips }
+    is_ridden = @has_rides and @ridden[child]
+    is_last = flies_no_more(@left, is_ridden, @onward_flown[child])
+      & (not @has_rides or rides_no_more(@left, is_ridden, @onward_ridden[child]))
+    known = if is_last { @cells[child] } else { unknown }
+
+    // This is `covers` without its branches, which would keep the visitor from using vectors.
+    (flying, legs_left) = if is_ridden {
+      (0, @left.rides)
+    } else {
+      (@arrives[child] - @departs[child], @left.flights)
+    }
+
+    fits = (@arrives[child] <= @left.duty_deadline)
+      & (flying <= @left.flying)
+      & (legs_left > 0)
+      & (@left.rests >= 0)
+    if fits { known } else { no_trips }
   }
 }
 
@@ -559,20 +629,33 @@ AfterRest is Summaries {
 
 // Tests whether a crew that has this much left before a flight is sure to take no more after it
 // without a rest.
-inline fn ends_duty(
-  left: Allowance,
-  is_ridden: Bool,
-  onward_flown: Int,
-  onward_ridden: Int,
-) -> Bool {
-  (left.flights == Int(not is_ridden) or onward_flown > left.duty_deadline)
-    and (left.rides == Int(is_ridden) or onward_ridden > left.duty_deadline)
+inline fn ends_duty(tree: Tree, left: Allowance, flight: FlightId, has_rides: Bool) -> Bool {
+  is_ridden = has_rides and tree.network.legs[flight].is_ridden
+  flies_no_more(left, is_ridden, tree.onward_flown[flight])
+    and (not has_rides or rides_no_more(left, is_ridden, tree.onward_ridden[flight]))
 }
 
-inline fn Search.enter<V: Visitor>(edit self, tree: Tree, edit visitor: V, step: Step, cell: Int) {
+inline fn flies_no_more(left: Allowance, is_ridden: Bool, onward_arrival: Int) -> Bool {
+  onward_arrival
+    > (if left.flights == Int(not is_ridden) { Int.min_value() } else { left.duty_deadline })
+}
+
+inline fn rides_no_more(left: Allowance, is_ridden: Bool, onward_arrival: Int) -> Bool {
+  onward_arrival > (if left.rides == Int(is_ridden) { Int.min_value() } else { left.duty_deadline })
+}
+
+inline fn Search.enter<V: Visitor>(
+  edit self,
+  tree: Tree,
+  edit visitor: V,
+  step: Step,
+  cell: Int,
+  has_rides: Bool = true,
+) {
   spec node = (old visitor).trail().path + [step.flight]
   proved require @has_frames(tree.network, visitor) and @base == @memo.scope().base
   proved require is_step_to(tree.network, @memo.scope(), step, node)
+  proved require has_rides or not tree.has_rides
   proved require @frames.is_empty() or @top().done == step.flight + 1
   proved require cell == no_cell
     or (may_write(tree.network, @memo.scope(), @memo.keys, cell, Arrival {
@@ -593,7 +676,8 @@ inline fn Search.enter<V: Visitor>(edit self, tree: Tree, edit visitor: V, step:
   Step { flight, follows_rest, left } = step
   leg = tree.network.legs[flight]
   outlook = tree.outlooks[@base][flight]
-  row = @memo.row(tree.network, leg.to, memo.history_of(tree.network, left))
+  history = if has_rides { memo.history_of(tree.network, left) } else { memo.only_flown }
+  row = @memo.row(tree.network, leg.to, history)
   may_connect = outlook.allows_connection(leg.arrives, left)
   may_rest = outlook.allows_rest(leg.arrives, left)
   mark = visitor.enter(tree, @frames.size, flight, follows_rest)

@@ -24,6 +24,7 @@ pub type Tree {
   pub readonly ridden: List<Bool>,
   pub readonly onward_flown: List<Int>,
   pub readonly onward_ridden: List<Int>,
+  pub readonly has_rides: Bool,
   landings: List<List<Time>>,  // Each base's list has the times that flights land there, in order.
 }
   claim homeward.are_sound(@outlooks, @network)
@@ -31,8 +32,9 @@ pub type Tree {
     and every i, leg in @network.legs { @arrival_times[i] == leg.arrives }
   claim @ridden.size == @network.legs.size
     and every i, leg in @network.legs { @ridden[i] == leg.is_ridden }
+  claim @has_rides or every leg in @network.legs { not leg.is_ridden }
   claim are_onward_arrivals(@onward_flown, @network, false)
-  claim are_onward_arrivals(@onward_ridden, @network, true)
+  claim not @has_rides or are_onward_arrivals(@onward_ridden, @network, true)
   claim @landings.size == @network.rules.bases.size
     and every base, times in @landings { are_landings(times, @network, base) }
 
@@ -58,9 +60,19 @@ pub fn Tree.new(take network: Network) -> Tree {
   outlooks = homeward.outlooks(network)
   arrival_times = network.legs.map(leg => leg.arrives)
   ridden = network.legs.map(leg => leg.is_ridden)
+  has_rides = ridden.has(true)
   onward_flown = onward_arrivals_of(network, false)
-  onward_ridden = onward_arrivals_of(network, true)
-  Tree { network, outlooks, arrival_times, ridden, onward_flown, onward_ridden, landings }
+  onward_ridden: List<Int> = if has_rides { onward_arrivals_of(network, true) } else { [] }
+  Tree {
+    network,
+    outlooks,
+    arrival_times,
+    ridden,
+    onward_flown,
+    onward_ridden,
+    has_rides,
+    landings,
+  }
 }
 
 fn landings_of(network: Network) -> List<List<Time>> {
@@ -219,13 +231,22 @@ pub fn Tree.first_node(self) -> Node? {
   [(try first).flight]
 }
 
-// Tests whether a crew from `base` that has this much left should try the flight.
-pub inline fn Tree.is_open(self, base: Airport, flight: FlightId, left: Allowance) -> Bool {
+// Tests whether a crew from `base` that has this much left should try the flight. Passing
+// false for `has_rides` only saves time.
+pub inline fn Tree.is_open(
+  self,
+  base: Airport,
+  flight: FlightId,
+  left: Allowance,
+  has_rides: Bool = true,
+) -> Bool {
+  proved require has_rides or not @has_rides
   claim result == @admits(Crew.of(base, flight, left).after_flight(@network))
 
   leg = @network.legs[flight]
-  if not left.covers(leg.departs, leg.arrives, leg.is_ridden) { return false }
-  after = left.after_flight(leg.departs, leg.arrives, leg.is_ridden)
+  is_ridden = has_rides and leg.is_ridden
+  if not left.covers(leg.departs, leg.arrives, is_ridden) { return false }
+  after = left.after_flight(leg.departs, leg.arrives, is_ridden)
   outlook = @outlooks[base][flight]
   leg.to == base
     or outlook.allows_connection(leg.arrives, after)
