@@ -94,9 +94,7 @@ pub fn Network.new(take timetable: Timetable, take rules: Rules) -> Network {
 
   base_names = rules.bases.sorted()
   (numbers, airport_count) = number_airports(timetable.airports.keys(), base_names)
-  var flights = take timetable.flights
-  seats = flights.filter(flight => flight.deadhead is :yes)
-  flights.append(seats.map(flight => Flight { ..flight, deadhead: :only }))
+  flights = with_seats(take timetable.flights)
   spec all = flights.map(flight => leg_for(flight, numbers))
   var (legs, departures) = group_by_airport(flights, numbers, airport_count)
   spec grouped = legs
@@ -240,6 +238,13 @@ spec fn is_numbering(numbers: [Airport], airports: [Text], bases: [Text]) -> Boo
     (every j, other in airports { (numbers[i] == numbers[j]) == (name == other) })
       and every position, base in bases { (numbers[i] == position) == (name == base) }
   }
+}
+
+fn with_seats(take flights: List<Flight>) -> List<Flight> {
+  claim result == flights + seats_on(flights)
+
+  open = flights.filter(flight => flight.deadhead is :yes)
+  flights + open.map(flight => Flight { ..flight, deadhead: :only })
 }
 
 // Returns a leg for each flight, with no links yet, and those that leave each airport.
@@ -459,8 +464,9 @@ pub fn Network.all_but(self, excluded: BitSet) -> List<FlightId> {
   claim result.all_distinct(flight => flight) and @is_in_leaving_order(result)
 
   numbers = excluded.complement(@legs.size).list()
-  var flights = numbers.map(flight => u32(flight))
-  flights.retain(flight => not @legs[flight].is_ridden)
+  legs = numbers.map(flight => u32(flight))
+  prove legs.all_distinct(flight => flight)
+  var flights = legs.filter(flight => not @legs[flight].is_ridden)
   prove flights.all_distinct(flight => flight)
   spec unsorted = flights
   flights.sort_with((a, b) => @leaves_before(a, b))

@@ -241,7 +241,9 @@ pub inline fn Tree.is_open(
   has_rides: Bool = true,
 ) -> Bool {
   proved require has_rides or not @has_rides
-  claim result == @admits(Crew.of(base, flight, left).after_flight(@network))
+  claim if left.flights >= 0 and left.rides >= 0 {
+    result == @admits(Crew.of(base, flight, left).after_flight(@network))
+  }
 
   leg = @network.legs[flight]
   is_ridden = has_rides and leg.is_ridden

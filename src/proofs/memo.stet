@@ -22,10 +22,6 @@ spec fn can_never_run_out(network: Network) -> Bool {
     < network.rules.max_duties * rest_and_flight(network.rules)
 }
 
-spec fn has_rides_for_any_trip(network: Network) -> Bool {
-  network.rules.max_deadheads >= min(network.rules.max_trip, network.span)
-}
-
 proof fn rests_take_time(network: Network, chain: [FlightId]) {
   require chain.size > 0, keeps_rules(network, chain[..chain.size - 1])
   require allowable.may_add(network, chain[..chain.size - 1], chain[chain.size - 1])
@@ -44,19 +40,50 @@ proof fn real_crews_have_rests_to_spare(network: Network, landed: Crew, chain: [
   allowable.chains_run_forward(network, chain[..chain.size - 1])
 }
 
-// The crews have the same rests left, or else so many that it makes no difference.
-spec fn have_like_rests(network: Network, a: Crew, b: Crew) -> Bool {
-  a.rests == b.rests or (has_rests_to_spare(network, a) and has_rests_to_spare(network, b))
+spec fn has_rides_for_any_trip(network: Network) -> Bool {
+  network.rules.max_deadheads >= min(network.rules.max_trip, network.span)
+}
+
+// It has a ride left for each minute until the last landing that it could make.
+spec fn has_rides_to_spare(network: Network, landed: Crew) -> Bool {
+  opaque
+  now = network.leg(landed.flight).arrives
+  every leg in network.legs {
+    if leg.arrives <= landed.trip_deadline { leg.arrives - now <= landed.rides }
+  }
+}
+
+proof fn flights_take_time(network: Network, chain: [FlightId]) {
+  require chain.size > 0, keeps_rules(network, chain[..chain.size - 1])
+  require allowable.may_add(network, chain[..chain.size - 1], chain[chain.size - 1])
+  decreases chain.size
+  claim chain.size <= last_leg(network, chain).arrives - first_leg(network, chain).departs
+
+  if chain.size > 1 { flights_take_time(network, chain[..chain.size - 1]) }
+}
+
+proof fn real_crews_have_rides_to_spare(network: Network, landed: Crew, chain: [FlightId]) {
+  require has_rides_for_any_trip(network), landed.came_by(network, chain)
+  claim has_rides_to_spare(network, landed)
+
+  flights_take_time(network, chain)
+  allowable.chains_run_forward(network, chain[..chain.size - 1])
+}
+
+// The crews have the same rests and rides left, or else so many that it makes no difference.
+spec fn have_like_reserves(network: Network, a: Crew, b: Crew) -> Bool {
+  (a.rests == b.rests or (has_rests_to_spare(network, a) and has_rests_to_spare(network, b)))
+    and (a.rides == b.rides or (has_rides_to_spare(network, a) and has_rides_to_spare(network, b)))
 }
 
 proof fn like_crews_get_home_alike(network: Network, a: Crew, b: Crew, way: [FlightId]) {
   require 0 <= a.flight < network.legs.size,
-    b == Crew { ..a, rests: b.rests },
-    have_like_rests(network, a, b)
+    b == Crew { ..a, rests: b.rests, rides: b.rides },
+    have_like_reserves(network, a, b)
   decreases way.size
   claim a.gets_home(network, way) == b.gets_home(network, way)
 
-  if a.rests == b.rests { return }
+  if a == b { return }
   if way.size > 0 and a.may_take(network, way[0]) {
     like_crews_get_home_alike(network, a.after(network, way[0]), b.after(network, way[0]), way[1..])
   }
@@ -67,7 +94,7 @@ proof fn tired_crews_get_home_alike(network: Network, a: Crew, b: Crew, way: [Fl
   require 0 <= a.flight < network.legs.size, 0 <= a.base <= u32.max_value()
   require a.base == b.base, a.flight == b.flight, a.trip_deadline == b.trip_deadline
   require a.has_flown == b.has_flown
-  require have_like_rests(network, a, b), must_end_duty(network, a), must_end_duty(network, b)
+  require have_like_reserves(network, a, b), must_end_duty(network, a), must_end_duty(network, b)
   claim a.gets_home(network, way) == b.gets_home(network, way)
 
   if way.size == 0 or not a.may_take(network, way[0]) { return }
@@ -103,12 +130,18 @@ proof fn sharers_get_home_alike(
     real_crews_have_rests_to_spare(network, b.crew, b.chain)
   }
 
-  prove have_like_rests(network, a.crew, b.crew)
+  if has_rides_for_any_trip(network) {
+    real_crews_have_rides_to_spare(network, a.crew, a.chain)
+    real_crews_have_rides_to_spare(network, b.crew, b.chain)
+  }
+
+  prove have_like_reserves(network, a.crew, b.crew)
+  prove a.crew.has_flown == b.crew.has_flown
   if key.place is :last {
     tired_crews_get_home_alike(network, a.crew, b.crew, way)
   } else {
     rested_crews_are_fresh(network, a.crew, a.chain)
-    rested_crews_are_fresh(network, b.crew, b.chain)  // So they differ only in their rests.
+    rested_crews_are_fresh(network, b.crew, b.chain)  // So they differ only in their reserves.
     like_crews_get_home_alike(network, a.crew, b.crew, way)
   }
 }

@@ -488,6 +488,12 @@ proof fn children_are_complete(tree: Tree, scope: Scope, row: Row, frame: Frame)
     leg.after_rest_for(u32(landed.base), network.rules).has(u32(next))
   }
 
+  prove frame.connections.is_empty()
+      or frame.after_rest.is_empty()
+      or frame.connections.end <= frame.after_rest.start by {
+    prove frame.after_rest.is_empty() or leg.after_rest.has(frame.after_rest.start)
+  }
+
   prove every next in 0..network.legs.size {
     frame.connections.has(next)
       or frame.after_rest.has(next)
