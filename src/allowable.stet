@@ -108,7 +108,8 @@ pub spec fn last_leg(network: Network, chain: [FlightId]) -> Leg {
 }
 
 // Whatever the rules are, an allowable trip leaves a base and ends there. Each flight leaves from
-// where the one before it landed, and not until it has. So no flight is in a trip twice.
+// where the one before it landed, and not until it has. So no flight is in a trip twice. Its crew
+// flies at least one, and rides no more than max_deadheads.
 pub proof fn trips_can_be_flown(network: Network, trip: [FlightId]) {
   require is_allowable(network, trip)
 
@@ -120,6 +121,8 @@ pub proof fn trips_can_be_flown(network: Network, trip: [FlightId]) {
   }
 
   claim trip.all_distinct(flight => flight)
+  claim any leg in legs { not leg.is_ridden }
+  claim trip.count(flight => network.leg(flight).is_ridden) <= network.rules.max_deadheads
 
   chains_run_forward(network, trip)
 }

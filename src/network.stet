@@ -89,6 +89,19 @@ pub fn Network.new(take timetable: Timetable, take rules: Rules) -> Network {
       flight => leg_for(flight, result.numbers)
     ),
   )
+
+  // No crew can ride a flight that's closed to riders, or fly another carrier's.
+  claim every leg in result.legs {
+    any flight in timetable.flights {
+      flight.name == leg.name
+        and if leg.is_ridden {
+          flight.deadhead is :yes | :only
+        } else {
+          flight.deadhead is :yes | :no
+        }
+    }
+  }
+
   claim identical(result.names, timetable.names)
   claim identical(result.rules, old rules)
 
