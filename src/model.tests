@@ -77,13 +77,13 @@ pub fn random_airline(seed: u64) -> Airline {
   Airline { flights, rules }
 }
 
-// Opens up to about ten flights to riders, so that a small airline may have nothing else.
+// Opens some flights to riders, so that a small airline may have nothing else.
 pub fn Airline.with_rides(self, seed: u64) -> Airline {
   var rng = random.new(seed), flights = @flights
-  share = F64(rng.between(2, 10)) / F64(flights.size)
+  share = F64(rng.between(4, 20)) / F64(flights.size)
   ours = [0.0, 0.5, 1.0][rng.below(3)]
   for edit flight in flights {
-    if rng.chance(share) {
+    if rng.chance(min(share, 1.0)) {
       flight.deadhead = if rng.chance(ours) { :yes } else { :only }
     }
   }
@@ -206,7 +206,7 @@ fn is_allowable_trip(rules: Rules, trip: [Leg]) -> Bool {
     )
 }
 
-// Tries every chain of flights that one person could ride, with no thought for the rules.
+// Tries every chain of flights that one person could take, with no thought for the rules.
 fn add_trips(airline: Airline, edit chain: List<Leg>, edit trips: List<List<Leg>>) {
   for flight in airline.flights {
     if chain.last() is some(last)
@@ -262,4 +262,18 @@ test "the random airlines are a mix of sparse and busy ones" {
   expect counts.count(n => n == 0) >= 5
   expect counts.count(n => n >= 10) >= 40
   expect counts.count(n => n >= 100) >= 3
+}
+
+test "rides often add trips, and max_deadheads often takes some away" {
+  airlines = List.filled_by(200, seed => random_airline(u64(seed)).with_rides(u64(seed)))
+  riding = airlines.filter(airline => airline.trips().flatten().any(leg => leg.is_ridden))
+  expect riding.size >= 60
+  expect riding.count(airline => {
+    unlimited = Airline {
+      ..airline,
+      rules: Rules { ..airline.rules, max_deadheads: Int.max_value() },
+    }
+
+    airline.trips().size < unlimited.trips().size
+  }) >= 10
 }

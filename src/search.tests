@@ -125,3 +125,18 @@ test "a duty is searched once for each deadline and number of rests left" (
   tree = Tree(model.network_of(model.shuttle(40), rules))
   expect finishes_within(deadlines * max_duties * (max_trip else 80), tree)
 }
+
+// Each flight is a duty here, and crews may have to ride all but the last of them.
+test "a duty is searched once for each number of rides, before and after a crew has flown" (
+  max_deadheads: UpTo80?,
+  is_ours: Bool,
+) {
+  var flights = model.shuttle(18), rules = Rules { bases: ["A"], at_base: :rest, min_rest: 0 }
+  for edit flight in flights[..35] {
+    flight.deadhead = if is_ours { :yes } else { :only }
+  }
+
+  if max_deadheads is some(rides) { rules.max_deadheads = rides }
+  tree = Tree(model.network_of(flights, rules))
+  expect finishes_within(2 * ((max_deadheads else 0) + 2) * tree.network.legs.size, tree)
+}
