@@ -25,6 +25,9 @@ CASES = {
     "a rest at every stop": ("shuttle.csv", "bases = A\nmin_rest = 0m\nat_base = rest\n"),
     "a hub with no max_trip": ("timetable.csv", "bases = MEM\nmin_rest = 10h\nmax_rest = 30h\n"
                                "max_duty = 12h\nmax_connection = 5h\nmax_duties = 6\n"),
+    "a hub with deadheads": ("rides/timetable.csv", "bases = MEM\nmin_rest = 10h\nmax_rest = 30h\n"
+                             "max_duty = 12h\nmax_connection = 5h\nmax_duties = 4\n"
+                             "max_trip = 4d\nmax_deadheads = 2\n"),
 }
 
 
@@ -33,6 +36,7 @@ def write_timetables(folder):
         return f"2027-01-04T{minutes // 60:02}:{minutes % 60:02}:00Z"
 
     subprocess.run([sys.executable, MAKE_LOAD, folder], check=True)
+    subprocess.run([sys.executable, MAKE_LOAD, "--deadheads", folder / "rides"], check=True)
     (folder / "shuttle.csv").write_text("flight,from,to,departs,arrives\n" + "".join(
         f"S{n},{'AB'[n % 2]},{'BA'[n % 2]},{stamp(n)},{stamp(n + 1)}\n" for n in range(120)))
 
