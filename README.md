@@ -19,21 +19,32 @@ help, and a trip has the same number however many there are.
     4 MEM 101/Mon 102/Mon 310/Mon | 311/Tue
     1 IND 412/Mon 311/Tue 520/Tue
 
-A trip's line has its number, its base and its flights, with a bar for each rest. After the trips
-come their count, and the flights that none of them covers.
+A trip's line has its number, its base and its flights, with a bar for each rest. A flight that the
+crew rides as passengers, which is a deadhead, is followed by `,dh`, as in `2 MEM AA7,dh 311`. After
+the trips come their count, and those of our flights that none of them flies. Riding a flight
+doesn't cover it.
 
-Trips are ordered by the name of their base, and then flight by flight, by departure time and then
-name. A trip comes before those that extend it. So a number holds for as long as the flights and
-the rules are the same, even if the timetable's rows are reordered.
+Trips are ordered by the name of their base, and then flight by flight, by departure time, then
+name, and then flown before ridden. A trip comes before those that extend it. So a number holds for
+as long as the flights and the rules are the same, even if the timetable's rows are reordered.
 
 The exit code is 1 if `get` is asked for a trip that doesn't exist, 2 for a bad input or command
 line or a count of 2^63 - 1 or more, and 3 if output was lost.
 
 ## The timetable
 It's a CSV file with a row for each dated flight, and the columns `flight`, `from`, `to`, `departs`
-and `arrives`. Others are ignored. Each row needs its own name, so add the day to a flight number
-that repeats. Names of flights and airports are single words with no comma or bar. Times are whole
-minutes, written with their offset, as in `2027-01-04T03:00:00-06:00` or `2027-01-04T09:00:00Z`.
+and `arrives`. Each row needs its own name, so add the day to a flight number that repeats. Names
+of flights and airports are single words with no comma or bar. Times are whole minutes, written with
+their offset, as in `2027-01-04T03:00:00-06:00` or `2027-01-04T09:00:00Z`.
+
+It may also have a column named exactly `deadhead`, with one of these values. Other columns are
+ignored.
+
+| `deadhead` | Meaning |
+|-|-|
+| `no`, empty, or no such column | Our flight, which a crew may fly but not ride |
+| `yes` | Our flight, which a crew may fly or ride. Those are different trips |
+| `only` | Another carrier's flight, which a crew may ride but never fly. It's never uncovered |
 
 ## The rules
 Each line is `name = value`, or a comment that starts with `#`. Lengths of time look like `45m`,
@@ -48,15 +59,25 @@ and a value that equals its limit is allowed.
 | `min_connection` | The least time from landing to the next takeoff |
 | `max_connection` | The most time from landing to takeoff within a duty |
 | `max_duty` | The length of a duty, from report to release |
-| `max_duty_flying`, `max_duty_flights` | The time from departure to arrival, added up over a duty, and its number of flights |
+| `max_duty_flying`, `max_duty_flights` | The time from departure to arrival, added up over a duty, and its number of flights. Rides don't count toward either |
 | `max_duties` | The number of duties in a trip |
 | `max_trip` | The length of a trip, from its first report to its last release |
+| `max_deadheads` | The number of rides in a trip, which may be 0 |
 | `at_base` | What a crew may do at its own base: only `end` the trip, also `connect` (the default), or also `rest` |
+
+A ride may come anywhere in a trip, and the other rules treat it like any flight. A duty may be all
+rides, but a trip has to fly at least one flight.
+
+**A run may not finish** if the rules put no real limit on a duty, or allow hundreds of duties in a
+trip. That can happen even if there are few trips or none. So set `max_duty` and
+`max_duty_flights`, and set `max_duties` and `max_trip` to what a crew could really work. If crews
+may ride, set `max_deadheads` too, since `max_duty_flights` doesn't limit rides. Keep it small:
+allowing dozens of both rides and duties can take gigabytes of memory.
 
 ## How it works
 | File in src/ | Its job |
 |-|-|
-| network.stet | Sorts the flights, and links each to those that can follow it |
+| network.stet | Sorts the flights, with a leg for each way to take one, and links each leg to those that can follow it |
 | allowance.stet | Tracks what's left of a crew's limits |
 | homeward.stet | Works out the least that it takes to get home from each flight, for pruning |
 | walk.stet | Defines the search tree, and walks it a node at a time |
@@ -69,11 +90,12 @@ and a value that equals its limit is allowed.
 | allowable.stet, numbering.stet, spelling.stet | Say which trips are allowable, how they're numbered and what's printed. Only claims use these |
 | crew.stet, proofs/ | Hold the longer proofs. `stet doc FILE --code` prints any file without its own |
 
-A flight that begins or ends a duty has the same subtree for every crew with the same base, deadline
-and rests left. So that subtree is searched once, and after that its count is added, or its text is
-copied. Nothing like that is possible within one long duty, where every trip is still visited.
-Each piece of a count remembers only for itself, so pieces grow as the count goes on. Subtrees with
-16 rests left or more are remembered only as far as they fit in 16 MB a thread.
+A flight that begins or ends a duty has the same subtree for every crew with the same base, deadline,
+rests left and history, which is its rides left and whether it has flown yet. So that subtree is
+searched once, and after that its count is added, or its text is copied. Nothing like that is
+possible within one long duty, where every trip is still visited. Each piece of a count remembers
+only for itself, so pieces grow as the count goes on. Subtrees with 16 rests left or more are
+remembered only as far as they fit in 16 MB a thread, for each history that the search comes to.
 
 `list` shares the writing among threads while that's slower than printing. A pipe is usually the
 slower one, and then one thread keeps it full.
@@ -90,22 +112,35 @@ a hub airline's month, with 15,721 flights and 392 million trips. On four cores:
 | `list`, to /dev/null | 0.7 s | 26 MB |
 | `count`, of a whole year | 0.12 s | 41 MB |
 
+With `--deadheads`, it opens every flight to riders, adds a daily passenger flight each way between
+the main base and each other airport, and sets `max_deadheads = 2`. That gives 27 billion trips.
+These were measured on a machine that takes about half as long again over the table above:
+
+| Command | Time | Peak memory |
+|-|-:|-:|
+| `count` | 0.9 s | 20 MB |
+| `get`, of 100 numbers | 1.1 s | 21 MB |
+| `list`, to /dev/null | stopped after 5 s, and after 60 s | 45 MB both times |
+| `count`, with no `max_deadheads`, of a trillion trips | 2 s | 18 MB |
+| `count`, of a whole year | 13 s | 99 MB |
+
 ## What's proved and what's tested
 The proofs start from the flights and the rules as they were read, and end at the bytes that are
 printed. To judge them, read allowable.stet, the first claims in numbering.stet and spelling.stet,
 and the claims in commands.stet and on `Network.new`.
 
 **Proved**, for any timetable and rules, and however the work is divided:
-- Arranging the timetable loses, repeats and changes no flight, and gives each airport a number of
-  its own. Flights are put in order of airport, time and name, and each is linked to exactly those
-  that can follow it.
+- Arranging the timetable gives each of our flights one leg to fly, and each flight that's open to
+  riders one leg to ride, and makes no others. So a crew never rides a closed flight, or flies
+  another carrier's. No flight is changed, and each airport has a number of its own. Legs are put in
+  the order given above, and each is linked to exactly those that can follow it.
 - The numbered trips are exactly those that keep every rule above, each once, in the order given
-  above. Each leaves a base, connects airport to airport, never takes off before it has landed, and
-  ends at the base that it left.
+  above. Each leaves a base, connects airport to airport, never takes off before it has landed,
+  flies at least one flight, rides at most `max_deadheads`, and ends at the base that it left.
 - No shortcut loses or adds a trip. That covers moving a trip's deadline, pruning by the ways home,
   and sharing a memo's cell among crews.
-- `count` prints the number of those trips, and then exactly the flights that none of them has, in
-  order. It refuses exactly when there are 2^63 - 1 trips or more.
+- `count` prints the number of those trips, and then exactly those of our flights that none of them
+  flies, in order. It refuses exactly when there are 2^63 - 1 trips or more.
 - `get` prints exactly the lines that have the numbers asked for. It refuses, and prints nothing,
   exactly when a number is above the count.
 - Whatever `list` prints is a run of those same lines, or the same summary as `count`'s. The runs
@@ -124,17 +159,21 @@ and the claims in commands.stet and on `Network.new`.
   result.
 - That `list` hands each run to the output once, and the summary last, is only tested.
 
-**Only tested:** reading the command line and the two files, the exit codes, the warning for an idle
-base, how even the pieces are, how much work is repeated, and memory.
-- On random small airlines, the whole listing is compared with a plain model that tries every chain
-  of flights, with the work divided in many ways. The model shares nothing with allowable.stet, so
-  this also checks that the proofs are about the right rules. Busier airlines are compared with the
-  walk, which remembers nothing.
+**Only tested:** reading the command line and the two files, including each row's `deadhead`, the
+exit codes, the warning for an idle base, how even the pieces are, how much work is repeated, and
+memory.
+- On random small airlines, with rides and without, the whole listing is compared with a plain model
+  that tries every chain of flights, with the work divided in many ways. The model shares nothing
+  with allowable.stet, so this also checks that the proofs are about the right rules. Busier
+  airlines are compared with the walk, which remembers nothing.
 - test/large.py runs the built program on three million trips. It compares the count and the
   uncovered flights with a separate count, checks a fifth of the lines against the rules, and expects
   the same bytes from 1, 2, 4 and 7 threads.
 - test/month.py counts the month above and fetches from it, and expects the answers of an earlier
   version that visited every trip.
+- test/rides.py compares a small hub's 53,000 trips with deadheads with a separate search's. It also
+  counts the month with deadheads, checks the lines that it fetches against the rules, and expects
+  the plain month's answers at `max_deadheads = 0`.
 - For repeated work, tests count the nodes that a search visits, and compare a divided count's with
   an undivided one's.
 - For memory, tests check that a writer's lists stop growing as it goes on, that a slow reader holds
@@ -142,4 +181,4 @@ base, how even the pieces are, how much work is repeated, and memory.
   count holds only a few pieces. slow/memory.py, which is run by hand, measures the built program
   over 50 GB of listing, and with a slow and a stalled reader.
 
-The times and sizes in the table above were measured by hand.
+The times and sizes in the tables above were measured by hand.
