@@ -123,11 +123,7 @@ pub fn Network.new(take timetable: Timetable, take rules: Rules) -> Network {
   link(edit legs, departure_times, departures, rules)
 
   var earliest = departure_times.min() else 0, span = 0
-  for done, leg in legs {
-    invariant span >= 0 and every i in 0..done { legs[i].arrives - earliest <= span }
-
-    span = max(span, leg.arrives - earliest)
-  }
+  for leg in legs { span = max(span, leg.arrives - earliest) }
 
   base_departures = Flights { start: 0, end: departures[base_names.size - 1].end }
   Network {

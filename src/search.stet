@@ -705,8 +705,6 @@ inline fn Search.enter<V: Visitor>(
     prove frame.is_sound(tree.network, scope, @memo.keys, trail.skipped) by {
       unfold frame.is_sound(tree.network, scope, @memo.keys, trail.skipped)
     }
-
-    push_frame(tree.network, scope, @memo.keys, old @frames, trail, frame)
   }
 }
 

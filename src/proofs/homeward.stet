@@ -147,8 +147,7 @@ proof fn outlook_is_hopeful(
   } by {
     next = attempt.way[0]
     later = attempt.crew.after(network, next)
-    prove later.is_plausible(network) and later.is_legal(network)
-    links_follow_the_rules(network, attempt.crew)
+    links_follow_the_rules(network, attempt.crew)  // So the next flight's prospect was considered.
 
     // The next flight lands later, so its outlook is already known to be hopeful.
     prospect_is_hopeful(network, base, known[next], later, attempt.way[1..])

@@ -190,7 +190,6 @@ pub proof fn place_by_beginning(network: Network, chain: [FlightId], size: Int) 
 
   if size == chain.size { return }
   (earlier, last) = (chain[..chain.size - 1], chain[chain.size - 1])
-  prove earlier + [last] == chain and earlier[..size] == beginning
   pass_child(network, earlier, last)
   place_by_beginning(network, earlier, size)
   endings_grow(network, earlier, last + 1, network.legs.size)
@@ -207,12 +206,12 @@ pub proof fn places_are_in_order(network: Network, a: [FlightId], b: [FlightId],
   allowable.chains_run_forward(network, b)
   precedes_at(a, b, same)
   if same == a.size {
+    // Here b extends a, so it's among the trips below a.
     prove b[..same] == a
     place_by_beginning(network, b, same)
     return
   }
 
-  prove a[..same + 1] == a[..same] + [a[same]] and b[..same + 1] == a[..same] + [b[same]]
   if a[same] == b[same] {
     places_are_in_order(network, a, b, same + 1)
   } else {
@@ -220,7 +219,7 @@ pub proof fn places_are_in_order(network: Network, a: [FlightId], b: [FlightId],
     place_by_beginning(network, a, same + 1)
     place_by_beginning(network, b, same + 1)
     pass_child(network, a[..same], a[same])
-    pass_child(network, a[..same], b[same])
+    pass_child(network, a[..same], b[same])  // The later child's trips start after those.
     endings_grow(network, a[..same], a[same] + 1, b[same])
   }
 }

@@ -251,27 +251,6 @@ proof fn last_frame(network: Network, scope: Scope, keys: [Key], frames: [Frame]
   }
 }
 
-proof fn push_frame(
-  network: Network,
-  scope: Scope,
-  keys: [Key],
-  frames: [Frame],
-  trail: Trail,
-  frame: Frame,
-) {
-  require are_frames(network, scope, keys, frames, trail),
-    frame.is_sound(network, scope, keys, trail.skipped)
-  require frame.node == trail.path + [frame.step.flight]
-  require frames.is_empty() or frames[frames.size - 1].done == frame.step.flight + 1
-  claim are_frames(
-    network,
-    scope,
-    keys,
-    frames + [frame],
-    trail.down_to(frame.step.flight, frame.mark),
-  )
-}
-
 proof fn change_last_frame(
   network: Network,
   scope: Scope,
