@@ -25,7 +25,7 @@ pub type Place = first | last
 
 // A memo has a level for each number of rests left, unless a crew can never run out of them. To
 // bound its size whatever max_duties is, it has more than `least_levels` only if they fit in
-// `enough_cells`. A subtree with no level isn't remembered.
+// `enough_cells` for each history. A subtree with no level isn't remembered.
 const least_levels = 16
 const enough_cells = 1 << 21
 

@@ -17,13 +17,12 @@ import ./timetable { Time }
 pub type Tree {
   pub readonly network: Network,
   pub readonly outlooks: List<List<Outlook>>,
-  // A search scans these by vectors. They have each flight's landing and whether it's ridden, and
-  // times that are no later than the landing of any flown flight, and any ride, that it connects
-  // to.
+  // A search scans these by vectors. They have each flight's landing, and whether it's ridden.
   pub readonly arrival_times: List<Time>,
   pub readonly ridden: List<Bool>,
+  // Nothing that a flight connects to lands before these times, if it's flown or if it's ridden.
   pub readonly onward_flown: List<Int>,
-  pub readonly onward_ridden: List<Int>,
+  pub readonly onward_ridden: List<Int>,  // This is empty if there are no rides.
   pub readonly has_rides: Bool,
   landings: List<List<Time>>,  // Each base's list has the times that flights land there, in order.
 }
@@ -102,8 +101,7 @@ fn landings_of(network: Network) -> List<List<Time>> {
 fn onward_arrivals_of(network: Network, is_ridden: Bool) -> List<Int> {
   claim are_onward_arrivals(result, network, is_ridden)
 
-  // Each item is the first landing of the right kind among that flight and the airport's later
-  // ones.
+  // Each item is the first such landing of that flight and those after it from the same airport.
   legs = network.legs
   var soonest =
     legs.map(leg => if leg.is_ridden == is_ridden { leg.arrives } else { Int.max_value() })
