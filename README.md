@@ -90,12 +90,12 @@ allowing dozens of both rides and duties can take gigabytes of memory.
 | allowable.stet, numbering.stet, spelling.stet | Say which trips are allowable, how they're numbered and what's printed. Only claims use these |
 | crew.stet, proofs/ | Hold the longer proofs. `stet doc FILE --code` prints any file without its own |
 
-A flight that begins or ends a duty has the same subtree for every crew with the same base, deadline,
-rests left and history, which is its rides left and whether it has flown yet. So that subtree is
-searched once, and after that its count is added, or its text is copied. Nothing like that is
-possible within one long duty, where every trip is still visited. Each piece of a count remembers
-only for itself, so pieces grow as the count goes on. Subtrees with 16 rests left or more are
-remembered only as far as they fit in 16 MB a thread, for each history that the search comes to.
+A flight that begins or ends a duty has the same subtree for every crew with the same base,
+deadline, rests left and history, which is its rides left and whether it has flown yet. So that
+subtree is searched once, and after that its count is added, or its text is copied. Nothing like
+that is possible within one long duty, where every trip is still visited. Each piece of a count
+remembers only for itself, so pieces grow as the count goes on. Subtrees with 16 rests left or more
+are remembered only as far as they fit in 16 MB a thread, for each history that the search comes to.
 
 `list` shares the writing among threads while that's slower than printing. A pipe is usually the
 slower one, and then one thread keeps it full.
