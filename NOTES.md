@@ -1,21 +1,24 @@
 # Notes
 
 ## Open questions
-- **Should a misspelled `deadhead` column be refused?** A header such as `Deadhead`, or one with a
-  space before it, is ignored like any unknown column, so its `only` rows count as our flights.
-  Refusing it would change the output for a timetable without the column, so it's left.
+- **Should `--base` number its trips from 1, or report the flights that just this base leaves
+  uncovered?** The ticket's cases fit either reading. It does neither, since rules 4 and 5 below
+  would break: `get` would give another trip for a listed number.
 
 ## What must always hold
 1. Every listed trip connects airport to airport, and ends at the base that it left.
 2. Every listed trip obeys every limit that was supplied, and flies at least one flight.
-3. No allowable trip, with rides or without, is missed, and none is listed twice.
-4. A trip's number gives the same line at any thread count, whether it's listed or fetched.
+3. No allowable trip, with rides or without, is missed, and none is listed twice. With `--base`,
+   that goes for the base's trips, and no other trip is listed.
+4. A trip's number gives the same line at any thread count, whether it's listed or fetched. So a
+   trip keeps its number with `--base`, and a base's listing needn't start at 1.
 5. One of our flights is reported as uncovered exactly when no allowable trip flies it. Riding it
-   doesn't cover it, and another carrier's flight is never reported.
+   doesn't cover it, and another carrier's flight is never reported. Any base's trip covers it, even
+   with `--base`.
 6. Memory doesn't grow with the number of trips.
 7. A crew never rides a flight that's closed to riders, and never flies another carrier's.
 8. A timetable without the `deadhead` column gives the same output as it did before crews could
-   ride, as quickly.
+   ride, and within a few percent as quickly, unless it has a misspelling of that column.
 
 ## Other rules
 - The timetable doesn't repeat, so a trip has to begin and end within its dates.
@@ -24,6 +27,8 @@
 - A base that no flight leaves gets a warning on standard error, and the run goes on. Another
   carrier's flight is enough to prevent that, even with `max_deadheads = 0`.
 - Spaces around a `deadhead` value are ignored, as they are in the other columns.
+- A column whose name differs from `deadhead` only by capitals or by spaces around it is refused,
+  even beside one that's spelled right. Tabs and no-break spaces count as spaces there.
 - A number in the rules, such as `max_deadheads`, is refused if it's 2^63 or more.
 - A rule that's unknown, given twice, or has its minimum above its maximum is refused.
 - Both files are UTF-8, with lines that end in LF or CR LF. A lone CR or any other line break in the
@@ -33,4 +38,9 @@
 - `get` prints nothing unless every number that it's given exists.
 - `count` refuses, with exit code 2, if there are 2^63 - 1 trips or more. `get` and `list` still
   work on such a timetable.
+- With `--base`, that limit is on all the bases' trips together, since the summary needs them all.
+  `list --base` refuses if the earlier bases alone reach it. Otherwise it lists the base's trips, as
+  far as there are numbers, and then exits with 3 in place of the summary.
+- `--base` is refused, with exit code 2 and no output, if it isn't exactly one of the rules' `bases`,
+  is given twice, even with the same name, or is given to `get`.
 - `--threads` can lower the number of threads, but can't raise it above the number of cores.
