@@ -260,3 +260,20 @@ test "a base that only another carrier leaves isn't idle" with scenarios {
   rows = "AA7,MEM,MEM,2027-01-04T08:00:00Z,2027-01-04T09:30:00Z,only\n"
   expect_output("count timetable rules", rows, each("", "max_deadheads = 0\n"), "trips 0\n")
 }
+
+const by_way_of_dallas = """
+  AA7,MEM,DFW,2027-01-04T08:00:00Z,2027-01-04T10:00:00Z,only
+  311,DFW,MEM,2027-01-05T02:00:00Z,2027-01-05T04:00:00Z,yes
+  310,MEM,DFW,2027-01-04T23:00:00Z,2027-01-05T01:00:00Z,yes
+  555,ORD,MEM,2027-01-04T09:00:00Z,2027-01-04T10:00:00Z,no
+
+  """
+
+test "a misspelled deadhead column is refused" with scenarios {
+  command = each("list timetable rules", "count timetable rules", "get timetable rules 1")
+  with_example(() => {
+    write_file("timetable", "flight,from,to,departs,arrives, Deadhead\n" + by_way_of_dallas)
+    expect run_command(command)
+      == refusal("timetable: the column \" Deadhead\" is misspelled: write deadhead")
+  })
+}

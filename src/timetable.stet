@@ -2,6 +2,7 @@
 import csv
 import parallel
 import time
+import unicode
 import xxh
 import csv/split
 import ./input { Mistake, is_name, mistake_on_line }
@@ -190,7 +191,7 @@ fn Columns.new(names: [Text]) -> Columns {
     to: column_named("to", names),
     departs: column_named("departs", names),
     arrives: column_named("arrives", names),
-    deadhead: names.find_where(each => each == "deadhead"),
+    deadhead: deadhead_column(names),
     count: names.size,
   }
 }
@@ -198,6 +199,17 @@ fn Columns.new(names: [Text]) -> Columns {
 fn column_named(name: Str, names: [Text]) -> Int {
   names.find_where(each => each == name)
     else fail Mistake { message: "there's no column named {name}" }
+}
+
+// If a misspelling were ignored like other columns, crews would fly other carriers' flights.
+fn deadhead_column(names: [Text]) -> Int? {
+  for name in names {
+    if name != "deadhead" and unicode.trim(name).equals_no_case_ascii("deadhead") {
+      fail Mistake { message: "the column \"{name}\" is misspelled: write deadhead" }
+    }
+  }
+
+  names.find_where(each => each == "deadhead")
 }
 
 // Returns the flight's name, or none if the row is blank.

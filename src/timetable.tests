@@ -74,6 +74,18 @@ test "any other value for deadhead is refused" {
     == "line 3: deadhead has to be yes, no, only or empty"
 }
 
+test "a column that's deadhead but for capitals or spaces is refused, however the file is read" {
+  name = each("Deadhead", "DEADHEAD", " deadhead", "deadhead  ", "\tdeadHead ", "deadhead\u{a0}")
+  other = each("note", "deadhead")
+  text = "{other},{name},{header}no,only,F1,A,B,{times}\nno,only,F2,A,B,{times}\n"
+  expect outcome(text, each(50, 1000)) == "the column \"{name}\" is misspelled: write deadhead"
+}
+
+test "a column that differs from deadhead in any other way is ignored" {
+  name = each("dead head", "Deadheads", "dead_head", "is deadhead", " ")
+  expect flights_in("{name},{header}only,F1,A,B,{times}\n").map(flight => flight.deadhead) == [:no]
+}
+
 test "another carrier's row is checked like any other" {
   expect mistake_in(with_deadhead + "no,F1,A,B,{times}\nonly,F1,B,A,{times}")
     == "line 3: flight F1 is already on line 2"
