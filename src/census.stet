@@ -9,8 +9,8 @@ part proofs/census
 
 import bitset { BitSet }
 import ./counter { Counter }
-import ./network { FlightId, Network }
-import ./numbering { Span, all_trips, is_taken, is_node, trips_before }
+import ./network { FlightId, Flights, Network }
+import ./numbering { Span, all_trips, is_taken, is_node, trips_before, trips_up_to }
 import ./pages { Page, are_pages }
 import ./search { Search }
 import ./split { Stretch }
@@ -46,8 +46,9 @@ type Job = uncut(Stretch) | piece(Stretch) | counted(Tally)
 
 pub type Census {
   sizes: Sizes,
-  pub readonly enough: Int,     // It stops once it has numbered this many trips.
-  jobs: List<Job>,              // These are in the walk's order, and hold every unnumbered trip.
+  pub readonly enough: Int,  // It stops once it has numbered this many trips.
+  pub readonly until: FlightId = 0,  // It's of the trips whose first flights come before this one.
+  jobs: List<Job> = [],  // These are in the walk's order, and hold every unnumbered trip.
   pub readonly trips: Int = 0,  // This is how many have been numbered.
   pub readonly covered: BitSet = BitSet.new(),
   nodes: Int = 0,  // Its pieces have visited this many.
@@ -55,28 +56,64 @@ pub type Census {
 
 pub spec fn Census.is_in(self, network: Network) -> Bool {
   @enough >= 0
+    and @until <= network.legs.size
     and 0 <= @trips <= min(all_trips(network).size, @enough)
-    and are_jobs(network, @covered, @enough, @jobs, @trips, min(all_trips(network).size, @enough))
+    and are_jobs(network, @covered, @enough, @jobs, @trips, @goal(network))
     and has_only_taken(network, @covered)
     and has_all_taken(network, @covered, 0, @trips)
 }
 
-// A census that's over has counted every trip, or else enough. If it's every one, it has covered
-// exactly their flights.
+// It will have numbered this many trips when it's over.
+pub spec fn Census.goal(self, network: Network) -> Int {
+  min(trips_up_to(network, [], @until), @enough)
+}
+
+// A census of the whole tree that's over has counted every trip, or else enough. If it's every one,
+// it has covered exactly their flights.
 pub proof fn Census.is_complete(self, network: Network) {
-  require @is_in(network), @is_over()
+  require @is_in(network), @is_over(), @until == network.legs.size
   claim @trips == min(all_trips(network).size, @enough)
   claim if @trips < @enough {
     every flight: FlightId { @covered.has(flight) == is_taken(network, flight, 0, @trips) }
   }
 }
 
+// Returns a census of the whole tree.
 pub fn Census.new(tree: Tree, sizes: Sizes, enough: Int = Int.max_value()) -> Census {
   require enough >= 0
   claim result.is_in(tree.network) and result.trips == 0 and result.enough == enough
+  claim result.until == tree.network.legs.size
 
-  pieces = split.by_first_flights(tree, sizes.round_pieces)
-  Census { sizes, enough, jobs: pieces.map(piece => Job.piece(piece)) }
+  var census = Census.empty(sizes, enough)
+  census.extend(tree, tree.network.all_flights().end)
+  census
+}
+
+// Returns a census of none of the tree, for `count_until` to extend.
+pub fn Census.empty(sizes: Sizes, enough: Int = Int.max_value()) -> Census {
+  require enough >= 0
+  claim every network: Network { result.is_in(network) }
+  claim result.trips == 0 and result.until == 0 and result.enough == enough
+
+  Census { sizes, enough }
+}
+
+// Counts on, to the end of the trips whose first flights come before this one.
+pub fn Census.count_until(edit self, tree: Tree, until: FlightId) {
+  proved require @is_in(tree.network) and @is_over() and @until <= until <= tree.network.legs.size
+  claim @is_in(tree.network) and @is_over() and @until == until and @trips == @goal(tree.network)
+
+  @extend(tree, until)
+  while not @is_over() { _ = @next_pages(tree) }
+}
+
+fn Census.extend(edit self, tree: Tree, until: FlightId) {
+  proved require @is_in(tree.network) and @is_over() and @until <= until <= tree.network.legs.size
+  claim @is_in(tree.network) and @until == until
+
+  pieces = split.by_first_flights(tree, Flights { start: @until, end: until }, @sizes.round_pieces)
+  @jobs = pieces.map(piece => Job.piece(piece))
+  @until = until
 }
 
 pub fn Census.is_over(self) -> Bool { @jobs.is_empty() or @trips == @enough }

@@ -21,6 +21,28 @@ test "the count and the uncovered flights are the model's, however the work is d
   })
 }
 
+test "a count can stop at any first flight, and go on from there" (
+  seed: u64,
+  round_pieces: Few,
+  piece_nodes: Few,
+  stride: Few,
+) {
+  model.each_airline(seed, airline => {
+    tree = Tree(model.network_of(airline.flights, airline.rules))
+    trips = trips_in(tree)
+    var census = Census.empty(Sizes { round_pieces, piece_nodes })
+    for until in 0..tree.network.legs.size by stride {
+      census.count_until(tree, u32(until))
+      expect census.trips == trips.count(trip => trip[0] < until)
+    }
+
+    census.count_until(tree, tree.network.all_flights().end)
+    expect census.trips == trips.size
+    expect tree.network.all_but(census.covered).map(flight => model.name_of(tree.network, flight))
+      == airline.uncovered_names()
+  })
+}
+
 fn shuttle_tree(count: Int) -> Tree {
   Tree(model.network_of(model.shuttle(count), Rules { bases: ["A"], min_rest: 1000 }))
 }

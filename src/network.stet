@@ -217,6 +217,8 @@ pub fn Network.is_same_but_for_legs(self, other: Network) -> Bool {
     and @numbers == other.numbers
 }
 
+pub fn Network.all_flights(self) -> Flights { Flights { start: 0, end: u32(@legs.size) } }
+
 pub fn Network.is_idle(self, base: Str) -> Bool {
   @departures[@base_names.partition_point(name => name < base)].is_empty()
 }

@@ -7,8 +7,8 @@
 // it turns out to be slow, the piece overruns inside it, and is cut again from there.
 import random
 import ./allowable
-import ./network { Network }
-import ./numbering { all_trips, is_node, precedes, trips_before }
+import ./network { Flights, Network }
+import ./numbering { all_trips, is_node, precedes, trips_before, trips_up_to }
 import ./search { trips_to }
 import ./walk { Node, Step, Tree, Walk }
 
@@ -36,23 +36,26 @@ pub proof fn Stretch.runs_forward(self, network: Network) {
   if @stop is some(stop) { numbering.places_are_in_order(network, @start, stop, 0) }
 }
 
-// Cuts the whole tree between its first flights, into about this many pieces. Those that have the
-// same base and deadline share most of their subtrees, so they stay together unless they're many.
-pub fn by_first_flights(tree: Tree, count: Int) -> List<Stretch> {
+// Cuts the tree between these first flights, so that all of it would make about `count` pieces.
+// Those that have the same base and deadline share most of their subtrees, so they stay together
+// unless they're many.
+pub fn by_first_flights(tree: Tree, flights: Flights, count: Int) -> List<Stretch> {
+  spec before = trips_up_to(tree.network, [], flights.start)
   require count >= 1
+  proved require flights.start <= flights.end <= tree.network.legs.size
 
-  // The pieces follow one another, from the first trip to the last.
-  claim are_in_a_row(tree.network, result, all_trips(tree.network).size)
+  // The pieces follow one another, and have the trips that start with those flights.
+  claim are_in_a_row(tree.network, result, before, trips_up_to(tree.network, [], flights.end))
 
-  var pieces = List<Stretch>(), start = tree.first_node()
+  var pieces = List<Stretch>(), start = tree.first_node(flights.start)
   least_flights = tree.network.base_departures.size().ceil_div(count)
-  while start is some(first) {
-    invariant are_in_a_row(tree.network, pieces, trips_to(tree.network, start else []))
+  while start is some(first) and first[0] < flights.end {
+    invariant are_in_a_row(tree.network, pieces, before, trips_to(tree.network, start else []))
     invariant if start is some(node) { node.size == 1 and is_node(tree.network, node) }
+    invariant trips_to(tree.network, start else []) <= trips_up_to(tree.network, [], flights.end)
 
     from = u32(min(first[0] + least_flights, tree.network.base_departures.end))
-    next = tree.start_from(tree.end_of_kind(from - 1, 8 * least_flights))
-    stop = next.map(step => List.filled(1, step.flight))
+    stop = tree.first_node(min(tree.end_of_kind(from - 1, 8 * least_flights), flights.end))
     pieces.push(Stretch { start: first, stop })
     start = stop
   }
@@ -60,11 +63,11 @@ pub fn by_first_flights(tree: Tree, count: Int) -> List<Stretch> {
   pieces
 }
 
-pub spec fn are_in_a_row(network: Network, pieces: [Stretch], end: Int) -> Bool {
-  (if pieces.last() is some(last) { last.end(network) } else { 0 }) == end
+pub spec fn are_in_a_row(network: Network, pieces: [Stretch], first: Int, end: Int) -> Bool {
+  (if pieces.last() is some(last) { last.end(network) } else { first }) == end
     and every i, piece in pieces {
       piece.is_in(network)
-        and piece.first(network) == if i == 0 { 0 } else { pieces[i - 1].end(network) }
+        and piece.first(network) == if i == 0 { first } else { pieces[i - 1].end(network) }
     }
 }
 

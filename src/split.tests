@@ -54,7 +54,8 @@ test "the pieces between first flights hold each node once and in order" (seed: 
     tree = Tree(model.network_of(airline.flights, airline.rules))
     nodes = whole_tree(tree).map(whole => whole.nodes(tree)) else []
     for count in [1, 2, 5, 100] {
-      expect by_first_flights(tree, count).flat_map(piece => piece.nodes(tree)) == nodes
+      pieces = by_first_flights(tree, tree.network.all_flights(), count)
+      expect pieces.flat_map(piece => piece.nodes(tree)) == nodes
     }
   })
 }

@@ -214,18 +214,21 @@ pub fn Tree.start_from(self, first: FlightId) -> Step? {
   none
 }
 
-// Returns the first node of the tree, or none if there are no trips.
-pub fn Tree.first_node(self) -> Node? {
+// Returns the first node whose first flight is `from` or later, or none if no trip has such a one.
+pub fn Tree.first_node(self, from: FlightId = 0) -> Node? {
+  spec before = numbering.trips_up_to(@network, [], from)
+  proved require from <= @network.legs.size
   claim if result is some(node) {
     numbering.is_node(@network, node)
       and node.size == 1
-      and numbering.trips_before(@network, node) == 0
+      and node[0] >= from
+      and numbering.trips_before(@network, node) == before
   } else {
-    numbering.all_trips(@network).is_empty()
+    numbering.all_trips(@network).size == before
   }
 
-  first = @start_from(0)
-  proof numbering.start_of_list(@network, first?.flight else u32(@network.legs.size))
+  first = @start_from(from)
+  proof numbering.pass_dead_ends(@network, [], from, first?.flight else u32(@network.legs.size))
   [(try first).flight]
 }
 

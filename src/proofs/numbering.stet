@@ -236,12 +236,3 @@ pub proof fn visit_node(network: Network, node: [FlightId]) {
   endings_grow(network, node, 0, network.legs.size)
   trips_below(network, node)
 }
-
-// The trips before a first flight that the search comes to are none, if it passed only dead ends.
-pub proof fn start_of_list(network: Network, first: Int) {
-  require 0 <= first <= network.legs.size,
-    every flight in 0..first { is_dead_end(network, [], flight) }
-  claim trips_up_to(network, [], first) == 0
-
-  pass_dead_ends(network, [], 0, first)
-}
