@@ -3,7 +3,8 @@ import io
 import ./census { Census, Sizes }
 import ./fetching
 import ./listing
-import ./numbering { all_trips }
+import ./network { Airport }
+import ./numbering { all_trips, count_for }
 import ./pages { Totals }
 import ./shared_tree { SharedTree }
 import ./spelling { is_summary, line_of, summary_text }
@@ -17,30 +18,36 @@ pub data TooManyTrips {}
 pub fn count(tree: Tree, sizes: Sizes) {
   claim (fails TooManyTrips) == (all_trips(tree.network).size >= Int.max_value())
   claim if succeeds {
-    io.printed() is some(text) and is_summary(tree.network, text)
+    io.printed() is some(text) and is_summary(tree.network, all_trips(tree.network).size, text)
   }
 
-  var census = Census(tree, sizes)
-  while not census.is_over() { _ = census.next_pages(tree) }
+  totals = finish(tree, Census.empty(sizes))
+  write(summary(tree, totals.trips, totals))
+}
 
-  // A census that's over has the count, and the covered flights.
-  proof census.is_complete(tree.network)
-  if census.trips == Int.max_value() { fail TooManyTrips {} }
-  write(summary(tree, Totals { trips: census.trips, covered: census.covered }))
+pub fn count_base(tree: Tree, sizes: Sizes, base: Airport) {
+  claim (fails TooManyTrips) == (all_trips(tree.network).size >= Int.max_value())
+  claim if fails TooManyTrips(_) { write never called }
+  claim if succeeds {
+    io.printed() is some(text) and is_summary(tree.network, count_for(tree.network, base), text)
+  }
+
+  write(base_summary(tree, census_before(tree, sizes, base), base))
 }
 
 pub fn list(take tree: Tree) {
   claim before write(text) {
-    spelling.is_in_listing(tree.network, text) or is_summary(tree.network, text)
+    spelling.is_in_listing(tree.network, text)
+      or is_summary(tree.network, all_trips(tree.network).size, text)
   }
 
   claim if succeeds {
-    any write(text) returned _ { is_summary(tree.network, text) }
+    any write(text) returned _ { is_summary(tree.network, all_trips(tree.network).size, text) }
   }
 
   shared = SharedTree(tree)
   totals = listing.list(shared, listing.Sizes {}, text => write(text))
-  write(summary(shared.tree, totals))
+  write(summary(shared.tree, totals.trips, totals))
 }
 
 pub fn get(tree: Tree, sizes: Sizes, numbers: [fetching.TripNumber]) {
@@ -54,14 +61,40 @@ pub fn get(tree: Tree, sizes: Sizes, numbers: [fetching.TripNumber]) {
   write(fetching.fetch(tree, sizes, numbers))
 }
 
-fn summary(tree: Tree, totals: Totals) -> List<u8> {
+// Counts the trips of the bases that come before this one.
+fn census_before(tree: Tree, sizes: Sizes, base: Airport) -> Census {
+  var census = Census.empty(sizes)
+  census.count_until(tree, tree.network.departures[base].start)
+  census
+}
+
+// Goes on from `census_before`. It counts the later bases too, since their trips cover flights.
+fn base_summary(tree: Tree, take census: Census, base: Airport) -> List<u8> {
+  before = census.trips
+  census.count_until(tree, tree.network.departures[base].end)
+  trips = census.trips - before
+  proof numbering.each_base_has_a_span(tree.network, base)
+  summary(tree, trips, finish(tree, census))
+}
+
+// Counts the rest of the tree.
+fn finish(tree: Tree, take census: Census) -> Totals {
+  census.count_until(tree, tree.network.all_flights().end)
+
+  // A census that's over has the count, and the covered flights.
+  proof census.is_complete(tree.network)
+  if census.trips == Int.max_value() { fail TooManyTrips {} }
+  Totals { trips: census.trips, covered: census.covered }
+}
+
+fn summary(tree: Tree, trips: Int, totals: Totals) -> List<u8> {
   proved require totals.are_of(tree.network)
-  claim is_summary(tree.network, result)
+  claim is_summary(tree.network, trips, result)
 
   uncovered = tree.network.all_but(totals.covered)
-  var text = "trips {totals.trips}\n".into_bytes()
+  var text = "trips {trips}\n".into_bytes()
   for done, flight in uncovered {
-    invariant text == summary_text(tree.network, uncovered[..done])
+    invariant text == summary_text(tree.network, trips, uncovered[..done])
 
     text.extend("uncovered ")
     text.extend(tree.network.name_of(flight))

@@ -7,7 +7,7 @@ import ./census { Sizes }
 import ./commands { OutputLost, TooManyTrips }
 import ./fetching { NoSuchTrip, TripNumber }
 import ./input { Mistake }
-import ./network { Network }
+import ./network { Airport, Network }
 import ./rules
 import ./timetable
 import ./walk { Tree }
@@ -18,8 +18,9 @@ const pieces_per_thread = 16
 // Counts and lists every crew trip that a timetable and a set of rules allow.
 data Options {
   threads: rules.Count?,  // use at most N threads, and not one for each core
+  base: cli.AnyText?,     // count only this base's trips
   command: Command,
-}
+} where base is none or command is :count(_, _), "--base is only for count"
 
 type Command =
   | count(timetable: cli.File, rules: cli.File)  // count the trips, and list the uncovered flights
@@ -29,7 +30,9 @@ type Command =
 
 type Numbers = List<TripNumber> where it.size > 0
 
-Options is cli.Cli { threads as "-j --threads N", command as "COMMAND" }
+Options is cli.Cli {
+  threads as "-j --threads N", base as "--base NAME", command as "COMMAND"
+}
 
 // Reads a file, and adds its name to any mistake that's found in it.
 fn read_input<T: Owned>(file: cli.File, parse: fn(Str) -> T fails Mistake) -> T {
@@ -49,11 +52,23 @@ fn load(timetable_file: cli.File, rules_file: cli.File) -> Tree {
   Tree(network)
 }
 
+data NoSuchBase { name: Text }
+
+fn find_base(tree: Tree, name: Str) -> Airport {
+  tree.network.find_base(name) else fail NoSuchBase { name }
+}
+
 fn run(options: Options) {
   if options.threads is some(threads) { cores.at_most(threads) }
   sizes = Sizes { round_pieces: pieces_per_thread * cores.count() }
   match options.command {
-    :count(timetable_file, rules_file) => commands.count(load(timetable_file, rules_file), sizes)
+    :count(timetable_file, rules_file) => {
+      tree = load(timetable_file, rules_file)
+      match options.base {
+        some(name) => commands.count_base(tree, sizes, find_base(tree, name.text()))
+        none => commands.count(tree, sizes)
+      }
+    }
     :list(timetable_file, rules_file) => commands.list(load(timetable_file, rules_file))
     :get(timetable_file, rules_file, numbers) =>
       commands.get(load(timetable_file, rules_file), sizes, numbers)
@@ -65,12 +80,23 @@ fn report(exit_code: u8, message: Str) -> u8 {
   io.report(exit_code, "trips: {system.unquoted_line(message)}")
 }
 
+// std/cli can only refuse every repeated option or none, and --threads may be repeated.
+fn read_options() -> Options {
+  options = cli.read<Options>("trips")
+  if options.base is not none and Env.args().count(word => word.cut('=').0 == "--base") > 1 {
+    fail cli.invalid("trips", "--base was given twice")
+  }
+
+  options
+}
+
 fn main() -> u8 {
-  options = cli.read<Options>("trips") catch e { return cli.report(e) }
+  options = read_options() catch e { return cli.report(e) }
   run(options) catch e {
     return match e {
       NoSuchTrip(asked) =>
         report(1, "there's no trip {asked.number}, as the count is {asked.trips}")
+      NoSuchBase(base) => report(2, "\"{base.name}\" isn't one of the rules' bases")
       TooManyTrips(_) => report(2, "there are too many trips to count: at least {Int.max_value()}")
       Mistake(mistake) => report(2, mistake.message)
       io.Error(problem) => report(2, problem.unquoted())

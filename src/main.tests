@@ -277,3 +277,74 @@ test "a misspelled deadhead column is refused" with scenarios {
       == refusal("timetable: the column \" Deadhead\" is misspelled: write deadhead")
   })
 }
+
+// Each base's trips pass through the other. Only IND's fly the flights 1 and 4.
+const between_bases = """
+  flight,from,to,departs,arrives
+  1,IND,MEM,2027-01-04T01:00:00Z,2027-01-04T02:00:00Z
+  2,MEM,IND,2027-01-04T03:00:00Z,2027-01-04T04:00:00Z
+  3,IND,MEM,2027-01-04T05:00:00Z,2027-01-04T06:00:00Z
+  4,MEM,IND,2027-01-04T07:00:00Z,2027-01-04T08:00:00Z
+  900,MEM,ANC,2027-01-04T09:00:00Z,2027-01-04T15:00:00Z
+
+  """
+
+fn with_two_bases(scene: fn()) {
+  with_example(() => {
+    write_file("timetable", between_bases)
+    write_file("rules", "bases = MEM IND\nmin_rest = 10h\n")
+    scene()
+  })
+}
+
+test "--base counts one base's trips, though any base's cover a flight" with scenarios {
+  with_two_bases(() => {
+    expect run_command("count timetable rules --base IND")
+      == CommandResult { stdout: "trips 4\nuncovered 900\n" }
+    expect run_command("--base=MEM count timetable rules -j 1 -j 2")
+      == CommandResult { stdout: "trips 1\nuncovered 900\n" }
+  })
+}
+
+test "--base has to be exactly one of the rules' bases" with scenarios {
+  name = each("ANC", "mem", "ME", "MEM,IND", "-X")
+  with_two_bases(() => {
+    expect run_command("count timetable rules --base {name}")
+      == refusal("\"{name}\" isn't one of the rules' bases")
+  })
+}
+
+test "--base can't be given twice, or to get" with scenarios {
+  arguments = each(
+    "count timetable rules --base IND --base MEM",
+    "--base=IND count timetable rules -j 1 -j 2 --base IND",
+    "get timetable rules 1 --base IND",
+  )
+  with_two_bases(() => {
+    refused = run_command(arguments)
+    expect refused.exit_code == 2 and refused.stdout == ""
+    expect refused.stderr.lines()[0].contains("--base")
+  })
+}
+
+// The base A has more trips than an Int holds. The bases 0 and Z have one each.
+fn with_too_many_trips(scene: fn()) {
+  stamp_of = List.filled_by(121, minute => time.format(Moment.from_seconds(60 * minute)))
+  rows = model.shuttle(60)
+    .map(f => "{f.name},{f.from},{f.to},{stamp_of[f.departs]},{stamp_of[f.arrives]}\n")
+  loops = ["0", "Z"].map(base => "L{base},{base},{base},{stamp_of[0]},{stamp_of[1]}\n")
+  with_example(() => {
+    write_file("timetable", "flight,from,to,departs,arrives\n" + (rows + loops).join(""))
+    write_file("rules", "bases = 0 A Z\nmin_rest = 0m\nat_base = rest\n")
+    scene()
+  })
+}
+
+const too_many = "there are too many trips to count: at least 9223372036854775807"
+
+test "a base's count is refused if the whole count doesn't fit" with scenarios {
+  base = each("0", "A", "Z")
+  with_too_many_trips(() => {
+    expect run_command("count timetable rules --base {base}") == refusal(too_many)
+  })
+}

@@ -219,6 +219,13 @@ pub fn Network.is_same_but_for_legs(self, other: Network) -> Bool {
 
 pub fn Network.all_flights(self) -> Flights { Flights { start: 0, end: u32(@legs.size) } }
 
+pub fn Network.find_base(self, name: Str) -> Airport? {
+  claim (result is not none) == @base_names.any(each => each == name)
+  claim if result is some(base) { @base_spelling(base) == name.bytes }
+
+  u32(try @base_names.find_where(each => each == name))
+}
+
 pub fn Network.is_idle(self, base: Str) -> Bool {
   @departures[@base_names.partition_point(name => name < base)].is_empty()
 }

@@ -2,8 +2,8 @@
 // with no pruning and nothing remembered. The program doesn't call anything here.
 part proofs/numbering
 
-import ./allowable { is_allowable, keeps_rules, last_leg }
-import ./network { FlightId, Network }
+import ./allowable { first_leg, is_allowable, keeps_rules, last_leg }
+import ./network { FlightId, Network, no_flights }
 
 // Some flights in a row, which may be a trip or the end of one.
 pub type Chain = List<FlightId>
@@ -21,6 +21,31 @@ pub proof fn each_trip_has_one_number(network: Network, trip: [FlightId]) {
 
   endings_are_exact(network, [], trip)
   endings_are_in_order(network, [], network.legs.size)
+}
+
+// The number of allowable trips that begin at the base.
+pub spec fn count_for(network: Network, base: Int) -> Int {
+  all_trips(network).count(trip => first_leg(network, trip).from == base)
+}
+
+// Where those are in the list.
+pub spec fn span_for(network: Network, base: Int) -> Span {
+  flights = network.departures.get(base) else no_flights
+  Span {
+    first: trips_up_to(network, [], flights.start),
+    end: trips_up_to(network, [], flights.end),
+  }
+}
+
+// A base's span has every trip that begins there, and no other, even if it passes through.
+pub proof fn each_base_has_a_span(network: Network, base: Int) {
+  spec span = span_for(network, base)
+  claim 0 <= span.first <= span.end <= all_trips(network).size
+  claim every i, trip in all_trips(network) {
+    (span.first <= i < span.end) == (first_leg(network, trip).from == base)
+  }
+
+  claim span.end - span.first == count_for(network, base)
 }
 
 // One of the trips from position `start` in the list up to `end` has the flight.

@@ -55,10 +55,11 @@ pub spec fn way_text(network: Network, flight: Int, way: [FlightId]) -> [u8] {
     + way_text(network, next, way[1..])
 }
 
-// The text has the number of allowable trips, and then names each of our flights that none flies.
-pub spec fn is_summary(network: Network, text: [u8]) -> Bool {
+// The text has this number of trips, and then names each of our flights that no allowable trip
+// flies, from any base.
+pub spec fn is_summary(network: Network, trips: Int, text: [u8]) -> Bool {
   any uncovered: List<FlightId> {
-    are_uncovered(network, uncovered) and text == summary_text(network, uncovered)
+    are_uncovered(network, uncovered) and text == summary_text(network, trips, uncovered)
   }
 }
 
@@ -73,9 +74,9 @@ pub spec fn are_uncovered(network: Network, flights: [FlightId]) -> Bool {
     }
 }
 
-pub spec fn summary_text(network: Network, uncovered: [FlightId]) -> [u8] {
+pub spec fn summary_text(network: Network, trips: Int, uncovered: [FlightId]) -> [u8] {
   "trips "
-    + signed_decimal(all_trips(network).size)
+    + signed_decimal(trips)
     + "\n"
     + uncovered.flat_map(flight => "uncovered " + network.flight_spelling(flight) + "\n")
 }
