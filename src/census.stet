@@ -20,6 +20,9 @@ import ./walk { Node, Tree }
 pub data Sizes { round_pieces: Int, piece_nodes: Int = 1 << 17, page_trips: Int = 1 << 18 }
   where round_pieces >= 1 and piece_nodes >= 1 and page_trips >= 1
 
+// The count would reach the largest Int.
+pub data TooManyTrips {}
+
 // A piece that runs to this many times its intended size, with nothing to remember, is stopped. So
 // a bad estimate can't leave one thread with most of the work.
 const overrun_factor = 6

@@ -1,19 +1,16 @@
 // What each command prints.
 import io
-import ./census { Census, Sizes }
+import ./census { Census, Sizes, TooManyTrips }
 import ./fetching
 import ./listing
 import ./network { Airport }
-import ./numbering { all_trips, count_for }
+import ./numbering { all_trips, count_for, span_for }
 import ./pages { Totals }
 import ./shared_tree { SharedTree }
 import ./spelling { is_summary, line_of, summary_text }
 import ./walk { Tree }
 
 pub type OutputLost = closed | failed(Text)
-
-// The count would reach the largest Int.
-pub data TooManyTrips {}
 
 pub fn count(tree: Tree, sizes: Sizes) {
   claim (fails TooManyTrips) == (all_trips(tree.network).size >= Int.max_value())
@@ -88,7 +85,7 @@ fn finish(tree: Tree, take census: Census) -> Totals {
 }
 
 fn summary(tree: Tree, trips: Int, totals: Totals) -> List<u8> {
-  proved require totals.are_of(tree.network)
+  proved require totals.are_of(tree.network, span_for(tree.network, none))
   claim is_summary(tree.network, trips, result)
 
   uncovered = tree.network.all_but(totals.covered)

@@ -5,7 +5,7 @@
 // for one thread to do both, a little at a time, while the text is still in its core's cache. So
 // the listing goes in spells, and times each one to choose how to do the next.
 import cores
-import ./numbering { all_trips }
+import ./census { TooManyTrips }
 import ./pages { Page, Pager, Scribe, Totals }
 import ./shared_tree { SharedTree }
 import ./spelling { listing_of }
@@ -27,12 +27,25 @@ pub data Sizes {
 type Count = Int where it >= 1
 
 // `lag` is how much longer the writing took than the printing.
-data Spell { before: Int, trips: Int = 0, bytes: Int = 0, lag: Duration = 0s }
+data Spell {
+  before: Int,
+  is_first: Bool = false,
+  trips: Int = 0,
+  bytes: Int = 0,
+  lag: Duration = 0s,
+}
 
 // All of a listing is printed here, so each text has the lines that follow the last one's.
-fn Spell.print_next<E>(edit self, tree: Tree, text: [u8], trips: Int, print: fn([u8]) fails E) {
-  proved require text == listing_of(tree.network, @before + @trips, @before + @trips + trips)
-  proved require 0 <= @before + @trips and @before + @trips + trips <= all_trips(tree.network).size
+fn Spell.print_next<E>(
+  edit self,
+  shared: Frozen<SharedTree>,
+  text: [u8],
+  trips: Int,
+  print: fn([u8]) fails E,
+) {
+  proved require text == listing_of(shared.tree.network, @before + @trips, @before + @trips + trips)
+  proved require shared.span().first <= @before + @trips
+    and @before + @trips + trips <= shared.span().end
   claim if succeeds { @trips == old @trips + trips }
 
   @lag -= time_of(() => print(text))
@@ -43,20 +56,29 @@ fn Spell.print_next<E>(edit self, tree: Tree, text: [u8], trips: Int, print: fn(
 // The lag is kept within this, so that what's long past is forgotten.
 const most_lag = 20ms
 
+// `before` is the number of trips that come before the first one to be listed.
 pub fn list<E: Copy>(
   shared: Frozen<SharedTree>,
   sizes: Sizes,
+  before: Int = 0,
   print: concurrent fn([u8]) fails E,
 ) -> Totals {
+  proved require before == shared.span().first
+
   // Its count is that of the lines that it has printed.
-  claim if succeeds { result.are_of(shared.tree.network) }
+  claim if succeeds { result.are_of(shared.tree.network, shared.span()) }
 
   tree = shared.tree
-  var pager = Pager(tree, sizes.patience), printed = 0, lag = 0s, line_bytes = 64
+  var pager = Pager(tree, sizes.patience, shared.base, before)
+  var printed = 0
+  var lag = 0s
+  var line_bytes = 64
   with Spare = Spares {} {
     while not pager.is_finished {
-      invariant pager.is_in(tree.network) and pager.began_at_first() and printed == pager.passed()
+      invariant pager.is_in(tree.network) and pager.span(tree.network) == shared.span()
+      invariant before + printed == pager.passed()
 
+      if pager.is_out_of_numbers() { fail TooManyTrips {} }
       spell = if lag >= sizes.lag_for_sharing and cores.count() > 1 {
         page_trips = sizes.page_bytes.ceil_div(line_bytes)
         (together, rest) =
@@ -79,7 +101,7 @@ pub fn list<E: Copy>(
 // The spell has printed just the lines that the pager has passed since it was at `earlier`.
 spec fn Spell.has_printed(self, tree: Tree, earlier: Pager, pager: Pager) -> Bool {
   pager.is_in(tree.network)
-    and pager.began_at_first()
+    and pager.span(tree.network) == earlier.span(tree.network)
     and @before == earlier.passed()
     and @before + @trips == pager.passed()
 }
@@ -90,17 +112,24 @@ fn print_alone<E>(
   sizes: Sizes,
   print: fn([u8]) fails E,
 ) -> Spell {
-  proved require pager.is_in(shared.tree.network) and pager.began_at_first()
+  proved require pager.is_in(shared.tree.network)
+    and pager.span(shared.tree.network) == shared.span()
   claim if succeeds { result.has_printed(shared.tree, old pager, pager) }
 
   tree = shared.tree
   started = Clock.monotonic()
-  var spell = Spell { before: pager.trips() }
+  var spell = Spell { before: pager.trips(), is_first: pager.trips() == pager.skipped }
   page = pager.next(tree, sizes.trips_alone) else return spell
   spell.print_page(shared, page, sizes.bytes_alone, print)
   printing = 0s - spell.lag
   spell.lag += Clock.monotonic() - started - printing
   spell
+}
+
+spec fn is_listed(shared: Frozen<SharedTree>, page: Page) -> Bool {
+  page.is_in(shared.tree.network)
+    and shared.span().first < page.first_number
+    and page.last_number() <= shared.span().end
 }
 
 // Writes and prints a page in parts of about this many bytes.
@@ -111,7 +140,7 @@ fn Spell.print_page<E>(
   bytes: Int,
   print: fn([u8]) fails E,
 ) {
-  proved require page.is_in(shared.tree.network) and @before + @trips == page.first_number - 1
+  proved require is_listed(shared, page) and @before + @trips == page.first_number - 1
   claim if succeeds { @before == old @before and @trips == old @trips + page.trips }
 
   tree = shared.tree
@@ -123,8 +152,8 @@ fn Spell.print_page<E>(
 
     // The runtime enlarges a pipe to hold a write. So a large first one gets a pipe of 1 MB, and
     // then neither side has to sleep as often.
-    scribe.write_next(tree, if @before + @trips == 0 { 3 * bytes } else { bytes })
-    @print_next(tree, scribe.lines(), scribe.last_number() - @before - @trips, print)
+    scribe.write_next(tree, if @is_first and @trips == 0 { 3 * bytes } else { bytes })
+    @print_next(shared, scribe.lines(), scribe.last_number() - @before - @trips, print)
   }
 
   Spare.put_scribe(IdleScribe { shared, scribe })
@@ -132,10 +161,10 @@ fn Spell.print_page<E>(
 
 // These four pass between threads, so each says which tree it's for.
 type Batch { shared: Frozen<SharedTree>, pager: Pager, pages: Int, page_trips: Int }
-  claim @pager.is_in(@shared.tree.network) and @pager.began_at_first()
+  claim @pager.is_in(@shared.tree.network) and @pager.span(@shared.tree.network) == @shared.span()
 
 type Order { shared: Frozen<SharedTree>, page: Page }
-  claim @page.is_in(@shared.tree.network)
+  claim is_listed(@shared, @page)
 
 // The page's text is at the start of the buffer.
 type Sheet {
@@ -146,7 +175,7 @@ type Sheet {
   bytes: Size,
   writing: Duration,
 }
-  claim 0 <= @before and @before + @trips <= all_trips(@shared.tree.network).size
+  claim @shared.span().first <= @before and @before + @trips <= @shared.span().end
   claim @bytes <= @buffer.size
     and @buffer[..@bytes] == listing_of(@shared.tree.network, @before, @before + @trips)
 
@@ -183,7 +212,7 @@ fn print_shared<E: Copy>(
         shared.check_same(sheet.shared)
         spell.check_is_at(sheet.before)
         spell.lag += sheet.writing
-        spell.print_next(shared.tree, sheet.buffer[..sheet.bytes], sheet.trips, print)
+        spell.print_next(shared, sheet.buffer[..sheet.bytes], sheet.trips, print)
         Spare.put_buffer(take sheet.buffer)
       }
       :too_long(order) => {

@@ -41,6 +41,30 @@ test "the pages make up the model's listing, however the work is divided" (
   model.each_airline(seed, airline => expect_the_models_listing(airline, sizes))
 }
 
+test "a base's pages are its lines of the model's listing, however the work is divided" (
+  seed: u64,
+  trips_alone: Few,
+  shared_pages: Few,
+  patience: Few,
+  is_shared: Bool,
+) {
+  lag_for_sharing = if is_shared { 0s } else { 1s }
+  sizes = Sizes { trips_alone, shared_pages, page_bytes: 100, patience, lag_for_sharing }
+  model.each_airline(seed, airline => {
+    tree = Tree(model.network_of(airline.flights, airline.rules))
+    (trips, lines) = (airline.trips(), airline.numbered_lines())
+    for name in airline.rules.bases {
+      shared = SharedTree(tree, tree.network.find_base(name))
+      before = trips.count(trip => trip[0].flight.from < name)
+      sifted = lines.filter(line => line.words().get(1) == name)
+      with Paper = Printed {} {
+        totals = list(shared, sizes, before, bytes => Paper.add(bytes))
+        expect Paper.text() == sifted.join("") and totals.trips == sifted.size
+      }
+    }
+  })
+}
+
 test "long pages, which reuse the most text, make up the model's listing" (seed: u64) {
   model.each_airline(seed, airline => expect_the_models_listing(airline, Sizes {}))
 }

@@ -3,8 +3,8 @@ import cli
 import cores
 import io
 import system
-import ./census { Sizes }
-import ./commands { OutputLost, TooManyTrips }
+import ./census { Sizes, TooManyTrips }
+import ./commands { OutputLost }
 import ./fetching { NoSuchTrip, TripNumber }
 import ./input { Mistake }
 import ./network { Airport, Network }

@@ -219,6 +219,13 @@ pub fn Network.is_same_but_for_legs(self, other: Network) -> Bool {
 
 pub fn Network.all_flights(self) -> Flights { Flights { start: 0, end: u32(@legs.size) } }
 
+// Returns the flights that can start the base's trips, or with no base, any trip.
+pub fn Network.first_flights(self, base: Airport?) -> Flights {
+  claim result.start <= result.end <= @legs.size
+
+  if base is some(airport) { @departures[airport] } else { @all_flights() }
+}
+
 pub fn Network.find_base(self, name: Str) -> Airport? {
   claim (result is not none) == @base_names.any(each => each == name)
   claim if result is some(base) { @base_spelling(base) == name.bytes }

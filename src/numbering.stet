@@ -3,7 +3,7 @@
 part proofs/numbering
 
 import ./allowable { first_leg, is_allowable, keeps_rules, last_leg }
-import ./network { FlightId, Network, no_flights }
+import ./network { Airport, FlightId, Network, no_flights }
 
 // Some flights in a row, which may be a trip or the end of one.
 pub type Chain = List<FlightId>
@@ -24,13 +24,14 @@ pub proof fn each_trip_has_one_number(network: Network, trip: [FlightId]) {
 }
 
 // The number of allowable trips that begin at the base.
-pub spec fn count_for(network: Network, base: Int) -> Int {
+pub spec fn count_for(network: Network, base: Airport) -> Int {
   all_trips(network).count(trip => first_leg(network, trip).from == base)
 }
 
-// Where those are in the list.
-pub spec fn span_for(network: Network, base: Int) -> Span {
-  flights = network.departures.get(base) else no_flights
+// Where those are in the list. With no base, it's the whole list.
+pub spec fn span_for(network: Network, base: Airport?) -> Span {
+  airport = base else return Span { first: 0, end: all_trips(network).size }
+  flights = network.departures.get(airport) else no_flights
   Span {
     first: trips_up_to(network, [], flights.start),
     end: trips_up_to(network, [], flights.end),
@@ -38,7 +39,7 @@ pub spec fn span_for(network: Network, base: Int) -> Span {
 }
 
 // A base's span has every trip that begins there, and no other, even if it passes through.
-pub proof fn each_base_has_a_span(network: Network, base: Int) {
+pub proof fn each_base_has_a_span(network: Network, base: Airport) {
   spec span = span_for(network, base)
   claim 0 <= span.first <= span.end <= all_trips(network).size
   claim every i, trip in all_trips(network) {

@@ -1,10 +1,11 @@
 // Finds trips by their numbers, and turns a page of them into text.
 import bitset { BitSet }
 import ./counter { Counter }
-import ./network { FlightId, Network }
-import ./numbering { all_trips, is_taken, is_node, trips_before }
-import ./search { Search }
+import ./network { Airport, FlightId, Network }
+import ./numbering { Span, all_trips, is_taken, is_node, span_for, trips_before }
+import ./search { Search, trips_to }
 import ./spelling { listing_of }
+import ./split { Stretch }
 import ./walk { Node, Tree }
 import ./writer { Writer }
 
@@ -37,34 +38,39 @@ pub type Pager {
   search: Search,
   counter: Counter,
   pub readonly is_finished: Bool = false,
-  skipped: Int = 0,  // This many trips come before where it started.
+  pub readonly skipped: Int = 0,  // This many trips come before where it started.
 }
 
 pub spec fn Pager.is_in(self, network: Network) -> Bool {
   @counter.is_sound(network)
-    and @counter.way.skipped == @skipped
-    and if @is_finished {
-      @passed() == all_trips(network).size and @counter.way.path.is_empty()
-    } else {
-      @search.is_at(network, @counter) and @search.stop.is_empty()
-    }
+    and (@counter.way.skipped == @skipped or (@is_finished and @counter.trips == 0))
+    and if @is_finished { @counter.way.path.is_empty() } else { @search.is_at(network, @counter) }
 }
 
 // This many trips come before the next page.
 pub spec fn Pager.passed(self) -> Int { @skipped + @counter.trips }
 
-pub spec fn Pager.began_at_first(self) -> Bool { @skipped == 0 }
+// Its pages will have these trips, once it has finished.
+pub spec fn Pager.span(self, network: Network) -> Span {
+  Span {
+    first: @skipped,
+    end: if @is_finished { @passed() } else { trips_to(network, @search.stop) },
+  }
+}
 
-// `patience` ends a page early where its trips are slow to count.
-pub fn Pager.new(tree: Tree, patience: Int) -> Pager {
-  claim result.is_in(tree.network) and result.passed() == 0 and result.began_at_first()
+// `patience` ends a page early where its trips are slow to count. With a base, the pages have only
+// that base's trips, and `before` is the number that earlier bases have.
+pub fn Pager.new(tree: Tree, patience: Int, base: Airport? = none, before: Int = 0) -> Pager {
+  proved require before == span_for(tree.network, base).first
+  claim result.is_in(tree.network) and result.passed() == before
+  claim result.span(tree.network) == span_for(tree.network, base)
 
   var search = Search(tree, patience)
-  first = tree.first_node()
-    else return Pager { search, counter: Counter(tree, [], 0), is_finished: true }
-  var counter = Counter(tree, first, 0)
-  search.go_to(tree, edit counter, first, none)
-  Pager { search, counter }
+  stretch = Stretch.starting_with(tree, tree.network.first_flights(base))
+    else return Pager { search, counter: Counter(tree, [], 0), is_finished: true, skipped: before }
+  var counter = Counter(tree, stretch.start, 0)
+  search.go_to(tree, edit counter, stretch.start, stretch.stop)
+  Pager { search, counter, skipped: before }
 }
 
 pub fn Pager.at(tree: Tree, page: Page) -> Pager {
@@ -81,43 +87,48 @@ pub fn Pager.at(tree: Tree, page: Page) -> Pager {
 // Returns the number of trips that come before the next page.
 pub fn Pager.trips(self) -> Int { @skipped + @counter.trips }
 
+// Tests whether a next trip's number wouldn't fit in an Int.
+pub fn Pager.is_out_of_numbers(self) -> Bool { @trips() == Int.max_value() }
+
 pub data Totals { trips: Int, covered: BitSet }
 
-// It has the number of allowable trips, and exactly the flights that they have.
-pub spec fn Totals.are_of(self, network: Network) -> Bool {
-  @trips == all_trips(network).size
-    and every flight: FlightId { @covered.has(flight) == is_taken(network, flight, 0, @trips) }
+// It has the number of trips in the span, and exactly the flights that they have.
+pub spec fn Totals.are_of(self, network: Network, span: Span) -> Bool {
+  @trips == span.end - span.first and every flight: FlightId {
+    @covered.has(flight) == is_taken(network, flight, span.first, span.end)
+  }
 }
 
-// These are the whole tree's once there's no next page.
+// These are those of all its pages, once it has finished.
 pub fn Pager.totals(self) -> Totals {
   claim every network: Network {
-    if @is_in(network) and @is_finished and @began_at_first() { result.are_of(network) }
+    if @is_in(network) and @is_finished { result.are_of(network, @span(network)) }
   }
 
-  Totals { trips: @trips(), covered: @counter.covered }
+  Totals { trips: @counter.trips, covered: @counter.covered }
 }
 
 // Returns the next page, which has from one trip up to this many.
 pub fn Pager.next(edit self, tree: Tree, most_trips: Int) -> Page? {
   require most_trips >= 1
   proved require @is_in(tree.network)
-  claim @is_in(tree.network) and @began_at_first() == (old self).began_at_first()
+  claim @is_in(tree.network) and @span(tree.network) == (old self).span(tree.network)
 
-  // Each page starts where the last one ended, and they run to the end of the list.
+  // Each page starts where the last one ended, and they run to the end of its span.
   claim if result is some(page) {
     page.is_in(tree.network)
       and page.first_number == (old self).passed() + 1
       and @passed() == (old self).passed() + page.trips
+      and @passed() <= @span(tree.network).end
   } else {
-    @is_finished and @passed() == (old self).passed()
+    (@is_finished or @passed() == Int.max_value()) and @passed() == (old self).passed()
   }
 
-  if @is_finished { return none }
+  if @is_finished or @is_out_of_numbers() { return none }
 
   proof @search.is_at_a_node(tree.network, @counter)
   (before, start) = (@trips(), @search.node())
-  @allow(tree, @counter.trips + most_trips)
+  @allow(tree, @counter.trips + min(most_trips, Int.max_value() - before))
   loop {
     pause = @search.run(tree, edit @counter)
     @is_finished = pause is :finished

@@ -36,6 +36,34 @@ pub proof fn Stretch.runs_forward(self, network: Network) {
   if @stop is some(stop) { numbering.places_are_in_order(network, @start, stop, 0) }
 }
 
+// Returns the stretch whose trips are those that start with these flights. If it returns none,
+// there are no such trips.
+pub fn Stretch.starting_with(tree: Tree, flights: Flights) -> Stretch? {
+  spec first = trips_up_to(tree.network, [], flights.start)
+  spec end = trips_up_to(tree.network, [], flights.end)
+  proved require flights.start <= flights.end <= tree.network.legs.size
+  claim if result is some(stretch) {
+    stretch.is_in(tree.network)
+      and stretch.first(tree.network) == first
+      and stretch.end(tree.network) == end
+  } else {
+    first == end
+  }
+
+  proof {
+    numbering.endings_grow(tree.network, [], flights.start, flights.end)
+    numbering.endings_grow(tree.network, [], flights.end, tree.network.legs.size)
+  }
+
+  start = try tree.first_node(flights.start)
+  if start[0] >= flights.end {
+    proof numbering.endings_grow(tree.network, [], flights.end, start[0])
+    return none
+  }
+
+  Stretch { start, stop: tree.first_node(flights.end) }
+}
+
 // Cuts the tree between these first flights, so that all of it would make about `count` pieces.
 // Those that have the same base and deadline share most of their subtrees, so they stay together
 // unless they're many.
