@@ -7,10 +7,13 @@ import ./network { Airport }
 import ./numbering { all_trips, count_for, span_for }
 import ./pages { Totals }
 import ./shared_tree { SharedTree }
-import ./spelling { is_summary, line_of, summary_text }
+import ./spelling { is_in_listing, is_summary, line_of, summary_text }
 import ./walk { Tree }
 
 pub type OutputLost = closed | failed(Text)
+
+// A base's listing had begun before there turned out to be too many trips.
+pub data CutShort {}
 
 pub fn count(tree: Tree, sizes: Sizes) {
   claim (fails TooManyTrips) == (all_trips(tree.network).size >= Int.max_value())
@@ -34,7 +37,7 @@ pub fn count_base(tree: Tree, sizes: Sizes, base: Airport) {
 
 pub fn list(take tree: Tree) {
   claim before write(text) {
-    spelling.is_in_listing(tree.network, text)
+    is_in_listing(tree.network, span_for(tree.network, none), text)
       or is_summary(tree.network, all_trips(tree.network).size, text)
   }
 
@@ -45,6 +48,39 @@ pub fn list(take tree: Tree) {
   shared = SharedTree(tree)
   totals = listing.list(shared, listing.Sizes {}, text => write(text))
   write(summary(shared.tree, totals.trips, totals))
+}
+
+// Each trip keeps the number that `list` and `get` give it, so the earlier bases are counted first.
+// The rest of the count waits until the lines are out.
+pub fn list_base(take tree: Tree, sizes: Sizes, base: Airport) {
+  claim before write(text) {
+    is_in_listing(tree.network, span_for(tree.network, base), text)
+      or is_summary(tree.network, count_for(tree.network, base), text)
+  }
+
+  claim if succeeds {
+    any write(text) returned _ {
+      is_summary(tree.network, count_for(tree.network, base), text)
+    }
+  }
+
+  claim if fails TooManyTrips(_) { write never called }
+  claim if (fails TooManyTrips) or (fails CutShort) {
+    all_trips(tree.network).size >= Int.max_value()
+  }
+
+  census = census_before(tree, sizes, base)
+  if census.trips == Int.max_value() { fail TooManyTrips {} }
+
+  shared = SharedTree(tree, base)
+  ending = {
+    _ = listing.list(shared, listing.Sizes {}, census.trips, text => write(text))
+    base_summary(shared.tree, census, base)
+  } catch TooManyTrips(_) {
+    fail CutShort {}
+  }
+
+  write(ending)
 }
 
 pub fn get(tree: Tree, sizes: Sizes, numbers: [fetching.TripNumber]) {

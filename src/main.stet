@@ -4,7 +4,7 @@ import cores
 import io
 import system
 import ./census { Sizes, TooManyTrips }
-import ./commands { OutputLost }
+import ./commands { CutShort, OutputLost }
 import ./fetching { NoSuchTrip, TripNumber }
 import ./input { Mistake }
 import ./network { Airport, Network }
@@ -15,12 +15,14 @@ import ./walk { Tree }
 // Enough that a thread seldom waits long for the others at the end of a round.
 const pieces_per_thread = 16
 
+const too_many_trips = "there are too many trips to count: at least {Int.max_value()}"
+
 // Counts and lists every crew trip that a timetable and a set of rules allow.
 data Options {
   threads: rules.Count?,  // use at most N threads, and not one for each core
-  base: cli.AnyText?,     // count only this base's trips
+  base: cli.AnyText?,     // count or list only this base's trips
   command: Command,
-} where base is none or command is :count(_, _), "--base is only for count"
+} where base is none or command is not :get(_, _, _), "--base is only for count and list"
 
 type Command =
   | count(timetable: cli.File, rules: cli.File)  // count the trips, and list the uncovered flights
@@ -69,7 +71,16 @@ fn run(options: Options) {
         none => commands.count(tree, sizes)
       }
     }
-    :list(timetable_file, rules_file) => commands.list(load(timetable_file, rules_file))
+    :list(timetable_file, rules_file) => {
+      tree = load(timetable_file, rules_file)
+      match options.base {
+        some(name) => {
+          base = find_base(tree, name.text())
+          commands.list_base(tree, sizes, base)
+        }
+        none => commands.list(tree)
+      }
+    }
     :get(timetable_file, rules_file, numbers) =>
       commands.get(load(timetable_file, rules_file), sizes, numbers)
   }
@@ -97,7 +108,8 @@ fn main() -> u8 {
       NoSuchTrip(asked) =>
         report(1, "there's no trip {asked.number}, as the count is {asked.trips}")
       NoSuchBase(base) => report(2, "\"{base.name}\" isn't one of the rules' bases")
-      TooManyTrips(_) => report(2, "there are too many trips to count: at least {Int.max_value()}")
+      TooManyTrips(_) => report(2, too_many_trips)
+      CutShort(_) => report(3, "the output is incomplete: {too_many_trips}")
       Mistake(mistake) => report(2, mistake.message)
       io.Error(problem) => report(2, problem.unquoted())
       // A reader that has seen enough, such as head, ends the program as SIGPIPE would.

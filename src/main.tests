@@ -306,10 +306,53 @@ test "--base counts one base's trips, though any base's cover a flight" with sce
   })
 }
 
+test "--base lists one base's trips, and not those that pass through it" with scenarios {
+  with_two_bases(() => {
+    expect run_command("list timetable rules --base IND") == CommandResult {
+      stdout: "1 IND 1 2\n2 IND 1 2 3 4\n3 IND 1 4\n4 IND 3 4\ntrips 4\nuncovered 900\n",
+    }
+  })
+}
+
+test "a later base's trips keep the numbers that get takes" with scenarios {
+  with_two_bases(() => {
+    expect run_command("list timetable rules --base MEM")
+      == CommandResult { stdout: "5 MEM 2 3\ntrips 1\nuncovered 900\n" }
+    expect run_command("get timetable rules 5") == CommandResult { stdout: "5 MEM 2 3\n" }
+  })
+}
+
+test "a base's listing has its rides" with scenarios {
+  trips = "1 MEM AA7,dh | 311\n2 MEM 310 311\n3 MEM 310 311,dh\n4 MEM 310,dh 311\n"
+  with_rides(by_way_of_dallas, "", () => {
+    write_file("rules", "bases = DFW MEM\nmin_rest = 10h\nmax_deadheads = 1\n")
+    expect run_command("list timetable rules --base MEM --threads 2")
+      == CommandResult { stdout: trips + "trips 4\nuncovered 555\n" }
+  })
+}
+
+test "a base may have no trips, or even no flights" with scenarios {
+  rows = """
+    700,OAK,SEA,2027-01-04T02:00:00Z,2027-01-04T04:00:00Z,
+    900,MEM,ANC,2027-01-04T01:00:00Z,2027-01-04T07:00:00Z,
+
+    """
+  (command, stdout) = (each("list", "count"), "trips 0\nuncovered 900\nuncovered 700\n")
+  with_rides(rows, "", () => {
+    write_file("rules", "bases = MEM OAK\nmin_rest = 10h\n")
+    expect run_command("{command} timetable rules --base OAK") == CommandResult { stdout }
+
+    write_file("rules", "bases = MEM NRT OAK\nmin_rest = 10h\n")
+    expect run_command("{command} timetable rules --base NRT")
+      == CommandResult { stdout, stderr: "trips: warning: no flight leaves the base NRT\n" }
+  })
+}
+
 test "--base has to be exactly one of the rules' bases" with scenarios {
   name = each("ANC", "mem", "ME", "MEM,IND", "-X")
+  command = each("list", "count")
   with_two_bases(() => {
-    expect run_command("count timetable rules --base {name}")
+    expect run_command("{command} timetable rules --base {name}")
       == refusal("\"{name}\" isn't one of the rules' bases")
   })
 }
@@ -318,6 +361,7 @@ test "--base can't be given twice, or to get" with scenarios {
   arguments = each(
     "count timetable rules --base IND --base MEM",
     "--base=IND count timetable rules -j 1 -j 2 --base IND",
+    "list timetable rules --base IND --base MEM",
     "get timetable rules 1 --base IND",
   )
   with_two_bases(() => {
@@ -346,5 +390,30 @@ test "a base's count is refused if the whole count doesn't fit" with scenarios {
   base = each("0", "A", "Z")
   with_too_many_trips(() => {
     expect run_command("count timetable rules --base {base}") == refusal(too_many)
+  })
+}
+
+test "with too many trips in all, a base is listed if its numbers fit" with scenarios {
+  with_too_many_trips(() => {
+    expect run_command("list timetable rules --base Z") == refusal(too_many)
+    expect run_command("list timetable rules --base 0") == cut_short("1 0 L0\n")
+  })
+}
+
+fn cut_short(stdout: Str) -> CommandResult {
+  CommandResult { exit_code: 3, stdout, stderr: "trips: the output is incomplete: {too_many}\n" }
+}
+
+// Any choice of a base's loops is a trip, so A and B have 2^63 - 2 between them.
+test "a base's listing stops at the last number that fits" with scenarios {
+  stamp_of = List.filled_by(63, minute => time.format(Moment.from_seconds(60 * minute)))
+  rows = [("A", 62), ("B", 62), ("C", 2)].flat_map(((base, loops)) => {
+    List.filled_by(loops, n => "{base}{n},{base},{base},{stamp_of[n]},{stamp_of[n + 1]}\n")
+  })
+
+  with_example(() => {
+    write_file("timetable", "flight,from,to,departs,arrives\n" + rows.join(""))
+    write_file("rules", "bases = A B C\nmin_rest = 0m\nat_base = rest\n")
+    expect run_command("list timetable rules --base C") == cut_short("9223372036854775807 C C0\n")
   })
 }

@@ -10,11 +10,11 @@ pub spec fn listing_of(network: Network, start: Int, end: Int) -> [u8] {
   if end <= start { [] } else { listing_of(network, start, end - 1) + line_of(network, end) }
 }
 
-// The text is some consecutive lines of the listing.
-pub spec fn is_in_listing(network: Network, text: [u8]) -> Bool {
+// The text is some consecutive lines of the listing, whose trips are all in the span.
+pub spec fn is_in_listing(network: Network, whole: Span, text: [u8]) -> Bool {
   any span: Span {
-    0 <= span.first
-      and span.end <= all_trips(network).size
+    whole.first <= span.first
+      and span.end <= whole.end
       and text == listing_of(network, span.first, span.end)
   }
 }
