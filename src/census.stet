@@ -60,7 +60,7 @@ pub type Census {
 pub spec fn Census.is_in(self, network: Network) -> Bool {
   @enough >= 0
     and @until <= network.legs.size
-    and 0 <= @trips <= min(all_trips(network).size, @enough)
+    and 0 <= @trips <= @goal(network) <= all_trips(network).size
     and are_jobs(network, @covered, @enough, @jobs, @trips, @goal(network))
     and has_only_taken(network, @covered)
     and has_all_taken(network, @covered, 0, @trips)
@@ -114,6 +114,7 @@ fn Census.extend(edit self, tree: Tree, until: FlightId) {
   proved require @is_in(tree.network) and @is_over() and @until <= until <= tree.network.legs.size
   claim @is_in(tree.network) and @until == until
 
+  proof numbering.trips_between(tree.network, @until, until)
   pieces = split.by_first_flights(tree, Flights { start: @until, end: until }, @sizes.round_pieces)
   @jobs = pieces.map(piece => Job.piece(piece))
   @until = until

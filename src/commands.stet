@@ -3,7 +3,7 @@ import io
 import ./census { Census, Sizes, TooManyTrips }
 import ./fetching
 import ./listing
-import ./network { Airport }
+import ./network { Airport, Network }
 import ./numbering { all_trips, count_for, span_for }
 import ./pages { Totals }
 import ./shared_tree { SharedTree }
@@ -46,7 +46,7 @@ pub fn list(take tree: Tree) {
   }
 
   shared = SharedTree(tree)
-  totals = listing.list(shared, listing.Sizes {}, text => write(text))
+  totals = write_lines(shared, 0)
   write(summary(shared.tree, totals.trips, totals))
 }
 
@@ -70,11 +70,12 @@ pub fn list_base(take tree: Tree, sizes: Sizes, base: Airport) {
   }
 
   census = census_before(tree, sizes, base)
+  proof numbering.each_base_has_a_span(tree.network, base)
   if census.trips == Int.max_value() { fail TooManyTrips {} }
 
   shared = SharedTree(tree, base)
   ending = {
-    _ = listing.list(shared, listing.Sizes {}, census.trips, text => write(text))
+    _ = write_lines(shared, census.trips)
     base_summary(shared.tree, census, base)
   } catch TooManyTrips(_) {
     fail CutShort {}
@@ -94,15 +95,42 @@ pub fn get(tree: Tree, sizes: Sizes, numbers: [fetching.TripNumber]) {
   write(fetching.fetch(tree, sizes, numbers))
 }
 
+fn write_lines(shared: Frozen<SharedTree>, skipped: Int) -> Totals {
+  proved require skipped == shared.span().first
+  claim before write(text) { is_in_listing(shared.tree.network, shared.span(), text) }
+  claim if succeeds { result.are_of(shared.tree.network, shared.span()) }
+  claim if fails TooManyTrips(_) { shared.span().end >= Int.max_value() }
+
+  listing.list(shared, listing.Sizes {}, skipped, text => write(text))
+}
+
 // Counts the trips of the bases that come before this one.
 fn census_before(tree: Tree, sizes: Sizes, base: Airport) -> Census {
+  claim is_before(tree.network, result, base)
+
   var census = Census.empty(sizes)
   census.count_until(tree, tree.network.departures[base].start)
   census
 }
 
+spec fn is_paused(network: Network, census: Census) -> Bool {
+  census.is_in(network) and census.is_over() and census.enough == Int.max_value()
+}
+
+spec fn is_before(network: Network, census: Census, base: Airport) -> Bool {
+  is_paused(network, census)
+    and census.until == network.departures.get(base)?.start
+    and census.trips == min(span_for(network, base).first, Int.max_value())
+}
+
 // Goes on from `census_before`. It counts the later bases too, since their trips cover flights.
 fn base_summary(tree: Tree, take census: Census, base: Airport) -> List<u8> {
+  proved require is_before(tree.network, census, base)
+  claim fails == (all_trips(tree.network).size >= Int.max_value())
+  claim if succeeds {
+    is_summary(tree.network, count_for(tree.network, base), result)
+  }
+
   before = census.trips
   census.count_until(tree, tree.network.departures[base].end)
   trips = census.trips - before
@@ -112,6 +140,10 @@ fn base_summary(tree: Tree, take census: Census, base: Airport) -> List<u8> {
 
 // Counts the rest of the tree.
 fn finish(tree: Tree, take census: Census) -> Totals {
+  proved require is_paused(tree.network, census)
+  claim fails == (all_trips(tree.network).size >= Int.max_value())
+  claim if succeeds { result.are_of(tree.network, span_for(tree.network, none)) }
+
   census.count_until(tree, tree.network.all_flights().end)
 
   // A census that's over has the count, and the covered flights.

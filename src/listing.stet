@@ -6,6 +6,7 @@
 // the listing goes in spells, and times each one to choose how to do the next.
 import cores
 import ./census { TooManyTrips }
+import ./numbering { Span }
 import ./pages { Page, Pager, Scribe, Totals }
 import ./shared_tree { SharedTree }
 import ./spelling { listing_of }
@@ -48,6 +49,8 @@ fn Spell.print_next<E>(
     and @before + @trips + trips <= shared.span().end
   claim if succeeds { @trips == old @trips + trips }
 
+  spec run = Span { first: @before + @trips, end: @before + @trips + trips }
+  proof spelling.runs_are_in_listing(shared.tree.network, shared.span(), run)
   @lag -= time_of(() => print(text))
   @trips += trips
   @bytes += text.size
@@ -70,14 +73,14 @@ pub fn list<E: Copy>(
 
   tree = shared.tree
   var pager = Pager(tree, sizes.patience, shared.base, before)
-  var printed = 0
-  var lag = 0s
-  var line_bytes = 64
+
+  var printed = 0, lag = 0s, line_bytes = 64
   with Spare = Spares {} {
     while not pager.is_finished {
       invariant pager.is_in(tree.network) and pager.span(tree.network) == shared.span()
       invariant before + printed == pager.passed()
 
+      proof pager.stays_in_span(tree.network)
       if pager.is_out_of_numbers() { fail TooManyTrips {} }
       spell = if lag >= sizes.lag_for_sharing and cores.count() > 1 {
         page_trips = sizes.page_bytes.ceil_div(line_bytes)

@@ -47,6 +47,12 @@ pub proof fn each_base_has_a_span(network: Network, base: Airport) {
   }
 
   claim span.end - span.first == count_for(network, base)
+
+  flights = network.departures.get(base) else no_flights
+  trips_between(network, 0, flights.start)
+  trips_between(network, flights.start, flights.end)
+  trips_between(network, flights.end, network.legs.size)
+  count_span(network, base, all_trips(network), span)
 }
 
 // One of the trips from position `start` in the list up to `end` has the flight.

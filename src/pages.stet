@@ -1,5 +1,6 @@
 // Finds trips by their numbers, and turns a page of them into text.
 import bitset { BitSet }
+import ./allowable
 import ./counter { Counter }
 import ./network { Airport, FlightId, Network }
 import ./numbering { Span, all_trips, is_taken, is_node, span_for, trips_before }
@@ -56,6 +57,18 @@ pub spec fn Pager.span(self, network: Network) -> Span {
     first: @skipped,
     end: if @is_finished { @passed() } else { trips_to(network, @search.stop) },
   }
+}
+
+pub proof fn Pager.stays_in_span(self, network: Network) {
+  require @is_in(network)
+  claim @span(network).first <= @passed() <= @span(network).end
+
+  if @is_finished { return }
+  @search.is_at_a_node(network, @counter)
+  (path, stop) = (@search.path(), @search.stop)
+  allowable.chains_run_forward(network, path)
+  numbering.trips_below(network, path)
+  if stop.size > 0 { numbering.places_are_in_order(network, path, stop, 0) }
 }
 
 // `patience` ends a page early where its trips are slow to count. With a base, the pages have only
@@ -130,8 +143,12 @@ pub fn Pager.next(edit self, tree: Tree, most_trips: Int) -> Page? {
   (before, start) = (@trips(), @search.node())
   @allow(tree, @counter.trips + min(most_trips, Int.max_value() - before))
   loop {
+    invariant @is_in(tree.network) and not @is_finished and @search.stop == old @search.stop
+
     pause = @search.run(tree, edit @counter)
     @is_finished = pause is :finished
+    if @is_finished { @search.abandon(tree, edit @counter) }
+    proof @stays_in_span(tree.network)
     trips = @trips() - before
     if trips > 0 and pause is not :at_start {
       return Page { first_number: before + 1, trips, start }

@@ -81,6 +81,11 @@ pub spec fn summary_text(network: Network, trips: Int, uncovered: [FlightId]) ->
     + uncovered.flat_map(flight => "uncovered " + network.flight_spelling(flight) + "\n")
 }
 
+pub proof fn runs_are_in_listing(network: Network, whole: Span, run: Span) {
+  require whole.first <= run.first, run.end <= whole.end
+  claim is_in_listing(network, whole, listing_of(network, run.first, run.end))
+}
+
 pub proof fn split_line(network: Network, number: Int, node: [FlightId], way: [FlightId]) {
   require node.size > 0, all_trips(network).get(number - 1) == node + way
   decreases way.size

@@ -50,17 +50,10 @@ pub fn Stretch.starting_with(tree: Tree, flights: Flights) -> Stretch? {
     first == end
   }
 
-  proof {
-    numbering.endings_grow(tree.network, [], flights.start, flights.end)
-    numbering.endings_grow(tree.network, [], flights.end, tree.network.legs.size)
-  }
-
-  start = try tree.first_node(flights.start)
-  if start[0] >= flights.end {
-    proof numbering.endings_grow(tree.network, [], flights.end, start[0])
-    return none
-  }
-
+  found = tree.first_node(flights.start)
+  proof may_overshoot(tree.network, flights.start, flights.end, found)
+  start = try found
+  if start[0] >= flights.end { return none }
   Stretch { start, stop: tree.first_node(flights.end) }
 }
 
@@ -76,25 +69,47 @@ pub fn by_first_flights(tree: Tree, flights: Flights, count: Int) -> List<Stretc
   claim are_in_a_row(tree.network, result, before, trips_up_to(tree.network, [], flights.end))
 
   var pieces = List<Stretch>(), start = tree.first_node(flights.start)
+  proof may_overshoot(tree.network, flights.start, flights.end, start)
   least_flights = tree.network.base_departures.size().ceil_div(count)
   while start is some(first) and first[0] < flights.end {
     invariant are_in_a_row(tree.network, pieces, before, trips_to(tree.network, start else []))
+    invariant trips_to(tree.network, start else []) >= before
     invariant if start is some(node) { node.size == 1 and is_node(tree.network, node) }
-    invariant trips_to(tree.network, start else []) <= trips_up_to(tree.network, [], flights.end)
+    invariant (start is some(node) and node[0] < flights.end)
+      or trips_to(tree.network, start else []) == trips_up_to(tree.network, [], flights.end)
 
     from = u32(min(first[0] + least_flights, tree.network.base_departures.end))
-    stop = tree.first_node(min(tree.end_of_kind(from - 1, 8 * least_flights), flights.end))
-    pieces.push(Stretch { start: first, stop })
+    next = min(tree.end_of_kind(from - 1, 8 * least_flights), flights.end)
+    stop = tree.first_node(next)
+    proof may_overshoot(tree.network, next, flights.end, stop)
+    piece = Stretch { start: first, stop }
+    proof piece.runs_forward(tree.network)
+    pieces.push(piece)
     start = stop
   }
 
   pieces
 }
 
+// If the first node from one flight isn't before a later one, no trip starts between them.
+proof fn may_overshoot(network: Network, from: Int, end: Int, found: Node?) {
+  require 0 <= from <= end <= network.legs.size
+  require trips_to(network, found else []) == trips_up_to(network, [], from)
+  require if found is some(node) { node.size == 1 }
+  claim (found is some(node) and node[0] < end)
+    or trips_up_to(network, [], from) == trips_up_to(network, [], end)
+
+  numbering.trips_between(network, from, end)
+  if found is some(node) and node[0] >= end {
+    numbering.trips_between(network, end, min(node[0], network.legs.size))
+  }
+}
+
 pub spec fn are_in_a_row(network: Network, pieces: [Stretch], first: Int, end: Int) -> Bool {
   (if pieces.last() is some(last) { last.end(network) } else { first }) == end
     and every i, piece in pieces {
       piece.is_in(network)
+        and piece.first(network) >= first
         and piece.first(network) == if i == 0 { first } else { pieces[i - 1].end(network) }
     }
 }

@@ -236,3 +236,36 @@ pub proof fn visit_node(network: Network, node: [FlightId]) {
   endings_grow(network, node, 0, network.legs.size)
   trips_below(network, node)
 }
+
+// The trips whose first flights are from `start` up to `end` are next to each other in the list.
+pub proof fn trips_between(network: Network, start: Int, end: Int) {
+  spec first = trips_up_to(network, [], start)
+  spec after = trips_up_to(network, [], end)
+
+  require 0 <= start <= end <= network.legs.size
+  decreases end
+
+  claim first <= after <= all_trips(network).size
+  claim every i, trip in all_trips(network) {
+    if first <= i < after { trip.size > 0 and start <= trip[0] < end }
+  }
+
+  endings_grow(network, [], end, network.legs.size)
+  if start == end { return }
+  trips_between(network, start, end - 1)
+  pass_child(network, [], u32(end - 1))
+  trips_below(network, [u32(end - 1)])
+}
+
+proof fn count_span(network: Network, base: Airport, trips: [Chain], span: Span) {
+  require 0 <= span.first <= span.end
+  require every i, trip in trips {
+    (span.first <= i < span.end) == (first_leg(network, trip).from == base)
+  }
+
+  decreases trips.size
+  claim trips.count(trip => first_leg(network, trip).from == base)
+    == min(span.end, trips.size) - min(span.first, trips.size)
+
+  if trips.size > 0 { count_span(network, base, trips[..trips.size - 1], span) }
+}
