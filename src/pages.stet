@@ -66,8 +66,6 @@ pub proof fn Pager.stays_in_span(self, network: Network) {
   if @is_finished { return }
   @search.is_at_a_node(network, @counter)
   (path, stop) = (@search.path(), @search.stop)
-  allowable.chains_run_forward(network, path)
-  numbering.trips_below(network, path)
   if stop.size > 0 { numbering.places_are_in_order(network, path, stop, 0) }
 }
 
@@ -143,8 +141,6 @@ pub fn Pager.next(edit self, tree: Tree, most_trips: Int) -> Page? {
   (before, start) = (@trips(), @search.node())
   @allow(tree, @counter.trips + min(most_trips, Int.max_value() - before))
   loop {
-    invariant @is_in(tree.network) and not @is_finished and @search.stop == old @search.stop
-
     pause = @search.run(tree, edit @counter)
     @is_finished = pause is :finished
     if @is_finished { @search.abandon(tree, edit @counter) }

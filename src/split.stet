@@ -73,7 +73,6 @@ pub fn by_first_flights(tree: Tree, flights: Flights, count: Int) -> List<Stretc
   least_flights = tree.network.base_departures.size().ceil_div(count)
   while start is some(first) and first[0] < flights.end {
     invariant are_in_a_row(tree.network, pieces, before, trips_to(tree.network, start else []))
-    invariant trips_to(tree.network, start else []) >= before
     invariant if start is some(node) { node.size == 1 and is_node(tree.network, node) }
     invariant (start is some(node) and node[0] < flights.end)
       or trips_to(tree.network, start else []) == trips_up_to(tree.network, [], flights.end)

@@ -253,7 +253,6 @@ pub proof fn trips_between(network: Network, start: Int, end: Int) {
   endings_grow(network, [], end, network.legs.size)
   if start == end { return }
   trips_between(network, start, end - 1)
-  pass_child(network, [], u32(end - 1))
   trips_below(network, [u32(end - 1)])
 }
 
