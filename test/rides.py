@@ -38,8 +38,8 @@ def make_legs(folder, *sizes):
             for is_ridden in {"yes": [False, True], "only": [True]}[row["deadhead"]])
 
 
-def run(threads, command, folder, *numbers):
-    arguments = [command, f"{folder}/timetable.csv", f"{folder}/rules.txt", *map(str, numbers)]
+def run(threads, command, folder, *words):
+    arguments = [command, f"{folder}/timetable.csv", f"{folder}/rules.txt", *map(str, words)]
     environment = {**os.environ, "STET_CORES": str(threads)}
     return subprocess.run([os.environ["PROGRAM"], *arguments], stdout=subprocess.PIPE, text=True,
                           env=environment, check=True, timeout=60).stdout
@@ -115,6 +115,13 @@ def check_small_hub():
         assert run(threads, "count", "small") == summary
         assert run(threads, "list", "small") == "".join(lines) + summary
         assert run(threads, "get", "small", *range(1, len(lines), 499)) == "".join(lines[:-1:499])
+
+    for base in BASES:
+        sifted = [line for line in lines if line.split()[1] == base]
+        ending = f"trips {len(sifted)}\n" + summary.partition("\n")[2]
+        for threads in [1, 4, 7]:
+            assert run(threads, "count", "small", "--base", base) == ending
+            assert run(threads, "list", "small", "--base", base) == "".join(sifted) + ending
 
 
 def check_month():
