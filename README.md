@@ -29,7 +29,24 @@ name, and then flown before ridden. A trip comes before those that extend it. So
 as long as the flights and the rules are the same, even if the timetable's rows are reordered.
 
 The exit code is 1 if `get` is asked for a trip that doesn't exist, 2 for a bad input or command
-line or a count of 2^63 - 1 or more, and 3 if output was lost.
+line or a count of 2^63 - 1 or more, and 3 if output was lost or is incomplete.
+
+## One base at a time
+`list` and `count` take `--base NAME`, once, where NAME is exactly one of the rules' `bases`.
+
+    $ tmp/trips list example/timetable.csv example/rules.txt --base MEM
+    2 MEM 101/Mon 205/Mon | 412/Mon 311/Tue
+    3 MEM 101/Mon 102/Mon
+    4 MEM 101/Mon 102/Mon 310/Mon | 311/Tue
+    5 MEM 310/Mon | 311/Tue
+    trips 4
+    uncovered 900/Tue
+
+Each trip keeps its number from the whole listing, so `get` fetches it, and takes no `--base`.
+`trips` is the base's own count. The uncovered flights are still those that no base's trips fly.
+
+So the other bases are still counted: the earlier ones before the first line, and the rest before
+the summary. If they come to 2^63 - 1 trips or more in all, there's no summary (see NOTES.md).
 
 ## The timetable
 It's a CSV file with a row for each dated flight, and the columns `flight`, `from`, `to`, `departs`
@@ -37,8 +54,8 @@ and `arrives`. Each row needs its own name, so add the day to a flight number th
 of flights and airports are single words with no comma or bar. Times are whole minutes, written with
 their offset, as in `2027-01-04T03:00:00-06:00` or `2027-01-04T09:00:00Z`.
 
-It may also have a column named exactly `deadhead`, with one of these values. Other columns are
-ignored.
+It may also have a column named exactly `deadhead`, with one of these values. A name that differs
+from that only by capitals, or by spaces around it, is refused. Other columns are ignored.
 
 | `deadhead` | Meaning |
 |-|-|
@@ -86,7 +103,7 @@ allowing dozens of both rides and duties can take gigabytes of memory.
 | split.stet | Cuts the search into pieces, by first flights or by sampled estimates of subtree sizes |
 | census.stet | Counts the pieces on all threads, cuts again any that overrun, and numbers them |
 | pages.stet, listing.stet, fetching.stet | Count off pages of trips, and then print or fetch them |
-| shared_tree.stet | Lets a page say which tree it's for, as it passes between threads |
+| shared_tree.stet | Lets a page say which tree and base it's for, as it passes between threads |
 | allowable.stet, numbering.stet, spelling.stet | Say which trips are allowable, how they're numbered and what's printed. Only claims use these |
 | crew.stet, proofs/ | Hold the longer proofs. `stet doc FILE --code` prints any file without its own |
 
@@ -124,6 +141,9 @@ These were measured on a machine that takes about half as long again over the ta
 | `count`, with no `max_deadheads`, of a trillion trips | 2 s | 18 MB |
 | `count`, of a whole year | 13 s | 99 MB |
 
+`count --base` takes about as long as `count`. The first lines of `list --base` come at once for the
+first base, and after about that long for the last.
+
 ## What's proved and what's tested
 The proofs start from the flights and the rules as they were read, and end at the bytes that are
 printed. To judge them, read allowable.stet, the first claims in numbering.stet and spelling.stet,
@@ -145,10 +165,16 @@ and the claims in commands.stet and on `Network.new`.
   exactly when a number is above the count.
 - Whatever `list` prints is a run of those same lines, or the same summary as `count`'s. The runs
   that it makes on one thread follow one another, and all its runs add up to the count.
+- `count --base` prints the number of trips that begin at that base, and then the same flights as
+  `count`. It refuses exactly when `count` does.
+- Whatever `list --base` prints is a run of that base's lines, with the numbers that `get` takes, or
+  the same summary as `count --base`'s. Its runs follow one another as `list`'s do, and add up to
+  the base's count. It only says that there are too many trips if `count` would.
 
 **Checked at run time**
 - When `list` shares pages among threads, the proof can't follow them. So it checks that each page
-  is the next one and is for the same timetable, and that none is left out, and panics if not.
+  is the next one and is for the same timetable and base, and that none is left out, and panics if
+  not.
 - A cut that the estimates propose is dropped unless it's inside its piece and keeps the rules. So
   the walk and the estimates aren't proved, and could make a run slow or panic, but not wrong.
 
@@ -159,13 +185,14 @@ and the claims in commands.stet and on `Network.new`.
   result.
 - That `list` hands each run to the output once, and the summary last, is only tested.
 
-**Only tested:** reading the command line and the two files, including each row's `deadhead`, the
-exit codes, the warning for an idle base, how even the pieces are, how much work is repeated, and
-memory.
+**Only tested:** reading the command line, including `--base`, reading the two files, including the
+`deadhead` column and its misspellings, the exit codes, the warning for an idle base, how even the
+pieces are, how much work is repeated, and memory.
 - On random small airlines, with rides and without, the whole listing is compared with a plain model
   that tries every chain of flights, with the work divided in many ways. The model shares nothing
   with allowable.stet, so this also checks that the proofs are about the right rules. Busier
-  airlines are compared with the walk, which remembers nothing.
+  airlines are compared with the walk, which remembers nothing. Each base's listing is compared with
+  its lines of the model's.
 - test/large.py runs the built program on three million trips. It compares the count and the
   uncovered flights with a separate count, checks a fifth of the lines against the rules, and expects
   the same bytes from 1, 2, 4 and 7 threads.
@@ -174,6 +201,8 @@ memory.
 - test/rides.py compares a small hub's 53,000 trips with deadheads with a separate search's. It also
   counts the month with deadheads, checks the lines that it fetches against the rules, and expects
   the plain month's answers at `max_deadheads = 0`.
+- test/rides.py also lists and counts each base of the small hub. test/bases.py counts each base of
+  the month, and compares the first lines of its listing with `get`'s.
 - For repeated work, tests count the nodes that a search visits, and compare a divided count's with
   an undivided one's.
 - For memory, tests check that a writer's lists stop growing as it goes on, that a slow reader holds
