@@ -145,49 +145,48 @@ These were measured on a machine that takes about half as long again over the ta
 first base, and after about that long for the last.
 
 ## What's proved and what's tested
-The proofs start from the flights and the rules as they were read, and end at the bytes that are
-printed. To judge them, read allowable.stet, the first claims in numbering.stet and spelling.stet,
-and the claims in commands.stet and on `Network.new`.
+The proofs start from the flights and the rules as they were read. To judge them, read
+allowable.stet, the first claims in numbering.stet and spelling.stet, and the claims in
+commands.stet and on `Network.new` and `Network.find_base`.
 
-**Proved**, for any timetable and rules, and however the work is divided:
-- Arranging the timetable gives each of our flights one leg to fly, and each flight that's open to
-  riders one leg to ride, and makes no others. So a crew never rides a closed flight, or flies
-  another carrier's. No flight is changed, and each airport has a number of its own. Legs are put in
-  the order given above, and each is linked to exactly those that can follow it.
-- The numbered trips are exactly those that keep every rule above, each once, in the order given
-  above. Each leaves a base, connects airport to airport, never takes off before it has landed,
-  flies at least one flight, rides at most `max_deadheads`, and ends at the base that it left.
-- No shortcut loses or adds a trip. That covers moving a trip's deadline, pruning by the ways home,
-  and sharing a memo's cell among crews.
-- `count` prints the number of those trips, and then exactly those of our flights that none of them
-  flies, in order. It refuses exactly when there are 2^63 - 1 trips or more.
+**Proved**, for any timetable and rules, and any number of threads:
+- The numbered trips are exactly those that keep every rule above. Each has one number, in the order
+  given above.
+- Each trip leaves a base, connects airport to airport, and ends at the base that it left. Its crew
+  never takes off before it has landed, flies at least one flight, and rides at most
+  `max_deadheads`.
+- The search uses every flight, unchanged. A crew never rides one that's closed to riders, or flies
+  another carrier's.
+- `count` prints the number of trips, and then exactly those of our flights that no trip flies, in
+  order. It refuses exactly when there are 2^63 - 1 trips or more.
 - `get` prints exactly the lines that have the numbers asked for. It refuses, and prints nothing,
   exactly when a number is above the count.
-- Whatever `list` prints is a run of those same lines, or the same summary as `count`'s. The runs
-  that it makes on one thread follow one another, and all its runs add up to the count.
-- `count --base` prints the number of trips that begin at that base, and then the same flights as
-  `count`. It refuses exactly when `count` does.
-- Whatever `list --base` prints is a run of that base's lines, with the numbers that `get` takes, or
-  the same summary as `count --base`'s. Its runs follow one another as `list`'s do, and add up to
-  the base's count. It only says that there are too many trips if `count` would.
+- Every trip that `list` prints has the line that `get` gives for its number, and its summary is the
+  same as `count`'s. That it prints each trip once, in order and before the summary, is only partly
+  proved: see below.
+- With `--base`, `list` prints no other base's trip, and keeps the same numbers. Both commands count
+  exactly the trips that begin at that base, and report the same uncovered flights as without it.
+  `count --base` refuses exactly when `count` does, and `list --base` only says that there are too
+  many trips if `count` would.
 
-**Checked at run time**
-- When `list` shares pages among threads, the proof can't follow them. So it checks that each page
-  is the next one and is for the same timetable and base, and that none is left out, and panics if
-  not.
-- A cut that the estimates propose is dropped unless it's inside its piece and keeps the rules. So
-  the walk and the estimates aren't proved, and could make a run slow or panic, but not wrong.
+**Partly proved:** that `list`, with or without `--base`, prints each trip once and in order. It
+prepares its lines in batches, and then prints them.
+- On one thread, it's proved that the batches have every line once, in order.
+- When threads share the work, that's checked as it runs. It panics if a batch is missing, out of
+  order, or for another timetable or base.
+- That it prints each batch once, and the summary last, is only tested.
 
 **Where the proofs stop**
 - They don't say that a run ends, or that it never panics, so they only cover what it prints if it
   gets that far. They say nothing of time or memory.
+- The size estimates that divide the work aren't proved. Each division that they suggest is checked
+  before it's used, so a bad one could make a run slow or panic, but not wrong.
 - They assume that Stet's libraries keep their claims, and that a parallel loop gives a plain loop's
   result.
-- That `list` hands each run to the output once, and the summary last, is only tested.
 
-**Only tested:** reading the command line, including `--base`, reading the two files, including the
-`deadhead` column and its misspellings, the exit codes, the warning for an idle base, how even the
-pieces are, how much work is repeated, and memory.
+**Only tested:** reading the command line, including `--base`; reading the two files, including the
+`deadhead` column and its misspellings; passing what was read to the right command; the exit codes;
+the warning for an idle base; how evenly the work is divided, and how much is repeated; and memory.
 - On random small airlines, with rides and without, the whole listing is compared with a plain model
   that tries every chain of flights, with the work divided in many ways. The model shares nothing
   with allowable.stet, so this also checks that the proofs are about the right rules. Busier
