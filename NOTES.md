@@ -1,9 +1,7 @@
 # Notes
 
 ## Open questions
-- **Should `--base` number its trips from 1, or report the flights that just this base leaves
-  uncovered?** The ticket's cases fit either reading. It does neither, since rules 4 and 5 below
-  would break: `get` would give another trip for a listed number.
+None.
 
 ## What must always hold
 1. Every listed trip connects airport to airport, and ends at the base that it left.
