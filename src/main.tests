@@ -417,3 +417,36 @@ test "a base's listing stops at the last number that fits" with scenarios {
     expect run_command("list timetable rules --base C") == cut_short("9223372036854775807 C C0\n")
   })
 }
+
+const one_base = "bases = MEM\nmin_rest = 10h\n"
+
+fn expect_refusal(timetable: Str, rules: Str, message: Str) {
+  with_example(() => {
+    write_file("timetable", timetable)
+    write_file("rules", rules)
+    for command in ["list timetable rules", "count timetable rules", "get timetable rules 1"] {
+      expect run_command(command) == refusal(message)
+    }
+  })
+}
+
+// These four flights make three trips.
+fn with_notes(notes: [Str]) -> Text {
+  """
+    flight,from,to,departs,arrives,notes
+    1,MEM,ORD,2027-01-04T01:00:00Z,2027-01-04T02:00:00Z,{notes[0]}
+    2,ORD,MEM,2027-01-04T03:00:00Z,2027-01-04T04:00:00Z,{notes[1]}
+    3,MEM,DFW,2027-01-04T05:00:00Z,2027-01-04T06:00:00Z,{notes[2]}
+    4,DFW,MEM,2027-01-04T07:00:00Z,2027-01-04T08:00:00Z,{notes[3]}
+
+    """
+}
+
+const open_quote = "a quote has to be closed on the line where it opens"
+
+test "ditto marks are refused, and so is a note of two lines" with scenarios {
+  expect_refusal(with_notes(["mail", "\"", "", "\""]), one_base, "timetable: line 3: {open_quote}")
+
+  two_lines = with_notes(["", "", "\"mail,\nand parcels\"", ""]).replace("\n", "\r\n")
+  expect_refusal(two_lines, one_base, "timetable: line 4: {open_quote}")
+}
