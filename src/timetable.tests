@@ -120,3 +120,59 @@ test "a sound timetable doesn't have to be read again" {
   text = header + List.filled_by(50, n => "F{n},A,B{n},{times}\n").join("")
   expect read_in_parts(text, 100)?.flights.size == 50
 }
+
+// A line of a file, and what a planner would make of it without looking at any other.
+data DrawnLine { text: Text, meaning: Meaning }
+
+type Meaning = flight(Text) | nothing | refused
+
+const sound_notes: List<Text> = ["", "mail", `""`, `""""`, `"a, b"`, `"a 96"" pallet"`, `","",#"`]
+const unsound_notes: List<Text> = [`"`, `"""`, `"mail,`, `parcels"`, `"a""`, ` "`, `"a"b`]
+
+fn draw_line(edit rng: random.Rng, cells: Str, take meaning: Meaning) -> DrawnLine {
+  var notes = List.filled_by(2, _ => sound_notes[rng.below(sound_notes.size)])
+  if rng.chance(0.15) {
+    notes[rng.below(2)] = unsound_notes[rng.below(unsound_notes.size)]
+    meaning = :refused
+  }
+
+  DrawnLine { text: "{notes[0]},{cells},{notes[1]}", meaning }
+}
+
+fn draw_row(edit rng: random.Rng, number: Int) -> DrawnLine {
+  if rng.chance(0.2) {
+    return DrawnLine { text: ["", ",,,,,,", `"", ,,,,,`][rng.below(3)], meaning: :nothing }
+  }
+
+  draw_line(edit rng, "F{number},A,B,{times}", :flight("F{number}"))
+}
+
+fn draw_header(edit rng: random.Rng) -> DrawnLine {
+  if rng.chance(0.1) {
+    return DrawnLine { text: `tail,flight,from,to,departs,arrives,"notes`, meaning: :refused }
+  }
+
+  DrawnLine { text: `tail,flight,from,to,departs,arrives,"notes, if any"`, meaning: :nothing }
+}
+
+test "each line is one flight or is empty, or else the first that isn't is refused" (seed: u64) {
+  var rng = random.new(seed)
+  for _ in 0..20 {
+    var lines = List.filled(rng.below(3), DrawnLine { text: "", meaning: :nothing })
+    lines.push(draw_header(edit rng))
+    for number in 0..rng.below(10) { lines.push(draw_row(edit rng, number)) }
+
+    var text = Text(["", "\u{feff}"][rng.below(2)])
+    for i, line in lines {
+      text.add(line.text + ["\n", "\r\n", ""][rng.below(2 + Int(i + 1 == lines.size))])
+    }
+
+    part_size = rng.between(1, 600)
+    if lines.find_where(line => line.meaning is :refused) is some(index) {
+      expect outcome(text, part_size).cut(':').0 == "line {index + 1}"
+    } else {
+      expect flights_in(text, part_size).map(flight => Meaning.flight(flight.name))
+        == lines.map(line => line.meaning).filter(meaning => meaning is :flight(_))
+    }
+  }
+}
