@@ -16,7 +16,9 @@ None.
 6. Memory doesn't grow with the number of trips.
 7. A crew never rides a flight that's closed to riders, and never flies another carrier's.
 8. A timetable without the `deadhead` column gives the same output as it did before crews could
-   ride, and within a few percent as quickly, unless it has a misspelling of that column.
+   ride, and within a few percent as quickly, if it's still accepted.
+9. If a timetable is accepted, each line below its header is exactly one flight, unless all its
+   cells are empty.
 
 ## Other rules
 - The timetable doesn't repeat, so a trip has to begin and end within its dates.
@@ -30,7 +32,8 @@ None.
 - A number in the rules, such as `max_deadheads`, is refused if it's 2^63 or more.
 - A rule that's unknown, given twice, or has its minimum above its maximum is refused.
 - Both files are UTF-8, with lines that end in LF or CR LF. A lone CR or any other line break in the
-  middle of a line of rules is refused, even in a comment.
+  middle of a line of rules is refused, even in a comment. In a timetable, a lone CR ends no line, so
+  it's text in a quoted cell, and is refused anywhere else.
 - A timetable is refused if two columns have the same name, even if both would be ignored.
 - Uncovered flights are listed by departure time and then name, and don't change the exit code.
 - `get` prints nothing unless every number that it's given exists.

@@ -54,6 +54,10 @@ and `arrives`. Each row needs its own name, so add the day to a flight number th
 of flights and airports are single words with no comma or bar. Times are whole minutes, written with
 their offset, as in `2027-01-04T03:00:00-06:00` or `2027-01-04T09:00:00Z`.
 
+Each row, including the header, has to be one line. A quote that isn't closed on the line where it
+opens is refused in any column, so a note can't be a lone `"` or run to two lines. Quoted commas and
+doubled quotes work, as in `"mail, on a 96"" pallet"`.
+
 It may also have a column named exactly `deadhead`, with one of these values. A name that differs
 from that only by capitals, or by spaces around it, is refused. Other columns are ignored.
 

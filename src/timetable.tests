@@ -100,8 +100,8 @@ fn outcome(text: Str, part_size: Size) -> Text {
 test "reading in parts gives the same flights or the same mistake" (seed: u64) {
   var rng = random.new(seed)
   oddities = ["\n", "\r\n", "\r", " ", ",", ",,,,,\n", "\"", "\"\"\n", "\u{feff}", "é", "|", "0"]
-  notes = ["", "x", "\"a\nb\"", "\"\"\",\""]
   for _ in 0..20 {
+    notes = ["", "x", if rng.chance(0.2) { "\"a\nb\"" } else { "\"a b\"" }, "\"\"\",\""]
     var text = ["", "\u{feff}", "\n\n"][rng.below(3)] + "flight,from,to,departs,arrives,note\n"
     for _ in 0..rng.below(12) {
       var row = "F{rng.below(200)},P{rng.below(5)},P{rng.below(5)},{times},{notes[rng.below(4)]}\n"
