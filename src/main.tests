@@ -450,3 +450,24 @@ test "ditto marks are refused, and so is a note of two lines" with scenarios {
   two_lines = with_notes(["", "", "\"mail,\nand parcels\"", ""]).replace("\n", "\r\n")
   expect_refusal(two_lines, one_base, "timetable: line 4: {open_quote}")
 }
+
+test "a row that's commented out is refused" with scenarios {
+  timetable = """
+    flight,from,to,departs,arrives
+    #1,MEM,ORD,2027-01-04T01:00:00Z,2027-01-04T02:00:00Z
+    2,ORD,MEM,2027-01-04T03:00:00Z,2027-01-04T04:00:00Z
+
+    """
+  message = "timetable: line 2: a row can't begin with #, since a timetable has no comments"
+  expect_refusal(timetable, one_base, message)
+}
+
+test "quoted commas, doubled quotes and any other # are ordinary text" with scenarios {
+  noted = with_notes([`"mail, on a 96"" pallet"`, `""""`, "#2 door", "par\u{200b}cels"])
+  with_example(() => {
+    write_file("timetable", "\u{feff}" + noted.replace("\n1", "\n\"#1\"").replace("\n2", "\nA#2"))
+    write_file("rules", one_base)
+    expect run_command("list timetable rules")
+      == CommandResult { stdout: "1 MEM #1 A#2\n2 MEM #1 A#2 3 4\n3 MEM 3 4\ntrips 3\n" }
+  })
+}
