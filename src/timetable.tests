@@ -126,7 +126,17 @@ data DrawnLine { text: Text, meaning: Meaning }
 
 type Meaning = flight(Text) | nothing | refused
 
-const sound_notes: List<Text> = ["", "mail", `""`, `""""`, `"a, b"`, `"a 96"" pallet"`, `","",#"`]
+const sound_notes: List<Text> = [
+  "",
+  "mail",
+  `""`,
+  `""""`,
+  `"a, b"`,
+  `"a 96"" pallet"`,
+  `"#"",a"`,
+  "a#",
+]
+
 const unsound_notes: List<Text> = [`"`, `"""`, `"mail,`, `parcels"`, `"a""`, ` "`, `"a"b`]
 
 fn draw_line(edit rng: random.Rng, cells: Str, take meaning: Meaning) -> DrawnLine {
@@ -144,15 +154,25 @@ fn draw_row(edit rng: random.Rng, number: Int) -> DrawnLine {
     return DrawnLine { text: ["", ",,,,,,", `"", ,,,,,`][rng.below(3)], meaning: :nothing }
   }
 
-  draw_line(edit rng, "F{number},A,B,{times}", :flight("F{number}"))
+  name = ["F", "#"][rng.below(2)] + "{number}"
+  draw_line(edit rng, "{name},A,B,{times}", :flight(name))
+}
+
+fn comment_out(edit rng: random.Rng, line: DrawnLine) -> DrawnLine {
+  spaces = List.filled_by(rng.below(3), _ => Text([" ", "\t", "\u{a0}"][rng.below(3)]))
+  DrawnLine {
+    text: spaces.join("") + ["#", "# ", "##"][rng.below(3)] + line.text,
+    meaning: :refused,
+  }
 }
 
 fn draw_header(edit rng: random.Rng) -> DrawnLine {
+  columns = ["tail", "#"][rng.below(2)] + ",flight,from,to,departs,arrives,"
   if rng.chance(0.1) {
-    return DrawnLine { text: `tail,flight,from,to,departs,arrives,"notes`, meaning: :refused }
+    return DrawnLine { text: columns + `"notes`, meaning: :refused }
   }
 
-  DrawnLine { text: `tail,flight,from,to,departs,arrives,"notes, if any"`, meaning: :nothing }
+  DrawnLine { text: columns + `"notes, if any"`, meaning: :nothing }
 }
 
 test "each line is one flight or is empty, or else the first that isn't is refused" (seed: u64) {
@@ -160,7 +180,10 @@ test "each line is one flight or is empty, or else the first that isn't is refus
   for _ in 0..20 {
     var lines = List.filled(rng.below(3), DrawnLine { text: "", meaning: :nothing })
     lines.push(draw_header(edit rng))
-    for number in 0..rng.below(10) { lines.push(draw_row(edit rng, number)) }
+    for number in 0..rng.below(10) {
+      row = draw_row(edit rng, number)
+      lines.push(if rng.chance(0.05) { comment_out(edit rng, row) } else { row })
+    }
 
     var text = Text(["", "\u{feff}"][rng.below(2)])
     for i, line in lines {
