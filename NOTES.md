@@ -29,6 +29,7 @@ None.
 - Spaces around a `deadhead` value are ignored, as they are in the other columns.
 - A column whose name differs from `deadhead` only by capitals or by spaces around it is refused,
   even beside one that's spelled right. Tabs and no-break spaces count as spaces there.
+- Tabs and no-break spaces count as spaces before a `#` that begins a row.
 - A number in the rules, such as `max_deadheads`, is refused if it's 2^63 or more.
 - A rule that's unknown, given twice, or has its minimum above its maximum is refused.
 - Both files are UTF-8, with lines that end in LF or CR LF. A lone CR or any other line break in the

@@ -58,6 +58,10 @@ Each row, including the header, has to be one line. A quote that isn't closed on
 opens is refused in any column, so a note can't be a lone `"` or run to two lines. Quoted commas and
 doubled quotes work, as in `"mail, on a 96"" pallet"`.
 
+A timetable has no comments, so delete a row to cancel its flight. A line below the header that
+begins with `#`, after any spaces, is refused. A `#` anywhere else is ordinary text, so a row may
+begin `"#1"`.
+
 It may also have a column named exactly `deadhead`, with one of these values. A name that differs
 from that only by capitals, or by spaces around it, is refused. Other columns are ignored.
 

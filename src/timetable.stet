@@ -111,7 +111,11 @@ fn Unread.below_header(text: Str) -> Unread {
 
 // Moves the reader to its next row, and returns false if there's none.
 fn Unread.read_row(edit self, edit reader: csv.Reader) -> Bool {
-  if @next_line() is some(row) { check_quotes(row, @lines_before) }
+  if @next_line() is some(row) {
+    check_not_comment(row, @lines_before)
+    check_quotes(row, @lines_before)
+  }
+
   reader.next()
 }
 
@@ -125,6 +129,12 @@ fn Unread.next_line(edit self) -> Str? {
   }
 
   none
+}
+
+fn check_not_comment(row: Str, line: Int) {
+  if unicode.trim(row).starts_with("#") {
+    fail mistake_on_line(line, "a row can't begin with #, since a timetable has no comments")
+  }
 }
 
 fn check_quotes(row: Str, line: Int) {
