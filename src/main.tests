@@ -471,3 +471,18 @@ test "quoted commas, doubled quotes and any other # are ordinary text" with scen
       == CommandResult { stdout: "1 MEM #1 A#2\n2 MEM #1 A#2 3 4\n3 MEM 3 4\ntrips 3\n" }
   })
 }
+
+test "an invisible character in an airport's or a column's name is refused" with scenarios {
+  timetable = """
+    flight,from,to,departs,arrives
+    1,MEM,ORD\u{200b},2027-01-04T01:00:00Z,2027-01-04T02:00:00Z
+    2,ORD,MEM,2027-01-04T03:00:00Z,2027-01-04T04:00:00Z
+
+    """
+  expect_refusal(timetable, one_base, "timetable: line 2: to has the invisible character U+200B")
+  expect_refusal(
+    "flight,from,to,departs,arrives,dead\u{ad}head\n" + by_way_of_dallas,
+    one_base,
+    "timetable: line 1: the name of column 6 has the invisible character U+00AD",
+  )
+}
