@@ -486,3 +486,54 @@ test "an invisible character in an airport's or a column's name is refused" with
     "timetable: line 1: the name of column 6 has the invisible character U+00AD",
   )
 }
+
+const invisibles: List<(Text, Text)> = [
+  ("\u{ad}", "U+00AD"),
+  ("\u{200b}", "U+200B"),
+  ("\u{200c}", "U+200C"),
+  ("\u{200d}", "U+200D"),
+  ("\u{2060}", "U+2060"),
+  ("\u{feff}", "U+FEFF"),
+]
+
+// A ^ marks a place in a name, and a ~ one that isn't in any.
+const marked_timetable = """
+
+  ^flight,from,to^,departs,arrives,dead^head,no^tes,^
+  ^A^1^,^M^EM^,"^O^RD^",2027-01-04T01:00:00Z,2027-01-04T02:00:00Z,only,~ma~il,~
+  ^,^,^,,,,~,
+  ^ 2 ^,ORD,MEM,2027-01-04T03:00:00Z,2027-01-04T04:00:00Z,,,
+
+  """
+const marked_rules = "# Our ~bases.\nmin_rest = 10h\nbases =^ ^M^EM^, ^ORD^\n"
+
+test "an invisible character is refused in any name, and changes nothing elsewhere" with scenarios {
+  (invisible, code) = each(invisibles)
+  (file, marked) = each(("timetable", marked_timetable), ("rules", marked_rules))
+  with_example(() => {
+    write_file("timetable", unmarked(marked_timetable))
+    write_file("rules", unmarked(marked_rules))
+    for at, mark in marked.bytes {
+      if mark is not '^' | '~' { continue }
+      write_file(file, unmarked(marked[..at] + invisible + marked[at..]))
+      ran = run_command("list timetable rules")
+      if mark == '~' {
+        expect ran == CommandResult { stdout: "1 MEM A1,dh 2\ntrips 1\n" }
+      } else {
+        line = marked[..at].count("\n") + 1
+        expect ran.exit_code == 2 and ran.stdout == ""
+        expect ran.stderr.starts_with("trips: {file}: line {line}: ") and ran.stderr.contains(code)
+      }
+    }
+  })
+}
+
+fn unmarked(text: Str) -> Text { text.replace("^", "").replace("~", "") }
+
+test "an invisible character in --base is named" with scenarios {
+  (invisible, code) = each(invisibles)
+  with_two_bases(() => {
+    expect run_command("count timetable rules --base MEM{invisible}")
+      == refusal("--base has the invisible character {code}")
+  })
+}

@@ -199,3 +199,10 @@ test "each line is one flight or is empty, or else the first that isn't is refus
     }
   }
 }
+
+test "an invisible character in a name is refused, however the file is read" {
+  text = "note," + header + List.filled_by(9, n => ",F{n},A{n},B{n},{times}\n").join("")
+  (name, line) = each(("note", 1), ("F7", 9), ("A7", 9), ("B7", 9))
+  message = outcome(text.replace(name, name + "\u{feff}"), each(50, 1000))
+  expect message.starts_with("line {line}: ") and message.ends_with("U+FEFF")
+}
