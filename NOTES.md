@@ -24,6 +24,8 @@ None.
 - The timetable doesn't repeat, so a trip has to begin and end within its dates.
 - A flight may land where it took off. From a base, that's a trip of one flight.
 - Names are compared exactly, so `mem` isn't `MEM`.
+- A row is skipped as empty if its cells have only spaces. Zero-width characters count as spaces
+  there, except in `flight`, `from` and `to`, where they're refused.
 - A base that no flight leaves gets a warning on standard error, and the run goes on. Another
   carrier's flight is enough to prevent that, even with `max_deadheads = 0`.
 - Spaces around a `deadhead` value are ignored, as they are in the other columns.

@@ -62,6 +62,11 @@ A timetable has no comments, so delete a row to cancel its flight. A line below 
 begins with `#`, after any spaces, is refused. A `#` anywhere else is ordinary text, so a row may
 begin `"#1"`.
 
+The name of a flight, airport, base or column is refused if it has one of the invisible characters
+U+00AD, U+200B, U+200C, U+200D, U+2060 or U+FEFF. A file may still start with a byte-order mark, and
+the cells of ignored columns aren't checked. Other names that only look alike are different names,
+such as `ORD` with a Latin O and with a Cyrillic one.
+
 It may also have a column named exactly `deadhead`, with one of these values. A name that differs
 from that only by capitals, or by spaces around it, is refused. Other columns are ignored.
 

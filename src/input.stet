@@ -24,3 +24,18 @@ test is_name {
   "|"        => false
   "MEM,IND"  => false
 }
+
+// A name that has one of these characters looks just like another. `what` says whose name it is.
+pub fn check_visible(name: Str, what: Str) {
+  if name.is_ascii() { return }
+  for c in name.chars {
+    if c is '\u{ad}' | '\u{200b}' | '\u{200c}' | '\u{200d}' | '\u{2060}' | '\u{feff}' {
+      code = Int(c).hex(4).upper_ascii()
+      fail Mistake { message: "{what} has the invisible character U+{code}" }
+    }
+  }
+}
+
+pub fn check_visible_on_line(name: Str, what: Str, line: Int) {
+  check_visible(name, what) catch mistake { fail mistake_on_line(line, mistake.message) }
+}

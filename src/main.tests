@@ -501,7 +501,7 @@ const marked_timetable = """
 
   ^flight,from,to^,departs,arrives,dead^head,no^tes,^
   ^A^1^,^M^EM^,"^O^RD^",2027-01-04T01:00:00Z,2027-01-04T02:00:00Z,only,~ma~il,~
-  ^,^,^,,,,~,
+  ^,^,^,,,,,
   ^ 2 ^,ORD,MEM,2027-01-04T03:00:00Z,2027-01-04T04:00:00Z,,,
 
   """

@@ -1,6 +1,6 @@
 // The duty and rest rules, and the file that supplies them.
 import time
-import ./input { Mistake, is_name, mistake_on_line }
+import ./input { Mistake, check_visible_on_line, is_name, mistake_on_line }
 
 // Stands for a limit that wasn't supplied. It's far longer than any Duration or timetable.
 pub const no_time_limit = 1 << 40
@@ -51,6 +51,7 @@ pub fn parse(text: Str) -> Rules {
     name = before.trim()
     if given.has(name) { fail mistake_on_line(index + 1, "{name} is given twice") }
     given.add(name)
+    if name == "bases" { check_visible_on_line(value, name, index + 1) }
     rules.set(name, value.trim()) catch e { fail mistake_on_line(index + 1, "{name} {e.message}") }
   }
 

@@ -5,7 +5,7 @@ import time
 import unicode
 import xxh
 import csv/split
-import ./input { Mistake, is_name, mistake_on_line }
+import ./input { Mistake, check_visible_on_line, is_name, mistake_on_line }
 
 // Minutes since 1970 began in UTC. The range holds the years 0 to 9999.
 pub type Time = Int where -(1 << 32) <= it <= 1 << 32
@@ -85,7 +85,7 @@ pub fn parse(text: Str, part_size: Size = 1 << 16) -> Timetable {
 fn read_in_order(text: Str) -> Timetable {
   var unread = Unread.below_header(text)
   var reader = csv.named_reader(text, ',')
-  columns = Columns(reader.names)
+  columns = Columns(reader)
   var timetable = Timetable {}, line_of_name = Map<Text, Int>()
   while unread.read_row(edit reader) {
     name = timetable.add_row(reader.row, columns, reader.line) else continue
@@ -148,7 +148,7 @@ data Part { timetable: Timetable, name_hashes: List<u64> }
 fn read_in_parts(text: Str, part_size: Size) -> Timetable? {
   offsets = [0].list() + split.split_offsets(text, part_size) + [text.size]
   parts = {
-    columns = Columns(csv.named_reader(text, ',').names)
+    columns = Columns(csv.named_reader(text, ','))
     parallel.filled_by(
       offsets.size - 1,
       i => read_part(text[offsets[i]..offsets[i + 1]], columns, i == 0),
@@ -230,7 +230,13 @@ data Columns {
   count: Int,
 }
 
-fn Columns.new(names: [Text]) -> Columns {
+// The reader has read just the header.
+fn Columns.new(reader: csv.Reader) -> Columns {
+  names = reader.names
+  for i, name in names {
+    check_visible_on_line(name, "the name of column {i + 1}", reader.line)
+  }
+
   Columns {
     flight: column_named("flight", names),
     from: column_named("from", names),
@@ -260,6 +266,11 @@ fn deadhead_column(names: [Text]) -> Int? {
 
 // Returns the flight's name, or none if the row is blank.
 fn Timetable.add_row(edit self, row: [Text], columns: Columns, line: Int) -> Str? {
+  // These come first, since `is_blank` would pass a name that's nothing but such characters.
+  check_visible_on_line(row[columns.flight], "flight", line)
+  check_visible_on_line(row[columns.from], "from", line)
+  check_visible_on_line(row[columns.to], "to", line)
+
   // A spreadsheet saves a blank row as a line of commas.
   if row.all(cell => cell.is_blank()) { return none }
 

@@ -206,3 +206,10 @@ test "an invisible character in a name is refused, however the file is read" {
   message = outcome(text.replace(name, name + "\u{feff}"), each(50, 1000))
   expect message.starts_with("line {line}: ") and message.ends_with("U+FEFF")
 }
+
+test "a row is still empty with a zero-width character in an ignored cell, but not a soft hyphen" {
+  cell = each("\u{200b}", "\u{200c}", "\u{200d}", "\u{2060}", "\u{feff}")
+  expect flights_in("note,{header}{cell},,,,,\n").is_empty()
+  expect mistake_in("note,{header}\u{ad},,,,,\n")
+    == "line 2: flight has to be one word, with no comma or |"
+}
