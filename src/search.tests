@@ -100,9 +100,10 @@ test "trips that are far too many to visit are counted" {
   expect count_shuttle(50, 1000) == shuttle_trips(50, 1000) and shuttle_trips(50, 1000) > 1 << 50
 }
 
-fn finishes_within(nodes: Int, tree: Tree) -> Bool {
+fn finishes_within(nodes: Int, tree: Tree, memo_cells: Int? = none) -> Bool {
   first = tree.first_node() else return true
   var search = Search(tree, 100), counter = Counter(tree, first, Int.max_value())
+  if memo_cells is some(cells) { search.memo = Memo(tree.network, cells) }
   search.go_to(tree, edit counter, first, none)
   while search.nodes <= nodes and search.run(tree, edit counter) is not :finished {}
   search.nodes <= nodes
@@ -139,4 +140,24 @@ test "a duty is searched once for each number of rides, before and after a crew 
   if max_deadheads is some(rides) { rules.max_deadheads = rides }
   tree = Tree(model.network_of(flights, rules))
   expect finishes_within(2 * ((max_deadheads else 0) + 2) * tree.network.legs.size, tree)
+}
+
+type UpTo3 = Int where 0 <= it <= 3
+
+// A memo with few cells stands for a large timetable. Each flight is a duty here.
+test "no max_duties makes a duty be searched over and over, however few levels fit" (
+  max_duties: UpTo80,
+  max_trip: UpTo80?,
+  max_deadheads: UpTo3,
+  levels_that_fit: UpTo80,
+) {
+  var flights = model.shuttle(30), deadlines = 1
+  var rules = Rules { bases: ["A"], at_base: :rest, min_rest: 0, max_duties, max_deadheads }
+  for edit flight in flights { flight.deadhead = :yes }
+  if max_trip is some(minutes) { (rules.max_trip, deadlines) = (minutes, 30) }
+
+  tree = Tree(model.network_of(flights, rules))
+  legs = tree.network.legs.size
+  subtrees = deadlines * max_duties * 2 * (max_deadheads + 1) * legs
+  expect finishes_within(3 * subtrees, tree, 2 * legs * levels_that_fit)
 }
