@@ -124,8 +124,9 @@ A flight that begins or ends a duty has the same subtree for every crew with the
 deadline, rests left and history, which is its rides left and whether it has flown yet. So that
 subtree is searched once, and after that its count is added, or its text is copied. Nothing like
 that is possible within one long duty, where every trip is still visited. Each piece of a count
-remembers only for itself, so pieces grow as the count goes on. Subtrees with 16 rests left or more
-are remembered only as far as they fit in 16 MB a thread, for each history that the search comes to.
+remembers only for itself, so pieces grow as the count goes on. At first, subtrees with 16 rests left
+or more are remembered only as far as they fit in 16 MB a thread, for each history that the search
+comes to. Room is made for the others at each airport where the search starts to repeat itself.
 
 `list` shares the writing among threads while that's slower than printing. A pipe is usually the
 slower one, and then one thread keeps it full.

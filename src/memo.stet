@@ -24,8 +24,9 @@ pub const no_trips: Summary = 0
 pub type Place = first | last
 
 // A memo has a level for each number of rests left, unless a crew can never run out of them. To
-// bound its size whatever max_duties is, it has more than `least_levels` only if they fit in
-// `enough_cells` for each history. A subtree with no level isn't remembered.
+// keep it small whatever max_duties is, its rows start with more than `least_levels` only if they
+// fit in `enough_cells` for each history. A row gets any other level as an extra, once the search
+// has repeated work for the lack of it.
 const least_levels = 16
 const enough_cells = 1 << 21
 
@@ -38,6 +39,12 @@ pub const only_flown: History = 0
 // The cells for the flights that leave one airport, for crews that are there with one history.
 pub data Row { flights: Flights, first_cell: Int, history: ProofOnly<History> }
 
+// Where a crew has landed, with its history and the rests that it has left.
+pub data Stopover { airport: Airport, history: History, rests: Int }
+
+// Adding these to the flights that can follow a stopover gives their cells.
+pub data Offsets { connections: Int, after_rest: Int, is_extra: Bool }
+
 pub type Memo {
   base: Airport = 0,
   deadline: Int = Int.min_value(),
@@ -45,6 +52,9 @@ pub type Memo {
   pub readonly most_rests: Int,  // and those with more than this mustn't write to them.
   rows: List<Row?> = [],         // There's a slot for each airport, for one history after another.
   slots_with_rows: List<Int> = [],
+  extras: Map<Stopover, Offsets> = Map(),
+  // This many subtrees were searched with nowhere to keep them.
+  misses: Map<Stopover, Int> = Map(),
   pub readonly cells: List<Summary> = [],
   pub readonly keys: ProofOnly<List<Key>> = proof_only([]),  // These say what each cell is for.
 }
@@ -57,6 +67,15 @@ pub spec fn Memo.scope(self) -> Scope {
 }
 
 pub spec data Key { flight: Int, place: Place, level: Int, history: Int }
+
+// The extra levels are numbered on from the top one.
+pub spec fn Scope.level_for(self, rests: Int, is_extra: Bool) -> Int {
+  if is_extra { @top_level + 1 + rests } else { min(rests, @top_level) }
+}
+
+pub spec fn Scope.lets_write(self, rests: Int, key: Key) -> Bool {
+  rests <= @most_rests or key.level > @top_level
+}
 
 // A crew, and the flights that it came by.
 pub spec data Arrival { crew: Crew, chain: Chain }
@@ -71,7 +90,7 @@ pub spec fn Scope.files_under(self, network: Network, arrival: Arrival, key: Key
     and landed.trip_deadline == @deadline
     and landed.rests >= 0
     and key.flight == landed.flight
-    and key.level == min(landed.rests, @top_level)
+    and key.level == @level_for(landed.rests, key.level > @top_level)
     and could_have_had(network, landed, key.history)
     and (key.place is :first) == follows_a_rest(network, chain)
     and (key.place is :first or must_end_duty(network, landed))
@@ -103,7 +122,7 @@ pub proof fn sharers_have_one_subtree(
   a: Arrival,
   b: Arrival,
 ) {
-  require scope.suits(network), a.crew.rests <= scope.most_rests
+  require scope.suits(network), scope.lets_write(a.crew.rests, key)
   require scope.files_under(network, a, key), scope.files_under(network, b, key)
   claim endings(network, a.chain) == endings(network, b.chain)
 
@@ -133,11 +152,35 @@ pub spec fn Scope.suits(self, network: Network) -> Bool {
 pub spec fn Memo.is_laid_out(self, network: Network) -> Bool {
   opaque
   airports = max(network.departures.size, 1)
-  @top_level >= 0 and @cells.size == @keys.size and every slot, content in @rows {
-    if content is some(row) {
-      @slots_with_rows.has(slot) and @has_row(network, slot % airports, slot / airports, row)
+  @top_level >= 0
+    and @cells.size == @keys.size
+    and (every stopover, offsets in @extras { @has_extra(network, stopover, offsets) })
+    and every slot, content in @rows {
+      if content is some(row) {
+        @slots_with_rows.has(slot) and @has_row(network, slot % airports, slot / airports, row)
+      }
+    }
+}
+
+spec fn Memo.has_extra(self, network: Network, stopover: Stopover, offsets: Offsets) -> Bool {
+  every flights: Flights {
+    if @scope().spans(network, stopover.airport, flights) {
+      offsets.find_cells(@scope(), @keys, flights, stopover)
     }
   }
+}
+
+pub spec fn Offsets.find_cells(
+  self,
+  scope: Scope,
+  keys: [Key],
+  flights: Flights,
+  stopover: Stopover,
+) -> Bool {
+  (now, later) =
+    (scope.level_for(stopover.rests, @is_extra), scope.level_for(stopover.rests - 1, @is_extra))
+  (now < 0 or are_cells_for(keys, @connections, flights, :last, now, stopover.history))
+    and (later < 0 or are_cells_for(keys, @after_rest, flights, :first, later, stopover.history))
 }
 
 pub spec fn Memo.has_row(self, network: Network, airport: Int, history: Int, row: Row) -> Bool {
@@ -165,10 +208,13 @@ spec fn Row.keys_up_to(self, levels: Int) -> [Key] {
   claim result.size == 2 * max(levels, 0) * max(@flights.end - @flights.start, 0)
 
   if levels <= 0 { return [] }
-  flights = range_list(@flights.start, @flights.end)
   @keys_up_to(levels - 1)
-    + flights.map(flight => Key { flight, place: :first, level: levels - 1, history: @history })
-    + flights.map(flight => Key { flight, place: :last, level: levels - 1, history: @history })
+    + keys_for(@flights, :first, levels - 1, @history)
+    + keys_for(@flights, :last, levels - 1, @history)
+}
+
+spec fn keys_for(flights: Flights, place: Place, level: Int, history: Int) -> [Key] {
+  range_list(flights.start, flights.end).map(flight => Key { flight, place, level, history })
 }
 
 // Adding the offset to each of these flights gives its cell.
@@ -234,6 +280,10 @@ pub fn Memo.reset(edit self, base: Airport, deadline: Int) {
   @keys = proof_only([])
   @slots_with_rows.clear()
   @cells.clear()
+
+  // The next deadline is likely to need the same extra levels, so they keep their misses.
+  @misses.retain((stopover, _) => @extras.has(stopover))
+  @extras.clear()
 }
 
 pub inline fn Memo.set(edit self, cell: Int, summary: Summary) {
@@ -303,7 +353,7 @@ pub spec fn Memo.extends(self, earlier: Memo) -> Bool {
 
 // Returns the number to add to a flight's id to get its cell, for a crew that has this many rests
 // left after the flight.
-pub inline fn Memo.offset(self, row: Row, place: Place, rests: Int) -> Int {
+inline fn Memo.offset(self, row: Row, place: Place, rests: Int) -> Int {
   spec is_mine = row.is_in(@keys, @top_level) and row.flights.start <= row.flights.end
   spec my_level = min(rests, @top_level)
   claim if is_mine and my_level >= 0 {
@@ -316,4 +366,64 @@ pub inline fn Memo.offset(self, row: Row, place: Place, rests: Int) -> Int {
 
   level = 2 * min(rests, @top_level) + Int(place is :last)
   row.first_cell + level * row.flights.size() - row.flights.start
+}
+
+// `row` is the one for the stopover's airport and history.
+pub inline fn Memo.offsets(
+  edit self,
+  network: ProofOnly<Network>,
+  row: Row,
+  stopover: Stopover,
+) -> Offsets {
+  proved require @is_laid_out(network)
+    and @has_row(network, stopover.airport, stopover.history, row)
+  claim @is_laid_out(network) and @extends(old self)
+  claim result.find_cells(@scope(), @keys, row.flights, stopover)
+
+  if stopover.rests > @most_rests and @extra_level(network, row.flights, stopover) is some(extra) {
+    return extra
+  }
+
+  Offsets {
+    connections: @offset(row, :last, stopover.rests),
+    after_rest: @offset(row, :first, stopover.rests - 1),
+    is_extra: false,
+  }
+}
+
+// The level is added once it has had more misses than flights, since one was then searched twice.
+fn Memo.extra_level(
+  edit self,
+  network: ProofOnly<Network>,
+  flights: Flights,
+  stopover: Stopover,
+) -> Offsets? {
+  proved require @is_laid_out(network) and @scope().spans(network, stopover.airport, flights)
+  claim @is_laid_out(network) and @extends(old self)
+  claim if result is some(offsets) { offsets.find_cells(@scope(), @keys, flights, stopover) }
+
+  if @extras.get(stopover) is some(offsets) { return offsets }
+  if (@misses.get(stopover) else 0) <= flights.size() { return none }
+
+  connections = @cells.size - flights.start
+  offsets = Offsets { connections, after_rest: connections + flights.size(), is_extra: true }
+  spec level = @scope().level_for(stopover.rests, true)
+  @cells.grow_by(2 * flights.size(), unknown)
+  @keys = proof_only(
+    @keys
+      + keys_for(flights, :last, level, stopover.history)
+      + keys_for(flights, :first, level - 1, stopover.history)
+  )
+  @extras[stopover] = offsets
+  offsets
+}
+
+// A flight that follows the stopover has no cell that the search may write to.
+pub fn Memo.note_miss(edit self, stopover: Stopover) {
+  claim @cells == old @cells and @keys == old @keys and @scope() == (old self).scope()
+  claim every network: Network {
+    if (old self).is_laid_out(network) { @is_laid_out(network) }
+  }
+
+  @misses.increment(stopover)
 }

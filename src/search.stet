@@ -9,7 +9,9 @@ import ./allowable { follows_a_rest, is_allowable, keeps_rules }
 import ./allowance { Allowance }
 import ./crew { Crew }
 import ./homeward
-import ./memo { Arrival, Key, Memo, Row, Scope, Summary, are_cells_for, no_trips, unknown }
+import ./memo {
+  Arrival, Key, Memo, Offsets, Row, Scope, Stopover, Summary, are_cells_for, no_trips, unknown,
+}
 import ./network { Airport, FlightId, Flights, Network, no_flights }
 import ./numbering {
   Chain, all_trips, endings, is_dead_end, is_node, precedes, trips_before, trips_up_to,
@@ -32,10 +34,9 @@ const no_cell = -1
 data Frame {
   step: Step,
   is_trip: Bool,
-  connections: Flights,   // These children,
-  after_rest: Flights,    // and then these, are still to be tried.
-  connection_cells: Int,  // These are the memo's offsets for them.
-  after_rest_cells: Int,
+  connections: Flights,  // These children,
+  after_rest: Flights,   // and then these, are still to be tried.
+  offsets: Offsets,
   cell: Int,  // This is where its own summary goes.
   mark: Int,
   node: ProofOnly<Chain>,
@@ -423,7 +424,13 @@ inline fn Search.enter_next_child<V: Visitor>(
     left = @frames[@frames.size - 1].step.left
     before = if follows_rest { left.after_rest(tree.network.rules, leg.departs) } else { left }
     prove Crew.of(@base, flight, before).after_flight(tree.network) == arrival.crew
-    writable_cell = if before.rests <= @memo.most_rests { cell } else { no_cell }
+    has_level = before.rests <= @memo.most_rests or @frames[@frames.size - 1].offsets.is_extra
+    if not has_level and cell != no_cell {
+      history = memo.history_of(tree.network, left)
+      @memo.note_miss(Stopover { airport: leg.from, history, rests: left.rests })
+    }
+
+    writable_cell = if has_level { cell } else { no_cell }
     if tree.is_open(@base, flight, before, has_rides) {
       step = Step {
         flight,
@@ -496,7 +503,7 @@ inline fn Search.next_connection<V: Visitor>(
   if ends_duty(tree, left, start, has_rides)
       or not left.covers(leg.departs, leg.arrives, has_rides and leg.is_ridden) {
     children = Children { depth, first: start, count: end - start, follow_rest: false }
-    cells = @memo.cells[parent.connection_cells + start..parent.connection_cells + end]
+    cells = @memo.cells[parent.offsets.connections + start..parent.offsets.connections + end]
     taken =
       visitor.take_subtrees(tree, children, Connections(tree, left, start, end, cells, has_rides))
     proof cells_stay_right(tree.network, @memo, old visitor, visitor)
@@ -505,7 +512,7 @@ inline fn Search.next_connection<V: Visitor>(
   flight = start + u32(taken)
   parent.connections = parent.connections.after(flight)
   parent.done = proof_only(min(flight + 1, end))
-  cells_at = parent.connection_cells
+  cells_at = parent.offsets.connections
   proof {
     narrow_frame(tree.network, scope, @memo.keys, trail.skipped, top, @top())
     change_last_frame(tree.network, scope, @memo.keys, old @frames, @frames, trail)
@@ -538,7 +545,7 @@ inline fn Search.next_after_rest<V: Visitor>(edit self, tree: Tree, edit visitor
   Flights { start, end } = parent.after_rest
   if start >= end { return none }
 
-  cells_at = parent.after_rest_cells
+  cells_at = parent.offsets.after_rest
   cells = @memo.cells[cells_at + start..cells_at + end]
   children = Children { depth, first: start, count: cells.size, follow_rest: true }
   flight = start + u32(visitor.take_subtrees(tree, children, AfterRest { cells }))
@@ -678,6 +685,8 @@ inline fn Search.enter<V: Visitor>(
   outlook = tree.outlooks[@base][flight]
   history = if has_rides { memo.history_of(tree.network, left) } else { memo.only_flown }
   row = @memo.row(tree.network, leg.to, history)
+  stopover = Stopover { airport: leg.to, history, rests: left.rests }
+  offsets = @memo.offsets(proof_only(tree.network), row, stopover)
   may_connect = outlook.allows_connection(leg.arrives, left)
   may_rest = outlook.allows_rest(leg.arrives, left)
   mark = visitor.enter(tree, @frames.size, flight, follows_rest)
@@ -686,8 +695,7 @@ inline fn Search.enter<V: Visitor>(
     is_trip: leg.to == @base and left.has_flown,
     connections: if may_connect { leg.connections.before(row.flights.end) } else { no_flights },
     after_rest: if may_rest { leg.after_rest.before(row.flights.end) } else { no_flights },
-    connection_cells: @memo.offset(row, :last, left.rests),
-    after_rest_cells: @memo.offset(row, :first, left.rests - 1),
+    offsets,
     cell,
     mark,
     node: proof_only(node),
@@ -702,6 +710,8 @@ inline fn Search.enter<V: Visitor>(
     frames_allow_more_keys(tree.network, scope, old @memo.keys, @memo.keys, old @frames, trail)
     children_are_complete(tree, scope, row, frame)
     prove scope.top_level >= 0 by { unfold scope.suits(tree.network) }
+    prove offsets.find_cells(scope, @memo.keys, frame.connections, stopover)
+    prove offsets.find_cells(scope, @memo.keys, frame.after_rest, stopover)
     prove frame.is_sound(tree.network, scope, @memo.keys, trail.skipped) by {
       unfold frame.is_sound(tree.network, scope, @memo.keys, trail.skipped)
     }

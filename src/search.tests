@@ -161,3 +161,41 @@ test "no max_duties makes a duty be searched over and over, however few levels f
   subtrees = deadlines * max_duties * 2 * (max_deadheads + 1) * legs
   expect finishes_within(3 * subtrees, tree, 2 * legs * levels_that_fit)
 }
+
+fn count_with(tree: Tree, edit search: Search) -> Int {
+  var counter = Counter(tree, [0], Int.max_value())
+  search.go_to(tree, edit counter, [0], none)
+  expect search.run_to_trip(tree, edit counter) is none
+  counter.trips
+}
+
+test "extra levels give the same count as a memo that has room for them all" (
+  max_duties: UpTo80,
+  max_trip: UpTo80,
+  max_deadheads: UpTo3,
+) {
+  flights = model.shuttle(20).map(flight => model.Flight { ..flight, deadhead: :yes })
+  rules = Rules {
+    bases: ["A", "B"],
+    at_base: :rest,
+    min_rest: 0,
+    max_duties,
+    max_trip,
+    max_deadheads,
+  }
+
+  tree = Tree(model.network_of(flights, rules))
+  var roomy = Search(tree), cramped = Search(tree)
+  cramped.memo = Memo(tree.network, 0)
+  expect count_with(tree, edit cramped) == count_with(tree, edit roomy)
+}
+
+// Each flight has just one that can follow it.
+test "a memo doesn't grow with max_duties if no work is repeated" {
+  rules = Rules { bases: ["A"], at_base: :rest, min_rest: 0, max_rest: 0, max_duties: 200 }
+  tree = Tree(model.network_of(model.shuttle(200), rules))
+  var search = Search(tree)
+  search.memo = Memo(tree.network, 0)
+  expect count_with(tree, edit search) == 15_050
+  expect search.memo.cells.size == 2 * 17 * 400
+}

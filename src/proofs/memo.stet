@@ -112,7 +112,7 @@ proof fn sharers_get_home_alike(
   b: Arrival,
   way: [FlightId],
 ) {
-  require scope.suits(network), a.crew.rests <= scope.most_rests
+  require scope.suits(network), scope.lets_write(a.crew.rests, key)
   require scope.files_under(network, a, key), scope.files_under(network, b, key)
   claim is_allowable(network, a.chain + way) == is_allowable(network, b.chain + way)
 
