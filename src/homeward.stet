@@ -25,6 +25,8 @@ pub type Outlook {
   // or rest where it is.
   resting_minutes: Need = no_way,
   resting_rests: Need = no_way,
+  // Whichever it does, it has to ride this often.
+  pub readonly rides: Need = no_way,
 }
 
 // Tests whether a crew that lands with this much left might get home if it connects.
@@ -43,9 +45,9 @@ pub inline fn Outlook.allows_rest(self, arrives: Int, left: Allowance) -> Bool {
   is_met(@resting_minutes, left.trip_deadline - arrives) and @resting_rests <= left.rests
 }
 
-// A number of minutes, flights or rests that a crew needs at least. It's narrow because there's an
+// The least minutes, flights, rests or rides that a crew needs. It's narrow because there's an
 // outlook for each flight and base. A larger need is understated, which is only too hopeful.
-type Need = u16
+pub type Need = u16
 
 const no_way: Need = 0xffff
 
@@ -60,7 +62,7 @@ inline fn amount_of(need: Need) -> Int {
 inline fn is_met(need: Need, left: Int) -> Bool { need != no_way and need <= left }
 
 // What it takes to fly or ride one flight and then get home, with no rest or with at least one.
-data Prospect { this_duty: ThisDuty, later: Later }
+data Prospect { this_duty: ThisDuty, later: Later, rides: Int }
 
 data ThisDuty { lands: Int, flying: Int, flights: Int }
 data Later { lands: Int, rests: Int }
@@ -69,7 +71,7 @@ data Later { lands: Int, rests: Int }
 const out_of_reach = 1 << 50
 const not_this_duty = ThisDuty { lands: out_of_reach, flying: out_of_reach, flights: out_of_reach }
 const not_later = Later { lands: out_of_reach, rests: out_of_reach }
-const hopeless = Prospect { this_duty: not_this_duty, later: not_later }
+const hopeless = Prospect { this_duty: not_this_duty, later: not_later, rides: out_of_reach }
 
 inline fn best(a: Prospect, b: Prospect) -> Prospect {
   Prospect {
@@ -82,6 +84,7 @@ inline fn best(a: Prospect, b: Prospect) -> Prospect {
       lands: min(a.later.lands, b.later.lands),
       rests: min(a.later.rests, b.later.rests),
     },
+    rides: min(a.rides, b.rides),
   }
 }
 
@@ -124,11 +127,12 @@ pub spec fn Attempt.succeeds_in(self, network: Network) -> Bool {
 
 pub spec fn Outlook.lets_take(self, network: Network, crew: Crew, next: Int) -> Bool {
   arrives = network.leg(crew.flight).arrives
-  if crew.rests_before(network, next) {
-    @lets_rest(arrives, crew)
-  } else {
-    @lets_connect(arrives, crew)
-  }
+  @rides <= crew.rides
+    and if crew.rests_before(network, next) {
+      @lets_rest(arrives, crew)
+    } else {
+      @lets_connect(arrives, crew)
+    }
 }
 
 // Returns a list for each base, with an item for each flight.
@@ -273,6 +277,7 @@ inline fn outlook(arrives: Int, connecting: Prospect, resting: Prospect) -> Outl
     later_rests: need_of(connecting.later.rests),
     resting_minutes: minutes_until(lands_after_rest, arrives),
     resting_rests: if is_one_rest_enough { 1 } else { need_of(resting.later.rests + 1) },
+    rides: need_of(min(connecting.rides, resting.rides)),
   }
 }
 
@@ -288,8 +293,13 @@ inline fn prospect(rules: Rules, base: Airport, leg: Leg, after: Outlook) -> Pro
   if not fresh.covers(leg.departs, leg.arrives, leg.is_ridden) { return hopeless }
 
   (flying, flights) = if leg.is_ridden { (0, 0) } else { (leg.arrives - leg.departs, 1) }
+  rides = Int(leg.is_ridden)
   if leg.to == base {
-    return Prospect { ..hopeless, this_duty: ThisDuty { lands: leg.arrives, flying, flights } }
+    return Prospect {
+      ..hopeless,
+      this_duty: ThisDuty { lands: leg.arrives, flying, flights },
+      rides,
+    }
   }
 
   this_duty = ThisDuty {
@@ -310,5 +320,6 @@ inline fn prospect(rules: Rules, base: Airport, leg: Leg, after: Outlook) -> Pro
   Prospect {
     this_duty: if fits_duty { this_duty } else { not_this_duty },
     later: if fits_trip { later } else { not_later },
+    rides: rides + after.rides,
   }
 }

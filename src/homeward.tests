@@ -6,6 +6,7 @@ test "a sliding best is the best of its range, however the range moves" (seed: u
   prospects = List.filled_by(12, _ => Prospect {
     this_duty: ThisDuty { lands: rng.below(99), flying: rng.below(99), flights: rng.below(99) },
     later: Later { lands: rng.below(99), rests: rng.below(99) },
+    rides: rng.below(99),
   })
 
   var sliding = SlidingBest {}

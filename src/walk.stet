@@ -251,9 +251,9 @@ pub inline fn Tree.is_open(
   if not left.covers(leg.departs, leg.arrives, is_ridden) { return false }
   after = left.after_flight(leg.departs, leg.arrives, is_ridden)
   outlook = @outlooks[base][flight]
-  leg.to == base
-    or outlook.allows_connection(leg.arrives, after)
-    or outlook.allows_rest(leg.arrives, after)
+  if leg.to == base { return true }
+  if has_rides and @has_rides and outlook.rides > after.rides { return false }
+  outlook.allows_connection(leg.arrives, after) or outlook.allows_rest(leg.arrives, after)
 }
 
 // The same test, of a crew that has just landed.
@@ -266,6 +266,7 @@ pub spec fn Tree.admits(self, landed: Crew) -> Bool {
     and landed.rides >= 0
     and (leg.to == landed.base
       or (after is some(outlook)
+        and (not @has_rides or outlook.rides <= landed.rides)
         and (outlook.lets_connect(leg.arrives, landed) or outlook.lets_rest(leg.arrives, landed))))
 }
 

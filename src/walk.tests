@@ -82,3 +82,10 @@ test "a sequence that can't get home in time is dropped at once" {
   )
   expect Walk.first(Tree(model.network_of(maze(), too_strict))) is none
 }
+
+test "a sequence that has too few rides left to get home is dropped at once" {
+  var flights = maze()
+  for edit flight in flights[..2] { flight.deadhead = :only }
+  rules = Rules { bases: ["A"], min_rest: each(10, 2000), max_deadheads: each(1, 2) }
+  expect (Walk.first(Tree(model.network_of(flights, rules))) is none) == (rules.max_deadheads == 1)
+}

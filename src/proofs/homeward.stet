@@ -23,16 +23,18 @@ spec fn Prospect.is_as_good_as(self, other: Prospect) -> Bool {
     and @this_duty.flights <= other.this_duty.flights
     and @later.lands <= other.later.lands
     and @later.rests <= other.later.rests
+    and @rides <= other.rides
 }
 
 // The crew has just taken the prospect's flight, and had enough for the prospect before it.
 spec fn Prospect.is_open_to(self, network: Network, crew: Crew) -> Bool {
   leg = network.leg(crew.flight)
   (flying, flights) = if leg.is_ridden { (0, 0) } else { (leg.arrives - leg.departs, 1) }
-  (@this_duty.lands <= crew.duty_deadline
-      and @this_duty.flying <= crew.flying + flying
-      and @this_duty.flights <= crew.flights + flights)
-    or (@later.lands <= crew.trip_deadline and @later.rests <= crew.rests)
+  @rides <= crew.rides + Int(leg.is_ridden)
+    and ((@this_duty.lands <= crew.duty_deadline
+        and @this_duty.flying <= crew.flying + flying
+        and @this_duty.flights <= crew.flights + flights)
+      or (@later.lands <= crew.trip_deadline and @later.rests <= crew.rests))
 }
 
 // No need is above what the prospects give.
@@ -45,6 +47,7 @@ spec fn Outlook.reflects(self, arrives: Int, connecting: Prospect, resting: Pros
     and says_by(@resting_minutes, arrives, min(resting.this_duty.lands, resting.later.lands))
     and @resting_rests
       <= if resting.this_duty.lands < out_of_reach { 1 } else { resting.later.rests + 1 }
+    and @rides <= min(connecting.rides, resting.rides)
 }
 
 spec fn says_by(minutes: Need, now: Int, lands: Int) -> Bool {
