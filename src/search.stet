@@ -5,6 +5,7 @@
 // trip may have any number of flights.
 part proofs/search
 
+import hint
 import ./allowable { follows_a_rest, is_allowable, keeps_rules }
 import ./allowance { Allowance }
 import ./crew { Crew }
@@ -34,9 +35,11 @@ const no_cell = -1
 data Frame {
   step: Step,
   is_trip: Bool,
-  connections: Flights,  // These children,
-  after_rest: Flights,   // and then these, are still to be tried.
-  offsets: Offsets,
+  has_extra_level: Bool,  // Its children's cells are in one of the memo's extra levels.
+  connections: Flights,   // These children,
+  after_rest: Flights,    // and then these, are still to be tried.
+  connection_cells: Int,  // These are the memo's offsets for them.
+  after_rest_cells: Int,
   cell: Int,  // This is where its own summary goes.
   mark: Int,
   node: ProofOnly<Chain>,
@@ -424,13 +427,16 @@ inline fn Search.enter_next_child<V: Visitor>(
     left = @frames[@frames.size - 1].step.left
     before = if follows_rest { left.after_rest(tree.network.rules, leg.departs) } else { left }
     prove Crew.of(@base, flight, before).after_flight(tree.network) == arrival.crew
-    has_level = before.rests <= @memo.most_rests or @frames[@frames.size - 1].offsets.is_extra
-    if not has_level and cell != no_cell {
-      history = memo.history_of(tree.network, left)
-      @memo.note_miss(Stopover { airport: leg.from, history, rests: left.rests })
+    var writable_cell = cell
+    if cell != no_cell and before.rests > @memo.most_rests {
+      hint.cold_path()
+      if not @frames[@frames.size - 1].has_extra_level {
+        history = memo.history_of(tree.network, left)
+        @memo.note_miss(Stopover { airport: leg.from, history, rests: left.rests })
+        writable_cell = no_cell
+      }
     }
 
-    writable_cell = if has_level { cell } else { no_cell }
     if tree.is_open(@base, flight, before, has_rides) {
       step = Step {
         flight,
@@ -503,7 +509,7 @@ inline fn Search.next_connection<V: Visitor>(
   if ends_duty(tree, left, start, has_rides)
       or not left.covers(leg.departs, leg.arrives, has_rides and leg.is_ridden) {
     children = Children { depth, first: start, count: end - start, follow_rest: false }
-    cells = @memo.cells[parent.offsets.connections + start..parent.offsets.connections + end]
+    cells = @memo.cells[parent.connection_cells + start..parent.connection_cells + end]
     taken =
       visitor.take_subtrees(tree, children, Connections(tree, left, start, end, cells, has_rides))
     proof cells_stay_right(tree.network, @memo, old visitor, visitor)
@@ -512,7 +518,7 @@ inline fn Search.next_connection<V: Visitor>(
   flight = start + u32(taken)
   parent.connections = parent.connections.after(flight)
   parent.done = proof_only(min(flight + 1, end))
-  cells_at = parent.offsets.connections
+  cells_at = parent.connection_cells
   proof {
     narrow_frame(tree.network, scope, @memo.keys, trail.skipped, top, @top())
     change_last_frame(tree.network, scope, @memo.keys, old @frames, @frames, trail)
@@ -545,7 +551,7 @@ inline fn Search.next_after_rest<V: Visitor>(edit self, tree: Tree, edit visitor
   Flights { start, end } = parent.after_rest
   if start >= end { return none }
 
-  cells_at = parent.offsets.after_rest
+  cells_at = parent.after_rest_cells
   cells = @memo.cells[cells_at + start..cells_at + end]
   children = Children { depth, first: start, count: cells.size, follow_rest: true }
   flight = start + u32(visitor.take_subtrees(tree, children, AfterRest { cells }))
@@ -695,7 +701,9 @@ inline fn Search.enter<V: Visitor>(
     is_trip: leg.to == @base and left.has_flown,
     connections: if may_connect { leg.connections.before(row.flights.end) } else { no_flights },
     after_rest: if may_rest { leg.after_rest.before(row.flights.end) } else { no_flights },
-    offsets,
+    connection_cells: offsets.connections,
+    after_rest_cells: offsets.after_rest,
+    has_extra_level: offsets.is_extra,
     cell,
     mark,
     node: proof_only(node),
