@@ -537,3 +537,16 @@ test "an invisible character in --base is named" with scenarios {
       == refusal("--base has the invisible character {code}")
   })
 }
+
+test "a max_trip still applies if it's a minute less than the other rules allow" with scenarios {
+  rows = """
+    1,MEM,ORD,2027-01-04T02:00:00Z,2027-01-04T03:45:00Z,
+    2,ORD,MEM,2027-01-04T17:00:00Z,2027-01-04T18:45:00Z,
+    3,ORD,MEM,2027-01-04T16:59:00Z,2027-01-04T18:44:00Z,
+
+    """
+  rules = "max_rest = 12h\nreport = 1h\nrelease = 15m\nmax_duty = 3h\nmax_duties = 2\nmax_trip = "
+  list = "list timetable rules"
+  expect_output(list, rows, rules + "17h59m", "1 MEM 1 | 3\ntrips 1\nuncovered 2\n")
+  expect_output(list, rows, rules + "18h", "1 MEM 1 | 3\n2 MEM 1 | 2\ntrips 2\n")
+}

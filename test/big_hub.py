@@ -57,6 +57,14 @@ def check_many_duties():
         assert first_line(10, "list", "atl", "--base", "MEM") == line
 
 
+def check_needless_max_trip():
+    """Six duties of 12 hours and five rests of 30 come to less than ten days."""
+    write_rules(max_duties=6, max_trip="10d")
+    count = all_lines(60, "count", "hub/timetable.csv", "--base", "OAK")[0]
+    assert count == "trips 19216120060651407"
+
+
 if __name__ == "__main__":
     subprocess.run([sys.executable, MAKE_LOAD, "--deadheads", "hub", "300"], check=True)
     check_many_duties()
+    check_needless_max_trip()
