@@ -1,7 +1,7 @@
 import random
 import ./counter { Counter }
 import ./model
-import ./rules { Rules }
+import ./rules { Rules, no_time_limit }
 import ./walk { Walk }
 
 fn nodes_of(tree: Tree) -> List<Node> {
@@ -162,10 +162,10 @@ test "no max_duties makes a duty be searched over and over, however few levels f
   expect finishes_within(3 * subtrees, tree, 2 * legs * levels_that_fit)
 }
 
-fn count_with(tree: Tree, edit search: Search) -> Int {
-  var counter = Counter(tree, [0], Int.max_value())
-  search.go_to(tree, edit counter, [0], none)
-  expect search.run_to_trip(tree, edit counter) is none
+fn Search.count_from(edit self, tree: Tree, first: Node) -> Int {
+  var counter = Counter(tree, first, Int.max_value())
+  @go_to(tree, edit counter, first, none)
+  expect @run_to_trip(tree, edit counter) is none
   counter.trips
 }
 
@@ -187,7 +187,7 @@ test "extra levels give the same count as a memo that has room for them all" (
   tree = Tree(model.network_of(flights, rules))
   var roomy = Search(tree), cramped = Search(tree)
   cramped.memo = Memo(tree.network, 0)
-  expect count_with(tree, edit cramped) == count_with(tree, edit roomy)
+  expect cramped.count_from(tree, [0]) == roomy.count_from(tree, [0])
 }
 
 // Each flight has just one that can follow it.
@@ -196,6 +196,25 @@ test "a memo doesn't grow with max_duties if no work is repeated" {
   tree = Tree(model.network_of(model.shuttle(200), rules))
   var search = Search(tree)
   search.memo = Memo(tree.network, 0)
-  expect count_with(tree, edit search) == 15_050
+  expect search.count_from(tree, [0]) == 15_050
   expect search.memo.cells.size == 2 * 17 * 400
+}
+
+// Returns the number of trips, and of the nodes that were visited to count them.
+fn trips_and_work(flights: [model.Flight], rules: Rules) -> (Int, Int) {
+  tree = Tree(model.network_of(flights, rules))
+  first = tree.first_node() else return (0, 0)
+  var search = Search(tree)
+  trips = search.count_from(tree, first)
+  (trips, search.nodes)
+}
+
+test "a max_trip that the other rules already keep makes no more work" (seed: u64, spare: u8) {
+  model.Airline { flights, rules: drawn } = model.busy_airline(seed).with_rides(seed)
+  rules = each(drawn, Rules { ..drawn, max_duties: 1, max_rest: no_time_limit })
+  var longest = rules.max_duty
+  for _ in 1..rules.max_duties { longest += rules.max_rest + rules.max_duty }
+
+  expect trips_and_work(flights, Rules { ..rules, max_trip: longest + spare })
+    == trips_and_work(flights, Rules { ..rules, max_trip: no_time_limit })
 }
