@@ -16,7 +16,7 @@ pub data Allowance {
 
 // What a crew has as it reports for a trip whose first flight leaves at `departs`.
 pub inline fn Allowance.for_trip(rules: Rules, departs: Time) -> Allowance {
-  trip_deadline = departs - rules.report + rules.max_trip - rules.release
+  trip_deadline = departs - rules.report + rules.trip_limit() - rules.release
   for_duty(rules, departs, trip_deadline, rules.max_duties - 1, rules.max_deadheads, false)
 }
 

@@ -100,7 +100,7 @@ pub spec fn Crew.is_legal(self, network: Network) -> Bool {
 // It has no more left than one that began its trip with this flight.
 pub spec fn Crew.is_plausible(self, network: Network) -> Bool {
   (rules, leg) = (network.rules, network.leg(@flight))
-  trip_deadline = leg.departs - rules.report + rules.max_trip - rules.release
+  trip_deadline = leg.departs - rules.report + rules.trip_limit() - rules.release
   fresh = Crew.fresh(
     network,
     @base,
@@ -146,11 +146,15 @@ pub spec fn Crew.came_by(self, network: Network, chain: [FlightId]) -> Bool {
     and @has_flown == (flights_flown(network, chain) > 0)
 }
 
-// A trip's deadline may be brought forward, as long as that passes no landing at its base.
+// A trip's deadline may be brought forward, as long as that passes no landing at its base that a
+// trip could end with.
 pub spec fn is_fair_deadline(network: Network, first: Leg, deadline: Int) -> Bool {
-  latest = first.departs - network.rules.report + network.rules.max_trip - network.rules.release
-  deadline <= latest and every leg in network.legs {
-    if leg.to == first.from and leg.arrives <= latest { leg.arrives <= deadline }
+  rules = network.rules
+  start = first.departs - rules.report - rules.release
+  deadline <= start + rules.trip_limit() and every leg in network.legs {
+    if leg.to == first.from and leg.arrives <= start + rules.longest_trip() {
+      leg.arrives <= deadline
+    }
   }
 }
 
@@ -160,10 +164,12 @@ pub proof fn allowance_is_exact(network: Network, crew: Crew, chain: [FlightId],
   decreases way.size
   claim crew.gets_home(network, way) == is_allowable(network, chain + way)
 
+  if crew.is_legal(network) { legal_crews_keep_rules(network, crew, chain) }
   if is_allowable(network, chain + way) {
     trip = chain + way
     allowable.beginnings_keep_rules(network, chain, way)
     allowable.chains_run_forward(network, trip)
+    duties_begin_in_time(network, trip)
     prove trip[chain.size - 1] == crew.flight and trip[0] == chain[0]
   }
 
@@ -184,6 +190,19 @@ pub proof fn allowance_is_exact(network: Network, crew: Crew, chain: [FlightId],
 pub proof fn legal_crews_keep_rules(network: Network, crew: Crew, chain: [FlightId]) {
   require crew.came_by(network, chain), crew.is_legal(network)
   claim keeps_rules(network, chain)
+
+  duties_begin_in_time(network, chain)  // So it keeps max_trip, even if its deadline is later.
+}
+
+// Each earlier duty and its rest put off the last duty by no more than their limits.
+proof fn duties_begin_in_time(network: Network, chain: [FlightId]) {
+  require chain.size > 0, keeps_rules(network, chain[..chain.size - 1])
+  require may_add(network, chain[..chain.size - 1], chain[chain.size - 1])
+  decreases chain.size
+  claim first_leg(network, last_duty(network, chain)).departs - first_leg(network, chain).departs
+    <= (duty_count(network, chain) - 1) * (network.rules.max_duty + network.rules.max_rest)
+
+  if chain.size > 1 { duties_begin_in_time(network, chain[..chain.size - 1]) }
 }
 
 pub proof fn begin_trip(network: Network, first: FlightId, deadline: Int) {

@@ -131,7 +131,7 @@ fn onward_arrivals_of(network: Network, is_ridden: Bool) -> List<Int> {
 
 // What a crew has as it reports for a trip that starts with this flight. Its deadline is brought
 // forward to the last landing at its base that it could make, so that the flights of a bank tend
-// to share one.
+// to share one. Time that no trip could use is rounded off first, so that days of flights do.
 pub fn Tree.allowance_for(self, first: FlightId) -> Allowance {
   // Moving the deadline neither lets in a trip nor rules one out (crew.allowance_is_exact).
   claim first < @network.legs.size and @network.legs[first].from < @network.rules.bases.size
@@ -147,7 +147,9 @@ pub fn Tree.allowance_for(self, first: FlightId) -> Allowance {
   leg = @network.legs[first]
   fresh = Allowance.for_trip(@network.rules, leg.departs)
   times = @landings[leg.from]
-  in_time = times.partition_point(time => time <= fresh.trip_deadline)
+  spare = @network.rules.trip_limit() - @network.rules.longest_trip()
+  latest = fresh.trip_deadline - fresh.trip_deadline.floor_mod(spare + 1)
+  in_time = times.partition_point(time => time <= latest)
   if in_time == 0 { return fresh }
   trip_deadline = times[in_time - 1]
   Allowance { ..fresh, trip_deadline, duty_deadline: min(fresh.duty_deadline, trip_deadline) }

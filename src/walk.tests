@@ -89,3 +89,14 @@ test "a sequence that has too few rides left to get home is dropped at once" {
   rules = Rules { bases: ["A"], min_rest: each(10, 2000), max_deadheads: each(1, 2) }
   expect (Walk.first(Tree(model.network_of(flights, rules))) is none) == (rules.max_deadheads == 1)
 }
+
+test "it finds the model's trips if max_trip is about what the other rules allow" (seed: u64) {
+  spare = each(-10, -1, 0, 1)
+  model.each_airline(seed, drawn => {
+    var rules = Rules { ..drawn.rules, max_rest: drawn.rules.min_rest + 10, max_duties: 2 }
+    rules.max_duty = rules.report + 30 + rules.release
+    rules.max_trip = rules.max_duty + rules.max_rest + rules.max_duty + spare
+    expect trip_texts(model.network_of(drawn.flights, rules))
+      == model.Airline { ..drawn, rules }.trip_texts()
+  })
+}
