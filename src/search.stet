@@ -325,7 +325,6 @@ fn Search.start<V: Visitor>(edit self, tree: Tree, edit visitor: V, first: Step)
     visitor.forget(tree)
 
     proof @starts_blank(tree.network, visitor)
-    prove are_frames(tree.network, @memo.scope(), @memo.keys, @frames, visitor.trail())
   }
 
   @enter(tree, edit visitor, first, no_cell)
@@ -685,7 +684,6 @@ inline fn Search.enter<V: Visitor>(
   claim carries_on(visitor, old visitor) and visitor.passed() == (old visitor).passed()
 
   spec (scope, trail) = (@memo.scope(), visitor.trail())
-  proof last_frame(tree.network, scope, @memo.keys, @frames, trail)
   Step { flight, follows_rest, left } = step
   leg = tree.network.legs[flight]
   outlook = tree.outlooks[@base][flight]
@@ -717,12 +715,10 @@ inline fn Search.enter<V: Visitor>(
     cells_stay_right(tree.network, @memo, old visitor, visitor)
     frames_allow_more_keys(tree.network, scope, old @memo.keys, @memo.keys, old @frames, trail)
     children_are_complete(tree, scope, row, frame)
-    prove scope.top_level >= 0 by { unfold scope.suits(tree.network) }
+    prove scope.top_level >= 0
     prove offsets.find_cells(scope, @memo.keys, frame.connections, stopover)
     prove offsets.find_cells(scope, @memo.keys, frame.after_rest, stopover)
-    prove frame.is_sound(tree.network, scope, @memo.keys, trail.skipped) by {
-      unfold frame.is_sound(tree.network, scope, @memo.keys, trail.skipped)
-    }
+    prove frame.is_sound(tree.network, scope, @memo.keys, trail.skipped)
   }
 }
 

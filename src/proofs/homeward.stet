@@ -170,7 +170,6 @@ pub proof fn pruning_is_safe(
     outlooks[crew.base][crew.flight].lets_take(network, crew, way[0])
   }
 
-  unfold are_sound(outlooks, network)
   allowance_is_exact(network, crew, chain, way)
   real_crews_are_plausible(network, crew, chain)
 }
