@@ -3,8 +3,8 @@
 // Many sequences reach the same flight with the same future. That's so if the flight begins a duty,
 // or has to end one, since then it doesn't matter how much of the duty's allowance is left. What's
 // below it depends only on the crew's base, its deadline, the rests that it has left and its
-// history. A memo is for one base and deadline, so it only has room for the flights that a single
-// trip could span, and for the histories that a search has come to.
+// history. A memo is for one base and deadline, so it only has room for the flights that such
+// crews could take, and for the histories that a search has come to.
 part proofs/memo
 
 import hint
@@ -237,8 +237,8 @@ pub fn Memo.new(network: Network, cells: Int = enough_cells) -> Memo {
   claim result.scope().suits(network) and result.is_laid_out(network) and result.cells.is_empty()
 
   rests = network.rules.max_duties - 1
-  longest_trip = min(network.rules.trip_limit(), network.span)
-  can_run_out = rests < longest_trip / (allowance.rest_window(network.rules).shortest + 1)
+  most_time = min(network.rules.trip_limit(), network.span)
+  can_run_out = rests < most_time / (allowance.rest_window(network.rules).shortest + 1)
   var levels = least_levels
   if can_run_out and rests >= levels { levels = max(levels, cells / (2 * most_in_rows(network))) }
   Memo {

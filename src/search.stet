@@ -11,7 +11,7 @@ import ./allowance { Allowance }
 import ./crew { Crew }
 import ./homeward
 import ./memo {
-  Arrival, Key, Memo, Offsets, Row, Scope, Stopover, Summary, are_cells_for, no_trips, unknown,
+  Arrival, Key, Memo, Row, Scope, Stopover, Summary, are_cells_for, no_trips, unknown,
 }
 import ./network { Airport, FlightId, Flights, Network, no_flights }
 import ./numbering {
