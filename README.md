@@ -98,11 +98,15 @@ and a value that equals its limit is allowed.
 A ride may come anywhere in a trip, and the other rules treat it like any flight. A duty may be all
 rides, but a trip has to fly at least one flight.
 
-**A run may not finish** if the rules put no real limit on a duty, or allow hundreds of duties in a
-trip. That can happen even if there are few trips or none. So set `max_duty` and
-`max_duty_flights`, and set `max_duties` and `max_trip` to what a crew could really work. If crews
-may ride, set `max_deadheads` too, since `max_duty_flights` doesn't limit rides. Keep it small:
-allowing dozens of both rides and duties can take gigabytes of memory.
+**A run may not finish** if the rules put no real limit on a duty. That can happen even if there are
+few trips or none. So set `max_duty` and `max_duty_flights`, and set `max_duties` and `max_trip` to
+what a crew could really work. If crews may ride, set `max_deadheads` too, since `max_duty_flights`
+doesn't limit rides. Keep it small: allowing dozens of both rides and duties, or hundreds of duties
+on a large timetable, can take gigabytes of memory.
+
+`max_trip` costs nothing if `max_duties`, `max_duty` and `max_rest` already keep every trip within
+it. A shorter one makes a count slower, and more so with a larger hub or more passenger flights.
+There are times below.
 
 ## How it works
 | File in src/ | Its job |
@@ -127,6 +131,10 @@ that is possible within one long duty, where every trip is still visited. Each p
 remembers only for itself, so pieces grow as the count goes on. At first, subtrees with 16 rests left
 or more are remembered only as far as they fit in 16 MB a thread, for each history that the search
 comes to. Room is made for the others at each airport where the search starts to repeat itself.
+
+If the other rules keep every trip within `max_trip`, the crews that leave a base over several days
+get the same deadline, which none of them could miss. Otherwise each has its real one, and few share
+it.
 
 `list` shares the writing among threads while that's slower than printing. A pipe is usually the
 slower one, and then one thread keeps it full.
@@ -157,6 +165,19 @@ These were measured on a machine that takes about half as long again over the ta
 
 `count --base` takes about as long as `count`. The first lines of `list --base` come at once for the
 first base, and after about that long for the last.
+
+Those rules allow four duties in four days, so `max_trip` rules out some trips. Larger hubs and more
+passenger flights slow such a run sharply. These are times for `count --base OAK`, with deadheads,
+on four cores of a machine that's about half as fast again:
+
+| Timetable | Rules | Time | Peak memory |
+|-|-|-:|-:|
+| The month above, with 116 outstations | 4 duties in 4 days | 1.9 s | under 40 MB |
+| With three more passenger flights a day, each way between MEM and each outstation | the same | 10 s | under 40 MB |
+| With three more from each of the three bases | the same | 44 s | 39 MB |
+| A month with 300 outstations | the same | 14 to 22 s | 39 MB |
+| A month with 300 outstations | 6 duties, in 10 days or with no `max_trip` | 3 s | 137 MB |
+| 90 days with 300 outstations | the same | 8 s | 169 MB |
 
 ## What's proved and what's tested
 The proofs start from the flights and the rules as they were read. To judge them, read
@@ -199,8 +220,10 @@ prepares its lines in batches, and then prints them.
   result.
 
 **Only tested:** reading the command line, including `--base`; reading the two files, including the
-`deadhead` column and its misspellings; passing what was read to the right command; the exit codes;
-the warning for an idle base; how evenly the work is divided, and how much is repeated; and memory.
+`deadhead` column and its misspellings, that each line is one flight, and the refusal of open
+quotes, comments and invisible characters; passing what was read to the right command; the exit
+codes; the warning for an idle base; how evenly the work is divided, and how much is repeated; and
+memory.
 - On random small airlines, with rides and without, the whole listing is compared with a plain model
   that tries every chain of flights, with the work divided in many ways. The model shares nothing
   with allowable.stet, so this also checks that the proofs are about the right rules. Busier
@@ -217,7 +240,8 @@ the warning for an idle base; how evenly the work is divided, and how much is re
 - test/rides.py also lists and counts each base of the small hub. test/bases.py counts each base of
   the month, and compares the first lines of its listing with `get`'s.
 - For repeated work, tests count the nodes that a search visits, and compare a divided count's with
-  an undivided one's.
+  an undivided one's. test/big_hub.py limits the built program's time on 300 outstations, with 18 to
+  45 duties, and with a `max_trip` that rules out no trip.
 - For memory, tests check that a writer's lists stop growing as it goes on, that a slow reader holds
   the threads to a few pages, that a page's text stays small when its lines grow longer, and that a
   count holds only a few pieces. slow/memory.py, which is run by hand, measures the built program
