@@ -7,7 +7,6 @@
 // crews could take, and for the histories that a search has come to.
 part proofs/memo
 
-import hint
 import ./allowable { duty_count, first_leg, follows_a_rest, is_allowable, keeps_rules, last_leg }
 import ./allowance { Allowance }
 import ./crew { Crew }
@@ -376,15 +375,17 @@ pub inline fn Memo.offsets(
   network: ProofOnly<Network>,
   row: Row,
   stopover: Stopover,
+  uses_extras: Bool,
 ) -> Offsets {
   proved require @is_laid_out(network)
     and @has_row(network, stopover.airport, stopover.history, row)
   claim @is_laid_out(network) and @extends(old self)
   claim result.find_cells(@scope(), @keys, row.flights, stopover)
 
-  if stopover.rests > @most_rests {
-    hint.cold_path()
-    if @extra_level(network, row.flights, stopover) is some(extra) { return extra }
+  if uses_extras
+      and stopover.rests > @most_rests
+      and @extra_level(network, row.flights, stopover) is some(extra) {
+    return extra
   }
 
   Offsets {
@@ -405,7 +406,6 @@ fn Memo.extra_level(
   claim @is_laid_out(network) and @extends(old self)
   claim if result is some(offsets) { offsets.find_cells(@scope(), @keys, flights, stopover) }
 
-  hint.no_inline()
   if @extras.get(stopover) is some(offsets) { return offsets }
   if (@misses.get(stopover) else 0) <= flights.size() { return none }
 
@@ -429,6 +429,5 @@ pub fn Memo.note_miss(edit self, stopover: Stopover) {
     if (old self).is_laid_out(network) { @is_laid_out(network) }
   }
 
-  hint.no_inline()
   @misses.increment(stopover)
 }

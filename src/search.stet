@@ -5,7 +5,6 @@
 // trip may have any number of flights.
 part proofs/search
 
-import hint
 import ./allowable { follows_a_rest, is_allowable, keeps_rules }
 import ./allowance { Allowance }
 import ./crew { Crew }
@@ -163,11 +162,14 @@ pub simd fn Search.run<V: Visitor>(edit self, tree: Tree, edit visitor: V) -> Pa
     is_allowable(tree.network, visitor.trail().path) and visitor.is_full()
   }
 
-  // Each call is compiled for its own case, so a timetable with no rides doesn't pay for them.
+  // Each call is compiled for its own case, so a timetable with no rides doesn't pay for them, or
+  // for extra levels that its memo will never need.
   if tree.has_rides {
     @run_with(tree, edit visitor, true)
-  } else {
+  } else if @memo.most_rests < tree.network.rules.max_duties - 1 {
     @run_with(tree, edit visitor, false)
+  } else {
+    @run_with(tree, edit visitor, false, uses_extras: false)
   }
 }
 
@@ -176,6 +178,7 @@ inline fn Search.run_with<V: Visitor>(
   tree: Tree,
   edit visitor: V,
   has_rides: Bool,
+  uses_extras: Bool = true,
 ) -> Pause {
   proved require @is_at(tree.network, visitor) and has_rides == tree.has_rides
   claim @has_frames(tree.network, visitor)
@@ -201,7 +204,7 @@ inline fn Search.run_with<V: Visitor>(
     if not @visit(tree, edit visitor) { return :at_trip }
     @nodes += 1
 
-    while not @enter_next_child(tree, edit visitor, has_rides) {
+    while not @enter_next_child(tree, edit visitor, has_rides, uses_extras) {
       invariant @is_within(tree.network, visitor)
         and carries_on(visitor, old visitor)
         and @stop == old @stop
@@ -404,6 +407,7 @@ inline fn Search.enter_next_child<V: Visitor>(
   tree: Tree,
   edit visitor: V,
   has_rides: Bool,
+  uses_extras: Bool,
 ) -> Bool {
   proved require @is_within(tree.network, visitor) and has_rides == tree.has_rides
   claim carries_on(visitor, old visitor) and @stop == old @stop
@@ -426,16 +430,14 @@ inline fn Search.enter_next_child<V: Visitor>(
     left = @frames[@frames.size - 1].step.left
     before = if follows_rest { left.after_rest(tree.network.rules, leg.departs) } else { left }
     prove Crew.of(@base, flight, before).after_flight(tree.network) == arrival.crew
-    var writable_cell = cell
-    if cell != no_cell and before.rests > @memo.most_rests {
-      hint.cold_path()
-      if not @frames[@frames.size - 1].has_extra_level {
-        history = memo.history_of(tree.network, left)
-        @memo.note_miss(Stopover { airport: leg.from, history, rests: left.rests })
-        writable_cell = no_cell
-      }
+    has_level = before.rests <= @memo.most_rests
+      or (uses_extras and @frames[@frames.size - 1].has_extra_level)
+    if uses_extras and not has_level and cell != no_cell {
+      history = memo.history_of(tree.network, left)
+      @memo.note_miss(Stopover { airport: leg.from, history, rests: left.rests })
     }
 
+    writable_cell = if has_level { cell } else { no_cell }
     if tree.is_open(@base, flight, before, has_rides) {
       step = Step {
         flight,
@@ -443,7 +445,7 @@ inline fn Search.enter_next_child<V: Visitor>(
         left: before.after_flight(leg.departs, leg.arrives, has_rides and leg.is_ridden),
       }
 
-      @enter(tree, edit visitor, step, writable_cell, has_rides)
+      @enter(tree, edit visitor, step, writable_cell, has_rides, uses_extras)
       return true
     }
 
@@ -663,6 +665,7 @@ inline fn Search.enter<V: Visitor>(
   step: Step,
   cell: Int,
   has_rides: Bool = true,
+  uses_extras: Bool = true,
 ) {
   spec node = (old visitor).trail().path + [step.flight]
   proved require @has_frames(tree.network, visitor) and @base == @memo.scope().base
@@ -690,7 +693,7 @@ inline fn Search.enter<V: Visitor>(
   history = if has_rides { memo.history_of(tree.network, left) } else { memo.only_flown }
   row = @memo.row(tree.network, leg.to, history)
   stopover = Stopover { airport: leg.to, history, rests: left.rests }
-  offsets = @memo.offsets(proof_only(tree.network), row, stopover)
+  offsets = @memo.offsets(proof_only(tree.network), row, stopover, uses_extras)
   may_connect = outlook.allows_connection(leg.arrives, left)
   may_rest = outlook.allows_rest(leg.arrives, left)
   mark = visitor.enter(tree, @frames.size, flight, follows_rest)
