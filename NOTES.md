@@ -35,8 +35,8 @@ None.
 - A number in the rules, such as `max_deadheads`, is refused if it's 2^63 or more.
 - A rule that's unknown, given twice, or has its minimum above its maximum is refused.
 - Both files are UTF-8, with lines that end in LF or CR LF. A lone CR or any other line break in the
-  middle of a line of rules is refused, even in a comment. In a timetable, a lone CR ends no line, so
-  it's text in a quoted cell, and is refused anywhere else.
+  middle of a line of rules is refused, even in a comment. In a timetable, a lone CR ends no line,
+  so it's text in a quoted cell, and is refused anywhere else.
 - A timetable is refused if two columns have the same name, even if both would be ignored.
 - Uncovered flights are listed by departure time and then name, and don't change the exit code.
 - `get` prints nothing unless every number that it's given exists.

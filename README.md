@@ -128,9 +128,10 @@ A flight that begins or ends a duty has the same subtree for every crew with the
 deadline, rests left and history, which is its rides left and whether it has flown yet. So that
 subtree is searched once, and after that its count is added, or its text is copied. Nothing like
 that is possible within one long duty, where every trip is still visited. Each piece of a count
-remembers only for itself, so pieces grow as the count goes on. At first, subtrees with 16 rests left
-or more are remembered only as far as they fit in 16 MB a thread, for each history that the search
-comes to. Room is made for the others at each airport where the search starts to repeat itself.
+remembers only for itself, so pieces grow as the count goes on. At first, subtrees with 16 rests
+left or more are remembered only as far as they fit in 16 MB a thread, for each history that the
+search comes to. Room is made for the others at each airport where the search starts to repeat
+itself, so memory can rise during such a run, up to a size that the timetable and the rules set.
 
 If the other rules keep every trip within `max_trip`, the crews that leave a base over several days
 get the same deadline, which none of them could miss. Otherwise each has its real one, and few share
