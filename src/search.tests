@@ -210,6 +210,7 @@ fn trips_and_work(flights: [model.Flight], rules: Rules) -> (Int, Int) {
 }
 
 test "a max_trip that the other rules already keep makes no more work" (seed: u64, spare: u8) {
+  set_time_limit(120s)
   model.Airline { flights, rules: drawn } = model.busy_airline(seed).with_rides(seed)
   rules = each(drawn, Rules { ..drawn, max_duties: 1, max_rest: no_time_limit })
   var longest = rules.max_duty

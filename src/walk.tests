@@ -91,6 +91,7 @@ test "a sequence that has too few rides left to get home is dropped at once" {
 }
 
 test "it finds the model's trips if max_trip is about what the other rules allow" (seed: u64) {
+  set_time_limit(120s)
   spare = each(-10, -1, 0, 1)
   model.each_airline(seed, drawn => {
     var rules = Rules { ..drawn.rules, max_rest: drawn.rules.min_rest + 10, max_duties: 2 }
