@@ -46,7 +46,15 @@ Each trip keeps its number from the whole listing, so `get` fetches it, and take
 `trips` is the base's own count. The uncovered flights are still those that no base's trips fly.
 
 So the other bases are still counted: the earlier ones before the first line, and the rest before
-the summary. If they come to 2^63 - 1 trips or more in all, there's no summary (see NOTES.md).
+the summary.
+
+## Too many trips
+`count` refuses, with exit code 2, if there are 2^63 - 1 trips or more. `get` and `list` still work
+on such a timetable.
+
+With `--base`, that limit is on all the bases' trips together, so `count --base` refuses even a base
+that has few. `list --base` refuses if the earlier bases alone reach the limit. Otherwise it lists
+the base's trips, as far as there are numbers, and then exits with 3 in place of the summary.
 
 ## The timetable
 It's a CSV file with a row for each dated flight, and the columns `flight`, `from`, `to`, `departs`
