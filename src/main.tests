@@ -6,14 +6,41 @@ import ./model
 const example_timetable: [u8] = embed "../example/timetable.csv"
 const example_rules: [u8] = embed "../example/rules.txt"
 
-fn with_example(scene: fn()) {
-  scenarios.run(
-    main,
-    autostart: false,
-    files: [("timetable", example_timetable), ("rules", example_rules), ("junk", "junk\n")],
-    scene,
-  )
+const header = "flight,from,to,departs,arrives\n"
+const one_base = "bases = MEM\nmin_rest = 10h\n"
+
+// The scene's commands find these in the files "timetable" and "rules".
+fn with_files(timetable: [u8], rules: [u8], scene: fn()) {
+  scenarios.run(main, autostart: false, files: [("timetable", timetable), ("rules", rules)], scene)
 }
+
+fn with_example(scene: fn()) { with_files(example_timetable, example_rules, scene) }
+
+// The rows have the column deadhead.
+fn with_rides(rows: Str, rules: Str, scene: fn()) {
+  with_files("flight,from,to,departs,arrives,deadhead\n" + rows, rules, scene)
+}
+
+fn csv_of(flights: [model.Flight]) -> Text {
+  header
+    + flights.map(f => "{f.name},{f.from},{f.to},{stamp(f.departs)},{stamp(f.arrives)}\n").join("")
+}
+
+fn stamp(minute: Int) -> Text { time.format(Moment.from_seconds(60 * minute)) }
+
+// Flights that land where they took off, one after another. If they leave a base, and its crews may
+// rest there at any time, then any choice of them is a trip.
+fn loops_at(airport: Str, count: Int) -> List<model.Flight> {
+  List.filled_by(count, n => model.Flight {
+    name: "{airport}{n}",
+    from: airport,
+    to: airport,
+    departs: n,
+    arrives: n + 1,
+  })
+}
+
+fn resting_anywhere(bases: Str) -> Text { "bases = {bases}\nmin_rest = 0m\nat_base = rest\n" }
 
 fn refusal(message: Str) -> CommandResult {
   CommandResult { exit_code: 2, stderr: "trips: {message}\n" }
@@ -44,13 +71,8 @@ test "it lists the example's trips" with scenarios {
 }
 
 test "pages come out in order, whichever thread finishes first" with scenarios {
-  stamp_of = List.filled_by(19, minute => time.format(Moment.from_seconds(60 * minute)))
-  rows = model.shuttle(9)
-    .map(f => "{f.name},{f.from},{f.to},{stamp_of[f.departs]},{stamp_of[f.arrives]}\n")
-  with_example(() => {
-    write_file("shuttle", "flight,from,to,departs,arrives\n" + rows.join(""))
-    write_file("loose", "bases = A\nmin_rest = 10h\n")
-    listing = simulate(only: [], () => run_command("list shuttle loose")).stdout
+  with_files(csv_of(model.shuttle(9)), "bases = A\nmin_rest = 10h\n", () => {
+    listing = simulate(only: [], () => run_command("list timetable rules")).stdout
     lines = listing.lines()
     expect lines.size == 4181 and lines[4180] == "trips 4180"
     for i, line in lines[..4180] { expect line.starts_with("{i + 1} A ") }
@@ -68,7 +90,7 @@ test "it fetches trips in the order that they're asked for, or none of them" wit
 
 test "a base with no flights gets a warning, and the rest still count" with scenarios {
   with_example(() => {
-    write_file("empty", "flight,from,to,departs,arrives\n")
+    write_file("empty", header)
     write_file("misspelled", example_rules.replace("IND", "INE"))
     warning = "trips: warning: no flight leaves the base"
     expect run_command("count timetable misspelled") == CommandResult {
@@ -82,15 +104,9 @@ test "a base with no flights gets a warning, and the rest still count" with scen
 }
 
 test "a count that doesn't fit is refused, but its trips can be fetched" with scenarios {
-  stamp_of = List.filled_by(121, minute => time.format(Moment.from_seconds(60 * minute)))
-  rows = model.shuttle(60)
-    .map(f => "{f.name},{f.from},{f.to},{stamp_of[f.departs]},{stamp_of[f.arrives]}\n")
-  with_example(() => {
-    write_file("shuttle", "flight,from,to,departs,arrives\n" + rows.join(""))
-    write_file("restful", "bases = A\nmin_rest = 0m\nat_base = rest\n")
-    expect run_command("count shuttle restful")
-      == refusal("there are too many trips to count: at least 9223372036854775807")
-    fetched = run_command("get shuttle restful 2 9223372036854775807")
+  with_files(csv_of(model.shuttle(60)), resting_anywhere("A"), () => {
+    expect run_command("count timetable rules") == refusal(too_many)
+    fetched = run_command("get timetable rules 2 9223372036854775807")
     expect fetched.stdout.starts_with("2 A S0 | S1 | S2 | S3\n9223372036854775807 A S0 | S1 | S2 |")
   })
 }
@@ -120,6 +136,7 @@ test "a reader that goes away ends the program with 141" with scenarios {
 
 test "a bad input is named" with scenarios {
   with_example(() => {
+    write_file("junk", "junk\n")
     expect run_command("count missing rules") == refusal("missing: no such file or folder")
     expect run_command("count junk rules") == refusal("junk: there's no column named flight")
     expect run_command("count timetable junk")
@@ -127,17 +144,11 @@ test "a bad input is named" with scenarios {
   })
 }
 
-// The rows have the column deadhead, and the rules are in addition to a base and min_rest.
-fn with_rides(rows: Str, rules: Str, scene: fn()) {
-  with_example(() => {
-    write_file("timetable", "flight,from,to,departs,arrives,deadhead\n" + rows)
-    write_file("rules", "bases = MEM\nmin_rest = 10h\n" + rules)
-    scene()
+// The rows have the column deadhead, and the limits are in addition to a base and min_rest.
+fn expect_output(command: Str, rows: Str, limits: Str, stdout: Str) {
+  with_rides(rows, one_base + limits, () => {
+    expect run_command(command) == CommandResult { stdout }
   })
-}
-
-fn expect_output(command: Str, rows: Str, rules: Str, stdout: Str) {
-  with_rides(rows, rules, () => { expect run_command(command) == CommandResult { stdout } })
 }
 
 const one_way_cargo = """
@@ -186,7 +197,7 @@ test "flying a flight and riding it are different trips, in that order" with sce
 }
 
 test "a wrong value for deadhead is refused" with scenarios {
-  with_rides(out_and_back.replace("06:00:00Z,yes", "06:00:00Z,Yes"), "", () => {
+  with_rides(out_and_back.replace("06:00:00Z,yes", "06:00:00Z,Yes"), one_base, () => {
     expect run_command("list timetable rules")
       == refusal("timetable: line 3: deadhead has to be yes, no, only or empty")
   })
@@ -270,12 +281,11 @@ const by_way_of_dallas = """
   """
 
 test "a misspelled deadhead column is refused" with scenarios {
-  command = each("list timetable rules", "count timetable rules", "get timetable rules 1")
-  with_example(() => {
-    write_file("timetable", "flight,from,to,departs,arrives, Deadhead\n" + by_way_of_dallas)
-    expect run_command(command)
-      == refusal("timetable: the column \" Deadhead\" is misspelled: write deadhead")
-  })
+  expect_refusal(
+    "flight,from,to,departs,arrives, Deadhead\n" + by_way_of_dallas,
+    one_base,
+    "timetable: the column \" Deadhead\" is misspelled: write deadhead",
+  )
 }
 
 // Each base's trips pass through the other. Only IND's fly the flights 1 and 4.
@@ -290,11 +300,7 @@ const between_bases = """
   """
 
 fn with_two_bases(scene: fn()) {
-  with_example(() => {
-    write_file("timetable", between_bases)
-    write_file("rules", "bases = MEM IND\nmin_rest = 10h\n")
-    scene()
-  })
+  with_files(between_bases, "bases = MEM IND\nmin_rest = 10h\n", scene)
 }
 
 test "--base counts one base's trips, though any base's cover a flight" with scenarios {
@@ -324,8 +330,7 @@ test "a later base's trips keep the numbers that get takes" with scenarios {
 
 test "a base's listing has its rides" with scenarios {
   trips = "1 MEM AA7,dh | 311\n2 MEM 310 311\n3 MEM 310 311,dh\n4 MEM 310,dh 311\n"
-  with_rides(by_way_of_dallas, "", () => {
-    write_file("rules", "bases = DFW MEM\nmin_rest = 10h\nmax_deadheads = 1\n")
+  with_rides(by_way_of_dallas, "bases = DFW MEM\nmin_rest = 10h\nmax_deadheads = 1\n", () => {
     expect run_command("list timetable rules --base MEM --threads 2")
       == CommandResult { stdout: trips + "trips 4\nuncovered 555\n" }
   })
@@ -338,8 +343,7 @@ test "a base may have no trips, or even no flights" with scenarios {
 
     """
   (command, stdout) = (each("list", "count"), "trips 0\nuncovered 900\nuncovered 700\n")
-  with_rides(rows, "", () => {
-    write_file("rules", "bases = MEM OAK\nmin_rest = 10h\n")
+  with_rides(rows, "bases = MEM OAK\nmin_rest = 10h\n", () => {
     expect run_command("{command} timetable rules --base OAK") == CommandResult { stdout }
 
     write_file("rules", "bases = MEM NRT OAK\nmin_rest = 10h\n")
@@ -373,15 +377,8 @@ test "--base can't be given twice, or to get" with scenarios {
 
 // The base A has more trips than an Int holds. The bases 0 and Z have one each.
 fn with_too_many_trips(scene: fn()) {
-  stamp_of = List.filled_by(121, minute => time.format(Moment.from_seconds(60 * minute)))
-  rows = model.shuttle(60)
-    .map(f => "{f.name},{f.from},{f.to},{stamp_of[f.departs]},{stamp_of[f.arrives]}\n")
-  loops = ["0", "Z"].map(base => "L{base},{base},{base},{stamp_of[0]},{stamp_of[1]}\n")
-  with_example(() => {
-    write_file("timetable", "flight,from,to,departs,arrives\n" + (rows + loops).join(""))
-    write_file("rules", "bases = 0 A Z\nmin_rest = 0m\nat_base = rest\n")
-    scene()
-  })
+  flights = model.shuttle(60) + loops_at("0", 1) + loops_at("Z", 1)
+  with_files(csv_of(flights), resting_anywhere("0 A Z"), scene)
 }
 
 const too_many = "there are too many trips to count: at least 9223372036854775807"
@@ -396,7 +393,7 @@ test "a base's count is refused if the whole count doesn't fit" with scenarios {
 test "with too many trips in all, a base is listed if its numbers fit" with scenarios {
   with_too_many_trips(() => {
     expect run_command("list timetable rules --base Z") == refusal(too_many)
-    expect run_command("list timetable rules --base 0") == cut_short("1 0 L0\n")
+    expect run_command("list timetable rules --base 0") == cut_short("1 0 00\n")
   })
 }
 
@@ -404,26 +401,16 @@ fn cut_short(stdout: Str) -> CommandResult {
   CommandResult { exit_code: 3, stdout, stderr: "trips: the output is incomplete: {too_many}\n" }
 }
 
-// Any choice of a base's loops is a trip, so A and B have 2^63 - 2 between them.
+// A and B have 2^63 - 2 trips between them.
 test "a base's listing stops at the last number that fits" with scenarios {
-  stamp_of = List.filled_by(63, minute => time.format(Moment.from_seconds(60 * minute)))
-  rows = [("A", 62), ("B", 62), ("C", 2)].flat_map(((base, loops)) => {
-    List.filled_by(loops, n => "{base}{n},{base},{base},{stamp_of[n]},{stamp_of[n + 1]}\n")
-  })
-
-  with_example(() => {
-    write_file("timetable", "flight,from,to,departs,arrives\n" + rows.join(""))
-    write_file("rules", "bases = A B C\nmin_rest = 0m\nat_base = rest\n")
+  flights = loops_at("A", 62) + loops_at("B", 62) + loops_at("C", 2)
+  with_files(csv_of(flights), resting_anywhere("A B C"), () => {
     expect run_command("list timetable rules --base C") == cut_short("9223372036854775807 C C0\n")
   })
 }
 
-const one_base = "bases = MEM\nmin_rest = 10h\n"
-
 fn expect_refusal(timetable: Str, rules: Str, message: Str) {
-  with_example(() => {
-    write_file("timetable", timetable)
-    write_file("rules", rules)
+  with_files(timetable, rules, () => {
     for command in ["list timetable rules", "count timetable rules", "get timetable rules 1"] {
       expect run_command(command) == refusal(message)
     }
@@ -464,9 +451,8 @@ test "a row that's commented out is refused" with scenarios {
 
 test "quoted commas, doubled quotes and any other # are ordinary text" with scenarios {
   noted = with_notes([`"mail, on a 96"" pallet"`, `""""`, "#2 door", "par\u{200b}cels"])
-  with_example(() => {
-    write_file("timetable", "\u{feff}" + noted.replace("\n1", "\n\"#1\"").replace("\n2", "\nA#2"))
-    write_file("rules", one_base)
+  timetable = "\u{feff}" + noted.replace("\n1", "\n\"#1\"").replace("\n2", "\nA#2")
+  with_files(timetable, one_base, () => {
     expect run_command("list timetable rules")
       == CommandResult { stdout: "1 MEM #1 A#2\n2 MEM #1 A#2 3 4\n3 MEM 3 4\ntrips 3\n" }
   })
@@ -510,9 +496,7 @@ const marked_rules = "# Our ~bases.\nmin_rest = 10h\nbases =^ ^M^EM^, ^ORD^\n"
 test "an invisible character is refused in any name, and changes nothing elsewhere" with scenarios {
   (invisible, code) = each(invisibles)
   (file, marked) = each(("timetable", marked_timetable), ("rules", marked_rules))
-  with_example(() => {
-    write_file("timetable", unmarked(marked_timetable))
-    write_file("rules", unmarked(marked_rules))
+  with_files(unmarked(marked_timetable), unmarked(marked_rules), () => {
     for at, mark in marked.bytes {
       if mark is not '^' | '~' { continue }
       write_file(file, unmarked(marked[..at] + invisible + marked[at..]))
