@@ -28,23 +28,26 @@ fn csv_of(flights: [model.Flight]) -> Text {
 
 fn stamp(minute: Int) -> Text { time.format(Moment.from_seconds(60 * minute)) }
 
-// Flights that land where they took off, one after another. If they leave a base, and its crews may
-// rest there at any time, then any choice of them is a trip.
-fn loops_at(airport: Str, count: Int) -> List<model.Flight> {
-  List.filled_by(count, n => model.Flight {
-    name: "{airport}{n}",
-    from: airport,
-    to: airport,
-    departs: n,
-    arrives: n + 1,
-  })
-}
-
-fn resting_anywhere(bases: Str) -> Text { "bases = {bases}\nmin_rest = 0m\nat_base = rest\n" }
-
 fn refusal(message: Str) -> CommandResult {
   CommandResult { exit_code: 2, stderr: "trips: {message}\n" }
 }
+
+// The rows have the column deadhead, and the limits are in addition to a base and min_rest.
+fn expect_output(command: Str, rows: Str, limits: Str, stdout: Str) {
+  with_rides(rows, one_base + limits, () => {
+    expect run_command(command) == CommandResult { stdout }
+  })
+}
+
+fn expect_refusal(timetable: Str, rules: Str, message: Str) {
+  with_files(timetable, rules, () => {
+    for command in ["list timetable rules", "count timetable rules", "get timetable rules 1"] {
+      expect run_command(command) == refusal(message)
+    }
+  })
+}
+
+// Counting, listing and fetching
 
 test "it counts the example's trips" with scenarios {
   with_example(() => {
@@ -88,26 +91,11 @@ test "it fetches trips in the order that they're asked for, or none of them" wit
   })
 }
 
-test "a base with no flights gets a warning, and the rest still count" with scenarios {
+test "a reader that goes away ends the program with 141" with scenarios {
   with_example(() => {
-    write_file("empty", header)
-    write_file("misspelled", example_rules.replace("IND", "INE"))
-    warning = "trips: warning: no flight leaves the base"
-    expect run_command("count timetable misspelled") == CommandResult {
-      stdout: "trips 4\nuncovered 520/Tue\nuncovered 900/Tue\n",
-      stderr: "{warning} INE\n",
-    }
-
-    expect run_command("list empty rules")
-      == CommandResult { stdout: "trips 0\n", stderr: "{warning} MEM\n{warning} IND\n" }
-  })
-}
-
-test "a count that doesn't fit is refused, but its trips can be fetched" with scenarios {
-  with_files(csv_of(model.shuttle(60)), resting_anywhere("A"), () => {
-    expect run_command("count timetable rules") == refusal(too_many)
-    fetched = run_command("get timetable rules 2 9223372036854775807")
-    expect fetched.stdout.starts_with("2 A S0 | S1 | S2 | S3\n9223372036854775807 A S0 | S1 | S2 |")
+    process = start_command("list timetable rules")
+    process.close_output()
+    expect process.wait_for_exit(1m) == 141
   })
 }
 
@@ -126,30 +114,42 @@ test "a wrong command line is refused" with scenarios {
   })
 }
 
-test "a reader that goes away ends the program with 141" with scenarios {
+// The rules
+
+test "a max_trip still applies if it's a minute less than the other rules allow" with scenarios {
+  rows = """
+    1,MEM,ORD,2027-01-04T02:00:00Z,2027-01-04T03:45:00Z,
+    2,ORD,MEM,2027-01-04T17:00:00Z,2027-01-04T18:45:00Z,
+    3,ORD,MEM,2027-01-04T16:59:00Z,2027-01-04T18:44:00Z,
+
+    """
+  rules = "max_rest = 12h\nreport = 1h\nrelease = 15m\nmax_duty = 3h\nmax_duties = 2\nmax_trip = "
+  list = "list timetable rules"
+  expect_output(list, rows, rules + "17h59m", "1 MEM 1 | 3\ntrips 1\nuncovered 2\n")
+  expect_output(list, rows, rules + "18h", "1 MEM 1 | 3\n2 MEM 1 | 2\ntrips 2\n")
+}
+
+test "a base with no flights gets a warning, and the rest still count" with scenarios {
   with_example(() => {
-    process = start_command("list timetable rules")
-    process.close_output()
-    expect process.wait_for_exit(1m) == 141
+    write_file("empty", header)
+    write_file("misspelled", example_rules.replace("IND", "INE"))
+    warning = "trips: warning: no flight leaves the base"
+    expect run_command("count timetable misspelled") == CommandResult {
+      stdout: "trips 4\nuncovered 520/Tue\nuncovered 900/Tue\n",
+      stderr: "{warning} INE\n",
+    }
+
+    expect run_command("list empty rules")
+      == CommandResult { stdout: "trips 0\n", stderr: "{warning} MEM\n{warning} IND\n" }
   })
 }
 
-test "a bad input is named" with scenarios {
-  with_example(() => {
-    write_file("junk", "junk\n")
-    expect run_command("count missing rules") == refusal("missing: no such file or folder")
-    expect run_command("count junk rules") == refusal("junk: there's no column named flight")
-    expect run_command("count timetable junk")
-      == refusal("junk: line 1: expected a rule such as min_rest = 10h")
-  })
+test "a base that only another carrier leaves isn't idle" with scenarios {
+  rows = "AA7,MEM,MEM,2027-01-04T08:00:00Z,2027-01-04T09:30:00Z,only\n"
+  expect_output("count timetable rules", rows, each("", "max_deadheads = 0\n"), "trips 0\n")
 }
 
-// The rows have the column deadhead, and the limits are in addition to a base and min_rest.
-fn expect_output(command: Str, rows: Str, limits: Str, stdout: Str) {
-  with_rides(rows, one_base + limits, () => {
-    expect run_command(command) == CommandResult { stdout }
-  })
-}
+// Rides
 
 const one_way_cargo = """
   900,MEM,ANC,2027-01-04T04:00:00Z,2027-01-04T10:00:00Z,
@@ -194,13 +194,6 @@ test "flying a flight and riding it are different trips, in that order" with sce
 
     """
   expect_output("list timetable rules", out_and_back, "", listing)
-}
-
-test "a wrong value for deadhead is refused" with scenarios {
-  with_rides(out_and_back.replace("06:00:00Z,yes", "06:00:00Z,Yes"), one_base, () => {
-    expect run_command("list timetable rules")
-      == refusal("timetable: line 3: deadhead has to be yes, no, only or empty")
-  })
 }
 
 test "a ride is time on duty, but isn't flying and covers nothing" with scenarios {
@@ -267,26 +260,7 @@ test "max_deadheads limits the rides in a whole trip" with scenarios {
   )
 }
 
-test "a base that only another carrier leaves isn't idle" with scenarios {
-  rows = "AA7,MEM,MEM,2027-01-04T08:00:00Z,2027-01-04T09:30:00Z,only\n"
-  expect_output("count timetable rules", rows, each("", "max_deadheads = 0\n"), "trips 0\n")
-}
-
-const by_way_of_dallas = """
-  AA7,MEM,DFW,2027-01-04T08:00:00Z,2027-01-04T10:00:00Z,only
-  311,DFW,MEM,2027-01-05T02:00:00Z,2027-01-05T04:00:00Z,yes
-  310,MEM,DFW,2027-01-04T23:00:00Z,2027-01-05T01:00:00Z,yes
-  555,ORD,MEM,2027-01-04T09:00:00Z,2027-01-04T10:00:00Z,no
-
-  """
-
-test "a misspelled deadhead column is refused" with scenarios {
-  expect_refusal(
-    "flight,from,to,departs,arrives, Deadhead\n" + by_way_of_dallas,
-    one_base,
-    "timetable: the column \" Deadhead\" is misspelled: write deadhead",
-  )
-}
+// One base at a time
 
 // Each base's trips pass through the other. Only IND's fly the flights 1 and 4.
 const between_bases = """
@@ -327,6 +301,14 @@ test "a later base's trips keep the numbers that get takes" with scenarios {
     expect run_command("get timetable rules 5") == CommandResult { stdout: "5 MEM 2 3\n" }
   })
 }
+
+const by_way_of_dallas = """
+  AA7,MEM,DFW,2027-01-04T08:00:00Z,2027-01-04T10:00:00Z,only
+  311,DFW,MEM,2027-01-05T02:00:00Z,2027-01-05T04:00:00Z,yes
+  310,MEM,DFW,2027-01-04T23:00:00Z,2027-01-05T01:00:00Z,yes
+  555,ORD,MEM,2027-01-04T09:00:00Z,2027-01-04T10:00:00Z,no
+
+  """
 
 test "a base's listing has its rides" with scenarios {
   trips = "1 MEM AA7,dh | 311\n2 MEM 310 311\n3 MEM 310 311,dh\n4 MEM 310,dh 311\n"
@@ -375,13 +357,41 @@ test "--base can't be given twice, or to get" with scenarios {
   })
 }
 
+// Too many trips
+
+const too_many = "there are too many trips to count: at least 9223372036854775807"
+
+fn cut_short(stdout: Str) -> CommandResult {
+  CommandResult { exit_code: 3, stdout, stderr: "trips: the output is incomplete: {too_many}\n" }
+}
+
+// Flights that land where they took off, one after another. If they leave a base, and its crews may
+// rest there at any time, then any choice of them is a trip.
+fn loops_at(airport: Str, count: Int) -> List<model.Flight> {
+  List.filled_by(count, n => model.Flight {
+    name: "{airport}{n}",
+    from: airport,
+    to: airport,
+    departs: n,
+    arrives: n + 1,
+  })
+}
+
+fn resting_anywhere(bases: Str) -> Text { "bases = {bases}\nmin_rest = 0m\nat_base = rest\n" }
+
 // The base A has more trips than an Int holds. The bases 0 and Z have one each.
 fn with_too_many_trips(scene: fn()) {
   flights = model.shuttle(60) + loops_at("0", 1) + loops_at("Z", 1)
   with_files(csv_of(flights), resting_anywhere("0 A Z"), scene)
 }
 
-const too_many = "there are too many trips to count: at least 9223372036854775807"
+test "a count that doesn't fit is refused, but its trips can be fetched" with scenarios {
+  with_files(csv_of(model.shuttle(60)), resting_anywhere("A"), () => {
+    expect run_command("count timetable rules") == refusal(too_many)
+    fetched = run_command("get timetable rules 2 9223372036854775807")
+    expect fetched.stdout.starts_with("2 A S0 | S1 | S2 | S3\n9223372036854775807 A S0 | S1 | S2 |")
+  })
+}
 
 test "a base's count is refused if the whole count doesn't fit" with scenarios {
   base = each("0", "A", "Z")
@@ -397,10 +407,6 @@ test "with too many trips in all, a base is listed if its numbers fit" with scen
   })
 }
 
-fn cut_short(stdout: Str) -> CommandResult {
-  CommandResult { exit_code: 3, stdout, stderr: "trips: the output is incomplete: {too_many}\n" }
-}
-
 // A and B have 2^63 - 2 trips between them.
 test "a base's listing stops at the last number that fits" with scenarios {
   flights = loops_at("A", 62) + loops_at("B", 62) + loops_at("C", 2)
@@ -409,12 +415,31 @@ test "a base's listing stops at the last number that fits" with scenarios {
   })
 }
 
-fn expect_refusal(timetable: Str, rules: Str, message: Str) {
-  with_files(timetable, rules, () => {
-    for command in ["list timetable rules", "count timetable rules", "get timetable rules 1"] {
-      expect run_command(command) == refusal(message)
-    }
+// Reading the files
+
+test "a bad input is named" with scenarios {
+  with_example(() => {
+    write_file("junk", "junk\n")
+    expect run_command("count missing rules") == refusal("missing: no such file or folder")
+    expect run_command("count junk rules") == refusal("junk: there's no column named flight")
+    expect run_command("count timetable junk")
+      == refusal("junk: line 1: expected a rule such as min_rest = 10h")
   })
+}
+
+test "a wrong value for deadhead is refused" with scenarios {
+  with_rides(out_and_back.replace("06:00:00Z,yes", "06:00:00Z,Yes"), one_base, () => {
+    expect run_command("list timetable rules")
+      == refusal("timetable: line 3: deadhead has to be yes, no, only or empty")
+  })
+}
+
+test "a misspelled deadhead column is refused" with scenarios {
+  expect_refusal(
+    "flight,from,to,departs,arrives, Deadhead\n" + by_way_of_dallas,
+    one_base,
+    "timetable: the column \" Deadhead\" is misspelled: write deadhead",
+  )
 }
 
 // These four flights make three trips.
@@ -458,6 +483,8 @@ test "quoted commas, doubled quotes and any other # are ordinary text" with scen
   })
 }
 
+// Invisible characters
+
 test "an invisible character in an airport's or a column's name is refused" with scenarios {
   timetable = """
     flight,from,to,departs,arrives
@@ -493,6 +520,8 @@ const marked_timetable = """
   """
 const marked_rules = "# Our ~bases.\nmin_rest = 10h\nbases =^ ^M^EM^, ^ORD^\n"
 
+fn unmarked(text: Str) -> Text { text.replace("^", "").replace("~", "") }
+
 test "an invisible character is refused in any name, and changes nothing elsewhere" with scenarios {
   (invisible, code) = each(invisibles)
   (file, marked) = each(("timetable", marked_timetable), ("rules", marked_rules))
@@ -512,25 +541,10 @@ test "an invisible character is refused in any name, and changes nothing elsewhe
   })
 }
 
-fn unmarked(text: Str) -> Text { text.replace("^", "").replace("~", "") }
-
 test "an invisible character in --base is named" with scenarios {
   (invisible, code) = each(invisibles)
   with_two_bases(() => {
     expect run_command("count timetable rules --base MEM{invisible}")
       == refusal("--base has the invisible character {code}")
   })
-}
-
-test "a max_trip still applies if it's a minute less than the other rules allow" with scenarios {
-  rows = """
-    1,MEM,ORD,2027-01-04T02:00:00Z,2027-01-04T03:45:00Z,
-    2,ORD,MEM,2027-01-04T17:00:00Z,2027-01-04T18:45:00Z,
-    3,ORD,MEM,2027-01-04T16:59:00Z,2027-01-04T18:44:00Z,
-
-    """
-  rules = "max_rest = 12h\nreport = 1h\nrelease = 15m\nmax_duty = 3h\nmax_duties = 2\nmax_trip = "
-  list = "list timetable rules"
-  expect_output(list, rows, rules + "17h59m", "1 MEM 1 | 3\ntrips 1\nuncovered 2\n")
-  expect_output(list, rows, rules + "18h", "1 MEM 1 | 3\n2 MEM 1 | 2\ntrips 2\n")
 }
