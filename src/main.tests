@@ -116,6 +116,55 @@ test "a wrong command line is refused" with scenarios {
 
 // The rules
 
+// Flights 3 and 4 land where they took off. There's time for a rest before 4.
+const home_early = """
+  1,MEM,ORD,2027-01-04T01:00:00Z,2027-01-04T02:00:00Z,
+  2,ORD,MEM,2027-01-04T03:00:00Z,2027-01-04T04:00:00Z,
+  3,MEM,MEM,2027-01-04T05:00:00Z,2027-01-04T06:00:00Z,
+  4,MEM,MEM,2027-01-04T16:00:00Z,2027-01-04T17:00:00Z,
+
+  """
+
+test "at_base says whether a crew that's home may go on, and may rest" with scenarios {
+  resting = """
+    1 MEM 1 2
+    2 MEM 1 2 3
+    3 MEM 1 2 3 | 4
+    4 MEM 1 2 | 4
+    5 MEM 3
+    6 MEM 3 | 4
+    7 MEM 4
+    trips 7
+
+    """
+  list = "list timetable rules"
+  expect_output(list, home_early, "at_base = rest\n", resting)
+  expect_output(list, home_early, "at_base = end\n", "1 MEM 1 2\n2 MEM 3\n3 MEM 4\ntrips 3\n")
+  with_rides(home_early, one_base, () => {
+    expect run_command("get timetable rules 1 5")
+      == CommandResult { exit_code: 1, stderr: "trips: there's no trip 5, as the count is 4\n" }
+  })
+}
+
+test "a gap may be too long for a connection and too short for a rest" with scenarios {
+  rows = """
+    1,MEM,ORD,2027-01-04T01:00:00Z,2027-01-04T02:00:00Z,
+    A,ORD,MEM,2027-01-04T07:00:00Z,2027-01-04T08:00:00Z,
+    B,ORD,MEM,2027-01-04T07:01:00Z,2027-01-04T08:01:00Z,
+    C,ORD,MEM,2027-01-04T13:14:00Z,2027-01-04T14:14:00Z,
+    D,ORD,MEM,2027-01-04T13:15:00Z,2027-01-04T14:15:00Z,
+    E,ORD,MEM,2027-01-04T15:15:00Z,2027-01-04T16:15:00Z,
+    F,ORD,MEM,2027-01-04T15:16:00Z,2027-01-04T16:16:00Z,
+
+    """
+  expect_output(
+    "list timetable rules",
+    rows,
+    "report = 1h\nrelease = 15m\nmax_connection = 5h\nmax_rest = 12h\n",
+    "1 MEM 1 A\n2 MEM 1 | D\n3 MEM 1 | E\ntrips 3\nuncovered B\nuncovered C\nuncovered F\n",
+  )
+}
+
 test "a max_trip still applies if it's a minute less than the other rules allow" with scenarios {
   rows = """
     1,MEM,ORD,2027-01-04T02:00:00Z,2027-01-04T03:45:00Z,
@@ -393,6 +442,17 @@ test "a count that doesn't fit is refused, but its trips can be fetched" with sc
   })
 }
 
+test "a count of just 2^63 - 1 is refused, and the last of its trips is fetched" with scenarios {
+  with_files(csv_of(loops_at("L", 63)), resting_anywhere("L"), () => {
+    expect run_command("count timetable rules") == refusal(too_many)
+    expect run_command("get timetable rules 9223372036854775807 4611686018427387904 2 2")
+      == CommandResult {
+        stdout: "9223372036854775807 L L62\n4611686018427387904 L L0 | L62\n"
+          + "2 L L0 | L1\n2 L L0 | L1\n",
+      }
+  })
+}
+
 test "a base's count is refused if the whole count doesn't fit" with scenarios {
   base = each("0", "A", "Z")
   with_too_many_trips(() => {
@@ -424,6 +484,27 @@ test "a bad input is named" with scenarios {
     expect run_command("count junk rules") == refusal("junk: there's no column named flight")
     expect run_command("count timetable junk")
       == refusal("junk: line 1: expected a rule such as min_rest = 10h")
+  })
+}
+
+test "a misspelled rule is refused with its line" with scenarios {
+  expect_refusal(header, one_base + "max_dutty = 12h\n", "rules: line 3: max_dutty isn't a rule")
+}
+
+test "columns come in any order, and flights that leave together go by name" with scenarios {
+  timetable = """
+    arrives,tail,to,from,flight,departs
+    2027-01-04T09:00:00-06:00,N1,MEM,IND,9,2027-01-04T09:00:00-05:00
+    ,,,,,
+    2027-01-04T15:30:00Z,N2,MEM,IND,10,2027-01-04T14:00:00Z
+    2027-01-04T08:00:00-05:00,N1,IND,MEM,7,2027-01-04T06:00:00-06:00
+
+    """
+  with_files(timetable, "# OAK is idle this week.\nbases = OAK, MEM\nmin_rest = 10h\n", () => {
+    expect run_command("list timetable rules") == CommandResult {
+      stdout: "1 MEM 7 10\n2 MEM 7 9\ntrips 2\n",
+      stderr: "trips: warning: no flight leaves the base OAK\n",
+    }
   })
 }
 
