@@ -1,9 +1,8 @@
 import random
+import ./helpers { Few, shuttle_tree }
 import ./model
 import ./rules { Rules }
 import ./walk { Walk }
-
-type Few = Int where 1 <= it <= 6
 
 test "the count and the uncovered flights are the model's, however the work is divided" (
   seed: u64,
@@ -12,7 +11,7 @@ test "the count and the uncovered flights are the model's, however the work is d
   page_trips: Few,
 ) {
   model.each_airline(seed, airline => {
-    tree = Tree(model.network_of(airline.flights, airline.rules))
+    tree = airline.tree()
     var census = Census(tree, Sizes { round_pieces, piece_nodes, page_trips })
     while not census.is_over() { _ = census.next_pages(tree) }
     expect census.trips == airline.trips().size
@@ -28,7 +27,7 @@ test "a count can stop at any first flight, and go on from there" (
   stride: Few,
 ) {
   model.each_airline(seed, airline => {
-    tree = Tree(model.network_of(airline.flights, airline.rules))
+    tree = airline.tree()
     trips = trips_in(tree)
     var census = Census.empty(Sizes { round_pieces, piece_nodes })
     for until in 0..tree.network.legs.size by stride {
@@ -41,10 +40,6 @@ test "a count can stop at any first flight, and go on from there" (
     expect tree.network.all_but(census.covered).map(flight => model.name_of(tree.network, flight))
       == airline.uncovered_names()
   })
-}
-
-fn shuttle_tree(count: Int) -> Tree {
-  Tree(model.network_of(model.shuttle(count), Rules { bases: ["A"], min_rest: 1000 }))
 }
 
 fn trips_in(tree: Tree) -> List<Node> {
@@ -103,7 +98,7 @@ test "while many pieces wait for an earlier one, only that one is worked on" {
 
 fn tree_by_day(flights_by_day: [Int]) -> Tree {
   rules = Rules { bases: ["A"], min_rest: 600, at_base: :rest }
-  Tree(model.network_of(model.shuttle_by_day(flights_by_day), rules))
+  model.tree_of(model.shuttle_by_day(flights_by_day), rules)
 }
 
 test "a busy first day doesn't make a count go through the later days trip by trip" {

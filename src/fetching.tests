@@ -1,8 +1,6 @@
 import random
+import ./helpers { Few, shuttle_tree }
 import ./model
-import ./rules { Rules }
-
-type Few = Int where 1 <= it <= 6
 
 test "a fetched trip is the model's, however the work is divided" (
   seed: u64,
@@ -13,7 +11,7 @@ test "a fetched trip is the model's, however the work is divided" (
   var rng = random.new(seed)
   sizes = Sizes { round_pieces, piece_nodes, page_trips }
   model.each_airline(seed, airline => {
-    tree = Tree(model.network_of(airline.flights, airline.rules))
+    tree = airline.tree()
     lines = airline.numbered_lines()
     trips = lines.size
     expect fetch(tree, sizes, [trips + 1]) fails NoSuchTrip { number: trips + 1, trips }
@@ -26,7 +24,7 @@ test "a fetched trip is the model's, however the work is divided" (
 }
 
 test "an early trip is fetched from a tree that's too large ever to count" {
-  tree = Tree(model.network_of(model.shuttle(60), Rules { bases: ["A"], min_rest: 1000 }))
+  tree = shuttle_tree(60)
   expect fetch(tree, Sizes { round_pieces: 2, piece_nodes: 50 }, [2]).utf8_lossy()
     == "2 A S0 S1 S2 S3\n"
 }

@@ -1,11 +1,11 @@
 type Power = Int where 0 <= it <= 18
-type Few = Int where 0 <= it <= 3
+type UpTo3 = Int where 0 <= it <= 3
 
 fn padded(text: Str) -> List<u8> { concat([text, "?".repeat(padding)]) }
 
 test "lines are whole, whatever the sizes of their parts" (
   power: Power,
-  back: Few,
+  back: UpTo3,
   stem_size: u8,
   tail_sizes: [u8; 4],
 ) {

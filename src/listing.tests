@@ -1,8 +1,7 @@
 import tasks
+import ./helpers { Few, shuttle_tree }
 import ./model
 import ./rules { Rules }
-
-type Few = Int where 1 <= it <= 6
 
 locked port Paper = Printed { add, text }
 type Printed { bytes: List<u8> = [] }
@@ -11,7 +10,7 @@ fn Printed.add(edit self, bytes: [u8]) { @bytes.extend(bytes) }
 fn Printed.text(self) -> Text { @bytes.utf8_lossy() }
 
 fn expect_the_models_listing(airline: model.Airline, sizes: Sizes) {
-  tree = Tree(model.network_of(airline.flights, airline.rules))
+  tree = airline.tree()
   with Paper = Printed {} {
     totals = list(SharedTree(tree), sizes, bytes => Paper.add(bytes))
     lines = airline.numbered_lines()
@@ -51,7 +50,7 @@ test "a base's pages are its lines of the model's listing, however the work is d
   lag_for_sharing = if is_shared { 0s } else { 1s }
   sizes = Sizes { trips_alone, shared_pages, page_bytes: 100, patience, lag_for_sharing }
   model.each_airline(seed, airline => {
-    tree = Tree(model.network_of(airline.flights, airline.rules))
+    tree = airline.tree()
     (trips, lines) = (airline.trips(), airline.numbered_lines())
     for name in airline.rules.bases {
       shared = SharedTree(tree, tree.network.find_base(name))
@@ -81,7 +80,7 @@ test "pages come out in order, whichever thread is ready first" {
 test "one thread goes on from where the others were, once printing is the slower job" {
   airline = model.Airline { flights: model.shuttle(4), rules: Rules { bases: ["A"], min_rest: 2 } }
 
-  tree = Tree(model.network_of(airline.flights, airline.rules))
+  tree = airline.tree()
   sizes = Sizes { shared_pages: 3, page_bytes: 1, lag_for_sharing: 0s }
   with Paper = Printed {} {
     _ = list(SharedTree(tree), sizes, bytes => {
@@ -97,7 +96,7 @@ test "one thread goes on from where the others were, once printing is the slower
 // Each sheet holds a buffer until it's printed, and one is made only if none is spare. So those
 // that are left at the end are the most that were ever in use.
 test "a slow reader holds the threads back" {
-  tree = Tree(model.network_of(model.shuttle(60), Rules { bases: ["A"], min_rest: 1000 }))
+  tree = shuttle_tree(60)
   batch = Batch { shared: SharedTree(tree), pager: Pager(tree, 1000), pages: 100, page_trips: 2 }
   simulate(only: [], () => with Spare = Spares {} {
     (spell, _) = print_shared(batch, Sizes {}, _ => { _ = tasks.sleep(1s) })
@@ -110,7 +109,7 @@ test "a slow reader holds the threads back" {
 }
 
 test "one thread holds only a little text, however long its page is" {
-  tree = Tree(model.network_of(model.shuttle(8), Rules { bases: ["A"], min_rest: 1000 }))
+  tree = shuttle_tree(8)
   sizes = Sizes { bytes_alone: 1000, lag_for_sharing: 1s }
   totals = list(SharedTree(tree), sizes, bytes => {
     expect bytes.size < 5000
@@ -136,7 +135,7 @@ fn two_shuttles(count: Int, padding_at_a: Size, padding_at_c: Size) -> model.Air
 
 test "threads hold only a little text when long lines follow short ones" {
   airline = two_shuttles(6, 0, 300)
-  tree = Tree(model.network_of(airline.flights, airline.rules))
+  tree = airline.tree()
   sizes = Sizes { bytes_alone: 4000, page_bytes: 4000, lag_for_sharing: 0s - most_lag }
   _ = list(SharedTree(tree), sizes, bytes => { expect bytes.size < 25_000 })
 }
@@ -150,7 +149,7 @@ test "no text is much larger than was asked for, whatever its lines are like" (
   is_shared: Bool,
 ) {
   airline = two_shuttles(4, padding_at_a, padding_at_c)
-  tree = Tree(model.network_of(airline.flights, airline.rules))
+  tree = airline.tree()
   lines = airline.numbered_lines()
   longest_line = try lines.map(line => line.size).max()
   bytes = 100 * hundreds_of_bytes
@@ -179,7 +178,7 @@ test "a page that's too long to write ahead keeps its place, whichever thread is
 data Jammed {}
 
 test "a failure to print ends the listing" {
-  tree = Tree(model.network_of(model.shuttle(60), Rules { bases: ["A"], min_rest: 1000 }))
+  tree = shuttle_tree(60)
   sizes = Sizes { trips_alone: 5, page_bytes: 1, lag_for_sharing: each(0s - most_lag, 1s) }
   simulate(only: [], () => {
     expect list(SharedTree(tree), sizes, bytes => if bytes.starts_with("21 ") {

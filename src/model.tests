@@ -4,6 +4,7 @@ import random
 import ./rules { AtBase, Rules }
 import ./network { FlightId, Network }
 import ./timetable { Deadhead, Time, Timetable }
+import ./walk { Tree }
 
 pub data Flight {
   name: Text,
@@ -33,6 +34,9 @@ pub fn network_of(flights: [Flight], rules: Rules) -> Network {
 
   Network(timetable, rules)
 }
+
+pub fn tree_of(flights: [Flight], rules: Rules) -> Tree { Tree(network_of(flights, rules)) }
+pub fn Airline.tree(self) -> Tree { tree_of(@flights, @rules) }
 
 pub fn name_of(network: Network, flight: FlightId) -> Text { network.name_of(flight).utf8_lossy() }
 

@@ -23,7 +23,7 @@ fn plain_listing(tree: Tree) -> Text {
 
 test "a busy airline's pages are a plain walk's lines" (seed: u64) {
   airline = each(model.busy_airline(seed), model.busy_airline(seed).with_rides(seed))
-  tree = Tree(model.network_of(airline.flights, airline.rules))
+  tree = airline.tree()
   (page_trips, enough_text) = [(1 << 20, 1 << 20), (150, 1 << 20), (1 << 20, 3000)][seed % 3]
   var pager = Pager(tree, 1000), scribe = Scribe(tree), text = List<u8>()
   while pager.next(tree, page_trips) is some(page) {
@@ -40,7 +40,7 @@ test "a busy airline's pages are a plain walk's lines" (seed: u64) {
 test "some busy airlines have thousands of trips" {
   counts = List.filled_by(30, seed => {
     airline = model.busy_airline(u64(seed))
-    tree = Tree(model.network_of(airline.flights, airline.rules))
+    tree = airline.tree()
     var pager = Pager(tree, 1000)
     while pager.next(tree, 1 << 20) is not none {}
     pager.totals().trips

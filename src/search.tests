@@ -1,5 +1,6 @@
 import random
 import ./counter { Counter }
+import ./helpers { Few }
 import ./model
 import ./rules { Rules, no_time_limit }
 import ./walk { Walk }
@@ -29,11 +30,9 @@ fn Search.run_to_trip(edit self, tree: Tree, edit counter: Counter) -> Node? {
   }
 }
 
-type Few = Int where 1 <= it <= 6
-
 test "it pauses at the trips that a plain walk comes to" (seed: u64, stride: Few, patience: Few) {
   model.each_airline(seed, airline => {
-    tree = Tree(model.network_of(airline.flights, airline.rules))
+    tree = airline.tree()
     nodes = nodes_of(tree)
     if nodes.is_empty() { return }
 
@@ -52,7 +51,7 @@ test "it pauses at the trips that a plain walk comes to" (seed: u64, stride: Few
 test "between any two nodes, it finds a plain walk's trips and their flights" (seed: u64) {
   var rng = random.new(seed)
   model.each_airline(seed, airline => {
-    tree = Tree(model.network_of(airline.flights, airline.rules))
+    tree = airline.tree()
     nodes = nodes_of(tree)
     if nodes.is_empty() { return }
 
@@ -70,7 +69,7 @@ test "between any two nodes, it finds a plain walk's trips and their flights" (s
 
 fn count_shuttle(count: Int, max_duties: Int, cells: Int = 0) -> Int {
   rules = Rules { bases: ["A"], at_base: :rest, min_rest: 0, max_rest: 2, max_duties }
-  tree = Tree(model.network_of(model.shuttle(count), rules))
+  tree = model.tree_of(model.shuttle(count), rules)
   var search = Search(tree), counter = Counter(tree, [0], Int.max_value())
   search.memo = Memo(tree.network, cells)
   search.go_to(tree, edit counter, [0], none)
@@ -111,7 +110,7 @@ fn finishes_within(nodes: Int, tree: Tree, memo_cells: Int? = none) -> Bool {
 
 test "a generous max_duties doesn't stop the search from remembering" {
   rules = Rules { bases: ["A"], at_base: :rest, min_rest: 0, max_duties: 40 }
-  expect finishes_within(10_000, Tree(model.network_of(model.shuttle(40), rules)))
+  expect finishes_within(10_000, model.tree_of(model.shuttle(40), rules))
 }
 
 type UpTo80 = Int where 1 <= it <= 80
@@ -123,7 +122,7 @@ test "a duty is searched once for each deadline and number of rests left" (
 ) {
   var rules = Rules { bases: ["A"], at_base: :rest, min_rest: 0, max_duties }, deadlines = 1
   if max_trip is some(minutes) { (rules.max_trip, deadlines) = (minutes, 40) }
-  tree = Tree(model.network_of(model.shuttle(40), rules))
+  tree = model.tree_of(model.shuttle(40), rules)
   expect finishes_within(deadlines * max_duties * (max_trip else 80), tree)
 }
 
@@ -138,7 +137,7 @@ test "a duty is searched once for each number of rides, before and after a crew 
   }
 
   if max_deadheads is some(rides) { rules.max_deadheads = rides }
-  tree = Tree(model.network_of(flights, rules))
+  tree = model.tree_of(flights, rules)
   expect finishes_within(2 * ((max_deadheads else 0) + 2) * tree.network.legs.size, tree)
 }
 
@@ -156,7 +155,7 @@ test "no max_duties makes a duty be searched over and over, however few levels f
   for edit flight in flights { flight.deadhead = :yes }
   if max_trip is some(minutes) { (rules.max_trip, deadlines) = (minutes, 30) }
 
-  tree = Tree(model.network_of(flights, rules))
+  tree = model.tree_of(flights, rules)
   legs = tree.network.legs.size
   subtrees = deadlines * max_duties * 2 * (max_deadheads + 1) * legs
   expect finishes_within(3 * subtrees, tree, 2 * legs * levels_that_fit)
@@ -184,7 +183,7 @@ test "extra levels give the same count as a memo that has room for them all" (
     max_deadheads,
   }
 
-  tree = Tree(model.network_of(flights, rules))
+  tree = model.tree_of(flights, rules)
   var roomy = Search(tree), cramped = Search(tree)
   cramped.memo = Memo(tree.network, 0)
   expect cramped.count_from(tree, [0]) == roomy.count_from(tree, [0])
@@ -193,7 +192,7 @@ test "extra levels give the same count as a memo that has room for them all" (
 // Each flight has just one that can follow it.
 test "a memo doesn't grow with max_duties if no work is repeated" {
   rules = Rules { bases: ["A"], at_base: :rest, min_rest: 0, max_rest: 0, max_duties: 200 }
-  tree = Tree(model.network_of(model.shuttle(200), rules))
+  tree = model.tree_of(model.shuttle(200), rules)
   var search = Search(tree)
   search.memo = Memo(tree.network, 0)
   expect search.count_from(tree, [0]) == 15_050
@@ -202,7 +201,7 @@ test "a memo doesn't grow with max_duties if no work is repeated" {
 
 // Returns the number of trips, and of the nodes that were visited to count them.
 fn trips_and_work(flights: [model.Flight], rules: Rules) -> (Int, Int) {
-  tree = Tree(model.network_of(flights, rules))
+  tree = model.tree_of(flights, rules)
   first = tree.first_node() else return (0, 0)
   var search = Search(tree)
   trips = search.count_from(tree, first)

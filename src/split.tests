@@ -1,5 +1,5 @@
+import ./helpers { shuttle_tree }
 import ./model
-import ./rules { Rules }
 
 fn whole_tree(tree: Tree) -> Stretch? {
   Stretch { start: (try Walk.first(tree)).node(), stop: none }
@@ -24,7 +24,7 @@ fn Stretch.pieces(self, tree: Tree, nodes: Int) -> List<Stretch> {
 
 test "pieces, and pieces of those, hold each node once and in order" (seed: u64) {
   model.each_airline(seed, airline => {
-    tree = Tree(model.network_of(airline.flights, airline.rules))
+    tree = airline.tree()
     whole = whole_tree(tree) else return
     for (large, small) in [(1, 1), (5, 2), (30, 4), (3, 50)] {
       pieces = whole.pieces(tree, large).flat_map(piece => piece.pieces(tree, small))
@@ -36,7 +36,7 @@ test "pieces, and pieces of those, hold each node once and in order" (seed: u64)
 // A cut that fails its check is dropped, which the test above wouldn't notice.
 test "a stretch can be cut at every node, but takes what follows a rest whole" (seed: u64) {
   model.each_airline(seed, airline => {
-    tree = Tree(model.network_of(airline.flights, airline.rules))
+    tree = airline.tree()
     whole = whole_tree(tree) else return
     nodes = whole.nodes(tree)
     for i, start in nodes {
@@ -51,7 +51,7 @@ test "a stretch can be cut at every node, but takes what follows a rest whole" (
 
 test "the pieces between first flights hold each node once and in order" (seed: u64) {
   model.each_airline(seed, airline => {
-    tree = Tree(model.network_of(airline.flights, airline.rules))
+    tree = airline.tree()
     nodes = whole_tree(tree).map(whole => whole.nodes(tree)) else []
     for count in [1, 2, 5, 100] {
       pieces = by_first_flights(tree, tree.network.all_flights(), count)
@@ -62,8 +62,7 @@ test "the pieces between first flights hold each node once and in order" (seed: 
 
 // The first flight out has over half of the tree below it, and the last has one node.
 test "a lopsided tree is cut into even pieces" {
-  rules = Rules { bases: ["A"], min_rest: 1000 }
-  tree = Tree(model.network_of(model.shuttle(11), rules))
+  tree = shuttle_tree(11)
   whole = try whole_tree(tree)
   expect whole.nodes(tree).size > 10_000
 

@@ -1,8 +1,7 @@
 import ./rules { Rules }
 import ./model { Flight }
 
-fn trip_texts(take network: Network) -> List<Text> {
-  tree = Tree(network)
+fn trip_texts(tree: Tree) -> List<Text> {
   var texts = List<Text>()
   var walk = Walk.first(tree) else return texts
   loop {
@@ -19,15 +18,13 @@ fn trip_texts(take network: Network) -> List<Text> {
 }
 
 test "it finds the model's trips, in the model's order" (seed: u64) {
-  model.each_airline(seed, airline => {
-    expect trip_texts(model.network_of(airline.flights, airline.rules)) == airline.trip_texts()
-  })
+  model.each_airline(seed, airline => { expect trip_texts(airline.tree()) == airline.trip_texts() })
 }
 
 test "the order of the timetable's rows doesn't matter" (seed: u64) {
   model.each_airline(seed, airline => {
-    expect trip_texts(model.network_of(airline.flights.reversed(), airline.rules))
-      == trip_texts(model.network_of(airline.flights, airline.rules))
+    expect trip_texts(model.tree_of(airline.flights.reversed(), airline.rules))
+      == trip_texts(airline.tree())
   })
 }
 
@@ -36,16 +33,14 @@ test "with max_deadheads = 0, the trips are those of our own flights alone" (see
     ours = airline.flights
       .filter(flight => flight.deadhead != :only)
       .map(flight => Flight { ..flight, deadhead: :no })
-    expect trip_texts(model.network_of(airline.flights, Rules {
-      ..airline.rules,
-      max_deadheads: 0,
-    })) == trip_texts(model.network_of(ours, airline.rules))
+    expect trip_texts(model.tree_of(airline.flights, Rules { ..airline.rules, max_deadheads: 0 }))
+      == trip_texts(model.tree_of(ours, airline.rules))
   })
 }
 
 test "a walk can be taken up at any node" (seed: u64) {
   airline = model.random_airline(seed)
-  tree = Tree(model.network_of(airline.flights, airline.rules))
+  tree = airline.tree()
   var walk = Walk.first(tree) else return
   loop {
     expect Walk.at(tree, walk.node()) == walk
@@ -70,7 +65,7 @@ fn maze() -> List<Flight> {
 test "a sequence that can't get home in time is dropped at once" {
   one_duty = Rules { bases: ["A"], min_rest: 2000 }
   short_rests = Rules { ..one_duty, min_rest: 10, max_rest: 20 }
-  expect Walk.first(Tree(model.network_of(maze(), each(one_duty, short_rests)))) is not none
+  expect Walk.first(model.tree_of(maze(), each(one_duty, short_rests))) is not none
 
   too_strict = each(
     Rules { ..one_duty, max_trip: 1019 },
@@ -80,14 +75,14 @@ test "a sequence that can't get home in time is dropped at once" {
     Rules { ..short_rests, max_trip: 1019 },
     Rules { ..short_rests, min_connection: 10, max_duties: 20 },
   )
-  expect Walk.first(Tree(model.network_of(maze(), too_strict))) is none
+  expect Walk.first(model.tree_of(maze(), too_strict)) is none
 }
 
 test "a sequence that has too few rides left to get home is dropped at once" {
   var flights = maze()
   for edit flight in flights[..2] { flight.deadhead = :only }
   rules = Rules { bases: ["A"], min_rest: each(10, 2000), max_deadheads: each(1, 2) }
-  expect (Walk.first(Tree(model.network_of(flights, rules))) is none) == (rules.max_deadheads == 1)
+  expect (Walk.first(model.tree_of(flights, rules)) is none) == (rules.max_deadheads == 1)
 }
 
 test "it finds the model's trips if max_trip is about what the other rules allow" (seed: u64) {
@@ -97,7 +92,7 @@ test "it finds the model's trips if max_trip is about what the other rules allow
     var rules = Rules { ..drawn.rules, max_rest: drawn.rules.min_rest + 10, max_duties: 2 }
     rules.max_duty = rules.report + 30 + rules.release
     rules.max_trip = rules.max_duty + rules.max_rest + rules.max_duty + spare
-    expect trip_texts(model.network_of(drawn.flights, rules))
+    expect trip_texts(model.tree_of(drawn.flights, rules))
       == model.Airline { ..drawn, rules }.trip_texts()
   })
 }

@@ -26,7 +26,7 @@ fn Writer.write_lines(edit self, tree: Tree, edit search: Search, last_number: I
 test "a subtree is kept once, however often its lines are written" {
   one_duty = Rules { bases: ["A"], min_rest: 1000 }
   rules = each(one_duty, Rules { ..one_duty, max_duty_flights: 8 })
-  tree = Tree(model.network_of(model.shuttle(30), rules))
+  tree = model.tree_of(model.shuttle(30), rules)
   var writer = Writer(), search = Search(tree)
   writer.begin_page(1, 1 << 40)
   search.go_to(tree, edit writer, [0], none)
