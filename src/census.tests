@@ -2,7 +2,6 @@ import random
 import ./helpers { Few, shuttle_tree }
 import ./model
 import ./rules { Rules }
-import ./walk { Walk }
 
 test "the count and the uncovered flights are the model's, however the work is divided" (
   seed: u64,
@@ -44,11 +43,8 @@ test "a count can stop at any first flight, and go on from there" (
 
 fn trips_in(tree: Tree) -> List<Node> {
   var trips = List<Node>()
-  var walk = Walk.first(tree) else return trips
-  loop {
-    if walk.is_trip(tree) { trips.push(walk.node()) }
-    if not walk.advance(tree) { return trips }
-  }
+  helpers.each_trip(tree, walk => trips.push(walk.node()))
+  trips
 }
 
 // This stands in for the worst estimates, by making a piece of all that's below each first flight.

@@ -1,24 +1,21 @@
+import ./helpers
 import ./model
-import ./walk { Walk }
 
 // Visits every node, and spells out each line.
 fn plain_listing(tree: Tree) -> Text {
   var text = "", number = 0
-  var walk = Walk.first(tree) else return text
-  loop {
-    if walk.is_trip(tree) {
-      number += 1
-      text.add("{number} {tree.network.base_name(walk.base)}")
-      for step in walk.steps {
-        text.add(if step.follows_rest { " | " } else { " " })
-        text.add(model.word_for(tree.network, step.flight))
-      }
-
-      text.add("\n")
+  helpers.each_trip(tree, walk => {
+    number += 1
+    text.add("{number} {tree.network.base_name(walk.base)}")
+    for step in walk.steps {
+      text.add(if step.follows_rest { " | " } else { " " })
+      text.add(model.word_for(tree.network, step.flight))
     }
 
-    if not walk.advance(tree) { return text }
-  }
+    text.add("\n")
+  })
+
+  text
 }
 
 test "a busy airline's pages are a plain walk's lines" (seed: u64) {

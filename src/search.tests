@@ -3,15 +3,11 @@ import ./counter { Counter }
 import ./helpers { Few }
 import ./model
 import ./rules { Rules, no_time_limit }
-import ./walk { Walk }
 
 fn nodes_of(tree: Tree) -> List<Node> {
   var nodes = List<Node>()
-  var walk = Walk.first(tree) else return nodes
-  loop {
-    nodes.push(walk.node())
-    if not walk.advance(tree) { return nodes }
-  }
+  helpers.each_node(tree, walk => nodes.push(walk.node()))
+  nodes
 }
 
 fn is_trip(tree: Tree, node: Node) -> Bool {

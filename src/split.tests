@@ -1,9 +1,7 @@
 import ./helpers { shuttle_tree }
 import ./model
 
-fn whole_tree(tree: Tree) -> Stretch? {
-  Stretch { start: (try Walk.first(tree)).node(), stop: none }
-}
+fn whole_tree(tree: Tree) -> Stretch? { Stretch { start: try tree.first_node(), stop: none } }
 
 fn Stretch.nodes(self, tree: Tree) -> List<Node> {
   var walk = Walk.at(tree, @start), nodes: List<Node> = [walk.node()]

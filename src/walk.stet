@@ -401,12 +401,6 @@ pub type Walk {
   pending: List<Branch> = [],  // The last of these is the next to be visited.
 }
 
-// Returns a walk that's at the first node, if there is one.
-pub fn Walk.first(tree: Tree) -> Walk? {
-  var walk = Walk {}
-  if walk.start_from(tree, 0) { walk } else { none }
-}
-
 // Returns a walk that's at the node, just as if it had come from the first.
 pub fn Walk.at(tree: Tree, node: Node) -> Walk {
   var walk = Walk {}
@@ -442,10 +436,6 @@ pub fn Walk.leads_to(self, node: Node) -> Bool {
 }
 
 pub inline fn Walk.last_step(self) -> Step { @steps[@steps.size - 1] }
-
-pub inline fn Walk.is_trip(self, tree: Tree) -> Bool {
-  tree.network.legs[@last_step().flight].to == @base and @last_step().left.has_flown
-}
 
 // Moves to the next node, and returns false if there's none.
 pub inline fn Walk.advance(edit self, tree: Tree) -> Bool {

@@ -1,20 +1,18 @@
+import ./helpers
 import ./rules { Rules }
 import ./model { Flight }
 
 fn trip_texts(tree: Tree) -> List<Text> {
   var texts = List<Text>()
-  var walk = Walk.first(tree) else return texts
-  loop {
-    if walk.is_trip(tree) {
-      words = walk.steps.map(step => {
-        (if step.follows_rest { "| " } else { "" }) + model.word_for(tree.network, step.flight)
-      })
+  helpers.each_trip(tree, walk => {
+    words = walk.steps.map(step => {
+      (if step.follows_rest { "| " } else { "" }) + model.word_for(tree.network, step.flight)
+    })
 
-      texts.push(words.join(" "))
-    }
+    texts.push(words.join(" "))
+  })
 
-    if not walk.advance(tree) { return texts }
-  }
+  texts
 }
 
 test "it finds the model's trips, in the model's order" (seed: u64) {
@@ -41,11 +39,7 @@ test "with max_deadheads = 0, the trips are those of our own flights alone" (see
 test "a walk can be taken up at any node" (seed: u64) {
   airline = model.random_airline(seed)
   tree = airline.tree()
-  var walk = Walk.first(tree) else return
-  loop {
-    expect Walk.at(tree, walk.node()) == walk
-    if not walk.advance(tree) { break }
-  }
+  helpers.each_node(tree, walk => { expect Walk.at(tree, walk.node()) == walk })
 }
 
 // A crew can leave A at 0, shuttle between B and C in some 2^50 ways, and fly home from B at 1010.
@@ -65,7 +59,7 @@ fn maze() -> List<Flight> {
 test "a sequence that can't get home in time is dropped at once" {
   one_duty = Rules { bases: ["A"], min_rest: 2000 }
   short_rests = Rules { ..one_duty, min_rest: 10, max_rest: 20 }
-  expect Walk.first(model.tree_of(maze(), each(one_duty, short_rests))) is not none
+  expect model.tree_of(maze(), each(one_duty, short_rests)).first_node() is not none
 
   too_strict = each(
     Rules { ..one_duty, max_trip: 1019 },
@@ -75,14 +69,14 @@ test "a sequence that can't get home in time is dropped at once" {
     Rules { ..short_rests, max_trip: 1019 },
     Rules { ..short_rests, min_connection: 10, max_duties: 20 },
   )
-  expect Walk.first(model.tree_of(maze(), too_strict)) is none
+  expect model.tree_of(maze(), too_strict).first_node() is none
 }
 
 test "a sequence that has too few rides left to get home is dropped at once" {
   var flights = maze()
   for edit flight in flights[..2] { flight.deadhead = :only }
   rules = Rules { bases: ["A"], min_rest: each(10, 2000), max_deadheads: each(1, 2) }
-  expect (Walk.first(model.tree_of(flights, rules)) is none) == (rules.max_deadheads == 1)
+  expect (model.tree_of(flights, rules).first_node() is none) == (rules.max_deadheads == 1)
 }
 
 test "it finds the model's trips if max_trip is about what the other rules allow" (seed: u64) {
