@@ -2,16 +2,17 @@
 """Runs the built program, $PROGRAM, on a week's timetable that has about three million trips.
 
 The count and the uncovered flights are compared with a memoized count that doesn't prune, and a
-sample of the lines is checked against the rules. Neither shares any code with the program.
+fifth of the lines are checked against the rules. Neither shares any code with the program. The
+listing has to be the same bytes on 1, 2, 4 and 7 threads.
 """
 import bisect
 import collections
 import datetime
 import functools
-import hashlib
 import os
 import random
-import subprocess
+
+from harness import digest, run, start
 
 BASES = ["IND", "MEM", "OAK"]
 MINUTES = dict(report=60, release=15, min_connection=45, max_connection=300, min_rest=600,
@@ -45,11 +46,12 @@ def write_inputs(flights):
     def stamp(minutes):
         return (datetime.datetime(2027, 1, 4) + datetime.timedelta(minutes=minutes)).isoformat()
 
-    with open("timetable", "w") as out:
+    os.mkdir("week")
+    with open("week/timetable.csv", "w") as out:
         print("flight,from,to,departs,arrives", file=out)
         for f in flights:
             print(f"{f.name},{f.origin},{f.to},{stamp(f.departs)}Z,{stamp(f.arrives)}Z", file=out)
-    with open("rules", "w") as out:
+    with open("week/rules.txt", "w") as out:
         print("bases =", *BASES, file=out)
         out.writelines(f"{name} = {value}m\n" for name, value in MINUTES.items())
         out.writelines(f"{name} = {value}\n" for name, value in COUNTS.items())
@@ -123,36 +125,15 @@ def expected_summary(flights):
         f"uncovered {flight.name}\n" for flight in flights if flight not in covered)
 
 
-def start(threads, command, *numbers):
-    # STET_CORES starts that many threads even on a machine with fewer cores.
-    arguments = [os.environ["PROGRAM"], command, "timetable", "rules", *map(str, numbers)]
-    environment = {**os.environ, "STET_CORES": str(threads)}
-    return subprocess.Popen(arguments, stdout=subprocess.PIPE, env=environment)
-
-
-def output_of(process):
-    output, _ = process.communicate()
-    assert process.returncode == 0
-    return output.decode()
-
-
-def listing_digest(threads):
-    process, digest = start(threads, "list"), hashlib.sha256()
-    while chunk := process.stdout.read(1 << 20):
-        digest.update(chunk)
-    assert process.wait() == 0
-    return digest.digest()
-
-
 def main():
     flights = make_flights(spokes=40, days=7)
     by_name = {flight.name: flight for flight in flights}
     write_inputs(flights)
     trips, summary = expected_summary(flights)
     assert trips > 2_000_000 and "uncovered" in summary
-    assert output_of(start(4, "count")) == summary
+    assert run("count", "week", cores=4) == summary
 
-    listing, sample, last_key = start(4, "list"), {}, ()
+    listing, sample, last_key = start("list", "week", cores=4), {}, ()
     for number, line in zip(range(1, trips + 1), listing.stdout):
         assert line.startswith(b"%d " % number), line
         # A fifth of every thousand, in runs, so that neighbors are compared too.
@@ -166,9 +147,9 @@ def main():
                 sample[number] = line.decode()
     assert listing.stdout.read().decode() == summary and listing.wait() == 0
 
-    assert listing_digest(1) == listing_digest(2) == listing_digest(4) == listing_digest(7)
-    for threads in [1, 3]:
-        assert output_of(start(threads, "get", *sample)) == "".join(sample.values())
+    assert len({digest("list", "week", cores=cores) for cores in [1, 2, 4, 7]}) == 1
+    for cores in [1, 3]:
+        assert run("get", "week", *sample, cores=cores) == "".join(sample.values())
 
 
 if __name__ == "__main__":

@@ -3,40 +3,23 @@
 
 The hub's digests were recorded from the program as it was when it visited every trip.
 """
-import hashlib
 import os
 import pathlib
 import subprocess
-import sys
 import time
 
-MAKE_LOAD = pathlib.Path(__file__).parent / "../bench/make_load.py"
-MONTH_TRIPS = 392_025_340
-
-
-def start(threads, command, folder, *numbers, stdout=subprocess.PIPE):
-    arguments = [command, f"{folder}/timetable.csv", f"{folder}/rules.txt", *map(str, numbers)]
-    environment = {**os.environ, "STET_CORES": str(threads)}
-    return subprocess.Popen([os.environ["PROGRAM"], *arguments], stdout=stdout, env=environment)
-
-
-def digest_of(process):
-    digest = hashlib.sha256()
-    while chunk := process.stdout.read(1 << 20):
-        digest.update(chunk)
-    assert process.wait() == 0
-    return digest.hexdigest()[:16]
+from harness import MONTH_TRIPS, digest, make_hub, run, start
 
 
 def check_hub():
-    subprocess.run([sys.executable, MAKE_LOAD, "month"], check=True)
+    make_hub("month")
     numbers = [1 + (MONTH_TRIPS - 1) * i // 99 for i in range(100)]
-    for threads in [1, 4, 7]:
-        assert digest_of(start(threads, "count", "month")) == "d82fe8731db0bb1c"
-        assert digest_of(start(threads, "get", "month", *numbers)) == "9cce0e95832ffc38"
+    for cores in [1, 4, 7]:
+        assert digest("count", "month", cores=cores).startswith("d82fe8731db0bb1c")
+        assert digest("get", "month", *numbers, cores=cores).startswith("9cce0e95832ffc38")
 
-    subprocess.run([sys.executable, MAKE_LOAD, "days", "116", "6"], check=True)
-    assert digest_of(start(4, "list", "days")) == "9d5e2655cd1f17de"
+    make_hub("days", days=6)
+    assert digest("list", "days", cores=4).startswith("9d5e2655cd1f17de")
 
 
 def check_shuttle(flights=30):
@@ -56,17 +39,17 @@ def check_shuttle(flights=30):
     (folder / "timetable.csv").write_text("flight,from,to,departs,arrives\n" + "".join(
         f"S{n},{'AB'[n % 2]},{'BA'[n % 2]},2027-01-04T00:{n:02}:00Z,2027-01-04T00:{n + 1:02}:00Z\n"
         for n in range(flights)))
-    for threads in [1, 4, 7]:
+    for cores in [1, 4, 7]:
         with open("listing", "w") as out:
-            assert start(threads, "list", folder, stdout=out).wait() == 0
+            assert start("list", folder, cores=cores, stdout=out).wait() == 0
         assert pathlib.Path("listing").read_text() == expected
-        assert start(threads, "count", folder).communicate()[0] == b"trips %d\n" % len(lines)
+        assert run("count", folder, cores=cores) == f"trips {len(lines)}\n"
 
 
 def check_one_thread():
     """One thread can't use more processor time than has passed."""
     started = time.monotonic()
-    process = start(4, "list", "shuttle", "--threads", 1, stdout=subprocess.DEVNULL)
+    process = start("list", "shuttle", "--threads", 1, cores=4, stdout=subprocess.DEVNULL)
     _, status, usage = os.wait4(process.pid, 0)
     assert status == 0 and usage.ru_utime <= 1.2 * (time.monotonic() - started)
 

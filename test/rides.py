@@ -1,19 +1,21 @@
 #!/usr/bin/env python3
 """Runs the built program, $PROGRAM, on hubs whose crews may ride.
 
-A small hub's whole listing is compared with a plain search that shares no code with the program.
-The month has too many trips for that, so the lines that are fetched from it are checked instead.
+A small hub's 53,000 trips, all together and base by base, are compared with those of a plain search
+that shares no code with the program. The month has too many trips for that, so the lines that are
+fetched from it are checked against the rules. With max_deadheads = 0, it has to give the answers of
+the month without deadheads.
 """
 import collections
 import csv
 import datetime
-import os
+import functools
 import pathlib
-import subprocess
-import sys
 
-MAKE_LOAD = pathlib.Path(__file__).parent / "../bench/make_load.py"
-MONTH_TRIPS = 26_936_406_841
+import harness
+from harness import MONTH_TRIPS, MONTH_TRIPS_WITH_DEADHEADS, make_hub
+
+run = functools.partial(harness.run, cores=4, timeout=60)
 
 # These are the rules that make_load.py writes, in minutes.
 BASES = ["IND", "MEM", "OAK"]
@@ -24,25 +26,18 @@ MAX_DEADHEADS = 2
 Leg = collections.namedtuple("Leg", "departs name is_ridden origin to arrives")
 
 
-def make_legs(folder, *sizes):
+def make_legs(folder, **sizes):
     """Writes a hub into the folder, and returns each way to take each flight, in order."""
     def minutes(stamp):
         return int(datetime.datetime.fromisoformat(stamp[:-1] + "+00:00").timestamp()) // 60
 
-    subprocess.run([sys.executable, MAKE_LOAD, "--deadheads", folder, *map(str, sizes)], check=True)
+    make_hub(folder, **sizes, deadheads=True)
     with open(f"{folder}/timetable.csv") as rows:
         return sorted(
             Leg(minutes(row["departs"]), row["flight"], is_ridden, row["from"], row["to"],
                 minutes(row["arrives"]))
             for row in csv.DictReader(rows)
             for is_ridden in {"yes": [False, True], "only": [True]}[row["deadhead"]])
-
-
-def run(threads, command, folder, *words):
-    arguments = [command, f"{folder}/timetable.csv", f"{folder}/rules.txt", *map(str, words)]
-    environment = {**os.environ, "STET_CORES": str(threads)}
-    return subprocess.run([os.environ["PROGRAM"], *arguments], stdout=subprocess.PIPE, text=True,
-                          env=environment, check=True, timeout=60).stdout
 
 
 def elapsed(legs):
@@ -89,7 +84,7 @@ def line_for(number, duties):
 
 
 def check_small_hub():
-    legs, leaving = make_legs("small", 6, 4), collections.defaultdict(list)
+    legs, leaving = make_legs("small", outstations=6, days=4), collections.defaultdict(list)
     for leg in legs:
         leaving[leg.origin].append(leg)
 
@@ -111,27 +106,30 @@ def check_small_hub():
         f"uncovered {leg.name}\n" for leg in legs if not leg.is_ridden and leg not in covered)
     assert len(lines) > 30_000 and "uncovered" in summary, summary
 
-    for threads in [1, 4, 7]:
-        assert run(threads, "count", "small") == summary
-        assert run(threads, "list", "small") == "".join(lines) + summary
-        assert run(threads, "get", "small", *range(1, len(lines), 499)) == "".join(lines[:-1:499])
+    for cores in [1, 4, 7]:
+        assert run("count", "small", cores=cores) == summary
+        assert run("list", "small", cores=cores) == "".join(lines) + summary
+        numbers = range(1, len(lines), 499)
+        assert run("get", "small", *numbers, cores=cores) == "".join(lines[:-1:499])
 
     for base in BASES:
         sifted = [line for line in lines if line.split()[1] == base]
         ending = f"trips {len(sifted)}\n" + summary.partition("\n")[2]
-        for threads in [1, 4, 7]:
-            assert run(threads, "count", "small", "--base", base) == ending
-            assert run(threads, "list", "small", "--base", base) == "".join(sifted) + ending
+        for cores in [1, 4, 7]:
+            assert run("count", "small", "--base", base, cores=cores) == ending
+            assert run("list", "small", "--base", base, cores=cores) == "".join(sifted) + ending
 
 
 def check_month():
     by_word = {word_for(leg): leg for leg in make_legs("month")}
-    summary = run(4, "count", "month")
-    assert summary.startswith(f"trips {MONTH_TRIPS}\n") and run(7, "count", "month") == summary
+    summary = run("count", "month")
+    assert summary.startswith(f"trips {MONTH_TRIPS_WITH_DEADHEADS}\n")
+    assert run("count", "month", cores=7) == summary
 
-    numbers = [1 + (MONTH_TRIPS - 1) * i // 99 for i in range(100)]
-    fetched, last_key = run(4, "get", "month", *numbers), ()
-    assert run(7, "get", "month", *numbers) == fetched and fetched.count("\n") == len(numbers)
+    numbers = [1 + (MONTH_TRIPS_WITH_DEADHEADS - 1) * i // 99 for i in range(100)]
+    fetched, last_key = run("get", "month", *numbers), ()
+    assert run("get", "month", *numbers, cores=7) == fetched
+    assert fetched.count("\n") == len(numbers)
     for number, line in zip(numbers, fetched.splitlines(keepends=True)):
         legs, duties = [by_word[word] for word in line.split()[2:] if word != "|"], []
         for leg in legs:
@@ -144,10 +142,10 @@ def check_month():
     # With no rides allowed, it's the month that test/month.py counts.
     rules = pathlib.Path("month/rules.txt")
     rules.write_text(rules.read_text().replace("max_deadheads = 2", "max_deadheads = 0"))
-    subprocess.run([sys.executable, MAKE_LOAD, "plain"], check=True)
-    assert run(4, "count", "month") == run(4, "count", "plain")
-    numbers = range(1, 392_025_340, 4_000_000)
-    assert run(4, "get", "month", *numbers) == run(4, "get", "plain", *numbers)
+    make_hub("plain")
+    assert run("count", "month") == run("count", "plain")
+    numbers = range(1, MONTH_TRIPS, 4_000_000)
+    assert run("get", "month", *numbers) == run("get", "plain", *numbers)
 
 
 if __name__ == "__main__":
