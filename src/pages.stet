@@ -211,8 +211,7 @@ pub spec fn Scribe.before_text(self) -> Int { @writer.before_text }
 pub fn Scribe.new(tree: Tree) -> Scribe {
   claim result.is_for(tree.network)
 
-  scribe = Scribe { search: Search(tree), writer: Writer() }
-  scribe
+  Scribe { search: Search(tree), writer: Writer() }
 }
 
 pub fn Scribe.begin(edit self, tree: Tree, page: Page) {
@@ -257,6 +256,5 @@ pub fn Scribe.swap_buffer(edit self, tree: Tree, take buffer: List<u8>) -> List<
     and listing_of(tree.network, (old self).before_text(), (old self).written())
       .is_prefix_of(result)
 
-  full = @writer.swap_buffer(buffer)
-  full
+  @writer.swap_buffer(buffer)
 }

@@ -265,8 +265,7 @@ inline fn Search.visit<V: Visitor>(self, tree: Tree, edit visitor: V) -> Bool {
 
   depth = @frames.size - 1
   if not @frames[depth].is_trip { return true }
-  is_taken = visitor.visit_trip(tree, depth)
-  is_taken
+  visitor.visit_trip(tree, depth)
 }
 
 // Moves to the next first flight, and returns false if there's none before the stop.
