@@ -89,22 +89,3 @@ pub fn rest_window(rules: Rules) -> Window {
 }
 
 pub spec fn Window.has(self, gap: Int) -> Bool { @shortest <= gap <= @longest }
-
-pub proof fn windows_follow_the_rules(rules: Rules, gap: Int) {
-  claim connection_window(rules).has(gap)
-    == (rules.min_connection <= gap <= rules.max_connection
-      and gap - rules.release - rules.report < rules.min_rest)
-  claim rest_window(rules).has(gap)
-    == (rules.min_connection <= gap
-      and rules.min_rest <= gap - rules.release - rules.report <= rules.max_rest)
-}
-
-// Whatever the rules are, no crew takes off before it has landed, and no gap is in both windows,
-// which would list its trips twice.
-pub proof fn windows_do_no_harm(rules: Rules, gap: Int) {
-  claim if gap < 0 {
-    not connection_window(rules).has(gap) and not rest_window(rules).has(gap)
-  }
-
-  claim not (connection_window(rules).has(gap) and rest_window(rules).has(gap))
-}

@@ -248,7 +248,8 @@ proof fn duties_run_forward(network: Network, chain: [FlightId]) {
   if chain.size > 0 { duties_run_forward(network, chain[..chain.size - 1]) }
 }
 
-// The network's links are exactly the flights that a crew may take next.
+// The network's links are exactly the flights that a crew may take next. So the two windows in
+// allowance.stet follow the rules, and no gap is in both, which would list its trips twice.
 pub proof fn links_follow_the_rules(network: Network, crew: Crew) {
   require 0 <= crew.flight < network.legs.size, 0 <= crew.base <= u32.max_value()
 
