@@ -6,6 +6,7 @@ import unicode
 import xxh
 import csv/split
 import ./input { Mistake, check_visible_on_line, is_name, mistake_on_line }
+import ./rows { Rows }
 
 // Minutes since 1970 began in UTC. The range holds the years 0 to 9999.
 pub type Time = Int where -(1 << 32) <= it <= 1 << 32
@@ -83,64 +84,20 @@ pub fn parse(text: Str, part_size: Size = 1 << 16) -> Timetable {
 }
 
 fn read_in_order(text: Str) -> Timetable {
-  var unread = Unread.below_header(text)
-  var reader = csv.named_reader(text, ',')
-  columns = Columns(reader)
+  var rows = Rows.with_header(text)
+  columns = Columns(rows.reader)
   var timetable = Timetable {}, line_of_name = Map<Text, Int>()
-  while unread.read_row(edit reader) {
-    name = timetable.add_row(reader.row, columns, reader.line) else continue
+  while rows.next() {
+    line = rows.reader.line
+    name = timetable.add_row(rows.reader.row, columns, line) else continue
     if line_of_name.get(name) is some(earlier) {
-      fail mistake_on_line(reader.line, "flight {name} is already on line {earlier}")
+      fail mistake_on_line(line, "flight {name} is already on line {earlier}")
     }
 
-    line_of_name[name] = reader.line
+    line_of_name[name] = line
   }
 
   timetable
-}
-
-// The lines that a reader hasn't come to. CSV would let a row run on through several, and their
-// flights would be lost, so each line is checked before it's read.
-data Unread { text: Str, lines_before: Int = 0 }
-
-fn Unread.below_header(text: Str) -> Unread {
-  var unread = Unread { text: text.trim_prefix("\u{feff}") }
-  if unread.next_line() is some(header) { check_quotes(header, unread.lines_before) }
-  unread
-}
-
-// Moves the reader to its next row, and returns false if there's none.
-fn Unread.read_row(edit self, edit reader: csv.Reader) -> Bool {
-  if @next_line() is some(row) {
-    check_not_comment(row, @lines_before)
-    check_quotes(row, @lines_before)
-  }
-
-  reader.next()
-}
-
-// Passes over empty lines, as a reader does.
-fn Unread.next_line(edit self) -> Str? {
-  while not @text.is_empty() {
-    (line, rest) = @text.cut('\n')
-    @text = rest else ""
-    @lines_before += 1
-    if line != "" and line != "\r" { return line }
-  }
-
-  none
-}
-
-fn check_not_comment(row: Str, line: Int) {
-  if unicode.trim(row).starts_with("#") {
-    fail mistake_on_line(line, "a row can't begin with #, since a timetable has no comments")
-  }
-}
-
-fn check_quotes(row: Str, line: Int) {
-  if row.count("\"") % 2 == 1 {
-    fail mistake_on_line(line, "a quote has to be closed on the line where it opens")
-  }
 }
 
 data Part { timetable: Timetable, name_hashes: List<u64> }
@@ -148,7 +105,7 @@ data Part { timetable: Timetable, name_hashes: List<u64> }
 fn read_in_parts(text: Str, part_size: Size) -> Timetable? {
   offsets = [0].list() + split.split_offsets(text, part_size) + [text.size]
   parts = {
-    columns = Columns(csv.named_reader(text, ','))
+    columns = Columns(Rows.with_header(text).reader)
     parallel.filled_by(
       offsets.size - 1,
       i => read_part(text[offsets[i]..offsets[i + 1]], columns, i == 0),
@@ -175,16 +132,15 @@ fn read_part(text: Str, columns: Columns, has_header: Bool) -> Part {
   // A reader would skip a byte-order mark, though it's in the middle of the file.
   if not has_header and text.starts_with("\u{feff}") { fail Unusual {} }
 
-  var unread = if has_header { Unread.below_header(text) } else { Unread { text } }
-  var reader = if has_header { csv.named_reader(text, ',') } else { csv.reader(text, ',') }
+  var rows = if has_header { Rows.with_header(text) } else { Rows.without_header(text) }
   var part = Part { timetable: Timetable {}, name_hashes: [] }
   most_rows = text.size / shortest_row + 1
   part.timetable.flights.reserve_exact(most_rows)
   part.timetable.names.bounds.reserve_exact(most_rows)
   part.name_hashes.reserve_exact(most_rows)
-  while unread.read_row(edit reader) {
-    if reader.row.size != columns.count { fail Unusual {} }
-    name = part.timetable.add_row(reader.row, columns, reader.line) else continue
+  while rows.next() {
+    if rows.reader.row.size != columns.count { fail Unusual {} }
+    name = part.timetable.add_row(rows.reader.row, columns, rows.reader.line) else continue
     part.name_hashes.push(xxh.xxh64(name))
   }
 
