@@ -6,7 +6,7 @@ import system
 import ./census { Sizes, TooManyTrips }
 import ./commands { CutShort, OutputLost }
 import ./fetching { NoSuchTrip, TripNumber }
-import ./input { Mistake, check_visible }
+import ./input { Mistake, find_invisible }
 import ./network { Airport, Network }
 import ./rules
 import ./timetable
@@ -57,7 +57,7 @@ fn load(timetable_file: cli.File, rules_file: cli.File) -> Tree {
 data NoSuchBase { name: Text }
 
 fn find_base(tree: Tree, name: Str) -> Airport {
-  check_visible(name, "--base")
+  if find_invisible(name) is some(flaw) { fail Mistake { message: "--base {flaw.message()}" } }
   tree.network.find_base(name) else fail NoSuchBase { name }
 }
 

@@ -1,6 +1,6 @@
 // The duty and rest rules, and the file that supplies them.
 import time
-import ./input { Mistake, check_visible_on_line, is_name, mistake_on_line }
+import ./input { Flaw, Mistake, find_bad_name, mistake_on_line }
 
 // Stands for a limit that wasn't supplied. It's far longer than any Duration or timetable.
 pub const no_time_limit = 1 << 40
@@ -75,8 +75,12 @@ pub fn parse(text: Str) -> Rules {
     name = before.trim()
     if given.has(name) { fail mistake_on_line(index + 1, "{name} is given twice") }
     given.add(name)
-    if name == "bases" { check_visible_on_line(value, name, index + 1) }
-    rules.set(name, value.trim()) catch e { fail mistake_on_line(index + 1, "{name} {e.message}") }
+    rules.set(name, value.trim()) catch e {
+      fail match e {
+        BadRule(bad) => mistake_on_line(index + 1, "{name} {bad.message}")
+        Flaw(flaw) => mistake_on_line(index + 1, "{name} {flaw.message()}")
+      }
+    }
   }
 
   for name in ["bases", "min_rest"] {
@@ -127,14 +131,16 @@ fn Rules.set(edit self, name: Str, value: Str) {
 }
 
 fn airports_in(value: Str) -> Bases {
-  names = value.replace(",", " ").words().map(word => Text(word))
-
-  // A comment can't follow a rule, and its words mustn't be taken for airports.
-  if names.is_empty() or value.has('#') or not names.all(name => is_name(name)) {
+  spaced = value.replace(",", " ")
+  names = spaced.words().list()
+  if find_bad_name(names) is some(bad) {
+    if bad.flaw is :invisible(_) { fail bad.flaw }
     fail BadRule.airports
   }
 
-  Set.of(names).keys()
+  // A comment can't follow a rule, and its words mustn't be taken for airports.
+  if names.is_empty() or value.has('#') { fail BadRule.airports }
+  Set.of(names.map(name => Text(name))).keys()
 }
 
 fn minutes_in(value: Str) -> Minutes {

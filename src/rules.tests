@@ -77,6 +77,12 @@ test "each other mistake is reported" {
     == "min_connection is above max_connection"
 }
 
+test "an invisible character is reported before any other fault in the bases" {
+  expect mistake_in("bases = " + each("", "A|B ", "MEM # ") + "\u{200b}")
+    == "line 1: bases has the invisible character U+200B"
+  expect mistake_in("bases = MEM A|B") == "line 1: bases has to list one or more airports"
+}
+
 test "a rule isn't lost in a comment that ends with a lone CR" {
   expect mistake_in(least + "# Short trips only.\rmax_trip = 1d\n")
     == "line 3: a line has to end with LF or CR LF"

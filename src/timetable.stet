@@ -5,7 +5,7 @@ import time
 import unicode
 import xxh
 import csv/split
-import ./input { Mistake, check_visible_on_line, is_name, mistake_on_line }
+import ./input { Mistake, find_bad_name, find_invisible, mistake_on_line }
 import ./rows { Rows }
 
 // Minutes since 1970 began in UTC. The range holds the years 0 to 9999.
@@ -190,7 +190,9 @@ data Columns {
 fn Columns.new(reader: csv.Reader) -> Columns {
   names = reader.names
   for i, name in names {
-    check_visible_on_line(name, "the name of column {i + 1}", reader.line)
+    if find_invisible(name) is some(flaw) {
+      fail mistake_on_line(reader.line, "the name of column {i + 1} {flaw.message()}")
+    }
   }
 
   Columns {
@@ -222,17 +224,18 @@ fn deadhead_column(names: [Text]) -> Int? {
 
 // Returns the flight's name, or none if the row is blank.
 fn Timetable.add_row(edit self, row: [Text], columns: Columns, line: Int) -> Str? {
-  // These come first, since `is_blank` would pass a name that's nothing but such characters.
-  check_visible_on_line(row[columns.flight], "flight", line)
-  check_visible_on_line(row[columns.from], "from", line)
-  check_visible_on_line(row[columns.to], "to", line)
+  names = [row[columns.flight].trim(), row[columns.from].trim(), row[columns.to].trim()]
+  bad_name = find_bad_name(names)
 
-  // A spreadsheet saves a blank row as a line of commas.
-  if row.all(cell => cell.is_blank()) { return none }
+  // A spreadsheet saves a blank row as a line of commas. But `is_blank` would also pass a name
+  // that's nothing but invisible characters.
+  if bad_name?.flaw is not some(:invisible(_)) and row.all(cell => cell.is_blank()) { return none }
+  if bad_name is some(bad) {
+    column = ["flight", "from", "to"][bad.position]
+    fail mistake_on_line(line, "{column} {bad.flaw.message()}")
+  }
 
-  name = name_in(row[columns.flight], "flight", line)
-  from = @airport(name_in(row[columns.from], "from", line))
-  to = @airport(name_in(row[columns.to], "to", line))
+  (name, from, to) = (names[0], @airport(names[1]), @airport(names[2]))
   departs = time_in(row[columns.departs], "departs", line)
   arrives = time_in(row[columns.arrives], "arrives", line)
   if arrives <= departs {
@@ -241,15 +244,6 @@ fn Timetable.add_row(edit self, row: [Text], columns: Columns, line: Int) -> Str
 
   deadhead = if columns.deadhead is some(column) { deadhead_in(row[column], line) } else { :no }
   @add(name, from, to, departs, arrives, deadhead)
-  name
-}
-
-fn name_in(cell: Str, column: Str, line: Int) -> Str {
-  name = cell.trim()
-  if not is_name(name) {
-    fail mistake_on_line(line, "{column} has to be one word, with no comma or |")
-  }
-
   name
 }
 

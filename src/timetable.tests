@@ -213,3 +213,10 @@ test "a row is still empty with a zero-width character in an ignored cell, but n
   expect mistake_in("note,{header}\u{ad},,,,,\n")
     == "line 2: flight has to be one word, with no comma or |"
 }
+
+test "an invisible character is reported before any other fault in a row's names" {
+  expect mistake_in(header + "F 1,,B\u{2060}\u{ad},{times}")
+    == "line 2: to has the invisible character U+2060"
+  expect mistake_in(header + "F1,A|,B B,{times}")
+    == "line 2: from has to be one word, with no comma or |"
+}
