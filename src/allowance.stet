@@ -1,5 +1,6 @@
 // The limits on a trip and its duties, kept as running allowances so that the search can test one
 // more flight without looking back at the others.
+import ./deadlines
 import ./rules { Count, Rules }
 import ./timetable { Time }
 
@@ -16,7 +17,7 @@ pub data Allowance {
 
 // What a crew has as it reports for a trip whose first flight leaves at `departs`.
 pub inline fn Allowance.for_trip(rules: Rules, departs: Time) -> Allowance {
-  trip_deadline = departs - rules.report + rules.trip_limit() - rules.release
+  trip_deadline = deadlines.unrounded(rules, departs)
   for_duty(rules, departs, trip_deadline, rules.max_duties - 1, rules.max_deadheads, false)
 }
 

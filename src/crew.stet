@@ -5,6 +5,7 @@ import ./allowable {
   last_duty, may_add,
 }
 import ./allowance { Allowance }
+import ./deadlines { longest_allowable_trip, search_horizon }
 import ./network { FlightId, Leg, Network }
 
 // A crew that has just landed, and what it has left, as in an Allowance.
@@ -100,7 +101,7 @@ pub spec fn Crew.is_legal(self, network: Network) -> Bool {
 // It has no more left than one that began its trip with this flight.
 pub spec fn Crew.is_plausible(self, network: Network) -> Bool {
   (rules, leg) = (network.rules, network.leg(@flight))
-  trip_deadline = leg.departs - rules.report + rules.trip_limit() - rules.release
+  trip_deadline = leg.departs - rules.report + search_horizon(rules) - rules.release
   fresh = Crew.fresh(
     network,
     @base,
@@ -151,8 +152,8 @@ pub spec fn Crew.came_by(self, network: Network, chain: [FlightId]) -> Bool {
 pub spec fn is_fair_deadline(network: Network, first: Leg, deadline: Int) -> Bool {
   rules = network.rules
   start = first.departs - rules.report - rules.release
-  deadline <= start + rules.trip_limit() and every leg in network.legs {
-    if leg.to == first.from and leg.arrives <= start + rules.longest_trip() {
+  deadline <= start + search_horizon(rules) and every leg in network.legs {
+    if leg.to == first.from and leg.arrives <= start + longest_allowable_trip(rules) {
       leg.arrives <= deadline
     }
   }

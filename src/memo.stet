@@ -10,6 +10,7 @@ part proofs/memo
 import ./allowable { duty_count, first_leg, follows_a_rest, is_allowable, keeps_rules, last_leg }
 import ./allowance { Allowance }
 import ./crew { Crew }
+import ./deadlines { search_horizon }
 import ./network { Airport, FlightId, Flights, Network }
 import ./numbering { Chain, endings }
 import ./rules { Rules }
@@ -193,7 +194,7 @@ pub spec fn Scope.spans(self, network: Network, airport: Int, flights: Flights) 
   flights.start <= flights.end <= network.legs.size and every flight, leg in network.legs {
     flights.has(flight)
         == (leg.from == airport
-          and @deadline - network.rules.trip_limit() <= leg.departs < @deadline)
+          and @deadline - search_horizon(network.rules) <= leg.departs < @deadline)
       and if flight < flights.end and leg.from == airport { leg.departs < @deadline }
   }
 }
@@ -236,7 +237,7 @@ pub fn Memo.new(network: Network, cells: Int = enough_cells) -> Memo {
   claim result.scope().suits(network) and result.is_laid_out(network) and result.cells.is_empty()
 
   rests = network.rules.max_duties - 1
-  most_time = min(network.rules.trip_limit(), network.span)
+  most_time = min(search_horizon(network.rules), network.span)
   can_run_out = rests < most_time / (allowance.rest_window(network.rules).shortest + 1)
   var levels = least_levels
   if can_run_out and rests >= levels { levels = max(levels, cells / (2 * most_in_rows(network))) }
@@ -252,7 +253,7 @@ fn most_in_rows(network: Network) -> Int {
     times = network.departure_times[flights.start..flights.end]
     var most = 0
     for i, time in times {
-      if time - times[i - most] < network.rules.trip_limit() { most += 1 }
+      if time - times[i - most] < search_horizon(network.rules) { most += 1 }
     }
 
     most
@@ -302,7 +303,7 @@ pub inline fn history_of(network: Network, left: Allowance) -> History {
   claim result == history_for(network, left.rides, left.has_flown)
 
   // A ride takes a minute at least, so this many can't be used up.
-  is_unlimited = network.rules.max_deadheads >= min(network.rules.trip_limit(), network.span)
+  is_unlimited = network.rules.max_deadheads >= min(search_horizon(network.rules), network.span)
   (if is_unlimited { 0 } else { 2 * (network.rules.max_deadheads - left.rides) })
     + Int(not left.has_flown)
 }
@@ -325,7 +326,7 @@ inline fn Memo.add_row(edit self, network: Network, airport: Airport, history: H
     @is_laid_out(network) and @has_row(network, airport, history, result) and @extends(old self)
   }
 
-  flights = network.leaving_between(airport, @deadline - network.rules.trip_limit(), @deadline)
+  flights = network.leaving_between(airport, @deadline - search_horizon(network.rules), @deadline)
   row = Row { flights, first_cell: @cells.size, history: proof_only(history) }
   @cells.grow_by(2 * (@top_level + 1) * flights.size(), unknown)
   @keys = proof_only(@keys + row.keys_up_to(@top_level + 1))

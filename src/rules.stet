@@ -37,30 +37,6 @@ pub data Rules {
   max_deadheads: Rides = no_count_limit,
 }
 
-// The length of a trip that has all the duties it may, with each duty and rest at its limit.
-inline fn Rules.fullest_trip(self) -> i128 {
-  claim never panics
-
-  i128(@max_duties - 1) * i128(@max_duty + @max_rest) + i128(@max_duty)
-}
-
-// No allowable trip is longer than this.
-pub inline fn Rules.longest_trip(self) -> Minutes {
-  claim never panics
-
-  Int(min(@fullest_trip(), i128(@max_trip)))
-}
-
-// The most time that the search gives a crew to get home. If the other rules keep every trip within
-// max_trip, it gives more than a trip could take, so that many crews can have the same deadline and
-// share a memo. With no limit at all, each memo would have to span the whole timetable.
-pub inline fn Rules.trip_limit(self) -> Minutes {
-  claim never panics
-
-  if @fullest_trip() > i128(@max_trip) { return @max_trip }
-  min(2 * @longest_trip(), no_time_limit)
-}
-
 // Reads lines such as "min_rest = 10h". Blank lines, and those that start with #, are skipped.
 pub fn parse(text: Str) -> Rules {
   var rules = Rules { bases: [], min_rest: 0 }, given = Set<Text>()

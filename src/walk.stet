@@ -8,6 +8,7 @@
 import ./allowable { keeps_rules }
 import ./allowance { Allowance }
 import ./crew { Crew, is_fair_deadline }
+import ./deadlines
 import ./homeward { Outlook }
 import ./network { Airport, FlightId, Network }
 import ./numbering { endings, is_dead_end }
@@ -129,9 +130,9 @@ fn onward_arrivals_of(network: Network, is_ridden: Bool) -> List<Int> {
   })
 }
 
-// What a crew has as it reports for a trip that starts with this flight. Its deadline is brought
-// forward to the last landing at its base that it could make, so that the flights of a bank tend
-// to share one. Time that no trip could use is rounded off first, so that days of flights do.
+// What a crew has as it reports for a trip that starts with this flight. Its deadline is rounded,
+// and then brought forward to the last landing at its base that it could make, so that the flights
+// of a bank tend to share one even if there's no slack to round off.
 pub fn Tree.allowance_for(self, first: FlightId) -> Allowance {
   // Moving the deadline neither lets in a trip nor rules one out (crew.allowance_is_exact).
   claim first < @network.legs.size and @network.legs[first].from < @network.rules.bases.size
@@ -147,8 +148,7 @@ pub fn Tree.allowance_for(self, first: FlightId) -> Allowance {
   leg = @network.legs[first]
   fresh = Allowance.for_trip(@network.rules, leg.departs)
   times = @landings[leg.from]
-  spare = @network.rules.trip_limit() - @network.rules.longest_trip()
-  latest = fresh.trip_deadline - fresh.trip_deadline.floor_mod(spare + 1)
+  latest = deadlines.rounded(@network.rules, leg.departs)
   in_time = times.partition_point(time => time <= latest)
   if in_time == 0 { return fresh }
   trip_deadline = times[in_time - 1]

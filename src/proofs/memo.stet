@@ -18,7 +18,7 @@ spec fn rest_and_flight(rules: Rules) -> Int {
 }
 
 spec fn can_never_run_out(network: Network) -> Bool {
-  min(network.rules.trip_limit(), network.span)
+  min(search_horizon(network.rules), network.span)
     < network.rules.max_duties * rest_and_flight(network.rules)
 }
 
@@ -41,7 +41,7 @@ proof fn real_crews_have_rests_to_spare(network: Network, landed: Crew, chain: [
 }
 
 spec fn has_rides_for_any_trip(network: Network) -> Bool {
-  network.rules.max_deadheads >= min(network.rules.trip_limit(), network.span)
+  network.rules.max_deadheads >= min(search_horizon(network.rules), network.span)
 }
 
 // It has a ride left for each minute until the last landing that it could make.
