@@ -6,7 +6,6 @@
 part proofs/search
 
 import ./allowable { follows_a_rest, is_allowable, keeps_rules }
-import ./allowance { Allowance }
 import ./crew { Crew }
 import ./homeward
 import ./memo {
@@ -16,10 +15,8 @@ import ./network { Airport, FlightId, Flights, Network, no_flights }
 import ./numbering {
   Chain, all_trips, endings, is_dead_end, is_node, precedes, trips_before, trips_up_to,
 }
-import ./timetable { Time }
-import ./visitor {
-  Children, Summaries, Trail, Visitor, carries_on, forgets_nothing, position_of, subtree_of,
-}
+import ./scanning { AfterRest, Connections, ends_duty, must_be_last }
+import ./visitor { Children, Trail, Visitor, carries_on, forgets_nothing, position_of, subtree_of }
 import ./walk { Node, Step, Tree }
 
 pub type Pause =
@@ -566,95 +563,6 @@ inline fn Search.next_after_rest<V: Visitor>(edit self, tree: Tree, edit visitor
   if flight >= end { return none }
   proof look_at_child(tree, scope, @memo.keys, trail.skipped, top, flight)
   Child { flight, follows_rest: true, cell: cells_at + flight }
-}
-
-// The flights that a crew can connect to, and their cells.
-data Connections {
-  left: Allowance,
-  has_rides: Bool,  // If not, `ridden` and `onward_ridden` are empty.
-  departs: [Time],
-  arrives: [Time],
-  ridden: [Bool],
-  onward_flown: [Int],
-  onward_ridden: [Int],
-  cells: [Summary],
-}
-
-inline fn Connections.new(
-  tree: Tree,
-  left: Allowance,
-  start: FlightId,
-  end: FlightId,
-  cells: [Summary],
-  has_rides: Bool,
-) -> Connections {
-  Connections {
-    left,
-    has_rides,
-    departs: tree.network.departure_times[start..end],
-    arrives: tree.arrival_times[start..end],
-    ridden: if has_rides { tree.ridden[start..end] } else { [] },
-    onward_flown: tree.onward_flown[start..end],
-    onward_ridden: if has_rides { tree.onward_ridden[start..end] } else { [] },
-    cells,
-  }
-}
-
-Connections is Summaries {
-  spec fn at(self, child: Int) -> Summary {
-    is_ridden = @has_rides and (@ridden.get(child) else false)
-    if not @left.covers(@departs.get(child) else 0, @arrives.get(child) else 0, is_ridden) {
-      return no_trips
-    }
-
-    is_last = flies_no_more(@left, is_ridden, @onward_flown.get(child) else 0)
-      and (not @has_rides or rides_no_more(@left, is_ridden, @onward_ridden.get(child) else 0))
-    if is_last { @cells.get(child) else unknown } else { unknown }
-  }
-
-  inline fn of(self, child: Int) -> Summary {
-    is_ridden = @has_rides and @ridden[child]
-    is_last = flies_no_more(@left, is_ridden, @onward_flown[child])
-      & (not @has_rides or rides_no_more(@left, is_ridden, @onward_ridden[child]))
-    known = if is_last { @cells[child] } else { unknown }
-
-    // This is `covers` without its branches, which would keep the visitor from using vectors.
-    (flying, legs_left) = if is_ridden {
-      (0, @left.rides)
-    } else {
-      (@arrives[child] - @departs[child], @left.flights)
-    }
-
-    fits = (@arrives[child] <= @left.duty_deadline)
-      & (flying <= @left.flying)
-      & (legs_left > 0)
-      & (@left.rests >= 0)
-    if fits { known } else { no_trips }
-  }
-}
-
-data AfterRest { cells: [Summary] }
-
-AfterRest is Summaries {
-  spec fn at(self, child: Int) -> Summary { @cells.get(child) else unknown }
-  inline fn of(self, child: Int) -> Summary { @cells[child] }
-}
-
-// Tests whether a crew that has this much left before a flight is sure to take no more after it
-// without a rest.
-inline fn ends_duty(tree: Tree, left: Allowance, flight: FlightId, has_rides: Bool) -> Bool {
-  is_ridden = has_rides and tree.network.legs[flight].is_ridden
-  flies_no_more(left, is_ridden, tree.onward_flown[flight])
-    and (not has_rides or rides_no_more(left, is_ridden, tree.onward_ridden[flight]))
-}
-
-inline fn flies_no_more(left: Allowance, is_ridden: Bool, onward_arrival: Int) -> Bool {
-  onward_arrival
-    > (if left.flights == Int(not is_ridden) { Int.min_value() } else { left.duty_deadline })
-}
-
-inline fn rides_no_more(left: Allowance, is_ridden: Bool, onward_arrival: Int) -> Bool {
-  onward_arrival > (if left.rides == Int(is_ridden) { Int.min_value() } else { left.duty_deadline })
 }
 
 inline fn Search.enter<V: Visitor>(

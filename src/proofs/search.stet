@@ -350,13 +350,6 @@ spec fn Frame.child(self, network: Network, scope: Scope, flight: FlightId) -> A
   Arrival { crew: @step.crew(scope.base).after(network, flight), chain: @node + [flight] }
 }
 
-spec fn must_be_last(tree: Tree, left: Allowance, flight: Int) -> Bool {
-  is_ridden = tree.network.leg(flight).is_ridden
-  flies_no_more(left, is_ridden, tree.onward_flown.get(flight) else 0)
-    and (not tree.has_rides
-      or rides_no_more(left, is_ridden, tree.onward_ridden.get(flight) else 0))
-}
-
 // A child after a rest has a cell, and so does one that has to end its duty.
 proof fn look_at_child(
   tree: Tree,
