@@ -11,6 +11,7 @@ import ./allowable { duty_count, first_leg, follows_a_rest, is_allowable, keeps_
 import ./allowance { Allowance }
 import ./crew { Crew }
 import ./deadlines { search_horizon }
+import ./mode { Mode }
 import ./network { Airport, FlightId, Flights, Network }
 import ./numbering { Chain, endings }
 import ./rules { Rules }
@@ -376,14 +377,14 @@ pub inline fn Memo.offsets(
   network: ProofOnly<Network>,
   row: Row,
   stopover: Stopover,
-  uses_extras: Bool,
+  mode: Mode,
 ) -> Offsets {
   proved require @is_laid_out(network)
     and @has_row(network, stopover.airport, stopover.history, row)
   claim @is_laid_out(network) and @extends(old self)
   claim result.find_cells(@scope(), @keys, row.flights, stopover)
 
-  if uses_extras
+  if mode.uses_extra_levels
       and stopover.rests > @most_rests
       and @extra_level(network, row.flights, stopover) is some(extra) {
     return extra

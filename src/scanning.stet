@@ -4,6 +4,7 @@
 // is only good for a crew that has to end its duty there (see memo.stet).
 import ./allowance { Allowance }
 import ./memo { Summary, no_trips, unknown }
+import ./mode { Mode }
 import ./network { FlightId }
 import ./timetable { Time }
 import ./visitor { Summaries }
@@ -12,7 +13,7 @@ import ./walk { Tree }
 // The flights that a crew can connect to, and their cells.
 pub data Connections {
   left: Allowance,
-  has_rides: Bool,  // If not, `ridden` and `onward_ridden` are empty.
+  mode: Mode,  // With no rides, `ridden` and `onward_ridden` are empty.
   departs: [Time],
   arrives: [Time],
   ridden: [Bool],
@@ -27,36 +28,36 @@ pub inline fn Connections.new(
   start: FlightId,
   end: FlightId,
   cells: [Summary],
-  has_rides: Bool,
+  mode: Mode,
 ) -> Connections {
   Connections {
     left,
-    has_rides,
+    mode,
     departs: tree.network.departure_times[start..end],
     arrives: tree.arrival_times[start..end],
-    ridden: if has_rides { tree.ridden[start..end] } else { [] },
+    ridden: if mode.has_rides { tree.ridden[start..end] } else { [] },
     onward_flown: tree.onward_flown[start..end],
-    onward_ridden: if has_rides { tree.onward_ridden[start..end] } else { [] },
+    onward_ridden: if mode.has_rides { tree.onward_ridden[start..end] } else { [] },
     cells,
   }
 }
 
 pub Connections is Summaries {
   spec fn at(self, child: Int) -> Summary {
-    is_ridden = @has_rides and (@ridden.get(child) else false)
+    is_ridden = @mode.has_rides and (@ridden.get(child) else false)
     if not @left.covers(@departs.get(child) else 0, @arrives.get(child) else 0, is_ridden) {
       return no_trips
     }
 
     is_last = flies_no_more(@left, is_ridden, @onward_flown.get(child) else 0)
-      and (not @has_rides or rides_no_more(@left, is_ridden, @onward_ridden.get(child) else 0))
+      and (not @mode.has_rides or rides_no_more(@left, is_ridden, @onward_ridden.get(child) else 0))
     if is_last { @cells.get(child) else unknown } else { unknown }
   }
 
   inline fn of(self, child: Int) -> Summary {
-    is_ridden = @has_rides and @ridden[child]
+    is_ridden = @mode.has_rides and @ridden[child]
     is_last = flies_no_more(@left, is_ridden, @onward_flown[child])
-      & (not @has_rides or rides_no_more(@left, is_ridden, @onward_ridden[child]))
+      & (not @mode.has_rides or rides_no_more(@left, is_ridden, @onward_ridden[child]))
     known = if is_last { @cells[child] } else { unknown }
 
     // This is `covers` without its branches, which would keep the visitor from using vectors.
@@ -84,10 +85,10 @@ pub AfterRest is Summaries {
 
 // Tests whether a crew that has this much left before a flight is sure to take no more after it
 // without a rest.
-pub inline fn ends_duty(tree: Tree, left: Allowance, flight: FlightId, has_rides: Bool) -> Bool {
-  is_ridden = has_rides and tree.network.legs[flight].is_ridden
+pub inline fn ends_duty(tree: Tree, left: Allowance, flight: FlightId, mode: Mode) -> Bool {
+  is_ridden = mode.has_rides and tree.network.legs[flight].is_ridden
   flies_no_more(left, is_ridden, tree.onward_flown[flight])
-    and (not has_rides or rides_no_more(left, is_ridden, tree.onward_ridden[flight]))
+    and (not mode.has_rides or rides_no_more(left, is_ridden, tree.onward_ridden[flight]))
 }
 
 // The same test, for claims.

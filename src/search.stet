@@ -11,6 +11,7 @@ import ./homeward
 import ./memo {
   Arrival, Key, Memo, Row, Scope, Stopover, Summary, are_cells_for, no_trips, unknown,
 }
+import ./mode { Mode }
 import ./network { Airport, FlightId, Flights, Network, no_flights }
 import ./numbering {
   Chain, all_trips, endings, is_dead_end, is_node, precedes, trips_before, trips_up_to,
@@ -159,25 +160,18 @@ pub simd fn Search.run<V: Visitor>(edit self, tree: Tree, edit visitor: V) -> Pa
     is_allowable(tree.network, visitor.trail().path) and visitor.is_full()
   }
 
-  // Each call is compiled for its own case, so a timetable with no rides doesn't pay for them, or
-  // for extra levels that its memo will never need.
+  // Each of these calls is compiled for its own mode.
   if tree.has_rides {
-    @run_with(tree, edit visitor, true)
+    @run_in(tree, edit visitor, :with_rides)
   } else if @memo.most_rests < tree.network.rules.max_duties - 1 {
-    @run_with(tree, edit visitor, false)
+    @run_in(tree, edit visitor, :no_rides)
   } else {
-    @run_with(tree, edit visitor, false, uses_extras: false)
+    @run_in(tree, edit visitor, :plain)
   }
 }
 
-inline fn Search.run_with<V: Visitor>(
-  edit self,
-  tree: Tree,
-  edit visitor: V,
-  has_rides: Bool,
-  uses_extras: Bool = true,
-) -> Pause {
-  proved require @is_at(tree.network, visitor) and has_rides == tree.has_rides
+inline fn Search.run_in<V: Visitor>(edit self, tree: Tree, edit visitor: V, mode: Mode) -> Pause {
+  proved require @is_at(tree.network, visitor) and mode.has_rides == tree.has_rides
   claim @has_frames(tree.network, visitor)
     and carries_on(visitor, old visitor)
     and @stop == old @stop
@@ -201,7 +195,7 @@ inline fn Search.run_with<V: Visitor>(
     if not @visit(tree, edit visitor) { return :at_trip }
     @nodes += 1
 
-    while not @enter_next_child(tree, edit visitor, has_rides, uses_extras) {
+    while not @enter_next_child(tree, edit visitor, mode) {
       invariant @is_within(tree.network, visitor)
         and carries_on(visitor, old visitor)
         and @stop == old @stop
@@ -326,7 +320,7 @@ fn Search.start<V: Visitor>(edit self, tree: Tree, edit visitor: V, first: Step)
     proof @starts_blank(tree.network, visitor)
   }
 
-  @enter(tree, edit visitor, first, no_cell)
+  @enter(tree, edit visitor, first, no_cell, tree.mode())
   @note_stop(proof_only(tree.network), proof_only(visitor.trail()))
 }
 
@@ -362,7 +356,7 @@ fn Search.skip_to_child<V: Visitor>(edit self, tree: Tree, edit visitor: V, flig
     change_last_frame(tree.network, scope, @memo.keys, old @frames, @frames, trail)
   }
 
-  @enter(tree, edit visitor, step, no_cell)
+  @enter(tree, edit visitor, step, no_cell, tree.mode())
   @note_stop(proof_only(tree.network), proof_only(visitor.trail()))
 }
 
@@ -402,10 +396,9 @@ inline fn Search.enter_next_child<V: Visitor>(
   edit self,
   tree: Tree,
   edit visitor: V,
-  has_rides: Bool,
-  uses_extras: Bool,
+  mode: Mode,
 ) -> Bool {
-  proved require @is_within(tree.network, visitor) and has_rides == tree.has_rides
+  proved require @is_within(tree.network, visitor) and mode.has_rides == tree.has_rides
   claim carries_on(visitor, old visitor) and @stop == old @stop
   claim if result {
     @is_at(tree.network, visitor)
@@ -413,7 +406,7 @@ inline fn Search.enter_next_child<V: Visitor>(
     @is_past_children(tree.network, visitor)
   }
 
-  while @next_child(tree, edit visitor, has_rides) is some(child) {
+  while @next_child(tree, edit visitor, mode) is some(child) {
     Child { flight, follows_rest, cell } = child
     spec arrival = @top().child(tree.network, @memo.scope(), flight)
     proof {
@@ -427,21 +420,21 @@ inline fn Search.enter_next_child<V: Visitor>(
     before = if follows_rest { left.after_rest(tree.network.rules, leg.departs) } else { left }
     prove Crew.of(@base, flight, before).after_flight(tree.network) == arrival.crew
     has_level = before.rests <= @memo.most_rests
-      or (uses_extras and @frames[@frames.size - 1].has_extra_level)
-    if uses_extras and not has_level and cell != no_cell {
+      or (mode.uses_extra_levels and @frames[@frames.size - 1].has_extra_level)
+    if mode.uses_extra_levels and not has_level and cell != no_cell {
       history = memo.history_of(tree.network, left)
       @memo.note_miss(Stopover { airport: leg.from, history, rests: left.rests })
     }
 
     writable_cell = if has_level { cell } else { no_cell }
-    if tree.is_open(@base, flight, before, has_rides) {
+    if tree.is_open(@base, flight, before, mode) {
       step = Step {
         flight,
         follows_rest,
-        left: before.after_flight(leg.departs, leg.arrives, has_rides and leg.is_ridden),
+        left: before.after_flight(leg.departs, leg.arrives, mode.has_rides and leg.is_ridden),
       }
 
-      @enter(tree, edit visitor, step, writable_cell, has_rides, uses_extras)
+      @enter(tree, edit visitor, step, writable_cell, mode)
       return true
     }
 
@@ -461,9 +454,9 @@ inline fn Search.next_child<V: Visitor>(
   edit self,
   tree: Tree,
   edit visitor: V,
-  has_rides: Bool,
+  mode: Mode,
 ) -> Child? {
-  proved require @is_within(tree.network, visitor) and has_rides == tree.has_rides
+  proved require @is_within(tree.network, visitor) and mode.has_rides == tree.has_rides
   claim carries_on(visitor, old visitor) and @stop == old @stop
   claim if result is some(child) {
     @is_about_to_try(tree.network, visitor, child)
@@ -471,16 +464,16 @@ inline fn Search.next_child<V: Visitor>(
     @is_past_children(tree.network, visitor)
   }
 
-  @next_connection(tree, edit visitor, has_rides) else @next_after_rest(tree, edit visitor)
+  @next_connection(tree, edit visitor, mode) else @next_after_rest(tree, edit visitor)
 }
 
 inline fn Search.next_connection<V: Visitor>(
   edit self,
   tree: Tree,
   edit visitor: V,
-  has_rides: Bool,
+  mode: Mode,
 ) -> Child? {
-  proved require @is_within(tree.network, visitor) and has_rides == tree.has_rides
+  proved require @is_within(tree.network, visitor) and mode.has_rides == tree.has_rides
   claim carries_on(visitor, old visitor) and @stop == old @stop
   claim if result is some(child) {
     @is_about_to_try(tree.network, visitor, child)
@@ -503,12 +496,11 @@ inline fn Search.next_connection<V: Visitor>(
 
   // Within a long duty most children have no cell, and it's no use asking the visitor.
   var taken = 0
-  if ends_duty(tree, left, start, has_rides)
-      or not left.covers(leg.departs, leg.arrives, has_rides and leg.is_ridden) {
+  if ends_duty(tree, left, start, mode)
+      or not left.covers(leg.departs, leg.arrives, mode.has_rides and leg.is_ridden) {
     children = Children { depth, first: start, count: end - start, follow_rest: false }
     cells = @memo.cells[parent.connection_cells + start..parent.connection_cells + end]
-    taken =
-      visitor.take_subtrees(tree, children, Connections(tree, left, start, end, cells, has_rides))
+    taken = visitor.take_subtrees(tree, children, Connections(tree, left, start, end, cells, mode))
     proof cells_stay_right(tree.network, @memo, old visitor, visitor)
   }
 
@@ -523,7 +515,7 @@ inline fn Search.next_connection<V: Visitor>(
 
   if flight >= end { return none }
   proof look_at_child(tree, scope, @memo.keys, trail.skipped, top, flight)
-  cell = if ends_duty(tree, left, flight, has_rides) { cells_at + flight } else { no_cell }
+  cell = if ends_duty(tree, left, flight, mode) { cells_at + flight } else { no_cell }
   Child { flight, follows_rest: false, cell }
 }
 
@@ -571,13 +563,12 @@ inline fn Search.enter<V: Visitor>(
   edit visitor: V,
   step: Step,
   cell: Int,
-  has_rides: Bool = true,
-  uses_extras: Bool = true,
+  mode: Mode,
 ) {
   spec node = (old visitor).trail().path + [step.flight]
   proved require @has_frames(tree.network, visitor) and @base == @memo.scope().base
   proved require is_step_to(tree.network, @memo.scope(), step, node)
-  proved require has_rides or not tree.has_rides
+  proved require mode.has_rides == tree.has_rides
   proved require @frames.is_empty() or @top().done == step.flight + 1
   proved require cell == no_cell
     or (may_write(tree.network, @memo.scope(), @memo.keys, cell, Arrival {
@@ -597,10 +588,10 @@ inline fn Search.enter<V: Visitor>(
   Step { flight, follows_rest, left } = step
   leg = tree.network.legs[flight]
   outlook = tree.outlooks[@base][flight]
-  history = if has_rides { memo.history_of(tree.network, left) } else { memo.only_flown }
+  history = if mode.has_rides { memo.history_of(tree.network, left) } else { memo.only_flown }
   row = @memo.row(tree.network, leg.to, history)
   stopover = Stopover { airport: leg.to, history, rests: left.rests }
-  offsets = @memo.offsets(proof_only(tree.network), row, stopover, uses_extras)
+  offsets = @memo.offsets(proof_only(tree.network), row, stopover, mode)
   may_connect = outlook.allows_connection(leg.arrives, left)
   may_rest = outlook.allows_rest(leg.arrives, left)
   mark = visitor.enter(tree, @frames.size, flight, follows_rest)

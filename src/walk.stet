@@ -10,6 +10,7 @@ import ./allowance { Allowance }
 import ./crew { Crew, is_fair_deadline }
 import ./deadlines
 import ./homeward { Outlook }
+import ./mode { Mode }
 import ./network { Airport, FlightId, Network }
 import ./numbering { endings, is_dead_end }
 import ./timetable { Time }
@@ -210,7 +211,7 @@ pub fn Tree.start_from(self, first: FlightId) -> Step? {
 
     proof crew.begin_trip(@network, flight, fresh.trip_deadline)
     proof @closed_flights_are_dead_ends(step.crew(leg.from), [flight])
-    if @is_open(leg.from, flight, fresh) { return step }
+    if @is_open(leg.from, flight, fresh, @mode()) { return step }
   }
 
   none
@@ -234,27 +235,31 @@ pub fn Tree.first_node(self, from: FlightId = 0) -> Node? {
   [(try first).flight]
 }
 
-// Tests whether a crew from `base` that has this much left should try the flight. Passing
-// false for `has_rides` only saves time.
+// The mode for code that isn't compiled for each one.
+pub inline fn Tree.mode(self) -> Mode {
+  if @has_rides { :with_rides } else { :no_rides }
+}
+
+// Tests whether a crew from `base` that has this much left should try the flight.
 pub inline fn Tree.is_open(
   self,
   base: Airport,
   flight: FlightId,
   left: Allowance,
-  has_rides: Bool = true,
+  mode: Mode,
 ) -> Bool {
-  proved require has_rides or not @has_rides
+  proved require mode.has_rides == @has_rides
   claim if left.flights >= 0 and left.rides >= 0 {
     result == @admits(Crew.of(base, flight, left).after_flight(@network))
   }
 
   leg = @network.legs[flight]
-  is_ridden = has_rides and leg.is_ridden
+  is_ridden = mode.has_rides and leg.is_ridden
   if not left.covers(leg.departs, leg.arrives, is_ridden) { return false }
   after = left.after_flight(leg.departs, leg.arrives, is_ridden)
   outlook = @outlooks[base][flight]
   if leg.to == base { return true }
-  if has_rides and @has_rides and outlook.rides > after.rides { return false }
+  if mode.has_rides and outlook.rides > after.rides { return false }
   outlook.allows_connection(leg.arrives, after) or outlook.allows_rest(leg.arrives, after)
 }
 
@@ -295,7 +300,7 @@ pub proof fn Tree.closed_flights_are_dead_ends(self, landed: Crew, chain: [Fligh
 }
 
 inline fn Tree.is_open_after_rest(self, base: Airport, flight: FlightId, left: Allowance) -> Bool {
-  @is_open(base, flight, left.after_rest(@network.rules, @network.legs[flight].departs))
+  @is_open(base, flight, left.after_rest(@network.rules, @network.legs[flight].departs), @mode())
 }
 
 // Calls visit with each flight that can follow the step, and whether a rest comes first. It goes
@@ -320,7 +325,7 @@ pub inline fn Tree.each_connection(self, base: Airport, step: Step, visit: fn(Fl
   if @outlooks[base][parent].allows_connection(@network.legs[parent].arrives, left) {
     connections = @network.legs[parent].connections_for(base, @network.rules)
     for flight in reverse connections.start..connections.end {
-      if @is_open(base, flight, left) { visit(flight) }
+      if @is_open(base, flight, left, @mode()) { visit(flight) }
     }
   }
 }
