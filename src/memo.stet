@@ -22,6 +22,9 @@ pub type Summary = Int
 pub const unknown: Summary = -1
 pub const no_trips: Summary = 0
 
+// Stands in for a cell where a subtree has none.
+pub const no_cell = -1
+
 // A flight's place in its duty.
 pub type Place = first | last
 
@@ -36,7 +39,7 @@ const enough_cells = 1 << 21
 pub type History = Int
 
 // A crew that has flown and never ridden has this one.
-pub const only_flown: History = 0
+const only_flown: History = 0
 
 // The cells for the flights that leave one airport, for crews that are there with one history.
 pub data Row { flights: Flights, first_cell: Int, history: ProofOnly<History> }
@@ -50,9 +53,9 @@ pub data Offsets { connections: Int, after_rest: Int, is_extra: Bool }
 pub type Memo {
   base: Airport = 0,
   deadline: Int = Int.min_value(),
-  top_level: Int,                // Crews with more rests left than this use the same cells,
-  pub readonly most_rests: Int,  // and those with more than this mustn't write to them.
-  rows: List<Row?> = [],         // There's a slot for each airport, for one history after another.
+  top_level: Int,         // Crews with more rests left than this use the same cells,
+  most_rests: Int,        // and those with more than this mustn't write to them.
+  rows: List<Row?> = [],  // There's a slot for each airport, for one history after another.
   slots_with_rows: List<Int> = [],
   extras: Map<Stopover, Offsets> = Map(),
   // This many subtrees were searched with nowhere to keep them.
@@ -261,6 +264,11 @@ fn most_in_rows(network: Network) -> Int {
   })
 }
 
+// Tests whether a crew could have more rests left than the rows have levels for.
+pub fn Memo.may_need_extra_levels(self, network: Network) -> Bool {
+  @most_rests < network.rules.max_duties - 1
+}
+
 pub fn Memo.is_for(self, base: Airport, deadline: Int) -> Bool {
   @base == base and @deadline == deadline
 }
@@ -300,7 +308,17 @@ pub inline fn Memo.set(edit self, cell: Int, summary: Summary) {
   @cells[cell] = summary
 }
 
-pub inline fn history_of(network: Network, left: Allowance) -> History {
+pub inline fn Stopover.new(
+  network: Network,
+  airport: Airport,
+  left: Allowance,
+  mode: Mode,
+) -> Stopover {
+  history = if mode.has_rides { history_of(network, left) } else { only_flown }
+  Stopover { airport, history, rests: left.rests }
+}
+
+inline fn history_of(network: Network, left: Allowance) -> History {
   claim result == history_for(network, left.rides, left.has_flown)
 
   // A ride takes a minute at least, so this many can't be used up.
@@ -424,8 +442,32 @@ fn Memo.extra_level(
   offsets
 }
 
-// A flight that follows the stopover has no cell that the search may write to.
-pub fn Memo.note_miss(edit self, stopover: Stopover) {
+// Returns the cell of a flight that's about to be searched, or no_cell if the search mustn't write
+// to it. That's a miss, which counts toward an extra level. The crew had `left` when it landed at
+// the airport, and got `offsets` there. It has `rests` left as it takes the flight.
+pub inline fn Memo.cell_to_write(
+  edit self,
+  network: Network,
+  cell: Int,
+  offsets: Offsets,
+  airport: Airport,
+  left: Allowance,
+  rests: Int,
+  mode: Mode,
+) -> Int {
+  claim result == no_cell or (result == cell and (rests <= @scope().most_rests or offsets.is_extra))
+  claim @cells == old @cells and @keys == old @keys and @scope() == (old self).scope()
+  claim if (old self).is_laid_out(network) { @is_laid_out(network) }
+
+  if rests <= @most_rests or (mode.uses_extra_levels and offsets.is_extra) { return cell }
+  if mode.uses_extra_levels and cell != no_cell {
+    @note_miss(Stopover(network, airport, left, mode))
+  }
+
+  no_cell
+}
+
+fn Memo.note_miss(edit self, stopover: Stopover) {
   claim @cells == old @cells and @keys == old @keys and @scope() == (old self).scope()
   claim every network: Network {
     if (old self).is_laid_out(network) { @is_laid_out(network) }

@@ -9,7 +9,8 @@ import ./allowable { follows_a_rest, is_allowable, keeps_rules }
 import ./crew { Crew }
 import ./homeward
 import ./memo {
-  Arrival, Key, Memo, Row, Scope, Stopover, Summary, are_cells_for, no_trips, unknown,
+  Arrival, Key, Memo, Offsets, Row, Scope, Stopover, Summary, are_cells_for, no_cell, no_trips,
+  unknown,
 }
 import ./mode { Mode }
 import ./network { Airport, FlightId, Flights, Network, no_flights }
@@ -26,18 +27,14 @@ pub type Pause =
   | overran   // It has been through many nodes without finding a duty to remember.
   | finished
 
-const no_cell = -1
-
 // A node on the way to the current one.
 data Frame {
   step: Step,
   is_trip: Bool,
-  has_extra_level: Bool,  // Its children's cells are in one of the memo's extra levels.
-  connections: Flights,   // These children,
-  after_rest: Flights,    // and then these, are still to be tried.
-  connection_cells: Int,  // These are the memo's offsets for them.
-  after_rest_cells: Int,
-  cell: Int,  // This is where its own summary goes.
+  connections: Flights,  // These children,
+  after_rest: Flights,   // and then these, are still to be tried.
+  offsets: Offsets,      // These find their cells in the memo.
+  cell: Int,             // This is where its own summary goes.
   mark: Int,
   node: ProofOnly<Chain>,
   done: ProofOnly<Int>,   // It's past the children before this flight,
@@ -163,7 +160,7 @@ pub simd fn Search.run<V: Visitor>(edit self, tree: Tree, edit visitor: V) -> Pa
   // Each of these calls is compiled for its own mode.
   if tree.has_rides {
     @run_in(tree, edit visitor, :with_rides)
-  } else if @memo.most_rests < tree.network.rules.max_duties - 1 {
+  } else if @memo.may_need_extra_levels(tree.network) {
     @run_in(tree, edit visitor, :no_rides)
   } else {
     @run_in(tree, edit visitor, :plain)
@@ -416,17 +413,12 @@ inline fn Search.enter_next_child<V: Visitor>(
     }
 
     leg = tree.network.legs[flight]
-    left = @frames[@frames.size - 1].step.left
+    parent = @frames[@frames.size - 1]
+    (left, offsets) = (parent.step.left, parent.offsets)
     before = if follows_rest { left.after_rest(tree.network.rules, leg.departs) } else { left }
     prove Crew.of(@base, flight, before).after_flight(tree.network) == arrival.crew
-    has_level = before.rests <= @memo.most_rests
-      or (mode.uses_extra_levels and @frames[@frames.size - 1].has_extra_level)
-    if mode.uses_extra_levels and not has_level and cell != no_cell {
-      history = memo.history_of(tree.network, left)
-      @memo.note_miss(Stopover { airport: leg.from, history, rests: left.rests })
-    }
-
-    writable_cell = if has_level { cell } else { no_cell }
+    writable_cell =
+      @memo.cell_to_write(tree.network, cell, offsets, leg.from, left, before.rests, mode)
     if tree.is_open(@base, flight, before, mode) {
       step = Step {
         flight,
@@ -499,7 +491,7 @@ inline fn Search.next_connection<V: Visitor>(
   if ends_duty(tree, left, start, mode)
       or not left.covers(leg.departs, leg.arrives, mode.has_rides and leg.is_ridden) {
     children = Children { depth, first: start, count: end - start, follow_rest: false }
-    cells = @memo.cells[parent.connection_cells + start..parent.connection_cells + end]
+    cells = @memo.cells[parent.offsets.connections + start..parent.offsets.connections + end]
     taken = visitor.take_subtrees(tree, children, Connections(tree, left, start, end, cells, mode))
     proof cells_stay_right(tree.network, @memo, old visitor, visitor)
   }
@@ -507,7 +499,7 @@ inline fn Search.next_connection<V: Visitor>(
   flight = start + u32(taken)
   parent.connections = parent.connections.after(flight)
   parent.done = proof_only(min(flight + 1, end))
-  cells_at = parent.connection_cells
+  cells_at = parent.offsets.connections
   proof {
     narrow_frame(tree.network, scope, @memo.keys, trail.skipped, top, @top())
     change_last_frame(tree.network, scope, @memo.keys, old @frames, @frames, trail)
@@ -540,7 +532,7 @@ inline fn Search.next_after_rest<V: Visitor>(edit self, tree: Tree, edit visitor
   Flights { start, end } = parent.after_rest
   if start >= end { return none }
 
-  cells_at = parent.after_rest_cells
+  cells_at = parent.offsets.after_rest
   cells = @memo.cells[cells_at + start..cells_at + end]
   children = Children { depth, first: start, count: cells.size, follow_rest: true }
   flight = start + u32(visitor.take_subtrees(tree, children, AfterRest { cells }))
@@ -588,9 +580,8 @@ inline fn Search.enter<V: Visitor>(
   Step { flight, follows_rest, left } = step
   leg = tree.network.legs[flight]
   outlook = tree.outlooks[@base][flight]
-  history = if mode.has_rides { memo.history_of(tree.network, left) } else { memo.only_flown }
-  row = @memo.row(tree.network, leg.to, history)
-  stopover = Stopover { airport: leg.to, history, rests: left.rests }
+  stopover = Stopover(tree.network, leg.to, left, mode)
+  row = @memo.row(tree.network, leg.to, stopover.history)
   offsets = @memo.offsets(proof_only(tree.network), row, stopover, mode)
   may_connect = outlook.allows_connection(leg.arrives, left)
   may_rest = outlook.allows_rest(leg.arrives, left)
@@ -600,9 +591,7 @@ inline fn Search.enter<V: Visitor>(
     is_trip: leg.to == @base and left.has_flown,
     connections: if may_connect { leg.connections.before(row.flights.end) } else { no_flights },
     after_rest: if may_rest { leg.after_rest.before(row.flights.end) } else { no_flights },
-    connection_cells: offsets.connections,
-    after_rest_cells: offsets.after_rest,
-    has_extra_level: offsets.is_extra,
+    offsets,
     cell,
     mark,
     node: proof_only(node),

@@ -79,18 +79,18 @@ spec fn Frame.is_sound(self, network: Network, scope: Scope, keys: [Key], skippe
     and @has_children(network, @step.crew(scope.base))
     and are_cells_for(
       keys,
-      @connection_cells,
+      @offsets.connections,
       @connections,
       :last,
-      scope.level_for(rests, @has_extra_level),
+      scope.level_for(rests, @offsets.is_extra),
       history,
     )
     and are_cells_for(
       keys,
-      @after_rest_cells,
+      @offsets.after_rest,
       @after_rest,
       :first,
-      scope.level_for(rests - 1, @has_extra_level),
+      scope.level_for(rests - 1, @offsets.is_extra),
       history,
     )
     and rests >= Int(not @after_rest.is_empty())
@@ -147,7 +147,7 @@ spec fn Frame.offers_cell(
   child: Arrival,
 ) -> Bool {
   uses_cell(network, scope, keys, cell, child)
-    and if @has_extra_level { keys[cell].level > scope.top_level }
+    and if @offsets.is_extra { keys[cell].level > scope.top_level }
 }
 
 spec fn may_write(
@@ -371,21 +371,21 @@ proof fn look_at_child(
   claim follows_a_rest(network, child.chain) == frame.after_rest.has(flight)
   claim frame.step.crew(scope.base).rests_before(network, flight) == frame.after_rest.has(flight)
   claim if frame.after_rest.has(flight) {
-    frame.offers_cell(network, scope, keys, frame.after_rest_cells + flight, child)
+    frame.offers_cell(network, scope, keys, frame.offsets.after_rest + flight, child)
       and not frame.connections.has(flight)
   } else if not left.covers(leg.departs, leg.arrives, leg.is_ridden) {
     endings(network, child.chain).is_empty()
   } else {
     not must_be_last(tree, left, flight)
-      or frame.offers_cell(network, scope, keys, frame.connection_cells + flight, child)
+      or frame.offers_cell(network, scope, keys, frame.offsets.connections + flight, child)
   }
 
   crew.take_flight(network, frame.step.crew(scope.base), frame.node, flight)
   tree.closed_flights_are_dead_ends(child.crew, child.chain)
   if frame.after_rest.has(flight) {
-    unfold scope.files_under(network, child, keys[frame.after_rest_cells + flight])
+    unfold scope.files_under(network, child, keys[frame.offsets.after_rest + flight])
   } else {
-    unfold scope.files_under(network, child, keys[frame.connection_cells + flight])
+    unfold scope.files_under(network, child, keys[frame.offsets.connections + flight])
   }
 }
 
@@ -401,7 +401,7 @@ proof fn Search.connections_are_recalled<V: Visitor>(self, tree: Tree, visitor: 
         not must_be_last(tree, top.step.left, flight)
           or visitor.recalls(
             network,
-            @memo.cells.get(top.connection_cells + flight) else unknown,
+            @memo.cells.get(top.offsets.connections + flight) else unknown,
             subtree,
           )
       } else {
@@ -422,7 +422,7 @@ proof fn Search.rests_are_recalled<V: Visitor>(self, tree: Tree, visitor: V) {
     subtree.follows_rest
       and visitor.recalls(
         network,
-        @memo.cells.get(top.after_rest_cells + flight) else unknown,
+        @memo.cells.get(top.offsets.after_rest + flight) else unknown,
         subtree,
       )
   } by {
