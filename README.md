@@ -21,8 +21,8 @@ help, and a trip has the same number however many there are.
 
 A trip's line has its number, its base and its flights, with a bar for each rest. A flight that the
 crew rides as passengers, which is a deadhead, is followed by `,dh`, as in `2 MEM AA7,dh 311`. After
-the trips come their count, and those of our flights that none of them flies. Riding a flight
-doesn't cover it.
+the trips comes the footer, which has their count, and those of our flights that none of them flies.
+Riding a flight doesn't cover it.
 
 Trips are ordered by the name of their base, and then flight by flight, by departure time, then
 name, and then flown before ridden. A trip comes before those that extend it. So a number holds for
@@ -46,7 +46,7 @@ Each trip keeps its number from the whole listing, so `get` fetches it, and take
 `trips` is the base's own count. The uncovered flights are still those that no base's trips fly.
 
 So the other bases are still counted: the earlier ones before the first line, and the rest before
-the summary.
+the footer.
 
 ## Too many trips
 `count` refuses, with exit code 2, if there are 2^63 - 1 trips or more. `get` and `list` still work
@@ -54,7 +54,7 @@ on such a timetable.
 
 With `--base`, that limit is on all the bases' trips together, so `count --base` refuses even a base
 that has few. `list --base` refuses if the earlier bases alone reach the limit. Otherwise it lists
-the base's trips, as far as there are numbers, and then exits with 3 in place of the summary.
+the base's trips, as far as there are numbers, and then exits with 3 in place of the footer.
 
 ## The timetable
 It's a CSV file with a row for each dated flight, and the columns `flight`, `from`, `to`, `departs`
@@ -205,8 +205,8 @@ commands.stet and on `Network.new` and `Network.find_base`.
   order. It refuses exactly when there are 2^63 - 1 trips or more.
 - `get` prints exactly the lines that have the numbers asked for. It refuses, and prints nothing,
   exactly when a number is above the count.
-- Every trip that `list` prints has the line that `get` gives for its number, and its summary is the
-  same as `count`'s. That it prints each trip once, in order and before the summary, is only partly
+- Every trip that `list` prints has the line that `get` gives for its number, and its footer is the
+  same as `count`'s. That it prints each trip once, in order and before the footer, is only partly
   proved: see below.
 - With `--base`, `list` prints no other base's trip, and keeps the same numbers. Both commands count
   exactly the trips that begin at that base, and report the same uncovered flights as without it.
@@ -218,7 +218,7 @@ prepares its lines in batches, and then prints them.
 - On one thread, it's proved that the batches have every line once, in order.
 - When threads share the work, that's checked as it runs. It panics if a batch is missing, out of
   order, or for another timetable or base.
-- That it prints each batch once, and the summary last, is only tested.
+- That it prints each batch once, and the footer last, is only tested.
 
 **Where the proofs stop**
 - They don't say that a run ends, or that it never panics, so they only cover what it prints if it

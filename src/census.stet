@@ -17,7 +17,7 @@ import ./split { Stretch }
 import ./walk { Node, Tree }
 
 // How the work is divided at first. None of these changes a trip's number.
-pub data Sizes { round_pieces: Int, piece_nodes: Int = 1 << 17, page_trips: Int = 1 << 18 }
+pub data CensusSizes { round_pieces: Int, piece_nodes: Int = 1 << 17, page_trips: Int = 1 << 18 }
   where round_pieces >= 1 and piece_nodes >= 1 and page_trips >= 1
 
 // The count would reach the largest Int.
@@ -48,7 +48,7 @@ data Tally {
 type Job = uncut(Stretch) | piece(Stretch) | counted(Tally)
 
 pub type Census {
-  sizes: Sizes,
+  sizes: CensusSizes,
   pub readonly enough: Int,  // It stops once it has numbered this many trips.
   pub readonly until: FlightId = 0,  // It's of the trips whose first flights come before this one.
   jobs: List<Job> = [],  // These are in the walk's order, and hold every unnumbered trip.
@@ -82,7 +82,7 @@ pub proof fn Census.is_complete(self, network: Network) {
 }
 
 // Returns a census of the whole tree.
-pub fn Census.new(tree: Tree, sizes: Sizes, enough: Int = Int.max_value()) -> Census {
+pub fn Census.new(tree: Tree, sizes: CensusSizes, enough: Int = Int.max_value()) -> Census {
   require enough >= 0
   claim result.is_in(tree.network) and result.trips == 0 and result.enough == enough
   claim result.until == tree.network.legs.size
@@ -93,7 +93,7 @@ pub fn Census.new(tree: Tree, sizes: Sizes, enough: Int = Int.max_value()) -> Ce
 }
 
 // Returns a census of none of the tree, for `count_until` to extend.
-pub fn Census.empty(sizes: Sizes, enough: Int = Int.max_value()) -> Census {
+pub fn Census.empty(sizes: CensusSizes, enough: Int = Int.max_value()) -> Census {
   require enough >= 0
   claim every network: Network { result.is_in(network) }
   claim result.trips == 0 and result.until == 0 and result.enough == enough
@@ -289,7 +289,7 @@ fn Census.number(edit self, tree: Tree, tally: Tally, edit numbered: List<Page>)
 }
 
 // Counts no further than `most` trips. A page ends only at a first flight, so a piece has few.
-fn count(tree: Tree, piece: Stretch, sizes: Sizes, most: Int) -> Tally {
+fn count(tree: Tree, piece: Stretch, sizes: CensusSizes, most: Int) -> Tally {
   spec network = tree.network
   spec end = Job.counted(result).end(network)
   proved require piece.is_in(network) and most >= 0

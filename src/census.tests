@@ -11,10 +11,11 @@ test "the count and the uncovered flights are the model's, however the work is d
 ) {
   model.each_airline(seed, airline => {
     tree = airline.tree()
-    var census = Census(tree, Sizes { round_pieces, piece_nodes, page_trips })
+    var census = Census(tree, CensusSizes { round_pieces, piece_nodes, page_trips })
     while not census.is_over() { _ = census.next_pages(tree) }
     expect census.trips == airline.trips().size
-    expect tree.network.all_but(census.covered).map(flight => model.name_of(tree.network, flight))
+    expect tree.network.uncovered_in_order(census.covered)
+        .map(flight => model.name_of(tree.network, flight))
       == airline.uncovered_names()
   })
 }
@@ -28,7 +29,7 @@ test "a count can stop at any first flight, and go on from there" (
   model.each_airline(seed, airline => {
     tree = airline.tree()
     trips = trips_in(tree)
-    var census = Census.empty(Sizes { round_pieces, piece_nodes })
+    var census = Census.empty(CensusSizes { round_pieces, piece_nodes })
     for until in 0..tree.network.legs.size by stride {
       census.count_until(tree, u32(until))
       expect census.trips == trips.count(trip => trip[0] < until)
@@ -36,7 +37,8 @@ test "a count can stop at any first flight, and go on from there" (
 
     census.count_until(tree, tree.network.all_flights().end)
     expect census.trips == trips.size
-    expect tree.network.all_but(census.covered).map(flight => model.name_of(tree.network, flight))
+    expect tree.network.uncovered_in_order(census.covered)
+        .map(flight => model.name_of(tree.network, flight))
       == airline.uncovered_names()
   })
 }
@@ -50,7 +52,7 @@ fn trips_in(tree: Tree) -> List<Node> {
 // This stands in for the worst estimates, by making a piece of all that's below each first flight.
 test "pieces that overrun are cut again, and later ones wait for their numbers" {
   tree = shuttle_tree(7)
-  var census = Census(tree, Sizes { round_pieces: each(1, 3), piece_nodes: 4, page_trips: 3 })
+  var census = Census(tree, CensusSizes { round_pieces: each(1, 3), piece_nodes: 4, page_trips: 3 })
   census.jobs = List.filled_by(7, n => {
     :piece(Stretch { start: [u32(n)], stop: if n < 6 { [u32(n + 1)] } else { none } })
   })
@@ -73,7 +75,7 @@ test "pieces that overrun are cut again, and later ones wait for their numbers" 
 
 test "a tree that's too large ever to finish is numbered in little space" {
   tree = shuttle_tree(60)
-  var census = Census(tree, Sizes { round_pieces: 4, piece_nodes: 50, page_trips: 10 })
+  var census = Census(tree, CensusSizes { round_pieces: 4, piece_nodes: 50, page_trips: 10 })
   for _ in 0..30 {
     expect not census.next_pages(tree).is_empty()
     expect census.jobs.size < 40
@@ -82,7 +84,7 @@ test "a tree that's too large ever to finish is numbered in little space" {
 
 test "while many pieces wait for an earlier one, only that one is worked on" {
   tree = shuttle_tree(7)
-  var census = Census(tree, Sizes { round_pieces: 100, piece_nodes: 10_000 })
+  var census = Census(tree, CensusSizes { round_pieces: 100, piece_nodes: 10_000 })
   waiting = Job.counted(Tally { pages: [], covered: BitSet.new(), overrun: none })
   census.jobs = [:uncut(Stretch { start: [0], stop: [1] })]
   census.jobs.grow_by(400, waiting)
@@ -99,7 +101,7 @@ fn tree_by_day(flights_by_day: [Int]) -> Tree {
 
 test "a busy first day doesn't make a count go through the later days trip by trip" {
   tree = tree_by_day([14].list() + List.filled(40, 1))
-  var census = Census(tree, Sizes { round_pieces: 4, piece_nodes: 20 })
+  var census = Census(tree, CensusSizes { round_pieces: 4, piece_nodes: 20 })
   for _ in 0..50 {
     if not census.is_over() { _ = census.next_pages(tree) }
   }
@@ -120,10 +122,10 @@ test "dividing a count costs at most a fixed multiple of one search" (
   }
 
   tree = tree_by_day(flights_by_day)
-  undivided = Sizes { round_pieces: 1, piece_nodes: 1 << 40 }
+  undivided = CensusSizes { round_pieces: 1, piece_nodes: 1 << 40 }
   whole = count(tree, Stretch { start: [0], stop: none }, undivided, Int.max_value())
 
-  var census = Census(tree, Sizes { round_pieces, piece_nodes })
+  var census = Census(tree, CensusSizes { round_pieces, piece_nodes })
   while not census.is_over() {
     _ = census.next_pages(tree)
     expect 0 < census.nodes <= 16 * round_pieces * whole.nodes

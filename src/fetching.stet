@@ -1,6 +1,6 @@
 // Fetches trips by number.
 import parallel
-import ./census { Census, Sizes }
+import ./census { Census, CensusSizes }
 import ./network { Network }
 import ./numbering { all_trips }
 import ./pages { Page, Pager, Scribe }
@@ -15,7 +15,7 @@ data Errand { page: Page, numbers: List<TripNumber> }
 
 // Returns the lines of these trips, in the order that they're asked for. It counts only as far as
 // the highest.
-pub fn fetch(tree: Tree, sizes: Sizes, numbers: [TripNumber]) -> List<u8> {
+pub fn fetch(tree: Tree, sizes: CensusSizes, numbers: [TripNumber]) -> List<u8> {
   // Neither of these mentions the sizes, which are all that the number of threads changes.
   claim succeeds == every number in numbers { number <= all_trips(tree.network).size }
   claim if fails NoSuchTrip(missing) {
@@ -65,7 +65,7 @@ spec fn are_lines_of(network: Network, numbers: [Int], lines: [List<u8>]) -> Boo
   lines.size == numbers.size and every i, number in numbers { lines[i] == line_of(network, number) }
 }
 
-fn errands_for(tree: Tree, sizes: Sizes, wanted: [TripNumber]) -> List<Errand> {
+fn errands_for(tree: Tree, sizes: CensusSizes, wanted: [TripNumber]) -> List<Errand> {
   spec total = all_trips(tree.network).size
   proved require wanted.sorted((a, b) => a < b)
   claim succeeds == every number in wanted { number <= total }

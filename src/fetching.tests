@@ -9,7 +9,7 @@ test "a fetched trip is the model's, however the work is divided" (
   page_trips: Few,
 ) {
   var rng = random.new(seed)
-  sizes = Sizes { round_pieces, piece_nodes, page_trips }
+  sizes = CensusSizes { round_pieces, piece_nodes, page_trips }
   model.each_airline(seed, airline => {
     tree = airline.tree()
     lines = airline.numbered_lines()
@@ -25,6 +25,6 @@ test "a fetched trip is the model's, however the work is divided" (
 
 test "an early trip is fetched from a tree that's too large ever to count" {
   tree = shuttle_tree(60)
-  expect fetch(tree, Sizes { round_pieces: 2, piece_nodes: 50 }, [2]).utf8_lossy()
+  expect fetch(tree, CensusSizes { round_pieces: 2, piece_nodes: 50 }, [2]).utf8_lossy()
     == "2 A S0 S1 S2 S3\n"
 }

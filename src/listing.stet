@@ -13,7 +13,7 @@ import ./spelling { listing_of }
 import ./walk { Tree }
 
 // How the work is divided. None of these changes what's printed.
-pub data Sizes {
+pub data ListingSizes {
   // One thread's spell is a page of this many trips, which is printed in parts of about this size.
   trips_alone: Count = 1 << 18,
   bytes_alone: Count = 200 << 10,
@@ -62,7 +62,7 @@ const most_lag = 20ms
 // `before` is the number of trips that come before the first one to be listed.
 pub fn list<E: Copy>(
   shared: Frozen<SharedTree>,
-  sizes: Sizes,
+  sizes: ListingSizes,
   before: Int = 0,
   print: concurrent fn([u8]) fails E,
 ) -> Totals {
@@ -112,7 +112,7 @@ spec fn Spell.has_printed(self, tree: Tree, earlier: Pager, pager: Pager) -> Boo
 fn print_alone<E>(
   shared: Frozen<SharedTree>,
   edit pager: Pager,
-  sizes: Sizes,
+  sizes: ListingSizes,
   print: fn([u8]) fails E,
 ) -> Spell {
   proved require pager.is_in(shared.tree.network)
@@ -196,7 +196,7 @@ fn Batch.next(edit self) -> Order? {
 // search back and doesn't fill the memory.
 fn print_shared<E: Copy>(
   take batch: Batch,
-  sizes: Sizes,
+  sizes: ListingSizes,
   print: concurrent fn([u8]) fails E,
 ) -> (Spell, Pager) {
   claim if succeeds {

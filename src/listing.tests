@@ -9,13 +9,14 @@ type Printed { bytes: List<u8> = [] }
 fn Printed.add(edit self, bytes: [u8]) { @bytes.extend(bytes) }
 fn Printed.text(self) -> Text { @bytes.utf8_lossy() }
 
-fn expect_the_models_listing(airline: model.Airline, sizes: Sizes) {
+fn expect_the_models_listing(airline: model.Airline, sizes: ListingSizes) {
   tree = airline.tree()
   with Paper = Printed {} {
     totals = list(SharedTree(tree), sizes, bytes => Paper.add(bytes))
     lines = airline.numbered_lines()
     expect Paper.text() == lines.join("") and totals.trips == lines.size
-    expect tree.network.all_but(totals.covered).map(flight => model.name_of(tree.network, flight))
+    expect tree.network.uncovered_in_order(totals.covered)
+        .map(flight => model.name_of(tree.network, flight))
       == airline.uncovered_names()
   }
 }
@@ -28,7 +29,7 @@ test "the pages make up the model's listing, however the work is divided" (
   bytes: u8,
   is_shared: Bool,
 ) {
-  sizes = Sizes {
+  sizes = ListingSizes {
     trips_alone,
     bytes_alone: Int(bytes) + 1,
     shared_pages,
@@ -48,7 +49,7 @@ test "a base's pages are its lines of the model's listing, however the work is d
   is_shared: Bool,
 ) {
   lag_for_sharing = if is_shared { 0s } else { 1s }
-  sizes = Sizes { trips_alone, shared_pages, page_bytes: 100, patience, lag_for_sharing }
+  sizes = ListingSizes { trips_alone, shared_pages, page_bytes: 100, patience, lag_for_sharing }
   model.each_airline(seed, airline => {
     tree = airline.tree()
     (trips, lines) = (airline.trips(), airline.numbered_lines())
@@ -65,12 +66,12 @@ test "a base's pages are its lines of the model's listing, however the work is d
 }
 
 test "long pages, which reuse the most text, make up the model's listing" (seed: u64) {
-  model.each_airline(seed, airline => expect_the_models_listing(airline, Sizes {}))
+  model.each_airline(seed, airline => expect_the_models_listing(airline, ListingSizes {}))
 }
 
 test "pages come out in order, whichever thread is ready first" {
   rules = Rules { bases: ["A"], min_rest: 2, at_base: :rest }
-  sizes = Sizes { shared_pages: 6, page_bytes: 100, lag_for_sharing: 0s - most_lag }
+  sizes = ListingSizes { shared_pages: 6, page_bytes: 100, lag_for_sharing: 0s - most_lag }
   simulate(only: [], () => {
     expect_the_models_listing(model.Airline { flights: model.shuttle(4), rules }, sizes)
   })
@@ -81,7 +82,7 @@ test "one thread goes on from where the others were, once printing is the slower
   airline = model.Airline { flights: model.shuttle(4), rules: Rules { bases: ["A"], min_rest: 2 } }
 
   tree = airline.tree()
-  sizes = Sizes { shared_pages: 3, page_bytes: 1, lag_for_sharing: 0s }
+  sizes = ListingSizes { shared_pages: 3, page_bytes: 1, lag_for_sharing: 0s }
   with Paper = Printed {} {
     _ = list(SharedTree(tree), sizes, bytes => {
       Paper.add(concat([bytes, "--"]))
@@ -99,7 +100,7 @@ test "a slow reader holds the threads back" {
   tree = shuttle_tree(60)
   batch = Batch { shared: SharedTree(tree), pager: Pager(tree, 1000), pages: 100, page_trips: 2 }
   simulate(only: [], () => with Spare = Spares {} {
-    (spell, _) = print_shared(batch, Sizes {}, _ => { _ = tasks.sleep(1s) })
+    (spell, _) = print_shared(batch, ListingSizes {}, _ => { _ = tasks.sleep(1s) })
     var buffers = 0, scribes = 0
     while not Spare.take_buffer().is_empty() { buffers += 1 }
     while Spare.take_scribe() is not none { scribes += 1 }
@@ -110,7 +111,7 @@ test "a slow reader holds the threads back" {
 
 test "one thread holds only a little text, however long its page is" {
   tree = shuttle_tree(8)
-  sizes = Sizes { bytes_alone: 1000, lag_for_sharing: 1s }
+  sizes = ListingSizes { bytes_alone: 1000, lag_for_sharing: 1s }
   totals = list(SharedTree(tree), sizes, bytes => {
     expect bytes.size < 5000
     _ = tasks.sleep(1s)
@@ -136,7 +137,7 @@ fn two_shuttles(count: Int, padding_at_a: Size, padding_at_c: Size) -> model.Air
 test "threads hold only a little text when long lines follow short ones" {
   airline = two_shuttles(6, 0, 300)
   tree = airline.tree()
-  sizes = Sizes { bytes_alone: 4000, page_bytes: 4000, lag_for_sharing: 0s - most_lag }
+  sizes = ListingSizes { bytes_alone: 4000, page_bytes: 4000, lag_for_sharing: 0s - most_lag }
   _ = list(SharedTree(tree), sizes, bytes => { expect bytes.size < 25_000 })
 }
 
@@ -153,7 +154,7 @@ test "no text is much larger than was asked for, whatever its lines are like" (
   lines = airline.numbered_lines()
   longest_line = try lines.map(line => line.size).max()
   bytes = 100 * hundreds_of_bytes
-  sizes = Sizes {
+  sizes = ListingSizes {
     bytes_alone: bytes,
     page_bytes: bytes,
     shared_pages,
@@ -171,7 +172,7 @@ test "no text is much larger than was asked for, whatever its lines are like" (
 }
 
 test "a page that's too long to write ahead keeps its place, whichever thread is ready first" {
-  sizes = Sizes { shared_pages: 6, page_bytes: 100, lag_for_sharing: 0s - most_lag }
+  sizes = ListingSizes { shared_pages: 6, page_bytes: 100, lag_for_sharing: 0s - most_lag }
   simulate(only: [], () => expect_the_models_listing(two_shuttles(3, 0, 70), sizes))
 }
 
@@ -179,7 +180,7 @@ data Jammed {}
 
 test "a failure to print ends the listing" {
   tree = shuttle_tree(60)
-  sizes = Sizes { trips_alone: 5, page_bytes: 1, lag_for_sharing: each(0s - most_lag, 1s) }
+  sizes = ListingSizes { trips_alone: 5, page_bytes: 1, lag_for_sharing: each(0s - most_lag, 1s) }
   simulate(only: [], () => {
     expect list(SharedTree(tree), sizes, bytes => if bytes.starts_with("21 ") {
       fail Jammed {}

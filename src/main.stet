@@ -3,7 +3,7 @@ import cli
 import cores
 import io
 import system
-import ./census { Sizes, TooManyTrips }
+import ./census { CensusSizes, TooManyTrips }
 import ./commands { CutShort, OutputLost }
 import ./fetching { NoSuchTrip, TripNumber }
 import ./input { Mistake, find_invisible }
@@ -63,7 +63,7 @@ fn find_base(tree: Tree, name: Str) -> Airport {
 
 fn run(options: Options) {
   if options.threads is some(threads) { cores.at_most(threads) }
-  sizes = Sizes { round_pieces: pieces_per_thread * cores.count() }
+  sizes = CensusSizes { round_pieces: pieces_per_thread * cores.count() }
   match options.command {
     :count(timetable_file, rules_file) => {
       tree = load(timetable_file, rules_file)

@@ -221,8 +221,8 @@ test "crews ride other carriers' flights, which are never uncovered" with scenar
 }
 
 test "with no rides allowed, other carriers' flights make no difference" with scenarios {
-  summary = "trips 0\nuncovered 900\nuncovered 555\nuncovered 311\n"
-  expect_output("count timetable rules", one_way_cargo, "max_deadheads = 0\n", summary)
+  footer = "trips 0\nuncovered 900\nuncovered 555\nuncovered 311\n"
+  expect_output("count timetable rules", one_way_cargo, "max_deadheads = 0\n", footer)
 }
 
 const out_and_back = """

@@ -479,16 +479,16 @@ spec fn is_in_order(times: [Time], airport: Flights) -> Bool {
   }
 }
 
-// Returns the flights to be flown that aren't in the set, in the order that they leave.
-pub fn Network.all_but(self, excluded: BitSet) -> List<FlightId> {
+// Returns our flights that aren't covered, in the order that they leave. A ride needs no covering.
+pub fn Network.uncovered_in_order(self, covered: BitSet) -> List<FlightId> {
   claim every flight: FlightId {
     result.has(flight)
-      == (flight < @legs.size and not @leg(flight).is_ridden and not excluded.has(flight))
+      == (flight < @legs.size and not @leg(flight).is_ridden and not covered.has(flight))
   }
 
   claim result.all_distinct(flight => flight) and @is_in_leaving_order(result)
 
-  numbers = excluded.complement(@legs.size).list()
+  numbers = covered.complement(@legs.size).list()
   legs = numbers.map(flight => u32(flight))
   prove legs.all_distinct(flight => flight)
   var flights = legs.filter(flight => not @legs[flight].is_ridden)

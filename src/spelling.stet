@@ -57,9 +57,9 @@ pub spec fn way_text(network: Network, flight: Int, way: [FlightId]) -> [u8] {
 
 // The text has this number of trips, and then names each of our flights that no allowable trip
 // flies, from any base.
-pub spec fn is_summary(network: Network, trips: Int, text: [u8]) -> Bool {
+pub spec fn is_footer(network: Network, trips: Int, text: [u8]) -> Bool {
   any uncovered: List<FlightId> {
-    are_uncovered(network, uncovered) and text == summary_text(network, trips, uncovered)
+    are_uncovered(network, uncovered) and text == footer_text(network, trips, uncovered)
   }
 }
 
@@ -74,7 +74,7 @@ pub spec fn are_uncovered(network: Network, flights: [FlightId]) -> Bool {
     }
 }
 
-pub spec fn summary_text(network: Network, trips: Int, uncovered: [FlightId]) -> [u8] {
+pub spec fn footer_text(network: Network, trips: Int, uncovered: [FlightId]) -> [u8] {
   "trips "
     + signed_decimal(trips)
     + "\n"

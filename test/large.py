@@ -79,7 +79,7 @@ def is_trip(base, duties):
                     for a, b in zip(duties, duties[1:])))
 
 
-def expected_summary(flights):
+def expected_footer(flights):
     departures = collections.defaultdict(list)
     for flight in flights:
         departures[flight.origin].append(flight)
@@ -129,9 +129,9 @@ def main():
     flights = make_flights(spokes=40, days=7)
     by_name = {flight.name: flight for flight in flights}
     write_inputs(flights)
-    trips, summary = expected_summary(flights)
-    assert trips > 2_000_000 and "uncovered" in summary
-    assert run("count", "week", cores=4) == summary
+    trips, footer = expected_footer(flights)
+    assert trips > 2_000_000 and "uncovered" in footer
+    assert run("count", "week", cores=4) == footer
 
     listing, sample, last_key = start("list", "week", cores=4), {}, ()
     for number, line in zip(range(1, trips + 1), listing.stdout):
@@ -145,7 +145,7 @@ def main():
             last_key = key
             if number % 9000 == 1 or number == trips:
                 sample[number] = line.decode()
-    assert listing.stdout.read().decode() == summary and listing.wait() == 0
+    assert listing.stdout.read().decode() == footer and listing.wait() == 0
 
     assert len({digest("list", "week", cores=cores) for cores in [1, 2, 4, 7]}) == 1
     for cores in [1, 3]:

@@ -102,29 +102,30 @@ def check_small_hub():
 
     for base in BASES:
         search([], base)
-    summary = f"trips {len(lines)}\n" + "".join(
+    footer = f"trips {len(lines)}\n" + "".join(
         f"uncovered {leg.name}\n" for leg in legs if not leg.is_ridden and leg not in covered)
-    assert len(lines) > 30_000 and "uncovered" in summary, summary
+    assert len(lines) > 30_000 and "uncovered" in footer, footer
 
     for cores in [1, 4, 7]:
-        assert run("count", "small", cores=cores) == summary
-        assert run("list", "small", cores=cores) == "".join(lines) + summary
+        assert run("count", "small", cores=cores) == footer
+        assert run("list", "small", cores=cores) == "".join(lines) + footer
         numbers = range(1, len(lines), 499)
         assert run("get", "small", *numbers, cores=cores) == "".join(lines[:-1:499])
 
     for base in BASES:
         sifted = [line for line in lines if line.split()[1] == base]
-        ending = f"trips {len(sifted)}\n" + summary.partition("\n")[2]
+        its_footer = f"trips {len(sifted)}\n" + footer.partition("\n")[2]
         for cores in [1, 4, 7]:
-            assert run("count", "small", "--base", base, cores=cores) == ending
-            assert run("list", "small", "--base", base, cores=cores) == "".join(sifted) + ending
+            assert run("count", "small", "--base", base, cores=cores) == its_footer
+            listing = run("list", "small", "--base", base, cores=cores)
+            assert listing == "".join(sifted) + its_footer
 
 
 def check_month():
     by_word = {word_for(leg): leg for leg in make_legs("month")}
-    summary = run("count", "month")
-    assert summary.startswith(f"trips {MONTH_TRIPS_WITH_DEADHEADS}\n")
-    assert run("count", "month", cores=7) == summary
+    footer = run("count", "month")
+    assert footer.startswith(f"trips {MONTH_TRIPS_WITH_DEADHEADS}\n")
+    assert run("count", "month", cores=7) == footer
 
     numbers = [1 + (MONTH_TRIPS_WITH_DEADHEADS - 1) * i // 99 for i in range(100)]
     fetched, last_key = run("get", "month", *numbers), ()
