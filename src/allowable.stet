@@ -1,9 +1,9 @@
 // Which trips are allowable, in a planner's terms. The claims about the search are all measured
 // against this, so it uses none of the search's code. The program doesn't call anything here.
-import ./network { FlightId, Leg, Network }
+import ./network { LegId, Leg, Network }
 import ./rules { Rules }
 
-pub spec fn is_allowable(network: Network, trip: [FlightId]) -> Bool {
+pub spec fn is_allowable(network: Network, trip: [LegId]) -> Bool {
   trip.size > 0
     and flights_flown(network, trip) > 0
     and keeps_rules(network, trip)
@@ -11,7 +11,7 @@ pub spec fn is_allowable(network: Network, trip: [FlightId]) -> Bool {
 }
 
 // The chain of flights leaves a base, and has broken no rule so far. It needn't be home yet.
-pub spec fn keeps_rules(network: Network, chain: [FlightId]) -> Bool {
+pub spec fn keeps_rules(network: Network, chain: [LegId]) -> Bool {
   if chain.is_empty() { return true }
   earlier = chain[..chain.size - 1]
   keeps_rules(network, earlier)
@@ -19,7 +19,7 @@ pub spec fn keeps_rules(network: Network, chain: [FlightId]) -> Bool {
     and is_within_limits(network, chain)
 }
 
-pub spec fn may_add(network: Network, chain: [FlightId], flight: Int) -> Bool {
+pub spec fn may_add(network: Network, chain: [LegId], flight: Int) -> Bool {
   next = network.leg(flight)
   0 <= flight < network.legs.size
     and if chain.is_empty() {
@@ -46,7 +46,7 @@ pub spec fn is_rest(rules: Rules, landed: Leg, next: Leg) -> Bool {
 }
 
 // The limits hold as the chain's last flight lands.
-pub spec fn is_within_limits(network: Network, chain: [FlightId]) -> Bool {
+pub spec fn is_within_limits(network: Network, chain: [LegId]) -> Bool {
   (rules, duty) = (network.rules, last_duty(network, chain))
   report_to_release(network, chain) <= rules.max_trip
     and duty_count(network, chain) <= rules.max_duties
@@ -56,24 +56,24 @@ pub spec fn is_within_limits(network: Network, chain: [FlightId]) -> Bool {
     and flights_flown(network, duty) <= rules.max_duty_flights
 }
 
-spec fn report_to_release(network: Network, flights: [FlightId]) -> Int {
-  (last_leg(network, flights).arrives + network.rules.release)
-    - (first_leg(network, flights).departs - network.rules.report)
+spec fn report_to_release(network: Network, leg_ids: [LegId]) -> Int {
+  (last_leg(network, leg_ids).arrives + network.rules.release)
+    - (first_leg(network, leg_ids).departs - network.rules.report)
 }
 
-pub spec fn flying(network: Network, flights: [FlightId]) -> Int {
-  flights.sum(flight => {
+pub spec fn flying(network: Network, leg_ids: [LegId]) -> Int {
+  leg_ids.sum(flight => {
     leg = network.leg(flight)
     if leg.is_ridden { 0 } else { leg.arrives - leg.departs }
   })
 }
 
-pub spec fn flights_flown(network: Network, flights: [FlightId]) -> Int {
-  flights.count(flight => not network.leg(flight).is_ridden)
+pub spec fn flights_flown(network: Network, leg_ids: [LegId]) -> Int {
+  leg_ids.count(flight => not network.leg(flight).is_ridden)
 }
 
 // The flights since the last rest.
-pub spec fn last_duty(network: Network, chain: [FlightId]) -> [FlightId] {
+pub spec fn last_duty(network: Network, chain: [LegId]) -> [LegId] {
   claim result.is_empty() == chain.is_empty() and result.last() == chain.last()
 
   last = chain.last() else return []
@@ -81,7 +81,7 @@ pub spec fn last_duty(network: Network, chain: [FlightId]) -> [FlightId] {
   if begins_duty(network, earlier, last) { [last] } else { last_duty(network, earlier) + [last] }
 }
 
-pub spec fn duty_count(network: Network, chain: [FlightId]) -> Int {
+pub spec fn duty_count(network: Network, chain: [LegId]) -> Int {
   claim result >= min(chain.size, 1)
 
   last = chain.last() else return 0
@@ -89,28 +89,24 @@ pub spec fn duty_count(network: Network, chain: [FlightId]) -> Int {
   duty_count(network, earlier) + Int(begins_duty(network, earlier, last))
 }
 
-pub spec fn begins_duty(network: Network, chain: [FlightId], next: Int) -> Bool {
+pub spec fn begins_duty(network: Network, chain: [LegId], next: Int) -> Bool {
   chain.is_empty() or is_rest(network.rules, last_leg(network, chain), network.leg(next))
 }
 
 // There's a rest before the chain's last flight.
-pub spec fn follows_a_rest(network: Network, chain: [FlightId]) -> Bool {
+pub spec fn follows_a_rest(network: Network, chain: [LegId]) -> Bool {
   chain.size > 1
     and is_rest(network.rules, network.leg(chain[chain.size - 2]), last_leg(network, chain))
 }
 
-pub spec fn first_leg(network: Network, chain: [FlightId]) -> Leg {
-  network.leg(chain.first() else 0)
-}
+pub spec fn first_leg(network: Network, chain: [LegId]) -> Leg { network.leg(chain.first() else 0) }
 
-pub spec fn last_leg(network: Network, chain: [FlightId]) -> Leg {
-  network.leg(chain.last() else 0)
-}
+pub spec fn last_leg(network: Network, chain: [LegId]) -> Leg { network.leg(chain.last() else 0) }
 
 // Whatever the rules are, an allowable trip leaves a base and ends there. Each flight leaves from
 // where the one before it landed, and not until it has. So no flight is in a trip twice. Its crew
 // flies at least one, and rides no more than max_deadheads.
-pub proof fn trips_can_be_flown(network: Network, trip: [FlightId]) {
+pub proof fn trips_can_be_flown(network: Network, trip: [LegId]) {
   require is_allowable(network, trip)
 
   spec legs = trip.map(flight => network.leg(flight))
@@ -127,7 +123,7 @@ pub proof fn trips_can_be_flown(network: Network, trip: [FlightId]) {
   chains_run_forward(network, trip)
 }
 
-pub proof fn chains_run_forward(network: Network, chain: [FlightId]) {
+pub proof fn chains_run_forward(network: Network, chain: [LegId]) {
   require keeps_rules(network, chain)
   claim chain.is_empty() or first_leg(network, chain).from < network.rules.bases.size
   claim every flight in chain { flight < network.legs.size }
@@ -141,7 +137,7 @@ pub proof fn chains_run_forward(network: Network, chain: [FlightId]) {
   if chain.size > 0 { chains_run_forward(network, chain[..chain.size - 1]) }
 }
 
-pub proof fn beginnings_keep_rules(network: Network, chain: [FlightId], rest: [FlightId]) {
+pub proof fn beginnings_keep_rules(network: Network, chain: [LegId], rest: [LegId]) {
   require keeps_rules(network, chain + rest)
   decreases rest.size
   claim keeps_rules(network, chain)

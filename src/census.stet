@@ -9,7 +9,7 @@ part proofs/census
 
 import bitset { BitSet }
 import ./counter { Counter }
-import ./network { FlightId, Flights, Network }
+import ./network { LegId, LegRange, Network }
 import ./numbering { Span, all_trips, is_taken, is_node, trips_before, trips_up_to }
 import ./pages { Page, are_pages }
 import ./search { Search }
@@ -49,10 +49,10 @@ type Job = uncut(Stretch) | piece(Stretch) | counted(Tally)
 
 pub type Census {
   sizes: CensusSizes,
-  pub readonly enough: Int,  // It stops once it has numbered this many trips.
-  pub readonly until: FlightId = 0,  // It's of the trips whose first flights come before this one.
-  jobs: List<Job> = [],  // These are in the walk's order, and hold every unnumbered trip.
-  pub readonly trips: Int = 0,  // This is how many have been numbered.
+  pub readonly enough: Int,       // It stops once it has numbered this many trips.
+  pub readonly until: LegId = 0,  // It's of the trips whose first flights come before this one.
+  jobs: List<Job> = [],           // These are in the walk's order, and hold every unnumbered trip.
+  pub readonly trips: Int = 0,    // This is how many have been numbered.
   pub readonly covered: BitSet = BitSet.new(),
   nodes: Int = 0,  // Its pieces have visited this many.
 }
@@ -77,7 +77,7 @@ pub proof fn Census.is_complete(self, network: Network) {
   require @is_in(network), @is_over(), @until == network.legs.size
   claim @trips == min(all_trips(network).size, @enough)
   claim if @trips < @enough {
-    every flight: FlightId { @covered.has(flight) == is_taken(network, flight, 0, @trips) }
+    every flight: LegId { @covered.has(flight) == is_taken(network, flight, 0, @trips) }
   }
 }
 
@@ -88,7 +88,7 @@ pub fn Census.new(tree: Tree, sizes: CensusSizes, enough: Int = Int.max_value())
   claim result.until == tree.network.legs.size
 
   var census = Census.empty(sizes, enough)
-  census.extend(tree, tree.network.all_flights().end)
+  census.extend(tree, tree.network.all_legs().end)
   census
 }
 
@@ -102,7 +102,7 @@ pub fn Census.empty(sizes: CensusSizes, enough: Int = Int.max_value()) -> Census
 }
 
 // Counts on, to the end of the trips whose first flights come before this one.
-pub fn Census.count_until(edit self, tree: Tree, until: FlightId) {
+pub fn Census.count_until(edit self, tree: Tree, until: LegId) {
   proved require @is_in(tree.network) and @is_over() and @until <= until <= tree.network.legs.size
   claim @is_in(tree.network) and @is_over() and @until == until and @trips == @goal(tree.network)
 
@@ -110,12 +110,12 @@ pub fn Census.count_until(edit self, tree: Tree, until: FlightId) {
   while not @is_over() { _ = @next_pages(tree) }
 }
 
-fn Census.extend(edit self, tree: Tree, until: FlightId) {
+fn Census.extend(edit self, tree: Tree, until: LegId) {
   proved require @is_in(tree.network) and @is_over() and @until <= until <= tree.network.legs.size
   claim @is_in(tree.network) and @until == until
 
   proof numbering.trips_between(tree.network, @until, until)
-  pieces = split.by_first_flights(tree, Flights { start: @until, end: until }, @sizes.round_pieces)
+  pieces = split.by_first_legs(tree, LegRange { start: @until, end: until }, @sizes.round_pieces)
   @jobs = pieces.map(piece => Job.piece(piece))
   @until = until
 }

@@ -35,7 +35,7 @@ test "a count can stop at any first flight, and go on from there" (
       expect census.trips == trips.count(trip => trip[0] < until)
     }
 
-    census.count_until(tree, tree.network.all_flights().end)
+    census.count_until(tree, tree.network.all_legs().end)
     expect census.trips == trips.size
     expect tree.network.uncovered_in_order(census.covered)
         .map(flight => model.name_of(tree.network, flight))

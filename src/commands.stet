@@ -143,7 +143,7 @@ fn finish(tree: Tree, take census: Census) -> Totals {
   claim fails == (all_trips(tree.network).size >= Int.max_value())
   claim if succeeds { result.are_of(tree.network, span_for(tree.network, none)) }
 
-  census.count_until(tree, tree.network.all_flights().end)
+  census.count_until(tree, tree.network.all_legs().end)
 
   // A census that's over has the count, and the covered flights.
   proof census.is_complete(tree.network)

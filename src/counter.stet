@@ -4,7 +4,7 @@ part proofs/counter
 import bitset { BitSet }
 import ./allowable
 import ./memo { Summary, unknown }
-import ./network { FlightId, Network }
+import ./network { LegId, Network }
 import ./numbering { all_trips, is_taken, trips_before, trips_up_to }
 import ./visitor { Children, Subtree, Summaries, Trail, Visitor, subtree_of }
 import ./walk { Tree }
@@ -22,7 +22,7 @@ pub type Counter {
 }
 
 // Returns a counter for a search that starts at this node.
-pub fn Counter.new(tree: Tree, start: [FlightId], most: Int) -> Counter {
+pub fn Counter.new(tree: Tree, start: [LegId], most: Int) -> Counter {
   proved require allowable.keeps_rules(tree.network, start) and most >= 0
   claim result.is_sound(tree.network) and result.trips == 0 and result.most == most
   claim result.way == Trail { skipped: trips_before(tree.network, start) }
@@ -44,7 +44,7 @@ pub proof fn Counter.covers_its_trips(self, network: Network) {
   spec end = @way.skipped + @trips
   claim 0 <= start <= end <= all_trips(network).size
   claim if @way.path.is_empty() {
-    every flight: FlightId {
+    every flight: LegId {
       @covered.has(flight) == is_taken(network, flight, start, end)
     }
   }
@@ -66,7 +66,7 @@ pub Counter is Visitor {
 
   fn forget(edit self, _tree: Tree) {}
 
-  fn enter(edit self, _tree: Tree, _depth: Int, flight: FlightId, _follows_rest: Bool) -> Int {
+  fn enter(edit self, _tree: Tree, _depth: Int, flight: LegId, _follows_rest: Bool) -> Int {
     @way = proof_only(@way.down_to(flight, @trips))
     @trips
   }
@@ -126,12 +126,12 @@ pub Counter is Visitor {
     taken
   }
 
-  fn leave(edit self, _tree: Tree, flight: FlightId, mark: Int) {
+  fn leave(edit self, _tree: Tree, flight: LegId, mark: Int) {
     if @trips > mark { @covered.add(flight) }
     @way = proof_only(@way.up())
   }
 
-  fn leave_whole(edit self, tree: Tree, _depth: Int, flight: FlightId, mark: Int) -> Summary {
+  fn leave_whole(edit self, tree: Tree, _depth: Int, flight: LegId, mark: Int) -> Summary {
     spec node = @way.path
     @leave(tree, flight, mark)
     proof whole_subtrees_are_covered(tree.network, @way, node, @trips, @covered)

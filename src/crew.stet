@@ -6,7 +6,7 @@ import ./allowable {
 }
 import ./allowance { Allowance }
 import ./deadlines { longest_allowable_trip, search_horizon }
-import ./network { FlightId, Leg, Network }
+import ./network { LegId, Leg, Network }
 
 // A crew that has just landed, and what it has left, as in an Allowance.
 pub spec data Crew {
@@ -120,7 +120,7 @@ pub spec fn Crew.is_plausible(self, network: Network) -> Bool {
 }
 
 // These flights take the crew back to its base, within its allowance, and it has flown by then.
-pub spec fn Crew.gets_home(self, network: Network, way: [FlightId]) -> Bool {
+pub spec fn Crew.gets_home(self, network: Network, way: [LegId]) -> Bool {
   decreases way.size
 
   if not @is_legal(network) { return false }
@@ -129,7 +129,7 @@ pub spec fn Crew.gets_home(self, network: Network, way: [FlightId]) -> Bool {
 }
 
 // The chain is how the crew got here. Its last flight may have broken a limit.
-pub spec fn Crew.came_by(self, network: Network, chain: [FlightId]) -> Bool {
+pub spec fn Crew.came_by(self, network: Network, chain: [LegId]) -> Bool {
   opaque
   last = chain.last() else return false
   (rules, earlier, duty) = (network.rules, chain[..chain.size - 1], last_duty(network, chain))
@@ -160,7 +160,7 @@ pub spec fn is_fair_deadline(network: Network, first: Leg, deadline: Int) -> Boo
 }
 
 // The allowance accepts exactly the flights that make an allowable trip of the chain.
-pub proof fn allowance_is_exact(network: Network, crew: Crew, chain: [FlightId], way: [FlightId]) {
+pub proof fn allowance_is_exact(network: Network, crew: Crew, chain: [LegId], way: [LegId]) {
   require crew.came_by(network, chain)
   decreases way.size
   claim crew.gets_home(network, way) == is_allowable(network, chain + way)
@@ -188,7 +188,7 @@ pub proof fn allowance_is_exact(network: Network, crew: Crew, chain: [FlightId],
   }
 }
 
-pub proof fn legal_crews_keep_rules(network: Network, crew: Crew, chain: [FlightId]) {
+pub proof fn legal_crews_keep_rules(network: Network, crew: Crew, chain: [LegId]) {
   require crew.came_by(network, chain), crew.is_legal(network)
   claim keeps_rules(network, chain)
 
@@ -196,7 +196,7 @@ pub proof fn legal_crews_keep_rules(network: Network, crew: Crew, chain: [Flight
 }
 
 // Each earlier duty and its rest put off the last duty by no more than their limits.
-proof fn duties_begin_in_time(network: Network, chain: [FlightId]) {
+proof fn duties_begin_in_time(network: Network, chain: [LegId]) {
   require chain.size > 0, keeps_rules(network, chain[..chain.size - 1])
   require may_add(network, chain[..chain.size - 1], chain[chain.size - 1])
   decreases chain.size
@@ -206,7 +206,7 @@ proof fn duties_begin_in_time(network: Network, chain: [FlightId]) {
   if chain.size > 1 { duties_begin_in_time(network, chain[..chain.size - 1]) }
 }
 
-pub proof fn begin_trip(network: Network, first: FlightId, deadline: Int) {
+pub proof fn begin_trip(network: Network, first: LegId, deadline: Int) {
   spec leg = network.leg(first)
 
   require first < network.legs.size, leg.from < network.rules.bases.size
@@ -223,12 +223,12 @@ pub proof fn begin_trip(network: Network, first: FlightId, deadline: Int) {
   ).came_by(network, [first])
 }
 
-pub proof fn take_flight(network: Network, crew: Crew, chain: [FlightId], next: FlightId) {
+pub proof fn take_flight(network: Network, crew: Crew, chain: [LegId], next: LegId) {
   require crew.came_by(network, chain), keeps_rules(network, chain), crew.may_take(network, next)
   claim crew.after(network, next).came_by(network, chain + [next])
 }
 
-pub proof fn real_crews_are_plausible(network: Network, crew: Crew, chain: [FlightId]) {
+pub proof fn real_crews_are_plausible(network: Network, crew: Crew, chain: [LegId]) {
   require crew.came_by(network, chain)
   decreases chain.size
   claim crew.is_plausible(network) and 0 <= crew.flight < network.legs.size
@@ -239,7 +239,7 @@ pub proof fn real_crews_are_plausible(network: Network, crew: Crew, chain: [Flig
   duties_run_forward(network, earlier)
 }
 
-proof fn duties_run_forward(network: Network, chain: [FlightId]) {
+proof fn duties_run_forward(network: Network, chain: [LegId]) {
   require keeps_rules(network, chain)
 
   spec duty = last_duty(network, chain)
@@ -255,7 +255,7 @@ pub proof fn links_follow_the_rules(network: Network, crew: Crew) {
   require 0 <= crew.flight < network.legs.size, 0 <= crew.base <= u32.max_value()
 
   spec leg = network.legs[crew.flight]
-  claim every next: FlightId {
+  claim every next: LegId {
     leg.connections_for(u32(crew.base), network.rules).has(next)
         == (crew.may_take(network, next) and not crew.rests_before(network, next))
       and leg.after_rest_for(u32(crew.base), network.rules).has(next)

@@ -10,7 +10,7 @@ import parallel
 import ./allowance { Allowance }
 import ./allowable
 import ./crew { Crew, allowance_is_exact, links_follow_the_rules, real_crews_are_plausible }
-import ./network { Airport, FlightId, Flights, Leg, Network, is_linked, no_flights }
+import ./network { Airport, LegId, LegRange, Leg, Network, is_linked, no_legs }
 import ./rules { Rules }
 
 // What it takes to get home once a flight has landed. Minutes count from that landing.
@@ -107,7 +107,7 @@ pub spec fn Outlook.is_sound(self, network: Network, base: Int, flight: Int) -> 
     and (if is_home and network.rules.at_base is not :rest { @resting_minutes == no_way })
 }
 
-pub spec data Attempt { crew: Crew, way: List<FlightId> }
+pub spec data Attempt { crew: Crew, way: List<LegId> }
 
 // Whatever a crew has left, if there's a way to get it home, the outlook lets it start on that way.
 pub spec fn Outlook.is_hopeful(self, network: Network, base: Int, flight: Int) -> Bool {
@@ -189,8 +189,8 @@ fn outlooks_for(network: Network, base: Airport, latest_first: [u32]) -> List<Ou
       proof_only(prospects_in(network, base, known)),
     )
     spec before = known
-    prove if leg.connections_for(base, rules) == no_flights { connecting == hopeless }
-    prove if leg.after_rest_for(base, rules) == no_flights { resting == hopeless }
+    prove if leg.connections_for(base, rules) == no_legs { connecting == hopeless }
+    prove if leg.after_rest_for(base, rules) == no_legs { resting == hopeless }
     known[flight] = outlook(leg.arrives, connecting, resting)
     prove every next, later in network.legs {
       if later.arrives > leg.arrives { before[next].is_sound(network, base, next) }
@@ -224,42 +224,40 @@ type SlidingBest {
 
 inline fn SlidingBest.move_to(
   edit self,
-  flights: Flights,
+  range: LegRange,
   prospect_of: fn(Int) -> Prospect,
   prospects: ProofOnly<List<Prospect>>,
 ) -> Prospect {
-  proved require @is_best_of(prospects) and flights.end <= prospects.size
-  proved require every flight in Int(flights.start)..flights.end {
+  proved require @is_best_of(prospects) and range.end <= prospects.size
+  proved require every flight in Int(range.start)..range.end {
     prospect_of(flight) == prospects[flight] and prospects[flight].later.rests >= 0
   }
 
-  claim if flights.start == flights.end { result == hopeless }
+  claim if range.start == range.end { result == hopeless }
   claim @is_best_of(prospects) and result.later.rests >= 0
-  claim every flight in Int(flights.start)..flights.end { result.is_as_good_as(prospects[flight]) }
+  claim every flight in Int(range.start)..range.end { result.is_as_good_as(prospects[flight]) }
   claim every flight in @start..@end() {
-    flights.has(flight) or old @start <= flight < (old self).end()
+    range.has(flight) or old @start <= flight < (old self).end()
   }
 
-  if flights.start == flights.end { return hopeless }
+  if range.start == range.end { return hopeless }
 
-  if flights.start <= @start and @middle < flights.end <= @middle + @from_middle.size {
-    for flight in flights.start..@start {
-      @before_middle = best(@before_middle, prospect_of(flight))
-    }
+  if range.start <= @start and @middle < range.end <= @middle + @from_middle.size {
+    for flight in range.start..@start { @before_middle = best(@before_middle, prospect_of(flight)) }
   } else {
-    (@middle, @before_middle) = (flights.start, hopeless)
+    (@middle, @before_middle) = (range.start, hopeless)
     @from_middle.clear()
     var so_far = hopeless
-    for flight in flights.start..flights.end {
-      invariant @from_middle.size == flight - flights.start
+    for flight in range.start..range.end {
+      invariant @from_middle.size == flight - range.start
 
       so_far = best(so_far, prospect_of(flight))
       @from_middle.push(so_far)
     }
   }
 
-  @start = flights.start
-  best(@before_middle, @from_middle[flights.end - 1 - @middle])
+  @start = range.start
+  best(@before_middle, @from_middle[range.end - 1 - @middle])
 }
 
 // `connecting` and `resting` are the best prospects of the flights that can follow a landing.

@@ -15,8 +15,8 @@ test "a sliding best is the best of its range, however the range moves" (seed: u
     end = rng.between(start, 12)
     var expected = hopeless
     for each in prospects[start..end] { expected = best(expected, each) }
-    flights = Flights { start: u32(start), end: u32(end) }
-    found = sliding.move_to(flights, i => prospects[i], proof_only(prospects))
+    range = LegRange { start: u32(start), end: u32(end) }
+    found = sliding.move_to(range, i => prospects[i], proof_only(prospects))
     expect found == expected
   }
 }

@@ -12,7 +12,7 @@ import ./allowance { Allowance }
 import ./crew { Crew }
 import ./deadlines { search_horizon }
 import ./mode { Mode }
-import ./network { Airport, FlightId, Flights, Network }
+import ./network { Airport, LegId, LegRange, Network }
 import ./numbering { Chain, endings }
 import ./rules { Rules }
 
@@ -42,7 +42,7 @@ pub type History = Int
 const only_flown: History = 0
 
 // The cells for the flights that leave one airport, for crews that are there with one history.
-pub data Row { flights: Flights, first_cell: Int, history: ProofOnly<History> }
+pub data Row { legs: LegRange, first_cell: Int, history: ProofOnly<History> }
 
 // Where a crew has landed, with its history and the rests that it has left.
 pub data Stopover { airport: Airport, history: History, rests: Int }
@@ -168,9 +168,9 @@ pub spec fn Memo.is_laid_out(self, network: Network) -> Bool {
 }
 
 spec fn Memo.has_extra(self, network: Network, stopover: Stopover, offsets: Offsets) -> Bool {
-  every flights: Flights {
-    if @scope().spans(network, stopover.airport, flights) {
-      offsets.find_cells(@scope(), @keys, flights, stopover)
+  every legs: LegRange {
+    if @scope().spans(network, stopover.airport, legs) {
+      offsets.find_cells(@scope(), @keys, legs, stopover)
     }
   }
 }
@@ -179,27 +179,27 @@ pub spec fn Offsets.find_cells(
   self,
   scope: Scope,
   keys: [Key],
-  flights: Flights,
+  legs: LegRange,
   stopover: Stopover,
 ) -> Bool {
   (now, later) =
     (scope.level_for(stopover.rests, @is_extra), scope.level_for(stopover.rests - 1, @is_extra))
-  (now < 0 or are_cells_for(keys, @connections, flights, :last, now, stopover.history))
-    and (later < 0 or are_cells_for(keys, @after_rest, flights, :first, later, stopover.history))
+  (now < 0 or are_cells_for(keys, @connections, legs, :last, now, stopover.history))
+    and (later < 0 or are_cells_for(keys, @after_rest, legs, :first, later, stopover.history))
 }
 
 pub spec fn Memo.has_row(self, network: Network, airport: Int, history: Int, row: Row) -> Bool {
-  @scope().spans(network, airport, row.flights)
+  @scope().spans(network, airport, row.legs)
     and row.history == history
     and row.is_in(@keys, @top_level)
 }
 
-pub spec fn Scope.spans(self, network: Network, airport: Int, flights: Flights) -> Bool {
-  flights.start <= flights.end <= network.legs.size and every flight, leg in network.legs {
-    flights.has(flight)
+pub spec fn Scope.spans(self, network: Network, airport: Int, legs: LegRange) -> Bool {
+  legs.start <= legs.end <= network.legs.size and every flight, leg in network.legs {
+    legs.has(flight)
         == (leg.from == airport
           and @deadline - search_horizon(network.rules) <= leg.departs < @deadline)
-      and if flight < flights.end and leg.from == airport { leg.departs < @deadline }
+      and if flight < legs.end and leg.from == airport { leg.departs < @deadline }
   }
 }
 
@@ -211,28 +211,28 @@ pub spec fn Row.is_in(self, keys: [Key], top_level: Int) -> Bool {
 
 spec fn Row.keys_up_to(self, levels: Int) -> [Key] {
   decreases levels
-  claim result.size == 2 * max(levels, 0) * max(@flights.end - @flights.start, 0)
+  claim result.size == 2 * max(levels, 0) * max(@legs.end - @legs.start, 0)
 
   if levels <= 0 { return [] }
   @keys_up_to(levels - 1)
-    + keys_for(@flights, :first, levels - 1, @history)
-    + keys_for(@flights, :last, levels - 1, @history)
+    + keys_for(@legs, :first, levels - 1, @history)
+    + keys_for(@legs, :last, levels - 1, @history)
 }
 
-spec fn keys_for(flights: Flights, place: Place, level: Int, history: Int) -> [Key] {
-  range_list(flights.start, flights.end).map(flight => Key { flight, place, level, history })
+spec fn keys_for(legs: LegRange, place: Place, level: Int, history: Int) -> [Key] {
+  range_list(legs.start, legs.end).map(flight => Key { flight, place, level, history })
 }
 
 // Adding the offset to each of these flights gives its cell.
 pub spec fn are_cells_for(
   keys: [Key],
   offset: Int,
-  flights: Flights,
+  legs: LegRange,
   place: Place,
   level: Int,
   history: Int,
 ) -> Bool {
-  every flight in Int(flights.start)..flights.end {
+  every flight in Int(legs.start)..legs.end {
     keys.get(offset + flight) == Key { flight, place, level, history }
   }
 }
@@ -253,8 +253,8 @@ pub fn Memo.new(network: Network, cells: Int = enough_cells) -> Memo {
 
 // Adds up the most flights that each airport's row can have, for any deadline.
 fn most_in_rows(network: Network) -> Int {
-  network.departures.sum(flights => {
-    times = network.departure_times[flights.start..flights.end]
+  network.departures.sum(legs => {
+    times = network.departure_times[legs.start..legs.end]
     var most = 0
     for i, time in times {
       if time - times[i - most] < search_horizon(network.rules) { most += 1 }
@@ -345,9 +345,9 @@ inline fn Memo.add_row(edit self, network: Network, airport: Airport, history: H
     @is_laid_out(network) and @has_row(network, airport, history, result) and @extends(old self)
   }
 
-  flights = network.leaving_between(airport, @deadline - search_horizon(network.rules), @deadline)
-  row = Row { flights, first_cell: @cells.size, history: proof_only(history) }
-  @cells.grow_by(2 * (@top_level + 1) * flights.size(), unknown)
+  legs = network.leaving_between(airport, @deadline - search_horizon(network.rules), @deadline)
+  row = Row { legs, first_cell: @cells.size, history: proof_only(history) }
+  @cells.grow_by(2 * (@top_level + 1) * legs.size(), unknown)
   @keys = proof_only(@keys + row.keys_up_to(@top_level + 1))
 
   slot = slot_of(network, airport, history)
@@ -375,10 +375,10 @@ pub spec fn Memo.extends(self, earlier: Memo) -> Bool {
 // Returns the number to add to a flight's id to get its cell, for a crew that has this many rests
 // left after the flight.
 inline fn Memo.offset(self, row: Row, place: Place, rests: Int) -> Int {
-  spec is_mine = row.is_in(@keys, @top_level) and row.flights.start <= row.flights.end
+  spec is_mine = row.is_in(@keys, @top_level) and row.legs.start <= row.legs.end
   spec my_level = min(rests, @top_level)
   claim if is_mine and my_level >= 0 {
-    are_cells_for(@keys, result, row.flights, place, my_level, row.history)
+    are_cells_for(@keys, result, row.legs, place, my_level, row.history)
   }
 
   proof if is_mine and my_level >= 0 {
@@ -386,7 +386,7 @@ inline fn Memo.offset(self, row: Row, place: Place, rests: Int) -> Int {
   }
 
   level = 2 * min(rests, @top_level) + Int(place is :last)
-  row.first_cell + level * row.flights.size() - row.flights.start
+  row.first_cell + level * row.legs.size() - row.legs.start
 }
 
 // `row` is the one for the stopover's airport and history.
@@ -400,11 +400,11 @@ pub inline fn Memo.offsets(
   proved require @is_laid_out(network)
     and @has_row(network, stopover.airport, stopover.history, row)
   claim @is_laid_out(network) and @extends(old self)
-  claim result.find_cells(@scope(), @keys, row.flights, stopover)
+  claim result.find_cells(@scope(), @keys, row.legs, stopover)
 
   if mode.uses_extra_levels
       and stopover.rests > @most_rests
-      and @extra_level(network, row.flights, stopover) is some(extra) {
+      and @extra_level(network, row.legs, stopover) is some(extra) {
     return extra
   }
 
@@ -419,24 +419,24 @@ pub inline fn Memo.offsets(
 fn Memo.extra_level(
   edit self,
   network: ProofOnly<Network>,
-  flights: Flights,
+  legs: LegRange,
   stopover: Stopover,
 ) -> Offsets? {
-  proved require @is_laid_out(network) and @scope().spans(network, stopover.airport, flights)
+  proved require @is_laid_out(network) and @scope().spans(network, stopover.airport, legs)
   claim @is_laid_out(network) and @extends(old self)
-  claim if result is some(offsets) { offsets.find_cells(@scope(), @keys, flights, stopover) }
+  claim if result is some(offsets) { offsets.find_cells(@scope(), @keys, legs, stopover) }
 
   if @extras.get(stopover) is some(offsets) { return offsets }
-  if (@misses.get(stopover) else 0) <= flights.size() { return none }
+  if (@misses.get(stopover) else 0) <= legs.size() { return none }
 
-  connections = @cells.size - flights.start
-  offsets = Offsets { connections, after_rest: connections + flights.size(), is_extra: true }
+  connections = @cells.size - legs.start
+  offsets = Offsets { connections, after_rest: connections + legs.size(), is_extra: true }
   spec level = @scope().level_for(stopover.rests, true)
-  @cells.grow_by(2 * flights.size(), unknown)
+  @cells.grow_by(2 * legs.size(), unknown)
   @keys = proof_only(
     @keys
-      + keys_for(flights, :last, level, stopover.history)
-      + keys_for(flights, :first, level - 1, stopover.history)
+      + keys_for(legs, :last, level, stopover.history)
+      + keys_for(legs, :first, level - 1, stopover.history)
   )
   @extras[stopover] = offsets
   offsets

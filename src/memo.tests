@@ -12,9 +12,7 @@ test "a memo's extra levels stay within its cells" (
   network = model.network_of(model.shuttle(100), rules)
   var memo = Memo(network, cells)
   memo.reset(0, deadline)
-  level = 2 * (
-    memo.row(network, 0, only_flown).flights.size()
-      + memo.row(network, 1, only_flown).flights.size()
-  )
+  level = 2
+    * (memo.row(network, 0, only_flown).legs.size() + memo.row(network, 1, only_flown).legs.size())
   expect memo.cells.size <= max(least_levels * level, Int(cells)) + level
 }

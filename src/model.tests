@@ -2,7 +2,7 @@
 // compare it on. It shares only Rules and Deadhead with the real code.
 import random
 import ./rules { AtBase, Rules }
-import ./network { FlightId, Network }
+import ./network { LegId, Network }
 import ./timetable { Deadhead, Time, Timetable }
 import ./walk { Tree }
 
@@ -38,9 +38,9 @@ pub fn network_of(flights: [Flight], rules: Rules) -> Network {
 pub fn tree_of(flights: [Flight], rules: Rules) -> Tree { Tree(network_of(flights, rules)) }
 pub fn Airline.tree(self) -> Tree { tree_of(@flights, @rules) }
 
-pub fn name_of(network: Network, flight: FlightId) -> Text { network.name_of(flight).utf8_lossy() }
+pub fn name_of(network: Network, flight: LegId) -> Text { network.name_of(flight).utf8_lossy() }
 
-pub fn word_for(network: Network, flight: FlightId) -> Text {
+pub fn word_for(network: Network, flight: LegId) -> Text {
   name_of(network, flight) + if network.legs[flight].is_ridden { ",dh" } else { "" }
 }
 

@@ -1,11 +1,11 @@
 // The timetable, arranged for searching.
 //
-// Flights are sorted by the airport that they leave, then by time, then by name. So the flights
-// that can follow one are next to each other, and their order doesn't depend on the timetable's
-// rows. That order is what numbers the trips.
+// A flight is a row of the timetable, and a leg is one way to take it. So a flight that a crew may
+// either fly or ride has two legs, flown and then ridden. From here on, the program deals in legs.
 //
-// A flight that a crew may either fly or ride is here twice, flown and then ridden. The search
-// treats those as two flights, each with its own FlightId.
+// Legs are sorted by the airport that they leave, then by time, then by name. So the legs that can
+// follow one are next to each other, and their order doesn't depend on the timetable's rows. That
+// order is what numbers the trips.
 part proofs/network
 
 import bitset { BitSet }
@@ -15,29 +15,29 @@ import ./rules { Rules }
 import ./timetable { Flight, Names, Time, Timetable }
 
 // A position in Network.legs.
-pub type FlightId = u32
+pub type LegId = u32
 
 // Airports are numbered again here, with the bases first, so this is also a position among them.
 pub type Airport = timetable.Airport
 
-// The flights from `start` up to, but not including, `end`.
-pub data Flights { start: FlightId, end: FlightId }
+// The legs from `start` up to, but not including, `end`.
+pub data LegRange { start: LegId, end: LegId }
 
-pub const no_flights = Flights { start: 0, end: 0 }
+pub const no_legs = LegRange { start: 0, end: 0 }
 
-pub inline fn Flights.size(self) -> Int { Int(@end) - @start }
-pub inline fn Flights.is_empty(self) -> Bool { @start >= @end }
-pub inline fn Flights.contains(self, flight: FlightId) -> Bool { @start <= flight < @end }
+pub inline fn LegRange.size(self) -> Int { Int(@end) - @start }
+pub inline fn LegRange.is_empty(self) -> Bool { @start >= @end }
+pub inline fn LegRange.contains(self, flight: LegId) -> Bool { @start <= flight < @end }
 
-pub inline fn Flights.before(self, flight: FlightId) -> Flights {
-  Flights { start: min(@start, flight), end: min(@end, flight) }
+pub inline fn LegRange.before(self, flight: LegId) -> LegRange {
+  LegRange { start: min(@start, flight), end: min(@end, flight) }
 }
 
-pub inline fn Flights.after(self, flight: FlightId) -> Flights {
-  Flights { start: min(max(@start, flight + 1), @end), end: @end }
+pub inline fn LegRange.after(self, flight: LegId) -> LegRange {
+  LegRange { start: min(max(@start, flight + 1), @end), end: @end }
 }
 
-// The part of a flight that the search reads.
+// One way to take a flight, with all that the search reads of it.
 pub data Leg {
   name: u32,
   departs: Time,
@@ -45,16 +45,16 @@ pub data Leg {
   from: Airport,
   to: Airport,
   is_ridden: Bool,
-  connections: Flights = no_flights,  // These can follow it in the same duty,
-  after_rest: Flights = no_flights,   // and these after a rest.
+  connections: LegRange = no_legs,  // These can follow it in the same duty,
+  after_rest: LegRange = no_legs,   // and these after a rest.
 }
 
 pub type Network {
   pub readonly rules: Rules,
   pub readonly legs: List<Leg>,
   pub readonly departure_times: List<Time>,  // These are the legs' too, but quicker to search.
-  pub readonly departures: List<Flights>,    // These are the flights that leave each airport.
-  pub readonly base_departures: Flights,
+  pub readonly departures: List<LegRange>,   // These are the flights that leave each airport.
+  pub readonly base_departures: LegRange,
   pub readonly span: Int,  // This is the time from the first departure to the last arrival.
   names: Names,
   base_names: List<Text>,
@@ -125,7 +125,7 @@ pub fn Network.new(take timetable: Timetable, take rules: Rules) -> Network {
   var earliest = departure_times.min() else 0, span = 0
   for leg in legs { span = max(span, leg.arrives - earliest) }
 
-  base_departures = Flights { start: 0, end: departures[base_names.size - 1].end }
+  base_departures = LegRange { start: 0, end: departures[base_names.size - 1].end }
   Network {
     rules,
     legs,
@@ -139,7 +139,7 @@ pub fn Network.new(take timetable: Timetable, take rules: Rules) -> Network {
   }
 }
 
-pub spec fn Flights.has(self, flight: Int) -> Bool { @start <= flight < @end }
+pub spec fn LegRange.has(self, flight: Int) -> Bool { @start <= flight < @end }
 
 pub spec fn can_follow(landed: Leg, next: Leg, window: Window) -> Bool {
   next.from == landed.to and window.has(next.departs - landed.arrives)
@@ -161,9 +161,7 @@ pub spec fn is_linked(landed: Leg, legs: [Leg], rules: Rules) -> Bool {
     }
 }
 
-spec fn Leg.unlinked(self) -> Leg {
-  Leg { ..self, connections: no_flights, after_rest: no_flights }
-}
+spec fn Leg.unlinked(self) -> Leg { Leg { ..self, connections: no_legs, after_rest: no_legs } }
 
 pub spec fn is_in_time_order(legs: [Leg]) -> Bool {
   opaque
@@ -192,7 +190,7 @@ spec fn may_precede(a: Leg, b: Leg, names: Names) -> Bool {
 // Claims use this in place of an index, since they need an answer for any number.
 pub spec fn Network.leg(self, flight: Int) -> Leg { @legs.get(flight) else vacant }
 
-pub inline fn Network.name_of(self, flight: FlightId) -> [u8] { @names.get(@legs[flight].name) }
+pub inline fn Network.name_of(self, flight: LegId) -> [u8] { @names.get(@legs[flight].name) }
 pub inline fn Network.base_name(self, base: Airport) -> Str { @base_names[base] }
 
 // What those two return, for claims.
@@ -217,13 +215,13 @@ pub fn Network.is_same_but_for_legs(self, other: Network) -> Bool {
     and @numbers == other.numbers
 }
 
-pub fn Network.all_flights(self) -> Flights { Flights { start: 0, end: u32(@legs.size) } }
+pub fn Network.all_legs(self) -> LegRange { LegRange { start: 0, end: u32(@legs.size) } }
 
 // Returns the flights that can start the base's trips, or with no base, any trip.
-pub fn Network.first_flights(self, base: Airport?) -> Flights {
+pub fn Network.first_legs(self, base: Airport?) -> LegRange {
   claim result.start <= result.end <= @legs.size
 
-  if base is some(airport) { @departures[airport] } else { @all_flights() }
+  if base is some(airport) { @departures[airport] } else { @all_legs() }
 }
 
 pub fn Network.find_base(self, name: Str) -> Airport? {
@@ -277,13 +275,13 @@ fn group_by_airport(
   take flights: List<Flight>,
   numbers: [Airport],
   airport_count: Size,
-) -> (List<Leg>, List<Flights>) {
+) -> (List<Leg>, List<LegRange>) {
   claim is_permutation(result.0, flights.map(flight => leg_for(flight, numbers)))
   claim result.1.size == airport_count and is_grouped(result.0, result.1)
   claim result.0.size <= u32.max_value()
 
   spec all = flights.map(flight => leg_for(flight, numbers))
-  var counts = List.filled(airport_count, u32(0)), start: FlightId = 0
+  var counts = List.filled(airport_count, u32(0)), start: LegId = 0
   for done, flight in flights {
     invariant every a, count in counts { count == count_from(all[..done], a) }
     invariant every i in 0..done { all[i].from < airport_count }
@@ -291,11 +289,11 @@ fn group_by_airport(
     counts[numbers[flight.from]] += 1
   }
 
-  var departures = List<Flights>()
+  var departures = List<LegRange>()
   for airport, count in counts {
     invariant departures.size == airport and start == count_before(all, airport)
 
-    departures.push(Flights { start, end: start })
+    departures.push(LegRange { start, end: start })
     start += count
   }
 
@@ -345,7 +343,7 @@ spec fn leg_for(flight: Flight, numbers: [Airport]) -> Leg {
 }
 
 // Each airport's range has exactly the flights that leave it, and follows the last one's.
-pub spec fn is_grouped(legs: [Leg], departures: [Flights]) -> Bool {
+pub spec fn is_grouped(legs: [Leg], departures: [LegRange]) -> Bool {
   opaque
   (every leg in legs { leg.from < departures.size }) and every airport, there in departures {
     there.start <= there.end <= legs.size
@@ -356,12 +354,12 @@ pub spec fn is_grouped(legs: [Leg], departures: [Flights]) -> Bool {
   }
 }
 
-fn sort_each_airport(edit legs: [Leg], departures: [Flights], names: Names) {
+fn sort_each_airport(edit legs: [Leg], departures: [LegRange], names: Names) {
   proved require is_grouped(legs, departures)
   claim is_permutation(legs, old legs) and is_grouped(legs, departures)
   claim is_in_time_order(legs) and is_in_name_order(legs, names)
 
-  bounds = [0].list() + departures.map(flights => Int(flights.end))
+  bounds = [0].list() + departures.map(range => Int(range.end))
   parallel.parts(edit legs, bounds, (airport, edit there) => {
     invariant every i, leg in legs { leg.from == (old legs)[i].from }
     invariant every j in 0..legs.size {
@@ -418,7 +416,7 @@ inline fn breaks_tie(a: Leg, b: Leg, names: Names) -> Bool {
   first.less(second) or (b.is_ridden and not a.is_ridden and not second.less(first))
 }
 
-fn link(edit legs: [Leg], times: [Time], departures: [Flights], rules: Rules) {
+fn link(edit legs: [Leg], times: [Time], departures: [LegRange], rules: Rules) {
   proved require is_grouped(legs, departures) and is_in_time_order(legs)
   proved require times.size == legs.size and every i, leg in legs { times[i] == leg.departs }
   claim are_linked(legs, rules)
@@ -437,7 +435,7 @@ fn link(edit legs: [Leg], times: [Time], departures: [Flights], rules: Rules) {
 
 // Finds those of an airport's flights that leave within the window after a time. Its two binary
 // searches run side by side, and have no branch that depends on the times.
-inline fn leaving(times: [Time], airport: Flights, after: Int, window: Window) -> Flights {
+inline fn leaving(times: [Time], airport: LegRange, after: Int, window: Window) -> LegRange {
   proved require is_in_order(times, airport)
   claim result.end <= airport.end and (result.start <= result.end or result == airport)
   claim every i in 0..times.size {
@@ -470,18 +468,18 @@ inline fn leaving(times: [Time], airport: Flights, after: Int, window: Window) -
 
   start += Int(times[start] < opens)
   end += Int(times[end] <= closes)
-  Flights { start: u32(start), end: u32(max(start, end)) }
+  LegRange { start: u32(start), end: u32(max(start, end)) }
 }
 
-spec fn is_in_order(times: [Time], airport: Flights) -> Bool {
+spec fn is_in_order(times: [Time], airport: LegRange) -> Bool {
   airport.end <= times.size and every i in Int(airport.start)..airport.end {
     every j in i..airport.end { times[i] <= times[j] }
   }
 }
 
 // Returns our flights that aren't covered, in the order that they leave. A ride needs no covering.
-pub fn Network.uncovered_in_order(self, covered: BitSet) -> List<FlightId> {
-  claim every flight: FlightId {
+pub fn Network.uncovered_in_order(self, covered: BitSet) -> List<LegId> {
+  claim every flight: LegId {
     result.has(flight)
       == (flight < @legs.size and not @leg(flight).is_ridden and not covered.has(flight))
   }
@@ -491,15 +489,15 @@ pub fn Network.uncovered_in_order(self, covered: BitSet) -> List<FlightId> {
   numbers = covered.complement(@legs.size).list()
   legs = numbers.map(flight => u32(flight))
   prove legs.all_distinct(flight => flight)
-  var flights = legs.filter(flight => not @legs[flight].is_ridden)
-  prove flights.all_distinct(flight => flight)
-  spec unsorted = flights
-  flights.sort_with((a, b) => @leaves_before(a, b))
-  proof permutation_distinct(flights, unsorted, flight => flight)
-  flights
+  var leg_ids = legs.filter(flight => not @legs[flight].is_ridden)
+  prove leg_ids.all_distinct(flight => flight)
+  spec unsorted = leg_ids
+  leg_ids.sort_with((a, b) => @leaves_before(a, b))
+  proof permutation_distinct(leg_ids, unsorted, flight => flight)
+  leg_ids
 }
 
-fn Network.leaves_before(self, a: FlightId, b: FlightId) -> Bool {
+fn Network.leaves_before(self, a: LegId, b: LegId) -> Bool {
   claim result == not may_precede(@leg(b), @leg(a), @names)
 
   (first, second) = (@legs[a].departs, @legs[b].departs)
@@ -507,14 +505,14 @@ fn Network.leaves_before(self, a: FlightId, b: FlightId) -> Bool {
 }
 
 // By time, and then by name.
-pub spec fn Network.is_in_leaving_order(self, flights: [FlightId]) -> Bool {
-  every j in 0..flights.size {
-    every i in 0..j { may_precede(@leg(flights[i]), @leg(flights[j]), @names) }
+pub spec fn Network.is_in_leaving_order(self, leg_ids: [LegId]) -> Bool {
+  every j in 0..leg_ids.size {
+    every i in 0..j { may_precede(@leg(leg_ids[i]), @leg(leg_ids[j]), @names) }
   }
 }
 
 // Returns the flights that leave the airport from one time up to, but not including, another.
-pub fn Network.leaving_between(self, airport: Airport, from: Int, until: Int) -> Flights {
+pub fn Network.leaving_between(self, airport: Airport, from: Int, until: Int) -> LegRange {
   claim result.start <= result.end <= @legs.size
   claim every i, leg in @legs {
     result.has(i) == (leg.from == airport and from <= leg.departs < until)
@@ -526,21 +524,18 @@ pub fn Network.leaving_between(self, airport: Airport, from: Int, until: Int) ->
 
 // Cuts off the flights from one airport that leave at the deadline or later. With no max_rest, the
 // flights after a rest run to the end of the timetable.
-pub inline fn Network.leaving_before(self, flights: Flights, deadline: Int) -> Flights {
-  legs = @legs[flights.start..flights.end]
-  if legs.is_empty() or legs[legs.size - 1].departs < deadline { return flights }
-  Flights {
-    ..flights,
-    end: flights.start + u32(legs.partition_point(leg => leg.departs < deadline)),
-  }
+pub inline fn Network.leaving_before(self, range: LegRange, deadline: Int) -> LegRange {
+  legs = @legs[range.start..range.end]
+  if legs.is_empty() or legs[legs.size - 1].departs < deadline { return range }
+  LegRange { ..range, end: range.start + u32(legs.partition_point(leg => leg.departs < deadline)) }
 }
 
 // The flights that a crew from `base` can connect to after this one.
-pub inline fn Leg.connections_for(self, base: Airport, rules: Rules) -> Flights {
-  if @to == base and rules.at_base is :end { no_flights } else { @connections }
+pub inline fn Leg.connections_for(self, base: Airport, rules: Rules) -> LegRange {
+  if @to == base and rules.at_base is :end { no_legs } else { @connections }
 }
 
 // The flights that a crew from `base` can take after this one and a rest.
-pub inline fn Leg.after_rest_for(self, base: Airport, rules: Rules) -> Flights {
-  if @to == base and rules.at_base is not :rest { no_flights } else { @after_rest }
+pub inline fn Leg.after_rest_for(self, base: Airport, rules: Rules) -> LegRange {
+  if @to == base and rules.at_base is not :rest { no_legs } else { @after_rest }
 }

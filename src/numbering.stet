@@ -3,10 +3,10 @@
 part proofs/numbering
 
 import ./allowable { first_leg, is_allowable, keeps_rules, last_leg }
-import ./network { Airport, FlightId, Network, no_flights }
+import ./network { Airport, LegId, Network, no_legs }
 
 // Some flights in a row, which may be a trip or the end of one.
-pub type Chain = List<FlightId>
+pub type Chain = List<LegId>
 
 // Trip number 1 is the first of these.
 pub spec fn all_trips(network: Network) -> [Chain] { endings(network, []) }
@@ -15,7 +15,7 @@ pub spec fn all_trips(network: Network) -> [Chain] { endings(network, []) }
 pub spec data Span { first: Int, end: Int }
 
 // The list has every allowable trip, and no other. They're in order, so it has none twice.
-pub proof fn each_trip_has_one_number(network: Network, trip: [FlightId]) {
+pub proof fn each_trip_has_one_number(network: Network, trip: [LegId]) {
   claim all_trips(network).has(trip) == is_allowable(network, trip)
   claim all_trips(network).strictly_sorted((a, b) => precedes(a, b))
 
@@ -31,11 +31,8 @@ pub spec fn count_for(network: Network, base: Airport) -> Int {
 // Where those are in the list. With no base, it's the whole list.
 pub spec fn span_for(network: Network, base: Airport?) -> Span {
   airport = base else return Span { first: 0, end: all_trips(network).size }
-  flights = network.departures.get(airport) else no_flights
-  Span {
-    first: trips_up_to(network, [], flights.start),
-    end: trips_up_to(network, [], flights.end),
-  }
+  range = network.departures.get(airport) else no_legs
+  Span { first: trips_up_to(network, [], range.start), end: trips_up_to(network, [], range.end) }
 }
 
 // A base's span has every trip that begins there, and no other, even if it passes through.
@@ -48,32 +45,32 @@ pub proof fn each_base_has_a_span(network: Network, base: Airport) {
 
   claim span.end - span.first == count_for(network, base)
 
-  flights = network.departures.get(base) else no_flights
-  trips_between(network, 0, flights.start)
-  trips_between(network, flights.start, flights.end)
-  trips_between(network, flights.end, network.legs.size)
+  range = network.departures.get(base) else no_legs
+  trips_between(network, 0, range.start)
+  trips_between(network, range.start, range.end)
+  trips_between(network, range.end, network.legs.size)
   count_span(network, base, all_trips(network), span)
 }
 
 // One of the trips from position `start` in the list up to `end` has the flight.
-pub spec fn is_taken(network: Network, flight: FlightId, start: Int, end: Int) -> Bool {
+pub spec fn is_taken(network: Network, flight: LegId, start: Int, end: Int) -> Bool {
   opaque
   any i, trip in all_trips(network) { start <= i < end and trip.has(flight) }
 }
 
 // Chains are ordered flight by flight, and one comes before those that extend it.
-pub spec fn precedes(a: [FlightId], b: [FlightId]) -> Bool {
+pub spec fn precedes(a: [LegId], b: [LegId]) -> Bool {
   if a.is_empty() or b.is_empty() { return not b.is_empty() }
   if a[0] != b[0] { a[0] < b[0] } else { precedes(a[1..], b[1..]) }
 }
 
 // What can be added to the chain to make an allowable trip. The first is empty if it's one already.
-pub spec fn endings(network: Network, chain: [FlightId]) -> [Chain] {
+pub spec fn endings(network: Network, chain: [LegId]) -> [Chain] {
   endings_before(network, chain, network.legs.size)
 }
 
 // Those of them that are empty, or whose first flight is before `end`.
-pub spec fn endings_before(network: Network, chain: [FlightId], end: Int) -> [Chain] {
+pub spec fn endings_before(network: Network, chain: [LegId], end: Int) -> [Chain] {
   opaque
 
   require end <= network.legs.size
@@ -90,12 +87,12 @@ pub spec fn endings_before(network: Network, chain: [FlightId], end: Int) -> [Ch
 }
 
 // Each flight that's added makes this smaller, so a chain can't go on forever.
-spec fn time_left(network: Network, chain: [FlightId]) -> Int {
+spec fn time_left(network: Network, chain: [LegId]) -> Int {
   if chain.is_empty() { 1 << 34 } else { (1 << 32) - last_leg(network, chain).arrives }
 }
 
 // The number of trips that come before the chain. If it's a trip, its own number is one more.
-pub spec fn trips_before(network: Network, chain: [FlightId]) -> Int {
+pub spec fn trips_before(network: Network, chain: [LegId]) -> Int {
   claim result >= 0
 
   last = chain.last() else return 0
@@ -105,16 +102,16 @@ pub spec fn trips_before(network: Network, chain: [FlightId]) -> Int {
 }
 
 // The same, once a search is past the chain and all that it leads to by flights before `end`.
-pub spec fn trips_up_to(network: Network, chain: [FlightId], end: Int) -> Int {
+pub spec fn trips_up_to(network: Network, chain: [LegId], end: Int) -> Int {
   trips_before(network, chain) + endings_before(network, chain, min(end, network.legs.size)).size
 }
 
 // No allowable trip begins with the chain and then this flight.
-pub spec fn is_dead_end(network: Network, chain: [FlightId], next: Int) -> Bool {
+pub spec fn is_dead_end(network: Network, chain: [LegId], next: Int) -> Bool {
   0 <= next < network.legs.size and endings(network, chain + [u32(next)]).is_empty()
 }
 
 // A search can start or stop at any such chain.
-pub spec fn is_node(network: Network, chain: [FlightId]) -> Bool {
+pub spec fn is_node(network: Network, chain: [LegId]) -> Bool {
   chain.size > 0 and keeps_rules(network, chain)
 }

@@ -2,7 +2,7 @@
 import bitset { BitSet }
 import ./allowable
 import ./counter { Counter }
-import ./network { Airport, FlightId, Network }
+import ./network { Airport, LegId, Network }
 import ./numbering { Span, all_trips, is_taken, is_node, span_for, trips_before }
 import ./search { Search, trips_to }
 import ./spelling { listing_of }
@@ -77,7 +77,7 @@ pub fn Pager.new(tree: Tree, patience: Int, base: Airport? = none, before: Int =
   claim result.span(tree.network) == span_for(tree.network, base)
 
   var search = Search(tree, patience)
-  stretch = Stretch.starting_with(tree, tree.network.first_flights(base))
+  stretch = Stretch.starting_with(tree, tree.network.first_legs(base))
     else return Pager { search, counter: Counter(tree, [], 0), is_finished: true, skipped: before }
   var counter = Counter(tree, stretch.start, 0)
   search.go_to(tree, edit counter, stretch.start, stretch.stop)
@@ -105,7 +105,7 @@ pub data Totals { trips: Int, covered: BitSet }
 
 // It has the number of trips in the span, and exactly the flights that they have.
 pub spec fn Totals.are_of(self, network: Network, span: Span) -> Bool {
-  @trips == span.end - span.first and every flight: FlightId {
+  @trips == span.end - span.first and every flight: LegId {
     @covered.has(flight) == is_taken(network, flight, span.first, span.end)
   }
 }

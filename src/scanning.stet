@@ -5,7 +5,7 @@
 import ./allowance { Allowance }
 import ./memo { Summary, no_trips, unknown }
 import ./mode { Mode }
-import ./network { FlightId }
+import ./network { LegId }
 import ./timetable { Time }
 import ./visitor { Summaries }
 import ./walk { Tree }
@@ -25,8 +25,8 @@ pub data Connections {
 pub inline fn Connections.new(
   tree: Tree,
   left: Allowance,
-  start: FlightId,
-  end: FlightId,
+  start: LegId,
+  end: LegId,
   cells: [Summary],
   mode: Mode,
 ) -> Connections {
@@ -85,7 +85,7 @@ pub AfterRest is Summaries {
 
 // Tests whether a crew that has this much left before a flight is sure to take no more after it
 // without a rest.
-pub inline fn ends_duty(tree: Tree, left: Allowance, flight: FlightId, mode: Mode) -> Bool {
+pub inline fn ends_duty(tree: Tree, left: Allowance, flight: LegId, mode: Mode) -> Bool {
   is_ridden = mode.has_rides and tree.network.legs[flight].is_ridden
   flies_no_more(left, is_ridden, tree.onward_flown[flight])
     and (not mode.has_rides or rides_no_more(left, is_ridden, tree.onward_ridden[flight]))

@@ -13,7 +13,7 @@ import ./memo {
   unknown,
 }
 import ./mode { Mode }
-import ./network { Airport, FlightId, Flights, Network, no_flights }
+import ./network { Airport, LegId, LegRange, Network, no_legs }
 import ./numbering {
   Chain, all_trips, endings, is_dead_end, is_node, precedes, trips_before, trips_up_to,
 }
@@ -31,10 +31,10 @@ pub type Pause =
 data Frame {
   step: Step,
   is_trip: Bool,
-  connections: Flights,  // These children,
-  after_rest: Flights,   // and then these, are still to be tried.
-  offsets: Offsets,      // These find their cells in the memo.
-  cell: Int,             // This is where its own summary goes.
+  connections: LegRange,  // These children,
+  after_rest: LegRange,   // and then these, are still to be tried.
+  offsets: Offsets,       // These find their cells in the memo.
+  cell: Int,              // This is where its own summary goes.
   mark: Int,
   node: ProofOnly<Chain>,
   done: ProofOnly<Int>,   // It's past the children before this flight,
@@ -75,7 +75,7 @@ pub spec fn Search.is_blank(self, network: Network) -> Bool {
 pub spec fn Search.path(self) -> Chain { @frames.map(frame => frame.step.flight) }
 
 // The number of trips that come before the stop.
-pub spec fn trips_to(network: Network, stop: [FlightId]) -> Int {
+pub spec fn trips_to(network: Network, stop: [LegId]) -> Int {
   if stop.is_empty() { all_trips(network).size } else { trips_before(network, stop) }
 }
 
@@ -257,12 +257,7 @@ inline fn Search.visit<V: Visitor>(self, tree: Tree, edit visitor: V) -> Bool {
 }
 
 // Moves to the next first flight, and returns false if there's none before the stop.
-fn Search.start_after<V: Visitor>(
-  edit self,
-  tree: Tree,
-  edit visitor: V,
-  flight: FlightId,
-) -> Bool {
+fn Search.start_after<V: Visitor>(edit self, tree: Tree, edit visitor: V, flight: LegId) -> Bool {
   proved require @is_sound(tree.network, visitor) and @frames.is_empty()
   proved require flight < tree.network.legs.size and (@stop.is_empty() or flight < @stop[0])
   proved require position_of(visitor) == trips_up_to(tree.network, [], flight + 1)
@@ -322,7 +317,7 @@ fn Search.start<V: Visitor>(edit self, tree: Tree, edit visitor: V, first: Step)
 }
 
 // Enters a child of the current node, and drops those before it.
-fn Search.skip_to_child<V: Visitor>(edit self, tree: Tree, edit visitor: V, flight: FlightId) {
+fn Search.skip_to_child<V: Visitor>(edit self, tree: Tree, edit visitor: V, flight: LegId) {
   spec node = (old visitor).trail().path + [flight]
   proved require @is_sound(tree.network, visitor) and @frames.size > 0 and @top().done <= flight
   proved require keeps_rules(tree.network, node) and (@stop.is_empty() or precedes(node, @stop))
@@ -440,7 +435,7 @@ inline fn Search.enter_next_child<V: Visitor>(
   false
 }
 
-data Child { flight: FlightId, follows_rest: Bool, cell: Int }
+data Child { flight: LegId, follows_rest: Bool, cell: Int }
 
 inline fn Search.next_child<V: Visitor>(
   edit self,
@@ -481,7 +476,7 @@ inline fn Search.next_connection<V: Visitor>(
   }
 
   edit parent = @frames[depth - 1]
-  Flights { start, end } = parent.connections
+  LegRange { start, end } = parent.connections
   if start >= end { return none }
 
   (left, leg) = (parent.step.left, tree.network.legs[start])
@@ -529,7 +524,7 @@ inline fn Search.next_after_rest<V: Visitor>(edit self, tree: Tree, edit visitor
   }
 
   edit parent = @frames[depth - 1]
-  Flights { start, end } = parent.after_rest
+  LegRange { start, end } = parent.after_rest
   if start >= end { return none }
 
   cells_at = parent.offsets.after_rest
@@ -589,8 +584,8 @@ inline fn Search.enter<V: Visitor>(
   @frames.push(Frame {
     step,
     is_trip: leg.to == @base and left.has_flown,
-    connections: if may_connect { leg.connections.before(row.flights.end) } else { no_flights },
-    after_rest: if may_rest { leg.after_rest.before(row.flights.end) } else { no_flights },
+    connections: if may_connect { leg.connections.before(row.legs.end) } else { no_legs },
+    after_rest: if may_rest { leg.after_rest.before(row.legs.end) } else { no_legs },
     offsets,
     cell,
     mark,
@@ -613,7 +608,7 @@ inline fn Search.enter<V: Visitor>(
 }
 
 // Returns the flight that it has left.
-inline fn Search.leave<V: Visitor>(edit self, tree: Tree, edit visitor: V) -> FlightId {
+inline fn Search.leave<V: Visitor>(edit self, tree: Tree, edit visitor: V) -> LegId {
   proved require @is_past_children(tree.network, visitor) and @frames.size != @frames_to_stop
   claim carries_on(visitor, old visitor) and @stop == old @stop and @is_sound(tree.network, visitor)
   claim if @frames.is_empty() {

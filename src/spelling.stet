@@ -1,6 +1,6 @@
 // What each line of a listing says. The program doesn't call anything here.
 import ./allowable { follows_a_rest, is_rest }
-import ./network { FlightId, Network }
+import ./network { LegId, Network }
 import ./numbering { Span, all_trips, is_taken }
 
 // The lines of the trips from position `start` in the list up to `end`.
@@ -29,7 +29,7 @@ pub spec fn after_number(network: Network, number: Int) -> [u8] {
 }
 
 // Its base, and then its flights, with a bar for each rest.
-pub spec fn chain_text(network: Network, chain: [FlightId]) -> [u8] {
+pub spec fn chain_text(network: Network, chain: [LegId]) -> [u8] {
   last = chain.last() else return []
   before = if chain.size == 1 {
     " " + network.base_spelling(network.leg(last).from)
@@ -47,7 +47,7 @@ pub spec fn step_text(network: Network, flight: Int, follows_rest: Bool) -> [u8]
 }
 
 // What a line says after a flight, if the trip goes on this way from there.
-pub spec fn way_text(network: Network, flight: Int, way: [FlightId]) -> [u8] {
+pub spec fn way_text(network: Network, flight: Int, way: [LegId]) -> [u8] {
   decreases way.size
 
   next = way.first() else return "\n"
@@ -58,23 +58,23 @@ pub spec fn way_text(network: Network, flight: Int, way: [FlightId]) -> [u8] {
 // The text has this number of trips, and then names each of our flights that no allowable trip
 // flies, from any base.
 pub spec fn is_footer(network: Network, trips: Int, text: [u8]) -> Bool {
-  any uncovered: List<FlightId> {
+  any uncovered: List<LegId> {
     are_uncovered(network, uncovered) and text == footer_text(network, trips, uncovered)
   }
 }
 
-pub spec fn are_uncovered(network: Network, flights: [FlightId]) -> Bool {
-  flights.all_distinct(flight => flight)
-    and network.is_in_leaving_order(flights)
-    and every flight: FlightId {
-      flights.has(flight)
+pub spec fn are_uncovered(network: Network, leg_ids: [LegId]) -> Bool {
+  leg_ids.all_distinct(flight => flight)
+    and network.is_in_leaving_order(leg_ids)
+    and every flight: LegId {
+      leg_ids.has(flight)
         == (flight < network.legs.size
           and not network.leg(flight).is_ridden
           and not is_taken(network, flight, 0, all_trips(network).size))
     }
 }
 
-pub spec fn footer_text(network: Network, trips: Int, uncovered: [FlightId]) -> [u8] {
+pub spec fn footer_text(network: Network, trips: Int, uncovered: [LegId]) -> [u8] {
   "trips "
     + signed_decimal(trips)
     + "\n"
@@ -86,7 +86,7 @@ pub proof fn runs_are_in_listing(network: Network, whole: Span, run: Span) {
   claim is_in_listing(network, whole, listing_of(network, run.first, run.end))
 }
 
-pub proof fn split_line(network: Network, number: Int, node: [FlightId], way: [FlightId]) {
+pub proof fn split_line(network: Network, number: Int, node: [LegId], way: [LegId]) {
   require node.size > 0, all_trips(network).get(number - 1) == node + way
   decreases way.size
   claim after_number(network, number)
@@ -104,7 +104,7 @@ pub proof fn join_listings(network: Network, start: Int, middle: Int, end: Int) 
   if middle < end { join_listings(network, start, middle, end - 1) }
 }
 
-pub proof fn texts_grow(network: Network, chain: [FlightId], size: Int) {
+pub proof fn texts_grow(network: Network, chain: [LegId], size: Int) {
   require 0 <= size <= chain.size
   decreases chain.size
   claim chain_text(network, chain[..size]).is_prefix_of(chain_text(network, chain))

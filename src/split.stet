@@ -7,7 +7,7 @@
 // it turns out to be slow, the piece overruns inside it, and is cut again from there.
 import random
 import ./allowable
-import ./network { Flights, Network }
+import ./network { LegRange, Network }
 import ./numbering { all_trips, is_node, precedes, trips_before, trips_up_to }
 import ./search { trips_to }
 import ./walk { Node, Step, Tree, Walk }
@@ -38,10 +38,10 @@ pub proof fn Stretch.runs_forward(self, network: Network) {
 
 // Returns the stretch whose trips are those that start with these flights. If it returns none,
 // there are no such trips.
-pub fn Stretch.starting_with(tree: Tree, flights: Flights) -> Stretch? {
-  spec first = trips_up_to(tree.network, [], flights.start)
-  spec end = trips_up_to(tree.network, [], flights.end)
-  proved require flights.start <= flights.end <= tree.network.legs.size
+pub fn Stretch.starting_with(tree: Tree, range: LegRange) -> Stretch? {
+  spec first = trips_up_to(tree.network, [], range.start)
+  spec end = trips_up_to(tree.network, [], range.end)
+  proved require range.start <= range.end <= tree.network.legs.size
   claim if result is some(stretch) {
     stretch.is_in(tree.network)
       and stretch.first(tree.network) == first
@@ -50,37 +50,37 @@ pub fn Stretch.starting_with(tree: Tree, flights: Flights) -> Stretch? {
     first == end
   }
 
-  found = tree.first_node(flights.start)
-  proof may_overshoot(tree.network, flights.start, flights.end, found)
+  found = tree.first_node(range.start)
+  proof may_overshoot(tree.network, range.start, range.end, found)
   start = try found
-  if start[0] >= flights.end { return none }
-  Stretch { start, stop: tree.first_node(flights.end) }
+  if start[0] >= range.end { return none }
+  Stretch { start, stop: tree.first_node(range.end) }
 }
 
 // Cuts the tree between these first flights, so that all of it would make about `count` pieces.
 // Those that have the same base and deadline share most of their subtrees, so they stay together
 // unless they're many.
-pub fn by_first_flights(tree: Tree, flights: Flights, count: Int) -> List<Stretch> {
-  spec before = trips_up_to(tree.network, [], flights.start)
+pub fn by_first_legs(tree: Tree, range: LegRange, count: Int) -> List<Stretch> {
+  spec before = trips_up_to(tree.network, [], range.start)
   require count >= 1
-  proved require flights.start <= flights.end <= tree.network.legs.size
+  proved require range.start <= range.end <= tree.network.legs.size
 
   // The pieces follow one another, and have the trips that start with those flights.
-  claim are_in_a_row(tree.network, result, before, trips_up_to(tree.network, [], flights.end))
+  claim are_in_a_row(tree.network, result, before, trips_up_to(tree.network, [], range.end))
 
-  var pieces = List<Stretch>(), start = tree.first_node(flights.start)
-  proof may_overshoot(tree.network, flights.start, flights.end, start)
-  least_flights = tree.network.base_departures.size().ceil_div(count)
-  while start is some(first) and first[0] < flights.end {
+  var pieces = List<Stretch>(), start = tree.first_node(range.start)
+  proof may_overshoot(tree.network, range.start, range.end, start)
+  least_legs = tree.network.base_departures.size().ceil_div(count)
+  while start is some(first) and first[0] < range.end {
     invariant are_in_a_row(tree.network, pieces, before, trips_to(tree.network, start else []))
     invariant if start is some(node) { node.size == 1 and is_node(tree.network, node) }
-    invariant (start is some(node) and node[0] < flights.end)
-      or trips_to(tree.network, start else []) == trips_up_to(tree.network, [], flights.end)
+    invariant (start is some(node) and node[0] < range.end)
+      or trips_to(tree.network, start else []) == trips_up_to(tree.network, [], range.end)
 
-    from = u32(min(first[0] + least_flights, tree.network.base_departures.end))
-    next = min(tree.end_of_kind(from - 1, 8 * least_flights), flights.end)
+    from = u32(min(first[0] + least_legs, tree.network.base_departures.end))
+    next = min(tree.end_of_kind(from - 1, 8 * least_legs), range.end)
     stop = tree.first_node(next)
-    proof may_overshoot(tree.network, next, flights.end, stop)
+    proof may_overshoot(tree.network, next, range.end, stop)
     piece = Stretch { start: first, stop }
     proof piece.runs_forward(tree.network)
     pieces.push(piece)

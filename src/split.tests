@@ -52,7 +52,7 @@ test "the pieces between first flights hold each node once and in order" (seed: 
     tree = airline.tree()
     nodes = whole_tree(tree).map(whole => whole.nodes(tree)) else []
     for count in [1, 2, 5, 100] {
-      pieces = by_first_flights(tree, tree.network.all_flights(), count)
+      pieces = by_first_legs(tree, tree.network.all_legs(), count)
       expect pieces.flat_map(piece => piece.nodes(tree)) == nodes
     }
   })

@@ -3,12 +3,12 @@
 // The search proves each `proved require` here, and each visitor proves the claims.
 import ./allowable { follows_a_rest }
 import ./memo { Summary, no_trips, unknown }
-import ./network { FlightId, Network }
+import ./network { LegId, Network }
 import ./numbering { Chain, all_trips, endings, trips_before, trips_up_to }
 import ./walk { Tree }
 
 // Consecutive children of the current node, which have `depth` steps before them.
-pub data Children { depth: Int, first: FlightId, count: Int, follow_rest: Bool }
+pub data Children { depth: Int, first: LegId, count: Int, follow_rest: Bool }
 
 // What the search knows of each of those children.
 pub trait Summaries {
@@ -44,7 +44,7 @@ pub trait Visitor {
     claim @trail() == (old self).trail() and @passed() == (old self).passed()
 
   // The search has come to a node that has `depth` steps before this one. The result is a mark.
-  enter(edit self, tree: Tree, depth: Int, flight: FlightId, follows_rest: Bool) -> Int
+  enter(edit self, tree: Tree, depth: Int, flight: LegId, follows_rest: Bool) -> Int
     proved require @is_sound(tree.network) and depth == @trail().path.size
     proved require follows_rest == follows_a_rest(tree.network, @trail().path + [flight])
     claim goes_on_from(self, old self, tree.network)
@@ -72,13 +72,13 @@ pub trait Visitor {
     claim position_of(self) == trips_up_to(tree.network, @trail().path, children.first + result)
 
   // The search has finished with the node that had this mark.
-  leave(edit self, tree: Tree, flight: FlightId, mark: Int)
+  leave(edit self, tree: Tree, flight: LegId, mark: Int)
     proved require @is_sound(tree.network) and @trail().ends_with(flight, mark)
     claim goes_on_from(self, old self, tree.network)
     claim @trail() == (old self).trail().up() and @passed() == (old self).passed()
 
   // The same, for a node whose whole subtree it has been through. Sums that up, or returns unknown.
-  leave_whole(edit self, tree: Tree, depth: Int, flight: FlightId, mark: Int) -> Summary
+  leave_whole(edit self, tree: Tree, depth: Int, flight: LegId, mark: Int) -> Summary
     proved require @is_sound(tree.network) and @trail().ends_with(flight, mark)
     proved require depth + 1 == @trail().path.size and depth > 0
     proved require allowable.keeps_rules(tree.network, @trail().path)
@@ -93,7 +93,7 @@ pub trait Visitor {
 // count is behind the list of all trips.
 pub spec data Trail { skipped: Int, path: Chain = [], marks: List<Int> = [] }
 
-pub spec fn Trail.down_to(self, flight: FlightId, mark: Int) -> Trail {
+pub spec fn Trail.down_to(self, flight: LegId, mark: Int) -> Trail {
   Trail { ..self, path: @path + [flight], marks: @marks + [mark] }
 }
 
@@ -101,7 +101,7 @@ pub spec fn Trail.up(self) -> Trail {
   Trail { ..self, path: @path[..max(@path.size - 1, 0)], marks: @marks[..max(@marks.size - 1, 0)] }
 }
 
-pub spec fn Trail.ends_with(self, flight: FlightId, mark: Int) -> Bool {
+pub spec fn Trail.ends_with(self, flight: LegId, mark: Int) -> Bool {
   @path.last() == flight and @marks.last() == mark
 }
 
@@ -111,9 +111,9 @@ pub spec fn position_of<V: Visitor>(visitor: V) -> Int {
 }
 
 // All that a visitor may need to know of a node, in order to take it whole.
-pub spec data Subtree { flight: FlightId, follows_rest: Bool, endings: List<Chain> }
+pub spec data Subtree { flight: LegId, follows_rest: Bool, endings: List<Chain> }
 
-pub spec fn subtree_of(network: Network, node: [FlightId]) -> Subtree {
+pub spec fn subtree_of(network: Network, node: [LegId]) -> Subtree {
   Subtree {
     flight: node.last() else 0,
     follows_rest: follows_a_rest(network, node),
@@ -121,11 +121,11 @@ pub spec fn subtree_of(network: Network, node: [FlightId]) -> Subtree {
   }
 }
 
-pub spec fn Children.subtree(self, network: Network, parent: [FlightId], i: Int) -> Subtree {
+pub spec fn Children.subtree(self, network: Network, parent: [LegId], i: Int) -> Subtree {
   subtree_of(network, parent + [u32.of(@first + i) else 0])
 }
 
-pub spec fn Children.are_below(self, network: Network, parent: [FlightId]) -> Bool {
+pub spec fn Children.are_below(self, network: Network, parent: [LegId]) -> Bool {
   @depth == parent.size
     and @depth > 0
     and allowable.keeps_rules(network, parent)
@@ -155,7 +155,7 @@ pub spec fn forgets_nothing<V: Visitor>(now: V, earlier: V, network: Network) ->
 }
 
 // These are the trips that a visitor passes as it takes one of the children.
-pub proof fn child_trips(network: Network, children: Children, parent: [FlightId], i: Int) {
+pub proof fn child_trips(network: Network, children: Children, parent: [LegId], i: Int) {
   require children.are_below(network, parent), 0 <= i < children.count
 
   spec first = trips_up_to(network, parent, children.first + i)

@@ -11,7 +11,7 @@ import ./crew { Crew, is_fair_deadline }
 import ./deadlines
 import ./homeward { Outlook }
 import ./mode { Mode }
-import ./network { Airport, FlightId, Network }
+import ./network { Airport, LegId, Network }
 import ./numbering { endings, is_dead_end }
 import ./timetable { Time }
 
@@ -134,7 +134,7 @@ fn onward_arrivals_of(network: Network, is_ridden: Bool) -> List<Int> {
 // What a crew has as it reports for a trip that starts with this flight. Its deadline is rounded,
 // and then brought forward to the last landing at its base that it could make, so that the flights
 // of a bank tend to share one even if there's no slack to round off.
-pub fn Tree.allowance_for(self, first: FlightId) -> Allowance {
+pub fn Tree.allowance_for(self, first: LegId) -> Allowance {
   // Moving the deadline neither lets in a trip nor rules one out (crew.allowance_is_exact).
   claim first < @network.legs.size and @network.legs[first].from < @network.rules.bases.size
   claim is_fair_deadline(@network, @network.legs[first], result.trip_deadline)
@@ -158,7 +158,7 @@ pub fn Tree.allowance_for(self, first: FlightId) -> Allowance {
 
 // Returns the first flight after this one that starts trips with another base or deadline, or
 // that's `most` after it.
-pub fn Tree.end_of_kind(self, first: FlightId, most: Int) -> FlightId {
+pub fn Tree.end_of_kind(self, first: LegId, most: Int) -> LegId {
   claim result > first
 
   (base, deadline) = (@network.legs[first].from, @allowance_for(first).trip_deadline)
@@ -173,7 +173,7 @@ pub fn Tree.end_of_kind(self, first: FlightId, most: Int) -> FlightId {
 }
 
 // Returns the step of a crew that starts its trip with this flight.
-pub fn Tree.first_step(self, flight: FlightId) -> Step {
+pub fn Tree.first_step(self, flight: LegId) -> Step {
   claim result.flight == flight and result.is_end_of(@network, [flight])
 
   leg = @network.legs[flight]
@@ -182,7 +182,7 @@ pub fn Tree.first_step(self, flight: FlightId) -> Step {
 }
 
 // Returns the first step of the first node at the top of the tree whose flight is `first` or later.
-pub fn Tree.start_from(self, first: FlightId) -> Step? {
+pub fn Tree.start_from(self, first: LegId) -> Step? {
   claim if result is some(step) {
     step.flight >= first
       and step.is_end_of(@network, [step.flight])
@@ -218,7 +218,7 @@ pub fn Tree.start_from(self, first: FlightId) -> Step? {
 }
 
 // Returns the first node whose first flight is `from` or later, or none if no trip has such a one.
-pub fn Tree.first_node(self, from: FlightId = 0) -> Node? {
+pub fn Tree.first_node(self, from: LegId = 0) -> Node? {
   spec before = numbering.trips_up_to(@network, [], from)
   proved require from <= @network.legs.size
   claim if result is some(node) {
@@ -244,7 +244,7 @@ pub inline fn Tree.mode(self) -> Mode {
 pub inline fn Tree.is_open(
   self,
   base: Airport,
-  flight: FlightId,
+  flight: LegId,
   left: Allowance,
   mode: Mode,
 ) -> Bool {
@@ -282,7 +282,7 @@ pub spec fn Tree.outlook_for(self, landed: Crew) -> Outlook? {
 }
 
 // A flight that's open keeps the rules, and one that isn't leads to no allowable trip.
-pub proof fn Tree.closed_flights_are_dead_ends(self, landed: Crew, chain: [FlightId]) {
+pub proof fn Tree.closed_flights_are_dead_ends(self, landed: Crew, chain: [LegId]) {
   require landed.came_by(@network, chain)
   claim if @admits(landed) {
     keeps_rules(@network, chain) and landed.is_legal(@network)
@@ -299,13 +299,13 @@ pub proof fn Tree.closed_flights_are_dead_ends(self, landed: Crew, chain: [Fligh
   }
 }
 
-inline fn Tree.is_open_after_rest(self, base: Airport, flight: FlightId, left: Allowance) -> Bool {
+inline fn Tree.is_open_after_rest(self, base: Airport, flight: LegId, left: Allowance) -> Bool {
   @is_open(base, flight, left.after_rest(@network.rules, @network.legs[flight].departs), @mode())
 }
 
 // Calls visit with each flight that can follow the step, and whether a rest comes first. It goes
 // from the last to the first, which suits a stack.
-inline fn Tree.each_child(self, base: Airport, step: Step, visit: fn(FlightId, Bool)) {
+inline fn Tree.each_child(self, base: Airport, step: Step, visit: fn(LegId, Bool)) {
   Step { flight: parent, left, .. } = step
   (outlook, arrives) = (@outlooks[base][parent], @network.legs[parent].arrives)
   if outlook.allows_rest(arrives, left) {
@@ -320,7 +320,7 @@ inline fn Tree.each_child(self, base: Airport, step: Step, visit: fn(FlightId, B
 }
 
 // The same, for just those that follow it in the same duty.
-pub inline fn Tree.each_connection(self, base: Airport, step: Step, visit: fn(FlightId)) {
+pub inline fn Tree.each_connection(self, base: Airport, step: Step, visit: fn(LegId)) {
   Step { flight: parent, left, .. } = step
   if @outlooks[base][parent].allows_connection(@network.legs[parent].arrives, left) {
     connections = @network.legs[parent].connections_for(base, @network.rules)
@@ -330,7 +330,7 @@ pub inline fn Tree.each_connection(self, base: Airport, step: Step, visit: fn(Fl
   }
 }
 
-pub inline fn Tree.step_after(self, step: Step, flight: FlightId, follows_rest: Bool) -> Step {
+pub inline fn Tree.step_after(self, step: Step, flight: LegId, follows_rest: Bool) -> Step {
   spec landed = step.crew(0)
   claim result.flight == flight and result.follows_rest == follows_rest
   claim if follows_rest == landed.rests_before(@network, flight) {
@@ -382,15 +382,15 @@ pub fn Tree.has_node(self, node: Node) -> Bool {
 }
 
 // A node's flights, which are enough to find it again.
-pub type Node = List<FlightId>
+pub type Node = List<LegId>
 
 // One flight of the sequence, and what the crew has left after it.
-pub data Step { flight: FlightId, follows_rest: Bool, left: Allowance }
+pub data Step { flight: LegId, follows_rest: Bool, left: Allowance }
 
 pub spec fn Step.crew(self, base: Int) -> Crew { Crew.of(base, @flight, @left) }
 
 // This is the last step of a crew that came by the chain.
-pub spec fn Step.is_end_of(self, network: Network, chain: [FlightId]) -> Bool {
+pub spec fn Step.is_end_of(self, network: Network, chain: [LegId]) -> Bool {
   chain.size > 0
     and @flight == chain[chain.size - 1]
     and @follows_rest == allowable.follows_a_rest(network, chain)
@@ -398,7 +398,7 @@ pub spec fn Step.is_end_of(self, network: Network, chain: [FlightId]) -> Bool {
 }
 
 // A node that's still to be visited, whose parent is the first `depth` steps.
-data Branch { flight: FlightId, follows_rest: Bool, depth: u32 }
+data Branch { flight: LegId, follows_rest: Bool, depth: u32 }
 
 pub type Walk {
   pub readonly steps: List<Step> = [],
@@ -456,7 +456,7 @@ pub inline fn Walk.skip(edit self, tree: Tree) -> Bool {
 }
 
 // Moves to the first node at the top of the tree whose flight is `first` or later.
-fn Walk.start_from(edit self, tree: Tree, first: FlightId) -> Bool {
+fn Walk.start_from(edit self, tree: Tree, first: LegId) -> Bool {
   step = tree.start_from(first) else return false
   @base = tree.network.legs[step.flight].from
   @steps.clear()

@@ -13,7 +13,7 @@ part proofs/writer
 import ./allowable
 import ./lines { Numerals, Tail, most_digits, padding }
 import ./memo { Summary, no_trips, unknown }
-import ./network { FlightId, Network }
+import ./network { LegId, Network }
 import ./numbering { trips_before, trips_up_to }
 import ./spelling { after_number, chain_text, listing_of, step_text, way_text }
 import ./visitor { Children, Subtree, Summaries, Trail, Visitor, forgets_nothing, subtree_of }
@@ -144,7 +144,7 @@ pub Writer is Visitor {
     @clear_recent()
   }
 
-  inline fn enter(edit self, tree: Tree, depth: Int, flight: FlightId, follows_rest: Bool) -> Int {
+  inline fn enter(edit self, tree: Tree, depth: Int, flight: LegId, follows_rest: Bool) -> Int {
     @set_step(tree, depth, flight, follows_rest)
     @way = proof_only(@way.down_to(flight, @last_number))
     @last_number
@@ -227,9 +227,9 @@ pub Writer is Visitor {
     }
   }
 
-  fn leave(edit self, tree: Tree, _flight: FlightId, _mark: Int) { @way = proof_only(@way.up()) }
+  fn leave(edit self, tree: Tree, _flight: LegId, _mark: Int) { @way = proof_only(@way.up()) }
 
-  inline fn leave_whole(edit self, tree: Tree, depth: Int, flight: FlightId, mark: Int) -> Summary {
+  inline fn leave_whole(edit self, tree: Tree, depth: Int, flight: LegId, mark: Int) -> Summary {
     summary = @summarize(tree, depth, mark)
     @leave(tree, flight, mark)
     proof @keeps_summaries(tree.network, old self)
@@ -297,7 +297,7 @@ inline fn Writer.clear_recent(edit self) {
 }
 
 // Puts a step in the stem at this depth, and drops any that were there or deeper.
-inline fn Writer.set_step(edit self, tree: Tree, depth: Int, flight: FlightId, follows_rest: Bool) {
+inline fn Writer.set_step(edit self, tree: Tree, depth: Int, flight: LegId, follows_rest: Bool) {
   spec node = old @way.path + [flight]
   proved require is_stem(tree.network, @way.path, @stem, @stem_sizes) and depth == @way.path.size
   proved require follows_rest == allowable.follows_a_rest(tree.network, node)

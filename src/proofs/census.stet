@@ -56,7 +56,7 @@ spec fn LoosePage.end(self, network: Network) -> Int { trips_before(network, @st
 
 spec fn has_only_taken(network: Network, covered: BitSet) -> Bool {
   opaque
-  every flight: FlightId {
+  every flight: LegId {
     if covered.has(flight) { is_taken(network, flight, 0, all_trips(network).size) }
   }
 }
@@ -71,7 +71,7 @@ spec fn has_all_taken(network: Network, covered: BitSet, start: Int, end: Int) -
 }
 
 spec fn is_subset(part: BitSet, whole: BitSet) -> Bool {
-  every flight: FlightId {
+  every flight: LegId {
     if part.has(flight) { whole.has(flight) }
   }
 }
@@ -119,6 +119,6 @@ proof fn cover_more(network: Network, covered: BitSet, more: BitSet, start: Int,
 
 proof fn taken_exactly(network: Network, covered: BitSet, start: Int, end: Int) {
   require 0 <= start,
-    every flight: FlightId { covered.has(flight) == is_taken(network, flight, start, end) }
+    every flight: LegId { covered.has(flight) == is_taken(network, flight, start, end) }
   claim has_only_taken(network, covered) and has_all_taken(network, covered, start, end)
 }

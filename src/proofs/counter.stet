@@ -8,7 +8,7 @@ spec fn is_covering(network: Network, trail: Trail, trips: Int, covered: BitSet)
     and 0 <= trips <= all_trips(network).size - trail.skipped
     and trail.marks.size == trail.path.size
     and (every mark in trail.marks { 0 <= mark <= trips })
-    and every flight: FlightId {
+    and every flight: LegId {
       is_taken(network, flight, trail.skipped, trail.skipped + trips)
         == (covered.has(flight)
           or any depth, mark in trail.marks { trail.path[depth] == flight and mark < trips })
@@ -22,7 +22,7 @@ spec fn is_summed_up(covered: BitSet, summary: Summary, subtree: Subtree) -> Boo
   }
 }
 
-proof fn add_trip(network: Network, trail: Trail, trips: Int, covered: BitSet, rest: [FlightId]) {
+proof fn add_trip(network: Network, trail: Trail, trips: Int, covered: BitSet, rest: [LegId]) {
   require is_covering(network, trail, trips, covered), every flight in rest { covered.has(flight) }
   require all_trips(network).get(trail.skipped + trips) == trail.path + rest
   claim is_covering(network, trail, trips + 1, covered)
@@ -94,7 +94,7 @@ proof fn Counter.take_one_more(
 proof fn whole_subtrees_are_covered(
   network: Network,
   trail: Trail,
-  node: [FlightId],
+  node: [LegId],
   trips: Int,
   covered: BitSet,
 ) {

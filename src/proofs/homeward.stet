@@ -99,7 +99,7 @@ proof fn prospect_is_hopeful(
   base: Airport,
   after: Outlook,
   crew: Crew,
-  way: [FlightId],
+  way: [LegId],
 ) {
   require crew.base == base,
     0 <= crew.flight < network.legs.size,
@@ -162,8 +162,8 @@ pub proof fn pruning_is_safe(
   network: Network,
   outlooks: [List<Outlook>],
   crew: Crew,
-  chain: [FlightId],
-  way: [FlightId],
+  chain: [LegId],
+  way: [LegId],
 ) {
   require are_sound(outlooks, network), crew.came_by(network, chain), way.size > 0
   claim if allowable.is_allowable(network, chain + way) {

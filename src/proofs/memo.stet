@@ -22,7 +22,7 @@ spec fn can_never_run_out(network: Network) -> Bool {
     < network.rules.max_duties * rest_and_flight(network.rules)
 }
 
-proof fn rests_take_time(network: Network, chain: [FlightId]) {
+proof fn rests_take_time(network: Network, chain: [LegId]) {
   require chain.size > 0, keeps_rules(network, chain[..chain.size - 1])
   require allowable.may_add(network, chain[..chain.size - 1], chain[chain.size - 1])
   decreases chain.size
@@ -32,7 +32,7 @@ proof fn rests_take_time(network: Network, chain: [FlightId]) {
   if chain.size > 1 { rests_take_time(network, chain[..chain.size - 1]) }
 }
 
-proof fn real_crews_have_rests_to_spare(network: Network, landed: Crew, chain: [FlightId]) {
+proof fn real_crews_have_rests_to_spare(network: Network, landed: Crew, chain: [LegId]) {
   require can_never_run_out(network), landed.came_by(network, chain)
   claim has_rests_to_spare(network, landed)
 
@@ -53,7 +53,7 @@ spec fn has_rides_to_spare(network: Network, landed: Crew) -> Bool {
   }
 }
 
-proof fn flights_take_time(network: Network, chain: [FlightId]) {
+proof fn flights_take_time(network: Network, chain: [LegId]) {
   require chain.size > 0, keeps_rules(network, chain[..chain.size - 1])
   require allowable.may_add(network, chain[..chain.size - 1], chain[chain.size - 1])
   decreases chain.size
@@ -62,7 +62,7 @@ proof fn flights_take_time(network: Network, chain: [FlightId]) {
   if chain.size > 1 { flights_take_time(network, chain[..chain.size - 1]) }
 }
 
-proof fn real_crews_have_rides_to_spare(network: Network, landed: Crew, chain: [FlightId]) {
+proof fn real_crews_have_rides_to_spare(network: Network, landed: Crew, chain: [LegId]) {
   require has_rides_for_any_trip(network), landed.came_by(network, chain)
   claim has_rides_to_spare(network, landed)
 
@@ -76,7 +76,7 @@ spec fn have_like_reserves(network: Network, a: Crew, b: Crew) -> Bool {
     and (a.rides == b.rides or (has_rides_to_spare(network, a) and has_rides_to_spare(network, b)))
 }
 
-proof fn like_crews_get_home_alike(network: Network, a: Crew, b: Crew, way: [FlightId]) {
+proof fn like_crews_get_home_alike(network: Network, a: Crew, b: Crew, way: [LegId]) {
   require 0 <= a.flight < network.legs.size,
     b == Crew { ..a, rests: b.rests, rides: b.rides },
     have_like_reserves(network, a, b)
@@ -90,7 +90,7 @@ proof fn like_crews_get_home_alike(network: Network, a: Crew, b: Crew, way: [Fli
 }
 
 // Neither can connect, so it doesn't matter what they have left of this duty.
-proof fn tired_crews_get_home_alike(network: Network, a: Crew, b: Crew, way: [FlightId]) {
+proof fn tired_crews_get_home_alike(network: Network, a: Crew, b: Crew, way: [LegId]) {
   require 0 <= a.flight < network.legs.size, 0 <= a.base <= u32.max_value()
   require a.base == b.base, a.flight == b.flight, a.trip_deadline == b.trip_deadline
   require a.has_flown == b.has_flown
@@ -110,7 +110,7 @@ proof fn sharers_get_home_alike(
   key: Key,
   a: Arrival,
   b: Arrival,
-  way: [FlightId],
+  way: [LegId],
 ) {
   require scope.suits(network), scope.lets_write(a.crew.rests, key)
   require scope.files_under(network, a, key), scope.files_under(network, b, key)
@@ -146,7 +146,7 @@ proof fn sharers_get_home_alike(
   }
 }
 
-proof fn rested_crews_are_fresh(network: Network, landed: Crew, chain: [FlightId]) {
+proof fn rested_crews_are_fresh(network: Network, landed: Crew, chain: [LegId]) {
   require landed.came_by(network, chain), follows_a_rest(network, chain)
   claim landed == Crew.fresh(
     network,
@@ -160,15 +160,15 @@ proof fn rested_crews_are_fresh(network: Network, landed: Crew, chain: [FlightId
 }
 
 proof fn keys_are_in_rows(row: Row, levels: Int, place: Place, level: Int) {
-  require 0 <= level < levels, row.flights.start <= row.flights.end
+  require 0 <= level < levels, row.legs.start <= row.legs.end
   decreases levels
 
-  spec before = (2 * level + Int(place is :last)) * (row.flights.end - row.flights.start)
+  spec before = (2 * level + Int(place is :last)) * (row.legs.end - row.legs.start)
   claim before >= 0
     and are_cells_for(
       row.keys_up_to(levels),
-      before - row.flights.start,
-      row.flights,
+      before - row.legs.start,
+      row.legs,
       place,
       level,
       row.history,

@@ -10,7 +10,7 @@ proof fn next_airport(legs: [Leg], airport: Int) {
 
 // The first `done` of all the legs are at the start of their airports' ranges, and the rest of each
 // range is vacant.
-spec fn are_placed(all: [Leg], done: Int, legs: [Leg], departures: [Flights]) -> Bool {
+spec fn are_placed(all: [Leg], done: Int, legs: [Leg], departures: [LegRange]) -> Bool {
   opaque
   0 <= done <= all.size
     and legs.size == all.size
@@ -28,7 +28,7 @@ spec fn are_placed(all: [Leg], done: Int, legs: [Leg], departures: [Flights]) ->
     }
 }
 
-proof fn place_one(all: [Leg], done: Int, legs: [Leg], departures: [Flights]) {
+proof fn place_one(all: [Leg], done: Int, legs: [Leg], departures: [LegRange]) {
   require 0 <= done < all.size, all[done].from < departures.size, all[done] != vacant
   require are_placed(all, done, legs, departures)
 
@@ -40,7 +40,7 @@ proof fn place_one(all: [Leg], done: Int, legs: [Leg], departures: [Flights]) {
       all,
       done + 1,
       legs.with_item_at(there.end, all[done]),
-      departures.with_item_at(from, Flights { ..there, end: there.end + 1 }),
+      departures.with_item_at(from, LegRange { ..there, end: there.end + 1 }),
     )
   }
 
@@ -56,7 +56,7 @@ proof fn range_of(all: [Leg], i: Int, airports: Int) {
   if airports > 0 and i < count_before(all, airports - 1) { range_of(all, i, airports - 1) }
 }
 
-proof fn all_placed(all: [Leg], legs: [Leg], departures: [Flights]) {
+proof fn all_placed(all: [Leg], legs: [Leg], departures: [LegRange]) {
   require are_placed(all, all.size, legs, departures)
   require every leg in all { leg.from < departures.size and leg != vacant }
   claim is_permutation(legs, all) and is_grouped(legs, departures)

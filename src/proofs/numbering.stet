@@ -1,7 +1,7 @@
 // What the list of trips has, and where.
 part of numbering
 
-pub proof fn next_endings(network: Network, chain: [FlightId], next: FlightId) {
+pub proof fn next_endings(network: Network, chain: [LegId], next: LegId) {
   require next < network.legs.size
   claim endings_before(network, chain, next + 1)
     == endings_before(network, chain, next)
@@ -12,7 +12,7 @@ pub proof fn next_endings(network: Network, chain: [FlightId], next: FlightId) {
   }
 }
 
-pub proof fn broken_chains_end_nowhere(network: Network, chain: [FlightId], end: Int) {
+pub proof fn broken_chains_end_nowhere(network: Network, chain: [LegId], end: Int) {
   require not keeps_rules(network, chain), end <= network.legs.size
   decreases end
   claim endings_before(network, chain, end).is_empty()
@@ -20,7 +20,7 @@ pub proof fn broken_chains_end_nowhere(network: Network, chain: [FlightId], end:
   if end > 0 { broken_chains_end_nowhere(network, chain, end - 1) }
 }
 
-pub proof fn endings_are_exact(network: Network, chain: [FlightId], ending: [FlightId]) {
+pub proof fn endings_are_exact(network: Network, chain: [LegId], ending: [LegId]) {
   claim endings(network, chain).has(ending) == is_allowable(network, chain + ending)
 
   early_endings_are_exact(network, chain, ending, network.legs.size)
@@ -29,12 +29,7 @@ pub proof fn endings_are_exact(network: Network, chain: [FlightId], ending: [Fli
   }
 }
 
-proof fn early_endings_are_exact(
-  network: Network,
-  chain: [FlightId],
-  ending: [FlightId],
-  end: Int,
-) {
+proof fn early_endings_are_exact(network: Network, chain: [LegId], ending: [LegId], end: Int) {
   require 0 <= end <= network.legs.size
   decreases (ending.size, end)
   claim endings_before(network, chain, end).has(ending)
@@ -55,12 +50,12 @@ proof fn early_endings_are_exact(
   }
 }
 
-proof fn prefixed_has(first: FlightId, rests: [Chain], chain: [FlightId]) {
+proof fn prefixed_has(first: LegId, rests: [Chain], chain: [LegId]) {
   claim rests.map(rest => [first] + rest).has(chain)
     == (chain.size > 0 and chain[0] == first and rests.has(chain[1..]))
 }
 
-pub proof fn endings_are_in_order(network: Network, chain: [FlightId], end: Int) {
+pub proof fn endings_are_in_order(network: Network, chain: [LegId], end: Int) {
   require 0 <= end <= network.legs.size
   decreases (time_left(network, chain), end)
   claim endings_before(network, chain, end).strictly_sorted((a, b) => precedes(a, b))
@@ -75,14 +70,14 @@ pub proof fn endings_are_in_order(network: Network, chain: [FlightId], end: Int)
   }
 }
 
-proof fn join_in_order(earlier: [Chain], next: FlightId, rests: [Chain]) {
+proof fn join_in_order(earlier: [Chain], next: LegId, rests: [Chain]) {
   require earlier.strictly_sorted((a, b) => precedes(a, b))
   require rests.strictly_sorted((a, b) => precedes(a, b))
   require every ending in earlier { ending.is_empty() or ending[0] < next }
   claim (earlier + rests.map(rest => [next] + rest)).strictly_sorted((a, b) => precedes(a, b))
 }
 
-pub proof fn endings_grow(network: Network, chain: [FlightId], end: Int, later_end: Int) {
+pub proof fn endings_grow(network: Network, chain: [LegId], end: Int, later_end: Int) {
   require 0 <= end <= later_end <= network.legs.size
   decreases later_end
   claim endings_before(network, chain, end).is_prefix_of(endings_before(network, chain, later_end))
@@ -91,7 +86,7 @@ pub proof fn endings_grow(network: Network, chain: [FlightId], end: Int, later_e
 }
 
 // The trips that begin with a chain are next to each other in the list.
-pub proof fn trips_below(network: Network, chain: [FlightId]) {
+pub proof fn trips_below(network: Network, chain: [LegId]) {
   require every flight in chain { flight < network.legs.size }
   decreases chain.size
 
@@ -108,7 +103,7 @@ pub proof fn trips_below(network: Network, chain: [FlightId]) {
   endings_grow(network, earlier, last + 1, network.legs.size)
 }
 
-pub proof fn pass_child(network: Network, chain: [FlightId], next: FlightId) {
+pub proof fn pass_child(network: Network, chain: [LegId], next: LegId) {
   require next < network.legs.size
   claim trips_before(network, chain + [next]) == trips_up_to(network, chain, next)
   claim trips_up_to(network, chain, next + 1)
@@ -117,7 +112,7 @@ pub proof fn pass_child(network: Network, chain: [FlightId], next: FlightId) {
   next_endings(network, chain, next)
 }
 
-pub proof fn pass_dead_ends(network: Network, chain: [FlightId], start: Int, end: Int) {
+pub proof fn pass_dead_ends(network: Network, chain: [LegId], start: Int, end: Int) {
   require 0 <= start <= end, every next in start..end { is_dead_end(network, chain, next) }
   decreases end
   claim trips_up_to(network, chain, start) == trips_up_to(network, chain, end)
@@ -129,7 +124,7 @@ pub proof fn pass_dead_ends(network: Network, chain: [FlightId], start: Int, end
 }
 
 // A chain that has endings can be made into an allowable trip.
-pub proof fn take_an_ending(network: Network, chain: [FlightId]) {
+pub proof fn take_an_ending(network: Network, chain: [LegId]) {
   spec found = endings(network, chain)
   claim found.is_empty()
     or (is_allowable(network, chain + found[0]) and keeps_rules(network, chain))
@@ -137,7 +132,7 @@ pub proof fn take_an_ending(network: Network, chain: [FlightId]) {
   if found.size > 0 { endings_are_exact(network, chain, found[0]) }
 }
 
-pub proof fn same_endings(network: Network, a: [FlightId], b: [FlightId]) {
+pub proof fn same_endings(network: Network, a: [LegId], b: [LegId]) {
   require every ending in endings(network, a) { is_allowable(network, b + ending) }
   require every ending in endings(network, b) { is_allowable(network, a + ending) }
   claim endings(network, a) == endings(network, b)
@@ -157,7 +152,7 @@ pub proof fn same_endings(network: Network, a: [FlightId], b: [FlightId]) {
 }
 
 // Two chains that start alike are ordered by what comes next.
-pub proof fn precedes_at(a: [FlightId], b: [FlightId], same: Int) {
+pub proof fn precedes_at(a: [LegId], b: [LegId], same: Int) {
   require 0 <= same <= min(a.size, b.size), a[..same] == b[..same]
   decreases same
   claim if same == a.size or same == b.size {
@@ -169,7 +164,7 @@ pub proof fn precedes_at(a: [FlightId], b: [FlightId], same: Int) {
   if same > 0 { precedes_at(a[1..], b[1..], same - 1) }
 }
 
-pub proof fn beginnings_precede(a: [FlightId], size: Int, b: [FlightId]) {
+pub proof fn beginnings_precede(a: [LegId], size: Int, b: [LegId]) {
   require 0 <= size <= a.size, precedes(a, b)
   decreases size
   claim precedes(a[..size], b)
@@ -178,7 +173,7 @@ pub proof fn beginnings_precede(a: [FlightId], size: Int, b: [FlightId]) {
 }
 
 // A chain's place in the list is among the trips that start with any beginning of it.
-pub proof fn place_by_beginning(network: Network, chain: [FlightId], size: Int) {
+pub proof fn place_by_beginning(network: Network, chain: [LegId], size: Int) {
   spec beginning = chain[..size]
 
   require 0 <= size <= chain.size, every flight in chain { flight < network.legs.size }
@@ -196,7 +191,7 @@ pub proof fn place_by_beginning(network: Network, chain: [FlightId], size: Int) 
 }
 
 // The chains have at least `same` flights in common at their starts.
-pub proof fn places_are_in_order(network: Network, a: [FlightId], b: [FlightId], same: Int) {
+pub proof fn places_are_in_order(network: Network, a: [LegId], b: [LegId], same: Int) {
   require keeps_rules(network, a), keeps_rules(network, b), precedes(a, b)
   require 0 <= same <= min(a.size, b.size), a[..same] == b[..same]
   decreases a.size - same
@@ -224,7 +219,7 @@ pub proof fn places_are_in_order(network: Network, a: [FlightId], b: [FlightId],
   }
 }
 
-pub proof fn visit_node(network: Network, node: [FlightId]) {
+pub proof fn visit_node(network: Network, node: [LegId]) {
   require keeps_rules(network, node)
   claim trips_up_to(network, node, 0)
     == trips_before(network, node) + Int(is_allowable(network, node))

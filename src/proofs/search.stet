@@ -101,7 +101,7 @@ spec fn Frame.is_sound(self, network: Network, scope: Scope, keys: [Key], skippe
       }) and skipped + @mark == trips_before(network, @node)))
 }
 
-spec fn is_step_to(network: Network, scope: Scope, step: Step, node: [FlightId]) -> Bool {
+spec fn is_step_to(network: Network, scope: Scope, step: Step, node: [LegId]) -> Bool {
   step.is_end_of(network, node)
     and keeps_rules(network, node)
     and network.leg(node[0]).from == scope.base
@@ -162,7 +162,7 @@ spec fn may_write(
 }
 
 // The first `leading` frames are on the way to the stop, and the others are before it.
-spec fn respects_stop(network: Network, frames: [Frame], stop: [FlightId], leading: Int) -> Bool {
+spec fn respects_stop(network: Network, frames: [Frame], stop: [LegId], leading: Int) -> Bool {
   keeps_rules(network, stop)
     and 0 <= leading <= frames.size
     and (leading < stop.size or leading == 0)
@@ -321,7 +321,7 @@ proof fn narrow_frame(
   claim after.is_sound(network, scope, keys, skipped)
 }
 
-spec fn is_cut_from(part: Flights, whole: Flights, start: Int, end: Int) -> Bool {
+spec fn is_cut_from(part: LegRange, whole: LegRange, start: Int, end: Int) -> Bool {
   (first, past) = (max(start, whole.start), min(end, whole.end))
   if first < past { part.start == first and part.end == past } else { part.is_empty() }
 }
@@ -346,7 +346,7 @@ proof fn reach_next_child(network: Network, scope: Scope, keys: [Key], skipped: 
   numbering.pass_dead_ends(network, frame.node, frame.done, frame.next())
 }
 
-spec fn Frame.child(self, network: Network, scope: Scope, flight: FlightId) -> Arrival {
+spec fn Frame.child(self, network: Network, scope: Scope, flight: LegId) -> Arrival {
   Arrival { crew: @step.crew(scope.base).after(network, flight), chain: @node + [flight] }
 }
 
@@ -357,7 +357,7 @@ proof fn look_at_child(
   keys: [Key],
   skipped: Int,
   frame: Frame,
-  flight: FlightId,
+  flight: LegId,
 ) {
   spec network = tree.network
   spec child = frame.child(network, scope, flight)
@@ -437,27 +437,26 @@ proof fn children_are_complete(tree: Tree, scope: Scope, row: Row, frame: Frame)
   spec landed = frame.step.crew(scope.base)
   spec leg = network.leg(frame.step.flight)
 
-  require is_step_to(network, scope, frame.step, frame.node),
-    scope.spans(network, leg.to, row.flights)
+  require is_step_to(network, scope, frame.step, frame.node), scope.spans(network, leg.to, row.legs)
   require frame.done == 0, frame.limit == network.legs.size
   require tree.outlook_for(landed) is some(outlook)
     and frame.connections
       == (if outlook.lets_connect(leg.arrives, landed) {
-        leg.connections.before(row.flights.end)
+        leg.connections.before(row.legs.end)
       } else {
-        no_flights
+        no_legs
       })
     and frame.after_rest
       == (if outlook.lets_rest(leg.arrives, landed) {
-        leg.after_rest.before(row.flights.end)
+        leg.after_rest.before(row.legs.end)
       } else {
-        no_flights
+        no_legs
       })
 
   claim frame.has_children(network, landed)
   claim frame.step.left.rests >= Int(not frame.after_rest.is_empty())
   claim every next in 0..u32.max_value() {
-    if frame.connections.has(next) or frame.after_rest.has(next) { row.flights.has(next) }
+    if frame.connections.has(next) or frame.after_rest.has(next) { row.legs.has(next) }
   }
 
   unfold homeward.are_sound(tree.outlooks, network)
@@ -494,7 +493,7 @@ proof fn children_are_complete(tree: Tree, scope: Scope, row: Row, frame: Frame)
       prove landed.may_take(network, next)
         and landed.after(network, next).gets_home(network, way[1..])
       prove landed.after(network, next).is_legal(network)
-      prove row.flights.has(next)
+      prove row.legs.has(next)
     }
   }
 }
@@ -504,7 +503,7 @@ proof fn children_are_complete(tree: Tree, scope: Scope, row: Row, frame: Frame)
 proof fn is_before_stop(
   network: Network,
   frames: [Frame],
-  stop: [FlightId],
+  stop: [LegId],
   leading: Int,
   scope: Scope,
   keys: [Key],

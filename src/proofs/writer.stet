@@ -70,14 +70,14 @@ spec fn Writer.has_padding(self) -> Bool {
   @tails.size >= small and @tail_text.size > padding and @tail_text[0] == '\n'
 }
 
-spec fn is_stem(network: Network, path: [FlightId], stem: [u8], sizes: [Int]) -> Bool {
+spec fn is_stem(network: Network, path: [LegId], stem: [u8], sizes: [Int]) -> Bool {
   opaque
   sizes.size > path.size
     and chain_text(network, path).is_prefix_of(stem)
     and every depth in 0..path.size + 1 { sizes[depth] == chain_text(network, path[..depth]).size }
 }
 
-proof fn read_stem(network: Network, path: [FlightId], stem: [u8], sizes: [Int], depth: Int) {
+proof fn read_stem(network: Network, path: [LegId], stem: [u8], sizes: [Int], depth: Int) {
   require is_stem(network, path, stem, sizes), 0 <= depth <= path.size
   claim is_stem(network, path[..depth], stem, sizes)
     and depth < sizes.size
@@ -115,7 +115,7 @@ spec fn tail_in(network: Network, subtree: Subtree, i: Int) -> [u8] {
 }
 
 // A node's lines have a stem that ends just before it or just after it, and then its tails.
-proof fn lines_below(network: Network, node: [FlightId]) {
+proof fn lines_below(network: Network, node: [LegId]) {
   spec subtree = subtree_of(network, node)
   spec stem =
     chain_text(network, if subtree.endings.size <= small { node[..node.size - 1] } else { node })
@@ -255,7 +255,7 @@ pub spec fn Writer.keeps_all_of(self, earlier: Writer) -> Bool {
 // What `keep` has kept stands for the node's subtree.
 proof fn sum_up(
   network: Network,
-  node: [FlightId],
+  node: [LegId],
   stem_size: Int,
   summary: Int,
   tails: [Tail],
