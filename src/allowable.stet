@@ -10,7 +10,7 @@ pub spec fn is_allowable(network: Network, trip: [LegId]) -> Bool {
     and last_leg(network, trip).to == first_leg(network, trip).from
 }
 
-// The chain of flights leaves a base, and has broken no rule so far. It needn't be home yet.
+// The chain of legs leaves a base, and has broken no rule so far. It needn't be home yet.
 pub spec fn keeps_rules(network: Network, chain: [LegId]) -> Bool {
   if chain.is_empty() { return true }
   earlier = chain[..chain.size - 1]
@@ -19,9 +19,9 @@ pub spec fn keeps_rules(network: Network, chain: [LegId]) -> Bool {
     and is_within_limits(network, chain)
 }
 
-pub spec fn may_add(network: Network, chain: [LegId], flight: Int) -> Bool {
-  next = network.leg(flight)
-  0 <= flight < network.legs.size
+pub spec fn may_add(network: Network, chain: [LegId], leg_id: Int) -> Bool {
+  next = network.leg(leg_id)
+  0 <= leg_id < network.legs.size
     and if chain.is_empty() {
       next.from < network.rules.bases.size
     } else {
@@ -45,7 +45,7 @@ pub spec fn is_rest(rules: Rules, landed: Leg, next: Leg) -> Bool {
   (next.departs - rules.report) - (landed.arrives + rules.release) >= rules.min_rest
 }
 
-// The limits hold as the chain's last flight lands.
+// The limits hold as the chain's last leg lands.
 pub spec fn is_within_limits(network: Network, chain: [LegId]) -> Bool {
   (rules, duty) = (network.rules, last_duty(network, chain))
   report_to_release(network, chain) <= rules.max_trip
@@ -62,17 +62,17 @@ spec fn report_to_release(network: Network, leg_ids: [LegId]) -> Int {
 }
 
 pub spec fn flying(network: Network, leg_ids: [LegId]) -> Int {
-  leg_ids.sum(flight => {
-    leg = network.leg(flight)
+  leg_ids.sum(leg_id => {
+    leg = network.leg(leg_id)
     if leg.is_ridden { 0 } else { leg.arrives - leg.departs }
   })
 }
 
 pub spec fn flights_flown(network: Network, leg_ids: [LegId]) -> Int {
-  leg_ids.count(flight => not network.leg(flight).is_ridden)
+  leg_ids.count(leg_id => not network.leg(leg_id).is_ridden)
 }
 
-// The flights since the last rest.
+// The legs since the last rest.
 pub spec fn last_duty(network: Network, chain: [LegId]) -> [LegId] {
   claim result.is_empty() == chain.is_empty() and result.last() == chain.last()
 
@@ -93,7 +93,7 @@ pub spec fn begins_duty(network: Network, chain: [LegId], next: Int) -> Bool {
   chain.is_empty() or is_rest(network.rules, last_leg(network, chain), network.leg(next))
 }
 
-// There's a rest before the chain's last flight.
+// There's a rest before the chain's last leg.
 pub spec fn follows_a_rest(network: Network, chain: [LegId]) -> Bool {
   chain.size > 1
     and is_rest(network.rules, network.leg(chain[chain.size - 2]), last_leg(network, chain))
@@ -103,22 +103,22 @@ pub spec fn first_leg(network: Network, chain: [LegId]) -> Leg { network.leg(cha
 
 pub spec fn last_leg(network: Network, chain: [LegId]) -> Leg { network.leg(chain.last() else 0) }
 
-// Whatever the rules are, an allowable trip leaves a base and ends there. Each flight leaves from
-// where the one before it landed, and not until it has. So no flight is in a trip twice. Its crew
+// Whatever the rules are, an allowable trip leaves a base and ends there. Each leg leaves from
+// where the one before it landed, and not until it has. So no leg is in a trip twice. Its crew
 // flies at least one, and rides no more than max_deadheads.
 pub proof fn trips_can_be_flown(network: Network, trip: [LegId]) {
   require is_allowable(network, trip)
 
-  spec legs = trip.map(flight => network.leg(flight))
-  claim every flight in trip { flight < network.legs.size }
+  spec legs = trip.map(leg_id => network.leg(leg_id))
+  claim every leg_id in trip { leg_id < network.legs.size }
   claim legs[0].from < network.rules.bases.size and legs[legs.size - 1].to == legs[0].from
   claim every i in 1..legs.size {
     legs[i].from == legs[i - 1].to and legs[i].departs >= legs[i - 1].arrives
   }
 
-  claim trip.all_distinct(flight => flight)
+  claim trip.all_distinct(leg_id => leg_id)
   claim any leg in legs { not leg.is_ridden }
-  claim trip.count(flight => network.leg(flight).is_ridden) <= network.rules.max_deadheads
+  claim trip.count(leg_id => network.leg(leg_id).is_ridden) <= network.rules.max_deadheads
 
   chains_run_forward(network, trip)
 }
@@ -126,7 +126,7 @@ pub proof fn trips_can_be_flown(network: Network, trip: [LegId]) {
 pub proof fn chains_run_forward(network: Network, chain: [LegId]) {
   require keeps_rules(network, chain)
   claim chain.is_empty() or first_leg(network, chain).from < network.rules.bases.size
-  claim every flight in chain { flight < network.legs.size }
+  claim every leg_id in chain { leg_id < network.legs.size }
   claim every i in 1..chain.size { network.leg(chain[i]).from == network.leg(chain[i - 1]).to }
   claim every j in 0..chain.size {
     every i in 0..j {

@@ -1,13 +1,13 @@
 // The limits on a trip and its duties, kept as running allowances so that the search can test one
-// more flight without looking back at the others.
+// more leg without looking back at the others.
 import ./deadlines
 import ./rules { Count, Rules }
 import ./timetable { Time }
 
 // What a crew has left.
 pub data Allowance {
-  trip_deadline: Int,  // The trip's last flight has to land by then,
-  duty_deadline: Int,  // and this duty's last flight by then. It's never the later of the two.
+  trip_deadline: Int,  // The trip's last leg has to land by then,
+  duty_deadline: Int,  // and this duty's last leg by then. It's never the later of the two.
   flying: Int,         // These are minutes to fly in this duty.
   flights: Int,        // These are flights to fly in this duty.
   rests: Int,
@@ -15,7 +15,7 @@ pub data Allowance {
   has_flown: Bool,  // Until it has, getting home doesn't make a trip.
 }
 
-// What a crew has as it reports for a trip whose first flight leaves at `departs`.
+// What a crew has as it reports for a trip whose first leg leaves at `departs`.
 pub inline fn Allowance.for_trip(rules: Rules, departs: Time) -> Allowance {
   trip_deadline = deadlines.unrounded(rules, departs)
   for_duty(rules, departs, trip_deadline, rules.max_duties - 1, rules.max_deadheads, false)
@@ -45,7 +45,7 @@ inline fn for_duty(
   }
 }
 
-pub inline fn Allowance.after_flight(
+pub inline fn Allowance.after_leg(
   self,
   departs: Time,
   arrives: Time,
@@ -60,7 +60,7 @@ pub inline fn Allowance.after_flight(
   }
 }
 
-// Tests whether one more flight fits.
+// Tests whether one more leg fits.
 pub inline fn Allowance.covers(
   self,
   departs: Time,
@@ -71,7 +71,7 @@ pub inline fn Allowance.covers(
   arrives <= @duty_deadline and flying <= @flying and legs_left > 0 and @rests >= 0
 }
 
-// The lengths that a gap between two flights may have, in minutes. It's empty if longest is less.
+// The lengths that a gap between two legs may have, in minutes. It's empty if longest is less.
 pub data Window { shortest: Int, longest: Int }
 
 // A gap is a rest whenever it's long enough to be one, so the two windows never overlap.

@@ -7,9 +7,9 @@ test "a duty runs from report to release, and may end on the limit" {
 
 test "a rest renews the duty's limits, but not the trip's" {
   rules = Rules { ..loose(), max_duty_flying: 100, max_duty_flights: 2, max_trip: 1075 }
-  tired = Allowance.for_trip(rules, 0).after_flight(0, 70)
+  tired = Allowance.for_trip(rules, 0).after_leg(0, 70)
   expect tired.covers(100, 130) and not tired.covers(100, 131)
-  expect not tired.after_flight(100, 110).covers(120, 121)
+  expect not tired.after_leg(100, 110).covers(120, 121)
 
   rested = tired.after_rest(rules, 901)
   expect rested.covers(901, 1000) and not rested.covers(901, 1001)
@@ -23,10 +23,10 @@ test "the last duty can't be followed by another" {
 
 test "a ride needs no flying time, and a rest doesn't give it back" {
   rules = Rules { ..loose(), max_duty_flying: 70, max_duty_flights: 1, max_deadheads: 1 }
-  tired = Allowance.for_trip(rules, 0).after_flight(0, 70)
+  tired = Allowance.for_trip(rules, 0).after_leg(0, 70)
   expect tired.covers(100, 300, is_ridden: true) and not tired.covers(100, 101)
 
-  rested = tired.after_flight(100, 300, is_ridden: true).after_rest(rules, 1000)
+  rested = tired.after_leg(100, 300, is_ridden: true).after_rest(rules, 1000)
   expect rested.covers(1000, 1070) and not rested.covers(1000, 1001, is_ridden: true)
 }
 

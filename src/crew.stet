@@ -1,4 +1,4 @@
-// Why the search can go by a crew's running allowance, and never look back at its earlier flights.
+// Why the search can go by a crew's running allowance, and never look back at its earlier legs.
 // The program doesn't call anything here.
 import ./allowable {
   duty_count, first_leg, flights_flown, flying, is_allowable, is_allowed_stop, is_rest, keeps_rules,
@@ -11,7 +11,7 @@ import ./network { LegId, Leg, Network }
 // A crew that has just landed, and what it has left, as in an Allowance.
 pub spec data Crew {
   base: Int,
-  flight: Int,
+  leg_id: Int,
   trip_deadline: Int,
   duty_deadline: Int,
   flying: Int,
@@ -21,12 +21,12 @@ pub spec data Crew {
   has_flown: Bool,
 }
 
-pub spec fn Crew.of(base: Int, flight: Int, left: Allowance) -> Crew {
+pub spec fn Crew.of(base: Int, leg_id: Int, left: Allowance) -> Crew {
   Allowance { trip_deadline, duty_deadline, flying: minutes, flights, rests, rides, has_flown } =
     left
   Crew {
     base,
-    flight,
+    leg_id,
     trip_deadline,
     duty_deadline,
     flying: minutes,
@@ -37,20 +37,20 @@ pub spec fn Crew.of(base: Int, flight: Int, left: Allowance) -> Crew {
   }
 }
 
-// A crew whose duty began with this flight. `rides` and `had_flown` are from before it.
+// A crew whose duty began with this leg. `rides` and `had_flown` are from before it.
 pub spec fn Crew.fresh(
   network: Network,
   base: Int,
-  flight: Int,
+  leg_id: Int,
   trip_deadline: Int,
   rests: Int,
   rides: Int,
   had_flown: Bool,
 ) -> Crew {
-  (rules, leg) = (network.rules, network.leg(flight))
+  (rules, leg) = (network.rules, network.leg(leg_id))
   Crew {
     base,
-    flight,
+    leg_id,
     trip_deadline,
     duty_deadline: min(leg.departs - rules.report + rules.max_duty - rules.release, trip_deadline),
     flying: rules.max_duty_flying,
@@ -58,16 +58,16 @@ pub spec fn Crew.fresh(
     rests,
     rides,
     has_flown: had_flown,
-  }.after_flight(network)
+  }.after_leg(network)
 }
 
 pub spec fn Crew.may_take(self, network: Network, next: Int) -> Bool {
   0 <= next < network.legs.size
-    and is_allowed_stop(network.rules, @base, network.leg(@flight), network.leg(next))
+    and is_allowed_stop(network.rules, @base, network.leg(@leg_id), network.leg(next))
 }
 
 pub spec fn Crew.rests_before(self, network: Network, next: Int) -> Bool {
-  is_rest(network.rules, network.leg(@flight), network.leg(next))
+  is_rest(network.rules, network.leg(@leg_id), network.leg(next))
 }
 
 pub spec fn Crew.after(self, network: Network, next: Int) -> Crew {
@@ -75,12 +75,12 @@ pub spec fn Crew.after(self, network: Network, next: Int) -> Crew {
     return Crew.fresh(network, @base, next, @trip_deadline, @rests - 1, @rides, @has_flown)
   }
 
-  Crew { ..self, flight: next }.after_flight(network)
+  Crew { ..self, leg_id: next }.after_leg(network)
 }
 
-// Takes its own flight out of what it has left.
-pub spec fn Crew.after_flight(self, network: Network) -> Crew {
-  leg = network.leg(@flight)
+// Takes its own leg out of what it has left.
+pub spec fn Crew.after_leg(self, network: Network) -> Crew {
+  leg = network.leg(@leg_id)
   if leg.is_ridden { return Crew { ..self, rides: @rides - 1 } }
   Crew {
     ..self,
@@ -91,21 +91,21 @@ pub spec fn Crew.after_flight(self, network: Network) -> Crew {
 }
 
 pub spec fn Crew.is_legal(self, network: Network) -> Bool {
-  network.leg(@flight).arrives <= @duty_deadline <= @trip_deadline
+  network.leg(@leg_id).arrives <= @duty_deadline <= @trip_deadline
     and @flying >= 0
     and @flights >= 0
     and @rests >= 0
     and @rides >= 0
 }
 
-// It has no more left than one that began its trip with this flight.
+// It has no more left than one that began its trip with this leg.
 pub spec fn Crew.is_plausible(self, network: Network) -> Bool {
-  (rules, leg) = (network.rules, network.leg(@flight))
+  (rules, leg) = (network.rules, network.leg(@leg_id))
   trip_deadline = leg.departs - rules.report + search_horizon(rules) - rules.release
   fresh = Crew.fresh(
     network,
     @base,
-    @flight,
+    @leg_id,
     trip_deadline,
     rules.max_duties - 1,
     rules.max_deadheads,
@@ -119,16 +119,16 @@ pub spec fn Crew.is_plausible(self, network: Network) -> Bool {
     and @rides <= fresh.rides
 }
 
-// These flights take the crew back to its base, within its allowance, and it has flown by then.
+// These legs take the crew back to its base, within its allowance, and it has flown by then.
 pub spec fn Crew.gets_home(self, network: Network, way: [LegId]) -> Bool {
   decreases way.size
 
   if not @is_legal(network) { return false }
-  next = way.first() else return network.leg(@flight).to == @base and @has_flown
+  next = way.first() else return network.leg(@leg_id).to == @base and @has_flown
   @may_take(network, next) and @after(network, next).gets_home(network, way[1..])
 }
 
-// The chain is how the crew got here. Its last flight may have broken a limit.
+// The chain is how the crew got here. Its last leg may have broken a limit.
 pub spec fn Crew.came_by(self, network: Network, chain: [LegId]) -> Bool {
   opaque
   last = chain.last() else return false
@@ -136,7 +136,7 @@ pub spec fn Crew.came_by(self, network: Network, chain: [LegId]) -> Bool {
   duty_deadline = first_leg(network, duty).departs - rules.report + rules.max_duty - rules.release
   keeps_rules(network, earlier)
     and may_add(network, earlier, last)
-    and @flight == last
+    and @leg_id == last
     and @base == first_leg(network, chain).from
     and is_fair_deadline(network, first_leg(network, chain), @trip_deadline)
     and @duty_deadline == min(duty_deadline, @trip_deadline)
@@ -159,7 +159,7 @@ pub spec fn is_fair_deadline(network: Network, first: Leg, deadline: Int) -> Boo
   }
 }
 
-// The allowance accepts exactly the flights that make an allowable trip of the chain.
+// The allowance accepts exactly the legs that make an allowable trip of the chain.
 pub proof fn allowance_is_exact(network: Network, crew: Crew, chain: [LegId], way: [LegId]) {
   require crew.came_by(network, chain)
   decreases way.size
@@ -171,14 +171,14 @@ pub proof fn allowance_is_exact(network: Network, crew: Crew, chain: [LegId], wa
     allowable.beginnings_keep_rules(network, chain, way)
     allowable.chains_run_forward(network, trip)
     duties_begin_in_time(network, trip)
-    prove trip[chain.size - 1] == crew.flight and trip[0] == chain[0]
+    prove trip[chain.size - 1] == crew.leg_id and trip[0] == chain[0]
   }
 
   if way.size > 0 and crew.is_legal(network) {
     longer = chain + [way[0]]
     prove longer + way[1..] == chain + way and longer[..chain.size] == chain
     if crew.may_take(network, way[0]) {
-      take_flight(network, crew, chain, way[0])
+      take_leg(network, crew, chain, way[0])
       allowance_is_exact(network, crew.after(network, way[0]), longer, way[1..])
     } else {
       if is_allowable(network, chain + way) {
@@ -223,7 +223,7 @@ pub proof fn begin_trip(network: Network, first: LegId, deadline: Int) {
   ).came_by(network, [first])
 }
 
-pub proof fn take_flight(network: Network, crew: Crew, chain: [LegId], next: LegId) {
+pub proof fn take_leg(network: Network, crew: Crew, chain: [LegId], next: LegId) {
   require crew.came_by(network, chain), keeps_rules(network, chain), crew.may_take(network, next)
   claim crew.after(network, next).came_by(network, chain + [next])
 }
@@ -231,7 +231,7 @@ pub proof fn take_flight(network: Network, crew: Crew, chain: [LegId], next: Leg
 pub proof fn real_crews_are_plausible(network: Network, crew: Crew, chain: [LegId]) {
   require crew.came_by(network, chain)
   decreases chain.size
-  claim crew.is_plausible(network) and 0 <= crew.flight < network.legs.size
+  claim crew.is_plausible(network) and 0 <= crew.leg_id < network.legs.size
   claim crew.base == first_leg(network, chain).from < network.rules.bases.size
 
   earlier = chain[..chain.size - 1]
@@ -249,12 +249,12 @@ proof fn duties_run_forward(network: Network, chain: [LegId]) {
   if chain.size > 0 { duties_run_forward(network, chain[..chain.size - 1]) }
 }
 
-// The network's links are exactly the flights that a crew may take next. So the two windows in
+// The network's links are exactly the legs that a crew may take next. So the two windows in
 // allowance.stet follow the rules, and no gap is in both, which would list its trips twice.
 pub proof fn links_follow_the_rules(network: Network, crew: Crew) {
-  require 0 <= crew.flight < network.legs.size, 0 <= crew.base <= u32.max_value()
+  require 0 <= crew.leg_id < network.legs.size, 0 <= crew.base <= u32.max_value()
 
-  spec leg = network.legs[crew.flight]
+  spec leg = network.legs[crew.leg_id]
   claim every next: LegId {
     leg.connections_for(u32(crew.base), network.rules).has(next)
         == (crew.may_take(network, next) and not crew.rests_before(network, next))

@@ -1,4 +1,4 @@
-// The time by which the search has a trip's last flight land.
+// The time by which the search has a trip's last leg land.
 //
 // Crews share a memo only if they have the same deadline, and the real one that max_trip sets is
 // different for each time of departure. So where the other rules already keep every trip within
@@ -21,7 +21,7 @@ pub inline fn longest_allowable_trip(rules: Rules) -> Minutes {
 
 // The search looks no further than this from a trip's first report. It's the longest allowable trip
 // and the slack, so it isn't a rule, and may be above max_trip or below it. More slack would let
-// more crews share a memo, but each memo has to have room for all the flights within the horizon.
+// more crews share a memo, but each memo has to have room for all the legs within the horizon.
 pub inline fn search_horizon(rules: Rules) -> Minutes {
   claim never panics
 
@@ -29,7 +29,7 @@ pub inline fn search_horizon(rules: Rules) -> Minutes {
   min(2 * longest_allowable_trip(rules), no_time_limit)
 }
 
-// The deadline at the horizon, for a trip whose first flight leaves at `departs`.
+// The deadline at the horizon, for a trip whose first leg leaves at `departs`.
 pub inline fn unrounded(rules: Rules, departs: Time) -> Int {
   departs - rules.report + search_horizon(rules) - rules.release
 }

@@ -1,4 +1,4 @@
-// Works out, before the search, the least that it takes to get home after each flight. The search
+// Works out, before the search, the least that it takes to get home after each leg. The search
 // drops a sequence whose crew has less than that left.
 //
 // Each figure is the best of any way home, and different ways may give the different figures. So
@@ -13,7 +13,7 @@ import ./crew { Crew, allowance_is_exact, links_follow_the_rules, real_crews_are
 import ./network { Airport, LegId, LegRange, Leg, Network, is_linked, no_legs }
 import ./rules { Rules }
 
-// What it takes to get home once a flight has landed. Minutes count from that landing.
+// What it takes to get home once a leg has landed. Minutes count from that landing.
 pub type Outlook {
   // A crew can connect, and get home in the same duty,
   duty_minutes: Need = no_way,
@@ -46,7 +46,7 @@ pub inline fn Outlook.allows_rest(self, arrives: Int, left: Allowance) -> Bool {
 }
 
 // The least minutes, flights, rests or rides that a crew needs. It's narrow because there's an
-// outlook for each flight and base. A larger need is understated, which is only too hopeful.
+// outlook for each leg and base. A larger need is understated, which is only too hopeful.
 pub type Need = u16
 
 const no_way: Need = 0xffff
@@ -92,14 +92,14 @@ pub spec fn are_sound(outlooks: [List<Outlook>], network: Network) -> Bool {
   opaque
   outlooks.size == network.rules.bases.size and every base, row in outlooks {
     row.size == network.legs.size
-      and every flight, after in row { after.is_sound(network, base, flight) }
+      and every leg_id, after in row { after.is_sound(network, base, leg_id) }
   }
 }
 
 // It's never too gloomy, and it never offers a stop that the rule `at_base` forbids.
-pub spec fn Outlook.is_sound(self, network: Network, base: Int, flight: Int) -> Bool {
-  is_home = network.leg(flight).to == base
-  @is_hopeful(network, base, flight)
+pub spec fn Outlook.is_sound(self, network: Network, base: Int, leg_id: Int) -> Bool {
+  is_home = network.leg(leg_id).to == base
+  @is_hopeful(network, base, leg_id)
     and @resting_rests >= 1
     and (if is_home and network.rules.at_base is :end {
       @duty_minutes == no_way and @later_minutes == no_way
@@ -110,11 +110,11 @@ pub spec fn Outlook.is_sound(self, network: Network, base: Int, flight: Int) -> 
 pub spec data Attempt { crew: Crew, way: List<LegId> }
 
 // Whatever a crew has left, if there's a way to get it home, the outlook lets it start on that way.
-pub spec fn Outlook.is_hopeful(self, network: Network, base: Int, flight: Int) -> Bool {
+pub spec fn Outlook.is_hopeful(self, network: Network, base: Int, leg_id: Int) -> Bool {
   opaque
   every attempt: Attempt {
     if attempt.crew.base == base
-        and attempt.crew.flight == flight
+        and attempt.crew.leg_id == leg_id
         and attempt.succeeds_in(network) {
       @lets_take(network, attempt.crew, attempt.way[0])
     }
@@ -126,7 +126,7 @@ pub spec fn Attempt.succeeds_in(self, network: Network) -> Bool {
 }
 
 pub spec fn Outlook.lets_take(self, network: Network, crew: Crew, next: Int) -> Bool {
-  arrives = network.leg(crew.flight).arrives
+  arrives = network.leg(crew.leg_id).arrives
   @rides <= crew.rides
     and if crew.rests_before(network, next) {
       @lets_rest(arrives, crew)
@@ -135,13 +135,13 @@ pub spec fn Outlook.lets_take(self, network: Network, crew: Crew, next: Int) -> 
     }
 }
 
-// Returns a list for each base, with an item for each flight.
+// Returns a list for each base, with an item for each leg.
 pub fn outlooks(network: Network) -> List<List<Outlook>> {
   claim are_sound(result, network)
 
-  // A flight's outlook comes from those of the flights that can follow it, which all land later.
-  var latest_first = List.filled_by(network.legs.size, flight => u32(flight))
-  latest_first.sort_by_int(flight => -network.legs[flight].arrives)
+  // A leg's outlook comes from those of the legs that can follow it, which all land later.
+  var latest_first = List.filled_by(network.legs.size, leg_id => u32(leg_id))
+  latest_first.sort_by_int(leg_id => -network.legs[leg_id].arrives)
 
   parallel.filled_by(
     network.rules.bases.size,
@@ -152,13 +152,13 @@ pub fn outlooks(network: Network) -> List<List<Outlook>> {
 fn outlooks_for(network: Network, base: Airport, latest_first: [u32]) -> List<Outlook> {
   proved require is_latest_first(latest_first, network)
   claim result.size == network.legs.size
-  claim every flight, after in result { after.is_sound(network, base, flight) }
+  claim every leg_id, after in result { after.is_sound(network, base, leg_id) }
 
   rules = network.rules
   var known = List.filled(network.legs.size, Outlook {})
   var connections = List.filled(network.departures.size, SlidingBest {})
   var rests = List.filled(network.departures.size, SlidingBest {})
-  for i, flight in latest_first {
+  for i, leg_id in latest_first {
     invariant known.size == network.legs.size
     invariant every j in 0..i {
       known[latest_first[j]].is_sound(network, base, latest_first[j])
@@ -176,7 +176,7 @@ fn outlooks_for(network: Network, base: Airport, latest_first: [u32]) -> List<Ou
       known.prefetch(soon)
     }
 
-    leg = network.legs[flight]
+    leg = network.legs[leg_id]
     prove is_linked(leg, network.legs, rules)
     connecting = connections[leg.to].move_to(
       leg.connections_for(base, rules),
@@ -191,30 +191,30 @@ fn outlooks_for(network: Network, base: Airport, latest_first: [u32]) -> List<Ou
     spec before = known
     prove if leg.connections_for(base, rules) == no_legs { connecting == hopeless }
     prove if leg.after_rest_for(base, rules) == no_legs { resting == hopeless }
-    known[flight] = outlook(leg.arrives, connecting, resting)
+    known[leg_id] = outlook(leg.arrives, connecting, resting)
     prove every next, later in network.legs {
       if later.arrives > leg.arrives { before[next].is_sound(network, base, next) }
     } by {
       prove latest_first.has(u32(next))
     }
 
-    proof outlook_is_hopeful(network, base, flight, before, connecting, resting, known[flight])
-    prove known[flight].is_sound(network, base, flight)
+    proof outlook_is_hopeful(network, base, leg_id, before, connecting, resting, known[leg_id])
+    prove known[leg_id].is_sound(network, base, leg_id)
     prove every other in 0..known.size {
-      other == flight
+      other == leg_id
         or prospects_in(network, base, known)[other] == prospects_in(network, base, before)[other]
     }
   }
 
-  prove every flight, after in known { after.is_sound(network, base, flight) } by {
-    prove latest_first.has(u32(flight))
+  prove every leg_id, after in known { after.is_sound(network, base, leg_id) } by {
+    prove latest_first.has(u32(leg_id))
   }
 
   known
 }
 
-// The best prospect in a range of one airport's flights. A hub's ranges have hundreds of flights,
-// but each starts and ends a little before the last, so this reads a flight about twice in all.
+// The best prospect in a range of one airport's legs. A hub's ranges have hundreds of legs,
+// but each starts and ends a little before the last, so this reads a leg about twice in all.
 type SlidingBest {
   start: Int = 0,
   middle: Int = 0,
@@ -229,29 +229,29 @@ inline fn SlidingBest.move_to(
   prospects: ProofOnly<List<Prospect>>,
 ) -> Prospect {
   proved require @is_best_of(prospects) and range.end <= prospects.size
-  proved require every flight in Int(range.start)..range.end {
-    prospect_of(flight) == prospects[flight] and prospects[flight].later.rests >= 0
+  proved require every leg_id in Int(range.start)..range.end {
+    prospect_of(leg_id) == prospects[leg_id] and prospects[leg_id].later.rests >= 0
   }
 
   claim if range.start == range.end { result == hopeless }
   claim @is_best_of(prospects) and result.later.rests >= 0
-  claim every flight in Int(range.start)..range.end { result.is_as_good_as(prospects[flight]) }
-  claim every flight in @start..@end() {
-    range.has(flight) or old @start <= flight < (old self).end()
+  claim every leg_id in Int(range.start)..range.end { result.is_as_good_as(prospects[leg_id]) }
+  claim every leg_id in @start..@end() {
+    range.has(leg_id) or old @start <= leg_id < (old self).end()
   }
 
   if range.start == range.end { return hopeless }
 
   if range.start <= @start and @middle < range.end <= @middle + @from_middle.size {
-    for flight in range.start..@start { @before_middle = best(@before_middle, prospect_of(flight)) }
+    for leg_id in range.start..@start { @before_middle = best(@before_middle, prospect_of(leg_id)) }
   } else {
     (@middle, @before_middle) = (range.start, hopeless)
     @from_middle.clear()
     var so_far = hopeless
-    for flight in range.start..range.end {
-      invariant @from_middle.size == flight - range.start
+    for leg_id in range.start..range.end {
+      invariant @from_middle.size == leg_id - range.start
 
-      so_far = best(so_far, prospect_of(flight))
+      so_far = best(so_far, prospect_of(leg_id))
       @from_middle.push(so_far)
     }
   }
@@ -260,7 +260,7 @@ inline fn SlidingBest.move_to(
   best(@before_middle, @from_middle[range.end - 1 - @middle])
 }
 
-// `connecting` and `resting` are the best prospects of the flights that can follow a landing.
+// `connecting` and `resting` are the best prospects of the legs that can follow a landing.
 inline fn outlook(arrives: Int, connecting: Prospect, resting: Prospect) -> Outlook {
   claim result.reflects(arrives, connecting, resting)
   claim if resting.later.rests >= 0 { result.resting_rests >= 1 }
@@ -286,7 +286,7 @@ inline fn minutes_until(lands: Int, now: Int) -> Need {
 inline fn prospect(rules: Rules, base: Airport, leg: Leg, after: Outlook) -> Prospect {
   claim never panics
 
-  // No crew has more left for this flight than one that starts its trip with it.
+  // No crew has more left for this leg than one that starts its trip with it.
   fresh = Allowance.for_trip(rules, leg.departs)
   if not fresh.covers(leg.departs, leg.arrives, leg.is_ridden) { return hopeless }
 

@@ -29,6 +29,6 @@ test "a need that's too large to store doesn't rule out a trip" {
   ]
   rules = Rules { bases: ["A"], min_rest: each(0, 5), max_trip: wait + 10 }
   after_out = outlooks(model.network_of(flights, rules))[0][0]
-  left = Allowance.for_trip(rules, -10).after_flight(-10, 0)
+  left = Allowance.for_trip(rules, -10).after_leg(-10, 0)
   expect after_out.allows_connection(0, left) != after_out.allows_rest(0, left)
 }

@@ -94,7 +94,7 @@ pub spec fn Scope.files_under(self, network: Network, arrival: Arrival, key: Key
     and landed.base == @base
     and landed.trip_deadline == @deadline
     and landed.rests >= 0
-    and key.flight == landed.flight
+    and key.flight == landed.leg_id
     and key.level == @level_for(landed.rests, key.level > @top_level)
     and could_have_had(network, landed, key.history)
     and (key.place is :first) == follows_a_rest(network, chain)
@@ -103,7 +103,7 @@ pub spec fn Scope.files_under(self, network: Network, arrival: Arrival, key: Key
 
 // A key has the crew's history from before its flight, so that a node's children share a row.
 spec fn could_have_had(network: Network, landed: Crew, history: Int) -> Bool {
-  if network.leg(landed.flight).is_ridden {
+  if network.leg(landed.leg_id).is_ridden {
     history == history_for(network, landed.rides + 1, landed.has_flown)
   } else {
     history == history_for(network, landed.rides, false)
@@ -112,7 +112,7 @@ spec fn could_have_had(network: Network, landed: Crew, history: Int) -> Bool {
 }
 
 pub spec fn must_end_duty(network: Network, landed: Crew) -> Bool {
-  connections = network.leg(landed.flight).connections
+  connections = network.leg(landed.leg_id).connections
   landed.is_legal(network) and every next in Int(connections.start)..connections.end {
     network.leg(next).arrives > landed.duty_deadline
       or (if network.leg(next).is_ridden { landed.rides } else { landed.flights }) == 0

@@ -27,14 +27,14 @@ pub const no_legs = LegRange { start: 0, end: 0 }
 
 pub inline fn LegRange.size(self) -> Int { Int(@end) - @start }
 pub inline fn LegRange.is_empty(self) -> Bool { @start >= @end }
-pub inline fn LegRange.contains(self, flight: LegId) -> Bool { @start <= flight < @end }
+pub inline fn LegRange.contains(self, leg_id: LegId) -> Bool { @start <= leg_id < @end }
 
-pub inline fn LegRange.before(self, flight: LegId) -> LegRange {
-  LegRange { start: min(@start, flight), end: min(@end, flight) }
+pub inline fn LegRange.before(self, leg_id: LegId) -> LegRange {
+  LegRange { start: min(@start, leg_id), end: min(@end, leg_id) }
 }
 
-pub inline fn LegRange.after(self, flight: LegId) -> LegRange {
-  LegRange { start: min(max(@start, flight + 1), @end), end: @end }
+pub inline fn LegRange.after(self, leg_id: LegId) -> LegRange {
+  LegRange { start: min(max(@start, leg_id + 1), @end), end: @end }
 }
 
 // One way to take a flight, with all that the search reads of it.
@@ -53,16 +53,16 @@ pub type Network {
   pub readonly rules: Rules,
   pub readonly legs: List<Leg>,
   pub readonly departure_times: List<Time>,  // These are the legs' too, but quicker to search.
-  pub readonly departures: List<LegRange>,   // These are the flights that leave each airport.
+  pub readonly departures: List<LegRange>,   // These are the legs that leave each airport.
   pub readonly base_departures: LegRange,
   pub readonly span: Int,  // This is the time from the first departure to the last arrival.
   names: Names,
   base_names: List<Text>,
   numbers: List<Airport>,  // This has the new number of each airport in the timetable.
 }
-  // Each flight is followed by exactly those that leave where it lands, in time.
+  // Each leg is followed by exactly those that leave where it lands, in time.
   claim are_linked(@legs, @rules)
-  // The flights are in order of airport, then time, then name, and then flown before ridden.
+  // The legs are in order of airport, then time, then name, and then flown before ridden.
   claim is_grouped(@legs, @departures)
     and is_in_time_order(@legs)
     and is_in_name_order(@legs, @names)
@@ -139,7 +139,7 @@ pub fn Network.new(take timetable: Timetable, take rules: Rules) -> Network {
   }
 }
 
-pub spec fn LegRange.has(self, flight: Int) -> Bool { @start <= flight < @end }
+pub spec fn LegRange.has(self, leg_id: Int) -> Bool { @start <= leg_id < @end }
 
 pub spec fn can_follow(landed: Leg, next: Leg, window: Window) -> Bool {
   next.from == landed.to and window.has(next.departs - landed.arrives)
@@ -150,7 +150,7 @@ pub spec fn are_linked(legs: [Leg], rules: Rules) -> Bool {
   every landed in legs { is_linked(landed, legs, rules) }
 }
 
-// Its connections also come before the flights that follow a rest, even if it has none.
+// Its connections also come before the legs that follow a rest, even if it has none.
 pub spec fn is_linked(landed: Leg, legs: [Leg], rules: Rules) -> Bool {
   landed.connections.end <= legs.size
     and landed.after_rest.end <= legs.size
@@ -188,14 +188,14 @@ spec fn may_precede(a: Leg, b: Leg, names: Names) -> Bool {
 }
 
 // Claims use this in place of an index, since they need an answer for any number.
-pub spec fn Network.leg(self, flight: Int) -> Leg { @legs.get(flight) else vacant }
+pub spec fn Network.leg(self, leg_id: Int) -> Leg { @legs.get(leg_id) else vacant }
 
-pub inline fn Network.name_of(self, flight: LegId) -> [u8] { @names.get(@legs[flight].name) }
+pub inline fn Network.name_of(self, leg_id: LegId) -> [u8] { @names.get(@legs[leg_id].name) }
 pub inline fn Network.base_name(self, base: Airport) -> Str { @base_names[base] }
 
 // What those two return, for claims.
-pub spec fn Network.flight_spelling(self, flight: Int) -> [u8] {
-  @names.spelling(@leg(flight).name)
+pub spec fn Network.flight_spelling(self, leg_id: Int) -> [u8] {
+  @names.spelling(@leg(leg_id).name)
 }
 
 pub spec fn Network.base_spelling(self, base: Int) -> [u8] { @base_names.get(base) else "" }
@@ -217,7 +217,7 @@ pub fn Network.is_same_but_for_legs(self, other: Network) -> Bool {
 
 pub fn Network.all_legs(self) -> LegRange { LegRange { start: 0, end: u32(@legs.size) } }
 
-// Returns the flights that can start the base's trips, or with no base, any trip.
+// Returns the legs that can start the base's trips, or with no base, any trip.
 pub fn Network.first_legs(self, base: Airport?) -> LegRange {
   claim result.start <= result.end <= @legs.size
 
@@ -342,7 +342,7 @@ spec fn leg_for(flight: Flight, numbers: [Airport]) -> Leg {
   }
 }
 
-// Each airport's range has exactly the flights that leave it, and follows the last one's.
+// Each airport's range has exactly the legs that leave it, and follows the last one's.
 pub spec fn is_grouped(legs: [Leg], departures: [LegRange]) -> Bool {
   opaque
   (every leg in legs { leg.from < departures.size }) and every airport, there in departures {
@@ -374,7 +374,7 @@ fn sort_each_airport(edit legs: [Leg], departures: [LegRange], names: Names) {
   })
 }
 
-// Names are slow to compare, so that's left for the flights that leave at the same time.
+// Names are slow to compare, so that's left for the legs that leave at the same time.
 fn sort_airport(edit legs: [Leg], names: Names) {
   claim is_permutation(legs, old legs)
   claim every j in 0..legs.size {
@@ -433,7 +433,7 @@ fn link(edit legs: [Leg], times: [Time], departures: [LegRange], rules: Rules) {
   })
 }
 
-// Finds those of an airport's flights that leave within the window after a time. Its two binary
+// Finds those of an airport's legs that leave within the window after a time. Its two binary
 // searches run side by side, and have no branch that depends on the times.
 inline fn leaving(times: [Time], airport: LegRange, after: Int, window: Window) -> LegRange {
   proved require is_in_order(times, airport)
@@ -479,21 +479,21 @@ spec fn is_in_order(times: [Time], airport: LegRange) -> Bool {
 
 // Returns our flights that aren't covered, in the order that they leave. A ride needs no covering.
 pub fn Network.uncovered_in_order(self, covered: BitSet) -> List<LegId> {
-  claim every flight: LegId {
-    result.has(flight)
-      == (flight < @legs.size and not @leg(flight).is_ridden and not covered.has(flight))
+  claim every leg_id: LegId {
+    result.has(leg_id)
+      == (leg_id < @legs.size and not @leg(leg_id).is_ridden and not covered.has(leg_id))
   }
 
-  claim result.all_distinct(flight => flight) and @is_in_leaving_order(result)
+  claim result.all_distinct(leg_id => leg_id) and @is_in_leaving_order(result)
 
   numbers = covered.complement(@legs.size).list()
-  legs = numbers.map(flight => u32(flight))
-  prove legs.all_distinct(flight => flight)
-  var leg_ids = legs.filter(flight => not @legs[flight].is_ridden)
-  prove leg_ids.all_distinct(flight => flight)
+  legs = numbers.map(leg_id => u32(leg_id))
+  prove legs.all_distinct(leg_id => leg_id)
+  var leg_ids = legs.filter(leg_id => not @legs[leg_id].is_ridden)
+  prove leg_ids.all_distinct(leg_id => leg_id)
   spec unsorted = leg_ids
   leg_ids.sort_with((a, b) => @leaves_before(a, b))
-  proof permutation_distinct(leg_ids, unsorted, flight => flight)
+  proof permutation_distinct(leg_ids, unsorted, leg_id => leg_id)
   leg_ids
 }
 
@@ -511,7 +511,7 @@ pub spec fn Network.is_in_leaving_order(self, leg_ids: [LegId]) -> Bool {
   }
 }
 
-// Returns the flights that leave the airport from one time up to, but not including, another.
+// Returns the legs that leave the airport from one time up to, but not including, another.
 pub fn Network.leaving_between(self, airport: Airport, from: Int, until: Int) -> LegRange {
   claim result.start <= result.end <= @legs.size
   claim every i, leg in @legs {
@@ -522,20 +522,20 @@ pub fn Network.leaving_between(self, airport: Airport, from: Int, until: Int) ->
   leaving(@departure_times, @departures[airport], 0, Window { shortest: from, longest: until - 1 })
 }
 
-// Cuts off the flights from one airport that leave at the deadline or later. With no max_rest, the
-// flights after a rest run to the end of the timetable.
+// Cuts off the legs from one airport that leave at the deadline or later. With no max_rest, the
+// legs after a rest run to the end of the timetable.
 pub inline fn Network.leaving_before(self, range: LegRange, deadline: Int) -> LegRange {
   legs = @legs[range.start..range.end]
   if legs.is_empty() or legs[legs.size - 1].departs < deadline { return range }
   LegRange { ..range, end: range.start + u32(legs.partition_point(leg => leg.departs < deadline)) }
 }
 
-// The flights that a crew from `base` can connect to after this one.
+// The legs that a crew from `base` can connect to after this one.
 pub inline fn Leg.connections_for(self, base: Airport, rules: Rules) -> LegRange {
   if @to == base and rules.at_base is :end { no_legs } else { @connections }
 }
 
-// The flights that a crew from `base` can take after this one and a rest.
+// The legs that a crew from `base` can take after this one and a rest.
 pub inline fn Leg.after_rest_for(self, base: Airport, rules: Rules) -> LegRange {
   if @to == base and rules.at_base is not :rest { no_legs } else { @after_rest }
 }

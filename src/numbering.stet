@@ -1,11 +1,11 @@
-// The list of every allowable trip, which gives each its number. It tries every chain of flights,
+// The list of every allowable trip, which gives each its number. It tries every chain of legs,
 // with no pruning and nothing remembered. The program doesn't call anything here.
 part proofs/numbering
 
 import ./allowable { first_leg, is_allowable, keeps_rules, last_leg }
 import ./network { Airport, LegId, Network, no_legs }
 
-// Some flights in a row, which may be a trip or the end of one.
+// Some legs in a row, which may be a trip or the end of one.
 pub type Chain = List<LegId>
 
 // Trip number 1 is the first of these.
@@ -52,13 +52,13 @@ pub proof fn each_base_has_a_span(network: Network, base: Airport) {
   count_span(network, base, all_trips(network), span)
 }
 
-// One of the trips from position `start` in the list up to `end` has the flight.
-pub spec fn is_taken(network: Network, flight: LegId, start: Int, end: Int) -> Bool {
+// One of the trips from position `start` in the list up to `end` has the leg.
+pub spec fn is_taken(network: Network, leg_id: LegId, start: Int, end: Int) -> Bool {
   opaque
-  any i, trip in all_trips(network) { start <= i < end and trip.has(flight) }
+  any i, trip in all_trips(network) { start <= i < end and trip.has(leg_id) }
 }
 
-// Chains are ordered flight by flight, and one comes before those that extend it.
+// Chains are ordered leg by leg, and one comes before those that extend it.
 pub spec fn precedes(a: [LegId], b: [LegId]) -> Bool {
   if a.is_empty() or b.is_empty() { return not b.is_empty() }
   if a[0] != b[0] { a[0] < b[0] } else { precedes(a[1..], b[1..]) }
@@ -69,7 +69,7 @@ pub spec fn endings(network: Network, chain: [LegId]) -> [Chain] {
   endings_before(network, chain, network.legs.size)
 }
 
-// Those of them that are empty, or whose first flight is before `end`.
+// Those of them that are empty, or whose first leg is before `end`.
 pub spec fn endings_before(network: Network, chain: [LegId], end: Int) -> [Chain] {
   opaque
 
@@ -86,7 +86,7 @@ pub spec fn endings_before(network: Network, chain: [LegId], end: Int) -> [Chain
   earlier + endings_before(network, chain + [next], network.legs.size).map(rest => [next] + rest)
 }
 
-// Each flight that's added makes this smaller, so a chain can't go on forever.
+// Each leg that's added makes this smaller, so a chain can't go on forever.
 spec fn time_left(network: Network, chain: [LegId]) -> Int {
   if chain.is_empty() { 1 << 34 } else { (1 << 32) - last_leg(network, chain).arrives }
 }
@@ -101,12 +101,12 @@ pub spec fn trips_before(network: Network, chain: [LegId]) -> Int {
     + endings_before(network, earlier, min(last, network.legs.size)).size
 }
 
-// The same, once a search is past the chain and all that it leads to by flights before `end`.
+// The same, once a search is past the chain and all that it leads to by legs before `end`.
 pub spec fn trips_up_to(network: Network, chain: [LegId], end: Int) -> Int {
   trips_before(network, chain) + endings_before(network, chain, min(end, network.legs.size)).size
 }
 
-// No allowable trip begins with the chain and then this flight.
+// No allowable trip begins with the chain and then this leg.
 pub spec fn is_dead_end(network: Network, chain: [LegId], next: Int) -> Bool {
   0 <= next < network.legs.size and endings(network, chain + [u32(next)]).is_empty()
 }

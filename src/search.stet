@@ -330,7 +330,7 @@ fn Search.skip_to_child<V: Visitor>(edit self, tree: Tree, edit visitor: V, flig
     last_frame(tree.network, scope, @memo.keys, @frames, trail)
     prove node[..trail.path.size] == trail.path
     crew.links_follow_the_rules(tree.network, @top().step.crew(scope.base))
-    crew.take_flight(tree.network, @top().step.crew(scope.base), trail.path, flight)
+    crew.take_leg(tree.network, @top().step.crew(scope.base), trail.path, flight)
     if @frames.size == @frames_to_stop { numbering.precedes_at(node, @stop, @frames.size) }
     if @frames.size == @frames_to_stop and flight == @stop[@frames.size] {
       numbering.precedes_at(node, @stop, @frames.size + 1)
@@ -403,7 +403,7 @@ inline fn Search.enter_next_child<V: Visitor>(
     spec arrival = @top().child(tree.network, @memo.scope(), flight)
     proof {
       last_frame(tree.network, @memo.scope(), @memo.keys, @frames, visitor.trail())
-      tree.closed_flights_are_dead_ends(arrival.crew, arrival.chain)
+      tree.closed_legs_are_dead_ends(arrival.crew, arrival.chain)
       numbering.pass_child(tree.network, visitor.trail().path, flight)
     }
 
@@ -411,14 +411,14 @@ inline fn Search.enter_next_child<V: Visitor>(
     parent = @frames[@frames.size - 1]
     (left, offsets) = (parent.step.left, parent.offsets)
     before = if follows_rest { left.after_rest(tree.network.rules, leg.departs) } else { left }
-    prove Crew.of(@base, flight, before).after_flight(tree.network) == arrival.crew
+    prove Crew.of(@base, flight, before).after_leg(tree.network) == arrival.crew
     writable_cell =
       @memo.cell_to_write(tree.network, cell, offsets, leg.from, left, before.rests, mode)
     if tree.is_open(@base, flight, before, mode) {
       step = Step {
         flight,
         follows_rest,
-        left: before.after_flight(leg.departs, leg.arrives, mode.has_rides and leg.is_ridden),
+        left: before.after_leg(leg.departs, leg.arrives, mode.has_rides and leg.is_ridden),
       }
 
       @enter(tree, edit visitor, step, writable_cell, mode)

@@ -28,7 +28,7 @@ pub spec fn after_number(network: Network, number: Int) -> [u8] {
   chain_text(network, all_trips(network).get(number - 1) else []) + "\n"
 }
 
-// Its base, and then its flights, with a bar for each rest.
+// Its base, and then its legs, with a bar for each rest.
 pub spec fn chain_text(network: Network, chain: [LegId]) -> [u8] {
   last = chain.last() else return []
   before = if chain.size == 1 {
@@ -40,18 +40,18 @@ pub spec fn chain_text(network: Network, chain: [LegId]) -> [u8] {
   before + step_text(network, last, follows_a_rest(network, chain))
 }
 
-pub spec fn step_text(network: Network, flight: Int, follows_rest: Bool) -> [u8] {
+pub spec fn step_text(network: Network, leg_id: Int, follows_rest: Bool) -> [u8] {
   (if follows_rest { " | " } else { " " })
-    + network.flight_spelling(flight)
-    + (if network.leg(flight).is_ridden { ",dh" } else { "" })
+    + network.flight_spelling(leg_id)
+    + (if network.leg(leg_id).is_ridden { ",dh" } else { "" })
 }
 
-// What a line says after a flight, if the trip goes on this way from there.
-pub spec fn way_text(network: Network, flight: Int, way: [LegId]) -> [u8] {
+// What a line says after a leg, if the trip goes on this way from there.
+pub spec fn way_text(network: Network, leg_id: Int, way: [LegId]) -> [u8] {
   decreases way.size
 
   next = way.first() else return "\n"
-  step_text(network, next, is_rest(network.rules, network.leg(flight), network.leg(next)))
+  step_text(network, next, is_rest(network.rules, network.leg(leg_id), network.leg(next)))
     + way_text(network, next, way[1..])
 }
 
@@ -64,13 +64,13 @@ pub spec fn is_footer(network: Network, trips: Int, text: [u8]) -> Bool {
 }
 
 pub spec fn are_uncovered(network: Network, leg_ids: [LegId]) -> Bool {
-  leg_ids.all_distinct(flight => flight)
+  leg_ids.all_distinct(leg_id => leg_id)
     and network.is_in_leaving_order(leg_ids)
-    and every flight: LegId {
-      leg_ids.has(flight)
-        == (flight < network.legs.size
-          and not network.leg(flight).is_ridden
-          and not is_taken(network, flight, 0, all_trips(network).size))
+    and every leg_id: LegId {
+      leg_ids.has(leg_id)
+        == (leg_id < network.legs.size
+          and not network.leg(leg_id).is_ridden
+          and not is_taken(network, leg_id, 0, all_trips(network).size))
     }
 }
 
@@ -78,7 +78,7 @@ pub spec fn footer_text(network: Network, trips: Int, uncovered: [LegId]) -> [u8
   "trips "
     + signed_decimal(trips)
     + "\n"
-    + uncovered.flat_map(flight => "uncovered " + network.flight_spelling(flight) + "\n")
+    + uncovered.flat_map(leg_id => "uncovered " + network.flight_spelling(leg_id) + "\n")
 }
 
 pub proof fn runs_are_in_listing(network: Network, whole: Span, run: Span) {

@@ -177,7 +177,7 @@ pub fn Tree.first_step(self, flight: LegId) -> Step {
   claim result.flight == flight and result.is_end_of(@network, [flight])
 
   leg = @network.legs[flight]
-  left = @allowance_for(flight).after_flight(leg.departs, leg.arrives, leg.is_ridden)
+  left = @allowance_for(flight).after_leg(leg.departs, leg.arrives, leg.is_ridden)
   Step { flight, follows_rest: false, left }
 }
 
@@ -206,11 +206,11 @@ pub fn Tree.start_from(self, first: LegId) -> Step? {
     step = Step {
       flight,
       follows_rest: false,
-      left: fresh.after_flight(leg.departs, leg.arrives, leg.is_ridden),
+      left: fresh.after_leg(leg.departs, leg.arrives, leg.is_ridden),
     }
 
     proof crew.begin_trip(@network, flight, fresh.trip_deadline)
-    proof @closed_flights_are_dead_ends(step.crew(leg.from), [flight])
+    proof @closed_legs_are_dead_ends(step.crew(leg.from), [flight])
     if @is_open(leg.from, flight, fresh, @mode()) { return step }
   }
 
@@ -250,13 +250,13 @@ pub inline fn Tree.is_open(
 ) -> Bool {
   proved require mode.has_rides == @has_rides
   claim if left.flights >= 0 and left.rides >= 0 {
-    result == @admits(Crew.of(base, flight, left).after_flight(@network))
+    result == @admits(Crew.of(base, flight, left).after_leg(@network))
   }
 
   leg = @network.legs[flight]
   is_ridden = mode.has_rides and leg.is_ridden
   if not left.covers(leg.departs, leg.arrives, is_ridden) { return false }
-  after = left.after_flight(leg.departs, leg.arrives, is_ridden)
+  after = left.after_leg(leg.departs, leg.arrives, is_ridden)
   outlook = @outlooks[base][flight]
   if leg.to == base { return true }
   if mode.has_rides and outlook.rides > after.rides { return false }
@@ -265,7 +265,7 @@ pub inline fn Tree.is_open(
 
 // The same test, of a crew that has just landed.
 pub spec fn Tree.admits(self, landed: Crew) -> Bool {
-  (leg, after) = (@network.leg(landed.flight), @outlook_for(landed))
+  (leg, after) = (@network.leg(landed.leg_id), @outlook_for(landed))
   leg.arrives <= landed.duty_deadline
     and landed.flying >= 0
     and landed.flights >= 0
@@ -278,11 +278,11 @@ pub spec fn Tree.admits(self, landed: Crew) -> Bool {
 }
 
 pub spec fn Tree.outlook_for(self, landed: Crew) -> Outlook? {
-  (try @outlooks.get(landed.base)).get(landed.flight)
+  (try @outlooks.get(landed.base)).get(landed.leg_id)
 }
 
 // A flight that's open keeps the rules, and one that isn't leads to no allowable trip.
-pub proof fn Tree.closed_flights_are_dead_ends(self, landed: Crew, chain: [LegId]) {
+pub proof fn Tree.closed_legs_are_dead_ends(self, landed: Crew, chain: [LegId]) {
   require landed.came_by(@network, chain)
   claim if @admits(landed) {
     keeps_rules(@network, chain) and landed.is_legal(@network)
@@ -339,7 +339,7 @@ pub inline fn Tree.step_after(self, step: Step, flight: LegId, follows_rest: Boo
 
   leg = @network.legs[flight]
   before = if follows_rest { step.left.after_rest(@network.rules, leg.departs) } else { step.left }
-  Step { flight, follows_rest, left: before.after_flight(leg.departs, leg.arrives, leg.is_ridden) }
+  Step { flight, follows_rest, left: before.after_leg(leg.departs, leg.arrives, leg.is_ridden) }
 }
 
 // Tests whether the flights are a node that a search could start or stop at.
@@ -371,7 +371,7 @@ pub fn Tree.has_node(self, node: Node) -> Bool {
 
     proof {
       crew.links_follow_the_rules(@network, step.crew(base))
-      crew.take_flight(@network, step.crew(base), node[..depth], next)
+      crew.take_leg(@network, step.crew(base), node[..depth], next)
       prove node[..depth] + [next] == node[..depth + 1]
     }
 

@@ -26,9 +26,9 @@ spec fn Prospect.is_as_good_as(self, other: Prospect) -> Bool {
     and @rides <= other.rides
 }
 
-// The crew has just taken the prospect's flight, and had enough for the prospect before it.
+// The crew has just taken the prospect's leg, and had enough for the prospect before it.
 spec fn Prospect.is_open_to(self, network: Network, crew: Crew) -> Bool {
-  leg = network.leg(crew.flight)
+  leg = network.leg(crew.leg_id)
   (flying, flights) = if leg.is_ridden { (0, 0) } else { (leg.arrives - leg.departs, 1) }
   @rides <= crew.rides + Int(leg.is_ridden)
     and ((@this_duty.lands <= crew.duty_deadline
@@ -56,8 +56,8 @@ spec fn says_by(minutes: Need, now: Int, lands: Int) -> Bool {
 }
 
 spec fn is_latest_first(order: [u32], network: Network) -> Bool {
-  (every flight in order { flight < network.legs.size })
-    and (every flight in 0..network.legs.size { order.has(u32(flight)) })
+  (every leg_id in order { leg_id < network.legs.size })
+    and (every leg_id in 0..network.legs.size { order.has(u32(leg_id)) })
     and order.sorted((a, b) => network.leg(a).arrives > network.leg(b).arrives)
 }
 
@@ -67,33 +67,33 @@ spec fn SlidingBest.is_best_of(self, prospects: [Prospect]) -> Bool {
   0 <= @start <= @middle
     and @end() <= prospects.size
     and @before_middle.later.rests >= 0
-    and (every flight in @start..@middle { @before_middle.is_as_good_as(prospects[flight]) })
+    and (every leg_id in @start..@middle { @before_middle.is_as_good_as(prospects[leg_id]) })
     and every i, bound in @from_middle {
       bound.later.rests >= 0
-        and every flight in @middle..@middle + i + 1 { bound.is_as_good_as(prospects[flight]) }
+        and every leg_id in @middle..@middle + i + 1 { bound.is_as_good_as(prospects[leg_id]) }
     }
 }
 
-// Each flight's prospect, going by the outlooks that are known so far.
+// Each leg's prospect, going by the outlooks that are known so far.
 spec fn prospects_in(network: Network, base: Airport, known: [Outlook]) -> [Prospect] {
   opaque
 
   claim result.size == network.legs.size
-  claim every flight, each in result {
-    each == prospect(network.rules, base, network.legs[flight], known.get(flight) else Outlook {})
+  claim every leg_id, each in result {
+    each == prospect(network.rules, base, network.legs[leg_id], known.get(leg_id) else Outlook {})
   }
 
   range_list(0, network.legs.size).map(
-    flight => prospect(network.rules, base, network.leg(flight), known.get(flight) else Outlook {})
+    leg_id => prospect(network.rules, base, network.leg(leg_id), known.get(leg_id) else Outlook {})
   )
 }
 
-// It has only read flights that land after now, whose outlooks won't change.
+// It has only read legs that land after now, whose outlooks won't change.
 spec fn SlidingBest.is_current(self, network: Network, prospects: [Prospect], now: Int) -> Bool {
-  @is_best_of(prospects) and every flight in @start..@end() { network.leg(flight).arrives > now }
+  @is_best_of(prospects) and every leg_id in @start..@end() { network.leg(leg_id).arrives > now }
 }
 
-// A hopeful outlook after a flight gives a hopeful prospect before it.
+// A hopeful outlook after a leg gives a hopeful prospect before it.
 proof fn prospect_is_hopeful(
   network: Network,
   base: Airport,
@@ -102,16 +102,16 @@ proof fn prospect_is_hopeful(
   way: [LegId],
 ) {
   require crew.base == base,
-    0 <= crew.flight < network.legs.size,
-    after.is_hopeful(network, base, crew.flight)
+    0 <= crew.leg_id < network.legs.size,
+    after.is_hopeful(network, base, crew.leg_id)
   require crew.is_plausible(network), crew.gets_home(network, way)
-  claim prospect(network.rules, base, network.leg(crew.flight), after).is_open_to(network, crew)
+  claim prospect(network.rules, base, network.leg(crew.leg_id), after).is_open_to(network, crew)
 
-  // The flight's own outlook is hopeful, so it lets the crew start on this way.
+  // The leg's own outlook is hopeful, so it lets the crew start on this way.
   if way.size > 0 {
     prove Attempt { crew, way }.succeeds_in(network)
     prove after.lets_take(network, crew, way[0]) by {
-      unfold after.is_hopeful(network, base, crew.flight)
+      unfold after.is_hopeful(network, base, crew.leg_id)
     }
   }
 }
@@ -119,15 +119,15 @@ proof fn prospect_is_hopeful(
 proof fn outlook_is_hopeful(
   network: Network,
   base: Airport,
-  flight: Int,
+  leg_id: Int,
   known: [Outlook],
   connecting: Prospect,
   resting: Prospect,
   after: Outlook,
 ) {
-  spec leg = network.leg(flight)
+  spec leg = network.leg(leg_id)
 
-  require 0 <= flight < network.legs.size, known.size == network.legs.size
+  require 0 <= leg_id < network.legs.size, known.size == network.legs.size
   require after.reflects(leg.arrives, connecting, resting)
   require every next, later in network.legs {
     (if later.arrives > leg.arrives { known[next].is_hopeful(network, base, next) })
@@ -139,20 +139,20 @@ proof fn outlook_is_hopeful(
       })
   }
 
-  claim after.is_hopeful(network, base, flight)
+  claim after.is_hopeful(network, base, leg_id)
 
   prove every attempt: Attempt {
     if attempt.crew.base == base
-        and attempt.crew.flight == flight
+        and attempt.crew.leg_id == leg_id
         and attempt.succeeds_in(network) {
       after.lets_take(network, attempt.crew, attempt.way[0])
     }
   } by {
     next = attempt.way[0]
     later = attempt.crew.after(network, next)
-    links_follow_the_rules(network, attempt.crew)  // So the next flight's prospect was considered.
+    links_follow_the_rules(network, attempt.crew)  // So the next leg's prospect was considered.
 
-    // The next flight lands later, so its outlook is already known to be hopeful.
+    // The next leg lands later, so its outlook is already known to be hopeful.
     prospect_is_hopeful(network, base, known[next], later, attempt.way[1..])
   }
 }
@@ -167,7 +167,7 @@ pub proof fn pruning_is_safe(
 ) {
   require are_sound(outlooks, network), crew.came_by(network, chain), way.size > 0
   claim if allowable.is_allowable(network, chain + way) {
-    outlooks[crew.base][crew.flight].lets_take(network, crew, way[0])
+    outlooks[crew.base][crew.leg_id].lets_take(network, crew, way[0])
   }
 
   allowance_is_exact(network, crew, chain, way)

@@ -4,29 +4,29 @@ part of memo
 // A crew that has this many rests left can't use them up before its deadline.
 spec fn has_rests_to_spare(network: Network, landed: Crew) -> Bool {
   opaque
-  now = network.leg(landed.flight).arrives
+  now = network.leg(landed.leg_id).arrives
   every leg in network.legs {
     if leg.arrives <= landed.trip_deadline {
-      leg.arrives - now < (landed.rests + 1) * rest_and_flight(network.rules)
+      leg.arrives - now < (landed.rests + 1) * rest_and_leg(network.rules)
     }
   }
 }
 
 // The least time from one landing to the next, with a rest between them.
-spec fn rest_and_flight(rules: Rules) -> Int {
+spec fn rest_and_leg(rules: Rules) -> Int {
   max(rules.min_connection, rules.release + rules.min_rest + rules.report) + 1
 }
 
 spec fn can_never_run_out(network: Network) -> Bool {
   min(search_horizon(network.rules), network.span)
-    < network.rules.max_duties * rest_and_flight(network.rules)
+    < network.rules.max_duties * rest_and_leg(network.rules)
 }
 
 proof fn rests_take_time(network: Network, chain: [LegId]) {
   require chain.size > 0, keeps_rules(network, chain[..chain.size - 1])
   require allowable.may_add(network, chain[..chain.size - 1], chain[chain.size - 1])
   decreases chain.size
-  claim (duty_count(network, chain) - 1) * rest_and_flight(network.rules)
+  claim (duty_count(network, chain) - 1) * rest_and_leg(network.rules)
     <= last_leg(network, chain).arrives - first_leg(network, chain).departs
 
   if chain.size > 1 { rests_take_time(network, chain[..chain.size - 1]) }
@@ -47,26 +47,26 @@ spec fn has_rides_for_any_trip(network: Network) -> Bool {
 // It has a ride left for each minute until the last landing that it could make.
 spec fn has_rides_to_spare(network: Network, landed: Crew) -> Bool {
   opaque
-  now = network.leg(landed.flight).arrives
+  now = network.leg(landed.leg_id).arrives
   every leg in network.legs {
     if leg.arrives <= landed.trip_deadline { leg.arrives - now <= landed.rides }
   }
 }
 
-proof fn flights_take_time(network: Network, chain: [LegId]) {
+proof fn legs_take_time(network: Network, chain: [LegId]) {
   require chain.size > 0, keeps_rules(network, chain[..chain.size - 1])
   require allowable.may_add(network, chain[..chain.size - 1], chain[chain.size - 1])
   decreases chain.size
   claim chain.size <= last_leg(network, chain).arrives - first_leg(network, chain).departs
 
-  if chain.size > 1 { flights_take_time(network, chain[..chain.size - 1]) }
+  if chain.size > 1 { legs_take_time(network, chain[..chain.size - 1]) }
 }
 
 proof fn real_crews_have_rides_to_spare(network: Network, landed: Crew, chain: [LegId]) {
   require has_rides_for_any_trip(network), landed.came_by(network, chain)
   claim has_rides_to_spare(network, landed)
 
-  flights_take_time(network, chain)
+  legs_take_time(network, chain)
   allowable.chains_run_forward(network, chain[..chain.size - 1])
 }
 
@@ -77,7 +77,7 @@ spec fn have_like_reserves(network: Network, a: Crew, b: Crew) -> Bool {
 }
 
 proof fn like_crews_get_home_alike(network: Network, a: Crew, b: Crew, way: [LegId]) {
-  require 0 <= a.flight < network.legs.size,
+  require 0 <= a.leg_id < network.legs.size,
     b == Crew { ..a, rests: b.rests, rides: b.rides },
     have_like_reserves(network, a, b)
   decreases way.size
@@ -91,8 +91,8 @@ proof fn like_crews_get_home_alike(network: Network, a: Crew, b: Crew, way: [Leg
 
 // Neither can connect, so it doesn't matter what they have left of this duty.
 proof fn tired_crews_get_home_alike(network: Network, a: Crew, b: Crew, way: [LegId]) {
-  require 0 <= a.flight < network.legs.size, 0 <= a.base <= u32.max_value()
-  require a.base == b.base, a.flight == b.flight, a.trip_deadline == b.trip_deadline
+  require 0 <= a.leg_id < network.legs.size, 0 <= a.base <= u32.max_value()
+  require a.base == b.base, a.leg_id == b.leg_id, a.trip_deadline == b.trip_deadline
   require a.has_flown == b.has_flown
   require have_like_reserves(network, a, b), must_end_duty(network, a), must_end_duty(network, b)
   claim a.gets_home(network, way) == b.gets_home(network, way)
@@ -151,10 +151,10 @@ proof fn rested_crews_are_fresh(network: Network, landed: Crew, chain: [LegId]) 
   claim landed == Crew.fresh(
     network,
     landed.base,
-    landed.flight,
+    landed.leg_id,
     landed.trip_deadline,
     landed.rests,
-    landed.rides + Int(network.leg(landed.flight).is_ridden),
+    landed.rides + Int(network.leg(landed.leg_id).is_ridden),
     landed.has_flown,
   )
 }

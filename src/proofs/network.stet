@@ -1,4 +1,4 @@
-// Why grouping and sorting the flights loses none of them.
+// Why grouping and sorting the legs loses none of them.
 part of network
 
 spec fn count_from(legs: [Leg], airport: Int) -> Int { legs.count(leg => leg.from == airport) }
@@ -78,10 +78,10 @@ proof fn all_placed(all: [Leg], legs: [Leg], departures: [LegRange]) {
   }
 }
 
-pub proof fn Network.airports_are_together(self, flight: Int) {
-  require 0 <= flight < @legs.size
-  claim every later in flight..@legs.size { @legs[flight].from <= @legs[later].from }
-  claim every later in flight + 1..@legs.size { @legs[flight + 1].from <= @legs[later].from }
+pub proof fn Network.airports_are_together(self, leg_id: Int) {
+  require 0 <= leg_id < @legs.size
+  claim every later in leg_id..@legs.size { @legs[leg_id].from <= @legs[later].from }
+  claim every later in leg_id + 1..@legs.size { @legs[leg_id + 1].from <= @legs[later].from }
 
   prove every i in 0..@legs.size { i >= @departures[@legs[i].from].start }
 }

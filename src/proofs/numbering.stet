@@ -87,7 +87,7 @@ pub proof fn endings_grow(network: Network, chain: [LegId], end: Int, later_end:
 
 // The trips that begin with a chain are next to each other in the list.
 pub proof fn trips_below(network: Network, chain: [LegId]) {
-  require every flight in chain { flight < network.legs.size }
+  require every leg_id in chain { leg_id < network.legs.size }
   decreases chain.size
 
   spec first = trips_before(network, chain)
@@ -176,7 +176,7 @@ pub proof fn beginnings_precede(a: [LegId], size: Int, b: [LegId]) {
 pub proof fn place_by_beginning(network: Network, chain: [LegId], size: Int) {
   spec beginning = chain[..size]
 
-  require 0 <= size <= chain.size, every flight in chain { flight < network.legs.size }
+  require 0 <= size <= chain.size, every leg_id in chain { leg_id < network.legs.size }
   decreases chain.size
 
   claim trips_before(network, beginning) <= trips_before(network, chain)
@@ -190,7 +190,7 @@ pub proof fn place_by_beginning(network: Network, chain: [LegId], size: Int) {
   endings_grow(network, earlier, last + 1, network.legs.size)
 }
 
-// The chains have at least `same` flights in common at their starts.
+// The chains have at least `same` legs in common at their starts.
 pub proof fn places_are_in_order(network: Network, a: [LegId], b: [LegId], same: Int) {
   require keeps_rules(network, a), keeps_rules(network, b), precedes(a, b)
   require 0 <= same <= min(a.size, b.size), a[..same] == b[..same]
@@ -232,7 +232,7 @@ pub proof fn visit_node(network: Network, node: [LegId]) {
   trips_below(network, node)
 }
 
-// The trips whose first flights are from `start` up to `end` are next to each other in the list.
+// The trips whose first legs are from `start` up to `end` are next to each other in the list.
 pub proof fn trips_between(network: Network, start: Int, end: Int) {
   spec first = trips_up_to(network, [], start)
   spec after = trips_up_to(network, [], end)

@@ -380,8 +380,8 @@ proof fn look_at_child(
       or frame.offers_cell(network, scope, keys, frame.offsets.connections + flight, child)
   }
 
-  crew.take_flight(network, frame.step.crew(scope.base), frame.node, flight)
-  tree.closed_flights_are_dead_ends(child.crew, child.chain)
+  crew.take_leg(network, frame.step.crew(scope.base), frame.node, flight)
+  tree.closed_legs_are_dead_ends(child.crew, child.chain)
   if frame.after_rest.has(flight) {
     unfold scope.files_under(network, child, keys[frame.offsets.after_rest + flight])
   } else {
@@ -463,7 +463,7 @@ proof fn children_are_complete(tree: Tree, scope: Scope, row: Row, frame: Frame)
   crew.real_crews_are_plausible(network, landed, frame.node)
   crew.links_follow_the_rules(network, landed)
   prove landed.rests >= 0 by { unfold landed.came_by(network, frame.node) }
-  prove tree.outlooks[landed.base][landed.flight].is_sound(network, landed.base, landed.flight)
+  prove tree.outlooks[landed.base][landed.leg_id].is_sound(network, landed.base, landed.leg_id)
   prove every next in Int(frame.connections.start)..frame.connections.end {
     leg.connections_for(u32(landed.base), network.rules).has(u32(next))
   }
