@@ -1,6 +1,6 @@
 // Counts the trips on all threads, numbers them, and notes which flights they cover.
 //
-// It starts with a piece for each run of first flights, and counts them side by side. A piece's
+// It starts with a piece for each run of first legs, and counts them side by side. A piece's
 // trips get their numbers once all the pieces before it have been counted.
 //
 // A piece overruns if it has a large subtree that its memo can't shorten. What's left of it is then
@@ -50,7 +50,7 @@ type Job = uncut(Stretch) | piece(Stretch) | counted(Tally)
 pub type Census {
   sizes: CensusSizes,
   pub readonly enough: Int,       // It stops once it has numbered this many trips.
-  pub readonly until: LegId = 0,  // It's of the trips whose first flights come before this one.
+  pub readonly until: LegId = 0,  // It's of the trips whose first legs come before this one.
   jobs: List<Job> = [],           // These are in the walk's order, and hold every unnumbered trip.
   pub readonly trips: Int = 0,    // This is how many have been numbered.
   pub readonly covered: BitSet = BitSet.new(),
@@ -72,12 +72,12 @@ pub spec fn Census.goal(self, network: Network) -> Int {
 }
 
 // A census of the whole tree that's over has counted every trip, or else enough. If it's every one,
-// it has covered exactly their flights.
+// it has covered exactly their legs.
 pub proof fn Census.is_complete(self, network: Network) {
   require @is_in(network), @is_over(), @until == network.legs.size
   claim @trips == min(all_trips(network).size, @enough)
   claim if @trips < @enough {
-    every flight: LegId { @covered.has(flight) == is_taken(network, flight, 0, @trips) }
+    every leg_id: LegId { @covered.has(leg_id) == is_taken(network, leg_id, 0, @trips) }
   }
 }
 
@@ -101,7 +101,7 @@ pub fn Census.empty(sizes: CensusSizes, enough: Int = Int.max_value()) -> Census
   Census { sizes, enough }
 }
 
-// Counts on, to the end of the trips whose first flights come before this one.
+// Counts on, to the end of the trips whose first legs come before this one.
 pub fn Census.count_until(edit self, tree: Tree, until: LegId) {
   proved require @is_in(tree.network) and @is_over() and @until <= until <= tree.network.legs.size
   claim @is_in(tree.network) and @is_over() and @until == until and @trips == @goal(tree.network)
@@ -288,7 +288,7 @@ fn Census.number(edit self, tree: Tree, tally: Tally, edit numbered: List<Page>)
   }
 }
 
-// Counts no further than `most` trips. A page ends only at a first flight, so a piece has few.
+// Counts no further than `most` trips. A page ends only at a first leg, so a piece has few.
 fn count(tree: Tree, piece: Stretch, sizes: CensusSizes, most: Int) -> Tally {
   spec network = tree.network
   spec end = Job.counted(result).end(network)

@@ -15,7 +15,7 @@ test "the count and the uncovered flights are the model's, however the work is d
     while not census.is_over() { _ = census.next_pages(tree) }
     expect census.trips == airline.trips().size
     expect tree.network.uncovered_in_order(census.covered)
-        .map(flight => model.name_of(tree.network, flight))
+        .map(leg_id => model.name_of(tree.network, leg_id))
       == airline.uncovered_names()
   })
 }
@@ -38,7 +38,7 @@ test "a count can stop at any first flight, and go on from there" (
     census.count_until(tree, tree.network.all_legs().end)
     expect census.trips == trips.size
     expect tree.network.uncovered_in_order(census.covered)
-        .map(flight => model.name_of(tree.network, flight))
+        .map(leg_id => model.name_of(tree.network, leg_id))
       == airline.uncovered_names()
   })
 }

@@ -145,7 +145,7 @@ fn finish(tree: Tree, take census: Census) -> Totals {
 
   census.count_until(tree, tree.network.all_legs().end)
 
-  // A census that's over has the count, and the covered flights.
+  // A census that's over has the count, and the covered legs.
   proof census.is_complete(tree.network)
   if census.trips == Int.max_value() { fail TooManyTrips {} }
   Totals { trips: census.trips, covered: census.covered }
@@ -157,11 +157,11 @@ fn footer(tree: Tree, trips: Int, totals: Totals) -> List<u8> {
 
   uncovered = tree.network.uncovered_in_order(totals.covered)
   var text = "trips {trips}\n".into_bytes()
-  for done, flight in uncovered {
+  for done, leg_id in uncovered {
     invariant text == footer_text(tree.network, trips, uncovered[..done])
 
     text.extend("uncovered ")
-    text.extend(tree.network.name_of(flight))
+    text.extend(tree.network.name_of(leg_id))
     text.push('\n')
   }
 

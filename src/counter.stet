@@ -16,7 +16,7 @@ const lanes = 8
 pub type Counter {
   pub readonly trips: Int = 0,
   pub most: Int,  // It refuses any trip after this many.
-  // A flight is added as the search leaves it. A subtree that's taken whole was left before.
+  // A leg is added as the search leaves it. A subtree that's taken whole was left before.
   pub readonly covered: BitSet = BitSet.new(),
   pub readonly way: ProofOnly<Trail>,
 }
@@ -36,7 +36,7 @@ pub fn Counter.new(tree: Tree, start: [LegId], most: Int) -> Counter {
   counter
 }
 
-// Once the search has left every node, the covered flights are exactly those of the counted trips.
+// Once the search has left every node, the covered legs are exactly those of the counted trips.
 pub proof fn Counter.covers_its_trips(self, network: Network) {
   require @is_sound(network)
 
@@ -44,8 +44,8 @@ pub proof fn Counter.covers_its_trips(self, network: Network) {
   spec end = @way.skipped + @trips
   claim 0 <= start <= end <= all_trips(network).size
   claim if @way.path.is_empty() {
-    every flight: LegId {
-      @covered.has(flight) == is_taken(network, flight, start, end)
+    every leg_id: LegId {
+      @covered.has(leg_id) == is_taken(network, leg_id, start, end)
     }
   }
 }
@@ -66,8 +66,8 @@ pub Counter is Visitor {
 
   fn forget(edit self, _tree: Tree) {}
 
-  fn enter(edit self, _tree: Tree, _depth: Int, flight: LegId, _follows_rest: Bool) -> Int {
-    @way = proof_only(@way.down_to(flight, @trips))
+  fn enter(edit self, _tree: Tree, _depth: Int, leg_id: LegId, _follows_rest: Bool) -> Int {
+    @way = proof_only(@way.down_to(leg_id, @trips))
     @trips
   }
 
@@ -126,14 +126,14 @@ pub Counter is Visitor {
     taken
   }
 
-  fn leave(edit self, _tree: Tree, flight: LegId, mark: Int) {
-    if @trips > mark { @covered.add(flight) }
+  fn leave(edit self, _tree: Tree, leg_id: LegId, mark: Int) {
+    if @trips > mark { @covered.add(leg_id) }
     @way = proof_only(@way.up())
   }
 
-  fn leave_whole(edit self, tree: Tree, _depth: Int, flight: LegId, mark: Int) -> Summary {
+  fn leave_whole(edit self, tree: Tree, _depth: Int, leg_id: LegId, mark: Int) -> Summary {
     spec node = @way.path
-    @leave(tree, flight, mark)
+    @leave(tree, leg_id, mark)
     proof whole_subtrees_are_covered(tree.network, @way, node, @trips, @covered)
     @trips - mark
   }

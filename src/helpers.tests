@@ -25,6 +25,6 @@ pub fn each_node(tree: Tree, visit: fn(Walk)) {
 pub fn each_trip(tree: Tree, visit: fn(Walk)) {
   each_node(tree, walk => {
     last = walk.last_step()
-    if tree.network.legs[last.flight].to == walk.base and last.left.has_flown { visit(walk) }
+    if tree.network.legs[last.leg_id].to == walk.base and last.left.has_flown { visit(walk) }
   })
 }

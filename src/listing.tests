@@ -16,7 +16,7 @@ fn expect_the_models_listing(airline: model.Airline, sizes: ListingSizes) {
     lines = airline.numbered_lines()
     expect Paper.text() == lines.join("") and totals.trips == lines.size
     expect tree.network.uncovered_in_order(totals.covered)
-        .map(flight => model.name_of(tree.network, flight))
+        .map(leg_id => model.name_of(tree.network, leg_id))
       == airline.uncovered_names()
   }
 }

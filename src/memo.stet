@@ -1,9 +1,9 @@
 // Remembers subtrees, so that a search goes through each of them once.
 //
-// Many sequences reach the same flight with the same future. That's so if the flight begins a duty,
+// Many sequences reach the same leg with the same future. That's so if the leg begins a duty,
 // or has to end one, since then it doesn't matter how much of the duty's allowance is left. What's
 // below it depends only on the crew's base, its deadline, the rests that it has left and its
-// history. A memo is for one base and deadline, so it only has room for the flights that such
+// history. A memo is for one base and deadline, so it only has room for the legs that such
 // crews could take, and for the histories that a search has come to.
 part proofs/memo
 
@@ -25,7 +25,7 @@ pub const no_trips: Summary = 0
 // Stands in for a cell where a subtree has none.
 pub const no_cell = -1
 
-// A flight's place in its duty.
+// A leg's place in its duty.
 pub type Place = first | last
 
 // A memo has a level for each number of rests left, unless a crew can never run out of them. To
@@ -41,13 +41,13 @@ pub type History = Int
 // A crew that has flown and never ridden has this one.
 const only_flown: History = 0
 
-// The cells for the flights that leave one airport, for crews that are there with one history.
+// The cells for the legs that leave one airport, for crews that are there with one history.
 pub data Row { legs: LegRange, first_cell: Int, history: ProofOnly<History> }
 
 // Where a crew has landed, with its history and the rests that it has left.
 pub data Stopover { airport: Airport, history: History, rests: Int }
 
-// Adding these to the flights that can follow a stopover gives their cells.
+// Adding these to the legs that can follow a stopover gives their cells.
 pub data Offsets { connections: Int, after_rest: Int, is_extra: Bool }
 
 pub type Memo {
@@ -71,7 +71,7 @@ pub spec fn Memo.scope(self) -> Scope {
   Scope { base: @base, deadline: @deadline, top_level: @top_level, most_rests: @most_rests }
 }
 
-pub spec data Key { flight: Int, place: Place, level: Int, history: Int }
+pub spec data Key { leg_id: Int, place: Place, level: Int, history: Int }
 
 // The extra levels are numbered on from the top one.
 pub spec fn Scope.level_for(self, rests: Int, is_extra: Bool) -> Int {
@@ -82,7 +82,7 @@ pub spec fn Scope.lets_write(self, rests: Int, key: Key) -> Bool {
   rests <= @most_rests or key.level > @top_level
 }
 
-// A crew, and the flights that it came by.
+// A crew, and the legs that it came by.
 pub spec data Arrival { crew: Crew, chain: Chain }
 
 // This is the key of the cell that the crew uses.
@@ -94,14 +94,14 @@ pub spec fn Scope.files_under(self, network: Network, arrival: Arrival, key: Key
     and landed.base == @base
     and landed.trip_deadline == @deadline
     and landed.rests >= 0
-    and key.flight == landed.leg_id
+    and key.leg_id == landed.leg_id
     and key.level == @level_for(landed.rests, key.level > @top_level)
     and could_have_had(network, landed, key.history)
     and (key.place is :first) == follows_a_rest(network, chain)
     and (key.place is :first or must_end_duty(network, landed))
 }
 
-// A key has the crew's history from before its flight, so that a node's children share a row.
+// A key has the crew's history from before its leg, so that a node's children share a row.
 spec fn could_have_had(network: Network, landed: Crew, history: Int) -> Bool {
   if network.leg(landed.leg_id).is_ridden {
     history == history_for(network, landed.rides + 1, landed.has_flown)
@@ -153,7 +153,7 @@ pub spec fn Scope.suits(self, network: Network) -> Bool {
       or @top_level == network.rules.max_duties - 1)
 }
 
-// Each row has a cell for each level of each flight that could be in a trip with this deadline.
+// Each row has a cell for each level of each leg that could be in a trip with this deadline.
 pub spec fn Memo.is_laid_out(self, network: Network) -> Bool {
   opaque
   airports = max(network.departures.size, 1)
@@ -195,11 +195,11 @@ pub spec fn Memo.has_row(self, network: Network, airport: Int, history: Int, row
 }
 
 pub spec fn Scope.spans(self, network: Network, airport: Int, legs: LegRange) -> Bool {
-  legs.start <= legs.end <= network.legs.size and every flight, leg in network.legs {
-    legs.has(flight)
+  legs.start <= legs.end <= network.legs.size and every leg_id, leg in network.legs {
+    legs.has(leg_id)
         == (leg.from == airport
           and @deadline - search_horizon(network.rules) <= leg.departs < @deadline)
-      and if flight < legs.end and leg.from == airport { leg.departs < @deadline }
+      and if leg_id < legs.end and leg.from == airport { leg.departs < @deadline }
   }
 }
 
@@ -220,10 +220,10 @@ spec fn Row.keys_up_to(self, levels: Int) -> [Key] {
 }
 
 spec fn keys_for(legs: LegRange, place: Place, level: Int, history: Int) -> [Key] {
-  range_list(legs.start, legs.end).map(flight => Key { flight, place, level, history })
+  range_list(legs.start, legs.end).map(leg_id => Key { leg_id, place, level, history })
 }
 
-// Adding the offset to each of these flights gives its cell.
+// Adding the offset to each of these legs gives its cell.
 pub spec fn are_cells_for(
   keys: [Key],
   offset: Int,
@@ -232,8 +232,8 @@ pub spec fn are_cells_for(
   level: Int,
   history: Int,
 ) -> Bool {
-  every flight in Int(legs.start)..legs.end {
-    keys.get(offset + flight) == Key { flight, place, level, history }
+  every leg_id in Int(legs.start)..legs.end {
+    keys.get(offset + leg_id) == Key { leg_id, place, level, history }
   }
 }
 
@@ -251,7 +251,7 @@ pub fn Memo.new(network: Network, cells: Int = enough_cells) -> Memo {
   }
 }
 
-// Adds up the most flights that each airport's row can have, for any deadline.
+// Adds up the most legs that each airport's row can have, for any deadline.
 fn most_in_rows(network: Network) -> Int {
   network.departures.sum(legs => {
     times = network.departure_times[legs.start..legs.end]
@@ -372,8 +372,8 @@ pub spec fn Memo.extends(self, earlier: Memo) -> Bool {
     and every i, cell in @cells { cell == (earlier.cells.get(i) else unknown) }
 }
 
-// Returns the number to add to a flight's id to get its cell, for a crew that has this many rests
-// left after the flight.
+// Returns the number to add to a leg's id to get its cell, for a crew that has this many rests
+// left after the leg.
 inline fn Memo.offset(self, row: Row, place: Place, rests: Int) -> Int {
   spec is_mine = row.is_in(@keys, @top_level) and row.legs.start <= row.legs.end
   spec my_level = min(rests, @top_level)
@@ -415,7 +415,7 @@ pub inline fn Memo.offsets(
   }
 }
 
-// The level is added once it has had more misses than flights, since one was then searched twice.
+// The level is added once it has had more misses than legs, since one was then searched twice.
 fn Memo.extra_level(
   edit self,
   network: ProofOnly<Network>,
@@ -442,9 +442,9 @@ fn Memo.extra_level(
   offsets
 }
 
-// Returns the cell of a flight that's about to be searched, or no_cell if the search mustn't write
+// Returns the cell of a leg that's about to be searched, or no_cell if the search mustn't write
 // to it. That's a miss, which counts toward an extra level. The crew had `left` when it landed at
-// the airport, and got `offsets` there. It has `rests` left as it takes the flight.
+// the airport, and got `offsets` there. It has `rests` left as it takes the leg.
 pub inline fn Memo.cell_to_write(
   edit self,
   network: Network,

@@ -38,10 +38,10 @@ pub fn network_of(flights: [Flight], rules: Rules) -> Network {
 pub fn tree_of(flights: [Flight], rules: Rules) -> Tree { Tree(network_of(flights, rules)) }
 pub fn Airline.tree(self) -> Tree { tree_of(@flights, @rules) }
 
-pub fn name_of(network: Network, flight: LegId) -> Text { network.name_of(flight).utf8_lossy() }
+pub fn name_of(network: Network, leg_id: LegId) -> Text { network.name_of(leg_id).utf8_lossy() }
 
-pub fn word_for(network: Network, flight: LegId) -> Text {
-  name_of(network, flight) + if network.legs[flight].is_ridden { ",dh" } else { "" }
+pub fn word_for(network: Network, leg_id: LegId) -> Text {
+  name_of(network, leg_id) + if network.legs[leg_id].is_ridden { ",dh" } else { "" }
 }
 
 // Times are multiples of 10 or one off them, so ties and values at or beside a limit are common.

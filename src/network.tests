@@ -4,8 +4,8 @@ test "no flight is lost or changed, and each airport has one number" (seed: u64)
   model.each_airline(seed, airline => {
     network = model.network_of(airline.flights, airline.rules)
     by_name = Map.of(airline.flights, flight => (flight.name, flight))
-    names = List.filled_by(network.legs.size, flight => model.name_of(network, u32(flight)))
-    words = List.filled_by(network.legs.size, flight => model.word_for(network, u32(flight)))
+    names = List.filled_by(network.legs.size, leg_id => model.name_of(network, u32(leg_id)))
+    words = List.filled_by(network.legs.size, leg_id => model.word_for(network, u32(leg_id)))
     flown = airline.flights.filter(flight => flight.deadhead != :only).map(flight => flight.name)
     ridden =
       airline.flights.filter(flight => flight.deadhead != :no).map(flight => "{flight.name},dh")

@@ -103,10 +103,10 @@ pub fn Pager.is_out_of_numbers(self) -> Bool { @trips() == Int.max_value() }
 
 pub data Totals { trips: Int, covered: BitSet }
 
-// It has the number of trips in the span, and exactly the flights that they have.
+// It has the number of trips in the span, and exactly the legs that they have.
 pub spec fn Totals.are_of(self, network: Network, span: Span) -> Bool {
-  @trips == span.end - span.first and every flight: LegId {
-    @covered.has(flight) == is_taken(network, flight, span.first, span.end)
+  @trips == span.end - span.first and every leg_id: LegId {
+    @covered.has(leg_id) == is_taken(network, leg_id, span.first, span.end)
   }
 }
 

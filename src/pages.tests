@@ -9,7 +9,7 @@ fn plain_listing(tree: Tree) -> Text {
     text.add("{number} {tree.network.base_name(walk.base)}")
     for step in walk.steps {
       text.add(if step.follows_rest { " | " } else { " " })
-      text.add(model.word_for(tree.network, step.flight))
+      text.add(model.word_for(tree.network, step.leg_id))
     }
 
     text.add("\n")

@@ -10,7 +10,7 @@ import ./timetable { Time }
 import ./visitor { Summaries }
 import ./walk { Tree }
 
-// The flights that a crew can connect to, and their cells.
+// The legs that a crew can connect to, and their cells.
 pub data Connections {
   left: Allowance,
   mode: Mode,  // With no rides, `ridden` and `onward_ridden` are empty.
@@ -75,7 +75,7 @@ pub Connections is Summaries {
   }
 }
 
-// The cells of the flights that can follow a rest. Each begins a duty, so each has one.
+// The cells of the legs that can follow a rest. Each begins a duty, so each has one.
 pub data AfterRest { cells: [Summary] }
 
 pub AfterRest is Summaries {
@@ -83,20 +83,20 @@ pub AfterRest is Summaries {
   inline fn of(self, child: Int) -> Summary { @cells[child] }
 }
 
-// Tests whether a crew that has this much left before a flight is sure to take no more after it
+// Tests whether a crew that has this much left before a leg is sure to take no more after it
 // without a rest.
-pub inline fn ends_duty(tree: Tree, left: Allowance, flight: LegId, mode: Mode) -> Bool {
-  is_ridden = mode.has_rides and tree.network.legs[flight].is_ridden
-  flies_no_more(left, is_ridden, tree.onward_flown[flight])
-    and (not mode.has_rides or rides_no_more(left, is_ridden, tree.onward_ridden[flight]))
+pub inline fn ends_duty(tree: Tree, left: Allowance, leg_id: LegId, mode: Mode) -> Bool {
+  is_ridden = mode.has_rides and tree.network.legs[leg_id].is_ridden
+  flies_no_more(left, is_ridden, tree.onward_flown[leg_id])
+    and (not mode.has_rides or rides_no_more(left, is_ridden, tree.onward_ridden[leg_id]))
 }
 
 // The same test, for claims.
-pub spec fn must_be_last(tree: Tree, left: Allowance, flight: Int) -> Bool {
-  is_ridden = tree.network.leg(flight).is_ridden
-  flies_no_more(left, is_ridden, tree.onward_flown.get(flight) else 0)
+pub spec fn must_be_last(tree: Tree, left: Allowance, leg_id: Int) -> Bool {
+  is_ridden = tree.network.leg(leg_id).is_ridden
+  flies_no_more(left, is_ridden, tree.onward_flown.get(leg_id) else 0)
     and (not tree.has_rides
-      or rides_no_more(left, is_ridden, tree.onward_ridden.get(flight) else 0))
+      or rides_no_more(left, is_ridden, tree.onward_ridden.get(leg_id) else 0))
 }
 
 inline fn flies_no_more(left: Allowance, is_ridden: Bool, onward_arrival: Int) -> Bool {

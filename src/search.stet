@@ -2,7 +2,7 @@
 //
 // It goes through a Walk's nodes in the same order, but passes over each subtree that its memo has,
 // and hands the summary to its visitor. It can pause at any trip, and keeps its own stack, since a
-// trip may have any number of flights.
+// trip may have any number of legs.
 part proofs/search
 
 import ./allowable { follows_a_rest, is_allowable, keeps_rules }
@@ -22,7 +22,7 @@ import ./visitor { Children, Trail, Visitor, carries_on, forgets_nothing, positi
 import ./walk { Node, Step, Tree }
 
 pub type Pause =
-  | at_start  // It has come to a new first flight.
+  | at_start  // It has come to a new first leg.
   | at_trip   // The visitor refused this trip.
   | overran   // It has been through many nodes without finding a duty to remember.
   | finished
@@ -37,7 +37,7 @@ data Frame {
   cell: Int,              // This is where its own summary goes.
   mark: Int,
   node: ProofOnly<Chain>,
-  done: ProofOnly<Int>,   // It's past the children before this flight,
+  done: ProofOnly<Int>,   // It's past the children before this leg,
   limit: ProofOnly<Int>,  // and won't go on to this one or any later.
 }
 
@@ -72,7 +72,7 @@ pub spec fn Search.is_blank(self, network: Network) -> Bool {
   @memo.scope().suits(network) and @memo.is_laid_out(network) and @memo.cells.is_empty()
 }
 
-pub spec fn Search.path(self) -> Chain { @frames.map(frame => frame.step.flight) }
+pub spec fn Search.path(self) -> Chain { @frames.map(frame => frame.step.leg_id) }
 
 // The number of trips that come before the stop.
 pub spec fn trips_to(network: Network, stop: [LegId]) -> Int {
@@ -134,7 +134,7 @@ pub fn Search.go_to<V: Visitor>(edit self, tree: Tree, edit visitor: V, node: No
 pub fn Search.node(self) -> Node {
   claim result == @path()
 
-  @frames.map(frame => frame.step.flight)
+  @frames.map(frame => frame.step.leg_id)
 }
 
 // Visits the current node and those after it. Unless it finishes, it's left at a node that it
@@ -204,9 +204,9 @@ inline fn Search.run_in<V: Visitor>(edit self, tree: Tree, edit visitor: V, mode
         break
       }
 
-      flight = @leave(tree, edit visitor)
+      leg_id = @leave(tree, edit visitor)
       if @frames.is_empty() {
-        return if @start_after(tree, edit visitor, flight) { :at_start } else { :finished }
+        return if @start_after(tree, edit visitor, leg_id) { :at_start } else { :finished }
       }
     }
 
@@ -229,7 +229,7 @@ pub fn Search.abandon<V: Visitor>(edit self, tree: Tree, edit visitor: V) {
       and are_frames(tree.network, @memo.scope(), @memo.keys, @frames, visitor.trail())
 
     frame = @frames.pop() else return
-    visitor.leave(tree, frame.step.flight, frame.mark)
+    visitor.leave(tree, frame.step.leg_id, frame.mark)
   }
 }
 
@@ -256,11 +256,11 @@ inline fn Search.visit<V: Visitor>(self, tree: Tree, edit visitor: V) -> Bool {
   visitor.visit_trip(tree, depth)
 }
 
-// Moves to the next first flight, and returns false if there's none before the stop.
-fn Search.start_after<V: Visitor>(edit self, tree: Tree, edit visitor: V, flight: LegId) -> Bool {
+// Moves to the next first leg, and returns false if there's none before the stop.
+fn Search.start_after<V: Visitor>(edit self, tree: Tree, edit visitor: V, leg_id: LegId) -> Bool {
   proved require @is_sound(tree.network, visitor) and @frames.is_empty()
-  proved require flight < tree.network.legs.size and (@stop.is_empty() or flight < @stop[0])
-  proved require position_of(visitor) == trips_up_to(tree.network, [], flight + 1)
+  proved require leg_id < tree.network.legs.size and (@stop.is_empty() or leg_id < @stop[0])
+  proved require position_of(visitor) == trips_up_to(tree.network, [], leg_id + 1)
   claim @has_frames(tree.network, visitor)
     and carries_on(visitor, old visitor)
     and @stop == old @stop
@@ -270,24 +270,24 @@ fn Search.start_after<V: Visitor>(edit self, tree: Tree, edit visitor: V, flight
     position_of(visitor) == trips_to(tree.network, @stop) and visitor.trail().path.is_empty()
   }
 
-  next = tree.start_from(flight + 1)
-  spec end = next?.flight else u32(tree.network.legs.size)
+  next = tree.start_from(leg_id + 1)
+  spec end = next?.leg_id else u32(tree.network.legs.size)
   proof {
     last_frame(tree.network, @memo.scope(), @memo.keys, @frames, visitor.trail())
-    numbering.pass_dead_ends(tree.network, [], flight + 1, end)
+    numbering.pass_dead_ends(tree.network, [], leg_id + 1, end)
     if @stop.size > 0 and @stop[0] <= end {
       allowable.chains_run_forward(tree.network, @stop)
       numbering.place_by_beginning(tree.network, @stop, 1)
       numbering.pass_child(tree.network, [], @stop[0])
-      numbering.pass_dead_ends(tree.network, [], flight + 1, @stop[0])
+      numbering.pass_dead_ends(tree.network, [], leg_id + 1, @stop[0])
       if @stop[0] < end {
-        numbering.pass_dead_ends(tree.network, [], flight + 1, @stop[0] + 1)
+        numbering.pass_dead_ends(tree.network, [], leg_id + 1, @stop[0] + 1)
       }
     }
   }
 
   first = next else return false
-  if @stop.first() is some(last) and first.flight >= Int(last) + Int(@stop.size > 1) {
+  if @stop.first() is some(last) and first.leg_id >= Int(last) + Int(@stop.size > 1) {
     return false
   }
 
@@ -297,14 +297,14 @@ fn Search.start_after<V: Visitor>(edit self, tree: Tree, edit visitor: V, flight
 
 fn Search.start<V: Visitor>(edit self, tree: Tree, edit visitor: V, first: Step) {
   proved require @is_sound(tree.network, visitor) and @frames.is_empty()
-  proved require first.is_end_of(tree.network, [first.flight])
-    and keeps_rules(tree.network, [first.flight])
-  proved require @stop.is_empty() or precedes([first.flight], @stop)
+  proved require first.is_end_of(tree.network, [first.leg_id])
+    and keeps_rules(tree.network, [first.leg_id])
+  proved require @stop.is_empty() or precedes([first.leg_id], @stop)
   claim @is_sound(tree.network, visitor) and @frames.size > 0 and @top().done == 0
-  claim visitor.trail().path == [first.flight] and @stop == old @stop
+  claim visitor.trail().path == [first.leg_id] and @stop == old @stop
   claim carries_on(visitor, old visitor) and visitor.passed() == (old visitor).passed()
 
-  @base = tree.network.legs[first.flight].from
+  @base = tree.network.legs[first.leg_id].from
   if not @memo.is_for(@base, first.left.trip_deadline) {
     @memo.reset(@base, first.left.trip_deadline)
     visitor.forget(tree)
@@ -317,9 +317,9 @@ fn Search.start<V: Visitor>(edit self, tree: Tree, edit visitor: V, first: Step)
 }
 
 // Enters a child of the current node, and drops those before it.
-fn Search.skip_to_child<V: Visitor>(edit self, tree: Tree, edit visitor: V, flight: LegId) {
-  spec node = (old visitor).trail().path + [flight]
-  proved require @is_sound(tree.network, visitor) and @frames.size > 0 and @top().done <= flight
+fn Search.skip_to_child<V: Visitor>(edit self, tree: Tree, edit visitor: V, leg_id: LegId) {
+  spec node = (old visitor).trail().path + [leg_id]
+  proved require @is_sound(tree.network, visitor) and @frames.size > 0 and @top().done <= leg_id
   proved require keeps_rules(tree.network, node) and (@stop.is_empty() or precedes(node, @stop))
   claim @is_sound(tree.network, visitor) and @frames.size > 0 and @top().done == 0
   claim visitor.trail().path == node and @stop == old @stop
@@ -330,19 +330,19 @@ fn Search.skip_to_child<V: Visitor>(edit self, tree: Tree, edit visitor: V, flig
     last_frame(tree.network, scope, @memo.keys, @frames, trail)
     prove node[..trail.path.size] == trail.path
     crew.links_follow_the_rules(tree.network, @top().step.crew(scope.base))
-    crew.take_leg(tree.network, @top().step.crew(scope.base), trail.path, flight)
+    crew.take_leg(tree.network, @top().step.crew(scope.base), trail.path, leg_id)
     if @frames.size == @frames_to_stop { numbering.precedes_at(node, @stop, @frames.size) }
-    if @frames.size == @frames_to_stop and flight == @stop[@frames.size] {
+    if @frames.size == @frames_to_stop and leg_id == @stop[@frames.size] {
       numbering.precedes_at(node, @stop, @frames.size + 1)
     }
   }
 
   edit parent = @frames[@frames.size - 1]
-  follows_rest = flight >= tree.network.legs[parent.step.flight].connections.end
-  parent.connections = parent.connections.after(flight)
-  parent.after_rest = parent.after_rest.after(flight)
-  parent.done = proof_only(flight + 1)
-  step = tree.step_after(parent.step, flight, follows_rest)
+  follows_rest = leg_id >= tree.network.legs[parent.step.leg_id].connections.end
+  parent.connections = parent.connections.after(leg_id)
+  parent.after_rest = parent.after_rest.after(leg_id)
+  parent.done = proof_only(leg_id + 1)
+  step = tree.step_after(parent.step, leg_id, follows_rest)
   proof {
     narrow_frame(tree.network, scope, @memo.keys, trail.skipped, (old self).top(), @top())
     change_last_frame(tree.network, scope, @memo.keys, old @frames, @frames, trail)
@@ -357,7 +357,7 @@ fn Search.note_stop(edit self, network: ProofOnly<Network>, trail: ProofOnly<Tra
   spec last = old @frames.size - 1
   spec leads_there = old @frames_to_stop == last
     and last + 1 < old @stop.size
-    and old @frames[last].step.flight == old @stop[last]
+    and old @frames[last].step.leg_id == old @stop[last]
   proved require are_frames(network, @memo.scope(), @memo.keys, @frames, trail)
     and keeps_rules(network, @stop)
   proved require @frames.size > 0 and @top().limit == network.legs.size and @top().done == 0
@@ -371,7 +371,7 @@ fn Search.note_stop(edit self, network: ProofOnly<Network>, trail: ProofOnly<Tra
 
   depth = @frames.size - 1
   edit frame = @frames[depth]
-  if @frames_to_stop == depth and depth + 1 < @stop.size and frame.step.flight == @stop[depth] {
+  if @frames_to_stop == depth and depth + 1 < @stop.size and frame.step.leg_id == @stop[depth] {
     frame.connections = frame.connections.before(@stop[depth + 1])
     frame.after_rest = frame.after_rest.before(@stop[depth + 1])
     frame.limit = proof_only(Int(@stop[depth + 1]))
@@ -399,24 +399,24 @@ inline fn Search.enter_next_child<V: Visitor>(
   }
 
   while @next_child(tree, edit visitor, mode) is some(child) {
-    Child { flight, follows_rest, cell } = child
-    spec arrival = @top().child(tree.network, @memo.scope(), flight)
+    Child { leg_id, follows_rest, cell } = child
+    spec arrival = @top().child(tree.network, @memo.scope(), leg_id)
     proof {
       last_frame(tree.network, @memo.scope(), @memo.keys, @frames, visitor.trail())
       tree.closed_legs_are_dead_ends(arrival.crew, arrival.chain)
-      numbering.pass_child(tree.network, visitor.trail().path, flight)
+      numbering.pass_child(tree.network, visitor.trail().path, leg_id)
     }
 
-    leg = tree.network.legs[flight]
+    leg = tree.network.legs[leg_id]
     parent = @frames[@frames.size - 1]
     (left, offsets) = (parent.step.left, parent.offsets)
     before = if follows_rest { left.after_rest(tree.network.rules, leg.departs) } else { left }
-    prove Crew.of(@base, flight, before).after_leg(tree.network) == arrival.crew
+    prove Crew.of(@base, leg_id, before).after_leg(tree.network) == arrival.crew
     writable_cell =
       @memo.cell_to_write(tree.network, cell, offsets, leg.from, left, before.rests, mode)
-    if tree.is_open(@base, flight, before, mode) {
+    if tree.is_open(@base, leg_id, before, mode) {
       step = Step {
-        flight,
+        leg_id,
         follows_rest,
         left: before.after_leg(leg.departs, leg.arrives, mode.has_rides and leg.is_ridden),
       }
@@ -435,7 +435,7 @@ inline fn Search.enter_next_child<V: Visitor>(
   false
 }
 
-data Child { flight: LegId, follows_rest: Bool, cell: Int }
+data Child { leg_id: LegId, follows_rest: Bool, cell: Int }
 
 inline fn Search.next_child<V: Visitor>(
   edit self,
@@ -491,19 +491,19 @@ inline fn Search.next_connection<V: Visitor>(
     proof cells_stay_right(tree.network, @memo, old visitor, visitor)
   }
 
-  flight = start + u32(taken)
-  parent.connections = parent.connections.after(flight)
-  parent.done = proof_only(min(flight + 1, end))
+  leg_id = start + u32(taken)
+  parent.connections = parent.connections.after(leg_id)
+  parent.done = proof_only(min(leg_id + 1, end))
   cells_at = parent.offsets.connections
   proof {
     narrow_frame(tree.network, scope, @memo.keys, trail.skipped, top, @top())
     change_last_frame(tree.network, scope, @memo.keys, old @frames, @frames, trail)
   }
 
-  if flight >= end { return none }
-  proof look_at_child(tree, scope, @memo.keys, trail.skipped, top, flight)
-  cell = if ends_duty(tree, left, flight, mode) { cells_at + flight } else { no_cell }
-  Child { flight, follows_rest: false, cell }
+  if leg_id >= end { return none }
+  proof look_at_child(tree, scope, @memo.keys, trail.skipped, top, leg_id)
+  cell = if ends_duty(tree, left, leg_id, mode) { cells_at + leg_id } else { no_cell }
+  Child { leg_id, follows_rest: false, cell }
 }
 
 inline fn Search.next_after_rest<V: Visitor>(edit self, tree: Tree, edit visitor: V) -> Child? {
@@ -530,18 +530,18 @@ inline fn Search.next_after_rest<V: Visitor>(edit self, tree: Tree, edit visitor
   cells_at = parent.offsets.after_rest
   cells = @memo.cells[cells_at + start..cells_at + end]
   children = Children { depth, first: start, count: cells.size, follow_rest: true }
-  flight = start + u32(visitor.take_subtrees(tree, children, AfterRest { cells }))
-  parent.after_rest = parent.after_rest.after(flight)
-  parent.done = proof_only(min(flight + 1, end))
+  leg_id = start + u32(visitor.take_subtrees(tree, children, AfterRest { cells }))
+  parent.after_rest = parent.after_rest.after(leg_id)
+  parent.done = proof_only(min(leg_id + 1, end))
   proof {
     cells_stay_right(tree.network, @memo, old visitor, visitor)
     change_last_frame(tree.network, scope, @memo.keys, old @frames, @frames, trail)
     reach_next_child(tree.network, scope, @memo.keys, trail.skipped, @top())
   }
 
-  if flight >= end { return none }
-  proof look_at_child(tree, scope, @memo.keys, trail.skipped, top, flight)
-  Child { flight, follows_rest: true, cell: cells_at + flight }
+  if leg_id >= end { return none }
+  proof look_at_child(tree, scope, @memo.keys, trail.skipped, top, leg_id)
+  Child { leg_id, follows_rest: true, cell: cells_at + leg_id }
 }
 
 inline fn Search.enter<V: Visitor>(
@@ -552,11 +552,11 @@ inline fn Search.enter<V: Visitor>(
   cell: Int,
   mode: Mode,
 ) {
-  spec node = (old visitor).trail().path + [step.flight]
+  spec node = (old visitor).trail().path + [step.leg_id]
   proved require @has_frames(tree.network, visitor) and @base == @memo.scope().base
   proved require is_step_to(tree.network, @memo.scope(), step, node)
   proved require mode.has_rides == tree.has_rides
-  proved require @frames.is_empty() or @top().done == step.flight + 1
+  proved require @frames.is_empty() or @top().done == step.leg_id + 1
   proved require cell == no_cell
     or (may_write(tree.network, @memo.scope(), @memo.keys, cell, Arrival {
       crew: step.crew(@base),
@@ -572,15 +572,15 @@ inline fn Search.enter<V: Visitor>(
   claim carries_on(visitor, old visitor) and visitor.passed() == (old visitor).passed()
 
   spec (scope, trail) = (@memo.scope(), visitor.trail())
-  Step { flight, follows_rest, left } = step
-  leg = tree.network.legs[flight]
-  outlook = tree.outlooks[@base][flight]
+  Step { leg_id, follows_rest, left } = step
+  leg = tree.network.legs[leg_id]
+  outlook = tree.outlooks[@base][leg_id]
   stopover = Stopover(tree.network, leg.to, left, mode)
   row = @memo.row(tree.network, leg.to, stopover.history)
   offsets = @memo.offsets(proof_only(tree.network), row, stopover, mode)
   may_connect = outlook.allows_connection(leg.arrives, left)
   may_rest = outlook.allows_rest(leg.arrives, left)
-  mark = visitor.enter(tree, @frames.size, flight, follows_rest)
+  mark = visitor.enter(tree, @frames.size, leg_id, follows_rest)
   @frames.push(Frame {
     step,
     is_trip: leg.to == @base and left.has_flown,
@@ -607,7 +607,7 @@ inline fn Search.enter<V: Visitor>(
   }
 }
 
-// Returns the flight that it has left.
+// Returns the leg that it has left.
 inline fn Search.leave<V: Visitor>(edit self, tree: Tree, edit visitor: V) -> LegId {
   proved require @is_past_children(tree.network, visitor) and @frames.size != @frames_to_stop
   claim carries_on(visitor, old visitor) and @stop == old @stop and @is_sound(tree.network, visitor)
@@ -623,17 +623,17 @@ inline fn Search.leave<V: Visitor>(edit self, tree: Tree, edit visitor: V) -> Le
   proof last_frame(tree.network, scope, @memo.keys, @frames, trail)
   frame = @frames.pop() else panic("a search is at a node until it has finished")
   proof {
-    prove trail.up().path + [frame.step.flight] == trail.path
-    numbering.pass_child(tree.network, trail.up().path, frame.step.flight)
+    prove trail.up().path + [frame.step.leg_id] == trail.path
+    numbering.pass_child(tree.network, trail.up().path, frame.step.leg_id)
   }
 
   // It also enters a subtree that's known but too large to take. Summing that up again would make a
   // writer keep its text again, and memory would grow with the listing.
   if frame.cell == no_cell or @memo.cells[frame.cell] != unknown {
-    visitor.leave(tree, frame.step.flight, frame.mark)
+    visitor.leave(tree, frame.step.leg_id, frame.mark)
     proof cells_stay_right(tree.network, @memo, old visitor, visitor)
   } else {
-    summary = visitor.leave_whole(tree, @frames.size, frame.step.flight, frame.mark)
+    summary = visitor.leave_whole(tree, @frames.size, frame.step.leg_id, frame.mark)
     @memo.set(frame.cell, summary)
     proof write_cell(tree.network, old @memo, @memo, visitor, frame.cell, Arrival {
       crew: frame.step.crew(scope.base),
@@ -643,5 +643,5 @@ inline fn Search.leave<V: Visitor>(edit self, tree: Tree, edit visitor: V) -> Le
     if frame.step.follows_rest { @patience_left = @patience }
   }
 
-  frame.step.flight
+  frame.step.leg_id
 }

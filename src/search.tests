@@ -11,7 +11,7 @@ fn nodes_of(tree: Tree) -> List<Node> {
 }
 
 fn is_trip(tree: Tree, node: Node) -> Bool {
-  legs = node.map(flight => tree.network.legs[flight])
+  legs = node.map(leg_id => tree.network.legs[leg_id])
   legs[legs.size - 1].to == legs[0].from and legs.any(leg => not leg.is_ridden)
 }
 
@@ -59,7 +59,7 @@ test "between any two nodes, it finds a plain walk's trips and their flights" (s
     expect search.run_to_trip(tree, edit counter) is none
     search.abandon(tree, edit counter)
     expect counter.trips == trips.size
-    expect Set.of(counter.covered.list().map(flight => u32(flight))) == Set.of(trips.flatten())
+    expect Set.of(counter.covered.list().map(leg_id => u32(leg_id))) == Set.of(trips.flatten())
   })
 }
 

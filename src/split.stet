@@ -36,7 +36,7 @@ pub proof fn Stretch.runs_forward(self, network: Network) {
   if @stop is some(stop) { numbering.places_are_in_order(network, @start, stop, 0) }
 }
 
-// Returns the stretch whose trips are those that start with these flights. If it returns none,
+// Returns the stretch whose trips are those that start with these legs. If it returns none,
 // there are no such trips.
 pub fn Stretch.starting_with(tree: Tree, range: LegRange) -> Stretch? {
   spec first = trips_up_to(tree.network, [], range.start)
@@ -57,7 +57,7 @@ pub fn Stretch.starting_with(tree: Tree, range: LegRange) -> Stretch? {
   Stretch { start, stop: tree.first_node(range.end) }
 }
 
-// Cuts the tree between these first flights, so that all of it would make about `count` pieces.
+// Cuts the tree between these first legs, so that all of it would make about `count` pieces.
 // Those that have the same base and deadline share most of their subtrees, so they stay together
 // unless they're many.
 pub fn by_first_legs(tree: Tree, range: LegRange, count: Int) -> List<Stretch> {
@@ -65,7 +65,7 @@ pub fn by_first_legs(tree: Tree, range: LegRange, count: Int) -> List<Stretch> {
   require count >= 1
   proved require range.start <= range.end <= tree.network.legs.size
 
-  // The pieces follow one another, and have the trips that start with those flights.
+  // The pieces follow one another, and have the trips that start with those legs.
   claim are_in_a_row(tree.network, result, before, trips_up_to(tree.network, [], range.end))
 
   var pieces = List<Stretch>(), start = tree.first_node(range.start)
@@ -90,7 +90,7 @@ pub fn by_first_legs(tree: Tree, range: LegRange, count: Int) -> List<Stretch> {
   pieces
 }
 
-// If the first node from one flight isn't before a later one, no trip starts between them.
+// If the first node from one leg isn't before a later one, no trip starts between them.
 proof fn may_overshoot(network: Network, from: Int, end: Int, found: Node?) {
   require 0 <= from <= end <= network.legs.size
   require trips_to(network, found else []) == trips_up_to(network, [], from)
@@ -173,8 +173,8 @@ fn estimate(walk: Walk, tree: Tree, edit rng: random.Rng, most: Int) -> Int? {
   while nodes <= most {
     children.clear()
     for parent in level {
-      tree.each_connection(walk.base, parent.step, flight => {
-        step = tree.step_after(parent.step, flight, false)
+      tree.each_connection(walk.base, parent.step, leg_id => {
+        step = tree.step_after(parent.step, leg_id, false)
         children.push(Sample { step, weight: parent.weight })
       })
     }
@@ -193,11 +193,11 @@ fn estimate(walk: Walk, tree: Tree, edit rng: random.Rng, most: Int) -> Int? {
 fn thin_out(nodes: [Sample], tree: Tree, edit rng: random.Rng, edit kept: List<Sample>) {
   legs = tree.network.legs
   var earliest = Int.max_value()
-  for node in nodes { earliest = min(earliest, legs[node.step.flight].arrives) }
+  for node in nodes { earliest = min(earliest, legs[node.step.leg_id].arrives) }
 
   kept.clear()
   for node in nodes {
-    band = u64(legs[node.step.flight].arrives - earliest).bit_width()
+    band = u64(legs[node.step.leg_id].arrives - earliest).bit_width()
     kept.grow_to(band + 1, Sample { ..node, weight: 0 })
     kept[band].weight += node.weight
     if rng.below(kept[band].weight) < node.weight { kept[band].step = node.step }

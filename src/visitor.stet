@@ -44,11 +44,11 @@ pub trait Visitor {
     claim @trail() == (old self).trail() and @passed() == (old self).passed()
 
   // The search has come to a node that has `depth` steps before this one. The result is a mark.
-  enter(edit self, tree: Tree, depth: Int, flight: LegId, follows_rest: Bool) -> Int
+  enter(edit self, tree: Tree, depth: Int, leg_id: LegId, follows_rest: Bool) -> Int
     proved require @is_sound(tree.network) and depth == @trail().path.size
-    proved require follows_rest == follows_a_rest(tree.network, @trail().path + [flight])
+    proved require follows_rest == follows_a_rest(tree.network, @trail().path + [leg_id])
     claim goes_on_from(self, old self, tree.network)
-    claim @trail() == (old self).trail().down_to(flight, result)
+    claim @trail() == (old self).trail().down_to(leg_id, result)
     claim result == @passed() and result == (old self).passed()
 
   // That node is a trip. Returns false to pause the search before it.
@@ -72,14 +72,14 @@ pub trait Visitor {
     claim position_of(self) == trips_up_to(tree.network, @trail().path, children.first + result)
 
   // The search has finished with the node that had this mark.
-  leave(edit self, tree: Tree, flight: LegId, mark: Int)
-    proved require @is_sound(tree.network) and @trail().ends_with(flight, mark)
+  leave(edit self, tree: Tree, leg_id: LegId, mark: Int)
+    proved require @is_sound(tree.network) and @trail().ends_with(leg_id, mark)
     claim goes_on_from(self, old self, tree.network)
     claim @trail() == (old self).trail().up() and @passed() == (old self).passed()
 
   // The same, for a node whose whole subtree it has been through. Sums that up, or returns unknown.
-  leave_whole(edit self, tree: Tree, depth: Int, flight: LegId, mark: Int) -> Summary
-    proved require @is_sound(tree.network) and @trail().ends_with(flight, mark)
+  leave_whole(edit self, tree: Tree, depth: Int, leg_id: LegId, mark: Int) -> Summary
+    proved require @is_sound(tree.network) and @trail().ends_with(leg_id, mark)
     proved require depth + 1 == @trail().path.size and depth > 0
     proved require allowable.keeps_rules(tree.network, @trail().path)
     proved require @trail().skipped + mark == trips_before(tree.network, @trail().path)
@@ -93,16 +93,16 @@ pub trait Visitor {
 // count is behind the list of all trips.
 pub spec data Trail { skipped: Int, path: Chain = [], marks: List<Int> = [] }
 
-pub spec fn Trail.down_to(self, flight: LegId, mark: Int) -> Trail {
-  Trail { ..self, path: @path + [flight], marks: @marks + [mark] }
+pub spec fn Trail.down_to(self, leg_id: LegId, mark: Int) -> Trail {
+  Trail { ..self, path: @path + [leg_id], marks: @marks + [mark] }
 }
 
 pub spec fn Trail.up(self) -> Trail {
   Trail { ..self, path: @path[..max(@path.size - 1, 0)], marks: @marks[..max(@marks.size - 1, 0)] }
 }
 
-pub spec fn Trail.ends_with(self, flight: LegId, mark: Int) -> Bool {
-  @path.last() == flight and @marks.last() == mark
+pub spec fn Trail.ends_with(self, leg_id: LegId, mark: Int) -> Bool {
+  @path.last() == leg_id and @marks.last() == mark
 }
 
 // The number of trips in the whole list that come before the visitor's next one.
@@ -111,11 +111,11 @@ pub spec fn position_of<V: Visitor>(visitor: V) -> Int {
 }
 
 // All that a visitor may need to know of a node, in order to take it whole.
-pub spec data Subtree { flight: LegId, follows_rest: Bool, endings: List<Chain> }
+pub spec data Subtree { leg_id: LegId, follows_rest: Bool, endings: List<Chain> }
 
 pub spec fn subtree_of(network: Network, node: [LegId]) -> Subtree {
   Subtree {
-    flight: node.last() else 0,
+    leg_id: node.last() else 0,
     follows_rest: follows_a_rest(network, node),
     endings: endings(network, node),
   }
@@ -160,11 +160,11 @@ pub proof fn child_trips(network: Network, children: Children, parent: [LegId], 
 
   spec first = trips_up_to(network, parent, children.first + i)
   spec subtree = children.subtree(network, parent, i)
-  claim subtree.flight == children.first + i and subtree.follows_rest == children.follow_rest
+  claim subtree.leg_id == children.first + i and subtree.follows_rest == children.follow_rest
   claim trips_up_to(network, parent, children.first + i + 1) == first + subtree.endings.size
   claim 0 <= first and first + subtree.endings.size <= all_trips(network).size
   claim every j, ending in subtree.endings {
-    all_trips(network)[first + j] == parent + [subtree.flight] + ending
+    all_trips(network)[first + j] == parent + [subtree.leg_id] + ending
   }
 
   allowable.chains_run_forward(network, parent)

@@ -6,7 +6,7 @@ fn trip_texts(tree: Tree) -> List<Text> {
   var texts = List<Text>()
   helpers.each_trip(tree, walk => {
     words = walk.steps.map(step => {
-      (if step.follows_rest { "| " } else { "" }) + model.word_for(tree.network, step.flight)
+      (if step.follows_rest { "| " } else { "" }) + model.word_for(tree.network, step.leg_id)
     })
 
     texts.push(words.join(" "))

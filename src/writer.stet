@@ -4,9 +4,9 @@
 // A line is a number, a stem and a tail. The stem is the text of a node, and the tail is the rest
 // of the trip. A subtree's tails are kept once it has been written, so that its lines can be
 // written again below any other stem, with a few wide copies each.
-// - A small subtree's tails begin with its own flight. So its siblings have the same stem, and
+// - A small subtree's tails begin with its own leg. So its siblings have the same stem, and
 //   their lines are written together.
-// - A large subtree's begin after its own flight. So most of them are those of its small children,
+// - A large subtree's begin after its own leg. So most of them are those of its small children,
 //   and their text is shared.
 part proofs/writer
 
@@ -144,9 +144,9 @@ pub Writer is Visitor {
     @clear_recent()
   }
 
-  inline fn enter(edit self, tree: Tree, depth: Int, flight: LegId, follows_rest: Bool) -> Int {
-    @set_step(tree, depth, flight, follows_rest)
-    @way = proof_only(@way.down_to(flight, @last_number))
+  inline fn enter(edit self, tree: Tree, depth: Int, leg_id: LegId, follows_rest: Bool) -> Int {
+    @set_step(tree, depth, leg_id, follows_rest)
+    @way = proof_only(@way.down_to(leg_id, @last_number))
     @last_number
   }
 
@@ -227,11 +227,11 @@ pub Writer is Visitor {
     }
   }
 
-  fn leave(edit self, tree: Tree, _flight: LegId, _mark: Int) { @way = proof_only(@way.up()) }
+  fn leave(edit self, tree: Tree, _leg_id: LegId, _mark: Int) { @way = proof_only(@way.up()) }
 
-  inline fn leave_whole(edit self, tree: Tree, depth: Int, flight: LegId, mark: Int) -> Summary {
+  inline fn leave_whole(edit self, tree: Tree, depth: Int, leg_id: LegId, mark: Int) -> Summary {
     summary = @summarize(tree, depth, mark)
-    @leave(tree, flight, mark)
+    @leave(tree, leg_id, mark)
     proof @keeps_summaries(tree.network, old self)
     summary
   }
@@ -297,8 +297,8 @@ inline fn Writer.clear_recent(edit self) {
 }
 
 // Puts a step in the stem at this depth, and drops any that were there or deeper.
-inline fn Writer.set_step(edit self, tree: Tree, depth: Int, flight: LegId, follows_rest: Bool) {
-  spec node = old @way.path + [flight]
+inline fn Writer.set_step(edit self, tree: Tree, depth: Int, leg_id: LegId, follows_rest: Bool) {
+  spec node = old @way.path + [leg_id]
   proved require is_stem(tree.network, @way.path, @stem, @stem_sizes) and depth == @way.path.size
   proved require follows_rest == allowable.follows_a_rest(tree.network, node)
   claim is_stem(tree.network, node, @stem, @stem_sizes)
@@ -306,17 +306,17 @@ inline fn Writer.set_step(edit self, tree: Tree, depth: Int, flight: LegId, foll
   @stem_sizes.truncate(depth + 1)
   var size = @stem_sizes[depth]
   if depth == 0 {
-    @stem = " {tree.network.base_name(tree.network.legs[flight].from)}".into_bytes()
+    @stem = " {tree.network.base_name(tree.network.legs[leg_id].from)}".into_bytes()
     size = @stem.size
   }
 
-  name = tree.network.name_of(flight)
+  name = tree.network.name_of(leg_id)
   @stem.grow_to(size + 3 + name.size + 3 + padding, 0)
   @stem[size..size + 3].copy_from(" | ")
   size += if follows_rest { 3 } else { 1 }
   @stem[size..size + name.size].copy_from(name)
   size += name.size
-  if tree.network.legs[flight].is_ridden {
+  if tree.network.legs[leg_id].is_ridden {
     @stem[size..size + 3].copy_from(",dh")
     size += 3
   }

@@ -27,7 +27,7 @@ spec fn Job.is_sound(self, network: Network, covered: BitSet) -> Bool {
   }
 }
 
-// Its flights are in its own set, or have been moved to the census's.
+// Its legs are in its own set, or have been moved to the census's.
 spec fn Tally.is_sound(self, network: Network, covered: BitSet) -> Bool {
   0 <= @counted.first <= @counted.end <= all_trips(network).size
     and are_loose_pages(network, @pages, @counted.first, @counted.end)
@@ -56,8 +56,8 @@ spec fn LoosePage.end(self, network: Network) -> Int { trips_before(network, @st
 
 spec fn has_only_taken(network: Network, covered: BitSet) -> Bool {
   opaque
-  every flight: LegId {
-    if covered.has(flight) { is_taken(network, flight, 0, all_trips(network).size) }
+  every leg_id: LegId {
+    if covered.has(leg_id) { is_taken(network, leg_id, 0, all_trips(network).size) }
   }
 }
 
@@ -65,14 +65,14 @@ spec fn has_all_taken(network: Network, covered: BitSet, start: Int, end: Int) -
   opaque
   every i, trip in all_trips(network) {
     if start <= i < end {
-      every flight in trip { covered.has(flight) }
+      every leg_id in trip { covered.has(leg_id) }
     }
   }
 }
 
 spec fn is_subset(part: BitSet, whole: BitSet) -> Bool {
-  every flight: LegId {
-    if part.has(flight) { whole.has(flight) }
+  every leg_id: LegId {
+    if part.has(leg_id) { whole.has(leg_id) }
   }
 }
 
@@ -119,6 +119,6 @@ proof fn cover_more(network: Network, covered: BitSet, more: BitSet, start: Int,
 
 proof fn taken_exactly(network: Network, covered: BitSet, start: Int, end: Int) {
   require 0 <= start,
-    every flight: LegId { covered.has(flight) == is_taken(network, flight, start, end) }
+    every leg_id: LegId { covered.has(leg_id) == is_taken(network, leg_id, start, end) }
   claim has_only_taken(network, covered) and has_all_taken(network, covered, start, end)
 }

@@ -1,29 +1,29 @@
-// Why a counter notes exactly the flights of the trips that it counts.
+// Why a counter notes exactly the legs of the trips that it counts.
 part of counter
 
-// Each flight of each counted trip is covered, or will be when the search leaves it.
+// Each leg of each counted trip is covered, or will be when the search leaves it.
 spec fn is_covering(network: Network, trail: Trail, trips: Int, covered: BitSet) -> Bool {
   opaque
   trail.skipped >= 0
     and 0 <= trips <= all_trips(network).size - trail.skipped
     and trail.marks.size == trail.path.size
     and (every mark in trail.marks { 0 <= mark <= trips })
-    and every flight: LegId {
-      is_taken(network, flight, trail.skipped, trail.skipped + trips)
-        == (covered.has(flight)
-          or any depth, mark in trail.marks { trail.path[depth] == flight and mark < trips })
+    and every leg_id: LegId {
+      is_taken(network, leg_id, trail.skipped, trail.skipped + trips)
+        == (covered.has(leg_id)
+          or any depth, mark in trail.marks { trail.path[depth] == leg_id and mark < trips })
     }
 }
 
 spec fn is_summed_up(covered: BitSet, summary: Summary, subtree: Subtree) -> Bool {
   opaque
   summary == subtree.endings.size and every ending in subtree.endings {
-    covered.has(subtree.flight) and every flight in ending { covered.has(flight) }
+    covered.has(subtree.leg_id) and every leg_id in ending { covered.has(leg_id) }
   }
 }
 
 proof fn add_trip(network: Network, trail: Trail, trips: Int, covered: BitSet, rest: [LegId]) {
-  require is_covering(network, trail, trips, covered), every flight in rest { covered.has(flight) }
+  require is_covering(network, trail, trips, covered), every leg_id in rest { covered.has(leg_id) }
   require all_trips(network).get(trail.skipped + trips) == trail.path + rest
   claim is_covering(network, trail, trips + 1, covered)
 }
@@ -40,7 +40,7 @@ proof fn add_subtree(
     is_summed_up(covered, subtree.endings.size, subtree)
   require 0 <= count <= subtree.endings.size
   require every j, ending in subtree.endings {
-    all_trips(network).get(trail.skipped + trips + j) == trail.path + [subtree.flight] + ending
+    all_trips(network).get(trail.skipped + trips + j) == trail.path + [subtree.leg_id] + ending
   }
 
   decreases count
@@ -48,7 +48,7 @@ proof fn add_subtree(
 
   if count > 0 {
     add_subtree(network, trail, trips, covered, subtree, count - 1)
-    rest = [subtree.flight] + subtree.endings[count - 1]
+    rest = [subtree.leg_id] + subtree.endings[count - 1]
     add_trip(network, trail, trips + count - 1, covered, rest)
   }
 }
@@ -90,7 +90,7 @@ proof fn Counter.take_one_more(
   }
 }
 
-// Once it has left a whole subtree, all of the flights there are covered.
+// Once it has left a whole subtree, all of the legs there are covered.
 proof fn whole_subtrees_are_covered(
   network: Network,
   trail: Trail,
@@ -101,7 +101,7 @@ proof fn whole_subtrees_are_covered(
   spec subtree = subtree_of(network, node)
 
   require is_covering(network, trail, trips, covered), allowable.keeps_rules(network, node)
-  require node == trail.path + [subtree.flight]
+  require node == trail.path + [subtree.leg_id]
   require trail.skipped <= trips_before(network, node)
   require trips_before(network, node) + subtree.endings.size == trail.skipped + trips
 

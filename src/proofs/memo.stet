@@ -116,10 +116,10 @@ proof fn sharers_get_home_alike(
   require scope.files_under(network, a, key), scope.files_under(network, b, key)
   claim is_allowable(network, a.chain + way) == is_allowable(network, b.chain + way)
 
-  // Each crew's allowance stands for the flights that it came by.
+  // Each crew's allowance stands for the legs that it came by.
   crew.allowance_is_exact(network, a.crew, a.chain, way)
 
-  // So does this one's, though its flights may be quite different.
+  // So does this one's, though its legs may be quite different.
   crew.allowance_is_exact(network, b.crew, b.chain, way)
   crew.real_crews_are_plausible(network, a.crew, a.chain)
   crew.real_crews_are_plausible(network, b.crew, b.chain)

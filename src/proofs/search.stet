@@ -40,11 +40,11 @@ spec fn Search.is_about_to_try<V: Visitor>(
   child: Child,
 ) -> Bool {
   top = @frames.last() else return false
-  arrival = top.child(network, @memo.scope(), child.flight)
+  arrival = top.child(network, @memo.scope(), child.leg_id)
   @is_sound(network, visitor)
-    and top.done == child.flight + 1
-    and child.flight < network.legs.size
-    and position_of(visitor) == trips_up_to(network, visitor.trail().path, child.flight)
+    and top.done == child.leg_id + 1
+    and child.leg_id < network.legs.size
+    and position_of(visitor) == trips_up_to(network, visitor.trail().path, child.leg_id)
     and arrival.crew.came_by(network, arrival.chain)
     and child.follows_rest == follows_a_rest(network, arrival.chain)
     and (child.cell == no_cell
@@ -63,10 +63,10 @@ spec fn are_frames(
     and trail.marks.size == frames.size
     and every depth, frame in frames {
       frame.node == trail.path[..depth + 1]
-        and frame.step.flight == trail.path[depth]
+        and frame.step.leg_id == trail.path[depth]
         and frame.mark == trail.marks[depth]
         and frame.is_sound(network, scope, keys, trail.skipped)
-        and (depth == 0 or frames[depth - 1].done == frame.step.flight + 1)
+        and (depth == 0 or frames[depth - 1].done == frame.step.leg_id + 1)
     }
 }
 
@@ -108,7 +108,7 @@ spec fn is_step_to(network: Network, scope: Scope, step: Step, node: [LegId]) ->
     and step.left.trip_deadline == scope.deadline
 }
 
-// Each child that's still to be tried may follow it, and the other flights lead to no trip.
+// Each child that's still to be tried may follow it, and the other legs lead to no trip.
 spec fn Frame.has_children(self, network: Network, landed: Crew) -> Bool {
   @done >= 0
     and @limit <= network.legs.size
@@ -166,11 +166,11 @@ spec fn respects_stop(network: Network, frames: [Frame], stop: [LegId], leading:
   keeps_rules(network, stop)
     and 0 <= leading <= frames.size
     and (leading < stop.size or leading == 0)
-    and (leading > 0 or stop.is_empty() or frames.is_empty() or frames[0].step.flight < stop[0])
+    and (leading > 0 or stop.is_empty() or frames.is_empty() or frames[0].step.leg_id < stop[0])
     and every depth, frame in frames {
       (depth + 1 < leading or frame.done <= frame.limit)
         and if depth < leading {
-          frame.step.flight == stop[depth]
+          frame.step.leg_id == stop[depth]
             and frame.limit == stop[depth + 1]
             and frame.cell == no_cell
         } else {
@@ -249,18 +249,18 @@ pub proof fn Search.starts_blank<V: Visitor>(self, network: Network, visitor: V)
 
 proof fn last_frame(network: Network, scope: Scope, keys: [Key], frames: [Frame], trail: Trail) {
   require are_frames(network, scope, keys, frames, trail)
-  claim trail.path == frames.map(frame => frame.step.flight)
+  claim trail.path == frames.map(frame => frame.step.leg_id)
     and trail.marks == frames.map(frame => frame.mark)
   claim if frames.last() is some(top) {
     top.node == trail.path
-      and trail.ends_with(top.step.flight, top.mark)
+      and trail.ends_with(top.step.leg_id, top.mark)
       and top.is_sound(network, scope, keys, trail.skipped)
       and is_step_to(network, scope, top.step, top.node)
-      and top.step.flight < network.legs.size
+      and top.step.leg_id < network.legs.size
       and top.is_trip == is_allowable(network, top.node)
       and top.done >= 0
       and are_frames(network, scope, keys, frames[..frames.size - 1], trail.up())
-      and (frames.size == 1 or frames[frames.size - 2].done == top.step.flight + 1)
+      and (frames.size == 1 or frames[frames.size - 2].done == top.step.leg_id + 1)
   }
 }
 
@@ -346,8 +346,8 @@ proof fn reach_next_child(network: Network, scope: Scope, keys: [Key], skipped: 
   numbering.pass_dead_ends(network, frame.node, frame.done, frame.next())
 }
 
-spec fn Frame.child(self, network: Network, scope: Scope, flight: LegId) -> Arrival {
-  Arrival { crew: @step.crew(scope.base).after(network, flight), chain: @node + [flight] }
+spec fn Frame.child(self, network: Network, scope: Scope, leg_id: LegId) -> Arrival {
+  Arrival { crew: @step.crew(scope.base).after(network, leg_id), chain: @node + [leg_id] }
 }
 
 // A child after a rest has a cell, and so does one that has to end its duty.
@@ -357,35 +357,35 @@ proof fn look_at_child(
   keys: [Key],
   skipped: Int,
   frame: Frame,
-  flight: LegId,
+  leg_id: LegId,
 ) {
   spec network = tree.network
-  spec child = frame.child(network, scope, flight)
-  spec leg = network.leg(flight)
+  spec child = frame.child(network, scope, leg_id)
+  spec leg = network.leg(leg_id)
   spec left = frame.step.left
 
   require frame.is_sound(network, scope, keys, skipped),
-    frame.connections.has(flight) or frame.after_rest.has(flight)
+    frame.connections.has(leg_id) or frame.after_rest.has(leg_id)
 
-  claim flight < network.legs.size and child.crew.came_by(network, child.chain)
-  claim follows_a_rest(network, child.chain) == frame.after_rest.has(flight)
-  claim frame.step.crew(scope.base).rests_before(network, flight) == frame.after_rest.has(flight)
-  claim if frame.after_rest.has(flight) {
-    frame.offers_cell(network, scope, keys, frame.offsets.after_rest + flight, child)
-      and not frame.connections.has(flight)
+  claim leg_id < network.legs.size and child.crew.came_by(network, child.chain)
+  claim follows_a_rest(network, child.chain) == frame.after_rest.has(leg_id)
+  claim frame.step.crew(scope.base).rests_before(network, leg_id) == frame.after_rest.has(leg_id)
+  claim if frame.after_rest.has(leg_id) {
+    frame.offers_cell(network, scope, keys, frame.offsets.after_rest + leg_id, child)
+      and not frame.connections.has(leg_id)
   } else if not left.covers(leg.departs, leg.arrives, leg.is_ridden) {
     endings(network, child.chain).is_empty()
   } else {
-    not must_be_last(tree, left, flight)
-      or frame.offers_cell(network, scope, keys, frame.offsets.connections + flight, child)
+    not must_be_last(tree, left, leg_id)
+      or frame.offers_cell(network, scope, keys, frame.offsets.connections + leg_id, child)
   }
 
-  crew.take_leg(network, frame.step.crew(scope.base), frame.node, flight)
+  crew.take_leg(network, frame.step.crew(scope.base), frame.node, leg_id)
   tree.closed_legs_are_dead_ends(child.crew, child.chain)
-  if frame.after_rest.has(flight) {
-    unfold scope.files_under(network, child, keys[frame.offsets.after_rest + flight])
+  if frame.after_rest.has(leg_id) {
+    unfold scope.files_under(network, child, keys[frame.offsets.after_rest + leg_id])
   } else {
-    unfold scope.files_under(network, child, keys[frame.offsets.connections + flight])
+    unfold scope.files_under(network, child, keys[frame.offsets.connections + leg_id])
   }
 }
 
@@ -393,15 +393,15 @@ proof fn Search.connections_are_recalled<V: Visitor>(self, tree: Tree, visitor: 
   require @has_frames(tree.network, visitor), @frames.size > 0
 
   spec (network, top) = (tree.network, @top())
-  claim every flight in Int(top.connections.start)..top.connections.end {
-    leg = network.leg(flight)
-    subtree = subtree_of(network, visitor.trail().path + [u32(flight)])
+  claim every leg_id in Int(top.connections.start)..top.connections.end {
+    leg = network.leg(leg_id)
+    subtree = subtree_of(network, visitor.trail().path + [u32(leg_id)])
     not subtree.follows_rest
       and if top.step.left.covers(leg.departs, leg.arrives, leg.is_ridden) {
-        not must_be_last(tree, top.step.left, flight)
+        not must_be_last(tree, top.step.left, leg_id)
           or visitor.recalls(
             network,
-            @memo.cells.get(top.offsets.connections + flight) else unknown,
+            @memo.cells.get(top.offsets.connections + leg_id) else unknown,
             subtree,
           )
       } else {
@@ -409,7 +409,7 @@ proof fn Search.connections_are_recalled<V: Visitor>(self, tree: Tree, visitor: 
       }
   } by {
     last_frame(network, @memo.scope(), @memo.keys, @frames, visitor.trail())
-    look_at_child(tree, @memo.scope(), @memo.keys, visitor.trail().skipped, top, u32(flight))
+    look_at_child(tree, @memo.scope(), @memo.keys, visitor.trail().skipped, top, u32(leg_id))
   }
 }
 
@@ -417,17 +417,17 @@ proof fn Search.rests_are_recalled<V: Visitor>(self, tree: Tree, visitor: V) {
   require @has_frames(tree.network, visitor), @frames.size > 0
 
   spec (network, top) = (tree.network, @top())
-  claim every flight in Int(top.after_rest.start)..top.after_rest.end {
-    subtree = subtree_of(network, visitor.trail().path + [u32(flight)])
+  claim every leg_id in Int(top.after_rest.start)..top.after_rest.end {
+    subtree = subtree_of(network, visitor.trail().path + [u32(leg_id)])
     subtree.follows_rest
       and visitor.recalls(
         network,
-        @memo.cells.get(top.offsets.after_rest + flight) else unknown,
+        @memo.cells.get(top.offsets.after_rest + leg_id) else unknown,
         subtree,
       )
   } by {
     last_frame(network, @memo.scope(), @memo.keys, @frames, visitor.trail())
-    look_at_child(tree, @memo.scope(), @memo.keys, visitor.trail().skipped, top, u32(flight))
+    look_at_child(tree, @memo.scope(), @memo.keys, visitor.trail().skipped, top, u32(leg_id))
   }
 }
 
@@ -435,7 +435,7 @@ proof fn Search.rests_are_recalled<V: Visitor>(self, tree: Tree, visitor: V) {
 proof fn children_are_complete(tree: Tree, scope: Scope, row: Row, frame: Frame) {
   spec network = tree.network
   spec landed = frame.step.crew(scope.base)
-  spec leg = network.leg(frame.step.flight)
+  spec leg = network.leg(frame.step.leg_id)
 
   require is_step_to(network, scope, frame.step, frame.node), scope.spans(network, leg.to, row.legs)
   require frame.done == 0, frame.limit == network.legs.size

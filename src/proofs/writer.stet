@@ -106,12 +106,12 @@ spec fn is_kept_as(
 spec fn tail_in(network: Network, subtree: Subtree, i: Int) -> [u8] {
   opaque
   own = if subtree.endings.size <= small {
-    step_text(network, subtree.flight, subtree.follows_rest)
+    step_text(network, subtree.leg_id, subtree.follows_rest)
   } else {
     []
   }
 
-  own + way_text(network, subtree.flight, subtree.endings.get(i) else [])
+  own + way_text(network, subtree.leg_id, subtree.endings.get(i) else [])
 }
 
 // A node's lines have a stem that ends just before it or just after it, and then its tails.
@@ -120,7 +120,7 @@ proof fn lines_below(network: Network, node: [LegId]) {
   spec stem =
     chain_text(network, if subtree.endings.size <= small { node[..node.size - 1] } else { node })
 
-  require node.size > 1, every flight in node { flight < network.legs.size }
+  require node.size > 1, every leg_id in node { leg_id < network.legs.size }
 
   claim every i in 0..subtree.endings.size {
     after_number(network, trips_before(network, node) + i + 1)
@@ -150,17 +150,17 @@ proof fn Writer.read_summary(self, network: Network, children: Children, i: Int,
   spec before = trips_up_to(network, @way.path, children.first + i)
   spec (first, count) = (summary / (large + 1), summary % (large + 1))
   spec stem =
-    chain_text(network, if count <= small { @way.path } else { @way.path + [subtree.flight] })
+    chain_text(network, if count <= small { @way.path } else { @way.path + [subtree.leg_id] })
 
   require children.are_below(network, @way.path), 0 <= i < children.count
   require is_kept_as(network, summary, subtree, @kept_tails(), @kept_text())
 
   claim summary >= 0 and first + count <= @kept_tails().size
   claim trips_up_to(network, @way.path, children.first + i + 1) == before + count
-  claim subtree.flight == children.first + i and subtree.follows_rest == children.follow_rest
+  claim subtree.leg_id == children.first + i and subtree.follows_rest == children.follow_rest
   claim are_tails_for(network, before, stem, @tails[first..first + count], @kept_text())
 
-  node = @way.path + [subtree.flight]
+  node = @way.path + [subtree.leg_id]
   allowable.chains_run_forward(network, @way.path)
   lines_below(network, node)
   prove every j in 0..count {
