@@ -1,7 +1,40 @@
 # trips
-Counts and lists every crew trip that a cargo airline's timetable allows: each sequence of flights
-that leaves a base and returns to it within the duty and rest rules. It uses as many cores as
-help, and a trip has the same number however many there are.
+This command is for the crew planners of a cargo airline. It reads a timetable and a set of duty and
+rest rules, and counts or lists every trip that a crew could work. A trip is a sequence of flights
+that leaves a base and returns to it within the rules. The command also names the flights that no
+trip covers. It uses as many cores as help, and a trip has the same number however many there are.
+
+## An example
+The file example/timetable.csv has a row for each flight:
+
+    flight,from,to,departs,arrives
+    101/Mon,MEM,ORD,2027-01-04T03:00:00-06:00,2027-01-04T04:40:00-06:00
+    102/Mon,ORD,MEM,2027-01-04T06:00:00-06:00,2027-01-04T07:40:00-06:00
+    205/Mon,ORD,IND,2027-01-04T05:30:00-06:00,2027-01-04T07:30:00-05:00
+    310/Mon,MEM,DFW,2027-01-04T09:00:00-06:00,2027-01-04T10:30:00-06:00
+    412/Mon,IND,DFW,2027-01-04T22:00:00-05:00,2027-01-04T23:20:00-06:00
+    311/Tue,DFW,MEM,2027-01-05T01:00:00-06:00,2027-01-05T02:25:00-06:00
+    520/Tue,MEM,IND,2027-01-05T03:30:00-06:00,2027-01-05T05:50:00-05:00
+    900/Tue,MEM,ANC,2027-01-05T04:00:00-06:00,2027-01-05T08:10:00-09:00
+
+The file example/rules.txt names the bases and sets the limits:
+
+    bases = MEM IND
+
+    report = 1h
+    release = 15m
+    min_connection = 45m
+    max_connection = 5h
+    min_rest = 10h
+    max_rest = 30h
+
+    max_duty = 12h
+    max_duty_flying = 8h
+    max_duty_flights = 4
+    max_duties = 4
+    max_trip = 4d
+
+From the top of this project, build the program and list the trips:
 
     $ stet build -o tmp/trips
     $ tmp/trips list example/timetable.csv example/rules.txt
@@ -12,6 +45,15 @@ help, and a trip has the same number however many there are.
     5 MEM 310/Mon | 311/Tue
     trips 5
     uncovered 900/Tue
+
+A trip's line has its number, its base and its flights, with a bar for each rest. A flight that the
+crew rides as passengers, which is a deadhead, is followed by `,dh`, as in `2 MEM AA7,dh 311`. After
+the trips comes the footer, which has their count, and those of our flights that none of them flies.
+Riding a flight doesn't cover it. Here 900/Tue is uncovered because nothing comes back from ANC.
+
+`count` prints just the footer, and `get` prints the trips that have the numbers you give it. Each
+command takes `--threads N`, to use at most that many.
+
     $ tmp/trips count example/timetable.csv example/rules.txt
     trips 5
     uncovered 900/Tue
@@ -19,17 +61,12 @@ help, and a trip has the same number however many there are.
     4 MEM 101/Mon 102/Mon 310/Mon | 311/Tue
     1 IND 412/Mon 311/Tue 520/Tue
 
-A trip's line has its number, its base and its flights, with a bar for each rest. A flight that the
-crew rides as passengers, which is a deadhead, is followed by `,dh`, as in `2 MEM AA7,dh 311`. After
-the trips comes the footer, which has their count, and those of our flights that none of them flies.
-Riding a flight doesn't cover it.
-
 Trips are ordered by the name of their base, and then flight by flight, by departure time, then
 name, and then flown before ridden. A trip comes before those that extend it. So a number holds for
 as long as the flights and the rules are the same, even if the timetable's rows are reordered.
 
-The exit code is 1 if `get` is asked for a trip that doesn't exist, 2 for a bad input or command
-line or a count of 2^63 - 1 or more, and 3 if output was lost or is incomplete.
+The exit code is 1 if `get` is asked for a trip that doesn't exist. It's 2 for a bad input, a bad
+command line or too many trips, and 3 if output was lost or is incomplete.
 
 ## One base at a time
 `list` and `count` take `--base NAME`, once, where NAME is exactly one of the rules' `bases`.
@@ -42,11 +79,12 @@ line or a count of 2^63 - 1 or more, and 3 if output was lost or is incomplete.
     trips 4
     uncovered 900/Tue
 
-Each trip keeps its number from the whole listing, so `get` fetches it, and takes no `--base`.
-`trips` is the base's own count. The uncovered flights are still those that no base's trips fly.
+Each trip keeps its number from the whole listing, so a base's listing needn't start at 1, and `get`
+takes no `--base`. The footer has the base's own count, but the uncovered flights are still those
+that no base's trips fly.
 
-So the other bases are still counted: the earlier ones before the first line, and the rest before
-the footer.
+So the other bases are still counted, and `count --base` takes about as long as `count`. With
+`list --base`, the earlier bases are counted before the first line, and the rest before the footer.
 
 ## Too many trips
 `count` refuses, with exit code 2, if there are 2^63 - 1 trips or more. `get` and `list` still work
@@ -106,6 +144,7 @@ and a value that equals its limit is allowed.
 A ride may come anywhere in a trip, and the other rules treat it like any flight. A duty may be all
 rides, but a trip has to fly at least one flight.
 
+## Time and memory
 **A run may not finish** if the rules put no real limit on a duty. That can happen even if there are
 few trips or none. So set `max_duty` and `max_duty_flights`, and set `max_duties` and `max_trip` to
 what a crew could really work. If crews may ride, set `max_deadheads` too, since `max_duty_flights`
@@ -113,87 +152,34 @@ doesn't limit rides. Keep it small: allowing dozens of both rides and duties, or
 on a large timetable, can take gigabytes of memory.
 
 `max_trip` costs nothing if `max_duties`, `max_duty` and `max_rest` already keep every trip within
-it. A shorter one makes a count slower, and more so with a larger hub or more passenger flights.
-There are times below.
+it. A shorter one makes a count slower, and sharply so with a larger hub or more passenger flights.
 
-## How it works
-| File in src/ | Its job |
-|-|-|
-| network.stet | Sorts the flights, with a leg for each way to take one, and links each leg to those that can follow it |
-| allowance.stet | Tracks what's left of a crew's limits |
-| homeward.stet | Works out the least that it takes to get home from each flight, for pruning |
-| walk.stet | Defines the search tree, and walks it a node at a time |
-| search.stet, memo.stet | Searches depth first, and passes over the subtrees that it has been through |
-| visitor.stet, counter.stet, writer.stet, lines.stet | Count the trips that a search comes to, or write them |
-| split.stet | Cuts the search into pieces, by first flights or by sampled estimates of subtree sizes |
-| census.stet | Counts the pieces on all threads, cuts again any that overrun, and numbers them |
-| pages.stet, listing.stet, fetching.stet | Count off pages of trips, and then print or fetch them |
-| shared_tree.stet | Lets a page say which tree and base it's for, as it passes between threads |
-| allowable.stet, numbering.stet, spelling.stet | Say which trips are allowable, how they're numbered and what's printed. Only claims use these |
-| crew.stet, proofs/ | Hold the longer proofs. `stet doc FILE --code` prints any file without its own |
+Memory depends on the timetable, the rules and the threads, and not on how many trips there are. If
+a trip may have more than 16 duties, memory can rise during a run, up to a size that those set.
 
-A flight that begins or ends a duty has the same subtree for every crew with the same base,
-deadline, rests left and history, which is its rides left and whether it has flown yet. So that
-subtree is searched once, and after that its count is added, or its text is copied. Nothing like
-that is possible within one long duty, where every trip is still visited. Each piece of a count
-remembers only for itself, so pieces grow as the count goes on. At first, subtrees with 16 rests
-left or more are remembered only as far as they fit in 16 MB a thread, for each history that the
-search comes to. Room is made for the others at each airport where the search starts to repeat
-itself, so memory can rise during such a run, up to a size that the timetable and the rules set.
+`get` counts only as far as its highest number, so it takes at most about as long as `count`.
 
-If the other rules keep every trip within `max_trip`, the crews that leave a base over several days
-get the same deadline, which none of them could miss. Otherwise each has its real one, and few share
-it.
+These times were all measured by hand on one machine with four cores. The month is a hub airline's,
+with 116 outstations, 15,720 flights and 392 million trips, under the example's limits.
+`python3 bench/make_load.py FOLDER` writes it. With `--deadheads`, a crew may also ride twice in a
+trip, on our flights or on a daily passenger flight each way between MEM and each other airport.
+That makes 27 billion trips.
 
-`list` shares the writing among threads while that's slower than printing. A pipe is usually the
-slower one, and then one thread keeps it full.
-
-Memory depends on the timetable, the threads and the length of a trip, and not on how many trips
-there are. `get` counts only as far as the highest number. `python3 bench/make_load.py FOLDER` writes
-a hub airline's month, with 15,721 flights and 392 million trips. On four cores:
-
-| Command | Time | Peak memory |
+| Run | Time | Peak memory |
 |-|-:|-:|
-| `count` | 0.011 s | 7 MB |
-| `get`, of 100 numbers | 0.015 s | 8 MB |
-| `list`, 25 GB into a pipe | 7 to 8 s, mostly in the kernel | 9 MB |
-| `list`, to /dev/null | 0.7 s | 26 MB |
-| `count`, of a whole year | 0.12 s | 41 MB |
-
-With `--deadheads`, it opens every flight to riders, adds a daily passenger flight each way between
-the main base and each other airport, and sets `max_deadheads = 2`. That gives 27 billion trips.
-These were measured on a machine that takes about half as long again over the table above:
-
-| Command | Time | Peak memory |
-|-|-:|-:|
-| `count` | 0.9 s | 20 MB |
-| `get`, of 100 numbers | 1.1 s | 21 MB |
-| `list`, to /dev/null | stopped after 5 s, and after 60 s | 45 MB both times |
-| `count`, with no `max_deadheads`, of a trillion trips | 2 s | 18 MB |
-| `count`, of a whole year | 13 s | 99 MB |
-
-`count --base` takes about as long as `count`. The first lines of `list --base` come at once for the
-first base, and after about that long for the last.
-
-Those rules allow four duties in four days, so `max_trip` rules out some trips. Larger hubs and more
-passenger flights slow such a run sharply. These are times for `count --base OAK`, with deadheads,
-on four cores of a machine that's about half as fast again:
-
-| Timetable | Rules | Time | Peak memory |
-|-|-|-:|-:|
-| The month above, with 116 outstations | 4 duties in 4 days | 1.9 s | under 40 MB |
-| With three more passenger flights a day, each way between MEM and each outstation | the same | 10 s | under 40 MB |
-| With three more from each of the three bases | the same | 44 s | 39 MB |
-| A month with 300 outstations | the same | 14 to 22 s | 39 MB |
-| A month with 300 outstations | 6 duties, in 10 days or with no `max_trip` | 3 s | 137 MB |
-| 90 days with 300 outstations | the same | 8 s | 169 MB |
+| `count` of the month | 0.02 s | 7 MB |
+| `list` of the month, which is 25 GB, into a pipe | 8 s | 8 MB |
+| `count` of the month with deadheads | 0.8 s | 21 MB |
+| The same, with three more passenger flights a day each way between each base and outstation | 25 s | 39 MB |
+| `count` of a month with deadheads and 300 outstations | 9 s | 39 MB |
+| The same, with six duties in ten days, so that `max_trip` rules out no trip | 1.4 s | 138 MB |
 
 ## What's proved and what's tested
 The proofs start from the flights and the rules as they were read. To judge them, read
 allowable.stet, the first claims in numbering.stet and spelling.stet, and the claims in
 commands.stet and on `Network.new` and `Network.find_base`.
 
-**Proved**, for any timetable and rules, and any number of threads:
+**These are proved** for any timetable and rules, and any number of threads:
 - The numbered trips are exactly those that keep every rule above. Each has one number, in the order
   given above.
 - Each trip leaves a base, connects airport to airport, and ends at the base that it left. Its crew
@@ -213,8 +199,8 @@ commands.stet and on `Network.new` and `Network.find_base`.
   `count --base` refuses exactly when `count` does, and `list --base` only says that there are too
   many trips if `count` would.
 
-**Partly proved:** that `list`, with or without `--base`, prints each trip once and in order. It
-prepares its lines in batches, and then prints them.
+**It's only partly proved** that `list`, with or without `--base`, prints each trip once and in
+order. It prepares its lines in batches, and then prints them.
 - On one thread, it's proved that the batches have every line once, in order.
 - When threads share the work, that's checked as it runs. It panics if a batch is missing, out of
   order, or for another timetable or base.
@@ -228,32 +214,40 @@ prepares its lines in batches, and then prints them.
 - They assume that Stet's libraries keep their claims, and that a parallel loop gives a plain loop's
   result.
 
-**Only tested:** reading the command line, including `--base`; reading the two files, including the
-`deadhead` column and its misspellings, that each line is one flight, and the refusal of open
-quotes, comments and invisible characters; passing what was read to the right command; the exit
-codes; the warning for an idle base; how evenly the work is divided, and how much is repeated; and
-memory.
-- On random small airlines, with rides and without, the whole listing is compared with a plain model
-  that tries every chain of flights, with the work divided in many ways. The model shares nothing
-  with allowable.stet, so this also checks that the proofs are about the right rules. Busier
-  airlines are compared with the walk, which remembers nothing. Each base's listing is compared with
-  its lines of the model's.
-- test/large.py runs the built program on three million trips. It compares the count and the
-  uncovered flights with a separate count, checks a fifth of the lines against the rules, and expects
-  the same bytes from 1, 2, 4 and 7 threads.
-- test/month.py counts the month above and fetches from it, and expects the answers of an earlier
-  version that visited every trip.
-- test/rides.py compares a small hub's 53,000 trips with deadheads with a separate search's. It also
-  counts the month with deadheads, checks the lines that it fetches against the rules, and expects
-  the plain month's answers at `max_deadheads = 0`.
-- test/rides.py also lists and counts each base of the small hub. test/bases.py counts each base of
-  the month, and compares the first lines of its listing with `get`'s.
-- For repeated work, tests count the nodes that a search visits, and compare a divided count's with
-  an undivided one's. test/big_hub.py limits the built program's time on 300 outstations, with 18 to
-  45 duties, and with a `max_trip` that rules out no trip.
-- For memory, tests check that a writer's lists stop growing as it goes on, that a slow reader holds
-  the threads to a few pages, that a page's text stays small when its lines grow longer, and that a
-  count holds only a few pieces. slow/memory.py, which is run by hand, measures the built program
-  over 50 GB of listing, and with a slow and a stalled reader.
+**Only tested**
+- Reading the command line and the two files is only tested. That includes `--base`, the `deadhead`
+  column and its misspellings, that each line is one flight, and the refusal of open quotes,
+  comments and invisible characters.
+- So are passing what was read to the right command, the exit codes, and the warning for an idle
+  base.
+- So are how evenly the work is divided, how much of it is repeated, and memory.
 
-The times and sizes in the tables above were measured by hand.
+The tests also compare whole listings of random small airlines with those of a plain model. It
+shares nothing with allowable.stet, so this checks that the proofs are about the right rules.
+
+## Working on it
+`stet prove --thorough` runs the proofs. `stet test --thorough --scripts` runs the tests in src/,
+and then the scripts in test/, which try the built program on large timetables. slow/memory.py is
+run by hand. Each script says at its top what it checks, and NOTES.md has the finer rules.
+
+The program searches depth first, drops a sequence that can't get home in time, and remembers the
+subtrees that many crews share. In the code, a flight is a row of the timetable, and a leg is one
+way to take it, flown or ridden.
+
+| File in src/ | Its job |
+|-|-|
+| main.stet, commands.stet | Read the command line, and print what each command asks for |
+| timetable.stet, rows.stet, rules.stet, input.stet | Read the two files |
+| network.stet | Sorts the legs, and links each to those that can follow it |
+| allowance.stet, deadlines.stet | Track what's left of a crew's limits, and let crews share a deadline |
+| homeward.stet | Works out the least that it takes to get home from each leg, for pruning |
+| walk.stet | Defines the search tree, and walks it a node at a time |
+| search.stet, mode.stet | Search depth first, in a loop that's compiled for each kind of timetable |
+| memo.stet, scanning.stet | Remember subtrees, and find those that the search can pass over |
+| visitor.stet, counter.stet, writer.stet, lines.stet | Count the trips that a search comes to, or write them |
+| split.stet | Cuts the search into pieces, by first legs or by sampled estimates of subtree sizes |
+| census.stet | Counts the pieces on all threads, cuts again any that overrun, and numbers them |
+| pages.stet, listing.stet, fetching.stet | Count off pages of trips, and then print or fetch them |
+| shared_tree.stet | Lets a page say which tree and base it's for, as it passes between threads |
+| allowable.stet, numbering.stet, spelling.stet | Say which trips are allowable, how they're numbered and what's printed. Only claims use these |
+| crew.stet, proofs/ | Hold the longer proofs. `stet doc FILE --code` prints any file without its own |

@@ -4,7 +4,7 @@
     stet build -o tmp/trips && python3 slow/memory.py tmp/trips
 
 Each listing is far too long to finish. Its peak memory is read after a warm-up, and again once it
-has printed many times as much, or has waited for a reader that's stalled.
+has printed 50 GB, or has waited for a reader that's slow and then stalled.
 """
 import contextlib
 import os

@@ -5,6 +5,9 @@
 // below it depends only on the crew's base, its deadline, the rests that it has left and its
 // history. A memo is for one base and deadline, so it only has room for the legs that such
 // crews could take, and for the histories that a search has come to.
+//
+// So such a subtree is searched once, and after that its count is added, or its text is copied.
+// Nothing like that is possible within one long duty, where every trip is still visited.
 part proofs/memo
 
 import ./allowable { duty_count, first_leg, follows_a_rest, is_allowable, keeps_rules, last_leg }
@@ -31,9 +34,10 @@ pub type Place = first | last
 // A memo has a level for each number of rests left, unless a crew can never run out of them. To
 // keep it small whatever max_duties is, its rows start with more than `least_levels` only if they
 // fit in `enough_cells` for each history. A row gets any other level as an extra, once the search
-// has repeated work for the lack of it.
+// has repeated work for the lack of it. So memory can rise during a run, up to a size that the
+// timetable and the rules set.
 const least_levels = 16
-const enough_cells = 1 << 21
+const enough_cells = 1 << 21  // These take 16 MB, and each thread has a memo of its own.
 
 // Stands for whether a crew has flown yet, and for how often it has ridden if that could matter.
 pub type History = Int
